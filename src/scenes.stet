@@ -1,0 +1,62 @@
+// Divides a chapter into scenes. Whether a line is a scene break depends on that line alone, so no
+// quotation mark elsewhere can move a break.
+import unicode
+import ./spans { Span }
+
+const ornaments: List<Char> = "*-_~#=+•·⁂§◆◇❦—–".char_list()
+const divisions: List<Text> = ["Chapter", "CHAPTER", "Part", "PART", "Scene", "SCENE"]
+const lone_titles: List<Text> = ["prologue", "epilogue", "interlude", "<hr>", "<hr/>", "<hr />"]
+const title_separators = ascii_set(":.-")
+
+const number_words: Text = """
+  one two three four five six seven eight nine ten eleven twelve thirteen fourteen fifteen sixteen
+  seventeen eighteen nineteen twenty thirty forty fifty sixty seventy eighty ninety
+  """
+
+fn is_ornament(line: Str) -> Bool {
+  not line.is_empty() and line.char_list().all(c => c.is_space() or ornaments.has(c))
+}
+
+fn is_markdown_heading(line: Str) -> Bool {
+  line.starts_with("#") and line.trim_start_chars("#").starts_with(" ")
+}
+
+fn is_number(word: Str) -> Bool {
+  word.bytes.all(b => b.is_digit())
+    or word.bytes.all(b => "IVXLC".has(b))
+    or number_words.words().has(word.lower_ascii())
+}
+
+// Accepts "Chapter 3" and "Part Two: The Ferry", but not "Part of her wanted to go."
+fn is_numbered_heading(line: Str) -> Bool {
+  (division, some(rest)) = line.cut(' ') else return false
+  if not divisions.any(known => known == division) { return false }
+
+  before_title = rest.replace("—", "-").replace("–", "-")
+  numbers = before_title.cut_in(title_separators).0.words().list()
+  not numbers.is_empty() and numbers.all(is_number)
+}
+
+// Whether the line is a heading or a row of ornaments, such as "* * *".
+pub fn is_break(line: Str) -> Bool {
+  trimmed = unicode.trim(line)
+  is_ornament(trimmed)
+    or is_markdown_heading(trimmed)
+    or is_numbered_heading(trimmed)
+    or lone_titles.any(title => title.equals_no_case_ascii(trimmed))
+}
+
+// Whether these lines are one whole scene of the chapter. A break is its scene's first line.
+pub spec fn is_scene(lines: [Str], scene: Span) -> Bool {
+  scene.from < scene.to <= lines.size
+    and (scene.from == 0 or is_break(lines[scene.from]))
+    and (scene.to == lines.size or is_break(lines[scene.to]))
+    and every at in scene.from + 1..scene.to { not is_break(lines[at]) }
+}
+
+pub fn find(lines: [Str]) -> List<Span> {
+  claim spans.tiles(result, lines.size)
+  claim every scene in result { is_scene(lines, scene) }
+
+  spans.cut(lines.map(line => is_break(line)))
+}

@@ -1,0 +1,46 @@
+test "ornaments and headings are breaks" {
+  expect is_break(
+    each(
+      "***\n",
+      "  * * *\r\n",
+      "---",
+      "#",
+      "~ ~ ~",
+      "⁂",
+      "<hr>",
+      "# The Ferry",
+      "### 2",
+      "Chapter 12",
+      "CHAPTER IV. The Ferry",
+      "Part Two: Home",
+      "Chapter Twenty-One",
+      "Scene 2 — Dusk",
+      "Epilogue",
+    )
+  )
+}
+
+test "prose isn't a break" {
+  expect not is_break(
+    each(
+      "",
+      " \n",
+      "...",
+      "*No.*",
+      "\"***\"",
+      "#blessed, she typed.",
+      "Part of her wanted to go.",
+      "Chapter 3 was the worst.",
+      "chapter 3.",
+      "Part",
+      "Part - of it",
+    )
+  )
+}
+
+test "a scene runs from one break to the next" {
+  expect find(["One.", "***", "Two.", "Three."])
+    == [Span { from: 0, to: 1 }, Span { from: 1, to: 4 }]
+  expect find(["# Title", "One."]) == [Span { from: 0, to: 2 }]
+  expect find([]).is_empty()
+}

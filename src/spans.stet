@@ -1,0 +1,39 @@
+// The positions from `from` up to, but not including, `to`. They count a scene's characters or a
+// chapter's lines.
+pub data Span { from: Size, to: Size } where from <= to
+
+// Whether the spans follow one another from 0 to `size`, with no gap, overlap or empty span.
+pub spec fn tiles(spans: [Span], size: Int) -> Bool {
+  (spans.first()?.from else 0) == 0
+    and (spans.last()?.to else 0) == size
+    and (every span in spans { span.from < span.to <= size })
+    and (every i in 1..spans.size { spans[i - 1].to == spans[i].from })
+}
+
+// Cuts the positions from 0 to `starts.size` into spans. One begins at 0, and another wherever
+// `starts` is true.
+pub fn cut(starts: [Bool]) -> List<Span> {
+  claim tiles(result, starts.size)
+  claim every span in result { span.from == 0 or starts[span.from] }
+  claim every span in result { span.to == starts.size or starts[span.to] }
+  claim every span in result {
+    every at in span.from + 1..span.to { not starts[at] }
+  }
+
+  var spans = List<Span>(), from = 0
+  for at, is_start in starts {
+    invariant tiles(spans, from) and (from == 0 or from < at and starts[from])
+    invariant every inside in from + 1..at { not starts[inside] }
+
+    if is_start and at > 0 {
+      spans.push(Span { from, to: at })
+      from = at
+    }
+  }
+
+  if not starts.is_empty() { spans.push(Span { from, to: starts.size }) }
+  spans
+}
+
+expect cut([]).is_empty()
+expect cut([true, false, true]) == [Span { from: 0, to: 2 }, Span { from: 2, to: 3 }]
