@@ -2,6 +2,12 @@
 // chapter's lines.
 pub data Span { from: Size, to: Size } where from <= to
 
+pub fn Span.text_in(self, text: [Char]) -> Text {
+  var part = ""
+  for c in text[@from..@to] { part.push_char(c) }
+  part
+}
+
 // Whether the spans follow one another from 0 to `size`, with no gap, overlap or empty span.
 pub spec fn tiles(spans: [Span], size: Int) -> Bool {
   (spans.first()?.from else 0) == 0
