@@ -1,0 +1,99 @@
+// Pairs up a scene's quotation marks, to find its speech and its broken quotations.
+//
+// Where a mark is missing, the doubtful text is taken for speech, so that a broken quotation
+// doesn't also give rise to slips of tense or person.
+import ./marks { Mark }
+import ./spans { Span }
+
+pub table Breakage | message: Str {
+  unclosed         | "this quotation is never closed"
+  unopened         | "this mark closes a quotation that was never opened"
+  backwards        | "this mark faces the wrong way, or has its space on the wrong side"
+}
+
+// `at` is the mark at fault, and `quotation` is the text to cite.
+pub data Fault { breakage: Breakage, at: Size, quotation: Span }
+
+// Speech includes its marks. Both lists are in the order of the text.
+pub data Quotations { speech: List<Span> = [], faults: List<Fault> = [] }
+
+// How a quotation ends, within its paragraph. The numbers are indexes of marks.
+type Ending =
+  | closed(Size)
+  | interrupted(Size)  // by another opening mark
+  | left_open(next: Size)
+
+fn ending(found: [Mark], opener: Size) -> Ending {
+  var doubtful_closer: Size? = none, next: Size = opener + 1
+  while next < found.size and found[next].paragraph == found[opener].paragraph {
+    match found[next].role {
+      :closes | :either => return :closed(next)
+      :opens => return if doubtful_closer is some(closer) {
+        :closed(closer)
+      } else {
+        :interrupted(next)
+      }
+      :may_close => doubtful_closer = doubtful_closer else next
+    }
+
+    next += 1
+  }
+
+  if doubtful_closer is some(closer) { :closed(closer) } else { :left_open(next) }
+}
+
+fn Quotations.add_broken(edit self, breakage: Breakage, mark: Mark, quotation: Span) {
+  @speech.push(quotation)
+  @faults.push(Fault { breakage, at: mark.at, quotation })
+}
+
+fn Quotations.add_closed(edit self, opener: Mark, closer: Mark) {
+  quotation = Span { from: opener.at, to: closer.at + 1 }
+  @speech.push(quotation)
+  for mark in [opener, closer] {
+    if mark.is_backwards {
+      @faults.push(Fault { breakage: :backwards, at: mark.at, quotation })
+    }
+  }
+}
+
+fn Quotations.add_unopened(edit self, closer: Mark) {
+  from = max(closer.paragraph.from, @speech.last()?.to else 0)
+  @add_broken(:unopened, closer, Span { from, to: closer.at + 1 })
+}
+
+// Adds the quotation that found[first] opens, and returns the index of the first mark after it.
+fn Quotations.follow(edit self, found: [Mark], first: Size) -> Size {
+  opener = found[first]
+  match ending(found, first) {
+    :closed(closer) => {
+      @add_closed(opener, found[closer])
+      closer + 1
+    }
+    :interrupted(next) => {
+      @add_broken(:unclosed, opener, Span { from: opener.at, to: found[next].at })
+      next
+    }
+    :left_open(next) => {
+      @add_broken(:unclosed, opener, Span { from: opener.at, to: opener.paragraph.to })
+      next
+    }
+  }
+}
+
+pub fn find(text: [Char], paragraphs: [Span]) -> Quotations {
+  found = marks.find(text, paragraphs)
+  var quotations = Quotations {}, next: Size = 0
+  while next < found.size {
+    mark = found[next]
+    if mark.role is :opens | :either {
+      next = quotations.follow(found, next)
+      continue
+    }
+
+    if mark.role is :closes { quotations.add_unopened(mark) }
+    next += 1
+  }
+
+  quotations
+}

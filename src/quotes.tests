@@ -1,0 +1,54 @@
+import ./paragraphs
+
+// Puts the speech in square brackets, and each fault's name after the mark at fault. A / in the
+// scene stands for a break between paragraphs.
+fn marked(scene: Str) -> Text {
+  text = scene.replace("/", "\n\n").char_list()
+  quotations = find(text, paragraphs.find(text, 0))
+  var shown = ""
+  for at, c in text {
+    if quotations.speech.any(span => span.from == at) { shown.add("[") }
+    shown.push_char(c)
+    for fault in quotations.faults {
+      if fault.at == at { shown.add("<{fault.breakage.name}>") }
+    }
+
+    if quotations.speech.any(span => span.to == at + 1) { shown.add("]") }
+  }
+
+  shown.replace("\n\n", "/")
+}
+
+test "speech is found between straight or curly marks" {
+  expect marked(`"Go," she said. "Now."`) == `["Go,"] she said. ["Now."]`
+  expect marked(`“Go,” she said. “Now."`) == `[“Go,”] she said. [“Now."]`
+  expect marked(`She said,"Go."He went.`) == `She said,["Go."]He went.`
+  expect marked(`A sign ("Keep Out") hung there.`) == `A sign (["Keep Out"]) hung there.`
+}
+
+test "dashes and dots beside a mark" {
+  expect marked(`"Wait"—he turned—"go."`) == `["Wait"]—he turned—["go."]`
+  expect marked(`"But—" "—no." "...Yes?"`) == `["But—"] ["—no."] ["...Yes?"]`
+}
+
+test "inches aren't quotation marks" {
+  expect marked(`A 12" record.`) == `A 12" record.`
+  expect marked(`"A 12" record," he said.`) == `["A 12" record,"] he said.`
+  expect marked(`"Room 101" and "102"`) == `["Room 101"] and ["102"]`
+}
+
+test "an unclosed quotation ends at the next one, or with its paragraph" {
+  expect marked(`"Go, she said. "Now."`) == `["<unclosed>Go, she said. ]["Now."]`
+  expect marked(`"Go./He went. "Bye."`) == `["<unclosed>Go.]/He went. ["Bye."]`
+  expect marked(`"`) == `["<unclosed>]`
+}
+
+test "an unopened quotation reaches back to the last one, or to the start of its paragraph" {
+  expect marked(`He sat./Go," she said.`) == `He sat./[Go,"<unopened>] she said.`
+  expect marked(`"Go," she said. Now."`) == `["Go,"][ she said. Now."<unopened>]`
+}
+
+test "a mark that curls the wrong way still does its job" {
+  expect marked(`“But—“ she said.`) == `[“But—“<backwards>] she said.`
+  expect marked(`”Go,” she said.`) == `[”<backwards>Go,”] she said.`
+}
