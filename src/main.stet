@@ -3,11 +3,15 @@ import cli
 import io
 import printf
 import system
-import ./scenes
+import ./check
+import ./report
 
 // Finds broken quotation marks in chapters of fiction, and passages that slip out of their scene's
 // tense or person.
-data Options { chapters: Chapters }
+data Options {
+  chapters: Chapters,
+  voices: Bool,  // list the speech, thought and narration instead
+}
 
 type Chapters = List<cli.FileOrDash> where it.size > 0, "needs a file, or - for standard input"
 
@@ -15,6 +19,7 @@ Options is cli.Cli { chapters as "CHAPTER" }
 
 type Unreadable { message: Text }
 
+const findings_code: u8 = 1
 const trouble_code: u8 = 2
 
 fn read_text(file: cli.FileOrDash) -> Text {
@@ -39,8 +44,17 @@ fn main() -> u8 {
     }
 
     name = printf.replace_control_chars(file.text())
-    for index, scene in scenes.find(chapter.split_inclusive('\n')) {
-      Console.print("{name}:{scene.from + 1}: scene {index + 1}")
+    checked = check.chapter(chapter.split_inclusive('\n'))
+    output = if options.voices {
+      report.separation(name, checked)
+    } else {
+      report.findings(name, checked)
+    }
+
+    io.with_stdout(add => add(output)) catch e { return report_trouble("output was lost: {e}") }
+
+    if not options.voices and checked.any(placed => placed.scene.has_findings()) {
+      exit_code = max(exit_code, findings_code)
     }
   }
 

@@ -8,8 +8,24 @@ fn with_tool(scene: fn()) {
 test "scenes are listed" with scenarios {
   with_tool(() => {
     expect run_command("one.md")
-      == CommandResult { stdout: "one.md:1: scene 1\none.md:2: scene 2\n" }
+      == CommandResult { stdout: "one.md:1:1: scene 1\none.md:3:1: scene 2\n" }
     expect run_command("-", input: "") == CommandResult {}
+  })
+}
+
+test "a broken quotation gives exit code 1" with scenarios {
+  with_tool(() => {
+    result = run_command("- one.md", input: "\u{feff}\"Go.")
+    expect result.exit_code == 1
+    expect result.stdout.contains("-:1:1: quote: this quotation is never closed\n    \"Go.\n")
+    expect run_command("lost.md -", input: "\"Go.").exit_code == 2
+  })
+}
+
+test "--voices lists the passages and judges nothing" with scenarios {
+  with_tool(() => {
+    expect run_command("--voices -", input: `He said, "Go.`)
+      == CommandResult { stdout: "-:1:1: narration: [He said, ]\n-:1:10: speech: [\"Go.]\n" }
   })
 }
 

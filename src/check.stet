@@ -1,0 +1,38 @@
+// Checks a chapter, a scene at a time. Nothing is carried from one scene to the next.
+import ./paragraphs
+import ./quotes
+import ./scenes
+import ./spans { Span }
+import ./voices { Voice }
+
+// All that's found in one scene. Positions count characters from the start of its text.
+pub data Scene {
+  text: List<Char>,
+  paragraphs: List<Span>,
+  voices: List<Voice>,
+  faults: List<quotes.Fault>,
+}
+
+// A scene, and which of the chapter's lines it covers.
+pub data Placed { lines: Span, scene: Scene }
+
+pub fn Scene.has_findings(self) -> Bool { not @faults.is_empty() }
+
+// Each line comes with its line ending.
+pub fn scene(lines: [Str]) -> Scene {
+  text = lines.flat_map(line => line.char_list())
+  heading_size = if lines.first() is some(first) and scenes.is_break(first) {
+    first.char_count()
+  } else {
+    0
+  }
+
+  prose = paragraphs.find(text, heading_size)
+  quotations = quotes.find(text, prose)
+  assigned = voices.assign(text.size, quotations.speech, [])
+  Scene { text, paragraphs: prose, voices: assigned, faults: quotations.faults }
+}
+
+pub fn chapter(lines: [Str]) -> List<Placed> {
+  scenes.find(lines).map(span => Placed { lines: span, scene: scene(lines[span.from..span.to]) })
+}

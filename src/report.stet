@@ -1,0 +1,89 @@
+// Puts what was found into words. Each entry begins FILE:LINE:COLUMN, which editors can jump to.
+import printf
+import unicode
+import ./check { Placed }
+import ./spans { Span }
+import ./voices
+
+// A longer excerpt keeps this many words at each end.
+const excerpt_end_words = 5
+
+// Turns positions in a scene into lines and columns of its chapter, which count from 1.
+type Locator { first_line: Size, line_starts: List<Int> }
+
+fn Locator.new(placed: Placed) -> Locator {
+  var line_starts: List<Int> = [0]
+  for at, c in placed.scene.text {
+    if c == '\n' { line_starts.push(at + 1) }
+  }
+
+  Locator { first_line: placed.lines.from, line_starts }
+}
+
+fn Locator.place(self, at: Size) -> Text {
+  line = @line_starts.partition_point(start => start <= at)
+  "{@first_line + line}:{at - @line_starts[line - 1] + 1}"
+}
+
+// Returns the span's text on one line, without its middle if it's long.
+fn excerpt(text: [Char], span: Span) -> Text {
+  whole = span.text_in(text)
+  words = unicode.words(whole)
+  shown = if words.size <= 2 * excerpt_end_words + 2 {
+    words.join(" ")
+  } else {
+    words.first_items(excerpt_end_words).join(" ")
+      + " […] "
+      + words.last_items(excerpt_end_words).join(" ")
+  }
+
+  printf.replace_control_chars(shown)
+}
+
+// Lists each scene that has any prose, and then what's wrong in it.
+pub fn findings(name: Str, chapter: [Placed]) -> Text {
+  var output = "", number = 0
+  for placed in chapter {
+    scene = placed.scene
+    opening = scene.paragraphs.first() else continue
+    locator = Locator(placed)
+    number += 1
+    output.add("{name}:{locator.place(opening.from)}: scene {number}\n")
+    for fault in scene.faults {
+      output.add("{name}:{locator.place(fault.at)}: quote: {fault.breakage.message}\n")
+      output.add("    {excerpt(scene.text, fault.quotation)}\n")
+    }
+  }
+
+  output
+}
+
+// Keeps the text on one line, and safe for a terminal, without losing any of it.
+fn escaped(text: [Char]) -> Text {
+  var output = ""
+  for c in text {
+    match c {
+      '\\' => output.add(`\\`)
+      '\n' => output.add(`\n`)
+      _ if c.is_unsafe_to_print() => output.add(`\u{` + Int(c).hex(1) + `}`)
+      else => output.push_char(c)
+    }
+  }
+
+  output
+}
+
+// Lists every passage of the chapter, with its voice.
+pub fn separation(name: Str, chapter: [Placed]) -> Text {
+  var output = ""
+  for placed in chapter {
+    locator = Locator(placed)
+    for passage in voices.passages(placed.scene.voices) {
+      span = passage.span
+      shown = escaped(placed.scene.text[span.from..span.to])
+      output.add("{name}:{locator.place(span.from)}: {passage.voice.name}: [{shown}]\n")
+    }
+  }
+
+  output
+}
