@@ -14,6 +14,8 @@ pub data Mark {
   role: Role,
   is_backwards: Bool,  // It curls one way, and its neighbours say the other.
   paragraph: Span,
+  paragraph_index: Size,
+  begins_paragraph: Bool,
 }
 
 type Facing = forward | backward | unclear
@@ -56,7 +58,7 @@ table role_of(shape: Facing, context: Facing) -> Role {
   _         | :backward => :closes
 }
 
-fn mark_at(text: [Char], paragraph: Span, at: Size) -> Mark? {
+fn mark_at(text: [Char], paragraph: Span, paragraph_index: Size, at: Size) -> Mark? {
   if text[at] is not '"' | '“' | '”' { return none }
 
   before = if at > paragraph.from { text[at - 1] } else { ' ' }
@@ -69,14 +71,16 @@ fn mark_at(text: [Char], paragraph: Span, at: Size) -> Mark? {
     role: if may_be_inches { :may_close } else { role },
     is_backwards: role is :either and shape is not :unclear,
     paragraph,
+    paragraph_index,
+    begins_paragraph: at == paragraph.from,
   }
 }
 
 pub fn find(text: [Char], paragraphs: [Span]) -> List<Mark> {
   var marks = List<Mark>()
-  for paragraph in paragraphs {
+  for index, paragraph in paragraphs {
     for at in paragraph.from..paragraph.to {
-      if mark_at(text, paragraph, at) is some(mark) { marks.push(mark) }
+      if mark_at(text, paragraph, index, at) is some(mark) { marks.push(mark) }
     }
   }
 

@@ -8,6 +8,7 @@ import ./spans { Span }
 pub table Breakage | message: Str {
   unclosed         | "this quotation is never closed"
   unopened         | "this mark closes a quotation that was never opened"
+  not_reopened     | "this speech runs into a paragraph that doesn't open with a quotation mark"
   backwards        | "this mark faces the wrong way, or has its space on the wrong side"
 }
 
@@ -42,15 +43,16 @@ fn ending(found: [Mark], opener: Size) -> Ending {
   if doubtful_closer is some(closer) { :closed(closer) } else { :left_open(next) }
 }
 
+fn through(opener: Mark, closer: Mark) -> Span { Span { from: opener.at, to: closer.at + 1 } }
+
 fn Quotations.add_broken(edit self, breakage: Breakage, mark: Mark, quotation: Span) {
   @speech.push(quotation)
   @faults.push(Fault { breakage, at: mark.at, quotation })
 }
 
-fn Quotations.add_closed(edit self, opener: Mark, closer: Mark) {
-  quotation = Span { from: opener.at, to: closer.at + 1 }
+fn Quotations.add_sound(edit self, own_marks: [Mark], quotation: Span) {
   @speech.push(quotation)
-  for mark in [opener, closer] {
+  for mark in own_marks {
     if mark.is_backwards {
       @faults.push(Fault { breakage: :backwards, at: mark.at, quotation })
     }
@@ -62,21 +64,46 @@ fn Quotations.add_unopened(edit self, closer: Mark) {
   @add_broken(:unopened, closer, Span { from, to: closer.at + 1 })
 }
 
-// Adds the quotation that found[first] opens, and returns the index of the first mark after it.
+// By custom, a speech goes on if its paragraph is left open and the next begins with a mark.
+fn reopens(opener: Mark, next: Mark) -> Bool {
+  next.paragraph_index == opener.paragraph_index + 1
+    and next.begins_paragraph
+    and next.role is :opens | :either
+}
+
+// Returns the mark that closes a speech whose later paragraphs weren't reopened.
+fn distant_closer(found: [Mark], from: Size) -> Int? {
+  index = from + try found[from..].find_where(mark => mark.role is not :may_close)
+  if found[index].role is :closes { index } else { none }
+}
+
+// Adds the speech that found[first] opens, and returns the index of the first mark after it.
 fn Quotations.follow(edit self, found: [Mark], first: Size) -> Size {
-  opener = found[first]
-  match ending(found, first) {
-    :closed(closer) => {
-      @add_closed(opener, found[closer])
-      closer + 1
-    }
-    :interrupted(next) => {
-      @add_broken(:unclosed, opener, Span { from: opener.at, to: found[next].at })
-      next
-    }
-    :left_open(next) => {
-      @add_broken(:unclosed, opener, Span { from: opener.at, to: opener.paragraph.to })
-      next
+  var current = first
+  loop {
+    opener = found[current]
+    match ending(found, current) {
+      :closed(closer) => {
+        @add_sound([opener, found[closer]], through(opener, found[closer]))
+        return closer + 1
+      }
+      :interrupted(next) => {
+        @add_broken(:unclosed, opener, Span { from: opener.at, to: found[next].at })
+        return next
+      }
+      :left_open(next) if next < found.size and reopens(opener, found[next]) => {
+        @add_sound([opener], Span { from: opener.at, to: found[next].at })
+        current = next
+      }
+      :left_open(next) => {
+        if distant_closer(found, next) is some(closer) {
+          @add_broken(:not_reopened, opener, through(opener, found[closer]))
+          return closer + 1
+        }
+
+        @add_broken(:unclosed, opener, Span { from: opener.at, to: opener.paragraph.to })
+        return next
+      }
     }
   }
 }

@@ -52,3 +52,14 @@ test "a mark that curls the wrong way still does its job" {
   expect marked(`“But—“ she said.`) == `[“But—“<backwards>] she said.`
   expect marked(`”Go,” she said.`) == `[”<backwards>Go,”] she said.`
 }
+
+test "a speech goes on in a paragraph that opens with a mark" {
+  expect marked(`"One./"Two./"Three," he said.`) == `["One./]["Two./]["Three,"] he said.`
+  expect marked("“One.\n“Two.”") == "[“One.\n][“Two.”]"
+  expect marked(`"One./"Two.`) == `["One./]["<unclosed>Two.]`
+  expect marked(`"One./He sat./"Two."`) == `["<unclosed>One.]/He sat./["Two."]`
+}
+
+test "a speech that isn't reopened is one fault, and is still speech" {
+  expect marked(`"One./Two./Three." He sat.`) == `["<not_reopened>One./Two./Three."] He sat.`
+}
