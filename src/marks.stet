@@ -1,22 +1,41 @@
 // Finds quotation marks, and judges from their neighbours whether they open or close. Shape alone
 // won't do, since straight marks have none and word processors often curl them the wrong way.
-import ./letters { is_dash, is_word_char }
+import ./letters { is_capitalized, is_dash, is_word_char, word_set }
 import ./spans { Span }
 
+// A quotation that opens with one family of marks has to close with the same one.
+pub type Family = double | single
+
+// A mark with one of the last three roles may turn out to be an apostrophe, or to mean inches.
 pub type Role =
   | opens
   | closes
   | either     // closes a quotation if one is open, and otherwise opens one
-  | may_close  // closes an open quotation unless a surer mark does, and otherwise means nothing
+  | may_open   // as in 'Tis, which opens a quotation only if some mark closes it
+  | may_close  // as in magic', which closes an open quotation unless a surer mark does
+  | may_elide  // as in boys' or goin', which closes only a phrase that's quoted in passing
 
 pub data Mark {
   at: Size,
+  family: Family,
   role: Role,
   is_backwards: Bool,  // It curls one way, and its neighbours say the other.
   paragraph: Span,
   paragraph_index: Size,
   begins_paragraph: Bool,
+  is_mid_sentence: Bool,  // The last thing before it, apart from space, is a word.
 }
+
+// Words that begin with an apostrophe, where letters were dropped.
+const clipped_words = word_set("""
+  tis twas twere twill twould tain taint em n til till cause cos coz bout round neath tween gainst
+  fore nother nuff scuse spose kay sup course cept fraid mongst specially pon d s ud un uns
+  e im er ere ave avin aven ad adn asn ello ome ouse orse ead eard eart elp ell ow oo urt appen
+  appened appy alf ard ope imself erself
+  """)
+
+// These may have lost an h, but they also begin a great many speeches.
+const maybe_clipped_words = word_set("is as at and ands air old all it eat arm ear")
 
 type Facing = forward | backward | unclear
 
@@ -41,8 +60,8 @@ fn facing(before: Char, after: Char) -> Facing {
 
 fn curl(c: Char) -> Facing {
   match c {
-    '“' => :forward
-    '”' => :backward
+    '“' | '‘' => :forward
+    '”' | '’' => :backward
     else => :unclear
   }
 }
@@ -58,21 +77,79 @@ table role_of(shape: Facing, context: Facing) -> Role {
   _         | :backward => :closes
 }
 
-fn mark_at(text: [Char], paragraph: Span, paragraph_index: Size, at: Size) -> Mark? {
-  if text[at] is not '"' | '“' | '”' { return none }
+// What's around a mark, within its paragraph.
+data Setting { shape: Facing, before: Char, after: Char, is_mid_sentence: Bool }
 
-  before = if at > paragraph.from { text[at - 1] } else { ' ' }
-  after = if at + 1 < paragraph.to { text[at + 1] } else { ' ' }
-  shape = curl(text[at])
-  role = role_of(shape, facing(before, after))
-  may_be_inches = role is :closes and before.is_digit()
+fn double_role(setting: Setting) -> Role {
+  role = role_of(setting.shape, facing(setting.before, setting.after))
+  if role is :closes and setting.before.is_digit() { :may_close } else { role }
+}
+
+fn is_clipped_at_start(word: Str, is_mid_sentence: Bool) -> Bool {
+  (word.get(0) is some(first) and first.is_digit())
+    or clipped_words.has(word.lower_ascii())
+    or (is_mid_sentence and maybe_clipped_words.has(word))
+}
+
+// A capital suggests the last word of a title, as in 'Ten Green Bottles'.
+fn is_clipped_at_end(word: Str) -> Bool {
+  not is_capitalized(word)
+    and (word.ends_with("s") or word.ends_with("in") or word is "o" | "an" | "ol" | "th" | "t")
+}
+
+// Returns none for a plain apostrophe.
+fn single_role(text: [Char], at: Size, setting: Setting) -> Role? {
+  Setting { shape, before, after, is_mid_sentence } = setting
+  if is_word_char(before) {
+    if is_word_char(after) { return none }
+    return if is_clipped_at_end(letters.word_until(text, at)) { :may_elide } else { :may_close }
+  }
+
+  context = facing(before, after)
+  if is_word_char(after) {
+    // As in ’em, or Jr.'s.
+    word = letters.word_from(text, at + 1)
+    if shape is :backward or (context is :unclear and word == "s") { return none }
+    if is_clipped_at_start(word, is_mid_sentence) { return :may_open }
+  }
+
+  is_adrift = before.is_space() and context is :unclear and shape is not :forward
+  if is_adrift { :may_close } else { role_of(shape, context) }
+}
+
+fn family_of(c: Char) -> Family? {
+  match c {
+    '"' | '“' | '”' => :double
+    '\'' | '‘' | '’' => :single
+    else => none
+  }
+}
+
+fn mark_at(text: [Char], paragraph: Span, paragraph_index: Size, at: Size) -> Mark? {
+  family = try family_of(text[at])
+  earlier = text[paragraph.from..at]
+  later = text[at + 1..paragraph.to]
+  setting = Setting {
+    shape: curl(text[at]),
+    before: earlier.last() else ' ',
+    after: later.first() else ' ',
+    is_mid_sentence: earlier.last_where(c => not c.is_space()) is some(c) and is_word_char(c),
+  }
+
+  role = match family {
+    :double => double_role(setting)
+    :single => try single_role(text, at, setting)
+  }
+
   Mark {
     at,
-    role: if may_be_inches { :may_close } else { role },
-    is_backwards: role is :either and shape is not :unclear,
+    family,
+    role,
+    is_backwards: role is :either and setting.shape is not :unclear,
     paragraph,
     paragraph_index,
-    begins_paragraph: at == paragraph.from,
+    begins_paragraph: earlier.is_empty(),
+    is_mid_sentence: setting.is_mid_sentence,
   }
 }
 

@@ -24,23 +24,29 @@ type Ending =
   | interrupted(Size)  // by another opening mark
   | left_open(next: Size)
 
-fn ending(found: [Mark], opener: Size) -> Ending {
-  var doubtful_closer: Size? = none, next: Size = opener + 1
-  while next < found.size and found[next].paragraph == found[opener].paragraph {
-    match found[next].role {
-      :closes | :either => return :closed(next)
-      :opens => return if doubtful_closer is some(closer) {
-        :closed(closer)
-      } else {
-        :interrupted(next)
+// Marks of the other family are inside the quotation, so they're passed over.
+fn ending(found: [Mark], first: Size) -> Ending {
+  opener = found[first]
+  var likely: Size? = none, unlikely: Size? = none, next: Size = first + 1
+  while next < found.size and found[next].paragraph == opener.paragraph {
+    mark = found[next]
+    if mark.family == opener.family {
+      match mark.role {
+        :closes | :either => return :closed(next)
+        :may_close => likely = likely else next
+        :may_elide => if opener.is_mid_sentence { unlikely = unlikely else next }
+        :may_open => {}
+        :opens => {
+          if (likely else unlikely) is some(closer) { return :closed(closer) }
+          return :interrupted(next)
+        }
       }
-      :may_close => doubtful_closer = doubtful_closer else next
     }
 
     next += 1
   }
 
-  if doubtful_closer is some(closer) { :closed(closer) } else { :left_open(next) }
+  if (likely else unlikely) is some(closer) { :closed(closer) } else { :left_open(next) }
 }
 
 fn through(opener: Mark, closer: Mark) -> Span { Span { from: opener.at, to: closer.at + 1 } }
@@ -68,12 +74,15 @@ fn Quotations.add_unopened(edit self, closer: Mark) {
 fn reopens(opener: Mark, next: Mark) -> Bool {
   next.paragraph_index == opener.paragraph_index + 1
     and next.begins_paragraph
-    and next.role is :opens | :either
+    and next.family == opener.family
+    and next.role is :opens | :either | :may_open
 }
 
 // Returns the mark that closes a speech whose later paragraphs weren't reopened.
-fn distant_closer(found: [Mark], from: Size) -> Int? {
-  index = from + try found[from..].find_where(mark => mark.role is not :may_close)
+fn distant_closer(found: [Mark], family: marks.Family, from: Size) -> Int? {
+  index = from + try found[from..].find_where(
+    mark => mark.family == family and mark.role is :opens | :closes | :either
+  )
   if found[index].role is :closes { index } else { none }
 }
 
@@ -96,7 +105,7 @@ fn Quotations.follow(edit self, found: [Mark], first: Size) -> Size {
         current = next
       }
       :left_open(next) => {
-        if distant_closer(found, next) is some(closer) {
+        if distant_closer(found, opener.family, next) is some(closer) {
           @add_broken(:not_reopened, opener, through(opener, found[closer]))
           return closer + 1
         }
@@ -111,14 +120,30 @@ fn Quotations.follow(edit self, found: [Mark], first: Size) -> Size {
 pub fn find(text: [Char], paragraphs: [Span]) -> Quotations {
   found = marks.find(text, paragraphs)
   var quotations = Quotations {}, next: Size = 0
+
+  // The first mark since the last quotation that may yet prove to have opened one.
+  var doubtful: Mark? = none
   while next < found.size {
     mark = found[next]
-    if mark.role is :opens | :either {
-      next = quotations.follow(found, next)
-      continue
+    if doubtful is some(earlier) and earlier.paragraph != mark.paragraph { doubtful = none }
+
+    match mark.role {
+      :opens | :either => {
+        doubtful = none
+        next = quotations.follow(found, next)
+        continue
+      }
+      :closes => {
+        if doubtful.take() is some(opener) and opener.family == mark.family {
+          quotations.add_sound([opener, mark], through(opener, mark))
+        } else {
+          quotations.add_unopened(mark)
+        }
+      }
+      :may_open => if doubtful is none and not mark.is_mid_sentence { doubtful = mark }
+      :may_close | :may_elide => {}
     }
 
-    if mark.role is :closes { quotations.add_unopened(mark) }
     next += 1
   }
 

@@ -63,3 +63,47 @@ test "a speech goes on in a paragraph that opens with a mark" {
 test "a speech that isn't reopened is one fault, and is still speech" {
   expect marked(`"One./Two./Three." He sat.`) == `["<not_reopened>One./Two./Three."] He sat.`
 }
+
+test "apostrophes in narration are left alone" {
+  narration = each(
+    `She didn't see O'Brien's dog, or the boys' bikes.`,
+    `'Twas the summer of '69, all rock 'n' roll and goin' nowhere.`,
+    `’Tis the girls’ turn, and they’d seen ’em go to Hawai‘i.`,
+    `He was 6'2" in Sam Jr.'s boots, and took off 'is 'at.`,
+  )
+  expect marked(narration) == narration
+}
+
+test "speech is found between single marks" {
+  expect marked(`'Go,' she said. ‘Don’t stop.’`) == `['Go,'] she said. [‘Don’t stop.’]`
+  expect marked(`'Is it?' he said, 'and why?'`) == `['Is it?'] he said, ['and why?']`
+  expect marked(`'One./'Twas two.' He sat.`) == `['One./]['Twas two.'] He sat.`
+  expect marked(`'Cause I said so,' she said.`) == `['Cause I said so,'] she said.`
+}
+
+test "apostrophes don't end a speech in single marks" {
+  expect marked(`'The boys' dog is goin' home,' he said.`)
+    == `['The boys' dog is goin' home,'] he said.`
+  expect marked(`'Get 'em off 'is 'orse,' he said.`) == `['Get 'em off 'is 'orse,'] he said.`
+  expect marked(`'It's the boys' dog./'Mine too.'`) == `['It's the boys' dog./]['Mine too.']`
+}
+
+test "a phrase that's quoted in passing needs no punctuation" {
+  expect marked(`The 'magic' was the boys' idea.`) == `The ['magic'] was the boys' idea.`
+  expect marked(`His 'friends' and 'allies' left.`) == `His ['friends'] and ['allies'] left.`
+  expect marked(`'Ten Green Bottles' ended.`) == `['Ten Green Bottles'] ended.`
+}
+
+test "single marks can be broken too" {
+  expect marked(`'It's the boys' dog, he said.`) == `['<unclosed>It's the boys' dog, he said.]`
+  expect marked(`'Go, she said. 'Now.'`) == `['<unclosed>Go, she said. ]['Now.']`
+  expect marked(`Go,' she said.`) == `[Go,'<unopened>] she said.`
+}
+
+test "a quotation inside a speech is part of it" {
+  expect marked(`"He said, 'Go.'" She sat.`) == `["He said, 'Go.'"] She sat.`
+  expect marked(`"'Go,' he said." She sat.`) == `["'Go,' he said."] She sat.`
+  expect marked(`‘He said, “Go.” ’ She sat.`) == `[‘He said, “Go.” ’] She sat.`
+  expect marked(`'He said "go"' She sat.`) == `['He said "go"'] She sat.`
+  expect marked(`"'One./"'Two.'"`) == `["'One./]["'Two.'"]`
+}
