@@ -1,5 +1,6 @@
 // Finds quotation marks, and judges from their neighbours whether they open or close. Shape alone
 // won't do, since straight marks have none and word processors often curl them the wrong way.
+import unicode
 import ./letters { is_capitalized, is_dash, is_word_char, word_set }
 import ./spans { Span }
 
@@ -24,6 +25,7 @@ pub data Mark {
   paragraph_index: Size,
   begins_paragraph: Bool,
   is_mid_sentence: Bool,  // The last thing before it, apart from space, is a word.
+  is_introduced: Bool,    // It's between a comma or a colon and a capital, as in: he said, 'Go
 }
 
 // Words that begin with an apostrophe, where letters were dropped.
@@ -31,7 +33,7 @@ const clipped_words = word_set("""
   tis twas twere twill twould tain taint em n til till cause cos coz bout round neath tween gainst
   fore nother nuff scuse spose kay sup course cept fraid mongst specially pon d s ud un uns
   e im er ere ave avin aven ad adn asn ello ome ouse orse ead eard eart elp ell ow oo urt appen
-  appened appy alf ard ope imself erself
+  appened appy alf ard ope imself erself arry enry
   """)
 
 // These may have lost an h, but they also begin a great many speeches.
@@ -129,11 +131,12 @@ fn mark_at(text: [Char], paragraph: Span, paragraph_index: Size, at: Size) -> Ma
   family = try family_of(text[at])
   earlier = text[paragraph.from..at]
   later = text[at + 1..paragraph.to]
+  previous = earlier.last_where(c => not c.is_space()) else ' '
   setting = Setting {
     shape: curl(text[at]),
     before: earlier.last() else ' ',
     after: later.first() else ' ',
-    is_mid_sentence: earlier.last_where(c => not c.is_space()) is some(c) and is_word_char(c),
+    is_mid_sentence: is_word_char(previous),
   }
 
   role = match family {
@@ -150,6 +153,7 @@ fn mark_at(text: [Char], paragraph: Span, paragraph_index: Size, at: Size) -> Ma
     paragraph_index,
     begins_paragraph: earlier.is_empty(),
     is_mid_sentence: setting.is_mid_sentence,
+    is_introduced: previous is ',' | ':' and unicode.is_upper(setting.after),
   }
 }
 

@@ -8,6 +8,7 @@ import ./spans { Span }
 pub table Breakage | message: Str {
   unclosed         | "this quotation is never closed"
   unopened         | "this mark closes a quotation that was never opened"
+  mismatched       | "this quotation opens with one kind of mark and closes with another"
   not_reopened     | "this speech runs into a paragraph that doesn't open with a quotation mark"
   backwards        | "this mark faces the wrong way, or has its space on the wrong side"
 }
@@ -15,7 +16,7 @@ pub table Breakage | message: Str {
 // `at` is the mark at fault, and `quotation` is the text to cite.
 pub data Fault { breakage: Breakage, at: Size, quotation: Span }
 
-// Speech includes its marks. Both lists are in the order of the text.
+// Speech includes its marks, and is in the order of the text.
 pub data Quotations { speech: List<Span> = [], faults: List<Fault> = [] }
 
 // How a quotation ends, within its paragraph. The numbers are indexes of marks.
@@ -86,6 +87,32 @@ fn distant_closer(found: [Mark], family: marks.Family, from: Size) -> Int? {
   if found[index].role is :closes { index } else { none }
 }
 
+// Returns a closing mark of the other family, if nothing after found[first] has opened it.
+fn mismatched_closer(found: [Mark], first: Size) -> Int? {
+  family = found[first].family
+  index = first + try found[first..].find_where(
+    mark => mark.family != family and mark.role is not :may_close | :may_elide
+  )
+  if found[index].role is :closes { index } else { none }
+}
+
+// Looks for an unclosed quotation inside a speech. Dialect is full of apostrophes, so a single mark
+// is only trusted here if it's introduced as a quotation.
+fn Quotations.check_inside(edit self, inner: [Mark], closer: Mark) {
+  for index, mark in inner {
+    is_opener = mark.role is :opens and (mark.family is :double or mark.is_introduced)
+    if not is_opener { continue }
+
+    to = match ending(inner, index) {
+      :closed(_) => continue
+      :interrupted(next) => inner[next].at
+      :left_open(_) => closer.at + 1
+    }
+
+    @faults.push(Fault { breakage: :unclosed, at: mark.at, quotation: Span { from: mark.at, to } })
+  }
+}
+
 // Adds the speech that found[first] opens, and returns the index of the first mark after it.
 fn Quotations.follow(edit self, found: [Mark], first: Size) -> Size {
   var current = first
@@ -94,6 +121,12 @@ fn Quotations.follow(edit self, found: [Mark], first: Size) -> Size {
     match ending(found, current) {
       :closed(closer) => {
         @add_sound([opener, found[closer]], through(opener, found[closer]))
+        @check_inside(found[current + 1..closer], found[closer])
+        return closer + 1
+      }
+      :interrupted(next) | :left_open(next)
+          if mismatched_closer(found[..next], current) is some(closer) => {
+        @add_broken(:mismatched, opener, through(opener, found[closer]))
         return closer + 1
       }
       :interrupted(next) => {

@@ -107,3 +107,15 @@ test "a quotation inside a speech is part of it" {
   expect marked(`'He said "go"' She sat.`) == `['He said "go"'] She sat.`
   expect marked(`"'One./"'Two.'"`) == `["'One./]["'Two.'"]`
 }
+
+test "a quotation that closes with the wrong kind of mark ends there" {
+  expect marked(`"Go,' she said. "Now."`) == `["<mismatched>Go,'] she said. ["Now."]`
+  expect marked(`'Go," she said./'No.'`) == `['<mismatched>Go,"] she said./['No.']`
+  expect marked(`"He said, 'Go.' So I went.`) == `["<unclosed>He said, 'Go.' So I went.]`
+}
+
+test "a quotation inside a speech can be unclosed" {
+  expect marked(`"He said, 'Go." She sat.`) == `["He said, '<unclosed>Go."] She sat.`
+  expect marked(`'He said "go.' She sat.`) == `['He said "<unclosed>go.'] She sat.`
+  expect marked(`"'Spect so, 'Arry. I 'member."`) == `["'Spect so, 'Arry. I 'member."]`
+}
