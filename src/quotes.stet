@@ -4,6 +4,7 @@
 // doesn't also give rise to slips of tense or person.
 import ./marks { Mark }
 import ./spans { Span }
+import ./tags
 
 pub table Breakage | message: Str {
   unclosed         | "this quotation is never closed"
@@ -79,6 +80,22 @@ fn reopens(opener: Mark, next: Mark) -> Bool {
     and next.role is :opens | :either | :may_open
 }
 
+// Returns the tag that follows the last speech so far, if that's in this paragraph.
+fn Quotations.last_tag(self, text: [Char], paragraph: Span) -> tags.Tag? {
+  speech = try @speech.last()
+  if speech.from < paragraph.from { none } else { tags.tag_at(text[..paragraph.to], speech.to) }
+}
+
+// Whether the speech that `opener` leaves open goes on at found[next].
+fn Quotations.goes_on(self, text: [Char], opener: Mark, found: [Mark], next: Size) -> Bool {
+  if next == found.size or not reopens(opener, found[next]) { return false }
+  if tags.swallows_a_tag(text[opener.at..opener.paragraph.to]) { return false }
+
+  :closed(closer) = ending(found, next) else return true
+  tag = tags.tag_at(text[..found[closer].paragraph.to], found[closer].at + 1) else return true
+  not tags.changes_speaker(@last_tag(text, opener.paragraph), tag)
+}
+
 // Returns the mark that closes a speech whose later paragraphs weren't reopened.
 fn distant_closer(found: [Mark], family: marks.Family, from: Size) -> Int? {
   index = from + try found[from..].find_where(
@@ -114,7 +131,7 @@ fn Quotations.check_inside(edit self, inner: [Mark], closer: Mark) {
 }
 
 // Adds the speech that found[first] opens, and returns the index of the first mark after it.
-fn Quotations.follow(edit self, found: [Mark], first: Size) -> Size {
+fn Quotations.follow(edit self, text: [Char], found: [Mark], first: Size) -> Size {
   var current = first
   loop {
     opener = found[current]
@@ -133,7 +150,7 @@ fn Quotations.follow(edit self, found: [Mark], first: Size) -> Size {
         @add_broken(:unclosed, opener, Span { from: opener.at, to: found[next].at })
         return next
       }
-      :left_open(next) if next < found.size and reopens(opener, found[next]) => {
+      :left_open(next) if @goes_on(text, opener, found, next) => {
         @add_sound([opener], Span { from: opener.at, to: found[next].at })
         current = next
       }
@@ -163,7 +180,7 @@ pub fn find(text: [Char], paragraphs: [Span]) -> Quotations {
     match mark.role {
       :opens | :either => {
         doubtful = none
-        next = quotations.follow(found, next)
+        next = quotations.follow(text, found, next)
         continue
       }
       :closes => {

@@ -119,3 +119,19 @@ test "a quotation inside a speech can be unclosed" {
   expect marked(`'He said "go.' She sat.`) == `['He said "<unclosed>go.'] She sat.`
   expect marked(`"'Spect so, 'Arry. I 'member."`) == `["'Spect so, 'Arry. I 'member."]`
 }
+
+test "a speech doesn't go on if its tags show that it ended" {
+  expect marked(`"Go, she said./"No."`) == `["<unclosed>Go, she said.]/["No."]`
+  expect marked(`"Why?/"Because," Bo replied.`) == `["<unclosed>Why?]/["Because,"] Bo replied.`
+  expect marked(`"Hi," said Al. "Well?/"No," Bo said.`)
+    == `["Hi,"] said Al. ["<unclosed>Well?]/["No,"] Bo said.`
+  expect marked(`"Hi," I said. "Well?/"No," he said.`)
+    == `["Hi,"] I said. ["<unclosed>Well?]/["No,"] he said.`
+}
+
+test "a speech goes on if its tags could be one speaker's" {
+  speaker = each("Al", "he")
+  expect not marked(`"Hi," said Al. "Well./"So," ` + speaker + " said.").contains("<")
+  expect not marked(`"Hi," said Bo./"One./"So," ` + speaker + " said.").contains("<")
+  expect not marked(`"Well, she said it was./"So I went."`).contains("<")
+}
