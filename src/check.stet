@@ -1,4 +1,5 @@
 // Checks a chapter, a scene at a time. Nothing is carried from one scene to the next.
+import ./italics
 import ./paragraphs
 import ./quotes
 import ./scenes
@@ -29,7 +30,7 @@ pub fn scene(lines: [Str]) -> Scene {
 
   prose = paragraphs.find(text, heading_size)
   quotations = quotes.find(text, prose)
-  assigned = voices.assign(text.size, quotations.speech, [])
+  assigned = voices.assign(text.size, quotations.speech, italics.find(text, prose))
   Scene { text, paragraphs: prose, voices: assigned, faults: quotations.faults }
 }
 

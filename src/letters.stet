@@ -9,16 +9,15 @@ pub fn is_word_char(c: Char) -> Bool {
 
 pub fn is_dash(c: Char) -> Bool { c is '-' | '–' | '—' | '―' }
 
-// Returns the letters and digits that begin at `from`.
-pub fn word_from(text: [Char], from: Size) -> Text {
-  size = text[from..].find_where(c => not is_word_char(c)) else text.size - from
-  Span { from, to: from + size }.text_in(text)
+// Returns the letters and digits that the text begins with, if any.
+pub fn first_word(text: [Char]) -> Text {
+  Span { from: 0, to: text.find_where(c => not is_word_char(c)) else text.size }.text_in(text)
 }
 
-// Returns the letters and digits that end just before `to`.
-pub fn word_until(text: [Char], to: Size) -> Text {
-  from = if text[..to].find_last_where(c => not is_word_char(c)) is some(gap) { gap + 1 } else { 0 }
-  Span { from, to }.text_in(text)
+// Returns the letters and digits that the text ends with, if any.
+pub fn last_word(text: [Char]) -> Text {
+  from = if text.find_last_where(c => not is_word_char(c)) is some(gap) { gap + 1 } else { 0 }
+  Span { from, to: text.size }.text_in(text)
 }
 
 pub fn is_capitalized(word: Str) -> Bool { word.first_chars(1).char_list().any(unicode.is_upper) }

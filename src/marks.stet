@@ -2,6 +2,7 @@
 // won't do, since straight marks have none and word processors often curl them the wrong way.
 import unicode
 import ./letters { is_capitalized, is_dash, is_word_char, word_set }
+import ./markup
 import ./spans { Span }
 
 // A quotation that opens with one family of marks has to close with the same one.
@@ -79,7 +80,7 @@ table role_of(shape: Facing, context: Facing) -> Role {
   _         | :backward => :closes
 }
 
-// What's around a mark, within its paragraph.
+// What's around a mark, within its paragraph and apart from markup.
 data Setting { shape: Facing, before: Char, after: Char, is_mid_sentence: Bool }
 
 fn double_role(setting: Setting) -> Role {
@@ -100,17 +101,17 @@ fn is_clipped_at_end(word: Str) -> Bool {
 }
 
 // Returns none for a plain apostrophe.
-fn single_role(text: [Char], at: Size, setting: Setting) -> Role? {
+fn single_role(earlier: [Char], later: [Char], setting: Setting) -> Role? {
   Setting { shape, before, after, is_mid_sentence } = setting
   if is_word_char(before) {
     if is_word_char(after) { return none }
-    return if is_clipped_at_end(letters.word_until(text, at)) { :may_elide } else { :may_close }
+    return if is_clipped_at_end(letters.last_word(earlier)) { :may_elide } else { :may_close }
   }
 
   context = facing(before, after)
   if is_word_char(after) {
     // As in ’em, or Jr.'s.
-    word = letters.word_from(text, at + 1)
+    word = letters.first_word(later)
     if shape is :backward or (context is :unclear and word == "s") { return none }
     if is_clipped_at_start(word, is_mid_sentence) { return :may_open }
   }
@@ -129,8 +130,8 @@ fn family_of(c: Char) -> Family? {
 
 fn mark_at(text: [Char], paragraph: Span, paragraph_index: Size, at: Size) -> Mark? {
   family = try family_of(text[at])
-  earlier = text[paragraph.from..at]
-  later = text[at + 1..paragraph.to]
+  earlier = markup.trim_end(text[paragraph.from..at])
+  later = markup.trim_start(text[at + 1..paragraph.to])
   previous = earlier.last_where(c => not c.is_space()) else ' '
   setting = Setting {
     shape: curl(text[at]),
@@ -141,7 +142,7 @@ fn mark_at(text: [Char], paragraph: Span, paragraph_index: Size, at: Size) -> Ma
 
   role = match family {
     :double => double_role(setting)
-    :single => try single_role(text, at, setting)
+    :single => try single_role(earlier, later, setting)
   }
 
   Mark {

@@ -135,3 +135,9 @@ test "a speech goes on if its tags could be one speaker's" {
   expect not marked(`"Hi," said Bo./"One./"So," ` + speaker + " said.").contains("<")
   expect not marked(`"Well, she said it was./"So I went."`).contains("<")
 }
+
+test "markup beside a mark is looked past" {
+  expect marked(`<i>'Go,'</i> he said of _Argo_'s crew.`)
+    == `<i>['Go,']</i> he said of _Argo_'s crew.`
+  expect marked(`"*One.*/*"Two."*`) == `["*One.*/*]["Two."]*`
+}

@@ -24,3 +24,8 @@ test "control characters don't reach the terminal" {
     == `a:1:1: narration: [\u{1b}[2J\\\u{d}\n]` + "\n"
   expect findings("a", checked("\"\u{1b}[2J")).ends_with("\"\u{fffd}[2J\n")
 }
+
+test "italics are thought, except inside speech" {
+  expect separation("a", checked(`*No.* "*Go*."`)).lines()
+    == ["a:1:1: thought: [*No.*]", "a:1:6: narration: [ ]", `a:1:7: speech: ["*Go*."]`]
+}

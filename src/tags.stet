@@ -32,7 +32,7 @@ fn word_after_space(text: [Char], from: Size) -> (Text, Size)? {
   gap = try text[from..].find_where(c => not c.is_space())
   if gap == 0 { return none }
 
-  word = letters.word_from(text, from + gap)
+  word = letters.first_word(text[from + gap..])
   (word, from + gap + word.char_count())
 }
 

@@ -1,0 +1,28 @@
+import ./paragraphs
+
+fn thoughts(scene: Str) -> List<Text> {
+  text = scene.char_list()
+  find(text, paragraphs.find(text, 0)).map(thought => thought.text_in(text))
+}
+
+test "each way to write italics" {
+  thought = each("*I go.*", "_I go._", "***I go.***", "<i>I go.</i>", "<EM>I go.</EM>", "*...go*")
+  expect thoughts("She sat. {thought} She rose.") == [thought]
+}
+
+test "other stars and underscores aren't italics" {
+  expect thoughts(`**Bold** snake_case, 2 * 3, f*ck, #*@!, a note,* ____ and \*this\*.`).is_empty()
+}
+
+test "italics inside italics are part of the thought" {
+  expect thoughts("*I *do* go _now_ too.* She sat.") == ["*I *do* go _now_ too.*"]
+}
+
+test "a thought can span paragraphs" {
+  expect thoughts("Oh. *One.\n\nTwo.* She sat.") == ["*One.\n\nTwo.*"]
+  expect thoughts("*One.\n\n*Two.* She sat.") == ["*One.", "*Two.*"]
+}
+
+test "italics that are never closed end with their paragraph" {
+  expect thoughts("*One.\n\nShe sat.\n\n*Two.* A note.*") == ["*One.", "*Two.*"]
+}
