@@ -1,5 +1,5 @@
-// The positions from `from` up to, but not including, `to`. They count a scene's characters or a
-// chapter's lines.
+// The positions from `from` up to, but not including, `to`. They count characters, words, sentences
+// or lines.
 pub data Span { from: Size, to: Size } where from <= to
 
 pub fn Span.text_in(self, text: [Char]) -> Text {

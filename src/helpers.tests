@@ -1,0 +1,14 @@
+import ./narration
+import ./paragraphs
+import ./quotes
+import ./voices
+
+// Returns the words of a scene's narration.
+pub fn narrated(scene: Str) -> List<narration.Word> {
+  text = scene.char_list()
+  prose = paragraphs.find(text, 0)
+  narration.words(
+    narration.only(text, voices.assign(text.size, quotes.find(text, prose).speech, [])),
+    prose,
+  )
+}

@@ -1,0 +1,102 @@
+// Reads a scene's narration as words and sentences. Speech and thought are blanked out first, so
+// the rules for tense and person never see them.
+import unicode
+import ./letters { is_word_char, word_set }
+import ./spans { Span }
+import ./voices { Voice }
+
+// Stands in for each character of speech or thought.
+pub const blank: Char = '\u{fffc}'
+
+// A full stop after one of these doesn't end a sentence.
+const abbreviations = word_set("mr mrs ms dr st prof capt col gen lt sgt rev mt jr sr vs")
+
+// What separates a word from the one before it.
+pub type Lead = space | pause | other_voice
+
+pub data Word {
+  span: Span,
+  key: Text,  // in lower case, with a straight apostrophe
+  is_capitalized: Bool,
+  lead: Lead,
+  begins_sentence: Bool,
+}
+
+pub fn only(text: [Char], voices: [Voice]) -> List<Char> {
+  require text.size == voices.size
+
+  List.filled_by(text.size, at => if voices[at] is :narration { text[at] } else { blank })
+}
+
+// An apostrophe or a hyphen is part of a word if it has letters on both sides.
+fn is_in_word(text: [Char], at: Size) -> Bool {
+  if text[at] == blank { return false }
+  if is_word_char(text[at]) { return true }
+
+  text[at] is '\'' | '’' | '-'
+    and (text.get(at - 1) is some(before) and is_word_char(before))
+    and (text.get(at + 1) is some(after) and is_word_char(after))
+}
+
+fn word_end(text: [Char], from: Size) -> Size {
+  var to = from
+  while to < text.size and is_in_word(text, to) { to += 1 }
+  to
+}
+
+fn lead_of(gap: [Char]) -> Lead {
+  if gap.has(blank) {
+    :other_voice
+  } else if gap.all(c => c.is_space() or c is '*' | '\'' | '’') {
+    :space
+  } else {
+    :pause
+  }
+}
+
+fn is_abbreviation(word: Word) -> Bool {
+  abbreviations.has(word.key) or (word.is_capitalized and word.key.size == 1 and word.key != "i")
+}
+
+// `gap` is what comes between the previous word and the character `next`.
+fn ends_sentence(previous: Word, gap: [Char], next: Char) -> Bool {
+  has_stop = gap.any(c => c is '.' | '!' | '?' | '…')
+  if gap.has(blank) { return has_stop or unicode.is_upper(next) }
+  has_stop and not unicode.is_lower(next) and not is_abbreviation(previous)
+}
+
+// `previous` is the word before it in its paragraph.
+fn word_at(text: [Char], span: Span, paragraph: Span, previous: read Word?) -> Word {
+  gap = text[previous?.span.to else paragraph.from..span.from]
+  first = text[span.from]
+  Word {
+    span,
+    key: unicode.lower(span.text_in(text)).replace("’", "'"),
+    is_capitalized: unicode.is_upper(first),
+    lead: lead_of(gap),
+    begins_sentence: if previous is some(word) { ends_sentence(word, gap, first) } else { true },
+  }
+}
+
+// `text` has been through `only`.
+pub fn words(text: [Char], paragraphs: [Span]) -> List<Word> {
+  var found = List<Word>()
+  for paragraph in paragraphs {
+    var at = paragraph.from
+    earlier_count = found.size
+    while at < paragraph.to {
+      to = word_end(text, at)
+      if to > at {
+        word = word_at(text, Span { from: at, to }, paragraph, found[earlier_count..].last())
+        found.push(word)
+      }
+
+      at = to + 1
+    }
+  }
+
+  found
+}
+
+// Returns which of the words each sentence covers.
+pub fn sentences(all: [Word]) -> List<Span> { spans.cut(all.map(word => word.begins_sentence)) }
