@@ -1,0 +1,100 @@
+// Finds the verbs that show a sentence's tense. A list of forms isn't enough, since "walks" may be
+// a noun and "painted" an adjective, so a form only counts where it follows its subject.
+import ./grammar
+import ./letters { word_set }
+import ./narration { Word }
+import ./verbs { Verbs }
+
+pub type Tense = past | present
+
+// A verb, by its index in its sentence.
+pub data Clue { index: Size, tense: Tense }
+
+// "Could", "would" and "she'd" are in neither list, since stories in both tenses use them.
+const always_past = word_set("was were had did wasn't weren't hadn't didn't")
+
+const always_present = word_set("""
+  am is are has does isn't aren't hasn't haven't doesn't don't ain't can't cannot won't i'm you're we're
+  they're i've you've we've they've he's she's it's that's there's here's i'll he'll she'll we'll they'll
+  """)
+
+const forms_of_have =
+  word_set("has have had having hasn't haven't i've you've we've they've he's she's it's")
+
+fn auxiliary_tense(sentence: [Word], index: Size) -> Tense? {
+  key = sentence[index].key
+  if not always_past.has(key) and not always_present.has(key) { return none }
+
+  before = if grammar.word_before(sentence, index) is some(at) { sentence[at].key[..] } else { "" }
+  is_misleading = match key {
+    "had" => forms_of_have.has(before) or grammar.modals.has(before)
+    "were" | "weren't" => before is "i" | "he" | "she" | "it"  // as if she were
+    "am" => before.get(0) is some('0'..='9')
+    else => false
+  }
+
+  if is_misleading { none } else if always_past.has(key) { :past } else { :present }
+}
+
+// "It" and "you" can be objects, and a pronoun after an auxiliary is in a question.
+fn is_subject_pronoun(sentence: [Word], index: Size) -> Bool {
+  key = sentence[index].key
+  if key is "it" | "you" { return grammar.begins_clause(sentence, index) }
+  if not grammar.subject_pronouns.has(key) { return false }
+
+  before = sentence[grammar.word_before(sentence, index) else return true].key
+  not grammar.auxiliaries.has(before) and not grammar.modals.has(before)
+}
+
+fn looks_past(key: Str) -> Bool {
+  key.size > 4 and key.ends_with("ed") and not key.ends_with("eed")
+}
+
+// Little but a verb can follow a pronoun, so here an unlisted word is judged by its ending.
+fn tense_after_pronoun(pronoun: Str, key: Str, known: Verbs) -> Tense? {
+  forms = known.forms(key)
+  if key is "can" | "will" { return :present }
+
+  if pronoun is "he" | "she" | "it" {
+    if forms.is_s_form or (grammar.looks_plural(key) and not grammar.is_function_word(key)) {
+      return :present
+    }
+  } else if forms.is_base or key is "have" | "do" {
+    return if forms.is_past { none } else { :present }  // "I put" could be either.
+  }
+
+  if forms.is_past or (looks_past(key) and not forms.is_base) { :past } else { none }
+}
+
+// Reads the verb of a tag such as: "Go," says Mara.
+fn inverted_tense(sentence: [Word], index: Size, known: Verbs) -> Tense? {
+  word = sentence[index]
+  if index > 0 or word.lead is not :other_voice or word.is_capitalized { return none }
+
+  forms = known.forms(word.key)
+  if forms.is_s_form { :present } else if forms.is_past { :past } else { none }
+}
+
+fn sure_tense(sentence: [Word], index: Size, known: Verbs) -> Tense? {
+  if auxiliary_tense(sentence, index) is some(tense) { return tense }
+  if grammar.is_adverb(sentence[index]) { return none }
+
+  subject = grammar.word_before(sentence, index) else return inverted_tense(sentence, index, known)
+  if sentence[index].is_capitalized or not is_subject_pronoun(sentence, subject) { return none }
+  tense_after_pronoun(sentence[subject].key, sentence[index].key, known)
+}
+
+pub fn clues(sentence: [Word], known: Verbs) -> List<Clue> {
+  var found = List<Clue>()
+  for index in 0..sentence.size {
+    if sure_tense(sentence, index, known) is some(tense) { found.push(Clue { index, tense }) }
+  }
+
+  found
+}
+
+// A sentence with verbs in both tenses, such as "I remember how he smiled", is in neither.
+pub fn of_sentence(found: [Clue]) -> Tense? {
+  first = try found.first()
+  if found.all(clue => clue.tense == first.tense) { first.tense } else { none }
+}

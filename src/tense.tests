@@ -1,0 +1,65 @@
+import ./helpers { narrated }
+
+// Checks sentences, one on each line, in which a + follows each clue to the present tense and a <
+// follows each clue to the past.
+fn expect_clues(examples: Str) {
+  known = verbs.built_in()
+  for example in examples.lines() {
+    plain = example.replace("+", "").replace("<", "")
+    sentence = narrated(plain)
+    var shown = copy plain
+    for clue in reverse clues(sentence, known) {
+      shown.insert(sentence[clue.index].span.to, if clue.tense is :past { "<" } else { "+" })
+    }
+
+    expect shown == example
+  }
+}
+
+test "a verb after a pronoun shows its tense" {
+  expect_clues("""
+    She walked< home, and he went< out.
+    She slowly walks+ home.
+    I walk+, and they never follow+.
+    It rained<, and you knew<.
+    We have+ time, and I can+ wait.
+    I quickly reply+.
+    She glissaded<, and he pirouettes+.
+    He put< it down.
+    I put it down.
+    """)
+}
+
+test "an auxiliary shows its tense wherever it is" {
+  expect_clues("""
+    The door was< painted, and hadn't< dried.
+    It's+ late, and the door is+ locked.
+    She has+ never had a dog.
+    She had< had enough by 3 am.
+    He stares+ as if she were a ghost.
+    She'd go if she could.
+    """)
+}
+
+test "an object or a question isn't a subject" {
+  expect_clues("""
+    She watched< it fall, and let you go.
+    Did< I walk here?
+    Has+ she walked here?
+    Could they see?
+    """)
+}
+
+test "a speech tag can put its verb first" {
+  expect_clues("""
+    "I went," says+ Mara.
+    "I go," said< Mara.
+    """)
+}
+
+test "a sentence in both tenses is in neither" {
+  known = verbs.built_in()
+  expect of_sentence(clues(narrated("I remember how he smiled."), known)) is none
+  expect of_sentence(clues(narrated("I knew that he smiled."), known)) == :past
+  expect of_sentence([]) is none
+}
