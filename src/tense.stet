@@ -3,7 +3,7 @@
 import ./grammar
 import ./letters { word_set }
 import ./narration { Word }
-import ./verbs { Verbs }
+import ./verbs { Forms, Verbs }
 
 pub type Tense = past | present
 
@@ -20,6 +20,9 @@ const always_present = word_set("""
 
 const forms_of_have =
   word_set("has have had having hasn't haven't i've you've we've they've he's she's it's")
+
+const linking_verbs =
+  word_set("seems looks feels sounds gets grows turns stays remains sits stands lies")
 
 fn auxiliary_tense(sentence: [Word], index: Size) -> Tense? {
   key = sentence[index].key
@@ -84,12 +87,112 @@ fn sure_tense(sentence: [Word], index: Size, known: Verbs) -> Tense? {
   tense_after_pronoun(sentence[subject].key, sentence[index].key, known)
 }
 
+fn could_be_verb(word: Word, known: Verbs) -> Bool {
+  forms = known.forms(word.key)
+  not word.is_capitalized
+    and (forms.is_past
+      or forms.is_s_form
+      or grammar.auxiliaries.has(word.key)
+      or grammar.modals.has(word.key))
+}
+
+// Whether what follows shows that sentence[index] is still part of the subject, as "lights" is in
+// "The kitchen lights flickered", and "painted" is in "The oak painted door opens".
+fn is_inside_subject(sentence: [Word], index: Size, known: Verbs) -> Bool {
+  next = grammar.word_after(sentence, index) else return false
+  forms = known.forms(sentence[index].key)
+  if not forms.is_past {
+    // "Mara seems tired" and "Mara turns left" have participles after their verbs.
+    is_complement = known.forms(next.key).is_participle and linking_verbs.has(sentence[index].key)
+    return next.key == "of" or (could_be_verb(next, known) and not is_complement)
+  }
+
+  forms.is_participle
+    and grammar.may_be_noun(next)
+    and not next.is_capitalized
+    and grammar.word_after(sentence, index + 1) is some(later)
+    and could_be_verb(later, known)
+}
+
+// A noun after a preposition, as in "on the stone steps", is seldom the subject of what follows.
+fn tense_after_noun(
+  sentence: [Word],
+  index: Size,
+  follows_preposition: Bool,
+  known: Verbs,
+) -> Tense? {
+  word = sentence[index]
+  noun = sentence[try grammar.word_before(sentence, index)]
+  if word.is_capitalized or not grammar.may_be_noun(noun) or grammar.prepositions.has(word.key) {
+    return none
+  }
+
+  if is_inside_subject(sentence, index, known) { return none }
+
+  forms = known.forms(word.key)
+  is_plural = grammar.looks_plural(noun.key)
+  if forms.is_past and forms.is_base {
+    // "Mara put" and "the book lay" are past, but "a paper cut" isn't.
+    return if not is_plural and (noun.is_capitalized or not forms.is_participle) {
+      :past
+    } else {
+      none
+    }
+  }
+
+  next = grammar.word_after(sentence, index)
+  if forms.is_past { return :past }
+  if forms == Forms {} and looks_past(word.key) {
+    return if next is some(other) and grammar.may_be_noun(other) { none } else { :past }
+  }
+
+  agrees = if forms.is_s_form {
+    not is_plural or noun.is_capitalized
+  } else {
+    is_plural and (forms.is_base or word.key is "have" | "do")
+  }
+
+  has_object = next is some(other) and grammar.determiners.has(other.key)
+  if agrees and (has_object or not follows_preposition) { :present } else { none }
+}
+
+// Looks for the main verb after a noun, among the words before `limit`. Only the first candidate is
+// trusted, since later ones are likelier to be objects and participles.
+fn clue_after_noun(sentence: [Word], limit: Size, known: Verbs) -> Clue? {
+  var follows_preposition = false
+  for index, word in sentence[..limit] {
+    bare = grammar.without_contraction(word.key)
+    if grammar.modals.has(word.key)
+        or grammar.subject_pronouns.has(bare)
+        or word.key.ends_with("'d") {
+      return none
+    }
+
+    if tense_after_noun(sentence, index, follows_preposition, known) is some(tense) {
+      return Clue { index, tense }
+    }
+
+    if grammar.prepositions.has(word.key) {
+      follows_preposition = true
+    } else if word.lead is not :space {
+      follows_preposition = false
+    } else if grammar.determiners.has(word.key) {
+      follows_preposition = index > 0 and grammar.prepositions.has(sentence[index - 1].key)
+    }
+  }
+
+  none
+}
+
+// Returns the verbs that show the sentence's tense, in order.
 pub fn clues(sentence: [Word], known: Verbs) -> List<Clue> {
   var found = List<Clue>()
   for index in 0..sentence.size {
     if sure_tense(sentence, index, known) is some(tense) { found.push(Clue { index, tense }) }
   }
 
+  limit = found.first()?.index else sentence.size
+  if clue_after_noun(sentence, limit, known) is some(clue) { found.insert(0, clue) }
   found
 }
 

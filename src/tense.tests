@@ -63,3 +63,33 @@ test "a sentence in both tenses is in neither" {
   expect of_sentence(clues(narrated("I knew that he smiled."), known)) == :past
   expect of_sentence([]) is none
 }
+
+test "a verb after a name or a noun shows its tense" {
+  expect_clues("""
+    Mara walks+ home.
+    James slowly opens+ the painted door.
+    The old man closed< the stone steps.
+    Her hands shake+.
+    Rain fell<.
+    The book lay< open.
+    Mara put< it down.
+    Mara glissaded< down the stone steps.
+    Mara seems+ tired.
+    In the hall a clock ticks+.
+    The man in the coat watches+ the road.
+    Mara walks+ to where she was< born.
+    """)
+}
+
+test "nouns and adjectives aren't taken for verbs" {
+  expect_clues("""
+    The kitchen lights flickered<.
+    The oak painted door opens+.
+    A tall bearded man waits+.
+    The sound of boot steps in the hall woke< her.
+    Mara's hands shook<.
+    Mara could see lights.
+    Exhausted, soaked, Mara waits+.
+    Two steps, heavy steps, a paper cut, a red rose.
+    """)
+}
