@@ -1,6 +1,8 @@
+import ./drift
 import ./narration
 import ./paragraphs
 import ./quotes
+import ./verbs
 import ./voices
 
 // Returns the words of a scene's narration.
@@ -12,3 +14,7 @@ pub fn narrated(scene: Str) -> List<narration.Word> {
     prose,
   )
 }
+
+const built_in_verbs = verbs.built_in()
+
+pub fn usual_settings() -> drift.Settings { drift.Settings { verbs: built_in_verbs, sustained: 3 } }

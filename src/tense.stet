@@ -7,6 +7,10 @@ import ./verbs { Forms, Verbs }
 
 pub type Tense = past | present
 
+pub fn Tense.other(self) -> Tense {
+  if self is :past { :present } else { :past }
+}
+
 // A verb, by its index in its sentence.
 pub data Clue { index: Size, tense: Tense }
 

@@ -1,0 +1,68 @@
+// Infers how a scene is told, and finds the passages that drift from that.
+import ./narration { Word }
+import ./runs { Stance }
+import ./spans { Span }
+import ./tense { Tense }
+import ./verbs { Verbs }
+
+pub data Settings { verbs: Verbs, sustained: runs.Length }
+
+pub type Departure = into_tense(Tense)
+
+// `clues` are the words that gave it away, in order.
+pub data Slip { departure: Departure, sentence_count: Int, clues: List<Span> }
+
+// The tense is none if no sentence shows one.
+pub data Telling { tense: Tense?, slips: List<Slip> }
+
+// One sentence's part in a possible slip. `clues` are indexes of the scene's words.
+data Evidence { stance: Stance, clues: List<Int> }
+
+// A tie goes to the tense that the scene opens in.
+fn prevailing_tense(sentences: [Tense?]) -> Tense? {
+  past_count = sentences.count(shown => shown == :past)
+  present_count = sentences.count(shown => shown == :present)
+  if past_count > present_count { return :past }
+  if present_count > past_count { return :present }
+  sentences[try sentences.find_where(shown => shown is not none)]
+}
+
+fn slip_of(departure: Departure, run: [Evidence], words: [Word]) -> Slip {
+  departing = run.filter(sentence => sentence.stance is :departs)
+  indexes = departing.flat_map(sentence => sentence.clues)
+  Slip { departure, sentence_count: departing.size, clues: indexes.map(index => words[index].span) }
+}
+
+fn slips_of(
+  departure: Departure,
+  evidence: [Evidence],
+  words: [Word],
+  length: runs.Length,
+) -> List<Slip> {
+  found = runs.sustained(evidence.map(sentence => sentence.stance), length)
+  found.map(run => slip_of(departure, evidence[run.from..run.to], words))
+}
+
+fn tense_evidence(clues: [tense.Clue], sentence: Span, prevailing: Tense) -> Evidence {
+  stance: Stance = match tense.of_sentence(clues) {
+    none => :silent
+    some(shown) => if shown == prevailing { :keeps } else { :departs }
+  }
+
+  Evidence { stance, clues: clues.map(clue => sentence.from + clue.index) }
+}
+
+pub fn find(words: [Word], settings: Settings) -> Telling {
+  sentences = narration.sentences(words)
+  verb_clues = sentences.map(span => tense.clues(words[span.from..span.to], settings.verbs))
+  prevailing = prevailing_tense(verb_clues.map(clues => tense.of_sentence(clues)))
+
+  var slips = List<Slip>()
+  if prevailing is some(usual) {
+    evidence =
+      List.filled_by(sentences.size, i => tense_evidence(verb_clues[i], sentences[i], usual))
+    slips += slips_of(:into_tense(usual.other()), evidence, words, settings.sustained)
+  }
+
+  Telling { tense: prevailing, slips }
+}

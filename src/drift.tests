@@ -1,0 +1,54 @@
+import ./helpers { narrated, usual_settings }
+
+fn told(scene: Str) -> Telling { find(narrated(scene), usual_settings()) }
+
+// Returns the words that each slip cites.
+fn cited(scene: Str) -> List<Text> {
+  text = scene.char_list()
+  told(scene).slips.map(slip => slip.clues.map(clue => clue.text_in(text)).join(" "))
+}
+
+const four_past = "She ran. She hid. Rain fell. It was late. "
+
+test "a scene's tense is that of most of its sentences, or else of its first" {
+  expect told("She runs. She hid. She waited.").tense == :past
+  expect told("Night. She runs. She hid.").tense == :present
+  expect told(each("", "Night. Rain.", `"I ran."`)).tense is none
+}
+
+test "three sentences in the other tense are a slip, and two aren't" {
+  expect cited(four_past + "She sits. He is there. Mara nods. She left.") == ["sits is nods"]
+  expect cited(four_past + "She sits. He is there. She left. Mara nods.").is_empty()
+  expect cited("She ran. She hid. She sat. " + "She waits. ".repeat(4)) == ["ran hid sat"]
+}
+
+test "a slip carries on past speech, fragments and mixed sentences" {
+  expect cited(
+    four_past + `She sits. "He left." Silence. She knows he lied.` + "\n\nShe eats. He nods."
+  ) == ["sits eats nods"]
+}
+
+table Sentence | text: Str {
+  past         | "She ran. "
+  present      | "She runs. "
+  fragment     | "Night. "
+  speech       | "\"He is here. He was there.\" "
+}
+
+test "tense slips match a plain model" (sentences: List<Sentence>) {
+  tensed = sentences.filter(sentence => sentence is :past | :present)
+  surplus = tensed.sum(sentence => if sentence is :past { 1 } else { -1 })
+  usual: Sentence? = if surplus > 0 {
+    :past
+  } else if surplus < 0 {
+    :present
+  } else {
+    tensed.first()
+  }
+
+  expected = tensed.chunks_by(sentence => sentence).filter(run => run[0] != usual and run.size >= 3)
+
+  telling = told(sentences.map(sentence => sentence.text).join(""))
+  expect telling.tense?.name == usual?.name
+  expect telling.slips.map(slip => slip.sentence_count) == expected.map(run => run.size)
+}

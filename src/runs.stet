@@ -1,0 +1,25 @@
+// Finds sustained departures among a scene's sentences.
+import ./spans { Span }
+
+// How many sentences it takes to make a departure sustained.
+pub type Length = Int where it >= 1
+
+// Whether a sentence departs from the way its scene is told, keeps to it, or doesn't say.
+pub type Stance = departs | keeps | silent
+
+pub fn departure_count(stances: [Stance], run: Span) -> Int {
+  stances[run.from..run.to].count(stance => stance is :departs)
+}
+
+// Returns each stretch between sentences that keep to the scene, if enough of it departs. A stretch
+// includes the keeping sentence that comes before it.
+pub fn sustained(stances: [Stance], length: Length) -> List<Span> {
+  stretches = spans.cut(stances.map(stance => stance is :keeps))
+  stretches.filter(stretch => departure_count(stances, stretch) >= length)
+}
+
+test "a run is ended by a sentence that keeps to the scene, but not by a silent one" {
+  expect sustained([:departs, :departs, :keeps, :departs], 3).is_empty()
+  expect sustained([:keeps, :keeps, :departs, :silent, :departs, :departs, :keeps], 3)
+    == [Span { from: 1, to: 6 }]
+}
