@@ -1,5 +1,7 @@
 // Checks a chapter, a scene at a time. Nothing is carried from one scene to the next.
+import ./drift { Settings }
 import ./italics
+import ./narration
 import ./paragraphs
 import ./quotes
 import ./scenes
@@ -12,15 +14,16 @@ pub data Scene {
   paragraphs: List<Span>,
   voices: List<Voice>,
   faults: List<quotes.Fault>,
+  telling: drift.Telling,
 }
 
 // A scene, and which of the chapter's lines it covers.
 pub data Placed { lines: Span, scene: Scene }
 
-pub fn Scene.has_findings(self) -> Bool { not @faults.is_empty() }
+pub fn Scene.has_findings(self) -> Bool { not @faults.is_empty() or not @telling.slips.is_empty() }
 
 // Each line comes with its line ending.
-pub fn scene(lines: [Str]) -> Scene {
+pub fn scene(lines: [Str], settings: Settings) -> Scene {
   text = lines.flat_map(line => line.char_list())
   heading_size = if lines.first() is some(first) and scenes.is_break(first) {
     first.char_count()
@@ -31,9 +34,11 @@ pub fn scene(lines: [Str]) -> Scene {
   prose = paragraphs.find(text, heading_size)
   quotations = quotes.find(text, prose)
   assigned = voices.assign(text.size, quotations.speech, italics.find(text, prose))
-  Scene { text, paragraphs: prose, voices: assigned, faults: quotations.faults }
+  telling = drift.find(narration.words(narration.only(text, assigned), prose), settings)
+  Scene { text, paragraphs: prose, voices: assigned, faults: quotations.faults, telling }
 }
 
-pub fn chapter(lines: [Str]) -> List<Placed> {
-  scenes.find(lines).map(span => Placed { lines: span, scene: scene(lines[span.from..span.to]) })
+pub fn chapter(lines: [Str], settings: Settings) -> List<Placed> {
+  scenes.find(lines)
+    .map(span => Placed { lines: span, scene: scene(lines[span.from..span.to], settings) })
 }

@@ -4,18 +4,26 @@ import io
 import printf
 import system
 import ./check
+import ./drift
 import ./report
+import ./runs
+import ./verbs { Verbs }
 
 // Finds broken quotation marks in chapters of fiction, and passages that slip out of their scene's
 // tense or person.
 data Options {
   chapters: Chapters,
-  voices: Bool,  // list the speech, thought and narration instead
+  verbs: List<cli.FileOrDash>,  // add this list of verb forms to the built-in one
+  sustained: runs.Length = 3,   // report a departure of this many sentences
+  voices: Bool,                 // list the speech, thought and narration instead
 }
 
 type Chapters = List<cli.FileOrDash> where it.size > 0, "needs a file, or - for standard input"
 
-Options is cli.Cli { chapters as "CHAPTER" }
+Options is cli.Cli {
+  chapters as "CHAPTER"
+  verbs as "--verbs FILE"
+}
 
 type Unreadable { message: Text }
 
@@ -30,12 +38,27 @@ fn read_text(file: cli.FileOrDash) -> Text {
   fail Unreadable { message: "\"{file.text()}\": not plain text in UTF-8" }
 }
 
+fn read_verbs(files: [cli.FileOrDash]) -> Verbs {
+  var known = verbs.built_in()
+  for file in files {
+    list = read_text(file)
+    known.add_list(list) catch e {
+      fail Unreadable { message: "{file.text()}:{e.line_number}: {e.problem.message}" }
+    }
+  }
+
+  known
+}
+
 fn report_trouble(message: Str) -> u8 {
   io.report(trouble_code, "slips: {system.unquoted_line(message)}")
 }
 
 fn main() -> u8 {
   options = cli.read<Options>("slips") catch e { return cli.report(e) }
+  known = read_verbs(options.verbs) catch e { return report_trouble(e.message) }
+  settings = drift.Settings { verbs: known, sustained: options.sustained }
+
   var exit_code: u8 = 0
   for file in options.chapters {
     chapter = read_text(file) catch e {
@@ -44,7 +67,7 @@ fn main() -> u8 {
     }
 
     name = printf.replace_control_chars(file.text())
-    checked = check.chapter(chapter.split_inclusive('\n'))
+    checked = check.chapter(chapter.split_inclusive('\n'), settings)
     output = if options.voices {
       report.separation(name, checked)
     } else {

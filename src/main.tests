@@ -7,8 +7,10 @@ fn with_tool(scene: fn()) {
 
 test "scenes are listed" with scenarios {
   with_tool(() => {
-    expect run_command("one.md")
-      == CommandResult { stdout: "one.md:1:1: scene 1\none.md:3:1: scene 2\n" }
+    expect run_command("one.md") == CommandResult {
+      stdout: "one.md:1:1: scene 1: past tense\none.md:3:1: scene 2: present tense\n",
+    }
+
     expect run_command("-", input: "") == CommandResult {}
   })
 }
@@ -19,6 +21,28 @@ test "a broken quotation gives exit code 1" with scenarios {
     expect result.exit_code == 1
     expect result.stdout.contains("-:1:1: quote: this quotation is never closed\n    \"Go.\n")
     expect run_command("lost.md -", input: "\"Go.").exit_code == 2
+  })
+}
+
+test "--sustained sets how long a slip has to be" with scenarios {
+  with_tool(() => {
+    chapter = "She ran. She hid. She waits."
+    expect run_command("-", input: chapter).exit_code == 0
+    expect run_command("--sustained 1 -", input: chapter).exit_code == 1
+    expect run_command("--sustained 0 -", input: chapter).exit_code == 2
+  })
+}
+
+test "--verbs adds to the verbs that are known" with scenarios {
+  with_tool(() => {
+    write_file("old.txt", "smite smites smote smitten\n")
+    write_file("bad.txt", "walk\nsmite smote\n")
+    expect run_command("-", input: "He smote it.").stdout.contains("tense unknown")
+    expect run_command("--verbs old.txt -", input: "He smote it.").stdout.contains("past tense")
+    expect run_command("--verbs old.txt --verbs bad.txt one.md") == CommandResult {
+      exit_code: 2,
+      stderr: "slips: bad.txt:2: expected one regular verb, or four forms as in: go goes went gone\n",
+    }
   })
 }
 

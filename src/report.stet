@@ -2,11 +2,15 @@
 import printf
 import unicode
 import ./check { Placed }
+import ./drift { Slip, Telling }
 import ./spans { Span }
 import ./voices
 
 // A longer excerpt keeps this many words at each end.
 const excerpt_end_words = 5
+
+// A slip cites this many words, and counts the rest.
+const cited_words = 8
 
 // Turns positions in a scene into lines and columns of its chapter, which count from 1.
 type Locator { first_line: Size, line_starts: List<Int> }
@@ -40,6 +44,45 @@ fn excerpt(text: [Char], span: Span) -> Text {
   printf.replace_control_chars(shown)
 }
 
+fn summary(telling: Telling) -> Text {
+  if telling.tense is some(tense) { "{tense.name} tense" } else { "tense unknown" }
+}
+
+fn slip_message(slip: Slip) -> Text {
+  sentences = slip.sentence_count.with_noun("sentence", "sentences")
+  match slip.departure {
+    :into_tense(tense) =>
+      "tense: {sentences} in the {tense.name} tense, in a scene told in the {tense.other().name}"
+  }
+}
+
+fn citation(text: [Char], clues: [Span], locator: Locator) -> Text {
+  cited =
+    clues.first_items(cited_words).map(clue => "{excerpt(text, clue)} ({locator.place(clue.from)})")
+  if clues.size <= cited_words { return cited.join(", ") }
+
+  last = locator.place(clues[clues.size - 1].from)
+  cited.join(", ") + ", and {clues.size - cited_words} more up to {last}"
+}
+
+data Finding { at: Size, message: Text, evidence: Text }
+
+fn scene_findings(scene: check.Scene, locator: Locator) -> List<Finding> {
+  faults = scene.faults.map(fault => Finding {
+    at: fault.at,
+    message: "quote: {fault.breakage.message}",
+    evidence: excerpt(scene.text, fault.quotation),
+  })
+
+  slips = scene.telling.slips.map(slip => Finding {
+    at: slip.clues[0].from,
+    message: slip_message(slip),
+    evidence: citation(scene.text, slip.clues, locator),
+  })
+
+  (faults + slips).sorted_by(finding => finding.at)
+}
+
 // Lists each scene that has any prose, and then what's wrong in it.
 pub fn findings(name: Str, chapter: [Placed]) -> Text {
   var output = "", number = 0
@@ -48,10 +91,9 @@ pub fn findings(name: Str, chapter: [Placed]) -> Text {
     opening = scene.paragraphs.first() else continue
     locator = Locator(placed)
     number += 1
-    output.add("{name}:{locator.place(opening.from)}: scene {number}\n")
-    for fault in scene.faults {
-      output.add("{name}:{locator.place(fault.at)}: quote: {fault.breakage.message}\n")
-      output.add("    {excerpt(scene.text, fault.quotation)}\n")
+    output.add("{name}:{locator.place(opening.from)}: scene {number}: {summary(scene.telling)}\n")
+    for finding in scene_findings(scene, locator) {
+      output.add("{name}:{locator.place(finding.at)}: {finding.message}\n    {finding.evidence}\n")
     }
   }
 

@@ -1,9 +1,13 @@
-fn checked(chapter: Str) -> List<Placed> { check.chapter(chapter.split_inclusive('\n')) }
+import ./helpers { usual_settings }
+
+fn checked(chapter: Str) -> List<Placed> {
+  check.chapter(chapter.split_inclusive('\n'), usual_settings())
+}
 
 test "a fault is placed by its line, and by characters within the line" {
   expect findings("a", checked("# One\n\nYes.\n***\n***\nZoë said, “Go\nhome.\n")).lines() == [
-    "a:3:1: scene 1",
-    "a:6:1: scene 2",
+    "a:3:1: scene 1: tense unknown",
+    "a:6:1: scene 2: past tense",
     "a:6:11: quote: this quotation is never closed",
     "    “Go home.",
   ]
@@ -28,4 +32,20 @@ test "control characters don't reach the terminal" {
 test "italics are thought, except inside speech" {
   expect separation("a", checked(`*No.* "*Go*."`)).lines()
     == ["a:1:1: thought: [*No.*]", "a:1:6: narration: [ ]", `a:1:7: speech: ["*Go*."]`]
+}
+
+test "findings come in the order of the text, and a slip cites its words" {
+  chapter = "It was. It was. It was.\nIt is. It IS.\nShe waits. \"Go.\n"
+  expect findings("a", checked(chapter)).lines() == [
+    "a:1:1: scene 1: past tense",
+    "a:2:4: tense: 3 sentences in the present tense, in a scene told in the past",
+    "    is (2:4), IS (2:11), waits (3:5)",
+    "a:3:12: quote: this quotation is never closed",
+    "    \"Go.",
+  ]
+}
+
+test "a long slip cites its first words, and says where it ends" {
+  expect findings("a", checked("It was.\n".repeat(10) + "It is.\n".repeat(10)))
+    .ends_with("is (17:4), is (18:4), and 2 more up to 20:4\n")
 }
