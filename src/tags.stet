@@ -17,6 +17,8 @@ pub type Speaker = narrator | he | she | named(Text)
 // `to` is where the tag's two words end.
 pub data Tag { speaker: Speaker, is_reply: Bool, to: Size }
 
+pub fn is_verb(word: Str) -> Bool { speaking_verbs.has(word) or replying_verbs.has(word) }
+
 fn speaker_of(word: Str) -> Speaker? {
   match word {
     "I" => :narrator
@@ -41,9 +43,8 @@ pub fn tag_at(text: [Char], from: Size) -> Tag? {
   (first, middle) = try word_after_space(text, from)
   (second, to) = try word_after_space(text, middle)
   for (subject, verb) in [(first[..], second[..]), (second[..], first[..])] {
-    is_reply = replying_verbs.has(verb)
-    if is_reply or speaking_verbs.has(verb) {
-      return Tag { speaker: try speaker_of(subject), is_reply, to }
+    if is_verb(verb) {
+      return Tag { speaker: try speaker_of(subject), is_reply: replying_verbs.has(verb), to }
     }
   }
 
