@@ -1,19 +1,21 @@
 // Infers how a scene is told, and finds the passages that drift from that.
 import ./narration { Word }
+import ./person
 import ./runs { Stance }
 import ./spans { Span }
+import ./subjects { Sighting }
 import ./tense { Tense }
 import ./verbs { Verbs }
 
 pub data Settings { verbs: Verbs, sustained: runs.Length }
 
-pub type Departure = into_tense(Tense)
+pub type Departure = into_tense(Tense) | into_first_person | out_of_first_person
 
 // `clues` are the words that gave it away, in order.
 pub data Slip { departure: Departure, sentence_count: Int, clues: List<Span> }
 
-// The tense is none if no sentence shows one.
-pub data Telling { tense: Tense?, slips: List<Slip> }
+// The tense or the person is none if no sentence shows one.
+pub data Telling { tense: Tense?, is_first_person: Bool?, slips: List<Slip> }
 
 // One sentence's part in a possible slip. `clues` are indexes of the scene's words.
 data Evidence { stance: Stance, clues: List<Int> }
@@ -52,6 +54,25 @@ fn tense_evidence(clues: [tense.Clue], sentence: Span, prevailing: Tense) -> Evi
   Evidence { stance, clues: clues.map(clue => sentence.from + clue.index) }
 }
 
+fn person_evidence(
+  sightings: [Sighting],
+  sentences: [Span],
+  is_first: Bool,
+  length: runs.Length,
+) -> List<Evidence> {
+  seen = sightings.map(sighting => sighting.subject)
+  stances = if is_first {
+    person.stances_in_first(seen, length)
+  } else {
+    person.stances_outside_first(seen)
+  }
+
+  List.filled_by(sentences.size, i => Evidence {
+    stance: stances[i],
+    clues: sightings[i].clues.map(index => sentences[i].from + index),
+  })
+}
+
 pub fn find(words: [Word], settings: Settings) -> Telling {
   sentences = narration.sentences(words)
   verb_clues = sentences.map(span => tense.clues(words[span.from..span.to], settings.verbs))
@@ -64,5 +85,16 @@ pub fn find(words: [Word], settings: Settings) -> Telling {
     slips += slips_of(:into_tense(usual.other()), evidence, words, settings.sustained)
   }
 
-  Telling { tense: prevailing, slips }
+  sightings = List.filled_by(sentences.size, i => {
+    subjects.sighting(words[sentences[i].from..sentences[i].to], verb_clues[i], settings.verbs)
+  })
+
+  is_first_person = person.is_first(sightings.map(sighting => sighting.subject))
+  if is_first_person is some(is_first) {
+    evidence = person_evidence(sightings, sentences, is_first, settings.sustained)
+    departure: Departure = if is_first { :out_of_first_person } else { :into_first_person }
+    slips += slips_of(departure, evidence, words, settings.sustained)
+  }
+
+  Telling { tense: prevailing, is_first_person, slips }
 }

@@ -52,3 +52,38 @@ test "tense slips match a plain model" (sentences: List<Sentence>) {
   expect telling.tense?.name == usual?.name
   expect telling.slips.map(slip => slip.sentence_count) == expected.map(run => run.size)
 }
+
+const i = "I ran. "
+const she = "She sat. "
+
+test "a scene is in the first person if its narrator is about for most of it" {
+  expect told(i + she.repeat(5)).is_first_person == true
+  expect told(she + she + i).is_first_person == true
+  expect told("{i}{she}{she}{she}".repeat(3)).is_first_person == true
+  expect told(she).is_first_person == false
+  expect told(she.repeat(8) + i).is_first_person == false
+  expect told(i + she.repeat(8)).is_first_person == false
+  expect told(`"I ran." Rain fell.`).is_first_person is none
+}
+
+test "three sentences in the first person are a slip, and scattered ones aren't" {
+  expect cited(she.repeat(4) + i.repeat(3)) == ["I I I"]
+  expect cited(she + she + i.repeat(3) + she + she) == ["I I I"]
+  expect cited(she.repeat(8) + i + she + i + she + she + "Rain hit me. " + she) == ["I I me"]
+  expect cited(she.repeat(8) + i + i).is_empty()
+  expect cited(she.repeat(20) + (i + she.repeat(3)).repeat(3)).is_empty()
+}
+
+test "a narrator may watch and listen to other people" {
+  expect cited(i.repeat(9) + she.repeat(5) + i).is_empty()
+  expect cited(i + `"Yes," she said. "No," said Al. `.repeat(9)).is_empty()
+}
+
+test "a narrator is lost after six sentences, or three that go inside another's head" {
+  expect cited(i.repeat(9) + she.repeat(6) + i) == ["She She She She She She"]
+  expect cited(i.repeat(9) + she + "She wondered why. " + she) == ["She She wondered She"]
+}
+
+test "one passage can slip in both tense and person" {
+  expect cited(four_past + she + she + "I sit. I eat. I nod.") == ["sit eat nod", "I I I"]
+}

@@ -8,7 +8,7 @@ fn with_tool(scene: fn()) {
 test "scenes are listed" with scenarios {
   with_tool(() => {
     expect run_command("one.md") == CommandResult {
-      stdout: "one.md:1:1: scene 1: past tense\none.md:3:1: scene 2: present tense\n",
+      stdout: "one.md:1:1: scene 1: past tense, not first person\none.md:3:1: scene 2: present tense, first person\n",
     }
 
     expect run_command("-", input: "") == CommandResult {}

@@ -45,7 +45,14 @@ fn excerpt(text: [Char], span: Span) -> Text {
 }
 
 fn summary(telling: Telling) -> Text {
-  if telling.tense is some(tense) { "{tense.name} tense" } else { "tense unknown" }
+  tense = if telling.tense is some(usual) { "{usual.name} tense" } else { "tense unknown" }
+  person = match telling.is_first_person {
+    some(true) => "first person"
+    some(false) => "not first person"
+    none => "person unknown"
+  }
+
+  "{tense}, {person}"
 }
 
 fn slip_message(slip: Slip) -> Text {
@@ -53,6 +60,10 @@ fn slip_message(slip: Slip) -> Text {
   match slip.departure {
     :into_tense(tense) =>
       "tense: {sentences} in the {tense.name} tense, in a scene told in the {tense.other().name}"
+    :into_first_person =>
+      "person: {sentences} in the first person, in a scene that isn't told in it"
+    :out_of_first_person =>
+      "person: {sentences} without the narrator, in a scene told in the first person"
   }
 }
 

@@ -6,8 +6,8 @@ fn checked(chapter: Str) -> List<Placed> {
 
 test "a fault is placed by its line, and by characters within the line" {
   expect findings("a", checked("# One\n\nYes.\n***\n***\nZoë said, “Go\nhome.\n")).lines() == [
-    "a:3:1: scene 1: tense unknown",
-    "a:6:1: scene 2: past tense",
+    "a:3:1: scene 1: tense unknown, person unknown",
+    "a:6:1: scene 2: past tense, not first person",
     "a:6:11: quote: this quotation is never closed",
     "    “Go home.",
   ]
@@ -37,7 +37,7 @@ test "italics are thought, except inside speech" {
 test "findings come in the order of the text, and a slip cites its words" {
   chapter = "It was. It was. It was.\nIt is. It IS.\nShe waits. \"Go.\n"
   expect findings("a", checked(chapter)).lines() == [
-    "a:1:1: scene 1: past tense",
+    "a:1:1: scene 1: past tense, not first person",
     "a:2:4: tense: 3 sentences in the present tense, in a scene told in the past",
     "    is (2:4), IS (2:11), waits (3:5)",
     "a:3:12: quote: this quotation is never closed",
@@ -48,4 +48,17 @@ test "findings come in the order of the text, and a slip cites its words" {
 test "a long slip cites its first words, and says where it ends" {
   expect findings("a", checked("It was.\n".repeat(10) + "It is.\n".repeat(10)))
     .ends_with("is (17:4), is (18:4), and 2 more up to 20:4\n")
+}
+
+test "slips of person are worded for each direction" {
+  expect findings("a", checked("He ran. ".repeat(4) + "\nI hid. We ate. My leg hurt.")).lines() == [
+    "a:1:1: scene 1: past tense, not first person",
+    "a:2:1: person: 3 sentences in the first person, in a scene that isn't told in it",
+    "    I (2:1), We (2:8), My (2:16)",
+  ]
+  expect findings("a", checked("I ran. ".repeat(4) + "\nHe hid. He felt ill. Al ate.")).lines() == [
+    "a:1:1: scene 1: past tense, first person",
+    "a:2:1: person: 3 sentences without the narrator, in a scene told in the first person",
+    "    He (2:1), He (2:9), felt (2:12), Al (2:22)",
+  ]
 }

@@ -19,7 +19,7 @@ expect_text() {
 }
 
 printf 'a\nb\n' > in
-printf 'in:1:1: scene 1: tense unknown\n' > expected
+printf 'in:1:1: scene 1: tense unknown, person unknown\n' > expected
 expect_exit 0 "$PROGRAM" in
 diff expected out
 

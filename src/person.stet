@@ -1,0 +1,88 @@
+// Decides whether a scene is told in the first person, and which sentences depart from that.
+//
+// The two directions aren't alike. One "I" can only be the narrator, but a first-person narrator
+// writes "he" and "she" all the time, so only a long absence of the "I" means anything.
+import ./runs { Stance }
+import ./spans { Span }
+import ./subjects { Subject }
+
+// This many sentences about other people are a passage of their own. It's fixed, so that
+// --sustained changes what's reported and not what's inferred.
+const passage_length = 3
+
+// Splits the sentences at each one that shows the narrator, which begins its stretch.
+fn stretches(sentences: [Subject]) -> List<Span> {
+  spans.cut(sentences.map(subject => subject is :narrator))
+}
+
+fn is_about_others(subject: Subject) -> Bool { subject is :inner_life | :somebody | :speech_tag }
+
+// Whether the narrator seems to have left a stretch, and isn't just watching.
+fn loses_narrator(stretch: [Subject], length: runs.Length) -> Bool {
+  count = stretch.count(subject => subject is :inner_life | :somebody)
+  if stretch.has(:inner_life) { count >= length } else { count / 2 >= length }
+}
+
+// Weighs the sentences that are told without the narrator against the rest. A tie goes to the way
+// that the scene opens. Returns none if no sentence is about anybody.
+pub fn is_first(sentences: [Subject]) -> Bool? {
+  people = sentences.filter(subject => subject is not :nobody)
+  if people.is_empty() { return none }
+  first = people.find(:narrator) else return false
+  last = people.find_last(:narrator) else panic("the narrator was just found")
+
+  // Other people frame the scene if it opens with them, before any "I" has been heard.
+  edge_count = first + (people.size - 1 - last)
+  is_framed = first > 0 and edge_count >= passage_length
+  unframed = if is_framed { people[first..last + 1] } else { people[..] }
+  var without_narrator = people.size - unframed.size
+  for span in stretches(unframed) {
+    stretch = unframed[span.from..span.to]
+    if loses_narrator(stretch, passage_length) {
+      without_narrator += stretch.count(is_about_others)
+    }
+  }
+
+  with_narrator = people.size - without_narrator
+  with_narrator > without_narrator or (with_narrator == without_narrator and not is_framed)
+}
+
+// In a first-person scene, sentences about other people depart only where the narrator is lost.
+pub fn stances_in_first(sentences: [Subject], length: runs.Length) -> List<Stance> {
+  var stances = List<Stance>()
+  for span in stretches(sentences) {
+    stretch = sentences[span.from..span.to]
+    is_lost = loses_narrator(stretch, length)
+    for subject in stretch {
+      stances.push(match subject {
+        :narrator => :keeps
+        :inner_life | :somebody => if is_lost { :departs } else { :silent }
+        :speech_tag | :nobody => :silent
+      })
+    }
+  }
+
+  stances
+}
+
+// In any other scene, each "I" departs. A passage that has slipped still mentions other people, so
+// it only ends when they've had a passage of their own.
+pub fn stances_outside_first(sentences: [Subject]) -> List<Stance> {
+  var stances = List<Stance>(), others_since = 0
+  for subject in sentences {
+    if subject is :narrator { others_since = 0 }
+    if is_about_others(subject) { others_since += 1 }
+
+    stances.push(
+      if subject is :narrator {
+        :departs
+      } else if others_since >= passage_length {
+        :keeps
+      } else {
+        :silent
+      }
+    )
+  }
+
+  stances
+}
