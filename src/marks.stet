@@ -4,6 +4,7 @@ import unicode
 import ./letters { is_capitalized, is_dash, is_word_char, word_set }
 import ./markup
 import ./spans { Span }
+import ./tags
 
 // A quotation that opens with one family of marks has to close with the same one.
 pub type Family = double | single
@@ -94,10 +95,12 @@ fn is_clipped_at_start(word: Str, is_mid_sentence: Bool) -> Bool {
     or (is_mid_sentence and maybe_clipped_words.has(word))
 }
 
-// A capital suggests the last word of a title, as in 'Ten Green Bottles'.
-fn is_clipped_at_end(word: Str) -> Bool {
-  not is_capitalized(word)
-    and (word.ends_with("s") or word.ends_with("in") or word is "o" | "an" | "ol" | "th" | "t")
+// `later` is what follows the mark. A capital suggests the last word of a title, as in 'Ten Green
+// Bottles', and a possessive needs something to possess.
+fn is_clipped_at_end(word: Str, later: [Char]) -> Bool {
+  if is_capitalized(word) or tags.tag_at(later, 0) is not none { return false }
+  if word.ends_with("s") { return later.first() is some(c) and c.is_space() }
+  word.ends_with("in") or word is "o" | "an" | "ol" | "th" | "t"
 }
 
 // Returns none for a plain apostrophe.
@@ -105,7 +108,11 @@ fn single_role(earlier: [Char], later: [Char], setting: Setting) -> Role? {
   Setting { shape, before, after, is_mid_sentence } = setting
   if is_word_char(before) {
     if is_word_char(after) { return none }
-    return if is_clipped_at_end(letters.last_word(earlier)) { :may_elide } else { :may_close }
+    return if is_clipped_at_end(letters.last_word(earlier), later) {
+      :may_elide
+    } else {
+      :may_close
+    }
   }
 
   context = facing(before, after)

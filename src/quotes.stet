@@ -72,12 +72,19 @@ fn Quotations.add_unopened(edit self, closer: Mark) {
   @add_broken(:unopened, closer, Span { from, to: closer.at + 1 })
 }
 
-// By custom, a speech goes on if its paragraph is left open and the next begins with a mark.
-fn reopens(opener: Mark, next: Mark) -> Bool {
-  next.paragraph_index == opener.paragraph_index + 1
-    and next.begins_paragraph
-    and next.family == opener.family
-    and next.role is :opens | :either | :may_open
+// Whether the text is a line that ends a sentence, with its line ending.
+fn is_finished_line(text: [Char]) -> Bool {
+  end = text.find('\n') else return false
+  text[end..].all(c => c.is_space())
+    and text[..end].last_where(c => not c.is_space()) is some('.' | '!' | '?' | '…')
+}
+
+// By custom, a speech goes on if its paragraph is left open and the next begins with a mark. In a
+// scene of mixed layout, the two paragraphs may have been taken for two lines of one.
+fn reopens(text: [Char], opener: Mark, next: Mark) -> Bool {
+  if next.family != opener.family or next.role is not :opens | :either | :may_open { return false }
+  if next.paragraph == opener.paragraph { return is_finished_line(text[opener.at..next.at]) }
+  next.paragraph_index == opener.paragraph_index + 1 and next.begins_paragraph
 }
 
 // Returns the tag that follows the last speech so far, if that's in this paragraph.
@@ -88,8 +95,8 @@ fn Quotations.last_tag(self, text: [Char], paragraph: Span) -> tags.Tag? {
 
 // Whether the speech that `opener` leaves open goes on at found[next].
 fn Quotations.goes_on(self, text: [Char], opener: Mark, found: [Mark], next: Size) -> Bool {
-  if next == found.size or not reopens(opener, found[next]) { return false }
-  if tags.swallows_a_tag(text[opener.at..opener.paragraph.to]) { return false }
+  if next == found.size or not reopens(text, opener, found[next]) { return false }
+  if tags.swallows_a_tag(text[opener.at..found[next].at]) { return false }
 
   :closed(closer) = ending(found, next) else return true
   tag = tags.tag_at(text[..found[closer].paragraph.to], found[closer].at + 1) else return true
@@ -146,13 +153,13 @@ fn Quotations.follow(edit self, text: [Char], found: [Mark], first: Size) -> Siz
         @add_broken(:mismatched, opener, through(opener, found[closer]))
         return closer + 1
       }
+      :interrupted(next) | :left_open(next) if @goes_on(text, opener, found, next) => {
+        @add_sound([opener], Span { from: opener.at, to: found[next].at })
+        current = next
+      }
       :interrupted(next) => {
         @add_broken(:unclosed, opener, Span { from: opener.at, to: found[next].at })
         return next
-      }
-      :left_open(next) if @goes_on(text, opener, found, next) => {
-        @add_sound([opener], Span { from: opener.at, to: found[next].at })
-        current = next
       }
       :left_open(next) => {
         if distant_closer(found, opener.family, next) is some(closer) {

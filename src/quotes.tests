@@ -141,3 +141,13 @@ test "markup beside a mark is looked past" {
     == `<i>['Go,']</i> he said of _Argo_'s crew.`
   expect marked(`"*One.*/*"Two."*`) == `["*One.*/*]["Two."]*`
 }
+
+test "a speech can go on in the next line, where other paragraphs have blank lines" {
+  expect marked("Dusk./“One.\n“Two.”") == "Dusk./[“One.\n][“Two.”]"
+  expect marked("Dusk./“One.\nHe sat.\n“Two.”") == "Dusk./[“<unclosed>One.\nHe sat.\n][“Two.”]"
+}
+
+test "a mark after an s closes a speech if it can't be a possessive" {
+  expect marked(`He said, 'no dogs'. She sat.`) == `He said, ['no dogs']. She sat.`
+  expect marked(`'No dogs' he said.`) == `['No dogs'] he said.`
+}
