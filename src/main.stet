@@ -13,9 +13,9 @@ import ./verbs { Verbs }
 // tense or person.
 data Options {
   chapters: Chapters,
-  verbs: List<cli.FileOrDash>,  // add this list of verb forms to the built-in one
-  sustained: runs.Length = 3,   // report a departure of this many sentences
-  voices: Bool,                 // list the speech, thought and narration instead
+  verbs: List<cli.File>,       // add this list of verb forms to the built-in one
+  sustained: runs.Length = 3,  // report a departure of this many sentences
+  voices: Bool,                // list the speech, thought and narration instead
 }
 
 type Chapters = List<cli.FileOrDash> where it.size > 0, "needs a file, or - for standard input"
@@ -30,18 +30,19 @@ type Unreadable { message: Text }
 const findings_code: u8 = 1
 const trouble_code: u8 = 2
 
-fn read_text(file: cli.FileOrDash) -> Text {
-  bytes = io.reader_or_stdin(file.path()).read_all() catch e { fail Unreadable { message: "{e}" } }
+// Reads standard input if there's no path.
+fn read_text(name: Str, path: Path?) -> Text {
+  bytes = io.reader_or_stdin(path).read_all() catch e { fail Unreadable { message: "{e}" } }
 
   // UTF-16 can pass for UTF-8, apart from its zero bytes.
   if bytes.utf8() is some(text) and not bytes.has(0) { return text.trim_prefix("\u{feff}") }
-  fail Unreadable { message: "\"{file.text()}\": not plain text in UTF-8" }
+  fail Unreadable { message: "\"{name}\": not plain text in UTF-8" }
 }
 
-fn read_verbs(files: [cli.FileOrDash]) -> Verbs {
+fn read_verbs(files: [cli.File]) -> Verbs {
   var known = verbs.built_in()
   for file in files {
-    list = read_text(file)
+    list = read_text(file.text(), file.path())
     known.add_list(list) catch e {
       fail Unreadable { message: "{file.text()}:{e.line_number}: {e.problem.message}" }
     }
@@ -61,7 +62,7 @@ fn main() -> u8 {
 
   var exit_code: u8 = 0
   for file in options.chapters {
-    chapter = read_text(file) catch e {
+    chapter = read_text(file.text(), file.path()) catch e {
       exit_code = report_trouble(e.message)
       continue
     }

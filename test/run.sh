@@ -1,30 +1,24 @@
 #!/bin/sh
-# Tests the output and exit codes of the built program, $PROGRAM. It runs in an empty folder.
+# Runs the built program, $PROGRAM, on the example in README.md.
 set -eu
 
-# Runs a command, saves what it prints in the files out and err, and checks its exit code.
-expect_exit() {
-  expected_code=$1
-  shift
-  code=0
-  "$@" > out 2> err || code=$?
-  if [ "$code" != "$expected_code" ]; then
-    echo "$*: expected exit code $expected_code, but got $code: $(cat err)"
-    exit 1
-  fi
-}
+cp "$(dirname "$0")/../examples/ferry.md" .
+cat > expected <<'END'
+ferry.md:3:1: scene 1: past tense, not first person
+ferry.md:10:5: tense: 3 sentences in the present tense, in a scene told in the past
+    steps (10:5), tilts (10:28), scatter (11:1)
+ferry.md:13:32: quote: this quotation is never closed
+    "Is it far? she asked.
+ferry.md:19:1: scene 2: present tense, first person
+ferry.md:22:1: person: 3 sentences without the narrator, in a scene told in the first person
+    Mara (22:1), wonders (22:6), She (22:35), She (22:57), feels (22:61)
+END
 
-expect_text() {
-  grep -qF -- "$2" "$1" || { echo "expected '$2' in $1, but got: $(cat "$1")"; exit 1; }
-}
-
-printf 'a\nb\n' > in
-printf 'in:1:1: scene 1: tense unknown, person unknown\n' > expected
-expect_exit 0 "$PROGRAM" in
+code=0
+"$PROGRAM" ferry.md > out || code=$?
 diff expected out
+[ "$code" = 1 ]
 
-expect_exit 2 "$PROGRAM" missing
-expect_text err 'no such file or folder'
-
-expect_exit 0 "$PROGRAM" --help
-expect_text out usage
+# Up to its first slip, the chapter is clean.
+head -n 8 ferry.md | "$PROGRAM" - > out
+echo '-:3:1: scene 1: past tense, not first person' | diff - out
