@@ -24,6 +24,10 @@ pub fn Scene.has_findings(self) -> Bool { not @faults.is_empty() or not @telling
 
 // Each line comes with its line ending.
 pub fn scene(lines: [Str], settings: Settings) -> Scene {
+  // No character is lost, and each has one voice.
+  claim result.text == lines.flat_map(line => line.char_list())
+  claim result.voices.size == result.text.size
+
   text = lines.flat_map(line => line.char_list())
   heading_size = if lines.first() is some(first) and scenes.is_break(first) {
     first.char_count()
@@ -39,6 +43,13 @@ pub fn scene(lines: [Str], settings: Settings) -> Scene {
 }
 
 pub fn chapter(lines: [Str], settings: Settings) -> List<Placed> {
+  // Each line is in exactly one scene, and a scene's findings come from its own lines alone.
+  claim spans.tiles(result.map(placed => placed.lines), lines.size)
+  claim every placed in result { scenes.is_scene(lines, placed.lines) }
+  claim every placed in result {
+    identical(placed.scene, scene(lines[placed.lines.from..placed.lines.to], settings))
+  }
+
   scenes.find(lines)
     .map(span => Placed { lines: span, scene: scene(lines[span.from..span.to], settings) })
 }

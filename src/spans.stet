@@ -8,6 +8,10 @@ pub fn Span.text_in(self, text: [Char]) -> Text {
   part
 }
 
+pub spec fn covers(spans: [Span], at: Int) -> Bool {
+  any span in spans { span.from <= at < span.to }
+}
+
 // Whether the spans follow one another from 0 to `size`, with no gap, overlap or empty span.
 pub spec fn tiles(spans: [Span], size: Int) -> Bool {
   (spans.first()?.from else 0) == 0

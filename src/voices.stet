@@ -7,6 +7,10 @@ pub type Voice = speech | thought | narration
 pub data Passage { span: Span, voice: Voice }
 
 fn paint(edit voices: [Voice], stretches: [Span], voice: Voice) {
+  claim every at in 0..voices.size {
+    voices[at] == if spans.covers(stretches, at) { voice } else { (old voices)[at] }
+  }
+
   for span in stretches { voices[span.from..span.to].fill(voice) }
 }
 
@@ -14,6 +18,10 @@ fn paint(edit voices: [Voice], stretches: [Span], voice: Voice) {
 // italics inside speech are only emphasis.
 pub fn assign(size: Size, speech: [Span], thoughts: [Span]) -> List<Voice> {
   claim result.size == size
+  claim every at in 0..size { (result[at] is :speech) == spans.covers(speech, at) }
+  claim every at in 0..size {
+    (result[at] is :narration) == not (spans.covers(speech, at) or spans.covers(thoughts, at))
+  }
 
   var voices = List.filled(size, Voice.narration)
   paint(edit voices, thoughts, :thought)
@@ -22,6 +30,12 @@ pub fn assign(size: Size, speech: [Span], thoughts: [Span]) -> List<Voice> {
 }
 
 pub fn passages(voices: [Voice]) -> List<Passage> {
+  // Each character is in exactly one passage, and that passage has its voice.
+  claim spans.tiles(result.map(passage => passage.span), voices.size)
+  claim every passage in result {
+    every at in passage.span.from..passage.span.to { voices[at] == passage.voice }
+  }
+
   changes = List.filled_by(voices.size, at => at > 0 and voices[at] != voices[at - 1])
   spans.cut(changes).map(span => Passage { span, voice: voices[span.from] })
 }
