@@ -45,6 +45,7 @@ pub fn scene(lines: [Str], settings: Settings) -> Scene {
 pub fn chapter(lines: [Str], settings: Settings) -> List<Placed> {
   // Each line is in exactly one scene, and a scene's findings come from its own lines alone.
   claim spans.tiles(result.map(placed => placed.lines), lines.size)
+  claim result.map(placed => placed.lines) == scenes.find(lines)
   claim every placed in result { scenes.is_scene(lines, placed.lines) }
   claim every placed in result {
     identical(placed.scene, scene(lines[placed.lines.from..placed.lines.to], settings))
@@ -52,4 +53,24 @@ pub fn chapter(lines: [Str], settings: Settings) -> List<Placed> {
 
   scenes.find(lines)
     .map(span => Placed { lines: span, scene: scene(lines[span.from..span.to], settings) })
+}
+
+// However one line of prose is changed, as by dropping a quotation mark, every other scene stays
+// where it is and has the same findings.
+pub proof fn other_scenes_are_unaffected(a: [Str], b: [Str], changed: Size, settings: Settings) {
+  require changed < a.size == b.size
+  require every at in 0..a.size { at == changed or a[at] == b[at] }
+  require not scenes.is_break(a[changed]) and not scenes.is_break(b[changed])
+
+  claim if chapter(a, settings) returns before and chapter(b, settings) returns after {
+    before.size == after.size and every index, placed in before {
+      placed.lines.from <= changed < placed.lines.to or identical(placed, after[index])
+    }
+  }
+
+  prove a.map(line => scenes.is_break(line)) == b.map(line => scenes.is_break(line))
+  prove scenes.find(a) == scenes.find(b)
+  prove every span in scenes.find(a) {
+    span.from <= changed < span.to or identical(a[span.from..span.to], b[span.from..span.to])
+  }
 }
