@@ -22,11 +22,49 @@ pub data Placed { lines: Span, scene: Scene }
 
 pub fn Scene.has_findings(self) -> Bool { not @faults.is_empty() or not @telling.slips.is_empty() }
 
+spec fn cites_only_narration(telling: drift.Telling, assigned: [Voice]) -> Bool {
+  every slip in telling.slips {
+    every clue in slip.clues {
+      clue.from < clue.to <= assigned.size
+        and every at in clue.from..clue.to { assigned[at] is :narration }
+    }
+  }
+}
+
+fn telling_of(text: [Char], assigned: [Voice], prose: [Span], settings: Settings) -> drift.Telling {
+  claim cites_only_narration(result, assigned)
+
+  drift.find(narration.words(narration.only(text, assigned), prose), settings)
+}
+
+// Two scenes with the same layout and narration are told alike, whatever is said or thought in
+// them.
+pub proof fn speech_and_thought_are_ignored(
+  a: [Char],
+  b: [Char],
+  assigned: [Voice],
+  prose: [Span],
+  settings: Settings,
+) {
+  require a.size == b.size == assigned.size
+  require every at in 0..a.size { assigned[at] is not :narration or a[at] == b[at] }
+
+  claim if telling_of(a, assigned, prose, settings) returns first
+      and telling_of(b, assigned, prose, settings) returns second {
+    first == second
+  }
+
+  prove narration.only(a, assigned) == narration.only(b, assigned)
+}
+
 // Each line comes with its line ending.
 pub fn scene(lines: [Str], settings: Settings) -> Scene {
   // No character is lost, and each has one voice.
   claim result.text == lines.flat_map(line => line.char_list())
   claim result.voices.size == result.text.size
+
+  claim result.telling == telling_of(result.text, result.voices, result.paragraphs, settings)
+  claim cites_only_narration(result.telling, result.voices)
 
   text = lines.flat_map(line => line.char_list())
   heading_size = if lines.first() is some(first) and scenes.is_break(first) {
@@ -38,7 +76,7 @@ pub fn scene(lines: [Str], settings: Settings) -> Scene {
   prose = paragraphs.find(text, heading_size)
   quotations = quotes.find(text, prose)
   assigned = voices.assign(text.size, quotations.speech, italics.find(text, prose))
-  telling = drift.find(narration.words(narration.only(text, assigned), prose), settings)
+  telling = telling_of(text, assigned, prose, settings)
   Scene { text, paragraphs: prose, voices: assigned, faults: quotations.faults, telling }
 }
 

@@ -29,7 +29,15 @@ fn prevailing_tense(sentences: [Tense?]) -> Tense? {
   sentences[try sentences.find_where(shown => shown is not none)]
 }
 
+pub spec fn cites_only(slip: Slip, words: [Word]) -> Bool {
+  every clue in slip.clues {
+    any word in words { word.span == clue }
+  }
+}
+
 fn slip_of(departure: Departure, run: [Evidence], words: [Word]) -> Slip {
+  claim cites_only(result, words)
+
   departing = run.filter(sentence => sentence.stance is :departs)
   indexes = departing.flat_map(sentence => sentence.clues)
   Slip { departure, sentence_count: departing.size, clues: indexes.map(index => words[index].span) }
@@ -41,6 +49,8 @@ fn slips_of(
   words: [Word],
   length: runs.Length,
 ) -> List<Slip> {
+  claim every slip in result { cites_only(slip, words) }
+
   found = runs.sustained(evidence.map(sentence => sentence.stance), length)
   found.map(run => slip_of(departure, evidence[run.from..run.to], words))
 }
@@ -74,6 +84,8 @@ fn person_evidence(
 }
 
 pub fn find(words: [Word], settings: Settings) -> Telling {
+  claim every slip in result.slips { cites_only(slip, words) }
+
   sentences = narration.sentences(words)
   verb_clues = sentences.map(span => tense.clues(words[span.from..span.to], settings.verbs))
   prevailing = prevailing_tense(verb_clues.map(clues => tense.of_sentence(clues)))

@@ -24,6 +24,10 @@ pub data Word {
 
 pub fn only(text: [Char], voices: [Voice]) -> List<Char> {
   require text.size == voices.size
+  claim result.size == text.size
+  claim every at in 0..text.size {
+    result[at] == if voices[at] is :narration { text[at] } else { blank }
+  }
 
   List.filled_by(text.size, at => if voices[at] is :narration { text[at] } else { blank })
 }
@@ -39,6 +43,9 @@ fn is_in_word(text: [Char], at: Size) -> Bool {
 }
 
 fn word_end(text: [Char], from: Size) -> Size {
+  claim result == from or result <= text.size
+  claim every at in from..result { text[at] != blank }
+
   var to = from
   while to < text.size and is_in_word(text, to) { to += 1 }
   to
@@ -78,8 +85,14 @@ fn word_at(text: [Char], span: Span, paragraph: Span, previous: read Word?) -> W
   }
 }
 
+pub spec fn is_unblanked(text: [Char], span: Span) -> Bool {
+  span.from < span.to <= text.size and every at in span.from..span.to { text[at] != blank }
+}
+
 // `text` has been through `only`.
 pub fn words(text: [Char], paragraphs: [Span]) -> List<Word> {
+  claim every word in result { is_unblanked(text, word.span) }
+
   var found = List<Word>()
   for paragraph in paragraphs {
     var at = paragraph.from
