@@ -22,6 +22,11 @@ data Evidence { stance: Stance, clues: List<Int> }
 
 // A tie goes to the tense that the scene opens in.
 fn prevailing_tense(sentences: [Tense?]) -> Tense? {
+  claim (result is none) == sentences.all(shown => shown is none)
+  claim if result is some(usual) {
+    sentences.count(shown => shown == usual) >= sentences.count(shown => shown == usual.other())
+  }
+
   past_count = sentences.count(shown => shown == :past)
   present_count = sentences.count(shown => shown == :present)
   if past_count > present_count { return :past }
@@ -37,6 +42,7 @@ pub spec fn cites_only(slip: Slip, words: [Word]) -> Bool {
 
 fn slip_of(departure: Departure, run: [Evidence], words: [Word]) -> Slip {
   claim cites_only(result, words)
+  claim result.sentence_count == run.count(sentence => sentence.stance is :departs)
 
   departing = run.filter(sentence => sentence.stance is :departs)
   indexes = departing.flat_map(sentence => sentence.clues)
@@ -49,7 +55,7 @@ fn slips_of(
   words: [Word],
   length: runs.Length,
 ) -> List<Slip> {
-  claim every slip in result { cites_only(slip, words) }
+  claim every slip in result { cites_only(slip, words) and slip.sentence_count >= length }
 
   found = runs.sustained(evidence.map(sentence => sentence.stance), length)
   found.map(run => slip_of(departure, evidence[run.from..run.to], words))
@@ -85,6 +91,7 @@ fn person_evidence(
 
 pub fn find(words: [Word], settings: Settings) -> Telling {
   claim every slip in result.slips { cites_only(slip, words) }
+  claim every slip in result.slips { slip.sentence_count >= settings.sustained }
 
   sentences = narration.sentences(words)
   verb_clues = sentences.map(span => tense.clues(words[span.from..span.to], settings.verbs))

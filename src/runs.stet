@@ -14,6 +14,12 @@ pub fn departure_count(stances: [Stance], run: Span) -> Int {
 // Returns each stretch between sentences that keep to the scene, if enough of it departs. A stretch
 // includes the keeping sentence that comes before it.
 pub fn sustained(stances: [Stance], length: Length) -> List<Span> {
+  claim every run in result {
+    run.to <= stances.size
+      and stances[run.from..run.to].count(stance => stance is :departs) >= length
+      and every at in run.from + 1..run.to { stances[at] is not :keeps }
+  }
+
   stretches = spans.cut(stances.map(stance => stance is :keeps))
   stretches.filter(stretch => departure_count(stances, stretch) >= length)
 }
