@@ -1,0 +1,92 @@
+import ./helpers { usual_settings }
+import ./report
+
+fn checked(text: Str) -> List<Placed> { chapter(text.split_inclusive('\n'), usual_settings()) }
+
+table Marks       | open: Str | close: Str {
+  straight_double | "\""      | "\""
+  curly_double    | "“"       | "”"
+  straight_single | "'"       | "'"
+  curly_single    | "‘"       | "’"
+}
+
+// Sound pieces of a story that's told in the past, and not in the first person. The speech and the
+// thought are in the present and the first person, so any that leaked would be a slip.
+table Piece       | voice: Voice | text: Str {
+  plain           | :narration   | "She left."
+  apostrophes     | :narration   | "The boys' dog didn't see 'em goin' by in '69."
+  wrapped         | :narration   | "He sat\ndown."
+  paragraph_break | :narration   | "\n\n"
+  remark          | :speech      | "<I am here.>"
+  dialect         | :speech      | "<'Tis the boys' dog, an' I'm keepin' 'im.>"
+  cut_off         | :speech      | "<I am—>"
+  emphatic        | :speech      | "<I *am* here!>"
+  long_speech     | :speech      | "<I am here.\n\n<I stay.>"
+  starred         | :thought     | "*I am lost.*"
+  tagged          | :thought     | "<i>I'm lost.</i>"
+  long_thought    | :thought     | "_I am lost.\n\nI stay._"
+}
+
+fn Piece.written(self, marks: Marks) -> Text {
+  if @voice is not :speech { return @text }
+  @text.replace("<", marks.open).replace(">", marks.close)
+}
+
+test "a sound story is separated as it was written, and has no findings" (
+  pieces: List<Piece>,
+  marks: Marks,
+) {
+  var text = "", expected = List<Voice>()
+  for piece in [Piece.plain] + pieces {
+    written = piece.written(marks)
+    text.add(written + " ")
+    expected += List.filled(written.char_count(), piece.voice) + [Voice.narration]
+  }
+
+  found = scene(text.split_inclusive('\n'), Settings { ..usual_settings(), sustained: 1 })
+  expect found.voices == expected
+  expect not found.has_findings()
+}
+
+test "a dropped mark is the only finding, in its own scene" (
+  before: List<Piece>,
+  after: List<Piece>,
+  marks: Marks,
+) {
+  opening = before.map(piece => piece.written(marks) + " ").join("")
+  ending = after.map(piece => " " + piece.written(marks)).join("")
+  broken = each("{marks.open}I am here. She left.", "I am here.{marks.close}")
+  found = checked("{opening}She left. {broken} She left.\n\nHe sat.{ending}\n***\n{opening}")
+
+  expect found[0].scene.faults.size == 1
+  expect found[0].scene.telling.slips.is_empty()
+  expect found[1].scene == checked("***\n{opening}")[0].scene
+}
+
+const scraps: List<Text> =
+  "\"|“|”|'|‘|’|*|_|<i>|</i>|\n|\n\n|\n***\n| | |.|,|—|é|6|em|s|I am |she said|Al |went ".split('|')
+    .map(scrap => "{scrap}")
+
+test "any jumble is checked, and what's cited is where it's said to be" (picks: List<u8>) {
+  text = picks.map(pick => scraps[pick % scraps.size]).join("")
+  found = chapter(text.split_inclusive('\n'), Settings { ..usual_settings(), sustained: 1 })
+  lines = text.split('\n').map(line => line.char_list())
+
+  for entry in report.findings("a", found).lines() {
+    if entry.contains(": quote: ") {
+      [_, line, column, ..] =
+        entry.split(':').map(part => part.to_int() else 0) else panic("no place")
+      expect "\"“”'‘’".char_list().has(lines[line - 1][column - 1])
+    }
+  }
+
+  for placed in found {
+    for fault in placed.scene.faults { expect placed.scene.voices[fault.at] is :speech }
+  }
+}
+
+test "any text is checked" (text: Text) {
+  found = checked(text)
+  expect found.flat_map(placed => placed.scene.text) == text.char_list()
+  _ = report.findings("a", found) + report.separation("a", found)
+}
