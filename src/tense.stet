@@ -126,6 +126,8 @@ fn tense_after_noun(
   known: Verbs,
 ) -> Tense? {
   word = sentence[index]
+  if grammar.is_adverb(word) { return none }
+
   noun = sentence[try grammar.word_before(sentence, index)]
   if word.is_capitalized or not grammar.may_be_noun(noun) or grammar.prepositions.has(word.key) {
     return none

@@ -1,0 +1,68 @@
+#!/usr/bin/env python3
+"""Runs the built program, $PROGRAM, on a very long book and on text that could make it slow."""
+import os
+import pathlib
+import re
+import subprocess
+
+EXAMPLE = (pathlib.Path(__file__).parent.parent / "examples" / "ferry.md").read_text("utf-8")
+
+
+def run(text, *options):
+    # Each run takes well under a second, or else hours if the work grows as the square of the text.
+    done = subprocess.run(
+        [os.environ["PROGRAM"], *options, "-"], input=text.encode(), capture_output=True, timeout=60
+    )
+    assert not done.stderr, done.stderr
+    return done.returncode, done.stdout.decode()
+
+
+def unescape(match):
+    return chr(int(match[2], 16)) if match[2] else {"n": "\n", "\\": "\\"}[match[1]]
+
+
+def check_book():
+    copies = 5000  # about 650,000 words
+    book = EXAMPLE.replace("Mara", "Zoë").replace("\n", "\r\n") * copies
+    code, findings = run(book)
+    assert code == 1
+    for kind in ["quote", "tense", "person"]:
+        assert findings.count(f": {kind}: ") == copies, kind
+
+    lines = book.split("\n")
+    cited = re.findall(r"(\w+) \((\d+):(\d+)\)", findings)
+    assert len(cited) == 8 * copies
+    for word, line, column in cited:
+        assert lines[int(line) - 1][int(column) - 1 :].startswith(word), (word, line, column)
+
+    code, listing = run(book, "--voices")
+    assert code == 0
+    passages = re.findall(r"^-:\d+:\d+: (?:speech|thought|narration): \[(.*)\]$", listing, re.M)
+    assert re.sub(r"\\(n|\\|u\{(\w+)\})", unescape, "".join(passages)) == book
+
+
+def check_repetitive_text():
+    for unit, expected_code in [
+        ('"a ', 1),
+        ('a" ', 1),
+        ("'a\n\nb\n\n", 1),
+        ("x 'a.\" ", 1),
+        ('"A.\n', 1),
+        ("x 'cats' ", 0),
+        ("'em ", 0),
+        ("*a _b ", 0),
+        ("*a\n\n", 0),
+        ("*", 0),
+        ("a", 0),
+        ("slowly ", 0),
+        ("she was ", 0),
+        ("\n", 0),
+    ]:
+        assert run("So. " + unit * 200_000)[0] == expected_code, unit
+
+    assert run("*a _b " * 100_000 + "c* d_ " * 100_000)[0] == 0
+    assert run('"' + "so, 'A " * 200_000 + '."')[0] == 1
+
+
+check_book()
+check_repetitive_text()
