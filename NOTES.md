@@ -4,6 +4,15 @@
 - **Where do the lists of verb forms come from?** The spec doesn't say. An English list is built in,
   and `--verbs FILE` adds to it.
 - **How long is "sustained"?** Three sentences, unless `--sustained N` says otherwise.
+- **Is a paragraph that's left open a mistake, if the next begins with a quotation mark?** That's
+  just how a speech spans paragraphs, so it's accepted unless the tags say otherwise: the open text
+  has a sentence ending like ", she said.", the two tags name different speakers, or the second says
+  "replied". A mark that's forgotten between untagged lines of dialogue is therefore missed.
+- **When has a first-person scene left the first person?** Its narrator may simply be watching. So it
+  takes twice the sustained length about other people, with no "I" and not counting speech tags, or
+  just the sustained length if one sentence goes inside a head ("she wondered").
+- **Should the second and third persons be told apart?** The spec only asks whether a scene is in the
+  first, so they aren't.
 
 ## Rules that must always hold
 1. Every character of my chapter is speech, thought or narration, and only one of them.
@@ -13,3 +22,30 @@
 5. A scene's tense is the one that most of its sentences are in, and only a sustained departure from
    it is reported.
 6. Every finding points to words that are really there, at the line and column that it gives.
+
+## Other rules
+- A heading is narration, but is never checked. A scene with no prose isn't listed or numbered.
+- Each line of a scene is a paragraph, unless at least a fifth of its line breaks are blank lines or
+  fall inside a sentence. Then blank lines and indents separate paragraphs.
+- Quotation marks are part of their speech, and italic markers of their thought. Anything in
+  quotation marks is speech, even a title or inside italics. Any other italics are thought, even
+  emphasis. Bold is neither. « » and dialogue dashes aren't recognized.
+- An unclosed quotation is speech up to the next opening mark of its kind, or the end of its
+  paragraph. An unopened one reaches back to the last speech, or the start of its paragraph.
+- Also reported are a curly mark that faces the wrong way, a double mark closed by a single one or
+  the reverse, and a speech whose later paragraphs don't open with a mark. Straight and curly marks
+  may be mixed.
+- Italics that are never closed are thought to the end of their paragraph, and aren't reported.
+- A straight or opening mark before a word is an apostrophe if that's a number or a known clipped
+  word ('em, 'tis). Before another word of dialect in narration, it has to be typed as ’.
+- A sentence with no verb, with verbs in both tenses, or with only "could" or "would" has no tense.
+  It neither adds to a slip nor ends one.
+- If two tenses or persons tie, the scene is in the one that it opens with.
+- "We", "my" and the like count as the first person, but a sentence that ends ", she thought" doesn't.
+- A scene is in the first person unless most of its sentences about people are in stretches that
+  lack the narrator. `--sustained` doesn't affect that.
+- A slip into the first person ends after three sentences about other people.
+- A slip cites its first eight words, and says how many more there are and where they end.
+- Columns count Unicode characters from 1. A byte-order mark is dropped, and a file that isn't UTF-8
+  is refused. The other chapters are still checked.
+- With `--voices`, broken marks and slips don't affect the exit code.

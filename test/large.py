@@ -22,7 +22,7 @@ def unescape(match):
 
 
 def check_book():
-    copies = 5000  # about 650,000 words
+    copies = 5000  # about 700,000 words
     book = EXAMPLE.replace("Mara", "Zoë").replace("\n", "\r\n") * copies
     code, findings = run(book)
     assert code == 1
