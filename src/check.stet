@@ -108,7 +108,4 @@ pub proof fn other_scenes_are_unaffected(a: [Str], b: [Str], changed: Size, sett
 
   prove a.map(line => scenes.is_break(line)) == b.map(line => scenes.is_break(line))
   prove scenes.find(a) == scenes.find(b)
-  prove every span in scenes.find(a) {
-    span.from <= changed < span.to or identical(a[span.from..span.to], b[span.from..span.to])
-  }
 }

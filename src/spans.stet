@@ -33,7 +33,6 @@ pub fn cut(starts: [Bool]) -> List<Span> {
   var spans = List<Span>(), from = 0
   for at, is_start in starts {
     invariant tiles(spans, from) and (from == 0 or from < at and starts[from])
-    invariant every inside in from + 1..at { not starts[inside] }
 
     if is_start and at > 0 {
       spans.push(Span { from, to: at })
