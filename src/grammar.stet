@@ -63,8 +63,14 @@ pub fn is_function_word(key: Str) -> Bool {
     or adverbs.has(key)
 }
 
+fn is_modal_name(word: Word) -> Bool { word.is_capitalized and word.key is "will" | "may" }
+
+pub fn is_modal(word: Word) -> Bool { modals.has(word.key) and not is_modal_name(word) }
+
 // Whether the word could be the last of a subject, as "Mara" and "door" can but "Mara's" can't.
 pub fn may_be_noun(word: Word) -> Bool {
+  if is_modal_name(word) { return true }
+
   not (is_function_word(word.key) or is_adverb(word) or adjectives.has(word.key))
     and not word.key.ends_with("'s")
     and not word.key[0].is_digit()

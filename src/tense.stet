@@ -34,7 +34,7 @@ fn auxiliary_tense(sentence: [Word], index: Size) -> Tense? {
 
   before = if grammar.word_before(sentence, index) is some(at) { sentence[at].key[..] } else { "" }
   is_misleading = match key {
-    "had" => forms_of_have.has(before) or grammar.modals.has(before)
+    "had" => forms_of_have.has(before)
     "were" | "weren't" => before is "i" | "he" | "she" | "it"  // as if she were
     "am" => before.get(0) is some('0'..='9')
     else => false
@@ -97,7 +97,7 @@ fn could_be_verb(word: Word, known: Verbs) -> Bool {
     and (forms.is_past
       or forms.is_s_form
       or grammar.auxiliaries.has(word.key)
-      or grammar.modals.has(word.key))
+      or grammar.is_modal(word))
 }
 
 // Whether what follows shows that sentence[index] is still part of the subject, as "lights" is in
@@ -168,9 +168,7 @@ fn clue_after_noun(sentence: [Word], limit: Size, known: Verbs) -> Clue? {
   var follows_preposition = false
   for index, word in sentence[..limit] {
     bare = grammar.without_contraction(word.key)
-    if grammar.modals.has(word.key)
-        or grammar.subject_pronouns.has(bare)
-        or word.key.ends_with("'d") {
+    if grammar.is_modal(word) or grammar.subject_pronouns.has(bare) or word.key.ends_with("'d") {
       return none
     }
 

@@ -93,3 +93,12 @@ test "nouns and adjectives aren't taken for verbs" {
     Two steps, heavy steps, a paper cut, a red rose.
     """)
 }
+
+test "Will and May can be people" {
+  expect_clues("""
+    Will walks+ home.
+    May had< left.
+    Will she walk home?
+    Mara will see lights.
+    """)
+}
