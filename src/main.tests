@@ -79,3 +79,100 @@ test "a chapter has to be named" with scenarios {
     expect run_command("--help").stdout.contains("usage")
   })
 }
+
+// Checks all that's printed for a chapter in a.md. Both texts leave out their last line ending.
+fn expect_findings(chapter: Str, findings: Str, exit_code: u8) {
+  with_tool(() => {
+    write_file("a.md", "{chapter}\n")
+    expect run_command("a.md") == CommandResult { exit_code, stdout: "{findings}\n" }
+  })
+}
+
+test "a slip is found when the hero's name ends in s" with scenarios {
+  expect_findings(
+    """
+      James crossed the yard. The shed was locked. James found the key under a brick.
+
+      I stepped into the dark. I smelled oil. I reached for the shelf.
+
+      James came out with the tin. He locked the door. He went back to the house.
+      """,
+    """
+      a.md:1:1: scene 1: past tense, not first person
+      a.md:3:1: person: 3 sentences in the first person, in a scene that isn't told in it
+          I (3:1), I (3:26), I (3:41)
+      """,
+    exit_code: 1,
+  )
+}
+
+test "a slip is found when the hero's name is also a verb" with scenarios {
+  expect_findings(
+    """
+      I wait at the gate. I hold the lamp. I count the stars. I listen.
+
+      Mark wonders about the key. Mark climbs the stairs. Mark opens the door.
+
+      I go home.
+      """,
+    """
+      a.md:1:1: scene 1: present tense, first person
+      a.md:3:1: person: 3 sentences without the narrator, in a scene told in the first person
+          Mark (3:1), wonders (3:6), Mark (3:29), Mark (3:53)
+      """,
+    exit_code: 1,
+  )
+}
+
+test "a name is shown by any two uses, and a possessive is one" with scenarios {
+  expect_findings(
+    """
+      Thomas crossed the yard. The dog ran after Thomas.
+
+      ***
+
+      Agnes opened the gate. The wind took Agnes's hat.
+      """,
+    """
+      a.md:1:1: scene 1: past tense, not first person
+      a.md:5:1: scene 2: past tense, not first person
+      """,
+    exit_code: 0,
+  )
+}
+
+test "a word that's also in lower case isn't a name, and nor is Silence" with scenarios {
+  expect_findings(
+    """
+      Gulls circled the mast. Gulls landed on the rail. The cook fed the gulls.
+
+      ***
+
+      Silence fell. Nothing moved. Silence returned. Nothing happened.
+      """,
+    """
+      a.md:1:1: scene 1: past tense, person unknown
+      a.md:5:1: scene 2: past tense, person unknown
+      """,
+    exit_code: 0,
+  )
+}
+
+test "speech, thought, headings and other scenes don't make a name" with scenarios {
+  expect_findings(
+    """
+      # Gulls
+
+      Gulls circled the mast. "Gulls! Look at the Gulls!" *Gulls again.*
+
+      ***
+
+      Gulls landed on the rail.
+      """,
+    """
+      a.md:3:1: scene 1: past tense, person unknown
+      a.md:7:1: scene 2: past tense, person unknown
+      """,
+    exit_code: 0,
+  )
+}
