@@ -87,3 +87,63 @@ test "a narrator is lost after six sentences, or three that go inside another's 
 test "one passage can slip in both tense and person" {
   expect cited(four_past + she + she + "I sit. I eat. I nod.") == ["sit eat nod", "I I I"]
 }
+
+// Names that could be taken for a plural or a verb, and some that only come close.
+const names: List<Text> =
+  "James Thomas Charles Agnes Holmes O'Connors JONES Mark Hope Pat Chase Ross Rose Drew".words()
+    .map(name => "{name}")
+
+// Parts of sentences about a character, whose name goes in place of the @.
+table Opening | text: Str {
+  alone       | "@"
+  adverb      | "@ slowly"
+  later       | "Then @"
+  joined      | "Mara and @"
+  object      | "Seeing @"
+  after_place | "At the gate @"
+  tag         | "\"Go,\" @"
+  inverted    | "\"Go,\" said @, and"
+  possessive  | "@'s hands"
+  contracted  | "@'d"
+  narrator    | "I"
+  thing       | "The doors"
+}
+
+table Ending | text: Str {
+  past       | "crossed the yard"
+  present    | "opens the door"
+  base       | "walk home"
+  either     | "put it down"
+  auxiliary  | "was late"
+  unlisted   | "glissaded"
+  inward     | "wondered why"
+  speaking   | "says"
+}
+
+// Returns all that's found in a scene, with @ for the name wherever that's cited.
+fn told_of(name: Str, story: Str) -> (Tense?, Bool?, List<Text>) {
+  scene = story.replace("@", name)
+  text = scene.char_list()
+  telling = find(narrated(scene), Settings { ..usual_settings(), sustained: 1 })
+  slips = telling.slips.map(slip => {
+    clues = slip.clues.map(clue => clue.text_in(text).replace(name, "@"))
+    "{slip.departure} {slip.sentence_count} {clues}"
+  })
+
+  (telling.tense, telling.is_first_person, slips)
+}
+
+test "a character who's named twice is read as Tom is, whatever his name" (
+  sentences: List<(Opening, Ending)>,
+  pick: u8,
+) {
+  story = "For @. For @. "
+    + sentences.map(((opening, ending)) => "{opening.text} {ending.text}. ").join("")
+  expect told_of(names[pick % names.size], story) == told_of("Tom", story)
+}
+
+// In a long story, one sentence's part can be hidden by the others.
+test "each sentence about such a character is read as Tom's is" {
+  story = "For @. For @. {each(Opening.all).text} {each(Ending.all).text}."
+  for name in names { expect told_of(name, story) == told_of("Tom", story) }
+}
