@@ -13,15 +13,20 @@
   just the sustained length if one sentence goes inside a head ("she wondered").
 - **Should the second and third persons be told apart?** The spec only asks whether a scene is in the
   first, so they aren't.
+- **Which words are "such as There, Nothing and Silence"?** All that the program's own lists rule out
+  as names, even if they end in s or are verbs: "This", "Fear", "Darkness", and common adjectives such
+  as "Long". So a character called Dawn, Long or Brown isn't recognized.
 
 ## Rules that must always hold
 1. Every character of my chapter is speech, thought or narration, and only one of them.
-2. What my characters say, or think in italics, is never held against me as a slip.
+2. What my characters say, or think in italics, has no bearing on a scene's tense, person or slips.
 3. A quotation mark that I forget changes nothing that's reported about any other scene.
 4. An apostrophe, or a speech that runs over several paragraphs, isn't called a broken quotation.
 5. A scene's tense is the one that most of its sentences are in, and only a sustained departure from
    it is reported.
 6. Every finding points to words that are really there, at the line and column that it gives.
+7. If my scene's narration names a character twice or more, always with a capital, I get the same
+   findings whether he's James, Mark or Tom.
 
 ## Other rules
 - A heading is narration, but is never checked. A scene with no prose isn't listed or numbered.
@@ -41,6 +46,8 @@
 - A sentence with no verb, with verbs in both tenses, or with only "could" or "would" has no tense.
   It neither adds to a slip nor ends one.
 - If two tenses or persons tie, the scene is in the one that it opens with.
+- A contraction ("James'd") is a use of a name, as a possessive is. A name that its scene has twice
+  is singular anywhere in a sentence, except straight after "the", "these" or "those" ("the Smiths").
 - "We", "my" and the like count as the first person, but a sentence that ends ", she thought" doesn't.
 - A scene is in the first person unless most of its sentences about people are in stretches that
   lack the narrator. `--sustained` doesn't affect that.

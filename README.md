@@ -50,6 +50,15 @@ A list of verbs looks like this. The built-in one is verbs/english.txt.
   paragraphs opens each of them with a mark, and closes only the last.
 - **Thought** is in italics: `*so*`, `_so_`, `<i>so</i>` or `<em>so</em>`.
 - **Narration** is all the rest.
+- **A name** begins with a capital, but so does every sentence. So at the start of one, a word that
+  ends in s (James) or is also a verb (Mark) is a name if its own scene's narration has it at least
+  twice, and always with a capital. A possessive ("Agnes's") is one of those uses. Speech, thought,
+  headings and other scenes count neither way. Words such as There, Nothing and Silence aren't names.
+
+That rule has a limit on each side. James isn't recognized at the start of a sentence if his scene
+names him only once, and nor is Mark if it also has "a mark". And a thing that's only ever the first
+word, twice or more ("Doors slammed. Doors opened."), is taken for a person. Like "Mara slam",
+"Doors slam" then shows no tense.
 
 It goes by word lists and word order, so take a slip as a prompt to reread. A deliberate flashback is
 reported like any other change of tense. NOTES.md has the finer rules.
@@ -69,5 +78,6 @@ Only tested, by examples, by generated stories and on a book of 700,000 words:
 - Which lines are scene breaks, and which text is speech or thought.
 - That broken marks are found, and that apostrophes and long speeches aren't taken for them.
 - The tense and person of sentences and scenes, and that sustained slips are found.
+- Which words are names, and that the findings are the same whether a character is James, Mark or Tom.
 - Reading the files, printing the findings with their lines and columns, and that no text crashes
   the program or makes it slow.

@@ -63,6 +63,11 @@ test "a dropped mark is the only finding, in its own scene" (
   expect found[1].scene == checked("***\n{opening}")[0].scene
 }
 
+test "speech, thought, headings and other scenes don't count against a name" {
+  found = checked("A mark.\n# The mark\nMark ran. \"On your mark!\" *Wide of the mark.* Mark hid.")
+  expect found[1].scene.telling.is_first_person == false
+}
+
 const scraps: List<Text> =
   "\"|“|”|'|‘|’|*|_|<i>|</i>|\n|\n\n|\n***\n| | |.|,|—|é|6|em|s|I am |she said|Al |went ".split('|')
     .map(scrap => "{scrap}")

@@ -147,3 +147,12 @@ test "each sentence about such a character is read as Tom's is" {
   story = "For @. For @. {each(Opening.all).text} {each(Ending.all).text}."
   for name in names { expect told_of(name, story) == told_of("Tom", story) }
 }
+
+test "a family or a people is still plural" {
+  expect told("The Smiths walk home. These Smiths never run.").tense == :present
+}
+
+test "words that are never names stay so, however often they begin a sentence" {
+  expect told("{each("Fear", "Darkness", "There", "This")} came. ".repeat(2)).is_first_person
+    is none
+}

@@ -80,6 +80,14 @@ pub fn looks_plural(key: Str) -> Bool {
   key.ends_with("s") and not ["ss", "us", "is", "'s"].any(end => key.ends_with(end))
 }
 
+// A name such as "James" is one person, but "the Smiths" are several.
+pub fn is_plural(sentence: [Word], index: Size) -> Bool {
+  word = sentence[index]
+  if not looks_plural(word.key) { return false }
+  if not word.recurs_capitalized { return true }
+  word_before(sentence, index) is some(at) and sentence[at].key is "the" | "these" | "those"
+}
+
 // Returns "she" for "she'd".
 pub fn without_contraction(key: Str) -> Str { key.cut('\'').0 }
 

@@ -18,6 +18,7 @@ pub data Word {
   span: Span,
   key: Text,  // in lower case, with a straight apostrophe
   is_capitalized: Bool,
+  recurs_capitalized: Bool = false,  // The narration has it twice or more, always with a capital.
   lead: Lead,
   begins_sentence: Bool,
 }
@@ -89,6 +90,26 @@ pub spec fn is_unblanked(text: [Char], span: Span) -> Bool {
   span.from < span.to <= text.size and every at in span.from..span.to { text[at] != blank }
 }
 
+// Returns "agnes" for "agnes's" or "agnes'd", but leaves "o'connor" whole.
+fn stem(key: Str) -> Str {
+  if key.cut_last('\'') is (before, some("s" | "d" | "ll" | "ve")) { before } else { key }
+}
+
+// Returns the stems that are used at least twice, and always with a capital.
+fn capitalized_stems(all: [Word]) -> Set<Text> {
+  var uses = Map<Text, Int>()
+  for word in all {
+    if word.is_capitalized { uses.increment(stem(word.key)) }
+  }
+
+  for word in all {
+    if not word.is_capitalized { uses.swap_remove(stem(word.key)) }
+  }
+
+  uses.retain((_, count) => count >= 2)
+  Set.of(uses.keys())
+}
+
 // `text` has been through `only`.
 pub fn words(text: [Char], paragraphs: [Span]) -> List<Word> {
   claim every word in result { is_unblanked(text, word.span) }
@@ -108,6 +129,8 @@ pub fn words(text: [Char], paragraphs: [Span]) -> List<Word> {
     }
   }
 
+  recurring = capitalized_stems(found)
+  for edit word in found { word.recurs_capitalized = recurring.has(stem(word.key)) }
   found
 }
 

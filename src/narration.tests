@@ -23,3 +23,19 @@ test "speech is left out, and can end a sentence" {
 
 expect narrated(`"Go," she said, and left`).map(word => word.lead)
   == [:other_voice, :space, :pause, :space]
+
+fn recurring(scene: Str) -> Text {
+  narrated(scene).filter(word => word.recurs_capitalized).map(word => word.key).join(" ")
+}
+
+test recurring {
+  "Mark ran."                               => ""
+  "Mark ran. MARK hid."                     => "mark mark"
+  "Agnes’s hat fell. Agnes'd go."           => "agnes's agnes'd"
+  "James ran for James' hat."               => "james james"
+  "A mark. Mark ran. Mark hid."             => ""
+  "Mark ran. Mark hid the mark's edge."     => ""
+  "O'Connors ran. O'Neils hid."             => ""
+  `Mark ran. "Mark!"`                       => ""
+  `Mark ran. "On your mark!" Mark stopped.` => "mark mark"
+}

@@ -55,13 +55,16 @@ fn is_other_pronoun(sentence: [Word], index: Size) -> Bool {
   key is "he" | "she" or (key == "you" and index == 0)
 }
 
-// Every sentence begins with a capital, so there "Rain" and "Doors" have to be ruled out.
+// Every sentence begins with a capital, so there "Rain" and "Doors" have to be ruled out. Only the
+// rest of the scene can tell "Mark" and "James" from them.
 fn is_name(sentence: [Word], index: Size, known: Verbs) -> Bool {
   word = sentence[index]
   word.is_capitalized
     and grammar.may_be_noun(word)
     and not not_names.has(word.key)
-    and (index > 0 or not (known.forms(word.key).is_base or grammar.looks_plural(word.key)))
+    and (index > 0
+      or word.recurs_capitalized
+      or not (known.forms(word.key).is_base or grammar.looks_plural(word.key)))
 }
 
 // Returns the first he, she, you or name that's the subject of a verb.

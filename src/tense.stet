@@ -128,7 +128,8 @@ fn tense_after_noun(
   word = sentence[index]
   if grammar.is_adverb(word) { return none }
 
-  noun = sentence[try grammar.word_before(sentence, index)]
+  noun_index = try grammar.word_before(sentence, index)
+  noun = sentence[noun_index]
   if word.is_capitalized or not grammar.may_be_noun(noun) or grammar.prepositions.has(word.key) {
     return none
   }
@@ -136,7 +137,7 @@ fn tense_after_noun(
   if is_inside_subject(sentence, index, known) { return none }
 
   forms = known.forms(word.key)
-  is_plural = grammar.looks_plural(noun.key)
+  is_plural = grammar.is_plural(sentence, noun_index)
   if forms.is_past and forms.is_base {
     // "Mara put" and "the book lay" are past, but "a paper cut" isn't.
     return if not is_plural and (noun.is_capitalized or not forms.is_participle) {
