@@ -104,6 +104,7 @@ table Opening | text: Str {
   tag         | "\"Go,\" @"
   inverted    | "\"Go,\" said @, and"
   possessive  | "@'s hands"
+  apostrophe  | "@' hands"
   contracted  | "@'d"
   narrator    | "I"
   thing       | "The doors"
@@ -122,7 +123,8 @@ table Ending | text: Str {
 
 // Returns all that's found in a scene, with @ for the name wherever that's cited.
 fn told_of(name: Str, story: Str) -> (Tense?, Bool?, List<Text>) {
-  scene = story.replace("@", name)
+  possessive = if name.lower_ascii().ends_with("s") { "@' " } else { "@'s " }
+  scene = story.replace("@' ", possessive).replace("@", name)
   text = scene.char_list()
   telling = find(narrated(scene), Settings { ..usual_settings(), sustained: 1 })
   slips = telling.slips.map(slip => {

@@ -102,3 +102,10 @@ test "Will and May can be people" {
     Mara will see lights.
     """)
 }
+
+test "a name's possessive can be just an apostrophe" {
+  expect_clues("""
+    James' hands shake+ in James' lap.
+    Agnes' steps on Agnes' stairs woke< her.
+    """)
+}
