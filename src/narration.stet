@@ -110,6 +110,16 @@ fn capitalized_stems(all: [Word]) -> Set<Text> {
   Set.of(uses.keys())
 }
 
+// Marks the words that may be names, and spells out a possessive such as James' in its key.
+fn mark_names(edit all: [Word], text: [Char]) {
+  recurring = capitalized_stems(all)
+  for edit word in all {
+    word.recurs_capitalized = recurring.has(stem(word.key))
+    is_bare_possessive = word.key.ends_with("s") and text.get(word.span.to) is some('\'' | '’')
+    if word.recurs_capitalized and is_bare_possessive { word.key.add("'s") }
+  }
+}
+
 // `text` has been through `only`.
 pub fn words(text: [Char], paragraphs: [Span]) -> List<Word> {
   claim every word in result { is_unblanked(text, word.span) }
@@ -129,8 +139,7 @@ pub fn words(text: [Char], paragraphs: [Span]) -> List<Word> {
     }
   }
 
-  recurring = capitalized_stems(found)
-  for edit word in found { word.recurs_capitalized = recurring.has(stem(word.key)) }
+  mark_names(edit found, text)
   found
 }
 

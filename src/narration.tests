@@ -32,7 +32,7 @@ test recurring {
   "Mark ran."                               => ""
   "Mark ran. MARK hid."                     => "mark mark"
   "Agnes’s hat fell. Agnes'd go."           => "agnes's agnes'd"
-  "James ran for James' hat."               => "james james"
+  "James ran for James' hat."               => "james james's"
   "A mark. Mark ran. Mark hid."             => ""
   "Mark ran. Mark hid the mark's edge."     => ""
   "O'Connors ran. O'Neils hid."             => ""
