@@ -89,9 +89,8 @@ test "one passage can slip in both tense and person" {
 }
 
 // Names that could be taken for a plural or a verb, and some that only come close.
-const names: List<Text> =
-  "James Thomas Charles Agnes Holmes O'Connors JONES Mark Hope Pat Chase Ross Rose Drew".words()
-    .map(name => "{name}")
+const names: List<Text> = "James Thomas Charles Agnes Holmes O'Connors JONES Mark Hope Will May Pat Chase Ross Rose Drew".words()
+  .map(name => "{name}")
 
 // Parts of sentences about a character, whose name goes in place of the @.
 table Opening | text: Str {
@@ -106,6 +105,7 @@ table Opening | text: Str {
   possessive  | "@'s hands"
   apostrophe  | "@' hands"
   contracted  | "@'d"
+  told        | "She tells @ she"
   narrator    | "I"
   thing       | "The doors"
 }

@@ -100,6 +100,9 @@ test "Will and May can be people" {
     May had< left.
     Will she walk home?
     Mara will see lights.
+    She tells+ Will she loved< him.
+    And will they walk home?
+    Will they walk home?
     """)
 }
 
