@@ -49,8 +49,17 @@ fn is_subject_pronoun(sentence: [Word], index: Size) -> Bool {
   if key is "it" | "you" { return grammar.begins_clause(sentence, index) }
   if not grammar.subject_pronouns.has(key) { return false }
 
-  before = sentence[grammar.word_before(sentence, index) else return true].key
-  not grammar.auxiliaries.has(before) and not grammar.modals.has(before)
+  at = grammar.word_before(sentence, index) else return true
+  before = sentence[at]
+
+  // "Will she go?" is a question, but "I told Will she went" isn't.
+  is_modal = if grammar.begins_clause(sentence, at) {
+    grammar.modals.has(before.key)
+  } else {
+    grammar.is_modal(before)
+  }
+
+  not grammar.auxiliaries.has(before.key) and not is_modal
 }
 
 fn looks_past(key: Str) -> Bool {
