@@ -176,3 +176,29 @@ test "speech, thought, headings and other scenes don't make a name" with scenari
     exit_code: 0,
   )
 }
+
+test "a row of stars is a scene break when it's escaped for Markdown" with scenarios {
+  expect_findings(
+    """
+      He left the house. "Go.
+
+      \\* \\* \\*
+
+      She walks. She sits. She waits. Stop," he says.
+
+      \\*\\*\\*
+
+      I ran home.
+      """,
+    """
+      a.md:1:1: scene 1: past tense, not first person
+      a.md:1:20: quote: this quotation is never closed
+          "Go.
+      a.md:5:1: scene 2: present tense, not first person
+      a.md:5:38: quote: this mark closes a quotation that was never opened
+          She walks. She sits. She waits. Stop,"
+      a.md:9:1: scene 3: past tense, first person
+      """,
+    exit_code: 1,
+  )
+}
