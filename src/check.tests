@@ -72,8 +72,10 @@ const scraps: List<Text> =
   "\"|“|”|'|‘|’|*|_|<i>|</i>|\n|\n\n|\n***\n| | |.|,|—|é|6|em|s|I am |she said|Al |went ".split('|')
     .map(scrap => "{scrap}")
 
+fn jumble(picks: [u8]) -> Text { picks.map(pick => scraps[pick % scraps.size]).join("") }
+
 test "any jumble is checked, and what's cited is where it's said to be" (picks: List<u8>) {
-  text = picks.map(pick => scraps[pick % scraps.size]).join("")
+  text = jumble(picks)
   found = chapter(text.split_inclusive('\n'), Settings { ..usual_settings(), sustained: 1 })
   lines = text.split('\n').map(line => line.char_list())
 
@@ -88,6 +90,35 @@ test "any jumble is checked, and what's cited is where it's said to be" (picks: 
   for placed in found {
     for fault in placed.scene.faults { expect placed.scene.voices[fault.at] is :speech }
   }
+}
+
+// Whatever is left open before the line, it must do all that "* * *" does.
+fn expect_break(line: Str, before: [u8], after: [u8]) {
+  opening = "He left. \"Go. {jumble(before)}\n"
+  ending = "\n{jumble(after)} She walks. Stop,\" he says."
+  found = checked(opening + line + ending)
+  expect report.findings("a", found) == report.findings("a", checked(opening + "* * *" + ending))
+
+  alone = checked(line + ending).map(placed => placed.scene)
+  expect found.last_items(alone.size).map(placed => placed.scene) == alone
+}
+
+data Ornament { pick: u8, is_escaped: Bool, is_spaced: Bool }
+
+fn Ornament.written(self) -> Text {
+  shapes = "*-_~#=+•·⁂§◆◇❦—–".char_list()
+  escape = if @is_escaped { `\` } else { "" }
+  space = if @is_spaced { " " } else { "" }
+  "{escape}{shapes[@pick % shapes.size]}{space}"
+}
+
+test "any row of ornaments ends a scene, whichever of them are escaped" (
+  first: Ornament,
+  rest: List<Ornament>,
+  before: List<u8>,
+  after: List<u8>,
+) {
+  expect_break(([first] + rest).map(ornament => ornament.written()).join(""), before, after)
 }
 
 test "any text is checked" (text: Text) {
