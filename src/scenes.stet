@@ -13,8 +13,14 @@ const number_words: Text = """
   seventeen eighteen nineteen twenty thirty forty fifty sixty seventy eighty ninety
   """
 
+// Markdown may have a backslash before any ornament.
 fn is_ornament(line: Str) -> Bool {
-  not line.is_empty() and line.char_list().all(c => c.is_space() or ornaments.has(c))
+  row = line.char_list()
+  not row.is_empty() and every at, c in row {
+    c.is_space()
+      or ornaments.has(c)
+      or (c == '\\' and row.get(at + 1) is some(next) and ornaments.has(next))
+  }
 }
 
 fn is_markdown_heading(line: Str) -> Bool {

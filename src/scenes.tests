@@ -38,6 +38,11 @@ test "prose isn't a break" {
   )
 }
 
+test "a backslash is only part of a row if an ornament follows it" {
+  expect is_break(each(`\* \* \*`, `\***`, `\#`))
+  expect not is_break(each(`\`, `\ * *`, `* * *\`, `\\*`, `\*No.\*`))
+}
+
 test "a scene runs from one break to the next" {
   expect find(["One.", "***", "Two.", "Three."])
     == [Span { from: 0, to: 1 }, Span { from: 1, to: 4 }]
