@@ -202,3 +202,29 @@ test "a row of stars is a scene break when it's escaped for Markdown" with scena
     exit_code: 1,
   )
 }
+
+test "a heading in bold is a scene break, and prose in bold isn't" with scenarios {
+  expect_findings(
+    """
+      He left. He ran. He sat. He ate.
+
+      **Chapter 2**
+
+      She walks. She sits. She waits.
+
+      __Epilogue__
+
+      I stayed. I slept.
+
+      **Part of me wanted to go.**
+
+      I woke.
+      """,
+    """
+      a.md:1:1: scene 1: past tense, not first person
+      a.md:5:1: scene 2: present tense, not first person
+      a.md:9:1: scene 3: past tense, first person
+      """,
+    exit_code: 0,
+  )
+}
