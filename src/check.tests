@@ -121,6 +121,25 @@ test "any row of ornaments ends a scene, whichever of them are escaped" (
   expect_break(([first] + rest).map(ornament => ornament.written()).join(""), before, after)
 }
 
+table Heading | text: Str {
+  numbered    | "Chapter 2"
+  roman       | "PART IV"
+  spelled     | "Scene Twenty-One"
+  titled      | "Chapter 3: The \"Ferry"
+  italic      | "Part Two — The *Ferry*"
+  lone        | "Epilogue"
+  markdown    | "## The Ferry"
+}
+
+test "any heading ends a scene, whether it's plain or bold" (
+  heading: Heading,
+  before: List<u8>,
+  after: List<u8>,
+) {
+  bold = each("", "**", "__")
+  expect_break(" {bold}{heading.text}{bold} \r", before, after)
+}
+
 test "any text is checked" (text: Text) {
   found = checked(text)
   expect found.flat_map(placed => placed.scene.text) == text.char_list()
