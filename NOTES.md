@@ -20,7 +20,8 @@
 ## Rules that must always hold
 1. Every character of my chapter is speech, thought or narration, and only one of them.
 2. What my characters say, or think in italics, has no bearing on a scene's tense, person or slips.
-3. A quotation mark that I forget changes nothing that's reported about any other scene.
+3. A quotation mark that I forget changes nothing that's reported about any other scene, however the
+   breaks between them are spelled.
 4. An apostrophe, or a speech that runs over several paragraphs, isn't called a broken quotation.
 5. A scene's tense is the one that most of its sentences are in, and only a sustained departure from
    it is reported.
@@ -30,6 +31,8 @@
 
 ## Other rules
 - A heading is narration, but is never checked. A scene with no prose isn't listed or numbered.
+- A bold heading may be in several pieces (`**Chapter 2:** **Home**`), or have space inside its
+  markers. A line in italics is thought and not a heading, even if it's also bold (`***Chapter 2***`).
 - Each line of a scene is a paragraph, unless at least a fifth of its line breaks are blank lines or
   fall inside a sentence. Then blank lines and indents separate paragraphs.
 - Quotation marks are part of their speech, and italic markers of their thought. Anything in

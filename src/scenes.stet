@@ -43,13 +43,28 @@ fn is_numbered_heading(line: Str) -> Bool {
   not numbers.is_empty() and numbers.all(is_number)
 }
 
+fn is_heading(line: Str) -> Bool {
+  is_markdown_heading(line)
+    or is_numbered_heading(line)
+    or lone_titles.any(title => title.equals_no_case_ascii(line))
+}
+
+// Returns the line without its markers, if the whole of it is in bold. "**A** b **c**" isn't.
+fn bold_text(line: Str, marker: Str) -> Text? {
+  inside = try (try line.strip_prefix(marker)).strip_suffix(marker)
+
+  // The parts are bold and plain in turn.
+  parts = inside.split_text(marker)
+  is_all_bold = every index, part in parts { index % 2 == 0 or part.is_blank() }
+  if is_all_bold { unicode.trim(parts.join("")) } else { none }
+}
+
 // Whether the line is a heading or a row of ornaments, such as "* * *".
 pub fn is_break(line: Str) -> Bool {
   trimmed = unicode.trim(line)
   is_ornament(trimmed)
-    or is_markdown_heading(trimmed)
-    or is_numbered_heading(trimmed)
-    or lone_titles.any(title => title.equals_no_case_ascii(trimmed))
+    or is_heading(trimmed)
+    or ["**", "__"].any(marker => bold_text(trimmed, marker) is some(text) and is_heading(text))
 }
 
 // Whether these lines are one whole scene of the chapter. A break is its scene's first line.

@@ -43,6 +43,21 @@ test "a backslash is only part of a row if an ornament follows it" {
   expect not is_break(each(`\`, `\ * *`, `* * *\`, `\\*`, `\*No.\*`))
 }
 
+test "a bold line is a break only if all of it is bold, and it would be a heading" {
+  expect is_break(each("**Chapter 2**", "__Epilogue__", "**Chapter 2:** **Home**", "**Epilogue **"))
+  expect not is_break(
+    each(
+      "**Part of me wanted to go.**",
+      "**Chapter 2.** She left.",
+      "**Chapter 2.** She left. **Now.**",
+      "**Chapter 2",
+      "**Chapter 2__",
+      "*Chapter 2*",
+      "***Chapter 2***",
+    )
+  )
+}
+
 test "a scene runs from one break to the next" {
   expect find(["One.", "***", "Two.", "Three."])
     == [Span { from: 0, to: 1 }, Span { from: 1, to: 4 }]
