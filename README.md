@@ -73,12 +73,16 @@ Proved, for any chapter whose check finishes:
   what's said or thought has no bearing on its tense, its person or its slips.
 - Changing one line, as by dropping a quotation mark, changes nothing that's found in any other
   scene, unless that line is or becomes a scene break.
+- The count behind the rule for James and Mark is exact: it picks out just the words that a scene's
+  narration has twice or more, always with a capital. Recognizing a possessive, and then treating
+  such a word as a name, are only tested.
 - Every slip counts at least as many sentences as `--sustained` asks for.
 
 Only tested, by examples, by generated stories and on a book of 700,000 words:
 - Which lines are scene breaks, and which text is speech or thought.
 - That broken marks are found, and that apostrophes and long speeches aren't taken for them.
 - The tense and person of sentences and scenes, and that sustained slips are found.
-- Which words are names, and that the findings are the same whether a character is James, Mark or Tom.
+- Which words are names, and that a character who's named twice gives the same findings whether he's
+  James, Mark or Tom.
 - Reading the files, printing the findings with their lines and columns, and that no text crashes
   the program or makes it slow.

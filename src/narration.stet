@@ -95,14 +95,35 @@ fn stem(key: Str) -> Str {
   if key.cut_last('\'') is (before, some("s" | "d" | "ll" | "ve")) { before } else { key }
 }
 
+spec fn always_recurs_capitalized(all: [Word], key: Str) -> Bool {
+  all.count(word => stem(word.key) == key) >= 2
+    and every word in all { stem(word.key) != key or word.is_capitalized }
+}
+
 // Returns the stems that are used at least twice, and always with a capital.
 fn capitalized_stems(all: [Word]) -> Set<Text> {
+  claim every key: Text { result.has(key) == always_recurs_capitalized(all, key) }
+
   var uses = Map<Text, Int>()
-  for word in all {
+  for at, word in all {
+    invariant every key: Text {
+      (uses.get(key) else 0) == all[..at].count(it => it.is_capitalized and stem(it.key) == key)
+    }
+
     if word.is_capitalized { uses.increment(stem(word.key)) }
   }
 
-  for word in all {
+  spec counted = uses
+  for at, word in all {
+    invariant every key: Text {
+      uses.get(key)
+        == if all[..at].all(it => stem(it.key) != key or it.is_capitalized) {
+          counted.get(key)
+        } else {
+          none
+        }
+    }
+
     if not word.is_capitalized { uses.swap_remove(stem(word.key)) }
   }
 
@@ -112,6 +133,11 @@ fn capitalized_stems(all: [Word]) -> Set<Text> {
 
 // Marks the words that may be names, and spells out a possessive such as James' in its key.
 fn mark_names(edit all: [Word], text: [Char]) {
+  claim all.size == old all.size
+  claim every at, word in old all {
+    all[at].recurs_capitalized == always_recurs_capitalized(old all, stem(word.key))
+  }
+
   recurring = capitalized_stems(all)
   for edit word in all {
     word.recurs_capitalized = recurring.has(stem(word.key))
