@@ -50,8 +50,8 @@
   It neither adds to a slip nor ends one.
 - If two tenses or persons tie, the scene is in the one that it opens with.
 - A contraction ("James'd") is a use of a name, as a possessive is. A name that its scene has twice
-  is singular anywhere in a sentence, except straight after "the", "these" or "those" ("the Smiths").
-  Its possessive may be just an apostrophe ("James' hat").
+  is singular anywhere in a sentence, except straight after "the" ("the Smiths walk"). Its possessive
+  may be just an apostrophe ("James' hat").
 - "We", "my" and the like count as the first person, but a sentence that ends ", she thought" doesn't.
 - A scene is in the first person unless most of its sentences about people are in stretches that
   lack the narrator. `--sustained` doesn't affect that.

@@ -100,6 +100,7 @@ table Opening | text: Str {
   joined      | "Mara and @"
   object      | "Seeing @"
   after_place | "At the gate @"
+  after_these | "Of these @"
   tag         | "\"Go,\" @"
   inverted    | "\"Go,\" said @, and"
   possessive  | "@'s hands"
@@ -151,7 +152,7 @@ test "each sentence about such a character is read as Tom's is" {
 }
 
 test "a family or a people is still plural" {
-  expect told("The Smiths walk home. These Smiths never run.").tense == :present
+  expect told("The Smiths walk home. The Smiths never run.").tense == :present
 }
 
 test "words that are never names stay so, however often they begin a sentence" {

@@ -85,7 +85,7 @@ pub fn is_plural(sentence: [Word], index: Size) -> Bool {
   word = sentence[index]
   if not looks_plural(word.key) { return false }
   if not word.recurs_capitalized { return true }
-  word_before(sentence, index) is some(at) and sentence[at].key is "the" | "these" | "those"
+  word_before(sentence, index) is some(at) and sentence[at].key == "the"
 }
 
 // Returns "she" for "she'd".
