@@ -56,12 +56,18 @@ def check_repetitive_text():
         ("a", 0),
         ("slowly ", 0),
         ("she was ", 0),
+        ("James' ", 0),
         ("\n", 0),
     ]:
         assert run("So. " + unit * 200_000)[0] == expected_code, unit
 
     assert run("*a _b " * 100_000 + "c* d_ " * 100_000)[0] == 0
     assert run('"' + "so, 'A " * 200_000 + '."')[0] == 1
+    assert run("\\* " * 200_000) == (0, "")
+    assert run("**Chapter 2:** " * 200_000) == (0, "")
+
+    many_names = "".join(f"N{i}s ran. N{i}s hid. " for i in range(100_000))
+    assert run(many_names) == (0, "-:1:1: scene 1: past tense, not first person\n")
 
 
 check_book()
