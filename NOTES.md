@@ -16,6 +16,9 @@
 - **Which words are "such as There, Nothing and Silence"?** All that the program's own lists rule out
   as names, even if they end in s or are verbs: "This", "Fear", "Darkness", and common adjectives such
   as "Long". So a character called Dawn, Long or Brown isn't recognized.
+- **Does the mark in James' close a speech in single marks?** Names are only known once the speech is
+  found, so it does if no surer mark follows in its paragraph. That cuts short a speech that spans
+  paragraphs, where Tom's or James's wouldn't, and is a known gap in rule 7.
 
 ## Rules that must always hold
 1. Every character of my chapter is speech, thought or narration, and only one of them.

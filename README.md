@@ -74,8 +74,8 @@ Proved, for any chapter whose check finishes:
 - Changing one line, as by dropping a quotation mark, changes nothing that's found in any other
   scene, unless that line is or becomes a scene break.
 - The count behind the rule for James and Mark is exact: it picks out just the words that a scene's
-  narration has twice or more, always with a capital. Recognizing a possessive, and then treating
-  such a word as a name, are only tested.
+  narration has twice or more, always with a capital. Finding the words, recognizing a possessive,
+  and then treating such a word as a name are only tested.
 - Every slip counts at least as many sentences as `--sustained` asks for.
 
 Only tested, by examples, by generated stories and on a book of 700,000 words:
