@@ -1,13 +1,11 @@
 import ./helpers { usual_settings }
 import ./report
+import ./stories { Marks, Plan }
 
 fn checked(text: Str) -> List<Placed> { chapter(text.split_inclusive('\n'), usual_settings()) }
 
-table Marks       | open: Str | close: Str {
-  straight_double | "\""      | "\""
-  curly_double    | "“"       | "”"
-  straight_single | "'"       | "'"
-  curly_single    | "‘"       | "’"
+fn strictly_checked(text: Str) -> Scene {
+  scene(text.split_inclusive('\n'), Settings { ..usual_settings(), sustained: 1 })
 }
 
 // Sound pieces of a story that's told in the past, and not in the first person. The speech and the
@@ -43,9 +41,31 @@ test "a sound story is separated as it was written, and has no findings" (
     expected += List.filled(written.char_count(), piece.voice) + [Voice.narration]
   }
 
-  found = scene(text.split_inclusive('\n'), Settings { ..usual_settings(), sustained: 1 })
+  found = strictly_checked(text)
   expect found.voices == expected
   expect not found.has_findings()
+}
+
+test "a story of any words is separated as it was written, and has no broken marks" (plan: Plan) {
+  story = stories.written(plan)
+  found = strictly_checked(story.text)
+  expect found.voices == story.voices
+  expect found.faults.is_empty()
+}
+
+// Returns how a scene is told, with the words that its slips cite in place of their positions.
+fn verdict(text: Str) -> (Text, List<Text>) {
+  found = strictly_checked(text)
+  slips = found.telling.slips.map(slip => {
+    "{slip.departure} {slip.sentence_count} {slip.clues.map(clue => clue.text_in(found.text))}"
+  })
+
+  ("{drift.Telling { ..found.telling, slips: [] }}", slips)
+}
+
+test "a story is told the same way, whatever is said or thought in it" (plan: Plan) {
+  expect verdict(stories.written(plan).text)
+    == verdict(stories.written(plan.map(part => part.muted())).text)
 }
 
 test "a dropped mark is the only finding, in its own scene" (
