@@ -47,6 +47,8 @@
   the reverse, and a speech whose later paragraphs don't open with a mark. Straight and curly marks
   may be mixed.
 - Italics that are never closed are thought to the end of their paragraph, and aren't reported.
+  Italics that open inside a speech end with it, so a stray star there ("Oh, *@#!") hides nothing.
+  A marker in a speech closes italics from outside it only if it couldn't open any (`*"Go*," he said`).
 - A straight or opening mark before a word is an apostrophe if that's a number or a known clipped
   word ('em, 'tis). Before another word of dialect in narration, it has to be typed as ’.
 - A sentence with no verb, with verbs in both tenses, or with only "could" or "would" has no tense.

@@ -75,7 +75,8 @@ pub fn scene(lines: [Str], settings: Settings) -> Scene {
 
   prose = paragraphs.find(text, heading_size)
   quotations = quotes.find(text, prose)
-  assigned = voices.assign(text.size, quotations.speech, italics.find(text, prose))
+  thoughts = italics.find(text, prose, quotations.speech)
+  assigned = voices.assign(text.size, quotations.speech, thoughts)
   telling = telling_of(text, assigned, prose, settings)
   Scene { text, paragraphs: prose, voices: assigned, faults: quotations.faults, telling }
 }

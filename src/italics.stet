@@ -38,9 +38,12 @@ fn marker_at(text: [Char], paragraph: Span, at: Size) -> Marker? {
   }
 }
 
+// `speech_end` is where the speech ends, if the italics opened inside one.
+data Opener { from: Size, speech_end: Size? }
+
 type Finder {
   thoughts: List<Span> = [],
-  openers: Map<Style, List<Size>> = Map(),  // where each style is open, innermost last
+  openers: Map<Style, List<Opener>> = Map(),  // where each style is open, innermost last
 }
 
 // Adds a thought that ends after all the others, and merges it with any that it overlaps.
@@ -54,37 +57,51 @@ fn Finder.add(edit self, thought: Span) {
   @thoughts.push(Span { from, to: thought.to })
 }
 
-fn Finder.take_marker(edit self, marker: Marker, paragraph: Span) {
+fn speech_at(speech: [Span], at: Size) -> Span? {
+  span = try speech.get(speech.partition_point(span => span.to <= at))
+  if span.from <= at { span } else { none }
+}
+
+// `speech` is the one that the marker is in.
+fn Finder.take_marker(edit self, marker: Marker, paragraph: Span, speech: Span?) {
   edit openers = @openers.get_or_insert(marker.style, [])
+
+  // Italics that open in a speech end with it, though their marker may be just outside: "*Go,"*
+  while openers.last()?.speech_end is some(end) and end < marker.span.from { _ = openers.pop() }
+
+  // A marker that could do either doesn't close italics from outside its paragraph or its speech.
+  edge = max(paragraph.from, speech?.from else 0)
   if marker.can_close
-      and openers.last() is some(from)
-      and (from >= paragraph.from or not marker.can_open) {
+      and openers.last()?.from is some(from)
+      and (from >= edge or not marker.can_open) {
     _ = openers.pop()
     @add(Span { from, to: marker.span.to })
   } else if marker.can_open {
     // A paragraph that opens its own italics isn't inside an earlier paragraph's.
     if marker.span.from == paragraph.from { openers.clear() }
-    openers.push(marker.span.from)
+    openers.push(Opener { from: marker.span.from, speech_end: speech?.to })
   }
 }
 
-// Italics that are still open last at least to the end of the paragraph that they began in.
+// Italics that are still open last at least to the end of the paragraph that they began in, unless
+// they began in a speech.
 fn Finder.end_paragraph(edit self, paragraph: Span) {
   for style in Style.all {
     openers = @openers.get(style) else continue
-    from = openers.get(openers.partition_point(at => at < paragraph.from)) else continue
+    own = openers[openers.partition_point(opener => opener.from < paragraph.from)..]
+    from = own.first_where(opener => opener.speech_end is none)?.from else continue
     @add(Span { from, to: paragraph.to })
   }
 }
 
 // Returns the thoughts in order, with their markers.
-pub fn find(text: [Char], paragraphs: [Span]) -> List<Span> {
+pub fn find(text: [Char], paragraphs: [Span], speech: [Span]) -> List<Span> {
   var finder = Finder {}
   for paragraph in paragraphs {
     var at = paragraph.from
     while at < paragraph.to {
       if marker_at(text, paragraph, at) is some(marker) {
-        finder.take_marker(marker, paragraph)
+        finder.take_marker(marker, paragraph, speech_at(speech, at))
         at = marker.span.to
       } else {
         at += 1

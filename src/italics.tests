@@ -1,8 +1,10 @@
 import ./paragraphs
+import ./quotes
 
 fn thoughts(scene: Str) -> List<Text> {
   text = scene.char_list()
-  find(text, paragraphs.find(text, 0)).map(thought => thought.text_in(text))
+  prose = paragraphs.find(text, 0)
+  find(text, prose, quotes.find(text, prose).speech).map(thought => thought.text_in(text))
 }
 
 test "each way to write italics" {
@@ -25,4 +27,15 @@ test "a thought can span paragraphs" {
 
 test "italics that are never closed end with their paragraph" {
   expect thoughts("*One.\n\nShe sat.\n\n*Two.* A note.*") == ["*One.", "*Two.*"]
+}
+
+test "italics that open in a speech end with it" {
+  expect thoughts(`"Oh, *@#! it," he says. He sits.`).is_empty()
+  expect thoughts(`"Open _config," he says. "A note_" He sits.`).is_empty()
+  expect thoughts(`*He said "*@#!" and I go.* He sits.`) == [`*He said "*@#!" and I go.*`]
+}
+
+test "italics may overlap the edge of a speech" {
+  expect thoughts(`"*Go"*, he says.`) == [`*Go"*`]
+  expect thoughts(`*"Go*," he says.`) == [`*"Go*`]
 }

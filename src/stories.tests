@@ -26,7 +26,8 @@ const plain_words = listed(
 const any_words = plain_words + listed("12|'em|’tis|'Twas|'69")
 
 // [ and ] stand for the marks of a quotation inside the speech.
-const spoken_words = any_words + listed("*so*|_so_|<i>so</i>|**so**|[Go.]|[so]")
+const spoken_words =
+  any_words + listed("*so*|_so_|<i>so</i>|**so**|*@#!|_config|<i>so|note*|[Go.]|[so]")
 
 pub table Gap | text: Str {
   space       | " "

@@ -53,6 +53,8 @@ def check_repetitive_text():
         ("*a _b ", 0),
         ("*a\n\n", 0),
         ("*", 0),
+        ('"*a" ', 0),
+        ('*a "*b"\n\n', 0),
         ("a", 0),
         ("slowly ", 0),
         ("she was ", 0),
