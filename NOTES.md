@@ -19,6 +19,10 @@
 - **Does the mark in James' close a speech in single marks?** Names are only known once the speech is
   found, so it does if no surer mark follows in its paragraph. That cuts short a speech that spans
   paragraphs, where Tom's or James's wouldn't, and is a known gap in rule 7.
+- **Does the mark in 'Tis, 'Cause or '69 open a speech?** It looks just like an apostrophe. So it does
+  only if it begins a sentence, and a sure closing mark follows in its paragraph before any sure
+  opening one. Of several, the first opens. So where a speech that spans paragraphs begins that way,
+  its first paragraph is taken for narration, which is a known gap in rule 2.
 
 ## Rules that must always hold
 1. Every character of my chapter is speech, thought or narration, and only one of them.

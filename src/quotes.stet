@@ -67,6 +67,12 @@ fn Quotations.add_sound(edit self, own_marks: [Mark], quotation: Span) {
   }
 }
 
+// Adds a speech in place of the quotations that turn out to be inside it.
+fn Quotations.add_enclosing(edit self, opener: Mark, closer: Mark) {
+  while @speech.last() is some(inner) and inner.from > opener.at { _ = @speech.pop() }
+  @add_sound([opener, closer], through(opener, closer))
+}
+
 fn Quotations.add_unopened(edit self, closer: Mark) {
   from = max(closer.paragraph.from, @speech.last()?.to else 0)
   @add_broken(:unopened, closer, Span { from, to: closer.at + 1 })
@@ -178,7 +184,7 @@ pub fn find(text: [Char], paragraphs: [Span]) -> Quotations {
   found = marks.find(text, paragraphs)
   var quotations = Quotations {}, next: Size = 0
 
-  // The first mark since the last quotation that may yet prove to have opened one.
+  // The first mark since the last quotation of its family that may yet prove to have opened one.
   var doubtful: Mark? = none
   while next < found.size {
     mark = found[next]
@@ -186,13 +192,13 @@ pub fn find(text: [Char], paragraphs: [Span]) -> Quotations {
 
     match mark.role {
       :opens | :either => {
-        doubtful = none
+        if doubtful?.family == mark.family { doubtful = none }
         next = quotations.follow(text, found, next)
         continue
       }
       :closes => {
         if doubtful.take() is some(opener) and opener.family == mark.family {
-          quotations.add_sound([opener, mark], through(opener, mark))
+          quotations.add_enclosing(opener, mark)
         } else {
           quotations.add_unopened(mark)
         }

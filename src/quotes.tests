@@ -108,6 +108,12 @@ test "a quotation inside a speech is part of it" {
   expect marked(`"'One./"'Two.'"`) == `["'One./]["'Two.'"]`
 }
 
+test "a speech that opens like a clipped word may have a quotation inside it" {
+  expect marked(`'Cause he said "go" to me,' she said.`)
+    == `['Cause he said "go" to me,'] she said.`
+  expect marked(`'Twas night. "Go," he said.`) == `'Twas night. ["Go,"] he said.`
+}
+
 test "a quotation that closes with the wrong kind of mark ends there" {
   expect marked(`"Go,' she said. "Now."`) == `["<mismatched>Go,'] she said. ["Now."]`
   expect marked(`'Go," she said./'No.'`) == `['<mismatched>Go,"] she said./['No.']`

@@ -16,18 +16,22 @@ pub table Italics | open: Str | close: Str {
   em              | "<EM>"    | "</EM>"
 }
 
-fn listed(words: Str) -> List<Text> { words.split('|').map(word => "{word}") }
+// The kinds of word. [ and ] stand for the marks of a quotation inside a speech.
+pub table Kind | is_only_spoken: Bool | words: Str {
+  person       | false                | "I|She|Mara|we|my|he|I'm|James's|O'Brien|Zoë"
+  verb         | false                | "ran|waits|is|was|wondered|didn't|didn’t"
+  other        | false                | "the boys' dog|goin' by|(so)|snake_case|f*ck|half-open|rock'n'roll"
+  clipped      | false                | "'em|12|’tis|'Twas|'69"
+  markup       | true                 | "*so*|*@#!|_so_|_config|<i>so</i>|<i>so|note*|**so**"
+  quotation    | true                 | "[Go.]|[so]"
+}
 
-const plain_words = listed(
-  "I|I'm|we|my|She|he|Mara|James's|O'Brien|Zoë|is|was|waits|ran|wondered|didn't|didn’t|half-open"
-    + "|the door|(so)|snake_case|f*ck|the boys' dog|goin' by|rock'n'roll"
-)
+pub data Word { kind: Kind, pick: u8 }
 
-const any_words = plain_words + listed("12|'em|’tis|'Twas|'69")
-
-// [ and ] stand for the marks of a quotation inside the speech.
-const spoken_words =
-  any_words + listed("*so*|_so_|<i>so</i>|**so**|*@#!|_config|<i>so|note*|[Go.]|[so]")
+fn Word.written(self) -> Text {
+  choices = @kind.words.split('|').list()
+  choices[@pick % choices.size]
+}
 
 pub table Gap | text: Str {
   space       | " "
@@ -47,26 +51,30 @@ pub table Stop | text: Str {
   trailing     | "…"
 }
 
-pub data Phrase { first: u8, rest: LaterWords, stop: Stop }
-pub type LaterWords = List<(Gap, u8)> where it.size <= 6
+pub data Phrase { first: Word, rest: LaterWords, stop: Stop }
+pub type LaterWords = List<(Gap, Word)> where it.size <= 6
 
-fn Phrase.written(self, openings: [Text], words: [Text]) -> Text {
-  rest = @rest.map(((gap, pick)) => gap.text + words[pick % words.size])
-  openings[@first % openings.size] + rest.join("") + @stop.text
+fn Phrase.written(self, write: fn(Word) -> Text) -> Text {
+  write(@first) + @rest.map(((gap, word)) => gap.text + write(word)).join("") + @stop.text
 }
 
-fn Phrase.unspoken(self) -> Text { @written(any_words, any_words) }
+fn Phrase.unspoken(self) -> Text {
+  @written(word => if word.kind.is_only_spoken { "so" } else { word.written() })
+}
 
 // A single mark before a number or a clipped word may be an apostrophe, as NOTES.md says. So a
-// speech in single marks doesn't open with one.
+// speech in single marks only opens with one as `dialect` does, in a paragraph of its own.
 fn Phrase.spoken(self, marks: Marks) -> Text {
-  openings = if marks is :straight_single | :curly_single { plain_words } else { spoken_words }
-  @written(openings, spoken_words).replace("[", marks.inner_open).replace("]", marks.inner_close)
+  is_doubtful = marks is :straight_single | :curly_single and @first.kind is :clipped
+  text =
+    @written(word => word.written()).replace("[", marks.inner_open).replace("]", marks.inner_close)
+  if is_doubtful { "So {text}" } else { text }
 }
 
 pub type Part =
   | narration(Phrase)
   | speech(Marks, Phrase)
+  | dialect(Marks, Phrase)
   | long_speech(Marks, Phrase, Phrase)
   | thought(Italics, Phrase)
   | long_thought(Italics, Phrase, Phrase)
@@ -76,6 +84,7 @@ fn Part.written(self) -> (Text, Voice) {
   match self {
     :narration(phrase) => (phrase.unspoken(), :narration)
     :speech(marks, phrase) => ("{marks.open}{phrase.spoken(marks)}{marks.close}", :speech)
+    :dialect(marks, phrase) => ("{marks.open}Tis {phrase.spoken(marks)}{marks.close}", :speech)
     :long_speech(marks, one, two) =>
       ("{marks.open}{one.spoken(marks)}\n\n{marks.open}{two.spoken(marks)}{marks.close}", :speech)
     :thought(style, phrase) => ("{style.open}{phrase.unspoken()}{style.close}", :thought)
@@ -87,10 +96,11 @@ fn Part.written(self) -> (Text, Voice) {
 
 // Returns the part with one fixed word in place of whatever is said or thought.
 pub fn Part.muted(self) -> Part {
-  word = Phrase { first: 0, rest: [], stop: :full }
+  word = Phrase { first: Word { kind: :person, pick: 0 }, rest: [], stop: :full }
   match self {
     :narration(_) | :new_paragraph => self
     :speech(_, _) => :speech(:curly_double, word)
+    :dialect(_, _) => :dialect(:curly_double, word)
     :long_speech(_, _, _) => :long_speech(:curly_double, word, word)
     :thought(_, _) => :thought(:star, word)
     :long_thought(_, _, _) => :long_thought(:star, word, word)
@@ -101,14 +111,20 @@ pub type Plan = List<Part> where it.size <= 30
 
 pub data Story { text: Text, voices: List<Voice> }
 
+fn Story.add(edit self, text: Str, voice: Voice) {
+  @text.add(text)
+  @voices += List.filled(text.char_count(), voice)
+}
+
 pub fn written(plan: [Part]) -> Story {
-  var text = "Dusk.\n\n"
-  var expected = List.filled(text.size, Voice.narration)
+  var story = Story { text: "", voices: [] }
+  story.add("Dusk.\n\n", :narration)
   for part in plan {
-    (words, voice) = part.written()
-    text.add(words + " ")
-    expected += List.filled(words.char_count(), voice) + [Voice.narration]
+    if part is :dialect(_, _) { story.add("\n\n", :narration) }
+    (text, voice) = part.written()
+    story.add(text, voice)
+    story.add(" ", :narration)
   }
 
-  Story { text, voices: expected }
+  story
 }
