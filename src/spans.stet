@@ -8,8 +8,17 @@ pub fn Span.text_in(self, text: [Char]) -> Text {
   part
 }
 
+pub spec fn Span.includes(self, inner: Span) -> Bool { @from <= inner.from and inner.to <= @to }
+
 pub spec fn covers(spans: [Span], at: Int) -> Bool {
   any span in spans { span.from <= at < span.to }
+}
+
+// Whether each span ends before any later one begins.
+pub spec fn are_in_order(spans: [Span]) -> Bool {
+  every j in 0..spans.size {
+    every i in 0..j { spans[i].to <= spans[j].from }
+  }
 }
 
 // Whether the spans follow one another from 0 to `size`, with no gap, overlap or empty span.
@@ -23,7 +32,8 @@ pub spec fn tiles(spans: [Span], size: Int) -> Bool {
 // Cuts the positions from 0 to `starts.size` into spans. One begins at 0, and another wherever
 // `starts` is true.
 pub fn cut(starts: [Bool]) -> List<Span> {
-  claim tiles(result, starts.size)
+  claim tiles(result, starts.size) and are_in_order(result)
+  claim every at in 0..starts.size { covers(result, at) }
   claim every span in result { span.from == 0 or starts[span.from] }
   claim every span in result { span.to == starts.size or starts[span.to] }
   claim every span in result {
