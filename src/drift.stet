@@ -3,7 +3,7 @@ import ./narration { Word }
 import ./person
 import ./runs { Stance }
 import ./spans { Span }
-import ./subjects { Sighting }
+import ./subjects { Subject }
 import ./tense { Tense }
 import ./verbs { Verbs }
 
@@ -17,8 +17,41 @@ pub data Slip { departure: Departure, sentence_count: Int, clues: List<Span> }
 // The tense or the person is none if no sentence shows one.
 pub data Telling { tense: Tense?, is_first_person: Bool?, slips: List<Slip> }
 
-// One sentence's part in a possible slip. `clues` are indexes of the scene's words.
-data Evidence { stance: Stance, clues: List<Int> }
+// What one sentence shows of its tense and its subject, and the words that show each.
+data Reading { tense: Tense?, tense_clues: List<Span>, subject: Subject, subject_clues: List<Span> }
+
+fn Reading.clues(self, departure: Departure) -> [Span] {
+  if departure is :into_tense(_) { @tense_clues } else { @subject_clues }
+}
+
+spec fn are_words(clues: [Span], words: [Word]) -> Bool {
+  every clue in clues {
+    any word in words { word.span == clue }
+  }
+}
+
+pub spec fn cites_only(slip: Slip, words: [Word]) -> Bool { are_words(slip.clues, words) }
+
+fn read_sentence(sentence: [Word], known: Verbs) -> Reading {
+  claim are_words(result.tense_clues, sentence) and are_words(result.subject_clues, sentence)
+
+  verb_clues = tense.clues(sentence, known)
+  sighting = subjects.sighting(sentence, verb_clues, known)
+  Reading {
+    tense: tense.of_sentence(verb_clues),
+    tense_clues: verb_clues.map(clue => sentence[clue.index].span),
+    subject: sighting.subject,
+    subject_clues: sighting.clues.map(index => sentence[index].span),
+  }
+}
+
+fn read_sentences(words: [Word], known: Verbs) -> List<Reading> {
+  claim every sentence in result {
+    are_words(sentence.tense_clues, words) and are_words(sentence.subject_clues, words)
+  }
+
+  narration.sentences(words).map(span => read_sentence(words[span.from..span.to], known))
+}
 
 // A tie goes to the tense that the scene opens in.
 fn prevailing_tense(sentences: [Tense?]) -> Tense? {
@@ -34,86 +67,73 @@ fn prevailing_tense(sentences: [Tense?]) -> Tense? {
   sentences[try sentences.find_where(shown => shown is not none)]
 }
 
-pub spec fn cites_only(slip: Slip, words: [Word]) -> Bool {
+spec fn cites_only_clues(slip: Slip, sentences: [Reading]) -> Bool {
   every clue in slip.clues {
-    any word in words { word.span == clue }
+    any sentence in sentences { sentence.clues(slip.departure).has(clue) }
   }
 }
 
-fn slip_of(departure: Departure, run: [Evidence], words: [Word]) -> Slip {
-  claim cites_only(result, words)
-  claim result.sentence_count == run.count(sentence => sentence.stance is :departs)
+fn slip_of(departure: Departure, sentences: [Reading], stances: [Stance], run: Span) -> Slip {
+  claim result.sentence_count == runs.departure_count(stances, run)
+  claim cites_only_clues(result, sentences)
 
-  departing = run.filter(sentence => sentence.stance is :departs)
-  indexes = departing.flat_map(sentence => sentence.clues)
-  Slip { departure, sentence_count: departing.size, clues: indexes.map(index => words[index].span) }
+  var clues = List<Span>()
+  for at in run.from..run.to {
+    if stances[at] is :departs { clues.extend(sentences[at].clues(departure)) }
+  }
+
+  Slip { departure, sentence_count: runs.departure_count(stances, run), clues }
 }
 
 fn slips_of(
   departure: Departure,
-  evidence: [Evidence],
-  words: [Word],
+  sentences: [Reading],
+  stances: [Stance],
   length: runs.Length,
 ) -> List<Slip> {
-  claim every slip in result { cites_only(slip, words) and slip.sentence_count >= length }
-
-  found = runs.sustained(evidence.map(sentence => sentence.stance), length)
-  found.map(run => slip_of(departure, evidence[run.from..run.to], words))
-}
-
-fn tense_evidence(clues: [tense.Clue], sentence: Span, prevailing: Tense) -> Evidence {
-  stance: Stance = match tense.of_sentence(clues) {
-    none => :silent
-    some(shown) => if shown == prevailing { :keeps } else { :departs }
+  claim every slip in result {
+    slip.sentence_count >= length and cites_only_clues(slip, sentences)
   }
 
-  Evidence { stance, clues: clues.map(clue => sentence.from + clue.index) }
+  runs.sustained(stances, length).map(run => slip_of(departure, sentences, stances, run))
 }
 
-fn person_evidence(
-  sightings: [Sighting],
-  sentences: [Span],
-  is_first: Bool,
-  length: runs.Length,
-) -> List<Evidence> {
-  seen = sightings.map(sighting => sighting.subject)
-  stances = if is_first {
-    person.stances_in_first(seen, length)
-  } else {
-    person.stances_outside_first(seen)
+fn tense_stance(shown: Tense?, usual: Tense) -> Stance {
+  if shown is none { :silent } else if shown == usual { :keeps } else { :departs }
+}
+
+fn judge(sentences: [Reading], length: runs.Length) -> Telling {
+  claim every slip in result.slips {
+    slip.sentence_count >= length and cites_only_clues(slip, sentences)
   }
 
-  List.filled_by(sentences.size, i => Evidence {
-    stance: stances[i],
-    clues: sightings[i].clues.map(index => sentences[i].from + index),
-  })
+  var slips = List<Slip>()
+  tenses = sentences.map(sentence => sentence.tense)
+  prevailing = prevailing_tense(tenses)
+  if prevailing is some(usual) {
+    stances = tenses.map(shown => tense_stance(shown, usual))
+    slips += slips_of(:into_tense(usual.other()), sentences, stances, length)
+  }
+
+  seen = sentences.map(sentence => sentence.subject)
+  is_first_person = person.is_first(seen)
+  if is_first_person == true {
+    slips += slips_of(
+      :out_of_first_person,
+      sentences,
+      person.stances_in_first(seen, length),
+      length,
+    )
+  } else if is_first_person == false {
+    slips += slips_of(:into_first_person, sentences, person.stances_outside_first(seen), length)
+  }
+
+  Telling { tense: prevailing, is_first_person, slips }
 }
 
 pub fn find(words: [Word], settings: Settings) -> Telling {
   claim every slip in result.slips { cites_only(slip, words) }
   claim every slip in result.slips { slip.sentence_count >= settings.sustained }
 
-  sentences = narration.sentences(words)
-  verb_clues = sentences.map(span => tense.clues(words[span.from..span.to], settings.verbs))
-  prevailing = prevailing_tense(verb_clues.map(clues => tense.of_sentence(clues)))
-
-  var slips = List<Slip>()
-  if prevailing is some(usual) {
-    evidence =
-      List.filled_by(sentences.size, i => tense_evidence(verb_clues[i], sentences[i], usual))
-    slips += slips_of(:into_tense(usual.other()), evidence, words, settings.sustained)
-  }
-
-  sightings = List.filled_by(sentences.size, i => {
-    subjects.sighting(words[sentences[i].from..sentences[i].to], verb_clues[i], settings.verbs)
-  })
-
-  is_first_person = person.is_first(sightings.map(sighting => sighting.subject))
-  if is_first_person is some(is_first) {
-    evidence = person_evidence(sightings, sentences, is_first, settings.sustained)
-    departure: Departure = if is_first { :out_of_first_person } else { :into_first_person }
-    slips += slips_of(departure, evidence, words, settings.sustained)
-  }
-
-  Telling { tense: prevailing, is_first_person, slips }
+  judge(read_sentences(words, settings.verbs), settings.sustained)
 }
