@@ -34,6 +34,7 @@ pub spec fn cites_only(slip: Slip, words: [Word]) -> Bool { are_words(slip.clues
 
 fn read_sentence(sentence: [Word], known: Verbs) -> Reading {
   claim are_words(result.tense_clues, sentence) and are_words(result.subject_clues, sentence)
+  claim result.tense is none or not result.tense_clues.is_empty()
 
   verb_clues = tense.clues(sentence, known)
   sighting = subjects.sighting(sentence, verb_clues, known)
@@ -46,6 +47,11 @@ fn read_sentence(sentence: [Word], known: Verbs) -> Reading {
 }
 
 fn read_sentences(words: [Word], known: Verbs) -> List<Reading> {
+  claim result.size == narration.sentences(words).size
+  claim every i, span in narration.sentences(words) {
+    result[i] == read_sentence(words[span.from..span.to], known)
+  }
+
   claim every sentence in result {
     are_words(sentence.tense_clues, words) and are_words(sentence.subject_clues, words)
   }
@@ -53,18 +59,29 @@ fn read_sentences(words: [Word], known: Verbs) -> List<Reading> {
   narration.sentences(words).map(span => read_sentence(words[span.from..span.to], known))
 }
 
-// A tie goes to the tense that the scene opens in.
-fn prevailing_tense(sentences: [Tense?]) -> Tense? {
-  claim (result is none) == sentences.all(shown => shown is none)
-  claim if result is some(usual) {
-    sentences.count(shown => shown == usual) >= sentences.count(shown => shown == usual.other())
+// Whether `usual` is the tense that most sentences are in. A tie goes to the first that has one.
+spec fn is_prevailing(usual: Tense?, sentences: [Reading]) -> Bool {
+  past_count = sentences.count(sentence => sentence.tense == :past)
+  present_count = sentences.count(sentence => sentence.tense == :present)
+  opening = sentences.first_where(sentence => sentence.tense is not none)
+  match usual {
+    none => opening is none
+    some(:past) => past_count > present_count
+      or (past_count == present_count and opening is some(first) and first.tense == :past)
+    some(:present) => present_count > past_count
+      or (past_count == present_count and opening is some(first) and first.tense == :present)
   }
+}
 
-  past_count = sentences.count(shown => shown == :past)
-  present_count = sentences.count(shown => shown == :present)
+fn prevailing_tense(sentences: [Reading]) -> Tense? {
+  claim (result is none) == sentences.all(sentence => sentence.tense is none)
+  claim is_prevailing(result, sentences)
+
+  past_count = sentences.count(sentence => sentence.tense == :past)
+  present_count = sentences.count(sentence => sentence.tense == :present)
   if past_count > present_count { return :past }
   if present_count > past_count { return :present }
-  sentences[try sentences.find_where(shown => shown is not none)]
+  sentences[try sentences.find_where(sentence => sentence.tense is not none)].tense
 }
 
 spec fn cites_only_clues(slip: Slip, sentences: [Reading]) -> Bool {
@@ -73,8 +90,52 @@ spec fn cites_only_clues(slip: Slip, sentences: [Reading]) -> Bool {
   }
 }
 
+// Whether the slip counts just the passage's departing sentences, and cites just their clues.
+spec fn is_about(slip: Slip, passage: Span, sentences: [Reading], stances: [Stance]) -> Bool {
+  passage.to <= stances.size == sentences.size
+    and slip.sentence_count == stances[passage.from..passage.to].count(stance => stance is :departs)
+    and slip.clues
+      == range_list(passage.from, passage.to).flat_map(at => if stances[at] is :departs {
+        sentences[at].clues(slip.departure)
+      } else {
+        []
+      })
+}
+
+spec fn is_real(slip: Slip, sentences: [Reading], stances: [Stance], length: Int) -> Bool {
+  any passage: Span {
+    runs.is_sustained(stances, passage, length) and is_about(slip, passage, sentences, stances)
+  }
+}
+
+// Whether the slips of one kind report every sustained departure, and nothing else.
+spec fn reports_departures(
+  slips: [Slip],
+  departure: Departure,
+  sentences: [Reading],
+  stances: [Stance],
+  length: Int,
+) -> Bool {
+  is_each_real = every slip in slips {
+    slip.departure != departure or is_real(slip, sentences, stances, length)
+  }
+
+  is_none_missed = every passage: Span {
+    if runs.is_sustained(stances, passage, length) {
+      any slip in slips {
+        slip.departure == departure and any run: Span {
+          run.includes(passage) and is_about(slip, run, sentences, stances)
+        }
+      }
+    }
+  }
+
+  is_each_real and is_none_missed
+}
+
 fn slip_of(departure: Departure, sentences: [Reading], stances: [Stance], run: Span) -> Slip {
-  claim result.sentence_count == runs.departure_count(stances, run)
+  require stances.size == sentences.size
+  claim result.departure == departure and is_about(result, run, sentences, stances)
   claim cites_only_clues(result, sentences)
 
   var clues = List<Span>()
@@ -91,27 +152,73 @@ fn slips_of(
   stances: [Stance],
   length: runs.Length,
 ) -> List<Slip> {
+  require stances.size == sentences.size
   claim every slip in result {
-    slip.sentence_count >= length and cites_only_clues(slip, sentences)
+    slip.departure == departure
+      and slip.sentence_count >= length
+      and cites_only_clues(slip, sentences)
   }
 
-  runs.sustained(stances, length).map(run => slip_of(departure, sentences, stances, run))
+  claim reports_departures(result, departure, sentences, stances, length)
+
+  found = runs.sustained(stances, length)
+  slips = found.map(run => slip_of(departure, sentences, stances, run))
+  prove every i, run in found { is_real(slips[i], sentences, stances, length) } by {
+    run_is_real(slips[i], run, sentences, stances, length)
+  }
+
+  slips
+}
+
+// A run may begin with a sentence that keeps to the scene, which adds nothing to its slip.
+proof fn run_is_real(slip: Slip, run: Span, sentences: [Reading], stances: [Stance], length: Int) {
+  require is_about(slip, run, sentences, stances) and slip.sentence_count >= length >= 1
+  require every at in run.from + 1..run.to { stances[at] is not :keeps }
+  claim is_real(slip, sentences, stances, length)
+
+  prove run.from < run.to
+
+  passage = if stances[run.from] is :keeps { Span { from: run.from + 1, to: run.to } } else { run }
+  prove range_list(run.from, run.to) == [run.from] + range_list(run.from + 1, run.to)
+  prove is_about(slip, passage, sentences, stances)
+  prove runs.is_sustained(stances, passage, length)
 }
 
 fn tense_stance(shown: Tense?, usual: Tense) -> Stance {
   if shown is none { :silent } else if shown == usual { :keeps } else { :departs }
 }
 
+// Whether the scene's tense and its slips of tense are the ones that its sentences show.
+spec fn has_right_tenses(telling: Telling, sentences: [Reading], length: Int) -> Bool {
+  stances = sentences.map(sentence => {
+    if sentence.tense is none {
+      Stance.silent
+    } else if sentence.tense == telling.tense {
+      :keeps
+    } else {
+      :departs
+    }
+  })
+
+  is_prevailing(telling.tense, sentences)
+    and (every slip in telling.slips {
+      if slip.departure is :into_tense(other) { telling.tense == other.other() }
+    })
+    and if telling.tense is some(usual) {
+      reports_departures(telling.slips, :into_tense(usual.other()), sentences, stances, length)
+    }
+}
+
 fn judge(sentences: [Reading], length: runs.Length) -> Telling {
+  claim has_right_tenses(result, sentences, length)
   claim every slip in result.slips {
     slip.sentence_count >= length and cites_only_clues(slip, sentences)
   }
 
   var slips = List<Slip>()
-  tenses = sentences.map(sentence => sentence.tense)
-  prevailing = prevailing_tense(tenses)
+  prevailing = prevailing_tense(sentences)
   if prevailing is some(usual) {
-    stances = tenses.map(shown => tense_stance(shown, usual))
+    stances = sentences.map(sentence => tense_stance(sentence.tense, usual))
     slips += slips_of(:into_tense(usual.other()), sentences, stances, length)
   }
 
@@ -134,6 +241,7 @@ fn judge(sentences: [Reading], length: runs.Length) -> Telling {
 pub fn find(words: [Word], settings: Settings) -> Telling {
   claim every slip in result.slips { cites_only(slip, words) }
   claim every slip in result.slips { slip.sentence_count >= settings.sustained }
+  claim has_right_tenses(result, read_sentences(words, settings.verbs), settings.sustained)
 
   judge(read_sentences(words, settings.verbs), settings.sustained)
 }

@@ -212,6 +212,10 @@ pub fn clues(sentence: [Word], known: Verbs) -> List<Clue> {
 
 // A sentence with verbs in both tenses, such as "I remember how he smiled", is in neither.
 pub fn of_sentence(found: [Clue]) -> Tense? {
+  claim every tense: Tense {
+    (result == tense) == (not found.is_empty() and every clue in found { clue.tense == tense })
+  }
+
   first = try found.first()
   if found.all(clue => clue.tense == first.tense) { first.tense } else { none }
 }
