@@ -209,8 +209,28 @@ spec fn has_right_tenses(telling: Telling, sentences: [Reading], length: Int) ->
     }
 }
 
+// The same, for its person.
+spec fn has_right_persons(telling: Telling, sentences: [Reading], length: Int) -> Bool {
+  seen = sentences.map(sentence => sentence.subject)
+  in_first = range_list(0, seen.size).map(at => person.stance_in_first(seen, at, length))
+  outside_first = range_list(0, seen.size).map(at => person.stance_outside_first(seen, at))
+
+  person.is_prevailing(telling.is_first_person, seen)
+    and if telling.is_first_person == true {
+      reports_departures(telling.slips, :out_of_first_person, sentences, in_first, length)
+    } else {
+      every slip in telling.slips { slip.departure is not :out_of_first_person }
+    }
+    and if telling.is_first_person == false {
+      reports_departures(telling.slips, :into_first_person, sentences, outside_first, length)
+    } else {
+      every slip in telling.slips { slip.departure is not :into_first_person }
+    }
+}
+
 fn judge(sentences: [Reading], length: runs.Length) -> Telling {
   claim has_right_tenses(result, sentences, length)
+  claim has_right_persons(result, sentences, length)
   claim every slip in result.slips {
     slip.sentence_count >= length and cites_only_clues(slip, sentences)
   }
@@ -242,6 +262,7 @@ pub fn find(words: [Word], settings: Settings) -> Telling {
   claim every slip in result.slips { cites_only(slip, words) }
   claim every slip in result.slips { slip.sentence_count >= settings.sustained }
   claim has_right_tenses(result, read_sentences(words, settings.verbs), settings.sustained)
+  claim has_right_persons(result, read_sentences(words, settings.verbs), settings.sustained)
 
   judge(read_sentences(words, settings.verbs), settings.sustained)
 }

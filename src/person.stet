@@ -2,6 +2,8 @@
 //
 // The two directions aren't alike. One "I" can only be the narrator, but a first-person narrator
 // writes "he" and "she" all the time, so only a long absence of the "I" means anything.
+part proofs/person
+
 import ./runs { Stance }
 import ./spans { Span }
 import ./subjects { Subject }
@@ -10,15 +12,71 @@ import ./subjects { Subject }
 // --sustained changes what's reported and not what's inferred.
 const passage_length = 3
 
+spec fn is_stretch(sentences: [Subject], span: Span) -> Bool {
+  span.from < span.to <= sentences.size
+    and (span.from == 0 or sentences[span.from] is :narrator)
+    and (span.to == sentences.size or sentences[span.to] is :narrator)
+    and every at in span.from + 1..span.to { sentences[at] is not :narrator }
+}
+
 // Splits the sentences at each one that shows the narrator, which begins its stretch.
 fn stretches(sentences: [Subject]) -> List<Span> {
+  claim spans.tiles(result, sentences.size)
+  claim every span in result { is_stretch(sentences, span) }
+
   spans.cut(sentences.map(subject => subject is :narrator))
 }
 
 fn is_about_others(subject: Subject) -> Bool { subject is :inner_life | :somebody | :speech_tag }
 
+// Whether there's too much about other people for a narrator who's only watching.
+spec fn is_too_long(told: [Subject], length: Int) -> Bool {
+  count = told.count(subject => subject is :inner_life | :somebody)
+  count >= 2 * length or (count >= length and told.has(:inner_life))
+}
+
+spec fn lacks_narrator(sentences: [Subject], passage: Span, length: Int) -> Bool {
+  passage.to <= sentences.size
+    and (every at in passage.from..passage.to { sentences[at] is not :narrator })
+    and is_too_long(sentences[passage.from..passage.to], length)
+}
+
+spec fn is_lost_at(sentences: [Subject], at: Int, length: Int) -> Bool {
+  any passage: Span {
+    passage.from <= at < passage.to and lacks_narrator(sentences, passage, length)
+  }
+}
+
+spec fn lost_count(people: [Subject], to: Int) -> Int {
+  range_list(0, to).count(at => is_lost_at(people, at, 3))
+}
+
+// Whether most of the sentences about people are told with the narrator.
+spec fn keeps_narrator(people: [Subject]) -> Bool {
+  first = people.find(:narrator) else return false
+  last = people.find_last_where(subject => subject is :narrator) else return false
+  inside = people[first..last + 1]
+  frame = people.size - inside.size
+  if first > 0 and frame >= 3 {
+    2 * (frame + lost_count(inside, inside.size)) < people.size
+  } else {
+    2 * lost_count(people, people.size) <= people.size
+  }
+}
+
+pub spec fn is_prevailing(is_first_person: Bool?, sentences: [Subject]) -> Bool {
+  people = sentences.filter(subject => subject is not :nobody)
+  if people.is_empty() {
+    is_first_person is none
+  } else {
+    is_first_person == keeps_narrator(people)
+  }
+}
+
 // Whether the narrator seems to have left a stretch, and isn't just watching.
 fn loses_narrator(stretch: [Subject], length: runs.Length) -> Bool {
+  claim result == is_too_long(stretch, length)
+
   count = stretch.count(subject => subject is :inner_life | :somebody)
   if stretch.has(:inner_life) { count >= length } else { count / 2 >= length }
 }
@@ -26,6 +84,14 @@ fn loses_narrator(stretch: [Subject], length: runs.Length) -> Bool {
 // Weighs the sentences that are told without the narrator against the rest. A tie goes to the way
 // that the scene opens. Returns none if no sentence is about anybody.
 pub fn is_first(sentences: [Subject]) -> Bool? {
+  claim is_prevailing(result, sentences)
+
+  // A scene with no "I" isn't in the first person, and one that's mostly "I" is.
+  claim if result == true { sentences.has(:narrator) }
+  claim if sentences.count(subject => subject is :narrator) > sentences.count(is_about_others) {
+    result == true
+  }
+
   people = sentences.filter(subject => subject is not :nobody)
   if people.is_empty() { return none }
   first = people.find(:narrator) else return false
@@ -36,24 +102,58 @@ pub fn is_first(sentences: [Subject]) -> Bool? {
   is_framed = first > 0 and edge_count >= passage_length
   unframed = if is_framed { people[first..last + 1] } else { people[..] }
   var without_narrator = people.size - unframed.size
-  for span in stretches(unframed) {
+  found = stretches(unframed)
+  for i, span in found {
+    invariant without_narrator
+      == people.size
+        - unframed.size
+        + lost_count(unframed, if i == 0 { 0 } else { found[i - 1].to })
+
+    proof stretch_adds(unframed, span)
     stretch = unframed[span.from..span.to]
     if loses_narrator(stretch, passage_length) {
       without_narrator += stretch.count(is_about_others)
     }
   }
 
+  proof lost_are_others(unframed, unframed.size)
+  prove people.size
+    == sentences.count(subject => subject is :narrator) + sentences.count(is_about_others)
+  prove people.count(subject => subject is :narrator)
+    == sentences.count(subject => subject is :narrator)
+  prove if is_framed { people == people[..first] + unframed + people[last + 1..] }
+  prove unframed.count(subject => subject is :narrator)
+    == people.count(subject => subject is :narrator)
   with_narrator = people.size - without_narrator
   with_narrator > without_narrator or (with_narrator == without_narrator and not is_framed)
 }
 
+pub spec fn stance_in_first(sentences: [Subject], at: Int, length: Int) -> Stance {
+  match sentences.get(at) {
+    some(:narrator) => :keeps
+    some(:inner_life | :somebody) if is_lost_at(sentences, at, length) => :departs
+    else => :silent
+  }
+}
+
 // In a first-person scene, sentences about other people depart only where the narrator is lost.
 pub fn stances_in_first(sentences: [Subject], length: runs.Length) -> List<Stance> {
+  claim result.size == sentences.size
+  claim every at, stance in result { stance == stance_in_first(sentences, at, length) }
+
   var stances = List<Stance>()
-  for span in stretches(sentences) {
+  found = stretches(sentences)
+  for i, span in found {
+    invariant stances.size == if i == 0 { 0 } else { found[i - 1].to }
+    invariant every at, stance in stances { stance == stance_in_first(sentences, at, length) }
+
+    proof stretch_decides(sentences, span, length)
     stretch = sentences[span.from..span.to]
     is_lost = loses_narrator(stretch, length)
-    for subject in stretch {
+    for done, subject in stretch {
+      invariant stances.size == span.from + done
+      invariant every at, stance in stances { stance == stance_in_first(sentences, at, length) }
+
       stances.push(match subject {
         :narrator => :keeps
         :inner_life | :somebody => if is_lost { :departs } else { :silent }
@@ -65,11 +165,27 @@ pub fn stances_in_first(sentences: [Subject], length: runs.Length) -> List<Stanc
   stances
 }
 
+spec fn since_narrator(sentences: [Subject]) -> [Subject] {
+  last = sentences.find_last_where(subject => subject is :narrator) else return sentences
+  sentences[last + 1..]
+}
+
+pub spec fn stance_outside_first(sentences: [Subject], at: Int) -> Stance {
+  subject = sentences.get(at) else return :silent
+  if subject is :narrator { return :departs }
+  if since_narrator(sentences[..at + 1]).count(is_about_others) >= 3 { :keeps } else { :silent }
+}
+
 // In any other scene, each "I" departs. A passage that has slipped still mentions other people, so
 // it only ends when they've had a passage of their own.
 pub fn stances_outside_first(sentences: [Subject]) -> List<Stance> {
+  claim result.size == sentences.size
+  claim every at, stance in result { stance == stance_outside_first(sentences, at) }
+
   var stances = List<Stance>(), others_since = 0
-  for subject in sentences {
+  for at, subject in sentences {
+    invariant others_since == since_narrator(sentences[..at]).count(is_about_others)
+
     if subject is :narrator { others_since = 0 }
     if is_about_others(subject) { others_since += 1 }
 
