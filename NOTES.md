@@ -63,7 +63,9 @@
   may be just an apostrophe ("James' hat").
 - "We", "my" and the like count as the first person, but a sentence that ends ", she thought" doesn't.
 - A scene is in the first person unless most of its sentences about people are in stretches that
-  lack the narrator. `--sustained` doesn't affect that.
+  lack the narrator. `--sustained` doesn't affect that. If it opens with other people, those before
+  its first "I" and after its last lack the narrator too, provided there are three or more in all.
+  Fewer count as first person, even when they settle a tie.
 - A slip into the first person ends after three sentences about other people.
 - A slip cites its first eight words, and says how many more there are and where they end.
 - Columns count Unicode characters from 1. A byte-order mark is dropped, and a file that isn't UTF-8

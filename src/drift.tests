@@ -84,6 +84,98 @@ test "a narrator is lost after six sentences, or three that go inside another's 
   expect cited(i.repeat(9) + she + "She wondered why. " + she) == ["She She wondered She"]
 }
 
+table About  | text: Str             | cited: Str {
+  narrator   | "I ran. "             | "I"
+  somebody   | "She sat. "           | "She"
+  inner_life | "Mara wondered why. " | "Mara wondered"
+  tag        | "\"I am,\" he said. " | "he"
+  thing      | "The rain fell. "     | ""
+}
+
+// A plain model of the rules for person in NOTES.md. It looks around each sentence in turn.
+fn is_narrator_away(story: [About], at: Size, length: Int) -> Bool {
+  if story[at] is :narrator { return false }
+  var from = at, to = at
+  while from > 0 and story[from - 1] is not :narrator { from -= 1 }
+  while to < story.size and story[to] is not :narrator { to += 1 }
+
+  count = story[from..to].count(about => about is :somebody | :inner_life)
+  count >= if story[from..to].has(:inner_life) { length } else { 2 * length }
+}
+
+fn model_is_first(story: [About]) -> Bool? {
+  people = story.filter(about => about is not :thing)
+  if people.is_empty() { return none }
+
+  is_outside = List.filled_by(people.size, at => {
+    not people[..at + 1].has(:narrator) or not people[at..].has(:narrator)
+  })
+
+  is_framed = is_outside[0] and (is_outside.count(it => it) >= 3 or not people.has(:narrator))
+  is_away = List.filled_by(people.size, at => {
+    (is_framed and is_outside[at]) or is_narrator_away(people, at, 3)
+  })
+
+  surplus = is_away.sum(it => if it { -1 } else { 1 })
+  if surplus == 0 { not is_away[0] } else { surplus > 0 }
+}
+
+// Returns the sentences of each slip.
+fn model_slips(story: [About], is_first: Bool, length: Int) -> List<List<About>> {
+  var slips: List<List<About>> = [[]]
+  for at, about in story {
+    recent = story[..at + 1].filter(it => it is not :thing).last_items(3)
+    if is_first {
+      if about is :narrator { slips.push([]) }
+      if about is :somebody | :inner_life and is_narrator_away(story, at, length) {
+        slips[slips.size - 1].push(about)
+      }
+    } else {
+      if recent.size == 3 and not recent.has(:narrator) { slips.push([]) }
+      if about is :narrator { slips[slips.size - 1].push(about) }
+    }
+  }
+
+  slips.filter(slip => slip.size >= length)
+}
+
+type Few = Int where 1 <= it <= 4
+
+fn expect_model(story: [About], sustained: Few) {
+  scene = story.map(about => about.text).join("")
+  text = scene.char_list()
+  telling = find(narrated(scene), Settings { ..usual_settings(), sustained })
+  is_first = model_is_first(story)
+  expect telling.is_first_person == is_first
+
+  departure: Departure = if is_first == true { :out_of_first_person } else { :into_first_person }
+  expected = model_slips(story, is_first == true, sustained)
+    .map(slip => (departure, slip.size, slip.map(about => about.cited).join(" ")))
+  expect expected == telling.slips.map(slip => {
+    (slip.departure, slip.sentence_count, slip.clues.map(clue => clue.text_in(text)).join(" "))
+  })
+}
+
+test "a scene's person and its slips match a plain model" (
+  passages: List<(About, Few)>,
+  sustained: Few,
+) {
+  expect_model(passages.flat_map(((about, count)) => List.filled(count, about)), sustained)
+}
+
+// Ties and frames need exact counts, which drawn stories seldom have.
+test "they match it for every short scene about the narrator and one other person" {
+  for size in 0..=9 {
+    for choices in 0..2.pow(size) {
+      story = List.filled_by(size, at => {
+        if choices / 2.pow(at) % 2 == 0 { About.narrator } else { About.inner_life }
+      })
+
+      expect_model(story, sustained: 2)
+    }
+  }
+}
+
 test "one passage can slip in both tense and person" {
   expect cited(four_past + she + she + "I sit. I eat. I nod.") == ["sit eat nod", "I I I"]
 }
