@@ -135,7 +135,61 @@ fn family_of(c: Char) -> Family? {
   }
 }
 
+spec fn is_double(c: Char) -> Bool { c is '"' | '“' | '”' }
+
+// Returns the character at `at`, or a space if that's outside the paragraph.
+spec fn char_in(text: [Char], paragraph: Span, at: Int) -> Char {
+  if paragraph.from <= at < paragraph.to { text.get(at) else ' ' } else { ' ' }
+}
+
+// Whether a quotation mark is really there, and has the role that plain prose gives it.
+pub spec fn is_real(mark: Mark, text: [Char]) -> Bool {
+  c = char_in(text, mark.paragraph, mark.at)
+  before = char_in(text, mark.paragraph, mark.at - 1)
+  after = char_in(text, mark.paragraph, mark.at + 1)
+  is_plain_start = before is ' ' | '\n' and after is 'A'..='Z' | 'a'..='z'
+  is_plain_end = before is '.' | ',' | '!' | '?' and after is ' ' | '\n' | '\r'
+
+  mark.paragraph.from <= mark.at < mark.paragraph.to <= text.size
+    and (if mark.family is :double { is_double(c) } else { c is '\'' | '‘' | '’' })
+    // An apostrophe inside a word is no mark, and one at the end of a word is never a sure one.
+    and (if mark.family is :single and before is 'A'..='Z' | 'a'..='z' {
+      mark.role is :may_close | :may_elide and after is not 'A'..='Z' | 'a'..='z'
+    })
+    and (if is_plain_start and c is '"' | '“' { mark.role is :opens })
+    and (if is_plain_start and c is '\'' | '‘' { mark.role is :opens | :may_open })
+    and (if is_plain_end and c is '"' | '”' | '\'' | '’' { mark.role is :closes })
+    and (mark.role is :either or not mark.is_backwards)
+}
+
+// Whether the character can't be an apostrophe.
+spec fn is_surely_mark(text: [Char], paragraph: Span, at: Int) -> Bool {
+  c = char_in(text, paragraph, at)
+  before = char_in(text, paragraph, at - 1)
+  after = char_in(text, paragraph, at + 1)
+  is_double(c)
+    or (c is '\'' | '‘' and before is ' ' | '\n' and after is 'A'..='Z' | 'a'..='z')
+    or (c is '\'' | '’' and before is '.' | ',' | '!' | '?' and after is ' ' | '\n' | '\r')
+}
+
+// Whether the marks are in the order of the text, and their paragraphs don't overlap.
+pub spec fn are_in_order(found: [Mark]) -> Bool {
+  every j in 0..found.size {
+    every i in 0..j {
+      found[i].at < found[j].at
+        and (found[i].paragraph == found[j].paragraph
+          or found[i].paragraph.to <= found[j].paragraph.from)
+    }
+  }
+}
+
 fn mark_at(text: [Char], paragraph: Span, paragraph_index: Size, at: Size) -> Mark? {
+  claim if result is some(mark) {
+    mark.at == at and mark.paragraph == paragraph and is_real(mark, text)
+  }
+
+  claim if is_surely_mark(text, paragraph, at) { result is not none }
+
   family = try family_of(text[at])
   earlier = markup.trim_end(text[paragraph.from..at])
   later = markup.trim_start(text[at + 1..paragraph.to])
@@ -166,9 +220,32 @@ fn mark_at(text: [Char], paragraph: Span, paragraph_index: Size, at: Size) -> Ma
 }
 
 pub fn find(text: [Char], paragraphs: [Span]) -> List<Mark> {
+  proved require spans.are_in_order(paragraphs)
+  claim are_in_order(result)
+  claim every mark in result { is_real(mark, text) and paragraphs.has(mark.paragraph) }
+  claim every paragraph in paragraphs {
+    every at in paragraph.from..paragraph.to {
+      if is_surely_mark(text, paragraph, at) {
+        any mark in result { mark.at == at }
+      }
+    }
+  }
+
   var marks = List<Mark>()
   for index, paragraph in paragraphs {
+    invariant are_in_order(marks)
+    invariant every mark in marks {
+      is_real(mark, text) and paragraphs[..index].has(mark.paragraph)
+    }
+
     for at in paragraph.from..paragraph.to {
+      invariant are_in_order(marks)
+      invariant every mark in marks {
+        is_real(mark, text)
+          and (paragraphs[..index].has(mark.paragraph)
+            or (mark.paragraph == paragraph and mark.at < at))
+      }
+
       if mark_at(text, paragraph, index, at) is some(mark) { marks.push(mark) }
     }
   }

@@ -27,6 +27,8 @@ fn tag_ending(text: [Char]) -> Tag? {
 
 // Returns the text without any markup at its start.
 pub fn trim_start(text: [Char]) -> [Char] {
+  claim if text.first() is not some('*' | '_' | '<') { result == text }
+
   var rest = text
   loop {
     size = if rest.first() is some('*' | '_') {
@@ -43,6 +45,8 @@ pub fn trim_start(text: [Char]) -> [Char] {
 
 // Returns the text without any markup at its end.
 pub fn trim_end(text: [Char]) -> [Char] {
+  claim if text.last() is not some('*' | '_' | '>') { result == text }
+
   var rest = text
   loop {
     size = if rest.last() is some('*' | '_') { 1 } else { tag_ending(rest)?.text.size else break }

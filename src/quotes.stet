@@ -181,6 +181,8 @@ fn Quotations.follow(edit self, text: [Char], found: [Mark], first: Size) -> Siz
 }
 
 pub fn find(text: [Char], paragraphs: [Span]) -> Quotations {
+  proved require spans.are_in_order(paragraphs)
+
   found = marks.find(text, paragraphs)
   var quotations = Quotations {}, next: Size = 0
 
