@@ -2,6 +2,8 @@
 //
 // Where a mark is missing, the doubtful text is taken for speech, so that a broken quotation
 // doesn't also give rise to slips of tense or person.
+part proofs/quotes
+
 import ./marks { Mark }
 import ./spans { Span }
 import ./tags
@@ -20,6 +22,51 @@ pub data Fault { breakage: Breakage, at: Size, quotation: Span }
 // Speech includes its marks, and is in the order of the text.
 pub data Quotations { speech: List<Span> = [], faults: List<Fault> = [] }
 
+// Whether each sure mark is speech, and so is all that follows an opening one, as far as the next
+// mark or the end of its paragraph.
+spec fn is_heard(speech: [Span], found: [Mark], index: Int) -> Bool {
+  mark = found.get(index) else return false
+  to = if mark.role is :opens {
+    min(found.get(index + 1)?.at else mark.paragraph.to, mark.paragraph.to)
+  } else {
+    mark.at + 1
+  }
+
+  mark.role is not :opens | :closes | :either
+    or any span in speech { span.from <= mark.at and to <= span.to }
+}
+
+// Whether the span runs from a mark through a later one of its family, or up to one that reopens
+// it.
+spec fn is_enclosed(span: Span, found: [Mark]) -> Bool {
+  any opener in found {
+    opener.at == span.from and opener.role is :opens | :either | :may_open and any last in found {
+      last.family == opener.family
+        and last.at > opener.at
+        and ((span.to == last.at + 1
+            and last.paragraph == opener.paragraph
+            and last.role is not :opens | :may_open)
+          or (span.to == last.at and last.role is :opens | :either | :may_open))
+    }
+  }
+}
+
+// Whether each speech has marks at both ends, or else is reported.
+spec fn Quotations.hide_no_break(self, found: [Mark]) -> Bool {
+  every span in @speech {
+    is_enclosed(span, found) or any fault in @faults { fault.quotation == span }
+  }
+}
+
+// Whether each fault is at a mark, inside the text that it cites, and in speech.
+spec fn Quotations.point_to(self, found: [Mark]) -> Bool {
+  every fault in @faults {
+    (any mark in found { mark.at == fault.at })
+      and fault.quotation.from <= fault.at < fault.quotation.to
+      and any span in @speech { span.includes(fault.quotation) }
+  }
+}
+
 // How a quotation ends, within its paragraph. The numbers are indexes of marks.
 type Ending =
   | closed(Size)
@@ -28,6 +75,18 @@ type Ending =
 
 // Marks of the other family are inside the quotation, so they're passed over.
 fn ending(found: [Mark], first: Size) -> Ending {
+  claim match result {
+    :closed(closer) => first < closer < found.size
+      and found[closer].family == found[first].family
+      and found[closer].paragraph == found[first].paragraph
+      and found[closer].role is not :opens | :may_open
+    :interrupted(next) =>
+      first < next < found.size and found[next].paragraph == found[first].paragraph
+    :left_open(next) => first < next <= found.size
+      and found[next - 1].paragraph == found[first].paragraph
+      and (next == found.size or found[next].paragraph != found[first].paragraph)
+  }
+
   opener = found[first]
   var likely: Size? = none, unlikely: Size? = none, next: Size = first + 1
   while next < found.size and found[next].paragraph == opener.paragraph {
@@ -59,6 +118,12 @@ fn Quotations.add_broken(edit self, breakage: Breakage, mark: Mark, quotation: S
 }
 
 fn Quotations.add_sound(edit self, own_marks: [Mark], quotation: Span) {
+  claim @speech == old @speech + [quotation] and (old @faults).is_prefix_of(@faults)
+  claim every fault in @faults[(old @faults).size..] {
+    fault.quotation == quotation
+      and any mark in own_marks { mark.at == fault.at and mark.is_backwards }
+  }
+
   @speech.push(quotation)
   for mark in own_marks {
     if mark.is_backwards {
@@ -69,6 +134,15 @@ fn Quotations.add_sound(edit self, own_marks: [Mark], quotation: Span) {
 
 // Adds a speech in place of the quotations that turn out to be inside it.
 fn Quotations.add_enclosing(edit self, opener: Mark, closer: Mark) {
+  claim @speech.size > 0 and @speech[..@speech.size - 1].is_prefix_of(old @speech)
+  claim @speech[@speech.size - 1] == through(opener, closer)
+  claim @speech.size == 1 or @speech[@speech.size - 2].from <= opener.at
+  claim every span in (old @speech)[@speech.size - 1..] { span.from > opener.at }
+  claim (old @faults).is_prefix_of(@faults)
+  claim every fault in @faults[(old @faults).size..] {
+    fault.quotation == through(opener, closer) and (fault.at == opener.at or fault.at == closer.at)
+  }
+
   while @speech.last() is some(inner) and inner.from > opener.at { _ = @speech.pop() }
   @add_sound([opener, closer], through(opener, closer))
 }
@@ -129,6 +203,14 @@ fn mismatched_closer(found: [Mark], first: Size) -> Int? {
 // Looks for an unclosed quotation inside a speech. Dialect is full of apostrophes, so a single mark
 // is only trusted here if it's introduced as a quotation.
 fn Quotations.check_inside(edit self, inner: [Mark], closer: Mark) {
+  proved require every mark in inner { mark.at < closer.at }
+  proved require marks.are_in_order(inner)
+  claim @speech == old @speech and (old @faults).is_prefix_of(@faults)
+  claim every fault in @faults[(old @faults).size..] {
+    (any mark in inner { mark.at == fault.at })
+      and fault.quotation.from == fault.at < fault.quotation.to <= closer.at + 1
+  }
+
   for index, mark in inner {
     is_opener = mark.role is :opens and (mark.family is :double or mark.is_introduced)
     if not is_opener { continue }
@@ -145,8 +227,18 @@ fn Quotations.check_inside(edit self, inner: [Mark], closer: Mark) {
 
 // Adds the speech that found[first] opens, and returns the index of the first mark after it.
 fn Quotations.follow(edit self, text: [Char], found: [Mark], first: Size) -> Size {
+  proved require are_real(found, text)
+    and first < found.size
+    and found[first].role is :opens | :either
+  proved require @accounts_for(text, found, first)
+  claim first < result <= found.size and @accounts_for(text, found, result)
+  claim @adds_after(old self, found[first].at)
+
   var current = first
   loop {
+    invariant first <= current < found.size and found[current].role is :opens | :either | :may_open
+    invariant @accounts_for(text, found, current) and @adds_after(old self, found[first].at)
+
     opener = found[current]
     match ending(found, current) {
       :closed(closer) => {
@@ -182,6 +274,12 @@ fn Quotations.follow(edit self, text: [Char], found: [Mark], first: Size) -> Siz
 
 pub fn find(text: [Char], paragraphs: [Span]) -> Quotations {
   proved require spans.are_in_order(paragraphs)
+  claim spans.are_in_order(result.speech)
+  claim every span in result.speech { span.from < span.to <= text.size }
+
+  spec all = marks.find(text, paragraphs)
+  claim every index in 0..all.size { is_heard(result.speech, all, index) }
+  claim result.hide_no_break(all) and result.point_to(all)
 
   found = marks.find(text, paragraphs)
   var quotations = Quotations {}, next: Size = 0
@@ -189,6 +287,13 @@ pub fn find(text: [Char], paragraphs: [Span]) -> Quotations {
   // The first mark since the last quotation of its family that may yet prove to have opened one.
   var doubtful: Mark? = none
   while next < found.size {
+    invariant next <= found.size and quotations.accounts_for(text, found, next)
+    invariant if doubtful is some(opener) {
+      found[..next].has(opener)
+        and opener.role is :may_open
+        and every span in quotations.speech { span.to <= opener.at or opener.at < span.from }
+    }
+
     mark = found[next]
     if doubtful is some(earlier) and earlier.paragraph != mark.paragraph { doubtful = none }
 
