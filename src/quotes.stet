@@ -67,6 +67,55 @@ spec fn Quotations.point_to(self, found: [Mark]) -> Bool {
   }
 }
 
+// Whether two double marks open and close in one paragraph, with only single marks between them.
+spec fn is_pair(found: [Mark], first: Int, last: Int) -> Bool {
+  0 <= first < last < found.size
+    and found[first].family is :double
+    and found[first].role is :opens
+    and found[last].family is :double
+    and found[last].role is :closes
+    and (every index in first..=last { found[index].paragraph == found[first].paragraph })
+    and every between in first + 1..last { found[between].family is :single }
+}
+
+// Whether every double mark is one of a pair, and every single one could be an apostrophe.
+spec fn is_tidy(found: [Mark]) -> Bool {
+  every index, mark in found {
+    not mark.is_backwards
+      and if mark.family is :single {
+        mark.role is :may_open | :may_close | :may_elide
+      } else {
+        any other in 0..found.size { is_pair(found, index, other) or is_pair(found, other, index) }
+      }
+  }
+}
+
+// Whether each pair that opens before found[next] has closed, and is a speech.
+spec fn Quotations.has_pairs(self, found: [Mark], next: Int) -> Bool {
+  every first in 0..next {
+    every last in 0..found.size {
+      if is_pair(found, first, last) {
+        last < next and any span in @speech {
+          span.from == found[first].at and span.to == found[last].at + 1
+        }
+      }
+    }
+  }
+}
+
+// Whether nothing is called broken, and nothing is speech except a pair and what's between it.
+spec fn Quotations.are_only_pairs(self, found: [Mark]) -> Bool {
+  @faults.is_empty() and every span in @speech {
+    any first in 0..found.size {
+      any last in 0..found.size {
+        is_pair(found, first, last)
+          and span.from == found[first].at
+          and span.to == found[last].at + 1
+      }
+    }
+  }
+}
+
 // How a quotation ends, within its paragraph. The numbers are indexes of marks.
 type Ending =
   | closed(Size)
@@ -85,6 +134,10 @@ fn ending(found: [Mark], first: Size) -> Ending {
     :left_open(next) => first < next <= found.size
       and found[next - 1].paragraph == found[first].paragraph
       and (next == found.size or found[next].paragraph != found[first].paragraph)
+  }
+
+  claim every last in 0..found.size {
+    if is_pair(found, first, last) { result is :closed(closer) and closer == last }
   }
 
   opener = found[first]
@@ -206,6 +259,7 @@ fn Quotations.check_inside(edit self, inner: [Mark], closer: Mark) {
   proved require every mark in inner { mark.at < closer.at }
   proved require marks.are_in_order(inner)
   claim @speech == old @speech and (old @faults).is_prefix_of(@faults)
+  claim if every mark in inner { mark.role is not :opens } { @faults == old @faults }
   claim every fault in @faults[(old @faults).size..] {
     (any mark in inner { mark.at == fault.at })
       and fault.quotation.from == fault.at < fault.quotation.to <= closer.at + 1
@@ -233,11 +287,21 @@ fn Quotations.follow(edit self, text: [Char], found: [Mark], first: Size) -> Siz
   proved require @accounts_for(text, found, first)
   claim first < result <= found.size and @accounts_for(text, found, result)
   claim @adds_after(old self, found[first].at)
+  claim every last in 0..found.size {
+    if is_tidy(found) and is_pair(found, first, last) {
+      result == last + 1
+        and @faults == old @faults
+        and @speech == old @speech + [through(found[first], found[last])]
+    }
+  }
 
   var current = first
   loop {
     invariant first <= current < found.size and found[current].role is :opens | :either | :may_open
     invariant @accounts_for(text, found, current) and @adds_after(old self, found[first].at)
+    invariant every last in 0..found.size {
+      if is_pair(found, first, last) { current == first and self == old self }
+    }
 
     opener = found[current]
     match ending(found, current) {
@@ -280,6 +344,9 @@ pub fn find(text: [Char], paragraphs: [Span]) -> Quotations {
   spec all = marks.find(text, paragraphs)
   claim every index in 0..all.size { is_heard(result.speech, all, index) }
   claim result.hide_no_break(all) and result.point_to(all)
+  claim if is_tidy(all) {
+    result.are_only_pairs(all) and result.has_pairs(all, all.size)
+  }
 
   found = marks.find(text, paragraphs)
   var quotations = Quotations {}, next: Size = 0
@@ -288,6 +355,10 @@ pub fn find(text: [Char], paragraphs: [Span]) -> Quotations {
   var doubtful: Mark? = none
   while next < found.size {
     invariant next <= found.size and quotations.accounts_for(text, found, next)
+    invariant if is_tidy(found) {
+      quotations.are_only_pairs(found) and quotations.has_pairs(found, next)
+    }
+
     invariant if doubtful is some(opener) {
       found[..next].has(opener)
         and opener.role is :may_open
