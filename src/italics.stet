@@ -1,4 +1,6 @@
 // Finds the italics that mark a thought: *so*, _so_, <i>so</i> or <em>so</em>.
+part proofs/italics
+
 import ./letters { is_dash, is_word_char }
 import ./markup
 import ./spans { Span }
@@ -6,9 +8,46 @@ import ./spans { Span }
 type Style = star | underscore | tag
 data Marker { style: Style, span: Span, can_open: Bool, can_close: Bool }
 
+// Whether a star or an underscore begins a word, so that it plainly opens italics.
+spec fn is_plain_opener(text: [Char], paragraph: Span, at: Int) -> Bool {
+  paragraph.from <= at < paragraph.to - 1
+    and text.get(at) is some('*' | '_')
+    and (at == paragraph.from or text.get(at - 1) is some(' ' | '\n'))
+    and text.get(at + 1) is some('A'..='Z' | 'a'..='z')
+}
+
+// Whether a thought includes `from`, and goes on through a marker or to the end of the paragraph.
+spec fn is_thought_from(thoughts: [Span], text: [Char], paragraph: Span, from: Int) -> Bool {
+  any thought in thoughts {
+    thought.from <= from
+      and (paragraph.to <= thought.to
+        or (from + 1 < thought.to and ends_with_marker(thought, text)))
+  }
+}
+
+spec fn begins_with_marker(thought: Span, text: [Char]) -> Bool {
+  text.get(thought.from) is some('*' | '_' | '<')
+}
+
+spec fn ends_with_marker(thought: Span, text: [Char]) -> Bool {
+  text.get(thought.to - 1) is some('*' | '_' | '>')
+}
+
 // Returns the stars, underscores or tag at `at`. They may neither open nor close italics, as in
 // **bold**, snake_case or 2 * 3.
 fn marker_at(text: [Char], paragraph: Span, at: Size) -> Marker? {
+  require at < paragraph.to
+  claim if result is some(marker) {
+    at == marker.span.from < marker.span.to <= paragraph.to <= text.size
+      and begins_with_marker(marker.span, text)
+      and ends_with_marker(marker.span, text)
+      and every later in at + 1..marker.span.to { not is_plain_opener(text, paragraph, later) }
+  }
+
+  claim if is_plain_opener(text, paragraph, at) {
+    result is some(marker) and marker.can_open and not marker.can_close and marker.span.to == at + 1
+  }
+
   rest = text[at..paragraph.to]
   if markup.tag_starting(rest) is some(tag) and tag.is_italic {
     span = Span { from: at, to: at + tag.text.size }
@@ -48,6 +87,23 @@ type Finder {
 
 // Adds a thought that ends after all the others, and merges it with any that it overlaps.
 fn Finder.add(edit self, thought: Span) {
+  proved require thought.from < thought.to and spans.are_in_order(@thoughts)
+  proved require every earlier in @thoughts { earlier.from < earlier.to <= thought.to }
+  claim identical(@openers, old @openers) and spans.are_in_order(@thoughts)
+  claim @thoughts.last() is some(last) and last.from <= thought.from and last.to == thought.to
+  claim every span in @thoughts {
+    (old @thoughts).has(span)
+      or (span.to == thought.to
+        and span.from < span.to
+        and (span.from == thought.from
+          or any earlier in old @thoughts { earlier.from == span.from }))
+  }
+
+  claim every earlier in old @thoughts {
+    @thoughts.has(earlier)
+      or any span in @thoughts { span.from <= earlier.from and span.to == thought.to }
+  }
+
   var from = thought.from
   while @thoughts.last() is some(last) and last.to > from {
     from = min(from, last.from)
@@ -58,35 +114,94 @@ fn Finder.add(edit self, thought: Span) {
 }
 
 fn speech_at(speech: [Span], at: Size) -> Span? {
+  claim result is none or spans.covers(speech, at)
+
   span = try speech.get(speech.partition_point(span => span.to <= at))
   if span.from <= at { span } else { none }
 }
 
 // `speech` is the one that the marker is in.
 fn Finder.take_marker(edit self, marker: Marker, paragraph: Span, speech: Span?) {
+  proved require marker.span.from < marker.span.to
+    and paragraph.from <= marker.span.from
+    and @is_before(marker.span.from)
+  claim @is_before(marker.span.to)
+  claim @grows_from(old self, marker.span.to)
+  claim every from in 0..marker.span.to {
+    if @has_start(from) { from == marker.span.from or (old self).has_start(from) }
+  }
+
+  claim every from in paragraph.from..marker.span.from {
+    if (old self).is_open_at(from) { @is_open_at(from) or @runs_to(from, marker.span.to) }
+  }
+
+  claim if marker.can_open and not marker.can_close and speech is none {
+    @is_open_at(marker.span.from)
+  }
+
   edit openers = @openers.get_or_insert(marker.style, [])
 
   // Italics that open in a speech end with it, though their marker may be just outside: "*Go,"*
-  while openers.last()?.speech_end is some(end) and end < marker.span.from { _ = openers.pop() }
+  spec earlier = openers
+  while openers.last()?.speech_end is some(end) and end < marker.span.from {
+    invariant openers.is_prefix_of(earlier)
+    invariant every i in openers.size..earlier.size { earlier[i].speech_end is not none }
+
+    _ = openers.pop()
+  }
 
   // A marker that could do either doesn't close italics from outside its paragraph or its speech.
   edge = max(paragraph.from, speech?.from else 0)
   if marker.can_close
       and openers.last()?.from is some(from)
       and (from >= edge or not marker.can_open) {
+    prove earlier == (old self).open(marker.style) and earlier[openers.size - 1].from == from
+    prove (old self).has_start(from)
     _ = openers.pop()
+    spec left = openers
     @add(Span { from, to: marker.span.to })
+    prove @runs_to(from, marker.span.to) and @open(marker.style) == left
+    prove every style: Style { @open(style).is_prefix_of((old self).open(style)) }
   } else if marker.can_open {
     // A paragraph that opens its own italics isn't inside an earlier paragraph's.
     if marker.span.from == paragraph.from { openers.clear() }
     openers.push(Opener { from: marker.span.from, speech_end: speech?.to })
+    prove every style: Style {
+      if style != marker.style { @open(style) == (old self).open(style) }
+    }
+
+    prove earlier == (old self).open(marker.style)
+    prove if marker.span.from != paragraph.from {
+      every i, opener in earlier {
+        if opener.speech_end is none { @open(marker.style).get(i) == opener }
+      }
+    }
   }
 }
 
 // Italics that are still open last at least to the end of the paragraph that they began in, unless
 // they began in a speech.
 fn Finder.end_paragraph(edit self, paragraph: Span) {
-  for style in Style.all {
+  proved require @is_before(paragraph.to)
+  claim @is_before(paragraph.to) and @grows_from(old self, paragraph.to)
+  claim every from in 0..paragraph.to {
+    if @has_start(from) { (old self).has_start(from) }
+  }
+
+  claim every from in paragraph.from..paragraph.to {
+    if (old self).is_open_at(from) { @runs_to(from, paragraph.to) }
+  }
+
+  for done, style in Style.all {
+    invariant identical(@openers, old @openers)
+    invariant every earlier in Style.all[..done] {
+      every opener in @open(earlier) {
+        if opener.from >= paragraph.from and opener.speech_end is none {
+          @runs_to(opener.from, paragraph.to)
+        }
+      }
+    }
+
     openers = @openers.get(style) else continue
     own = openers[openers.partition_point(opener => opener.from < paragraph.from)..]
     from = own.first_where(opener => opener.speech_end is none)?.from else continue
@@ -96,10 +211,42 @@ fn Finder.end_paragraph(edit self, paragraph: Span) {
 
 // Returns the thoughts in order, with their markers.
 pub fn find(text: [Char], paragraphs: [Span], speech: [Span]) -> List<Span> {
+  proved require spans.are_in_order(paragraphs)
+  claim spans.are_in_order(result)
+
+  // Nothing is thought unless it's marked, and what's plainly marked outside speech is thought.
+  claim every thought in result {
+    thought.from < thought.to
+      and begins_with_marker(thought, text)
+      and (ends_with_marker(thought, text)
+        or any paragraph in paragraphs { paragraph.to == thought.to })
+  }
+
+  claim every paragraph in paragraphs {
+    every at in paragraph.from..paragraph.to {
+      if is_plain_opener(text, paragraph, at) and not spans.covers(speech, at) {
+        is_thought_from(result, text, paragraph, at)
+      }
+    }
+  }
+
   var finder = Finder {}
-  for paragraph in paragraphs {
+  for index, paragraph in paragraphs {
+    invariant finder.is_before(if index == 0 { 0 } else { paragraphs[index - 1].to })
+    invariant finder.is_marked(text, paragraphs)
+    invariant finder.misses_none(text, paragraphs[..index], speech)
+
     var at = paragraph.from
     while at < paragraph.to {
+      invariant paragraph.from <= at <= paragraph.to and finder.is_before(at)
+      invariant finder.is_marked(text, paragraphs)
+      invariant finder.misses_none(text, paragraphs[..index], speech)
+      invariant every from in paragraph.from..at {
+        if is_plain_opener(text, paragraph, from) and not spans.covers(speech, from) {
+          finder.is_open_at(from) or is_thought_from(finder.thoughts, text, paragraph, from)
+        }
+      }
+
       if marker_at(text, paragraph, at) is some(marker) {
         finder.take_marker(marker, paragraph, speech_at(speech, at))
         at = marker.span.to
