@@ -1,4 +1,6 @@
 // Checks a chapter, a scene at a time. Nothing is carried from one scene to the next.
+part proofs/check
+
 import ./drift { Settings }
 import ./italics
 import ./narration
@@ -63,6 +65,30 @@ pub fn scene(lines: [Str], settings: Settings) -> Scene {
   claim result.text == lines.flat_map(line => line.char_list())
   claim result.voices.size == result.text.size
 
+  // All the prose is checked, apart from a heading.
+  spec start = if lines.first() is some(line) and scenes.is_break(line) {
+    line.char_count()
+  } else {
+    0
+  }
+
+  claim paragraphs.hold_all_prose(result.paragraphs, result.text, start, result.text.size)
+
+  // The voices and the faults are those of the scene's own marks and italics.
+  spec quoted = quotes.find(result.text, result.paragraphs)
+  spec italic = italics.find(result.text, result.paragraphs, quoted.speech)
+  claim result.faults == quoted.faults
+  claim every at, voice in result.voices {
+    voice
+      == if spans.covers(quoted.speech, at) {
+        Voice.speech
+      } else if spans.covers(italic, at) {
+        :thought
+      } else {
+        :narration
+      }
+  }
+
   claim result.telling == telling_of(result.text, result.voices, result.paragraphs, settings)
   claim cites_only_narration(result.telling, result.voices)
 
@@ -109,4 +135,40 @@ pub proof fn other_scenes_are_unaffected(a: [Str], b: [Str], changed: Size, sett
 
   prove a.map(line => scenes.is_break(line)) == b.map(line => scenes.is_break(line))
   prove scenes.find(a) == scenes.find(b)
+}
+
+// Whether a scene has the same findings in the edited chapter, where it's `shift` lines further on.
+spec fn is_kept(placed: Placed, after: [Placed], shift: Int) -> Bool {
+  any moved in after {
+    moved.lines.from == placed.lines.from + shift
+      and moved.lines.to == placed.lines.to + shift
+      and identical(moved.scene, placed.scene)
+  }
+}
+
+// Whatever lines are put in place of the `edited` ones, and however many, the scenes before and
+// after them have the same findings. The later ones only move.
+pub proof fn other_scenes_survive_any_edit(a: [Str], b: [Str], edited: Span, settings: Settings) {
+  spec shift = b.size - a.size
+
+  require edited.to <= a.size and edited.from <= edited.to + shift
+  require a[..edited.from] == b[..edited.from] and a[edited.to..] == b[edited.to + shift..]
+  require chapter(a, settings) returns _ and chapter(b, settings) returns _
+
+  spec after = chapter(b, settings)
+  claim every placed in chapter(a, settings) {
+    if placed.lines.to < edited.from { is_kept(placed, after, 0) }
+  } by {
+    prove every at in 0..edited.from { a[at] == b[at] }
+    same_lines_same_scene(a, b, placed, 0, settings)
+  }
+
+  claim every placed in chapter(a, settings) {
+    if placed.lines.from >= edited.to and scenes.is_break(a[placed.lines.from]) {
+      is_kept(placed, after, shift)
+    }
+  } by {
+    prove every at in edited.to..a.size { a[at] == b[at + shift] }
+    same_lines_same_scene(a, b, placed, shift, settings)
+  }
 }

@@ -7,7 +7,7 @@ import ./spans { Span }
 data Line { span: Span, indent: Size, follows_blank: Bool }
 
 // Whether the spans lie in order between `start` and `end`, and leave out nothing there but space.
-spec fn hold_all_prose(found: [Span], text: [Char], start: Int, end: Int) -> Bool {
+pub spec fn hold_all_prose(found: [Span], text: [Char], start: Int, end: Int) -> Bool {
   0 <= start
     and end <= text.size
     and spans.are_in_order(found)

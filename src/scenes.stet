@@ -77,6 +77,7 @@ pub spec fn is_scene(lines: [Str], scene: Span) -> Bool {
 
 pub fn find(lines: [Str]) -> List<Span> {
   claim spans.tiles(result, lines.size)
+  claim every at in 0..lines.size { spans.covers(result, at) }
   claim every scene in result { is_scene(lines, scene) }
 
   spans.cut(lines.map(line => is_break(line)))
