@@ -1,4 +1,4 @@
-import ./helpers { usual_settings }
+import ./helpers { jumble, usual_settings }
 import ./report
 import ./stories { Marks, Plan }
 
@@ -87,12 +87,6 @@ test "speech, thought, headings and other scenes don't count against a name" {
   found = checked("A mark.\n# The mark\nMark ran. \"On your mark!\" *Wide of the mark.* Mark hid.")
   expect found[1].scene.telling.is_first_person == false
 }
-
-const scraps: List<Text> =
-  "\"|“|”|'|‘|’|*|_|<i>|</i>|\n|\n\n|\n***\n| | |.|,|—|é|6|em|s|I am |she said|Al |went ".split('|')
-    .map(scrap => "{scrap}")
-
-fn jumble(picks: [u8]) -> Text { picks.map(pick => scraps[pick % scraps.size]).join("") }
 
 test "any jumble is checked, and what's cited is where it's said to be" (picks: List<u8>) {
   text = jumble(picks)

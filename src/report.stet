@@ -94,18 +94,36 @@ fn scene_findings(scene: check.Scene, locator: Locator) -> List<Finding> {
   (faults + slips).sorted_by(finding => finding.at)
 }
 
-// Lists each scene that has any prose, and then what's wrong in it.
+// Lists a scene, if it has any prose, and then what's wrong in it.
+fn scene_report(name: Str, placed: Placed, number: Int) -> Text {
+  scene = placed.scene
+  opening = scene.paragraphs.first() else return ""
+  locator = Locator(placed)
+  var output = "{name}:{locator.place(opening.from)}: scene {number}: {summary(scene.telling)}\n"
+  for finding in scene_findings(scene, locator) {
+    output.add("{name}:{locator.place(finding.at)}: {finding.message}\n    {finding.evidence}\n")
+  }
+
+  output
+}
+
+fn has_prose(placed: Placed) -> Bool { not placed.scene.paragraphs.is_empty() }
+
 pub fn findings(name: Str, chapter: [Placed]) -> Text {
+  // All that other scenes can change in a scene's report is its number and the line it starts on.
+  claim result.bytes == range_list(0, chapter.size).flat_map(i => {
+    scene_report(name, chapter[i], chapter[..i + 1].count(has_prose)).bytes
+  })
+
   var output = "", number = 0
-  for placed in chapter {
-    scene = placed.scene
-    opening = scene.paragraphs.first() else continue
-    locator = Locator(placed)
-    number += 1
-    output.add("{name}:{locator.place(opening.from)}: scene {number}: {summary(scene.telling)}\n")
-    for finding in scene_findings(scene, locator) {
-      output.add("{name}:{locator.place(finding.at)}: {finding.message}\n    {finding.evidence}\n")
-    }
+  for done, placed in chapter {
+    invariant number == chapter[..done].count(has_prose)
+    invariant output.bytes == range_list(0, done).flat_map(i => {
+      scene_report(name, chapter[i], chapter[..i + 1].count(has_prose)).bytes
+    })
+
+    if has_prose(placed) { number += 1 }
+    output.add(scene_report(name, placed, number))
   }
 
   output

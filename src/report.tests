@@ -1,4 +1,5 @@
-import ./helpers { usual_settings }
+import ./helpers { jumble, usual_settings }
+import ./stories { Plan }
 
 fn checked(chapter: Str) -> List<Placed> {
   check.chapter(chapter.split_inclusive('\n'), usual_settings())
@@ -61,4 +62,46 @@ test "slips of person are worded for each direction" {
     "a:2:1: person: 3 sentences without the narrator, in a scene told in the first person",
     "    He (2:1), He (2:9), felt (2:12), Al (2:22)",
   ]
+}
+
+fn strict_findings(chapter: Str) -> Text {
+  settings = drift.Settings { ..usual_settings(), sustained: 1 }
+  findings("a", check.chapter(chapter.split_inclusive('\n'), settings))
+}
+
+// Adds to the number of every scene in a report, and to the line of every place.
+fn moved(report: Str, scene_count: Int, line_count: Int) -> Text {
+  runs = report.bytes.chunks_by(byte => byte.is_digit())
+  var output = List<u8>()
+  for at, run in runs {
+    if run.parse_digits(10) is some(number) and runs[at - 1].ends_with(": scene ") {
+      output.extend("{number + scene_count}")
+    } else if run.parse_digits(10) is some(line) and runs[at + 1] == ":".bytes {
+      output.extend("{line + line_count}")
+    } else {
+      output.extend(run)
+    }
+  }
+
+  output.utf8_lossy()
+}
+
+test "a scene's report is the same among any others, apart from its lines and its number" (
+  before: List<u8>,
+  plan: Plan,
+  own: List<u8>,
+  after: List<u8>,
+) {
+  parts = [
+    "{jumble(before)}\n",
+    "***\n{stories.written(plan).text}{jumble(own)}\n",
+    "***\n{jumble(after)}",
+  ]
+  var expected = "", line_count = 0
+  for part in parts {
+    expected.add(moved(strict_findings(part), expected.count(": scene "), line_count))
+    line_count += part.count("\n")
+  }
+
+  expect strict_findings(parts.join("")) == expected
 }
