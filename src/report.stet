@@ -15,9 +15,34 @@ const cited_words = 8
 // Turns positions in a scene into lines and columns of its chapter, which count from 1.
 type Locator { first_line: Size, line_starts: List<Int> }
 
+// Whether the lines start just where the text does, and after each of its line endings.
+spec fn are_line_starts(starts: [Int], text: [Char]) -> Bool {
+  starts.size == text.count(c => c == '\n') + 1
+    and starts[0] == 0
+    and (every j in 0..starts.size {
+      every i in 0..j { starts[i] < starts[j] }
+    })
+    and (every start in starts[1..] { 0 < start <= text.size and text[start - 1] == '\n' })
+    and every at in 0..text.size {
+      line = text[..at].count(c => c == '\n')
+      line < starts.size
+        and starts[line] <= at
+        and (line + 1 == starts.size or at < starts[line + 1])
+        and every earlier in starts[line]..at { text[earlier] != '\n' }
+    }
+}
+
 fn Locator.new(placed: Placed) -> Locator {
+  claim result.first_line == placed.lines.from
+  claim are_line_starts(result.line_starts, placed.scene.text)
+
   var line_starts: List<Int> = [0]
   for at, c in placed.scene.text {
+    invariant are_line_starts(line_starts, placed.scene.text[..at])
+    invariant every earlier in line_starts[line_starts.size - 1]..at {
+      placed.scene.text[earlier] != '\n'
+    }
+
     if c == '\n' { line_starts.push(at + 1) }
   }
 
@@ -27,6 +52,19 @@ fn Locator.new(placed: Placed) -> Locator {
 fn Locator.place(self, at: Size) -> Text {
   line = @line_starts.partition_point(start => start <= at)
   "{@first_line + line}:{at - @line_starts[line - 1] + 1}"
+}
+
+// A place is the line that's reached by counting line endings, and the column counted from the
+// last.
+pub proof fn places_are_right(placed: Placed, at: Size) {
+  require at < placed.scene.text.size
+
+  spec before = placed.scene.text[..at]
+  spec line = placed.lines.from + 1 + before.count(c => c == '\n')
+  spec column = at - (before.find_last_where(c => c == '\n') else -1)
+  claim if Locator(placed) returns locator and locator.place(at) returns place {
+    place.bytes == signed_decimal(line) + [':'] + signed_decimal(column)
+  }
 }
 
 // Returns the span's text on one line, without its middle if it's long.
@@ -79,6 +117,16 @@ fn citation(text: [Char], clues: [Span], locator: Locator) -> Text {
 data Finding { at: Size, message: Text, evidence: Text }
 
 fn scene_findings(scene: check.Scene, locator: Locator) -> List<Finding> {
+  // Nothing that was found is left out, and each is placed at its mark or its first word.
+  claim result.size == scene.faults.size + scene.telling.slips.size
+  claim every fault in scene.faults {
+    any finding in result { finding.at == fault.at }
+  }
+
+  claim every slip in scene.telling.slips {
+    any finding in result { finding.at == slip.clues.first()?.from }
+  }
+
   faults = scene.faults.map(fault => Finding {
     at: fault.at,
     message: "quote: {fault.breakage.message}",

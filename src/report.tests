@@ -64,10 +64,11 @@ test "slips of person are worded for each direction" {
   ]
 }
 
-fn strict_findings(chapter: Str) -> Text {
-  settings = drift.Settings { ..usual_settings(), sustained: 1 }
-  findings("a", check.chapter(chapter.split_inclusive('\n'), settings))
+fn strictly_checked(chapter: Str) -> List<Placed> {
+  check.chapter(chapter.split_inclusive('\n'), drift.Settings { ..usual_settings(), sustained: 1 })
 }
+
+fn strict_findings(chapter: Str) -> Text { findings("a", strictly_checked(chapter)) }
 
 // Adds to the number of every scene in a report, and to the line of every place.
 fn moved(report: Str, scene_count: Int, line_count: Int) -> Text {
@@ -104,4 +105,95 @@ test "a scene's report is the same among any others, apart from its lines and it
   }
 
   expect strict_findings(parts.join("")) == expected
+}
+
+// Returns the chapter from LINE:COLUMN on, as an editor would find it.
+fn text_from(chapter: Str, place: Str) -> Text {
+  [line, column] = place.split(':').map(part => part.to_int() else panic("{place} is no place"))
+    else panic("{place} is no place")
+  lines = chapter.split_inclusive('\n')
+  chars = lines[line - 1].char_list()
+  expect 1 <= column <= chars.size
+  Span { from: column - 1, to: chars.size }.text_in(chars) + lines[line..].join("")
+}
+
+// Returns the place that an entry begins with, and the rest of the entry.
+fn split_entry(entry: Str) -> (Str, Str) {
+  (place, some(rest)) = entry.trim_prefix("a:").cut_text(": ") else panic("{entry} is no entry")
+  (place, rest)
+}
+
+// `cited` is a slip's second line, and `words` are all that gave it away.
+fn expect_cited(chapter: Str, slip_place: Str, cited: Str, words: [Text]) {
+  (listed, more) = cited.trim().cut_text(", and ")
+  items = listed.split_text(", ")
+  expect items.size == min(words.size, 8)
+  for index, item in items {
+    (word, some(place)) = item.trim_suffix(")").cut_text(" (") else panic("{item} has no place")
+    expect word == words[index] and text_from(chapter, place).starts_with(word)
+    if index == 0 { expect place == slip_place }
+  }
+
+  expect (more is none) == (words.size <= 8)
+  if more is some(rest) {
+    (count, some(place)) = rest.cut_text(" more up to ") else panic("{rest} has no place")
+    expect count.to_int() == words.size - 8
+    expect text_from(chapter, place).starts_with(words[words.size - 1])
+  }
+}
+
+// Its slips have more words than are cited, and wide characters before them.
+const long_slips = "“Zoë—😀”\tshe ran.\n".repeat(11) + "Zoë—😀—I wait.\n".repeat(10)
+
+fn drawn_chapter(plans: [Plan], scraps: [u8], line_ending: Str) -> Text {
+  scenes = plans.map(plan => stories.written(plan).text) + [jumble(scraps), copy long_slips]
+  scenes.join("\n# Zoë\n").replace("\n", line_ending)
+}
+
+type Plans = List<Plan> where it.size <= 3
+
+test "every slip is printed, and each word that it cites is at its line and column" (
+  plans: Plans,
+  scraps: List<u8>,
+) {
+  chapter = drawn_chapter(plans, scraps, each("\n", "\r\n"))
+  found = strictly_checked(chapter)
+  slips = found.flat_map(placed => {
+    placed.scene.telling.slips
+      .sorted_by(slip => slip.clues[0].from)
+      .map(slip => slip.clues.map(clue => clue.text_in(placed.scene.text)))
+  })
+
+  report = findings("a", found)
+  lines = report.lines()
+  var printed_count = 0
+  for index, line in lines {
+    if line.starts_with("a:")
+        and split_entry(line) is (place, rest)
+        and rest.cut(':').0 is "tense" | "person" {
+      expect_cited(chapter, place, lines[index + 1], slips[printed_count])
+      printed_count += 1
+    }
+  }
+
+  expect printed_count == slips.size >= 2
+  expect report.count(": quote: ") == found.sum(placed => placed.scene.faults.size)
+}
+
+test "the passages that are listed make up the chapter, and each is at its line and column" (
+  plans: Plans,
+  scraps: List<u8>,
+) {
+  chapter = drawn_chapter(plans, scraps, "\n")
+  var rest = chapter[..]
+  for entry in separation("a", checked(chapter)).lines() {
+    (place, listed) = split_entry(entry)
+    expect text_from(chapter, place) == rest
+    (_, some(shown)) = listed.trim_suffix("]").cut('[') else panic("{entry} has no passage")
+    passage = shown.replace(`\n`, "\n").replace(`\u{9}`, "\t")
+    expect rest.starts_with(passage)
+    rest = rest[passage.size..]
+  }
+
+  expect rest.is_empty()
 }
