@@ -24,6 +24,11 @@ fn Reading.clues(self, departure: Departure) -> [Span] {
   if departure is :into_tense(_) { @tense_clues } else { @subject_clues }
 }
 
+spec fn Reading.has_clues(self) -> Bool {
+  (@tense is none or not @tense_clues.is_empty())
+    and (@subject is :nobody or not @subject_clues.is_empty())
+}
+
 spec fn are_words(clues: [Span], words: [Word]) -> Bool {
   every clue in clues {
     any word in words { word.span == clue }
@@ -34,7 +39,7 @@ pub spec fn cites_only(slip: Slip, words: [Word]) -> Bool { are_words(slip.clues
 
 fn read_sentence(sentence: [Word], known: Verbs) -> Reading {
   claim are_words(result.tense_clues, sentence) and are_words(result.subject_clues, sentence)
-  claim result.tense is none or not result.tense_clues.is_empty()
+  claim result.has_clues()
 
   verb_clues = tense.clues(sentence, known)
   sighting = subjects.sighting(sentence, verb_clues, known)
@@ -55,6 +60,8 @@ fn read_sentences(words: [Word], known: Verbs) -> List<Reading> {
   claim every sentence in result {
     are_words(sentence.tense_clues, words) and are_words(sentence.subject_clues, words)
   }
+
+  claim every sentence in result { sentence.has_clues() }
 
   narration.sentences(words).map(span => read_sentence(words[span.from..span.to], known))
 }
@@ -133,13 +140,30 @@ spec fn reports_departures(
   is_each_real and is_none_missed
 }
 
+spec fn departures_have_clues(
+  departure: Departure,
+  sentences: [Reading],
+  stances: [Stance],
+) -> Bool {
+  stances.size == sentences.size and every at, stance in stances {
+    stance is not :departs or not sentences[at].clues(departure).is_empty()
+  }
+}
+
 fn slip_of(departure: Departure, sentences: [Reading], stances: [Stance], run: Span) -> Slip {
-  require stances.size == sentences.size
+  require run.to <= stances.size == sentences.size
   claim result.departure == departure and is_about(result, run, sentences, stances)
   claim cites_only_clues(result, sentences)
+  claim if departures_have_clues(departure, sentences, stances) {
+    result.clues.size >= result.sentence_count
+  }
 
   var clues = List<Span>()
   for at in run.from..run.to {
+    invariant if departures_have_clues(departure, sentences, stances) {
+      clues.size >= stances[run.from..at].count(stance => stance is :departs)
+    }
+
     if stances[at] is :departs { clues.extend(sentences[at].clues(departure)) }
   }
 
@@ -160,6 +184,9 @@ fn slips_of(
   }
 
   claim reports_departures(result, departure, sentences, stances, length)
+  claim if departures_have_clues(departure, sentences, stances) {
+    every slip in result { slip.clues.size >= slip.sentence_count }
+  }
 
   found = runs.sustained(stances, length)
   slips = found.map(run => slip_of(departure, sentences, stances, run))
@@ -231,6 +258,10 @@ spec fn has_right_persons(telling: Telling, sentences: [Reading], length: Int) -
 fn judge(sentences: [Reading], length: runs.Length) -> Telling {
   claim has_right_tenses(result, sentences, length)
   claim has_right_persons(result, sentences, length)
+  claim if every sentence in sentences { sentence.has_clues() } {
+    every slip in result.slips { slip.clues.size >= slip.sentence_count }
+  }
+
   claim every slip in result.slips {
     slip.sentence_count >= length and cites_only_clues(slip, sentences)
   }
@@ -260,7 +291,7 @@ fn judge(sentences: [Reading], length: runs.Length) -> Telling {
 
 pub fn find(words: [Word], settings: Settings) -> Telling {
   claim every slip in result.slips { cites_only(slip, words) }
-  claim every slip in result.slips { slip.sentence_count >= settings.sustained }
+  claim every slip in result.slips { slip.clues.size >= slip.sentence_count >= settings.sustained }
   claim has_right_tenses(result, read_sentences(words, settings.verbs), settings.sustained)
   claim has_right_persons(result, read_sentences(words, settings.verbs), settings.sustained)
 
