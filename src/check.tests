@@ -83,6 +83,24 @@ test "a dropped mark is the only finding, in its own scene" (
   expect found[1].scene == checked("***\n{opening}")[0].scene
 }
 
+test "a mark that's dropped in a story of any words is its only fault, and leaks no speech" (
+  before: Plan,
+  after: Plan,
+  marks: Marks,
+) {
+  opening = stories.written(before).text + "\n\nShe left.\n\n"
+  (broken, breakage, offset) = each(
+    ("{marks.open}I am here.", quotes.Breakage.unclosed, 0),
+    ("I am here.{marks.close}", quotes.Breakage.unopened, 10),
+  )
+
+  from = opening.char_count()
+  found = strictly_checked("{opening}{broken}\n\n{stories.written(after).text}")
+  expect found.faults.map(fault => (fault.breakage, fault.at)) == [(breakage, from + offset)]
+  expect found.voices[from..]
+    == List.filled(11, Voice.speech) + [Voice.narration, :narration] + stories.written(after).voices
+}
+
 test "speech, thought, headings and other scenes don't count against a name" {
   found = checked("A mark.\n# The mark\nMark ran. \"On your mark!\" *Wide of the mark.* Mark hid.")
   expect found[1].scene.telling.is_first_person == false

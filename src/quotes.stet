@@ -236,12 +236,21 @@ fn Quotations.goes_on(self, text: [Char], opener: Mark, found: [Mark], next: Siz
   not tags.changes_speaker(@last_tag(text, opener.paragraph), tag)
 }
 
+fn may_begin_speech(mark: Mark) -> Bool { mark.role is :may_open and not mark.is_mid_sentence }
+
 // Returns the mark that closes a speech whose later paragraphs weren't reopened.
 fn distant_closer(found: [Mark], family: marks.Family, from: Size) -> Int? {
   index = from + try found[from..].find_where(
     mark => mark.family == family and mark.role is :opens | :closes | :either
   )
-  if found[index].role is :closes { index } else { none }
+
+  // The mark may close a later speech instead, which opens like a clipped word.
+  closer = found[index]
+  has_own_opener = found[from..index].any(mark => {
+    mark.family == family and mark.paragraph == closer.paragraph and may_begin_speech(mark)
+  })
+
+  if closer.role is :closes and not has_own_opener { index } else { none }
 }
 
 // Returns a closing mark of the other family, if nothing after found[first] has opened it.
@@ -381,7 +390,7 @@ pub fn find(text: [Char], paragraphs: [Span]) -> Quotations {
           quotations.add_unopened(mark)
         }
       }
-      :may_open => if doubtful is none and not mark.is_mid_sentence { doubtful = mark }
+      :may_open => if doubtful is none and may_begin_speech(mark) { doubtful = mark }
       :may_close | :may_elide => {}
     }
 

@@ -64,6 +64,11 @@ test "a speech that isn't reopened is one fault, and is still speech" {
   expect marked(`"One./Two./Three." He sat.`) == `["<not_reopened>One./Two./Three."] He sat.`
 }
 
+test "an unclosed quotation doesn't take the closing mark of a later speech in dialect" {
+  expect marked(`'Go./He sat./'Tis so.'`) == `['<unclosed>Go.]/He sat./['Tis so.']`
+  expect marked(`'Go./Get 'em.'`) == `['<not_reopened>Go./Get 'em.']`
+}
+
 test "apostrophes in narration are left alone" {
   narration = each(
     `She didn't see O'Brien's dog, or the boys' bikes.`,

@@ -50,6 +50,8 @@ def check_repetitive_text():
         ('"A.\n', 1),
         ("x 'cats' ", 0),
         ("'em ", 0),
+        ("'Tis \"a.\" ", 0),
+        ("'A.\n\nB.\n\n'Tis.'\n\n", 1),
         ("*a _b ", 0),
         ("*a\n\n", 0),
         ("*", 0),
