@@ -39,3 +39,8 @@ test "italics may overlap the edge of a speech" {
   expect thoughts(`"*Go"*, he says.`) == [`*Go"*`]
   expect thoughts(`*"Go*," he says.`) == [`*"Go*`]
 }
+
+test "italics may follow a speech directly, or end with a dash" {
+  expect thoughts(`"Go."*I go on.* He sits.`) == ["*I go on.*"]
+  expect thoughts("*Wait—*, he thinks.") == ["*Wait—*"]
+}

@@ -13,6 +13,7 @@ test "blank lines separate paragraphs" {
 test "without blank lines, each line is a paragraph" {
   expect split("One.\nTwo.\nThree.") == ["One.", "Two.", "Three."]
   expect split("A.\n\nB.\nC.\nD.\nE.\nF.\nG.").size == 7
+  expect split("A.\n\nB.\nC.\nD.\nE.\nF.").size == 2  // Here a fifth of the breaks are blank.
 }
 
 test "wrapped lines stay together" {

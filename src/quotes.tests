@@ -96,6 +96,7 @@ test "apostrophes don't end a speech in single marks" {
 test "a phrase that's quoted in passing needs no punctuation" {
   expect marked(`The 'magic' was the boys' idea.`) == `The ['magic'] was the boys' idea.`
   expect marked(`His 'friends' and 'allies' left.`) == `His ['friends'] and ['allies'] left.`
+  expect marked(`His 'friends' took the boys' dog.`) == `His ['friends'] took the boys' dog.`
   expect marked(`'Ten Green Bottles' ended.`) == `['Ten Green Bottles'] ended.`
 }
 
@@ -143,6 +144,7 @@ test "a speech doesn't go on if its tags show that it ended" {
 test "a speech goes on if its tags could be one speaker's" {
   speaker = each("Al", "he")
   expect not marked(`"Hi," said Al. "Well./"So," ` + speaker + " said.").contains("<")
+  expect not marked(`"Hi," he said. "Well./"So," said Al.`).contains("<")
   expect not marked(`"Hi," said Bo./"One./"So," ` + speaker + " said.").contains("<")
   expect not marked(`"Well, she said it was./"So I went."`).contains("<")
 }
@@ -161,4 +163,23 @@ test "a speech can go on in the next line, where other paragraphs have blank lin
 test "a mark after an s closes a speech if it can't be a possessive" {
   expect marked(`He said, 'no dogs'. She sat.`) == `He said, ['no dogs']. She sat.`
   expect marked(`'No dogs' he said.`) == `['No dogs'] he said.`
+}
+
+test "a speech only goes on with a mark of its own kind" {
+  expect marked(`"One./'Two.'`) == `["<unclosed>One.]/['Two.']`
+}
+
+test "a title doesn't make a second speaker" {
+  expect not marked(`"Hi," said Mr Lee. "Well./"So," Lee said.`).contains("<")
+}
+
+test "a mark with no space on either side is judged by its neighbours" {
+  expect marked(`"Go. He turned—"Now."`) == `["<unclosed>Go. He turned—]["Now."]`
+  expect marked(`Go"—he turned.`) == `[Go"<unopened>]—he turned.`
+  expect marked(`He said,'Go.'`) == `He said,['Go.']`
+}
+
+test "a curly mark is judged by its curl where its neighbours mislead" {
+  expect marked("He saw an ’orrible thing.") == "He saw an ’orrible thing."
+  expect marked("He said, ‘ Go.’") == "He said, [‘ Go.’]"
 }

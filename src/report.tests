@@ -17,6 +17,11 @@ test "a fault is placed by its line, and by characters within the line" {
 test "a long quotation is cited by its ends" {
   expect findings("a", checked(`"a b c d e f g h i j k l m`))
     .ends_with("    \"a b c d e […] i j k l m\n")
+  expect findings("a", checked(`"a b c d e f g h i j k l`)).ends_with("e f g h i j k l\n")
+}
+
+test "a quotation that's unclosed inside a speech is cited to the end of the speech" {
+  expect findings("a", checked(`"He said, 'Go." She sat.`)).ends_with("\n    'Go.\"\n")
 }
 
 test "a heading is narration, whatever marks it has" {
@@ -49,6 +54,8 @@ test "findings come in the order of the text, and a slip cites its words" {
 test "a long slip cites its first words, and says where it ends" {
   expect findings("a", checked("It was.\n".repeat(10) + "It is.\n".repeat(10)))
     .ends_with("is (17:4), is (18:4), and 2 more up to 20:4\n")
+  expect findings("a", checked("It was.\n".repeat(10) + "It is.\n".repeat(8)))
+    .ends_with("is (17:4), is (18:4)\n")
 }
 
 test "slips of person are worded for each direction" {

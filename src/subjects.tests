@@ -26,6 +26,7 @@ test "other people" {
   expect seen("You open the door.") == "somebody you"
   expect seen("Mara wondered why.") == "inner_life mara wondered"
   expect seen(each(`"I go," said Mara.`, `"I go," Mara said.`)) == "speech_tag mara"
+  expect seen(each(`"Go." She left.`, "She said nothing.")) == "somebody she"
 }
 
 test "things aren't people" {

@@ -22,3 +22,11 @@ diff expected out
 # Up to its first slip, the chapter is clean.
 head -n 8 ferry.md | "$PROGRAM" - > out
 echo '-:3:1: scene 1: past tense, not first person' | diff - out
+
+# A report that can't be written is trouble, whatever it would have said.
+if [ -w /dev/full ]; then
+  code=0
+  "$PROGRAM" ferry.md > /dev/full 2> err || code=$?
+  [ "$code" = 2 ]
+  grep -q '^slips: output was lost' err
+fi
