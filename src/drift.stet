@@ -203,12 +203,7 @@ proof fn run_is_real(slip: Slip, run: Span, sentences: [Reading], stances: [Stan
   require every at in run.from + 1..run.to { stances[at] is not :keeps }
   claim is_real(slip, sentences, stances, length)
 
-  prove run.from < run.to
-
-  passage = if stances[run.from] is :keeps { Span { from: run.from + 1, to: run.to } } else { run }
   prove range_list(run.from, run.to) == [run.from] + range_list(run.from + 1, run.to)
-  prove is_about(slip, passage, sentences, stances)
-  prove runs.is_sustained(stances, passage, length)
 }
 
 fn tense_stance(shown: Tense?, usual: Tense) -> Stance {

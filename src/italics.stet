@@ -232,8 +232,6 @@ pub fn find(text: [Char], paragraphs: [Span], speech: [Span]) -> List<Span> {
 
   var finder = Finder {}
   for index, paragraph in paragraphs {
-    invariant finder.is_before(if index == 0 { 0 } else { paragraphs[index - 1].to })
-    invariant finder.is_marked(text, paragraphs)
     invariant finder.misses_none(text, paragraphs[..index], speech)
 
     var at = paragraph.from

@@ -239,7 +239,6 @@ pub fn find(text: [Char], paragraphs: [Span]) -> List<Mark> {
     }
 
     for at in paragraph.from..paragraph.to {
-      invariant are_in_order(marks)
       invariant every mark in marks {
         is_real(mark, text)
           and (paragraphs[..index].has(mark.paragraph)

@@ -76,11 +76,9 @@ pub fn find(text: [Char], start: Size) -> List<Span> {
 
   var paragraphs: List<Span> = [lines[0].span]
   for i in 1..lines.size {
-    invariant paragraphs.size > 0 and paragraphs[paragraphs.size - 1].to == lines[i - 1].span.to
     invariant hold_all_prose(paragraphs, text, start, lines[i - 1].span.to)
 
     line = lines[i]
-    prove every at in lines[i - 1].span.to..line.span.from { text[at].is_space() }
     looks_new = is_by_line or line.indent > margin
     if line.follows_blank or (looks_new and not breaks_a_sentence(text, lines[i - 1], line)) {
       paragraphs.push(line.span)

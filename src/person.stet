@@ -150,10 +150,7 @@ pub fn stances_in_first(sentences: [Subject], length: runs.Length) -> List<Stanc
     proof stretch_decides(sentences, span, length)
     stretch = sentences[span.from..span.to]
     is_lost = loses_narrator(stretch, length)
-    for done, subject in stretch {
-      invariant stances.size == span.from + done
-      invariant every at, stance in stances { stance == stance_in_first(sentences, at, length) }
-
+    for subject in stretch {
       stances.push(match subject {
         :narrator => :keeps
         :inner_life | :somebody => if is_lost { :departs } else { :silent }

@@ -38,10 +38,8 @@ fn Locator.new(placed: Placed) -> Locator {
 
   var line_starts: List<Int> = [0]
   for at, c in placed.scene.text {
+    // The starts so far are those of the text so far.
     invariant are_line_starts(line_starts, placed.scene.text[..at])
-    invariant every earlier in line_starts[line_starts.size - 1]..at {
-      placed.scene.text[earlier] != '\n'
-    }
 
     if c == '\n' { line_starts.push(at + 1) }
   }

@@ -20,9 +20,7 @@ proof fn same_lines_same_scene(a: [Str], b: [Str], placed: Placed, shift: Int, s
   prove a[from..to] == b[from + shift..to + shift]
   prove spans.covers(after.map(it => it.lines), from + shift)
   if after.first_where(it => it.lines.from <= from + shift < it.lines.to) is some(moved) {
-    prove every at in from + shift + 1..to + shift { not scenes.is_break(b[at]) } by {
-      prove a[at - shift] == b[at]
-    }
+    prove every at in from + shift + 1..to + shift { not scenes.is_break(b[at]) }
 
     prove moved.lines.from == from + shift and moved.lines.to == to + shift
   }

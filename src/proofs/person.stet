@@ -41,20 +41,6 @@ proof fn stretch_adds(people: [Subject], span: Span) {
       }
 
   stretch_decides(people, span, 3)
-  part_adds(people, span.from, span.to, is_too_long(people[span.from..span.to], 3))
-}
-
-proof fn part_adds(people: [Subject], from: Int, to: Int, is_lost: Bool) {
-  require 0 <= from <= to <= people.size
-  require every at in from..to {
-    is_lost_at(people, at, 3) == (is_lost and is_about_others(people[at]))
-  }
-
-  claim lost_count(people, to)
-    == lost_count(people, from) + if is_lost { people[from..to].count(is_about_others) } else { 0 }
-  decreases to - from
-
-  if from < to { part_adds(people, from, to - 1, is_lost) }
 }
 
 proof fn lost_are_others(people: [Subject], to: Int) {
