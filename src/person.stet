@@ -27,7 +27,11 @@ fn stretches(sentences: [Subject]) -> List<Span> {
   spans.cut(sentences.map(subject => subject is :narrator))
 }
 
-fn is_about_others(subject: Subject) -> Bool { subject is :inner_life | :somebody | :speech_tag }
+fn is_about_others(subject: Subject) -> Bool {
+  claim result == (subject is not :narrator | :nobody)
+
+  subject is :inner_life | :somebody | :speech_tag
+}
 
 // Whether there's too much about other people for a narrator who's only watching.
 spec fn is_too_long(told: [Subject], length: Int) -> Bool {

@@ -8,6 +8,8 @@ import ./verbs { Forms, Verbs }
 pub type Tense = past | present
 
 pub fn Tense.other(self) -> Tense {
+  claim result != self
+
   if self is :past { :present } else { :past }
 }
 
