@@ -2,7 +2,7 @@
 //
 // The two directions aren't alike. One "I" can only be the narrator, but a first-person narrator
 // writes "he" and "she" all the time, so only a long absence of the "I" means anything.
-part proofs/person
+part rules/person, proofs/person
 
 import ./runs { Stance }
 import ./spans { Span }
@@ -11,13 +11,6 @@ import ./subjects { Subject }
 // This many sentences about other people are a passage of their own. It's fixed, so that
 // --sustained changes what's reported and not what's inferred.
 const passage_length = 3
-
-spec fn is_stretch(sentences: [Subject], span: Span) -> Bool {
-  span.from < span.to <= sentences.size
-    and (span.from == 0 or sentences[span.from] is :narrator)
-    and (span.to == sentences.size or sentences[span.to] is :narrator)
-    and every at in span.from + 1..span.to { sentences[at] is not :narrator }
-}
 
 // Splits the sentences at each one that shows the narrator, which begins its stretch.
 fn stretches(sentences: [Subject]) -> List<Span> {
@@ -31,50 +24,6 @@ fn is_about_others(subject: Subject) -> Bool {
   claim result == (subject is not :narrator | :nobody)
 
   subject is :inner_life | :somebody | :speech_tag
-}
-
-// Whether there's too much about other people for a narrator who's only watching.
-spec fn is_too_long(told: [Subject], length: Int) -> Bool {
-  count = told.count(subject => subject is :inner_life | :somebody)
-  count >= 2 * length or (count >= length and told.has(:inner_life))
-}
-
-spec fn lacks_narrator(sentences: [Subject], passage: Span, length: Int) -> Bool {
-  passage.to <= sentences.size
-    and (every at in passage.from..passage.to { sentences[at] is not :narrator })
-    and is_too_long(sentences[passage.from..passage.to], length)
-}
-
-spec fn is_lost_at(sentences: [Subject], at: Int, length: Int) -> Bool {
-  any passage: Span {
-    passage.from <= at < passage.to and lacks_narrator(sentences, passage, length)
-  }
-}
-
-spec fn lost_count(people: [Subject], to: Int) -> Int {
-  range_list(0, to).count(at => is_lost_at(people, at, 3))
-}
-
-// Whether most of the sentences about people are told with the narrator.
-spec fn keeps_narrator(people: [Subject]) -> Bool {
-  first = people.find(:narrator) else return false
-  last = people.find_last_where(subject => subject is :narrator) else return false
-  inside = people[first..last + 1]
-  frame = people.size - inside.size
-  if first > 0 and frame >= 3 {
-    2 * (frame + lost_count(inside, inside.size)) < people.size
-  } else {
-    2 * lost_count(people, people.size) <= people.size
-  }
-}
-
-pub spec fn is_prevailing(is_first_person: Bool?, sentences: [Subject]) -> Bool {
-  people = sentences.filter(subject => subject is not :nobody)
-  if people.is_empty() {
-    is_first_person is none
-  } else {
-    is_first_person == keeps_narrator(people)
-  }
 }
 
 // Whether the narrator seems to have left a stretch, and isn't just watching.
@@ -132,14 +81,6 @@ pub fn is_first(sentences: [Subject]) -> Bool? {
   with_narrator > without_narrator or (with_narrator == without_narrator and not is_framed)
 }
 
-pub spec fn stance_in_first(sentences: [Subject], at: Int, length: Int) -> Stance {
-  match sentences.get(at) {
-    some(:narrator) => :keeps
-    some(:inner_life | :somebody) if is_lost_at(sentences, at, length) => :departs
-    else => :silent
-  }
-}
-
 // In a first-person scene, sentences about other people depart only where the narrator is lost.
 pub fn stances_in_first(sentences: [Subject], length: runs.Length) -> List<Stance> {
   claim result.size == sentences.size
@@ -164,17 +105,6 @@ pub fn stances_in_first(sentences: [Subject], length: runs.Length) -> List<Stanc
   }
 
   stances
-}
-
-spec fn since_narrator(sentences: [Subject]) -> [Subject] {
-  last = sentences.find_last_where(subject => subject is :narrator) else return sentences
-  sentences[last + 1..]
-}
-
-pub spec fn stance_outside_first(sentences: [Subject], at: Int) -> Stance {
-  subject = sentences.get(at) else return :silent
-  if subject is :narrator { return :departs }
-  if since_narrator(sentences[..at + 1]).count(is_about_others) >= 3 { :keeps } else { :silent }
 }
 
 // In any other scene, each "I" departs. A passage that has slipped still mentions other people, so
