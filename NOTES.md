@@ -23,6 +23,12 @@
   only if it begins a sentence, and a sure closing mark follows in its paragraph before any sure
   opening one. Of several, the first opens. So where a speech that spans paragraphs begins that way,
   its first paragraph is taken for narration, which is a known gap in rule 2.
+- **May a speech affect the layout around it?** Paragraphs and scenes are found first. So its line
+  breaks count toward its scene's layout, and a line of it that reads `Chapter 3` or `---` is a break.
+  A lone closing star in it ("a note*") also ends italics around it. These are known gaps in rule 2.
+- **What if a forgotten mark leaves a line that looks like a heading?** `Part Two: home," she read.`
+  is taken for one, so its mark isn't reported and later scenes may be renumbered. That's a known gap
+  in rule 3. Refusing headings with an odd mark would let a mark forgotten in a title join two scenes.
 
 ## Rules that must always hold
 1. Every character of my chapter is speech, thought or narration, and only one of them.

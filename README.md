@@ -66,23 +66,47 @@ reported like any other change of tense. NOTES.md has the finer rules.
 
 ## What's proved, and what's tested
 
-Proved, for any chapter whose check finishes:
-- Every line is in exactly one scene, and every character of a scene is in exactly one passage of
-  speech, thought or narration.
-- Every word that's cited for a slip is narration. Once a scene's voices and paragraphs are found,
-  what's said or thought has no bearing on its tense, its person or its slips.
-- Changing one line, as by dropping a quotation mark, changes nothing that's found in any other
-  scene, unless that line is or becomes a scene break.
-- The count behind the rule for James and Mark is exact: it picks out just the words that a scene's
-  narration has twice or more, always with a capital. Finding the words, recognizing a possessive,
-  and then treating such a word as a name are only tested.
-- Every slip counts at least as many sentences as `--sustained` asks for.
+The proofs hold for any chapter whose check finishes. Each item ends with where its proof stops.
 
-Only tested, by examples, by generated stories and on a book of 700,000 words:
-- Which lines are scene breaks, and which text is speech or thought.
-- That broken marks are found, and that apostrophes and long speeches aren't taken for them.
-- The tense and person of sentences and scenes, and that sustained slips are found.
-- Which words are names, and that a character who's named twice gives the same findings whether he's
-  James, Mark or Tom.
-- Reading the files, printing the findings with their lines and columns, and that no text crashes
-  the program or makes it slow.
+- **Voices.** Every line is in exactly one scene, and every character of a scene is in exactly one
+  passage of speech, thought or narration. All of a scene's text is in its paragraphs, apart from its
+  heading and white space. *Only tested:* which lines are scene breaks, and where paragraphs begin.
+- **Speech.** Every double mark is found, and an apostrophe between two of the letters A to Z is never
+  taken for a mark. A double mark between a space and such a letter opens, unless it curls the wrong
+  way, and what follows is speech as far as the next possible mark or the end of the paragraph. Each
+  speech has marks at both ends, is reopened by a later mark, or else is reported. Where all the
+  double marks pair up within their paragraphs and every single one could be an apostrophe, the
+  speech is exactly those pairs, and nothing is reported. *Only tested:* the marks that the text
+  around them leaves in doubt, where a speech ends if it's in single marks, spans paragraphs or is
+  broken, and which kind of fault is reported.
+- **Thought.** Each thought begins at a `*`, `_` or `<`, and ends at a `*`, `_` or `>` or with a
+  paragraph. Outside speech, a lone `*` or `_` between a space and a letter from A to Z always begins
+  or continues one. *Only tested:* `<i>`, `<em>` and `***`, that bold isn't thought, which marker
+  ends a thought, and that italics which open in a speech end with it.
+- **Speech and thought are ignored.** Every word that's cited for a slip is narration. Once a scene's
+  voices and paragraphs are found, what's said or thought has no bearing on its tense, its person or
+  its slips. *Only tested:* that it doesn't change the voices or the paragraphs either. NOTES.md has
+  the cases where it can.
+- **Tense.** A scene's tense is that of most of its sentences, or of the first that has one in a tie.
+  Every passage with `--sustained` or more sentences in the other tense, and none in the scene's, is
+  in a slip. Every slip is such a passage, counts just those sentences, and has their verbs to cite.
+  *Only tested:* finding the sentences and their verbs, and that no slip is reported twice.
+- **Person.** A scene's person follows the rules in NOTES.md. So one with no sentence about the
+  narrator is never in the first person, and one always is if most of its sentences about people show
+  the narrator. Its slips of person are just the sustained departures, as for tense. *Only tested:*
+  whom each sentence is about. The rules are also compared with a plain model.
+- **Names.** The count behind the rule for James and Mark is exact: it picks out just the words that a
+  scene's narration has twice or more, always with a capital. *Only tested:* finding the words,
+  recognizing a possessive, treating such a word as a name, and that he then gives Tom's findings.
+- **Other scenes.** Changing, adding or removing any lines changes nothing that's found in a scene, as
+  long as its own lines and the break after it are left alone. The first scene is the exception if it
+  has no heading and lines are added above it. The report is each scene's own in turn, and takes only
+  the scene's number and first line from the rest of the chapter. *Only tested:* that those two change
+  nothing but the numbers that are printed.
+- **Places.** Each broken quotation is placed at a real mark, and each slip has a word to cite for
+  every sentence that it counts. A line and column are counted correctly from the line endings in
+  their scene. *Only tested:* that each finding is printed with its own place and words, which tests
+  look up in the chapter, and the wording of the report.
+
+Also only tested: reading the files, the exit codes, and that no text crashes the program or makes it
+slow. The tests use examples, stories drawn a word at a time, and a book of 700,000 words.
