@@ -71,8 +71,8 @@ The proofs hold for any chapter whose check finishes. Each item ends with where 
 - **Voices.** Every line is in exactly one scene, and every character of a scene is in exactly one
   passage of speech, thought or narration. All of a scene's text is in its paragraphs, apart from its
   heading and white space. *Only tested:* which lines are scene breaks, and where paragraphs begin.
-- **Speech.** Every double mark is found, and an apostrophe between two of the letters A to Z is never
-  taken for a mark. A double mark between a space and such a letter opens, unless it curls the wrong
+- **Speech.** Every double mark in a paragraph is found, and an apostrophe between two of the letters
+  A to Z never is. A double mark between a space and such a letter opens, unless it curls the wrong
   way, and what follows is speech as far as the next possible mark or the end of the paragraph. Each
   speech has marks at both ends, is reopened by a later mark, or else is reported. Where all the
   double marks pair up within their paragraphs and every single one could be an apostrophe, the
@@ -98,11 +98,10 @@ The proofs hold for any chapter whose check finishes. Each item ends with where 
 - **Names.** The count behind the rule for James and Mark is exact: it picks out just the words that a
   scene's narration has twice or more, always with a capital. *Only tested:* finding the words,
   recognizing a possessive, treating such a word as a name, and that he then gives Tom's findings.
-- **Other scenes.** Changing, adding or removing any lines changes nothing that's found in a scene, as
-  long as its own lines and the break after it are left alone. The first scene is the exception if it
-  has no heading and lines are added above it. The report is each scene's own in turn, and takes only
-  the scene's number and first line from the rest of the chapter. *Only tested:* that those two change
-  nothing but the numbers that are printed.
+- **Other scenes.** Changing, adding or removing lines in one place changes nothing that's found in a
+  scene that's parted from them by an untouched break. The report is each scene's own in turn, and
+  takes only the scene's number and first line from the rest of the chapter. *Only tested:* that those
+  two change nothing but the numbers that are printed.
 - **Places.** Each broken quotation is placed at a real mark, and each slip has a word to cite for
   every sentence that it counts. A line and column are counted correctly from the line endings in
   their scene. *Only tested:* that each finding is printed with its own place and words, which tests
