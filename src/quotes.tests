@@ -183,3 +183,10 @@ test "a curly mark is judged by its curl where its neighbours mislead" {
   expect marked("He saw an ’orrible thing.") == "He saw an ’orrible thing."
   expect marked("He said, ‘ Go.’") == "He said, [‘ Go.’]"
 }
+
+test "James' doesn't end a speech in single marks, any more than Tom's does" {
+  expect marked(`'It is James' dog. I am cold./'I go.'`)
+    == `['It is James' dog. I am cold./]['I go.']`
+  expect marked(`'It's the Smiths' dog, he said.`) == `['<unclosed>It's the Smiths' dog, he said.]`
+  expect marked(`'I like rock 'n' roll./'I go.'`) == `['I like rock 'n' roll./]['I go.']`
+}
