@@ -16,9 +16,10 @@
 - **Which words are "such as There, Nothing and Silence"?** All that the program's own lists rule out
   as names, even if they end in s or are verbs: "This", "Fear", "Darkness", and common adjectives such
   as "Long". So a character called Dawn, Long or Brown isn't recognized.
-- **Does the mark in James' close a speech in single marks?** Names are only known once the speech is
-  found, so it does if no surer mark follows in its paragraph. That cuts short a speech that spans
-  paragraphs, where Tom's or James's wouldn't, and is a known gap in rule 7.
+- **Does the mark in James' or 12" close a speech?** It only can if no surer mark follows in its
+  paragraph, as when the speech spans paragraphs. Then James' does if all before it looks like a title
+  (`'Mr Jones' dog`, like `'Jaws' was on`), and 12" always does (like `"Room 101" was`). The rest of
+  that paragraph is taken for narration, which is a known gap in rules 2 and 7.
 - **Does the mark in 'Tis, 'Cause or '69 open a speech?** It looks just like an apostrophe. So it does
   only if it begins a sentence, and a sure closing mark follows in its paragraph before any sure
   opening one. Of several, the first opens. So where a speech that spans paragraphs begins that way,

@@ -41,6 +41,18 @@ const clipped_words = word_set("""
 // These may have lost an h, but they also begin a great many speeches.
 const maybe_clipped_words = word_set("is as at and ands air old all it eat arm ear")
 
+// Words that end with an apostrophe, apart from those like goin' and boys'.
+const elided_words = word_set("o an ol th t n wi gon fo")
+
+// A title has a capital on every word but these.
+const minor_words = word_set("a an the and or of in on at to for with from by")
+
+// These show that a few words with capitals are a remark and not a title, as in 'It's James' turn.
+const remark_words = word_set("I It He She We You They That There Here Where What Who Is Was Oh")
+
+// Titles are short, so there's no need to search a whole paragraph for the start of one.
+const max_title_size = 100
+
 type Facing = forward | backward | unclear
 
 // `before` and `after` are the mark's neighbours. The edge of a paragraph counts as a space.
@@ -95,12 +107,34 @@ fn is_clipped_at_start(word: Str, is_mid_sentence: Bool) -> Bool {
     or (is_mid_sentence and maybe_clipped_words.has(word))
 }
 
-// `later` is what follows the mark. A capital suggests the last word of a title, as in 'Ten Green
-// Bottles', and a possessive needs something to possess.
-fn is_clipped_at_end(word: Str, later: [Char]) -> Bool {
-  if is_capitalized(word) or tags.tag_at(later, 0) is not none { return false }
-  if word.ends_with("s") { return later.first() is some(c) and c.is_space() }
-  word.ends_with("in") or word is "o" | "an" | "ol" | "th" | "t"
+// Whether the text ends with a single mark and a title, as in: 'Lord of the Flies
+fn ends_with_title(text: [Char]) -> Bool {
+  recent = Span { from: max(text.size - max_title_size, 0), to: text.size }.text_in(text)
+  for word in reverse unicode.words(recent) {
+    chars = word.char_list()
+    start = chars.find_where(is_word_char) else chars.size
+    bare = letters.first_word(chars[start..])
+    if remark_words.has(bare) { return false }
+    if chars[..start].any(c => c is '\'' | '‘') { return is_capitalized(bare) }
+    if bare.char_list().first() is some(c) and unicode.is_lower(c) and not minor_words.has(bare) {
+      return false
+    }
+  }
+
+  false
+}
+
+// `earlier` and `later` are the text on each side of the mark. A possessive needs something to
+// possess.
+fn is_clipped_at_end(earlier: [Char], later: [Char]) -> Bool {
+  if tags.tag_at(later, 0) is not none { return false }
+
+  word = letters.last_word(earlier)
+  if word.ends_with("s") {
+    return later.first() is some(c) and c.is_space() and not ends_with_title(earlier)
+  }
+
+  not is_capitalized(word) and (word.ends_with("in") or elided_words.has(word))
 }
 
 // Returns none for a plain apostrophe.
@@ -108,11 +142,7 @@ fn single_role(earlier: [Char], later: [Char], setting: Setting) -> Role? {
   Setting { shape, before, after, is_mid_sentence } = setting
   if is_word_char(before) {
     if is_word_char(after) { return none }
-    return if is_clipped_at_end(letters.last_word(earlier), later) {
-      :may_elide
-    } else {
-      :may_close
-    }
+    return if is_clipped_at_end(earlier, later) { :may_elide } else { :may_close }
   }
 
   context = facing(before, after)

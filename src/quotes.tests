@@ -190,3 +190,8 @@ test "James' doesn't end a speech in single marks, any more than Tom's does" {
   expect marked(`'It's the Smiths' dog, he said.`) == `['<unclosed>It's the Smiths' dog, he said.]`
   expect marked(`'I like rock 'n' roll./'I go.'`) == `['I like rock 'n' roll./]['I go.']`
 }
+
+test "a title that ends in s isn't a possessive" {
+  title = each("Jaws", "Lord of the Flies", "Gulliver's Travels", "The 39 Steps", "*Sons & Lovers*")
+  expect marked("'{title}' was on./'Go.'") == "['{title}'] was on./['Go.']"
+}
