@@ -195,3 +195,8 @@ test "a title that ends in s isn't a possessive" {
   title = each("Jaws", "Lord of the Flies", "Gulliver's Travels", "The 39 Steps", "*Sons & Lovers*")
   expect marked("'{title}' was on./'Go.'") == "['{title}'] was on./['Go.']"
 }
+
+test "a speech may end in a word like in or again, with its punctuation outside" {
+  expect marked(`'Come in', he said.`) == `['Come in'], he said.`
+  expect marked(`He said, 'Not again'. She sat.`) == `He said, ['Not again']. She sat.`
+}
