@@ -200,3 +200,16 @@ test "a speech may end in a word like in or again, with its punctuation outside"
   expect marked(`'Come in', he said.`) == `['Come in'], he said.`
   expect marked(`He said, 'Not again'. She sat.`) == `He said, ['Not again']. She sat.`
 }
+
+test "a speech is the same whichever side of its closing mark the punctuation is on" {
+  (open, close) = each(("'", "'"), ("‘", "’"), ("\"", "\""), ("“", "”"))
+  word = each("in", "again", "rain", "certain", "thin", "win", "Robin", "dogs", "James", "so", "12")
+  (stop, rest) = each((",", " he said."), (",", " said the boy."), (".", " He sat."))
+  speech = "{open}I say {word}{close}"
+  expect marked("{speech}{stop}{rest}") == "[{speech}]{stop}{rest}"
+}
+
+test "a tag after a comma shows that a speech has ended, whatever its last word" {
+  speech = "'I say {each("begin", "cousin", "goin", "o", "an")}'"
+  expect marked("{speech}, he said.") == "[{speech}], he said."
+}
