@@ -124,17 +124,24 @@ fn ends_with_title(text: [Char]) -> Bool {
   false
 }
 
+// Whether the word could be one in -ing that has lost its g, as goin can but thin and again can't.
+fn may_lack_g(word: Str) -> Bool {
+  stem = word.strip_suffix("in") else return false
+  stem.bytes.any(b => "aeiouy".has(b)) and not stem.ends_with("a")
+}
+
 // `earlier` and `later` are the text on each side of the mark. A possessive needs something to
 // possess.
 fn is_clipped_at_end(earlier: [Char], later: [Char]) -> Bool {
-  if tags.tag_at(later, 0) is not none { return false }
+  tag_from = if later.first() == ',' { 1 } else { 0 }
+  if tags.tag_at(later, tag_from) is not none { return false }
 
   word = letters.last_word(earlier)
   if word.ends_with("s") {
     return later.first() is some(c) and c.is_space() and not ends_with_title(earlier)
   }
 
-  not is_capitalized(word) and (word.ends_with("in") or elided_words.has(word))
+  not is_capitalized(word) and (may_lack_g(word) or elided_words.has(word))
 }
 
 // Returns none for a plain apostrophe.
