@@ -213,3 +213,8 @@ test "a tag after a comma shows that a speech has ended, whatever its last word"
   speech = "'I say {each("begin", "cousin", "goin", "o", "an")}'"
   expect marked("{speech}, he said.") == "[{speech}], he said."
 }
+
+test "a word of dialect that isn't listed doesn't break a speech in single marks" {
+  expect marked(`'It's an 'orrible thing, I 'member,' he said.`)
+    == `['It's an 'orrible thing, I 'member,'] he said.`
+}
