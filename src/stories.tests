@@ -23,6 +23,7 @@ pub table Kind | is_only_spoken: Bool | words: Str {
   other        | false                | "the boys' dog|goin' by|(so)|snake_case|f*ck|half-open|rock'n'roll"
   elided       | false                | "old James' dog|all the Smiths' dogs|dear Mr Jones' hat|rock 'n' roll|wi' him"
   clipped      | false                | "'em|12|’tis|'Twas|'69"
+  dialect      | true                 | "an 'orrible|I 'member|quite ‘nough|the 'phone"
   markup       | true                 | "*so*|*@#!|_so_|_config|<i>so</i>|<i>so|note*|**so**"
   quotation    | true                 | "[Go.]|[so]"
 }
