@@ -61,7 +61,9 @@
   Italics that open inside a speech end with it, so a stray star there ("Oh, *@#!") hides nothing.
   A marker in a speech closes italics from outside it only if it couldn't open any (`*"Go*," he said`).
 - A straight or opening mark before a word is an apostrophe if that's a number or a known clipped
-  word ('em, 'tis). Before another word of dialect in narration, it has to be typed as ’.
+  word ('em, 'tis). Before another word of dialect in narration, it has to be typed as ’. Inside a
+  speech it needn't be, if it's in lower case and follows another word. So one forgotten mark is
+  missed in `'Go. It was 'magic.'`.
 - A sentence with no verb, with verbs in both tenses, or with only "could" or "would" has no tense.
   It neither adds to a slip nor ends one.
 - If two tenses or persons tie, the scene is in the one that it opens with.

@@ -28,6 +28,7 @@ pub data Mark {
   begins_paragraph: Bool,
   is_mid_sentence: Bool,  // The last thing before it, apart from space, is a word.
   is_introduced: Bool,    // It's between a comma or a colon and a capital, as in: he said, 'Go
+  is_before_lower_case: Bool,
 }
 
 // Words that begin with an apostrophe, where letters were dropped.
@@ -253,6 +254,7 @@ fn mark_at(text: [Char], paragraph: Span, paragraph_index: Size, at: Size) -> Ma
     begins_paragraph: earlier.is_empty(),
     is_mid_sentence: setting.is_mid_sentence,
     is_introduced: previous is ',' | ':' and unicode.is_upper(setting.after),
+    is_before_lower_case: unicode.is_lower(setting.after),
   }
 }
 

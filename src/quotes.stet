@@ -28,6 +28,17 @@ type Ending =
   | interrupted(Size)  // by another opening mark
   | left_open(next: Size)
 
+// Whether found[index], which seems to open a quotation, would be an apostrophe inside a speech, as
+// in: 'An 'orrible day.' It wouldn't if it has its own closer, as 'magic' does.
+fn is_dialect(found: [Mark], index: Size) -> Bool {
+  mark = found[index]
+  if mark.family is :double or mark.role is not :opens { return false }
+  if not mark.is_mid_sentence or not mark.is_before_lower_case { return false }
+
+  next = found[index + 1..].first_where(later => later.family is :single) else return true
+  next.paragraph != mark.paragraph or next.role is not :may_close
+}
+
 // Marks of the other family are inside the quotation, so they're passed over.
 fn ending(found: [Mark], first: Size) -> Ending {
   claim match result {
@@ -58,7 +69,7 @@ fn ending(found: [Mark], first: Size) -> Ending {
         :may_open => {}
         :opens => {
           if (likely else unlikely) is some(closer) { return :closed(closer) }
-          return :interrupted(next)
+          if opener.is_mid_sentence or not is_dialect(found, next) { return :interrupted(next) }
         }
       }
     }
@@ -143,6 +154,19 @@ fn Quotations.goes_on(self, text: [Char], opener: Mark, found: [Mark], next: Siz
 }
 
 fn may_begin_speech(mark: Mark) -> Bool { mark.role is :may_open and not mark.is_mid_sentence }
+
+// Returns the first single mark after found[index] that's surely one, or else `found.size`.
+fn next_sure_single(found: [Mark], index: Size) -> Size {
+  claim result >= found.size or (index < result and found[result].family is :single)
+
+  for later in index + 1..found.size {
+    mark = found[later]
+    is_sure = mark.role is :opens | :closes | :either and not is_dialect(found, later)
+    if mark.family is :single and is_sure { return later }
+  }
+
+  found.size
+}
 
 // Returns the mark that closes a speech whose later paragraphs weren't reopened.
 fn distant_closer(found: [Mark], family: marks.Family, from: Size) -> Int? {
@@ -268,8 +292,12 @@ pub fn find(text: [Char], paragraphs: [Span]) -> Quotations {
 
   // The first mark since the last quotation of its family that may yet prove to have opened one.
   var doubtful: Mark? = none
+
+  // The last answer of next_sure_single, which is kept so that no marks are searched twice.
+  var sure: Size = 0
   while next < found.size {
     invariant next <= found.size and quotations.accounts_for(text, found, next)
+    invariant sure <= next or sure >= found.size or found[sure].family is :single
     invariant if is_tidy(found) {
       quotations.are_only_pairs(found) and quotations.has_pairs(found, next)
     }
@@ -285,6 +313,19 @@ pub fn find(text: [Char], paragraphs: [Span]) -> Quotations {
 
     match mark.role {
       :opens | :either => {
+        // As in: 'Tis an 'orrible day.'
+        if doubtful is some(opener) and opener.family is :single and is_dialect(found, next) {
+          if sure <= next { sure = next_sure_single(found, next) }
+          if found.get(sure) is some(closer)
+              and closer.role is :closes
+              and closer.paragraph == mark.paragraph {
+            quotations.add_enclosing(opener, closer)
+            doubtful = none
+            next = sure + 1
+            continue
+          }
+        }
+
         if doubtful?.family == mark.family { doubtful = none }
         next = quotations.follow(text, found, next)
         continue

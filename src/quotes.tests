@@ -218,3 +218,11 @@ test "a word of dialect that isn't listed doesn't break a speech in single marks
   expect marked(`'It's an 'orrible thing, I 'member,' he said.`)
     == `['It's an 'orrible thing, I 'member,'] he said.`
 }
+
+test "a word that's quoted in passing isn't dialect, and doesn't hide a forgotten mark" {
+  expect marked(`'Go. The 'magic' was gone.`) == `['<unclosed>Go. The ]['magic'] was gone.`
+  expect marked(`The 'magic and his 'friends' left.`)
+    == `The ['<unclosed>magic and his ]['friends'] left.`
+  expect marked(`'Twas his 'magic' hat.`) == `'Twas his ['magic'] hat.`
+  expect marked(`'Twas his 'friends' again. 'Go.'`) == `'Twas his ['friends'] again. ['Go.']`
+}

@@ -50,6 +50,8 @@ def check_repetitive_text():
         ('"A.\n', 1),
         ("x 'cats' ", 0),
         ("'em ", 0),
+        ("'A 'b ", 1),
+        ("'Tis so 'bs' x. ", 0),
         ("'Tis \"a.\" ", 0),
         ("'A.\n\nB.\n\n'Tis.'\n\n", 1),
         ("*a _b ", 0),
@@ -67,6 +69,9 @@ def check_repetitive_text():
 
     assert run("*a _b " * 100_000 + "c* d_ " * 100_000)[0] == 0
     assert run('"' + "so, 'A " * 200_000 + '."')[0] == 1
+    assert run("'A " + "so 'b " * 200_000 + "so.'")[0] == 0
+    assert run("'Tis " + "so 'b " * 200_000 + "so.'")[0] == 0
+    assert run("'Tis " + "so 'b " * 200_000)[0] == 1
     assert run("\\* " * 200_000) == (0, "")
     assert run("**Chapter 2:** " * 200_000) == (0, "")
 
