@@ -226,3 +226,8 @@ test "a word that's quoted in passing isn't dialect, and doesn't hide a forgotte
   expect marked(`'Twas his 'magic' hat.`) == `'Twas his ['magic'] hat.`
   expect marked(`'Twas his 'friends' again. 'Go.'`) == `'Twas his ['friends'] again. ['Go.']`
 }
+
+test "a speech can go on in the next line after a quotation, or after a colon" {
+  expect marked("Dusk./“He said, ‘Go.’\n“I went.”") == "Dusk./[“He said, ‘Go.’\n][“I went.”]"
+  expect marked("Dusk./“Listen:\n“I went.”") == "Dusk./[“Listen:\n][“I went.”]"
+}
