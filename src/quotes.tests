@@ -231,3 +231,23 @@ test "a speech can go on in the next line after a quotation, or after a colon" {
   expect marked("Dusk./“He said, ‘Go.’\n“I went.”") == "Dusk./[“He said, ‘Go.’\n][“I went.”]"
   expect marked("Dusk./“Listen:\n“I went.”") == "Dusk./[“Listen:\n][“I went.”]"
 }
+
+test "a speech goes on however its paragraph ends, with a blank line after it or without" {
+  (open, close, inner) = each(("\"", "\"", "'"), ("“", "”", "’"), ("'", "'", "\""))
+  stop = each(".", "?", "!", "…", ":", ";", "—", "--")
+  first = each(
+    "So{stop}",
+    "*So{stop}*",
+    "<i>So</i>{stop}",
+    "(So{stop})",
+    "So {inner.replace("’", "‘")}go{stop}{inner}",
+  )
+  gap = each("/", "\n", "\r\n", "  \n")
+  expect marked("Dusk./{open}{first}{gap}{open}Two.{close}")
+    == "Dusk./[{open}{first}{gap}][{open}Two.{close}]"
+}
+
+test "a forgotten mark is still found where wrapped text breaks inside a sentence" {
+  words = each("He said,", "He said", "He sang 'so'")
+  expect marked("Dusk./“Go. {words}\n“Now.”") == "Dusk./[“<unclosed>Go. {words}\n][“Now.”]"
+}
