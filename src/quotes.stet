@@ -4,7 +4,9 @@
 // doesn't also give rise to slips of tense or person.
 part rules/quotes, proofs/quotes
 
+import ./letters { is_dash }
 import ./marks { Mark }
+import ./markup
 import ./spans { Span }
 import ./tags
 
@@ -122,11 +124,17 @@ fn Quotations.add_unopened(edit self, closer: Mark) {
   @add_broken(:unopened, closer, Span { from, to: closer.at + 1 })
 }
 
-// Whether the text is a line that ends a sentence, with its line ending.
+// Whether the text is a line that could end a paragraph, with its line ending.
 fn is_finished_line(text: [Char]) -> Bool {
   end = text.find('\n') else return false
-  text[end..].all(c => c.is_space())
-    and text[..end].last_where(c => not c.is_space()) is some('.' | '!' | '?' | '…')
+  if not text[end..].all(c => c.is_space()) { return false }
+
+  // Closing marks and markup may follow the stop.
+  last = text[..end].find_last_where(c => not c.is_space()) else return false
+  stop = markup.trim_end(text[..=last])
+      .last_where(c => c is not '"' | '”' | '\'' | '’' | ')' | '*' | '_')
+    else return false
+  stop is '.' | '!' | '?' | '…' | ':' | ';' or is_dash(stop)
 }
 
 // By custom, a speech goes on if its paragraph is left open and the next begins with a mark. In a

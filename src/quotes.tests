@@ -1,9 +1,9 @@
 import ./paragraphs
 
 // Puts the speech in square brackets, and each fault's name after the mark at fault. A / in the
-// scene stands for a break between paragraphs.
+// scene stands for a break between paragraphs, unless it's in a tag.
 fn marked(scene: Str) -> Text {
-  text = scene.replace("/", "\n\n").char_list()
+  text = scene.replace("/", "\n\n").replace("<\n\n", "</").char_list()
   quotations = find(text, paragraphs.find(text, 0))
   var shown = ""
   for at, c in text {
