@@ -44,3 +44,13 @@ test "italics may follow a speech directly, or end with a dash" {
   expect thoughts(`"Go."*I go on.* He sits.`) == ["*I go on.*"]
   expect thoughts("*Wait—*, he thinks.") == ["*Wait—*"]
 }
+
+test "italics can end inside a word" {
+  expect thoughts("She was *un*happy. She walks.") == ["*un*"]
+  expect thoughts("Two _Argo_s sailed. She walks.") == ["_Argo_"]
+}
+
+test "a star in a speech doesn't end the thought around it" {
+  thought = "*He said \"{each("a note*", "f*** off")}\" and I am cold.*"
+  expect thoughts(thought + " He left.") == [thought]
+}
