@@ -54,3 +54,27 @@ test "a star in a speech doesn't end the thought around it" {
   thought = "*He said \"{each("a note*", "f*** off")}\" and I am cold.*"
   expect thoughts(thought + " He left.") == [thought]
 }
+
+// Words with stars or underscores that aren't meant as italics, or that are only part of one.
+table Starred | text: Str {
+  censored    | "f*ck"
+  snake       | "snake_case"
+  footnote    | "\"a note*\""
+  cursed      | "\"f*** off\""
+  underscored | "\"a note_ here\""
+  emphatic    | "\"I *do*\""
+}
+
+test "a thought ends at its own closing marker, whatever stars are in it" (words: List<Starred>) {
+  marker = each("*", "_", "***")
+  thought = marker + words.map(word => "{word.text} ").join("") + "I am.{marker}"
+  expect thoughts("So. {thought} She walks.") == [thought]
+}
+
+test "italics on the first part of any word leave the narration after them alone" {
+  marker = each("*", "_", "***")
+  part = "{marker}{each("un", "Argo", "Zoë", "4")}{marker}"
+  before = "So. {part}{each("s", "happy")}.{each(" ", "\n\n")}"
+  expect thoughts("{before}She walks.") == [part]
+  expect thoughts("{before}*I go.* She walks.") == [part, "*I go.*"]
+}
