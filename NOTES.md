@@ -26,7 +26,7 @@
   its first paragraph is taken for narration, which is a known gap in rule 2.
 - **May a speech affect the layout around it?** Paragraphs and scenes are found first. So its line
   breaks count toward its scene's layout, and a line of it that reads `Chapter 3` or `---` is a break.
-  A lone closing star in it ("a note*") also ends italics around it. These are known gaps in rule 2.
+  These are known gaps in rule 2.
 - **What if a forgotten mark leaves a line that looks like a heading?** `Part Two: home," she read.`
   is taken for one, so its mark isn't reported and later scenes may be renumbered. That's a known gap
   in rule 3. Refusing headings with an odd mark would let a mark forgotten in a title join two scenes.
@@ -60,6 +60,8 @@
 - Italics that are never closed are thought to the end of their paragraph, and aren't reported.
   Italics that open inside a speech end with it, so a stray star there ("Oh, *@#!") hides nothing.
   A marker in a speech closes italics from outside it only if it couldn't open any (`*"Go*," he said`).
+  One inside a word closes those that opened with the word (`*un*happy`). Both give way to a surer
+  closing marker later on (`*F*ck it.*`).
 - A straight or opening mark before a word is an apostrophe if that's a number or a known clipped
   word ('em, 'tis). Before another word of dialect in narration, it has to be typed as ’. Inside a
   speech it needn't be, if it's in lower case and follows another word. So one forgotten mark is

@@ -6,7 +6,14 @@ import ./markup
 import ./spans { Span }
 
 type Style = star | underscore | tag
-data Marker { style: Style, span: Span, can_open: Bool, can_close: Bool }
+
+data Marker {
+  style: Style,
+  span: Span,
+  can_open: Bool,
+  can_close: Bool,
+  word_opener: Int? = none,  // If it's inside a word, where its opener would be, as in *un*happy.
+}
 
 // Whether a star or an underscore begins a word, so that it plainly opens italics.
 spec fn is_plain_opener(text: [Char], paragraph: Span, at: Int) -> Bool {
@@ -45,7 +52,7 @@ fn marker_at(text: [Char], paragraph: Span, at: Size) -> Marker? {
   }
 
   claim if is_plain_opener(text, paragraph, at) {
-    result is some(marker) and marker.can_open and not marker.can_close and marker.span.to == at + 1
+    result is some(marker) and marker.only_opens() and marker.span.to == at + 1
   }
 
   rest = text[at..paragraph.to]
@@ -74,11 +81,29 @@ fn marker_at(text: [Char], paragraph: Span, at: Size) -> Marker? {
     span: Span { from: at, to: at + size },
     can_open: is_italic and may_begin_here and not after.is_space(),
     can_close: is_italic and not before.is_space() and not is_word_char(after),
+    word_opener: if is_italic and is_word_char(before) and is_word_char(after) {
+      at - letters.last_word(text[paragraph.from..at]).char_count() - size
+    } else {
+      none
+    },
   }
 }
 
-// `speech_end` is where the speech ends, if the italics opened inside one.
-data Opener { from: Size, speech_end: Size? }
+data Opener {
+  from: Size,
+  speech_end: Size?,              // where the speech ends, if the italics opened inside one
+  may_have_closed: Bool = false,  // They end at a doubtful marker, unless a sure one follows.
+}
+
+// Whether the italics last to the end of their paragraph, if no marker closes them.
+fn Opener.runs_on(self) -> Bool { @speech_end is none and not @may_have_closed }
+
+// Whether the marker may close these italics, as in *un*happy or *"Go*," he said. It may also be a
+// stray, as in *F*ck it.* or *He said "f*** off" to me.*
+fn is_doubtful_closer(marker: Marker, opener: Opener, speech: Span?) -> Bool {
+  marker.word_opener == opener.from
+    or (marker.can_close and not marker.can_open and opener.from < (speech?.from else 0))
+}
 
 type Finder {
   thoughts: List<Span> = [],
@@ -135,9 +160,7 @@ fn Finder.take_marker(edit self, marker: Marker, paragraph: Span, speech: Span?)
     if (old self).is_open_at(from) { @is_open_at(from) or @runs_to(from, marker.span.to) }
   }
 
-  claim if marker.can_open and not marker.can_close and speech is none {
-    @is_open_at(marker.span.from)
-  }
+  claim if marker.only_opens() and speech is none { @is_open_at(marker.span.from) }
 
   edit openers = @openers.get_or_insert(marker.style, [])
 
@@ -152,7 +175,13 @@ fn Finder.take_marker(edit self, marker: Marker, paragraph: Span, speech: Span?)
 
   // A marker that could do either doesn't close italics from outside its paragraph or its speech.
   edge = max(paragraph.from, speech?.from else 0)
-  if marker.can_close
+  if openers.last() is some(opener) and is_doubtful_closer(marker, opener, speech) {
+    if opener.may_have_closed { return }
+
+    from = opener.from
+    openers[openers.size - 1].may_have_closed = true
+    @add(Span { from, to: marker.span.to })
+  } else if marker.can_close
       and openers.last()?.from is some(from)
       and (from >= edge or not marker.can_open) {
     prove earlier == (old self).open(marker.style) and earlier[openers.size - 1].from == from
@@ -180,7 +209,7 @@ fn Finder.take_marker(edit self, marker: Marker, paragraph: Span, speech: Span?)
 }
 
 // Italics that are still open last at least to the end of the paragraph that they began in, unless
-// they began in a speech.
+// they began in a speech or may have closed.
 fn Finder.end_paragraph(edit self, paragraph: Span) {
   proved require @is_before(paragraph.to)
   claim @is_before(paragraph.to) and @grows_from(old self, paragraph.to)
@@ -196,7 +225,7 @@ fn Finder.end_paragraph(edit self, paragraph: Span) {
     invariant identical(@openers, old @openers)
     invariant every earlier in Style.all[..done] {
       every opener in @open(earlier) {
-        if opener.from >= paragraph.from and opener.speech_end is none {
+        if opener.from >= paragraph.from and opener.runs_on() {
           @runs_to(opener.from, paragraph.to)
         }
       }
@@ -204,7 +233,7 @@ fn Finder.end_paragraph(edit self, paragraph: Span) {
 
     openers = @openers.get(style) else continue
     own = openers[openers.partition_point(opener => opener.from < paragraph.from)..]
-    from = own.first_where(opener => opener.speech_end is none)?.from else continue
+    from = own.first_where(opener => opener.runs_on())?.from else continue
     @add(Span { from, to: paragraph.to })
   }
 }

@@ -57,6 +57,8 @@ def check_repetitive_text():
         ("*a _b ", 0),
         ("*a\n\n", 0),
         ("*", 0),
+        ("*un*happy ", 0),
+        ("a*", 0),
         ('"*a" ', 0),
         ('*a "*b"\n\n', 0),
         ("a", 0),

@@ -1,6 +1,8 @@
 // What holds of a Finder partway through a scene.
 part of italics
 
+spec fn Marker.only_opens(self) -> Bool { @can_open and not @can_close and @word_opener is none }
+
 spec fn Finder.open(self, style: Style) -> [Opener] { @openers.get(style) else [] }
 
 // Whether all that it holds is in order, and comes before `end`.
@@ -24,7 +26,7 @@ spec fn Finder.has_start(self, from: Int) -> Bool {
 // Whether italics opened at `from`, outside speech, and haven't closed.
 spec fn Finder.is_open_at(self, from: Int) -> Bool {
   any style: Style {
-    any opener in @open(style) { opener.from == from and opener.speech_end is none }
+    any opener in @open(style) { opener.from == from and opener.runs_on() }
   }
 }
 
