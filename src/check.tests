@@ -177,3 +177,18 @@ test "any text is checked" (text: Text) {
   expect found.flat_map(placed => placed.scene.text) == text.char_list()
   _ = report.findings("a", found) + report.separation("a", found)
 }
+
+test "an apostrophe that's escaped for Markdown is still one" {
+  found = strictly_checked(`She didn\'t go. I am here. He didn\'t stay.`)
+  expect not found.voices.has(:speech)
+  expect found.telling.tense == :past
+}
+
+test "bold doesn't hide a slip" {
+  past = "She ran. She hid. She sat. She ate. "
+  slip = each(
+    "<b>She walks.</b> <b>She sits.</b> <b>She waits.</b>",
+    "She __walks__. She __sits__. She __waits__.",
+  )
+  expect checked(past + slip)[0].scene.telling.slips.size == 1
+}
