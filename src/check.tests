@@ -192,3 +192,35 @@ test "bold doesn't hide a slip" {
   )
   expect checked(past + slip)[0].scene.telling.slips.size == 1
 }
+
+test "a story reads the same with a backslash before each straight mark" (plan: Plan) {
+  plain = stories.written(plan).text
+  escaped = plain.replace("'", `\'`).replace("\"", `\"`)
+  found = strictly_checked(escaped)
+  expect found.faults.is_empty()
+  expect List
+      .filled_by(found.text.size, at => at)
+      .filter(at => found.text[at] != '\\')
+      .map(at => found.voices[at])
+    == stories.written(plan).voices
+
+  (telling, slips) = verdict(escaped)
+  expect (telling, slips.map(slip => slip.replace(`\`, ""))) == verdict(plain)
+}
+
+test "narration reads the same whichever of its words are in bold" (
+  plan: Plan,
+  is_bold: List<Bool>,
+) {
+  (open, close) = each(("**", "**"), ("__", "__"), ("<b>", "</b>"), ("<STRONG>", "</STRONG>"))
+  story = stories.written(plan)
+  var bold = "", at = 0
+  for index, word in story.text.split(' ').list() {
+    is_plain_word = not word.is_empty() and word.bytes.all(b => b.is_letter())
+    is_chosen = is_plain_word and story.voices[at] is :narration and is_bold.get(index) != false
+    bold.add(if is_chosen { "{open}{word}{close} " } else { "{word} " })
+    at += word.char_count() + 1
+  }
+
+  expect verdict(bold) == verdict(story.text)
+}
