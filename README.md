@@ -50,7 +50,8 @@ A list of verbs looks like this. The built-in one is verbs/english.txt.
 - **Speech** is in double or single quotation marks, straight or curly. A speech that spans
   paragraphs opens each of them with a mark, and closes only the last.
 - **Thought** is in italics: `*so*`, `_so_`, `<i>so</i>` or `<em>so</em>`.
-- **Narration** is all the rest.
+- **Narration** is all the rest, whether it's plain or bold. Any quotation mark or apostrophe may have
+  a backslash before it (`didn\'t`).
 - **A name** begins with a capital, but so does every sentence. So at the start of one, a word that
   ends in s (James) or is also a verb (Mark) is a name if its own scene's narration has it at least
   twice, and always with a capital. A possessive ("Agnes's") is one of those uses. Speech, thought,

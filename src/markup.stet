@@ -1,4 +1,5 @@
-// Recognizes the Markdown and HTML that set text in italics or bold.
+// Recognizes the Markdown and HTML that set text in italics or bold, and the backslash that
+// Markdown may put before a mark.
 
 pub table Tag | text: Str   | is_italic: Bool | is_end: Bool {
   i           | "<i>"       | true            | false
@@ -27,11 +28,11 @@ fn tag_ending(text: [Char]) -> Tag? {
 
 // Returns the text without any markup at its start.
 pub fn trim_start(text: [Char]) -> [Char] {
-  claim if text.first() is not some('*' | '_' | '<') { result == text }
+  claim if text.first() is not some('*' | '_' | '\\' | '<') { result == text }
 
   var rest = text
   loop {
-    size = if rest.first() is some('*' | '_') {
+    size = if rest.first() is some('*' | '_' | '\\') {
       1
     } else {
       tag_starting(rest)?.text.size else break
@@ -45,16 +46,33 @@ pub fn trim_start(text: [Char]) -> [Char] {
 
 // Returns the text without any markup at its end.
 pub fn trim_end(text: [Char]) -> [Char] {
-  claim if text.last() is not some('*' | '_' | '>') { result == text }
+  claim if text.last() is not some('*' | '_' | '\\' | '>') { result == text }
 
   var rest = text
   loop {
-    size = if rest.last() is some('*' | '_') { 1 } else { tag_ending(rest)?.text.size else break }
+    size = if rest.last() is some('*' | '_' | '\\') {
+      1
+    } else {
+      tag_ending(rest)?.text.size else break
+    }
+
     rest = rest[..rest.size - size]
   }
 
   rest
 }
 
+// Returns the text without any markup.
+pub fn strip(text: [Char]) -> List<Char> {
+  var plain = List<Char>(), rest = trim_start(text)
+  while rest.first() is some(c) {
+    plain.push(c)
+    rest = trim_start(rest[1..])
+  }
+
+  plain
+}
+
+expect strip(`<b>a</b> __\'<u>`.char_list()) == "a '<u>".char_list()
 expect trim_start("**<I>_a*".char_list()) == "a*".char_list()
 expect trim_end("*a<u></em>_".char_list()) == "*a<u>".char_list()

@@ -2,6 +2,7 @@
 // the rules for tense and person never see them.
 import unicode
 import ./letters { is_word_char, word_set }
+import ./markup
 import ./spans { Span }
 import ./voices { Voice }
 
@@ -33,14 +34,21 @@ pub fn only(text: [Char], voices: [Voice]) -> List<Char> {
   List.filled_by(text.size, at => if voices[at] is :narration { text[at] } else { blank })
 }
 
+// Returns where the apostrophe or hyphen at `at` ends. Markdown may have a backslash before one.
+fn joiner_end(text: [Char], at: Size) -> Int? {
+  mark = if text.get(at) == '\\' { at + 1 } else { at }
+  if text.get(mark) is some('\'' | '’' | '-') { mark + 1 } else { none }
+}
+
 // An apostrophe or a hyphen is part of a word if it has letters on both sides.
 fn is_in_word(text: [Char], at: Size) -> Bool {
   if text[at] == blank { return false }
   if is_word_char(text[at]) { return true }
 
-  text[at] is '\'' | '’' | '-'
-    and (text.get(at - 1) is some(before) and is_word_char(before))
-    and (text.get(at + 1) is some(after) and is_word_char(after))
+  end = joiner_end(text, at) else return false
+  from = if text.get(at - 1) == '\\' { at - 1 } else { at }
+  (text.get(from - 1) is some(before) and is_word_char(before))
+    and (text.get(end) is some(after) and is_word_char(after))
 }
 
 fn word_end(text: [Char], from: Size) -> Size {
@@ -55,7 +63,7 @@ fn word_end(text: [Char], from: Size) -> Size {
 fn lead_of(gap: [Char]) -> Lead {
   if gap.has(blank) {
     :other_voice
-  } else if gap.all(c => c.is_space() or c is '*' | '\'' | '’') {
+  } else if markup.strip(gap).all(c => c.is_space() or c is '\'' | '’') {
     :space
   } else {
     :pause
@@ -79,7 +87,7 @@ fn word_at(text: [Char], span: Span, paragraph: Span, previous: read Word?) -> W
   first = text[span.from]
   Word {
     span,
-    key: unicode.lower(span.text_in(text)).replace("’", "'"),
+    key: unicode.lower(span.text_in(text)).replace("’", "'").replace(`\`, ""),
     is_capitalized: unicode.is_upper(first),
     lead: lead_of(gap),
     begins_sentence: if previous is some(word) { ends_sentence(word, gap, first) } else { true },
@@ -141,7 +149,8 @@ fn mark_names(edit all: [Word], text: [Char]) {
   recurring = capitalized_stems(all)
   for edit word in all {
     word.recurs_capitalized = recurring.has(stem(word.key))
-    is_bare_possessive = word.key.ends_with("s") and text.get(word.span.to) is some('\'' | '’')
+    is_bare_possessive = word.key.ends_with("s")
+      and markup.trim_start(text[word.span.to..]).first() is some('\'' | '’')
     if word.recurs_capitalized and is_bare_possessive { word.key.add("'s") }
   }
 }
@@ -156,12 +165,13 @@ pub fn words(text: [Char], paragraphs: [Span]) -> List<Word> {
     earlier_count = found.size
     while at < paragraph.to {
       to = word_end(text, at)
-      if to > at {
+      if to == at {
+        at += markup.tag_starting(text[at..])?.text.size else 1
+      } else {
         word = word_at(text, Span { from: at, to }, paragraph, found[earlier_count..].last())
         found.push(word)
+        at = to
       }
-
-      at = to + 1
     }
   }
 

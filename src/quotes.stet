@@ -130,9 +130,8 @@ fn is_finished_line(text: [Char]) -> Bool {
   if not text[end..].all(c => c.is_space()) { return false }
 
   // Closing marks and markup may follow the stop.
-  last = text[..end].find_last_where(c => not c.is_space()) else return false
-  stop = markup.trim_end(text[..=last])
-      .last_where(c => c is not '"' | '”' | '\'' | '’' | ')' | '*' | '_')
+  stop = markup.strip(text[..end])
+      .last_where(c => not c.is_space() and c is not '"' | '”' | '\'' | '’' | ')')
     else return false
   stop is '.' | '!' | '?' | '…' | ':' | ';' or is_dash(stop)
 }

@@ -59,6 +59,8 @@ def check_repetitive_text():
         ("*", 0),
         ("*un*happy ", 0),
         ("a*", 0),
+        ("<b>", 0),
+        ("a\\'", 0),
         ('"*a" ', 0),
         ('*a "*b"\n\n', 0),
         ("a", 0),
