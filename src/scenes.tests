@@ -64,3 +64,9 @@ test "a scene runs from one break to the next" {
   expect find(["# Title", "One."]) == [Span { from: 0, to: 2 }]
   expect find([]).is_empty()
 }
+
+test "more ways to spell a break" {
+  expect is_break(
+    each("Epilogue: Home", "Chapter One Hundred", "Chapter\u{a0}2", "#\tTitle", "✦ ✦ ✦")
+  )
+}
