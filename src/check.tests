@@ -161,6 +161,10 @@ table Heading | text: Str {
   italic      | "Part Two — The *Ferry*"
   lone        | "Epilogue"
   markdown    | "## The Ferry"
+  large       | "Chapter One Hundred and Twelve"
+  lone_titled | "Prologue: The Ferry"
+  lone_dashed | "EPILOGUE — Ten Years On"
+  interlude   | "Interlude II"
 }
 
 test "any heading ends a scene, whether it's plain or bold" (
@@ -169,7 +173,8 @@ test "any heading ends a scene, whether it's plain or bold" (
   after: List<u8>,
 ) {
   bold = each("", "**", "__")
-  expect_break(" {bold}{heading.text}{bold} \r", before, after)
+  spaced = heading.text.replace(" ", each(" ", "\t", "\u{a0}"))
+  expect_break(" {bold}{spaced}{bold} \r", before, after)
 }
 
 test "any text is checked" (text: Text) {

@@ -34,6 +34,11 @@ test "prose isn't a break" {
       "chapter 3.",
       "Part",
       "Part - of it",
+      "Part and parcel.",
+      "Prologue to a disaster, she thought.",
+      "interlude. She left.",
+      "Epilogue-like, it ended.",
+      "👍",
     )
   )
 }
@@ -69,4 +74,12 @@ test "more ways to spell a break" {
   expect is_break(
     each("Epilogue: Home", "Chapter One Hundred", "Chapter\u{a0}2", "#\tTitle", "✦ ✦ ✦")
   )
+}
+
+test "a row of any rule, shape, star or flower is a break" {
+  code = each(0x2500..=0x274b)
+  if 0x2600 <= code < 0x2722 { return }
+
+  ornament = Char.of(u32(code)) else panic("it's a character")
+  expect is_break("{ornament} {ornament} {ornament}")
 }
