@@ -1,25 +1,30 @@
 // Divides a chapter into scenes. Whether a line is a scene break depends on that line alone, so no
 // quotation mark elsewhere can move a break.
 import unicode
+import ./letters { is_capitalized }
 import ./spans { Span }
 
-const ornaments: List<Char> = "*-_~#=+•·⁂§◆◇❦—–".char_list()
+const ornaments: List<Char> = "*-_~#=+•·⁂§❦❧❖★☆♦∗※—–―".char_list()
 const divisions: List<Text> = ["Chapter", "CHAPTER", "Part", "PART", "Scene", "SCENE"]
-const lone_titles: List<Text> = ["prologue", "epilogue", "interlude", "<hr>", "<hr/>", "<hr />"]
+const lone_titles: List<Text> = ["prologue", "epilogue", "interlude"]
+const html_rules: List<Text> = ["<hr>", "<hr/>", "<hr />"]
 const title_separators = ascii_set(":.-")
 
 const number_words: Text = """
   one two three four five six seven eight nine ten eleven twelve thirteen fourteen fifteen sixteen
-  seventeen eighteen nineteen twenty thirty forty fifty sixty seventy eighty ninety
+  seventeen eighteen nineteen twenty thirty forty fifty sixty seventy eighty ninety hundred
   """
 
+// The ranges are Unicode's rules, blocks and shapes, and its stars and flowers.
+fn is_ornament(c: Char) -> Bool { ornaments.has(c) or c is '─'..='◿' | '✢'..='❋' }
+
 // Markdown may have a backslash before any ornament.
-fn is_ornament(line: Str) -> Bool {
+fn is_ornament_row(line: Str) -> Bool {
   row = line.char_list()
   not row.is_empty() and every at, c in row {
     c.is_space()
-      or ornaments.has(c)
-      or (c == '\\' and row.get(at + 1) is some(next) and ornaments.has(next))
+      or is_ornament(c)
+      or (c == '\\' and row.get(at + 1) is some(next) and is_ornament(next))
   }
 }
 
@@ -39,14 +44,25 @@ fn is_numbered_heading(line: Str) -> Bool {
   if not divisions.any(known => known == division) { return false }
 
   before_title = rest.replace("—", "-").replace("–", "-")
-  numbers = before_title.cut_in(title_separators).0.words().list()
+  numbers = before_title.cut_in(title_separators).0.words().filter(word => word != "and")
   not numbers.is_empty() and numbers.all(is_number)
+}
+
+// Accepts "Epilogue", "Interlude 2" and "Prologue: The Ferry", but not "Prologue to a disaster."
+fn is_lone_heading(line: Str) -> Bool {
+  marked = line.replace("—", ":").replace("–", ":").replace(" - ", ":")
+  words = marked.cut(':').0.words().list()
+  name = words.first() else return false
+  lone_titles.any(title => title.equals_no_case_ascii(name))
+    and (name == line or is_capitalized(name))
+    and words[1..].all(is_number)
 }
 
 fn is_heading(line: Str) -> Bool {
   is_markdown_heading(line)
     or is_numbered_heading(line)
-    or lone_titles.any(title => title.equals_no_case_ascii(line))
+    or is_lone_heading(line)
+    or html_rules.any(rule => rule.equals_no_case_ascii(line))
 }
 
 // Returns the line without its markers, if the whole of it is in bold. "**A** b **c**" isn't.
@@ -61,8 +77,8 @@ fn bold_text(line: Str, marker: Str) -> Text? {
 
 // Whether the line is a heading or a row of ornaments, such as "* * *".
 pub fn is_break(line: Str) -> Bool {
-  trimmed = unicode.trim(line)
-  is_ornament(trimmed)
+  trimmed = unicode.words(line).join(" ")
+  is_ornament_row(trimmed)
     or is_heading(trimmed)
     or ["**", "__"].any(marker => bold_text(trimmed, marker) is some(text) and is_heading(text))
 }
