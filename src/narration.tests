@@ -39,3 +39,8 @@ test recurring {
   `Mark ran. "Mark!"`                       => ""
   `Mark ran. "On your mark!" Mark stopped.` => "mark mark"
 }
+
+test "a sentence may end with an abbreviation or a letter" {
+  expect split("She crossed Main St. She walks. It was plan B. The dog runs. An A! Tom sits.")
+    == "she crossed main st|she walks|it was plan b|the dog runs|an a|tom sits"
+}

@@ -32,3 +32,5 @@ test "other people" {
 test "things aren't people" {
   expect seen(each("Rain fell.", "There was a door.", "Doors slammed.", "It was late.")) == "nobody"
 }
+
+test "the I of A.I. isn't the narrator" { expect seen("The A.I. woke.") != "narrator i" }
