@@ -44,3 +44,14 @@ test "a sentence may end with an abbreviation or a letter" {
   expect split("She crossed Main St. She walks. It was plan B. The dog runs. An A! Tom sits.")
     == "she crossed main st|she walks|it was plan b|the dog runs|an a|tom sits"
 }
+
+test "a sentence ends before a word that could only begin one, whatever its last word" {
+  last = each("home", "St", "Jr", "Dr", "B", "I", "the U.S", "3 a.m")
+  next = each("She", "He's", "It", "I", "They", "The", "Then", "Her")
+  expect split("It was {last}{each(".", "!", "?")} {next} ran.").count("|") == 1
+}
+
+test "a title or initials don't end the sentence before a name" {
+  title = each("Mr.", "Dr.", "St.", "J.", "J. A.", "J.R.R.", "U.S.")
+  expect not split("She met {title} {each("Lee", "May", "Who")} there.").contains("|")
+}

@@ -34,3 +34,13 @@ test "things aren't people" {
 }
 
 test "the I of A.I. isn't the narrator" { expect seen("The A.I. woke.") != "narrator i" }
+
+test "no initials show the narrator, whichever of them is an I" (
+  before: List<u8>,
+  after: List<u8>,
+) {
+  if before.is_empty() and after.is_empty() { return }
+
+  initials = (before + [8] + after).map(pick => "{Char('A' + pick % 26)}.").join("")
+  expect seen("The {initials} woke.") == "nobody"
+}
