@@ -66,6 +66,8 @@
   word ('em, 'tis). Before another word of dialect in narration, it has to be typed as ’. Inside a
   speech it needn't be, if it's in lower case and follows another word. So one forgotten mark is
   missed in `'Go. It was 'magic.'`.
+- The full stop of an initial, or of a title such as Mr. or St., ends a sentence only before a word
+  such as She or The. Initials with no space between them (A.I.) are one word.
 - A sentence with no verb, with verbs in both tenses, or with only "could" or "would" has no tense.
   It neither adds to a slip nor ends one.
 - If two tenses or persons tie, the scene is in the one that it opens with.

@@ -9,8 +9,11 @@ import ./voices { Voice }
 // Stands in for each character of speech or thought.
 pub const blank: Char = '\u{fffc}'
 
-// A full stop after one of these doesn't end a sentence.
+// A full stop after one of these doesn't end a sentence, if a name may follow.
 const abbreviations = word_set("mr mrs ms dr st prof capt col gen lt sgt rev mt jr sr vs")
+
+// These begin many sentences, and no names.
+const openings = word_set("i he she it we they you the there then but and his her its our their my")
 
 // What separates a word from the one before it.
 pub type Lead = space | pause | other_voice
@@ -40,10 +43,19 @@ fn joiner_end(text: [Char], at: Size) -> Int? {
   if text.get(mark) is some('\'' | '’' | '-') { mark + 1 } else { none }
 }
 
+// Whether there's a full stop between two initials at `at`, as in A.I.
+fn joins_initials(text: [Char], at: Size) -> Bool {
+  text.get(at) == '.'
+    and (text.get(at - 1) is some(before) and unicode.is_letter(before))
+    and (text.get(at + 1) is some(after) and unicode.is_letter(after))
+    and not (text.get(at - 2) is some(earlier) and is_word_char(earlier))
+    and not (text.get(at + 2) is some(later) and is_word_char(later))
+}
+
 // An apostrophe or a hyphen is part of a word if it has letters on both sides.
 fn is_in_word(text: [Char], at: Size) -> Bool {
   if text[at] == blank { return false }
-  if is_word_char(text[at]) { return true }
+  if is_word_char(text[at]) or joins_initials(text, at) { return true }
 
   end = joiner_end(text, at) else return false
   from = if text.get(at - 1) == '\\' { at - 1 } else { at }
@@ -71,26 +83,34 @@ fn lead_of(gap: [Char]) -> Lead {
 }
 
 fn is_abbreviation(word: Word) -> Bool {
-  abbreviations.has(word.key) or (word.is_capitalized and word.key.size == 1 and word.key != "i")
+  is_initials = word.key.has('.') or (word.key.size == 1 and word.key != "i")
+  abbreviations.has(word.key) or (word.is_capitalized and is_initials)
 }
 
-// `gap` is what comes between the previous word and the character `next`.
-fn ends_sentence(previous: Word, gap: [Char], next: Char) -> Bool {
+// `gap` is what comes between the previous word and the next, which begins with `first`.
+fn ends_sentence(previous: Word, gap: [Char], first: Char, key: Str) -> Bool {
   has_stop = gap.any(c => c is '.' | '!' | '?' | '…')
-  if gap.has(blank) { return has_stop or unicode.is_upper(next) }
-  has_stop and not unicode.is_lower(next) and not is_abbreviation(previous)
+  if gap.has(blank) { return has_stop or unicode.is_upper(first) }
+
+  is_cut_short = is_abbreviation(previous) and not gap.any(c => c is '!' | '?' | '…')
+  has_stop and not unicode.is_lower(first) and (not is_cut_short or openings.has(key.cut('\'').0))
 }
 
 // `previous` is the word before it in its paragraph.
 fn word_at(text: [Char], span: Span, paragraph: Span, previous: read Word?) -> Word {
   gap = text[previous?.span.to else paragraph.from..span.from]
   first = text[span.from]
+  key = unicode.lower(span.text_in(text)).replace("’", "'").replace(`\`, "")
   Word {
     span,
-    key: unicode.lower(span.text_in(text)).replace("’", "'").replace(`\`, ""),
+    key,
     is_capitalized: unicode.is_upper(first),
     lead: lead_of(gap),
-    begins_sentence: if previous is some(word) { ends_sentence(word, gap, first) } else { true },
+    begins_sentence: if previous is some(word) {
+      ends_sentence(word, gap, first, key)
+    } else {
+      true
+    },
   }
 }
 
