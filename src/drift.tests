@@ -251,3 +251,8 @@ test "words that are never names stay so, however often they begin a sentence" {
   expect told("{each("Fear", "Darkness", "There", "This")} came. ".repeat(2)).is_first_person
     is none
 }
+
+test "Mr Brown and Dawn are people" {
+  expect told("Mr Brown ran. Brown sat.").tense == :past
+  expect told("Dawn ran. Then Dawn sat.").is_first_person == false
+}
