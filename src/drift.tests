@@ -180,8 +180,9 @@ test "one passage can slip in both tense and person" {
   expect cited(four_past + she + she + "I sit. I eat. I nod.") == ["sit eat nod", "I I I"]
 }
 
-// Names that could be taken for a plural or a verb, and some that only come close.
-const names: List<Text> = "James Thomas Charles Agnes Holmes O'Connors JONES Mark Hope Will May Pat Chase Ross Rose Drew".words()
+// Names that could be taken for a plural, a verb, an adjective or a thing, and some that come
+// close.
+const names: List<Text> = "James Thomas Charles Agnes Holmes O'Connors JONES Mark Hope Will May Pat Chase Ross Rose Drew Brown White Long Young Little Sharp Grey Dawn Day".words()
   .map(name => "{name}")
 
 // Parts of sentences about a character, whose name goes in place of the @.
@@ -255,4 +256,9 @@ test "words that are never names stay so, however often they begin a sentence" {
 test "Mr Brown and Dawn are people" {
   expect told("Mr Brown ran. Brown sat.").tense == :past
   expect told("Dawn ran. Then Dawn sat.").is_first_person == false
+}
+
+test "Dawn and Long aren't names if they only begin sentences, and Silence never is" {
+  expect told("{each("Dawn", "Long")} came. ".repeat(2)).is_first_person is none
+  expect told("For the Silence. Silence fell.").is_first_person is none
 }
