@@ -14,8 +14,9 @@
 - **Should the second and third persons be told apart?** The spec only asks whether a scene is in the
   first, so they aren't.
 - **Which words are "such as There, Nothing and Silence"?** All that the program's own lists rule out
-  as names, even if they end in s or are verbs: "This", "Fear", "Darkness", and common adjectives such
-  as "Long". So a character called Dawn, Long or Brown isn't recognized.
+  as names, even if they end in s or are verbs: "This", "Fear", "Darkness". Dawn, Day and common
+  adjectives such as Long and Brown are names only if one of their two uses is inside a sentence
+  ("Mr Brown"). A character who only ever begins sentences is then missed, a known gap in rule 7.
 - **Does the mark in James' or 12" close a speech?** It only can if no surer mark follows in its
   paragraph, as when the speech spans paragraphs. Then James' does if all before it looks like a title
   (`'Mr Jones' dog`, like `'Jaws' was on`), and 12" always does (like `"Room 101" was`). The rest of

@@ -71,7 +71,8 @@ pub fn is_modal(word: Word) -> Bool { modals.has(word.key) and not is_modal_name
 pub fn may_be_noun(word: Word) -> Bool {
   if is_modal_name(word) { return true }
 
-  not (is_function_word(word.key) or is_adverb(word) or adjectives.has(word.key))
+  is_adjective = adjectives.has(word.key) and not word.is_proper
+  not (is_function_word(word.key) or is_adverb(word) or is_adjective)
     and not word.key.ends_with("'s")
     and not word.key[0].is_digit()
 }

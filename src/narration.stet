@@ -23,6 +23,7 @@ pub data Word {
   key: Text,  // in lower case, with a straight apostrophe
   is_capitalized: Bool,
   recurs_capitalized: Bool = false,  // The narration has it twice or more, always with a capital.
+  is_proper: Bool = false,  // It recurs with a capital, and at least once inside a sentence.
   lead: Lead,
   begins_sentence: Bool,
 }
@@ -167,8 +168,14 @@ fn mark_names(edit all: [Word], text: [Char]) {
   }
 
   recurring = capitalized_stems(all)
+  inner = Set.of(
+    all
+      .filter(word => word.is_capitalized and not word.begins_sentence)
+      .map(word => "{stem(word.key)}")
+  )
   for edit word in all {
     word.recurs_capitalized = recurring.has(stem(word.key))
+    word.is_proper = word.recurs_capitalized and inner.has(stem(word.key))
     is_bare_possessive = word.key.ends_with("s")
       and markup.trim_start(text[word.span.to..]).first() is some('\'' | '’')
     if word.recurs_capitalized and is_bare_possessive { word.key.add("'s") }

@@ -29,8 +29,11 @@ const inward_verbs = word_set("""
 // These often begin a sentence and take a verb, as a name does.
 const not_names = word_set("""
   there here what who nothing something everything anything nobody somebody someone everyone none one
-  night day morning evening dawn dusk darkness silence time smoke fog sunlight blood fear pain
+  night morning evening dusk darkness silence time smoke fog sunlight blood fear pain
   """)
+
+// So do these, but people have them as names too.
+const seldom_names = word_set("dawn day")
 
 fn is_first_person(sentence: [Word], index: Size) -> Bool {
   word = sentence[index]
@@ -62,6 +65,7 @@ fn is_name(sentence: [Word], index: Size, known: Verbs) -> Bool {
   word.is_capitalized
     and grammar.may_be_noun(word)
     and not not_names.has(word.key)
+    and (word.is_proper or not seldom_names.has(word.key))
     and (index > 0
       or word.recurs_capitalized
       or not (known.forms(word.key).is_base or grammar.looks_plural(word.key)))
