@@ -262,3 +262,10 @@ test "Dawn and Long aren't names if they only begin sentences, and Silence never
   expect told("{each("Dawn", "Long")} came. ".repeat(2)).is_first_person is none
   expect told("For the Silence. Silence fell.").is_first_person is none
 }
+
+test "a phrase such as Arms crossed doesn't put its sentence in the past" {
+  present = "She runs. She hides. She sits. She eats. "
+  expect cited(
+    present + "Arms crossed, Mara waits. Eyes closed, Mara sits. Teeth clenched, Tom runs."
+  ).is_empty()
+}
