@@ -112,3 +112,11 @@ test "a name's possessive can be just an apostrophe" {
     Agnes' steps on Agnes' stairs woke< her.
     """)
 }
+
+test "a phrase with a participle leaves a name's sentence as it leaves a pronoun's" {
+  known = verbs.built_in()
+  opening = each("Arms crossed", "Her eyes closed", "Head bent", "The door locked", "Jaw unhinged")
+  rest = each("waits", "waited", "slowly opens the door", "put it down", "is late", "was late")
+  expect of_sentence(clues(narrated("{opening}, {each("Mara", "Tom Lee")} {rest}."), known))
+    == of_sentence(clues(narrated("{opening}, she {rest}."), known))
+}
