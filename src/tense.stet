@@ -200,6 +200,19 @@ fn clue_after_noun(sentence: [Word], limit: Size, known: Verbs) -> Clue? {
   none
 }
 
+// A past form before a comma may be only a participle, as in "Arms crossed, Mara waits". So a name
+// after the comma has its verb read too.
+fn clue_after_phrase(sentence: [Word], first: Clue, limit: Size, known: Verbs) -> Clue? {
+  from = first.index + 1
+  name = try sentence.get(from)
+  if first.tense is :present or name.lead is not :pause or not name.is_capitalized { return none }
+
+  index = from + try sentence[from..limit].find_where(
+    word => not word.is_capitalized and not grammar.is_adverb(word)
+  )
+  Clue { index, tense: try tense_after_noun(sentence, index, false, known) }
+}
+
 // Returns the verbs that show the sentence's tense, in order.
 pub fn clues(sentence: [Word], known: Verbs) -> List<Clue> {
   var found = List<Clue>()
@@ -208,7 +221,9 @@ pub fn clues(sentence: [Word], known: Verbs) -> List<Clue> {
   }
 
   limit = found.first()?.index else sentence.size
-  if clue_after_noun(sentence, limit, known) is some(clue) { found.insert(0, clue) }
+  first = clue_after_noun(sentence, limit, known) else return found
+  if clue_after_phrase(sentence, first, limit, known) is some(clue) { found.insert(0, clue) }
+  found.insert(0, first)
   found
 }
 
