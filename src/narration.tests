@@ -55,3 +55,5 @@ test "a title or initials don't end the sentence before a name" {
   title = each("Mr.", "Dr.", "St.", "J.", "J. A.", "J.R.R.", "U.S.")
   expect not split("She met {title} {each("Lee", "May", "Who")} there.").contains("|")
 }
+
+test "a backslash is never a word" { expect split(`Tom\\’s hat`) == "tom s hat" }
