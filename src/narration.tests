@@ -57,3 +57,9 @@ test "a title or initials don't end the sentence before a name" {
 }
 
 test "a backslash is never a word" { expect split(`Tom\\’s hat`) == "tom s hat" }
+
+test "every word begins and ends with a letter" (picks: List<u8>) {
+  pieces = ["a", `\`, "'", "-", ".", " "]
+  scene = picks.map(pick => pieces[pick % pieces.size]).join("")
+  for word in narrated(scene) { expect word.key.starts_with("a") and word.key.ends_with("a") }
+}
