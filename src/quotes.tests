@@ -251,3 +251,9 @@ test "a forgotten mark is still found where wrapped text breaks inside a sentenc
   words = each("He said,", "He said", "He sang 'so'")
   expect marked("Dusk./“Go. {words}\n“Now.”") == "Dusk./[“<unclosed>Go. {words}\n][“Now.”]"
 }
+
+test "a mark after an s closes a speech if a verb or a new sentence follows" {
+  speech = "'I saw {each("James", "the Smiths", "dogs")}'"
+  rest = each("said the boy.", "was all he said.", "She left.")
+  expect marked("{speech} {rest}") == "[{speech}] {rest}"
+}
