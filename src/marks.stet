@@ -131,15 +131,21 @@ fn may_lack_g(word: Str) -> Bool {
   stem.bytes.any(b => "aeiouy".has(b)) and not stem.ends_with("a")
 }
 
-// `earlier` and `later` are the text on each side of the mark. A possessive needs something to
-// possess.
+// Whether the text begins with a space and a word that a possessive could come before.
+fn may_be_possessed(text: [Char]) -> Bool {
+  gap = text.find_where(c => not c.is_space()) else return false
+  word = letters.first_word(text[gap..])
+  gap > 0 and word is not "said" | "says" | "asked" | "asks" | "was" and not remark_words.has(word)
+}
+
+// `earlier` and `later` are the text on each side of the mark.
 fn is_clipped_at_end(earlier: [Char], later: [Char]) -> Bool {
   tag_from = if later.first() == ',' { 1 } else { 0 }
   if tags.tag_at(later, tag_from) is not none { return false }
 
   word = letters.last_word(earlier)
   if word.ends_with("s") {
-    return later.first() is some(c) and c.is_space() and not ends_with_title(earlier)
+    return may_be_possessed(later) and not ends_with_title(earlier)
   }
 
   not is_capitalized(word) and (may_lack_g(word) or elided_words.has(word))
