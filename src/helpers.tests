@@ -19,8 +19,8 @@ const built_in_verbs = verbs.built_in()
 
 pub fn usual_settings() -> drift.Settings { drift.Settings { verbs: built_in_verbs, sustained: 3 } }
 
-const scraps: List<Text> =
-  "\"|“|”|'|‘|’|*|_|<i>|</i>|\n|\n\n|\n***\n| | |.|,|—|é|6|em|s|I am |she said|Al |went |\\|<b>|-".split('|')
-    .map(scrap => "{scrap}")
+const scraps: List<Text> = "\"|“|”|'|‘|’|*|_|<i>|</i>|\n|\n\n|\n***\n| | |.|,|—|é|6|em|s|I am |she said|Al |went |\\|<b>|-".split(
+  '|'
+).map(scrap => "{scrap}")
 
 pub fn jumble(picks: [u8]) -> Text { picks.map(pick => scraps[pick % scraps.size]).join("") }

@@ -38,10 +38,13 @@ pub fn only(text: [Char], voices: [Voice]) -> List<Char> {
   List.filled_by(text.size, at => if voices[at] is :narration { text[at] } else { blank })
 }
 
-// Returns where the apostrophe or hyphen at `at` ends. Markdown may have a backslash before one.
-fn joiner_end(text: [Char], at: Size) -> Int? {
-  mark = if text.get(at) == '\\' { at + 1 } else { at }
-  if text.get(mark) is some('\'' | '’' | '-') { mark + 1 } else { none }
+// Whether an apostrophe or a hyphen at `at` has letters on both sides. Markdown may have a
+// backslash before it.
+fn joins_letters(text: [Char], at: Int) -> Bool {
+  from = if text.get(at - 1) == '\\' { at - 1 } else { at }
+  text.get(at) is some('\'' | '’' | '-')
+    and (text.get(from - 1) is some(before) and is_word_char(before))
+    and (text.get(at + 1) is some(after) and is_word_char(after))
 }
 
 // Whether there's a full stop between two initials at `at`, as in A.I.
@@ -53,15 +56,10 @@ fn joins_initials(text: [Char], at: Size) -> Bool {
     and not (text.get(at + 2) is some(later) and is_word_char(later))
 }
 
-// An apostrophe or a hyphen is part of a word if it has letters on both sides.
 fn is_in_word(text: [Char], at: Size) -> Bool {
   if text[at] == blank { return false }
-  if is_word_char(text[at]) or joins_initials(text, at) { return true }
-
-  end = joiner_end(text, at) else return false
-  from = if text.get(at - 1) == '\\' { at - 1 } else { at }
-  (text.get(from - 1) is some(before) and is_word_char(before))
-    and (text.get(end) is some(after) and is_word_char(after))
+  if text[at] == '\\' { return joins_letters(text, at + 1) }
+  is_word_char(text[at]) or joins_letters(text, at) or joins_initials(text, at)
 }
 
 fn word_end(text: [Char], from: Size) -> Size {

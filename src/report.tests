@@ -197,7 +197,8 @@ test "the passages that are listed make up the chapter, and each is at its line 
     (place, listed) = split_entry(entry)
     expect text_from(chapter, place) == rest
     (_, some(shown)) = listed.trim_suffix("]").cut('[') else panic("{entry} has no passage")
-    passage = shown.replace(`\n`, "\n").replace(`\u{9}`, "\t")
+    passage =
+      shown.split_text(`\\`).map(part => part.replace(`\n`, "\n").replace(`\u{9}`, "\t")).join(`\`)
     expect rest.starts_with(passage)
     rest = rest[passage.size..]
   }
