@@ -78,3 +78,7 @@ test "italics on the first part of any word leave the narration after them alone
   expect thoughts("{before}She walks.") == [part]
   expect thoughts("{before}*I go.* She walks.") == [part, "*I go.*"]
 }
+
+test "italics that closed in a speech aren't taken up again by a later paragraph" {
+  expect thoughts("*\"Go*,\" he said.\n\nShe walks.\n\nIt is f*** cold.") == [`*"Go*`]
+}
