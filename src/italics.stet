@@ -91,12 +91,12 @@ fn marker_at(text: [Char], paragraph: Span, at: Size) -> Marker? {
 
 data Opener {
   from: Size,
-  speech_end: Size?,              // where the speech ends, if the italics opened inside one
+  deadline: Size?,                // No marker after this can close them.
   may_have_closed: Bool = false,  // They end at a doubtful marker, unless a sure one follows.
 }
 
 // Whether the italics last to the end of their paragraph, if no marker closes them.
-fn Opener.runs_on(self) -> Bool { @speech_end is none and not @may_have_closed }
+fn Opener.runs_on(self) -> Bool { @deadline is none and not @may_have_closed }
 
 // Whether the marker may close these italics, as in *un*happy or *"Go*," he said. It may also be a
 // stray, as in *F*ck it.* or *He said "f*** off" to me.*
@@ -166,9 +166,9 @@ fn Finder.take_marker(edit self, marker: Marker, paragraph: Span, speech: Span?)
 
   // Italics that open in a speech end with it, though their marker may be just outside: "*Go,"*
   spec earlier = openers
-  while openers.last()?.speech_end is some(end) and end < marker.span.from {
+  while openers.last()?.deadline is some(end) and end < marker.span.from {
     invariant openers.is_prefix_of(earlier)
-    invariant every i in openers.size..earlier.size { earlier[i].speech_end is not none }
+    invariant every i in openers.size..earlier.size { earlier[i].deadline is not none }
 
     _ = openers.pop()
   }
@@ -180,6 +180,7 @@ fn Finder.take_marker(edit self, marker: Marker, paragraph: Span, speech: Span?)
 
     from = opener.from
     openers[openers.size - 1].may_have_closed = true
+    if marker.word_opener is none { openers[openers.size - 1].deadline = paragraph.to }
     @add(Span { from, to: marker.span.to })
   } else if marker.can_close
       and openers.last()?.from is some(from)
@@ -194,7 +195,7 @@ fn Finder.take_marker(edit self, marker: Marker, paragraph: Span, speech: Span?)
   } else if marker.can_open {
     // A paragraph that opens its own italics isn't inside an earlier paragraph's.
     if marker.span.from == paragraph.from { openers.clear() }
-    openers.push(Opener { from: marker.span.from, speech_end: speech?.to })
+    openers.push(Opener { from: marker.span.from, deadline: speech?.to })
     prove every style: Style {
       if style != marker.style { @open(style) == (old self).open(style) }
     }
@@ -202,7 +203,7 @@ fn Finder.take_marker(edit self, marker: Marker, paragraph: Span, speech: Span?)
     prove earlier == (old self).open(marker.style)
     prove if marker.span.from != paragraph.from {
       every i, opener in earlier {
-        if opener.speech_end is none { @open(marker.style).get(i) == opener }
+        if opener.deadline is none { @open(marker.style).get(i) == opener }
       }
     }
   }
