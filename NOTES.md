@@ -24,13 +24,27 @@
 - **Does the mark in 'Tis, 'Cause or '69 open a speech?** It looks just like an apostrophe. So it does
   only if it begins a sentence, and a sure closing mark follows in its paragraph before any sure
   opening one. Of several, the first opens. So where a speech that spans paragraphs begins that way,
-  its first paragraph is taken for narration, which is a known gap in rule 2.
+  its first paragraph is taken for narration, and so is all of `'Till then', he said`. That's a known
+  gap in rule 2. Taking them for speech would hide the slips in narration that begins with 'Twas.
+- **May a sound mark be reported where it looks just like a forgotten one?** It is in `the U.S.' fault`
+  (like `Go.' he said`) and `He said 'it is so.'` (like `He took 'is hat.'`), a known gap in rule 4.
 - **May a speech affect the layout around it?** Paragraphs and scenes are found first. So its line
   breaks count toward its scene's layout, and a line of it that reads `Chapter 3` or `---` is a break.
   These are known gaps in rule 2.
 - **What if a forgotten mark leaves a line that looks like a heading?** `Part Two: home," she read.`
   is taken for one, so its mark isn't reported and later scenes may be renumbered. That's a known gap
   in rule 3. Refusing headings with an odd mark would let a mark forgotten in a title join two scenes.
+- **Which other lines are breaks?** `Chapter 2 The Ferry`, with nothing between its number and title,
+  and `<center>* * *</center>` aren't, so they join two scenes. `Chapter 3. It was the worst.` is one,
+  so it's never checked. A carriage return by itself doesn't end a line.
+- **Should block quotes be understood?** A `>` is ordinary punctuation. So a speech that spans
+  paragraphs inside one is reported as unclosed, a known gap in rule 4.
+- **Should a word that begins just one sentence be a name?** It is, unless it ends in s, is a verb or
+  is on a short list. So a long run such as "Lightning flashed. Glass broke." seems to be about other
+  people, and can take a scene out of the first person. Asking for two uses would miss a character
+  who's named once.
+- **Are "Henry I" and "their mine" the first person?** They're read so. Only a few titles before I
+  ("War", "King"), and "a" or "the" before "mine", rule it out.
 
 ## Rules that must always hold
 1. Every character of my chapter is speech, thought or narration, and only one of them.
@@ -67,6 +81,9 @@
   word ('em, 'tis). Before another word of dialect in narration, it has to be typed as ’. Inside a
   speech it needn't be, if it's in lower case and follows another word. So one forgotten mark is
   missed in `'Go. It was 'magic.'`.
+- A speech's next paragraph may begin on the next line, if its last one is a single line that ends with
+  a stop, a colon, a semicolon or a dash.
+- A prologue, epilogue or interlude may have a number, and a title after a colon or a dash.
 - The full stop of an initial, or of a title such as Mr. or St., ends a sentence only before a word
   such as She or The. Initials with no space between them (A.I.) are one word.
 - A sentence with no verb, with verbs in both tenses, or with only "could" or "would" has no tense.

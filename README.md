@@ -45,8 +45,8 @@ A list of verbs looks like this. The built-in one is verbs/english.txt.
 ## How it reads a chapter
 
 - **A scene** ends with its file, or at a heading (`# Title`, `Chapter 3`, `Epilogue: Home`) or a row
-  of ornaments (`***`, `* * *`, `---`, `#`, `✦`). Any ornament may have a backslash before it (`\* \* \*`), and a
-  heading may be wholly in bold (`**Chapter 3**`, `__Epilogue__`).
+  of ornaments (`***`, `* * *`, `---`, `#`, `✦`). Any ornament may have a backslash before it
+  (`\* \* \*`), and a heading may be wholly in bold (`**Chapter 3**`, `__Epilogue__`).
 - **Speech** is in double or single quotation marks, straight or curly. A speech that spans
   paragraphs opens each of them with a mark, and closes only the last.
 - **Thought** is in italics: `*so*`, `_so_`, `<i>so</i>` or `<em>so</em>`.
