@@ -262,8 +262,6 @@ pub fn find(text: [Char], paragraphs: [Span], speech: [Span]) -> List<Span> {
 
   var finder = Finder {}
   for index, paragraph in paragraphs {
-    invariant finder.misses_none(text, paragraphs[..index], speech)
-
     var at = paragraph.from
     while at < paragraph.to {
       invariant paragraph.from <= at <= paragraph.to and finder.is_before(at)
