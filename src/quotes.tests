@@ -257,3 +257,8 @@ test "a mark after an s closes a speech if a verb or a new sentence follows" {
   rest = each("said the boy.", "was all he said.", "She left.")
   expect marked("{speech} {rest}") == "[{speech}] {rest}"
 }
+
+test "a dash doesn't make a remark look like a title" {
+  speech = "'So{each("—", "--")}old James' dog."
+  expect marked("{speech}/'Yes.'") == "[{speech}/]['Yes.']"
+}
