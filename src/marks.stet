@@ -111,7 +111,7 @@ fn is_clipped_at_start(word: Str, is_mid_sentence: Bool) -> Bool {
 // Whether the text ends with a single mark and a title, as in: 'Lord of the Flies
 fn ends_with_title(text: [Char]) -> Bool {
   recent = Span { from: max(text.size - max_title_size, 0), to: text.size }.text_in(text)
-  for word in reverse unicode.words(recent) {
+  for word in reverse unicode.split_where(recent, c => c.is_space() or is_dash(c)) {
     chars = word.char_list()
     start = chars.find_where(is_word_char) else chars.size
     bare = letters.first_word(chars[start..])
