@@ -228,3 +228,45 @@ test "a heading in bold is a scene break, and prose in bold isn't" with scenario
     exit_code: 0,
   )
 }
+
+test "a heading with only space before its title is a scene break, and so is a centred row"
+    with scenarios {
+  line = each("Chapter 2 The Ferry", "<center>* * *</center>")
+  expect_findings(
+    "She walked home. She ate. She slept. She woke.\n\n{line}\n\nI wait. I watch. I listen.",
+    """
+      a.md:1:1: scene 1: past tense, not first person
+      a.md:5:1: scene 2: present tense, first person
+      """,
+    exit_code: 0,
+  )
+}
+
+test "a forgotten mark stops at those breaks, and a sentence about a chapter isn't one"
+    with scenarios {
+  expect_findings(
+    """
+      She opened the gate. "Wait, she said.
+
+      <center>* * *</center>
+
+      I wait. I watch.
+
+      **PART TWO Who Goes to the Ferry?**
+
+      She read the book.
+
+      Chapter 3 Tom wrote by himself.
+
+      She shut it. She left.
+      """,
+    """
+      a.md:1:1: scene 1: past tense, not first person
+      a.md:1:22: quote: this quotation is never closed
+          "Wait, she said.
+      a.md:5:1: scene 2: present tense, first person
+      a.md:9:1: scene 3: past tense, not first person
+      """,
+    exit_code: 1,
+  )
+}
