@@ -165,6 +165,7 @@ table Heading | text: Str {
   lone_titled | "Prologue: The Ferry"
   lone_dashed | "EPILOGUE — Ten Years On"
   interlude   | "Interlude II"
+  spaced      | "Chapter 2 One for the Road"
 }
 
 test "any heading ends a scene, whether it's plain or bold" (
@@ -175,6 +176,73 @@ test "any heading ends a scene, whether it's plain or bold" (
   bold = each("", "**", "__")
   spaced = heading.text.replace(" ", each(" ", "\t", "\u{a0}"))
   expect_break(" {bold}{spaced}{bold} \r", before, after)
+}
+
+// The kinds of word in a title, and whether one may begin it or come later.
+table TitleWord | may_begin: Bool | may_follow: Bool | words: Str {
+  capitalized   | true            | true             | "Ferry|I|One|The|Éire|Tom's|Half-open|HOME"
+  numeric       | true            | true             | "39|2nd|1,001"
+  minor         | false           | true             | "a|an|the|and|or|of|in|on|at|to|for|with|from|by"
+  ordinary      | false           | false            | "wrote|was|into|himself|élan|half-open"
+}
+
+// A word stands in place of the @.
+const punctuations: List<Text> = [
+  "@", "@", "@,", "@?", "@.", "@:", "\"@\"", "‘@’", "(@)", "…@", "*@*", "<i>@</i>", "@ &", "@ —",
+]
+
+data Titled { kind: TitleWord, pick: u8, punctuation: u8 }
+type Title = List<Titled> where 1 <= it.size <= 5
+
+fn Titled.written(self) -> Text {
+  choices = @kind.words.split('|').list()
+  punctuations[@punctuation % punctuations.size].replace("@", choices[@pick % choices.size])
+}
+
+// The title opens with The, since a first word such as One or 39 could be more of the number.
+test "a title after just a space makes a heading if it has a title's capitals" (
+  title: Title,
+  before: List<u8>,
+  after: List<u8>,
+) {
+  number = each("Chapter 2", "PART IV", "Scene two", "Chapter one hundred and six")
+  bold = each("", "**")
+  words = title.map(word => word.written()).join(" ")
+  line = "{bold}{number} The {words} End{bold}"
+  if title.all(word => word.kind.may_follow) {
+    expect_break(line, before, after)
+  } else {
+    expect checked("He left.\n{line}\nShe walks.").size == 1
+  }
+}
+
+test "a title's first word needs a capital or a digit, whatever its punctuation" (first: Titled) {
+  // Before a separator, "and" is read as part of the number, and the line is a heading anyway.
+  word = first.written()
+  is_heading = first.kind.may_begin or word is "and." | "and:" | "and —"
+  scene_count = checked("He left.\nChapter 2 {word} of the Ferry\nShe walks.").size
+  expect scene_count == if is_heading { 2 } else { 1 }
+}
+
+test "a mark that's forgotten in a title changes nothing in the scenes around it" (title: Title) {
+  words = title.map(word => word.written()).join(" ")
+  (open, close) = each(("\"", "\""), ("‘", "’"))
+  (before, after) = ("He left.\n\nChapter 2 The ", "\n\nShe walks.\n***\nI ran.")
+  sound = checked("{before}{open}{words}{close}{after}")
+  broken = checked(before + each("{open}{words}", "{words}{close}") + after)
+  expect broken.map(placed => placed.lines) == sound.map(placed => placed.lines)
+}
+
+test "any break ends a scene when it's centred" (
+  heading: Heading,
+  ornament: Ornament,
+  before: List<u8>,
+  after: List<u8>,
+) {
+  line = each(heading.text, "**{heading.text}**", ornament.written().repeat(3), "<hr>")
+  centred =
+    each("<center>@</center>", " <CENTER> @ </Center>\r", "<center><center>@</center></center>")
+  expect_break(centred.replace("@", line), before, after)
 }
 
 test "any text is checked" (text: Text) {
