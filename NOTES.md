@@ -34,9 +34,8 @@
 - **What if a forgotten mark leaves a line that looks like a heading?** `Part Two: home," she read.`
   is taken for one, so its mark isn't reported and later scenes may be renumbered. That's a known gap
   in rule 3. Refusing headings with an odd mark would let a mark forgotten in a title join two scenes.
-- **Which other lines are breaks?** `Chapter 2 The Ferry`, with nothing between its number and title,
-  and `<center>* * *</center>` aren't, so they join two scenes. `Chapter 3. It was the worst.` is one,
-  so it's never checked. A carriage return by itself doesn't end a line.
+- **Which other lines are breaks?** `Chapter 3. It was the worst.` is one, so it's never checked. A
+  carriage return by itself doesn't end a line.
 - **Should block quotes be understood?** A `>` is ordinary punctuation. So a speech that spans
   paragraphs inside one is reported as unclosed, a known gap in rule 4.
 - **Should a word that begins just one sentence be a name?** It is, unless it ends in s, is a verb or
@@ -62,6 +61,8 @@
 - A heading is narration, but is never checked. A scene with no prose isn't listed or numbered.
 - A bold heading may be in several pieces (`**Chapter 2:** **Home**`), or have space inside its
   markers. A line in italics is thought and not a heading, even if it's also bold (`***Chapter 2***`).
+- In a title that follows just a space, a dash separates words and a hyphen doesn't (`Half-open`).
+  `<center>` may be in either case, and has to be on the break's own line.
 - Each line of a scene is a paragraph, unless at least a fifth of its line breaks are blank lines or
   fall inside a sentence. Then blank lines and indents separate paragraphs.
 - Quotation marks are part of their speech, and italic markers of their thought. Anything in

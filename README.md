@@ -46,7 +46,11 @@ A list of verbs looks like this. The built-in one is verbs/english.txt.
 
 - **A scene** ends with its file, or at a heading (`# Title`, `Chapter 3`, `Epilogue: Home`) or a row
   of ornaments (`***`, `* * *`, `---`, `#`, `✦`). Any ornament may have a backslash before it
-  (`\* \* \*`), and a heading may be wholly in bold (`**Chapter 3**`, `__Epilogue__`).
+  (`\* \* \*`), a heading may be wholly in bold (`**Chapter 3**`, `__Epilogue__`), and any break may
+  be between `<center>` and `</center>`. A title may follow its number after just a space
+  (`Chapter 2 The Ferry`), if its first word begins with a capital or a digit, and so does every other
+  apart from a, an, the, and, or, of, in, on, at, to, for, with, from and by. Its punctuation doesn't
+  matter.
 - **Speech** is in double or single quotation marks, straight or curly. A speech that spans
   paragraphs opens each of them with a mark, and closes only the last.
 - **Thought** is in italics: `*so*`, `_so_`, `<i>so</i>` or `<em>so</em>`.

@@ -2,6 +2,9 @@
 import unicode
 import ./spans { Span }
 
+// A title has a capital on every word but these.
+pub const minor_words = word_set("a an the and or of in on at to for with from by")
+
 // Accents that are written as characters of their own belong to their word.
 pub fn is_word_char(c: Char) -> Bool {
   unicode.is_letter(c) or c.is_digit() or c is '\u{300}'..='\u{36f}'

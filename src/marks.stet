@@ -1,7 +1,7 @@
 // Finds quotation marks, and judges from their neighbours whether they open or close. Shape alone
 // won't do, since straight marks have none and word processors often curl them the wrong way.
 import unicode
-import ./letters { is_capitalized, is_dash, is_word_char, word_set }
+import ./letters { is_capitalized, is_dash, is_word_char, minor_words, word_set }
 import ./markup
 import ./spans { Span }
 import ./tags
@@ -44,9 +44,6 @@ const maybe_clipped_words = word_set("is as at and ands air old all it eat arm e
 
 // Words that end with an apostrophe, apart from those like goin' and boys'.
 const elided_words = word_set("o an ol th t n wi gon fo")
-
-// A title has a capital on every word but these.
-const minor_words = word_set("a an the and or of in on at to for with from by")
 
 // These show that a few words with capitals are a remark and not a title, as in 'It's James' turn.
 const remark_words = word_set("I It He She We You They That There Here Where What Who Is Was Oh")

@@ -1,7 +1,8 @@
 // Divides a chapter into scenes. Whether a line is a scene break depends on that line alone, so no
 // quotation mark elsewhere can move a break.
 import unicode
-import ./letters { is_capitalized }
+import ./letters { is_capitalized, is_word_char, minor_words }
+import ./markup
 import ./spans { Span }
 
 const ornaments: List<Char> = "*-_~#=+•·⁂§❦❧❖★☆♦∗※—–―".char_list()
@@ -38,6 +39,43 @@ fn is_number(word: Str) -> Bool {
     or number_words.words().has(word.lower_ascii())
 }
 
+// Returns a word of a title without its punctuation or markup, which may leave nothing.
+fn bare(word: Str) -> Text {
+  var kept = ""
+  for c in markup.strip(word.char_list()) {
+    if is_word_char(c) { kept.push_char(c) }
+  }
+
+  kept
+}
+
+fn may_begin_title(word: Str) -> Bool {
+  is_capitalized(word) or (word.get(0) is some(first) and first.is_digit())
+}
+
+// Accepts "2 The Ferry", but not "3 Tom wrote by himself." Quotation marks are left out first, so
+// that a forgotten one can't change the answer.
+fn is_number_and_title(text: Str) -> Bool {
+  unmarked = unicode.split_where(text, c => c is '"' | '“' | '”' | '\'' | '‘' | '’').join("")
+  spaced = unmarked.replace("—", " - ").replace("–", " - ").replace("--", " - ")
+  words = spaced.words().list()
+  number_size = words.find_where(word => word != "and" and not is_number(word)) else words.size
+
+  // The title may begin like more of the number, as in "2 One for the Road".
+  var has_capital_first = false
+  for at in reverse 1..words.size {
+    word = bare(words[at])
+    if not word.is_empty() {
+      has_capital_first = may_begin_title(word)
+      if not has_capital_first and not minor_words.has(word) { return false }
+    }
+
+    if has_capital_first and at <= number_size and is_number(words[at - 1]) { return true }
+  }
+
+  false
+}
+
 // Accepts "Chapter 3" and "Part Two: The Ferry", but not "Part of her wanted to go."
 fn is_numbered_heading(line: Str) -> Bool {
   (division, some(rest)) = line.cut(' ') else return false
@@ -45,7 +83,7 @@ fn is_numbered_heading(line: Str) -> Bool {
 
   before_title = rest.replace("—", "-").replace("–", "-")
   numbers = before_title.cut_in(title_separators).0.words().filter(word => word != "and")
-  not numbers.is_empty() and numbers.all(is_number)
+  (not numbers.is_empty() and numbers.all(is_number)) or is_number_and_title(rest)
 }
 
 // Accepts "Epilogue", "Interlude 2" and "Prologue: The Ferry", but not "Prologue to a disaster."
@@ -75,9 +113,22 @@ fn bold_text(line: Str, marker: Str) -> Text? {
   if is_all_bold { unicode.trim(parts.join("")) } else { none }
 }
 
+// Returns the line without the <center> tags around it, if it has any.
+fn uncentered(line: Str) -> Str {
+  (open, close) = ("<center>", "</center>")
+  var inside = line
+  while inside.first_bytes(open.size).equals_no_case_ascii(open)
+      and inside.last_bytes(close.size).equals_no_case_ascii(close) {
+    inside = inside[open.size..inside.size - close.size].trim()
+  }
+
+  inside
+}
+
 // Whether the line is a heading or a row of ornaments, such as "* * *".
 pub fn is_break(line: Str) -> Bool {
-  trimmed = unicode.words(line).join(" ")
+  spaced = unicode.words(line).join(" ")
+  trimmed = uncentered(spaced)
   is_ornament_row(trimmed)
     or is_heading(trimmed)
     or ["**", "__"].any(marker => bold_text(trimmed, marker) is some(text) and is_heading(text))

@@ -31,6 +31,17 @@ test "prose isn't a break" {
       "#blessed, she typed.",
       "Part of her wanted to go.",
       "Chapter 3 was the worst.",
+      "Chapter 3 Tom wrote by himself.",
+      "Chapter 3 Tom—wrote",
+      "Chapter 3, The Ferry",
+      "Chapter 3 ?",
+      "Part I of the Plan",
+      "Part and The Whole",
+      "Part — One Whole",
+      "Chapter The Ferry",
+      "<center>She left.</center>",
+      "<center></center>",
+      "<center>* * *",
       "chapter 3.",
       "Part",
       "Part - of it",

@@ -79,6 +79,10 @@ def check_repetitive_text():
     assert run("\\* " * 200_000) == (0, "")
     assert run("**Chapter 2:** " * 200_000) == (0, "")
 
+    assert run("Chapter " + "1 " * 200_000 + "The End") == (0, "")
+    assert run("Chapter " + "1 " * 200_000 + "went by")[1].count("scene") == 1
+    assert run("<center>" * 200_000 + "*" + "</center>" * 200_000) == (0, "")
+
     many_names = "".join(f"N{i}s ran. N{i}s hid. " for i in range(100_000))
     assert run(many_names) == (0, "-:1:1: scene 1: past tense, not first person\n")
 
