@@ -270,3 +270,38 @@ test "a forgotten mark stops at those breaks, and a sentence about a chapter isn
     exit_code: 1,
   )
 }
+
+test "a quoted phrase may begin with a word such as all or old" with scenarios {
+  with_tool(() => {
+    write_file("a.md", "He muttered 'all right,' and left. She called it 'old news.'\n")
+    expect run_command("--voices a.md") == CommandResult {
+      stdout: """
+        a.md:1:1: narration: [He muttered ]
+        a.md:1:13: speech: ['all right,']
+        a.md:1:25: narration: [ and left. She called it ]
+        a.md:1:50: speech: ['old news.']
+        a.md:1:61: narration: [\\n]
+
+        """,
+    }
+  })
+}
+
+test "such a phrase isn't reported, and a mark that's forgotten before 'em still is"
+    with scenarios {
+  expect_findings(
+    """
+      She told him ‘at once,’ and he went.
+
+      He took 'is hat. He left.
+
+      Get 'em out,' she said.
+      """,
+    """
+      a.md:1:1: scene 1: past tense, not first person
+      a.md:5:13: quote: this mark closes a quotation that was never opened
+          Get 'em out,'
+      """,
+    exit_code: 1,
+  )
+}
