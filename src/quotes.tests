@@ -262,3 +262,44 @@ test "a dash doesn't make a remark look like a title" {
   speech = "'So{each("—", "--")}old James' dog."
   expect marked("{speech}/'Yes.'") == "[{speech}/]['Yes.']"
 }
+
+const plain_words: List<Str> = [
+  "is", "as", "at", "and", "air", "old", "all", "it", "eat", "arm", "ear",
+]
+
+test "a phrase is quoted alike in single and double marks, whichever plain word begins it" {
+  (open, close) = each(("'", "'"), ("‘", "’"), ("\"", "\""))
+  phrase = "{open}{each(plain_words)}{each(" is so,", "'s so.", " 'is 'at!", " *so*?")}{close}"
+  before = each("He said", "He took 'em and said", "He took 'is hat./He said")
+  expect marked("{before} {phrase} He left.") == "{before} [{phrase}] He left."
+}
+
+test "of several marks before plain words, the first since the last quotation opens" {
+  expect marked(`He took 'is hat 'and left.'`) == `He took ['is hat 'and left.']`
+  speech = each(`"Go."`, `'Go.'`, `'Tis so.'`)
+  expect marked("He took 'is hat. {speech} It was 'old news.'")
+    == "He took 'is hat. [{speech}] It was ['old news.']"
+}
+
+test "a phrase that begins with a plain word may have a quotation inside it" {
+  expect marked(`He said 'it was "so"' and left.`) == `He said ['it was "so"'] and left.`
+}
+
+test "a mark before a plain word opens only if a closing mark has no other opener" {
+  expect marked(`He took 'is hat. 'Tis so.'`) == `He took 'is hat. ['Tis so.']`
+  expect marked(`'Tis 'is hat.'`) == `['Tis 'is hat.']`
+  expect marked(`He took 'is hat and the boys' dog.`) == `He took 'is hat and the boys' dog.`
+}
+
+test "any other mark that's never opened is still reported" {
+  (before, broken) = each(
+    ("", "Get 'em out,'"),
+    ("", "Wash your 'ands,'"),
+    ("", "He took ’is hat,’"),
+    ("", "He took 'is hat,\""),
+    ("He took 'is hat./", "Go,'"),
+  )
+  expect marked("{before}{broken} he said.") == "{before}[{broken}<unopened>] he said."
+  expect marked(`He took 'is hat. 'Go.' Now.'`) == `He took 'is hat. ['Go.'][ Now.'<unopened>]`
+  expect marked(`It was 'old news.' Now.'`) == `It was ['old news.'][ Now.'<unopened>]`
+}

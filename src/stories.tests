@@ -64,12 +64,24 @@ fn Phrase.unspoken(self) -> Text {
   @written(word => if word.kind.is_only_spoken { "so" } else { word.written() })
 }
 
+fn Marks.around_inner(self, text: Str) -> Text {
+  text.replace("[", @inner_open).replace("]", @inner_close)
+}
+
+// The mark in 'all only opens if no other could, so this has no word that begins with one.
+fn Phrase.in_passing(self, marks: Marks) -> Text {
+  marks.around_inner(@written(word => if word.kind is :clipped | :dialect {
+    "so"
+  } else {
+    word.written()
+  }))
+}
+
 // A single mark before a number or a clipped word may be an apostrophe, as NOTES.md says. So a
 // speech in single marks only opens with one as `dialect` does, in a paragraph of its own.
 fn Phrase.spoken(self, marks: Marks) -> Text {
   is_doubtful = marks is :straight_single | :curly_single and @first.kind is :clipped
-  text =
-    @written(word => word.written()).replace("[", marks.inner_open).replace("]", marks.inner_close)
+  text = marks.around_inner(@written(word => word.written()))
   if is_doubtful { "So {text}" } else { text }
 }
 
@@ -77,6 +89,7 @@ pub type Part =
   | narration(Phrase)
   | speech(Marks, Phrase)
   | dialect(Marks, Phrase)
+  | in_passing(Marks, Phrase)
   | long_speech(Marks, Phrase, Phrase)
   | thought(Italics, Phrase)
   | long_thought(Italics, Phrase, Phrase)
@@ -87,6 +100,8 @@ fn Part.written(self) -> (Text, Voice) {
     :narration(phrase) => (phrase.unspoken(), :narration)
     :speech(marks, phrase) => ("{marks.open}{phrase.spoken(marks)}{marks.close}", :speech)
     :dialect(marks, phrase) => ("{marks.open}Tis {phrase.spoken(marks)}{marks.close}", :speech)
+    :in_passing(marks, phrase) =>
+      ("{marks.open}all {phrase.in_passing(marks)}{marks.close}", :speech)
     :long_speech(marks, one, two) =>
       ("{marks.open}{one.spoken(marks)}\n\n{marks.open}{two.spoken(marks)}{marks.close}", :speech)
     :thought(style, phrase) => ("{style.open}{phrase.unspoken()}{style.close}", :thought)
@@ -103,6 +118,7 @@ pub fn Part.muted(self) -> Part {
     :narration(_) | :new_paragraph => self
     :speech(_, _) => :speech(:curly_double, word)
     :dialect(_, _) => :dialect(:curly_double, word)
+    :in_passing(_, _) => :in_passing(:curly_double, word)
     :long_speech(_, _, _) => :long_speech(:curly_double, word, word)
     :thought(_, _) => :thought(:star, word)
     :long_thought(_, _, _) => :long_thought(:star, word, word)
@@ -123,6 +139,7 @@ pub fn written(plan: [Part]) -> Story {
   story.add("Dusk.\n\n", :narration)
   for part in plan {
     if part is :dialect(_, _) { story.add("\n\n", :narration) }
+    if part is :in_passing(_, _) { story.add("\n\nHe said ", :narration) }
     (text, voice) = part.written()
     story.add(text, voice)
     story.add(" ", :narration)
