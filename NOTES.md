@@ -27,7 +27,7 @@
   its first paragraph is taken for narration, and so is all of `'Till then', he said`. That's a known
   gap in rule 2. Taking them for speech would hide the slips in narration that begins with 'Twas.
 - **May a sound mark be reported where it looks just like a forgotten one?** It is in `the U.S.' fault`
-  (like `Go.' he said`) and `He said 'it is so.'` (like `He took 'is hat.'`), a known gap in rule 4.
+  (like `Go.' he said`), a known gap in rule 4.
 - **May a speech affect the layout around it?** Paragraphs and scenes are found first. So its line
   breaks count toward its scene's layout, and a line of it that reads `Chapter 3` or `---` is a break.
   These are known gaps in rule 2.
@@ -82,6 +82,10 @@
   word ('em, 'tis). Before another word of dialect in narration, it has to be typed as ’. Inside a
   speech it needn't be, if it's in lower case and follows another word. So one forgotten mark is
   missed in `'Go. It was 'magic.'`.
+- After a word, such a mark before is, as, at, and, air, old, all, it, eat, arm or ear opens a
+  quotation if a later single mark in its paragraph would otherwise be reported as never opened. Of
+  several since the last quotation, the first opens. If there are none, it may reach back past
+  quotations in double marks (`He said 'it was "so"'`). ’ before a word never opens.
 - A speech's next paragraph may begin on the next line, if its last one is a single line that ends with
   a stop, a colon, a semicolon or a dash.
 - A prologue, epilogue or interlude may have a number, and a title after a colon or a dash.

@@ -94,11 +94,13 @@ test "a mark that's dropped in a story of any words is its only fault, and leaks
     ("I am here.{marks.close}", quotes.Breakage.unopened, 10),
   )
 
+  // An unclosed quotation can take the closing mark of a phrase such as 'all right.'
+  ending = stories.written(after.filter(part => part is not :in_passing(_, _)))
   from = opening.char_count()
-  found = strictly_checked("{opening}{broken}\n\n{stories.written(after).text}")
+  found = strictly_checked("{opening}{broken}\n\n{ending.text}")
   expect found.faults.map(fault => (fault.breakage, fault.at)) == [(breakage, from + offset)]
   expect found.voices[from..]
-    == List.filled(11, Voice.speech) + [Voice.narration, :narration] + stories.written(after).voices
+    == List.filled(11, Voice.speech) + [Voice.narration, :narration] + ending.voices
 }
 
 test "speech, thought, headings and other scenes don't count against a name" {

@@ -29,6 +29,7 @@ pub data Mark {
   is_mid_sentence: Bool,  // The last thing before it, apart from space, is a word.
   is_introduced: Bool,    // It's between a comma or a colon and a capital, as in: he said, 'Go
   is_before_lower_case: Bool,
+  may_begin_phrase: Bool,  // It may be an apostrophe, but it's before a plain word, as in 'all
 }
 
 // Words that begin with an apostrophe, where letters were dropped.
@@ -40,7 +41,7 @@ const clipped_words = word_set("""
   """)
 
 // These may have lost an h, but they also begin a great many speeches.
-const maybe_clipped_words = word_set("is as at and ands air old all it eat arm ear")
+const plain_words = word_set("is as at and air old all it eat arm ear")
 
 // Words that end with an apostrophe, apart from those like goin' and boys'.
 const elided_words = word_set("o an ol th t n wi gon fo")
@@ -102,7 +103,7 @@ fn double_role(setting: Setting) -> Role {
 fn is_clipped_at_start(word: Str, is_mid_sentence: Bool) -> Bool {
   (word.get(0) is some(first) and first.is_digit())
     or clipped_words.has(word.lower_ascii())
-    or (is_mid_sentence and maybe_clipped_words.has(word))
+    or (is_mid_sentence and (plain_words.has(word) or word == "ands"))
 }
 
 // Whether the text ends with a single mark and a title, as in: 'Lord of the Flies
@@ -258,6 +259,7 @@ fn mark_at(text: [Char], paragraph: Span, paragraph_index: Size, at: Size) -> Ma
     is_mid_sentence: setting.is_mid_sentence,
     is_introduced: previous is ',' | ':' and unicode.is_upper(setting.after),
     is_before_lower_case: unicode.is_lower(setting.after),
+    may_begin_phrase: role is :may_open and plain_words.has(letters.first_word(later)),
   }
 }
 

@@ -282,6 +282,11 @@ fn Quotations.follow(edit self, text: [Char], found: [Mark], first: Size) -> Siz
   }
 }
 
+// Whether a quotation has begun since the mark.
+fn Quotations.has_any_after(self, mark: Mark) -> Bool {
+  @speech.last() is some(last) and last.from > mark.at
+}
+
 pub fn find(text: [Char], paragraphs: [Span]) -> Quotations {
   proved require spans.are_in_order(paragraphs)
   claim spans.are_in_order(result.speech)
@@ -300,6 +305,9 @@ pub fn find(text: [Char], paragraphs: [Span]) -> Quotations {
   // The first mark since the last quotation of its family that may yet prove to have opened one.
   var doubtful: Mark? = none
 
+  // A mark such as the one in 'all, which opens a quotation only if nothing else has.
+  var last_resort: Mark? = none
+
   // The last answer of next_sure_single, which is kept so that no marks are searched twice.
   var sure: Size = 0
   while next < found.size {
@@ -315,8 +323,15 @@ pub fn find(text: [Char], paragraphs: [Span]) -> Quotations {
         and every span in quotations.speech { span.to <= opener.at or opener.at < span.from }
     }
 
+    invariant if last_resort is some(opener) {
+      found[..next].has(opener)
+        and opener.role is :may_open
+        and every span in quotations.speech { span.to <= opener.at or opener.at < span.from }
+    }
+
     mark = found[next]
     if doubtful is some(earlier) and earlier.paragraph != mark.paragraph { doubtful = none }
+    if last_resort is some(earlier) and earlier.paragraph != mark.paragraph { last_resort = none }
 
     match mark.role {
       :opens | :either => {
@@ -328,21 +343,30 @@ pub fn find(text: [Char], paragraphs: [Span]) -> Quotations {
               and closer.paragraph == mark.paragraph {
             quotations.add_enclosing(opener, closer)
             doubtful = none
+            last_resort = none
             next = sure + 1
             continue
           }
         }
 
         if doubtful?.family == mark.family { doubtful = none }
+        if last_resort?.family == mark.family { last_resort = none }
         next = quotations.follow(text, found, next)
         continue
       }
       :closes => {
-        if doubtful.take() is some(opener) and opener.family == mark.family {
+        if (doubtful else last_resort) is some(opener) and opener.family == mark.family {
           quotations.add_enclosing(opener, mark)
         } else {
           quotations.add_unopened(mark)
         }
+
+        doubtful = none
+        last_resort = none
+      }
+      :may_open if mark.may_begin_phrase => {
+        is_first = last_resort.map(earlier => quotations.has_any_after(earlier)) else true
+        if is_first { last_resort = mark }
       }
       :may_open => if doubtful is none and may_begin_speech(mark) { doubtful = mark }
       :may_close | :may_elide => {}

@@ -288,6 +288,7 @@ test "a phrase that begins with a plain word may have a quotation inside it" {
 test "a mark before a plain word opens only if a closing mark has no other opener" {
   expect marked(`He took 'is hat. 'Tis so.'`) == `He took 'is hat. ['Tis so.']`
   expect marked(`'Tis 'is hat.'`) == `['Tis 'is hat.']`
+  expect marked(`'Go./Take 'is hat.'`) == `['<not_reopened>Go./Take 'is hat.']`
   expect marked(`He took 'is hat and the boys' dog.`) == `He took 'is hat and the boys' dog.`
 }
 

@@ -50,6 +50,8 @@ def check_repetitive_text():
         ('"A.\n', 1),
         ("x 'cats' ", 0),
         ("'em ", 0),
+        ("x 'all ", 0),
+        ("x 'all \"a\" x 'is,' ", 0),
         ("'A 'b ", 1),
         ("'Tis so 'bs' x. ", 0),
         ("'Tis \"a.\" ", 0),
