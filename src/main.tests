@@ -305,3 +305,37 @@ test "such a phrase isn't reported, and a mark that's forgotten before 'em still
     exit_code: 1,
   )
 }
+
+test "a speech that spans paragraphs may begin with a clipped word" with scenarios {
+  expect_findings(
+    """
+      ‘Course I am sure. I am cold. I am tired.
+
+      ‘That is all,’ he said.
+
+      She nodded. She left. She slept.
+      """,
+    "a.md:1:1: scene 1: past tense, not first person",
+    exit_code: 0,
+  )
+}
+
+test "narration that begins with 'Twas is checked if no sound speech follows" with scenarios {
+  expect_findings(
+    """
+      'Twas a cold night. I walk home. I eat. I sleep.
+
+      'Twas late when I woke. I rose. I dressed. I left.
+
+      'Who is there? I asked.
+      """,
+    """
+      a.md:1:1: scene 1: past tense, first person
+      a.md:1:23: tense: 3 sentences in the present tense, in a scene told in the past
+          walk (1:23), eat (1:36), sleep (1:43)
+      a.md:5:1: quote: this quotation is never closed
+          'Who is there? I asked.
+      """,
+    exit_code: 1,
+  )
+}
