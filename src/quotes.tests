@@ -304,3 +304,131 @@ test "any other mark that's never opened is still reported" {
   expect marked(`He took 'is hat. 'Go.' Now.'`) == `He took 'is hat. ['Go.'][ Now.'<unopened>]`
   expect marked(`It was 'old news.' Now.'`) == `It was ['old news.'][ Now.'<unopened>]`
 }
+
+test "a speech that spans paragraphs may begin with any clipped word or a number" {
+  (open, close) = each(("'", "'"), ("‘", "’"))
+  first = "{open}{each("Course", "Tis", "em", "69")} is so."
+  before = each("Dusk./", "Dusk./He sat. ", "Dusk./*Go.* ", "Dusk./(Go!) ")
+  (gap, middle) = each(("/", "Two."), ("/", "Twas two."), ("\n", "Two."))
+  expect marked("{before}{first}{gap}{open}{middle}/{open}Three,{close} he said.")
+    == "{before}[{first}{gap}][{open}{middle}/][{open}Three,{close}] he said."
+}
+
+test "such a speech may be introduced, and may end as any other does" {
+  expect marked(`He said, 'Course I am./'Yes.'`) == `He said, ['Course I am./]['Yes.']`
+  expect marked(`'Course I am./'Till then', he said.`) == `['Course I am./]['Till then'], he said.`
+  expect marked(`'Course I am./'Tis so.'`) == `['Course I am./]['Tis so.']`
+  expect marked(`'Course I am./'Tis the dogs'. 'Tis an 'orrible day.'`)
+    == `['Course I am./]['Tis the dogs']. ['Tis an 'orrible day.']`
+  expect marked(`'Course I am./'Tis so." 'Tis the dogs'. 'Tis an 'orrible day.'`)
+    == `['Course I am./]['Tis so." 'Tis the dogs']. ['Tis an 'orrible day.']`
+}
+
+test "a clipped word doesn't open the next paragraph's speech unless it begins a sentence" {
+  narration = each(`He ran, 'cause he could.`, `It was June—'69.`, `He met 'Arry.`, `’Twas late.`)
+  expect marked("{narration}/'Go.'") == "{narration}/['Go.']"
+}
+
+test "of several clipped words, the first that could begin the speech does" {
+  before = each(`'Twas late, she said. `, `'Twas the dogs'. `, "'Twas late.\n")
+  expect marked("Dusk./{before}'Course I am. 'Tis so.\n'Yes.'")
+    == "Dusk./{before}['Course I am. 'Tis so.\n]['Yes.']"
+}
+
+test "narration with 'Twas is left alone if the speech after it is broken or is someone else's" {
+  (before, speech) = each(
+    ("", `'Go./He went.`),
+    ("", `'Go./'Now.`),
+    ("", `'Go," he said.`),
+    ("", `‘But—‘ he said.`),
+    ("", `'No,' Bo replied.`),
+    ("", `'No./'Never,' Bo replied.`),
+    (`'Hi,' said Al. `, `'No,' Bo said.`),
+  )
+
+  // That doesn't keep a sound speech elsewhere in the scene from being found.
+  sound = `'Course I am./'Yes.'/`
+  expect marked("{sound}{before}'Twas late./{speech}")
+    == marked(sound) + marked("{before}’Twas late./{speech}").replace("’Twas", "'Twas")
+}
+
+test "a speech doesn't end at a mark that belongs to another quotation" {
+  (narration, speech) = each(
+    ("'Twas late./'Twas dark. ", `"He said 'all right,' to me."`),
+    ("'Twas late./'Twas dark. He said,", `'Go.'`),
+    ("'Twas late. ", "\"He told me:\n'Go.' So I went.\""),
+  )
+  expect marked("{narration}{speech}/'Course I am./'Yes.'")
+    == "{narration}[{speech}]/['Course I am./]['Yes.']"
+  expect marked(`'Twas late./'Cause "he said 'so,' Al." Yes.' 'Course I am./'Yes.'`)
+    == `'Twas late./['Cause "he said 'so,' Al." Yes.'] ['Course I am./]['Yes.']`
+}
+
+// Pieces of a scene that's sound however they're put together, and then some that break it.
+table Scrap    | is_sound: Bool | text: Str {
+  twas         | true           | "'Twas late. "
+  year         | true           | "'69 was cold. "
+  tagged_twas  | true           | "'Twas late, she said. "
+  plain        | true           | "He sat. "
+  possessive   | true           | "It was the dogs'. "
+  elided       | true           | "He was goin' by. "
+  single       | true           | "'Go.' "
+  by_al        | true           | "'Go,' said Al. "
+  by_bo        | true           | "'No,' Bo said. "
+  reply        | true           | "'No,' he replied. "
+  unspaced     | true           | "He said,'Go.' "
+  dialect      | true           | "'Tis an 'orrible day.' "
+  double       | true           | "\"Go.\" "
+  nested       | true           | "\"He said 'all right,' to me.\" "
+  nested_line  | true           | "\"He told me:\n'Go.' So I went.\" "
+  long         | true           | "'One./'Two.' "
+  line         | true           | "\n"
+  paragraph    | true           | "/"
+  twas_again   | true           | "/'Twas dark. "
+  single_again | true           | "/'Yes.' "
+  unclosed     | false          | "'Go. "
+  unopened     | false          | "Go.\" "
+}
+
+type Scraps = List<Scrap> where it.size <= 8
+
+fn joined(scraps: [Scrap]) -> Text { scraps.map(scrap => scrap.text).join("") }
+
+test "narration with 'Twas gains no broken quotation, whatever sound text is around it" (
+  scraps: Scraps,
+) {
+  scene = joined(scraps.filter(scrap => scrap.is_sound))
+
+  // There are enough blank lines that a wrapped line isn't taken for a paragraph.
+  expect not marked("{"Dusk./".repeat(4)}'Twas late. {scene}").contains("<")
+}
+
+test "nor does it gain one inside a quotation that goes on in the next line" {
+  expect marked("'Twas late./'Twas dark. \"One.\n\"Two.\" It was the dogs'.")
+    == "'Twas late./'Twas dark. [\"One.\n][\"Two.\"] It was the dogs'."
+}
+
+// Coarse is no clipped word, so it shows how an ordinary opening mark is read in the same place.
+test "a clipped word begins a speech that spans paragraphs just where another word does" (
+  before: Scraps,
+  inside: Scraps,
+  after: Scraps,
+) {
+  // Inside a speech that's still open, the mark is an apostrophe.
+  opening = "Dusk./{joined(before.filter(scrap => scrap is not :unclosed))}"
+  ending = "so. {joined(inside.first_items(2))}{each("/", "\n")}{joined(after)}"
+  ordinary = marked("{opening}'Coarse {ending}").replace("Coarse", "Course")
+  clipped = marked("{opening}'Course {ending}")
+
+  // Then Coarse goes on with a speech from the line before, and doesn't begin one.
+  if ordinary.contains("\n]['Course") { return }
+
+  spans_paragraphs = ordinary.cut_text("['Course").1?.cut(']').1?.starts_with("[") == true
+  if spans_paragraphs and not ordinary.contains("<") {
+    expect clipped.cut_text("Course").1 == ordinary.cut_text("Course").1
+  }
+
+  if ordinary.contains("'<unclosed>Course") and not ordinary.contains("]['<unclosed>Course") {
+    expect not clipped.contains(">Course")
+  }
+}

@@ -78,7 +78,7 @@ fn Phrase.in_passing(self, marks: Marks) -> Text {
 }
 
 // A single mark before a number or a clipped word may be an apostrophe, as NOTES.md says. So a
-// speech in single marks only opens with one as `dialect` does, in a paragraph of its own.
+// speech in single marks only opens with one as the dialect parts do, in a new paragraph.
 fn Phrase.spoken(self, marks: Marks) -> Text {
   is_doubtful = marks is :straight_single | :curly_single and @first.kind is :clipped
   text = marks.around_inner(@written(word => word.written()))
@@ -91,6 +91,7 @@ pub type Part =
   | dialect(Marks, Phrase)
   | in_passing(Marks, Phrase)
   | long_speech(Marks, Phrase, Phrase)
+  | long_dialect(Marks, Phrase, Phrase)
   | thought(Italics, Phrase)
   | long_thought(Italics, Phrase, Phrase)
   | new_paragraph
@@ -104,6 +105,10 @@ fn Part.written(self) -> (Text, Voice) {
       ("{marks.open}all {phrase.in_passing(marks)}{marks.close}", :speech)
     :long_speech(marks, one, two) =>
       ("{marks.open}{one.spoken(marks)}\n\n{marks.open}{two.spoken(marks)}{marks.close}", :speech)
+    :long_dialect(marks, one, two) => (
+      "{marks.open}Course {one.spoken(marks)}\n\n{marks.open}{two.spoken(marks)}{marks.close}",
+      :speech,
+    )
     :thought(style, phrase) => ("{style.open}{phrase.unspoken()}{style.close}", :thought)
     :long_thought(style, one, two) =>
       ("{style.open}{one.unspoken()}\n\n{two.unspoken()}{style.close}", :thought)
@@ -120,6 +125,7 @@ pub fn Part.muted(self) -> Part {
     :dialect(_, _) => :dialect(:curly_double, word)
     :in_passing(_, _) => :in_passing(:curly_double, word)
     :long_speech(_, _, _) => :long_speech(:curly_double, word, word)
+    :long_dialect(_, _, _) => :long_dialect(:curly_double, word, word)
     :thought(_, _) => :thought(:star, word)
     :long_thought(_, _, _) => :long_thought(:star, word, word)
   }
@@ -137,10 +143,23 @@ fn Story.add(edit self, text: Str, voice: Voice) {
 pub fn written(plan: [Part]) -> Story {
   var story = Story { text: "", voices: [] }
   story.add("Dusk.\n\n", :narration)
+  var has_loose_mark = false
   for part in plan {
-    if part is :dialect(_, _) { story.add("\n\n", :narration) }
+    if part is :dialect(_, _) | :long_dialect(_, _, _) { story.add("\n\n", :narration) }
     if part is :in_passing(_, _) { story.add("\n\nHe said ", :narration) }
     (text, voice) = part.written()
+
+    // 'Twas outside speech would join a speech in single marks that began the next paragraph.
+    begins_paragraph = story.text.trim_end_chars(" ").ends_with("\n")
+    if has_loose_mark and begins_paragraph and text.first_chars(1) is "'" | "‘" {
+      story.add("…\n\n", :narration)
+      has_loose_mark = false
+    }
+
+    if voice is not :speech and ["'Twas", "'69", "'em"].any(word => text.contains(word)) {
+      has_loose_mark = true
+    }
+
     story.add(text, voice)
     story.add(" ", :narration)
   }
