@@ -23,9 +23,8 @@
   that paragraph is taken for narration, which is a known gap in rules 2 and 7.
 - **Does the mark in 'Tis, 'Cause or '69 open a speech?** It looks just like an apostrophe. So it does
   only if it begins a sentence, and a sure closing mark follows in its paragraph before any sure
-  opening one. Of several, the first opens. So where a speech that spans paragraphs begins that way,
-  its first paragraph is taken for narration, and so is all of `'Till then', he said`. That's a known
-  gap in rule 2. Taking them for speech would hide the slips in narration that begins with 'Twas.
+  opening one. Of several, the first opens. It also does if it begins a sound speech that spans
+  paragraphs. So all of `'Till then', he said` is taken for narration, a known gap in rule 2.
 - **May a sound mark be reported where it looks just like a forgotten one?** It is in `the U.S.' fault`
   (like `Go.' he said`), a known gap in rule 4.
 - **May a speech affect the layout around it?** Paragraphs and scenes are found first. So its line
@@ -82,6 +81,11 @@
   word ('em, 'tis). Before another word of dialect in narration, it has to be typed as ’. Inside a
   speech it needn't be, if it's in lower case and follows another word. So one forgotten mark is
   missed in `'Go. It was 'magic.'`.
+- At the start of a sentence, such a mark also opens a speech if, read as an ordinary opening mark, it
+  begins one that spans paragraphs and ends soundly. After a comma or a dash, that takes a capital
+  (`He said, 'Course`). A speech doesn't end soundly at a mark that faces the wrong way, or that's in
+  the middle of another quotation. If this would get any more marks reported, it isn't done anywhere
+  in that scene.
 - After a word, such a mark before is, as, at, and, air, old, all, it, eat, arm or ear opens a
   quotation if a later single mark in its paragraph would otherwise be reported as never opened. Of
   several since the last quotation, the first opens. If there are none, it may reach back past

@@ -138,13 +138,6 @@ fn Finder.add(edit self, thought: Span) {
   @thoughts.push(Span { from, to: thought.to })
 }
 
-fn speech_at(speech: [Span], at: Size) -> Span? {
-  claim result is none or spans.covers(speech, at)
-
-  span = try speech.get(speech.partition_point(span => span.to <= at))
-  if span.from <= at { span } else { none }
-}
-
 // `speech` is the one that the marker is in.
 fn Finder.take_marker(edit self, marker: Marker, paragraph: Span, speech: Span?) {
   proved require marker.span.from < marker.span.to
@@ -274,7 +267,7 @@ pub fn find(text: [Char], paragraphs: [Span], speech: [Span]) -> List<Span> {
       }
 
       if marker_at(text, paragraph, at) is some(marker) {
-        finder.take_marker(marker, paragraph, speech_at(speech, at))
+        finder.take_marker(marker, paragraph, spans.around(speech, at))
         at = marker.span.to
       } else {
         at += 1

@@ -29,7 +29,8 @@ pub data Mark {
   is_mid_sentence: Bool,  // The last thing before it, apart from space, is a word.
   is_introduced: Bool,    // It's between a comma or a colon and a capital, as in: he said, 'Go
   is_before_lower_case: Bool,
-  may_begin_phrase: Bool,  // It may be an apostrophe, but it's before a plain word, as in 'all
+  may_begin_sentence: Bool,  // It may be an apostrophe, and it starts a sentence, as in 'Twas
+  may_begin_phrase: Bool,    // It may be an apostrophe, but it's before a plain word, as in 'all
 }
 
 // Words that begin with an apostrophe, where letters were dropped.
@@ -169,7 +170,16 @@ fn single_role(earlier: [Char], later: [Char], setting: Setting) -> Role? {
   if is_adrift { :may_close } else { role_of(shape, context) }
 }
 
-fn family_of(c: Char) -> Family? {
+// Whether the word after a mark begins a sentence, as it doesn't in: He ran, 'cause he could.
+fn begins_sentence(earlier: [Char], setting: Setting) -> Bool {
+  if setting.is_mid_sentence { return false }
+  if unicode.is_upper(setting.after) { return true }
+
+  last = earlier.find_last_where(is_word_char) else return true
+  earlier[last..].any(c => c is '.' | '!' | '?' | '…')
+}
+
+pub fn family_of(c: Char) -> Family? {
   match c {
     '"' | '“' | '”' => :double
     '\'' | '‘' | '’' => :single
@@ -259,6 +269,7 @@ fn mark_at(text: [Char], paragraph: Span, paragraph_index: Size, at: Size) -> Ma
     is_mid_sentence: setting.is_mid_sentence,
     is_introduced: previous is ',' | ':' and unicode.is_upper(setting.after),
     is_before_lower_case: unicode.is_lower(setting.after),
+    may_begin_sentence: role is :may_open and begins_sentence(earlier, setting),
     may_begin_phrase: role is :may_open and plain_words.has(letters.first_word(later)),
   }
 }

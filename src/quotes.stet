@@ -2,7 +2,7 @@
 //
 // Where a mark is missing, the doubtful text is taken for speech, so that a broken quotation
 // doesn't also give rise to slips of tense or person.
-part rules/quotes, proofs/quotes
+part sequels, rules/quotes, proofs/quotes
 
 import ./letters { is_dash }
 import ./marks { Mark }
@@ -150,14 +150,24 @@ fn Quotations.last_tag(self, text: [Char], paragraph: Span) -> tags.Tag? {
   if speech.from < paragraph.from { none } else { tags.tag_at(text[..paragraph.to], speech.to) }
 }
 
+// Returns the tag after the speech that found[first] opens, if that closes in its paragraph.
+fn closing_tag(text: [Char], found: [Mark], first: Size) -> tags.Tag? {
+  :closed(closer) = ending(found, first) else return none
+  tags.tag_at(text[..found[closer].paragraph.to], found[closer].at + 1)
+}
+
+// Whether `next_tag`, from the paragraph after the opener's, could have the opener's speaker.
+fn Quotations.keeps_speaker(self, text: [Char], opener: Mark, next_tag: tags.Tag?) -> Bool {
+  tag = next_tag else return true
+  not tags.changes_speaker(@last_tag(text, opener.paragraph), tag)
+}
+
 // Whether the speech that `opener` leaves open goes on at found[next].
 fn Quotations.goes_on(self, text: [Char], opener: Mark, found: [Mark], next: Size) -> Bool {
   if next == found.size or not reopens(text, opener, found[next]) { return false }
   if tags.swallows_a_tag(text[opener.at..found[next].at]) { return false }
 
-  :closed(closer) = ending(found, next) else return true
-  tag = tags.tag_at(text[..found[closer].paragraph.to], found[closer].at + 1) else return true
-  not tags.changes_speaker(@last_tag(text, opener.paragraph), tag)
+  @keeps_speaker(text, opener, closing_tag(text, found, next))
 }
 
 fn may_begin_speech(mark: Mark) -> Bool { mark.role is :may_open and not mark.is_mid_sentence }
@@ -229,7 +239,7 @@ fn Quotations.check_inside(edit self, inner: [Mark], closer: Mark) {
 fn Quotations.follow(edit self, text: [Char], found: [Mark], first: Size) -> Size {
   proved require are_real(found, text)
     and first < found.size
-    and found[first].role is :opens | :either
+    and found[first].role is :opens | :either | :may_open
   proved require @accounts_for(text, found, first)
   claim first < result <= found.size and @accounts_for(text, found, result)
   claim @adds_after(old self, found[first].at)
@@ -287,19 +297,14 @@ fn Quotations.has_any_after(self, mark: Mark) -> Bool {
   @speech.last() is some(last) and last.from > mark.at
 }
 
-pub fn find(text: [Char], paragraphs: [Span]) -> Quotations {
-  proved require spans.are_in_order(paragraphs)
-  claim spans.are_in_order(result.speech)
-  claim every span in result.speech { span.from < span.to <= text.size }
-
-  spec all = marks.find(text, paragraphs)
-  claim every index in 0..all.size { is_heard(result.speech, all, index) }
-  claim result.hide_no_break(all) and result.point_to(all)
-  claim if is_tidy(all) {
-    result.are_only_pairs(all) and result.has_pairs(all, all.size)
+// A mark such as the one in 'Course is read as an opening one if it's among the `sequels`.
+fn pair_up(text: [Char], found: [Mark], sequels: Map<Int, Sequel>) -> Quotations {
+  proved require are_real(found, text)
+  claim result.accounts_for(text, found, found.size)
+  claim if is_tidy(found) and sequels.is_empty() {
+    result.are_only_pairs(found) and result.has_pairs(found, found.size)
   }
 
-  found = marks.find(text, paragraphs)
   var quotations = Quotations {}, next: Size = 0
 
   // The first mark since the last quotation of its family that may yet prove to have opened one.
@@ -313,7 +318,7 @@ pub fn find(text: [Char], paragraphs: [Span]) -> Quotations {
   while next < found.size {
     invariant next <= found.size and quotations.accounts_for(text, found, next)
     invariant sure <= next or sure >= found.size or found[sure].family is :single
-    invariant if is_tidy(found) {
+    invariant if is_tidy(found) and sequels.is_empty() {
       quotations.are_only_pairs(found) and quotations.has_pairs(found, next)
     }
 
@@ -333,7 +338,11 @@ pub fn find(text: [Char], paragraphs: [Span]) -> Quotations {
     if doubtful is some(earlier) and earlier.paragraph != mark.paragraph { doubtful = none }
     if last_resort is some(earlier) and earlier.paragraph != mark.paragraph { last_resort = none }
 
-    match mark.role {
+    opens_long_speech = mark.may_begin_sentence
+      and sequels.get(next) is some(sequel)
+      and quotations.keeps_speaker(text, mark, sequel.tag)
+    role: marks.Role = if mark.role is :may_open and opens_long_speech { :opens } else { mark.role }
+    match role {
       :opens | :either => {
         // As in: 'Tis an 'orrible day.'
         if doubtful is some(opener) and opener.family is :single and is_dialect(found, next) {
@@ -376,4 +385,37 @@ pub fn find(text: [Char], paragraphs: [Span]) -> Quotations {
   }
 
   quotations
+}
+
+// Whether each fault is at a mark that `other` reports too.
+fn Quotations.reports_no_more_than(self, other: Quotations) -> Bool {
+  reported = Set.of(other.faults.map(fault => fault.at))
+  @faults.all(fault => reported.has(fault.at))
+}
+
+pub fn find(text: [Char], paragraphs: [Span]) -> Quotations {
+  proved require spans.are_in_order(paragraphs)
+  claim spans.are_in_order(result.speech)
+  claim every span in result.speech { span.from < span.to <= text.size }
+
+  spec all = marks.find(text, paragraphs)
+  claim every index in 0..all.size { is_heard(result.speech, all, index) }
+  claim result.hide_no_break(all) and result.point_to(all)
+  claim if is_tidy(all) { result.faults.is_empty() }
+  claim if is_tidy(all) and not may_end_long_speech(all) {
+    result.are_only_pairs(all) and result.has_pairs(all, all.size)
+  }
+
+  // Taking 'Twas for the start of a long speech never gets a mark reported.
+  claim every fault in result.faults {
+    any earlier in pair_up(text, all, Map()).faults { earlier.at == fault.at }
+  }
+
+  found = marks.find(text, paragraphs)
+  plain = pair_up(text, found, Map())
+  if not found.any(mark => mark.may_begin_sentence) { return plain }
+
+  // Marks are judged differently inside a speech, so a sound one there could come to be reported.
+  with_sequels = pair_up(text, found, find_sequels(text, found, plain.speech))
+  if with_sequels.reports_no_more_than(plain) { with_sequels } else { plain }
 }

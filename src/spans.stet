@@ -29,6 +29,14 @@ pub spec fn tiles(spans: [Span], size: Int) -> Bool {
     and (every i in 1..spans.size { spans[i - 1].to == spans[i].from })
 }
 
+// Returns the span that covers `at`. The spans have to be in order.
+pub fn around(spans: [Span], at: Size) -> Span? {
+  claim result is none or covers(spans, at)
+
+  span = try spans.get(spans.partition_point(span => span.to <= at))
+  if span.from <= at { span } else { none }
+}
+
 // Cuts the positions from 0 to `starts.size` into spans. One begins at 0, and another wherever
 // `starts` is true.
 pub fn cut(starts: [Bool]) -> List<Span> {

@@ -50,6 +50,9 @@ def check_repetitive_text():
         ('"A.\n', 1),
         ("x 'cats' ", 0),
         ("'em ", 0),
+        ("'Tis so.\n\n", 0),
+        ("'Tis so.\n\n'A.' ", 0),
+        ("'Tis dogs'. ", 0),
         ("x 'all ", 0),
         ("x 'all \"a\" x 'is,' ", 0),
         ("'A 'b ", 1),
@@ -78,6 +81,9 @@ def check_repetitive_text():
     assert run("'A " + "so 'b " * 200_000 + "so.'")[0] == 0
     assert run("'Tis " + "so 'b " * 200_000 + "so.'")[0] == 0
     assert run("'Tis " + "so 'b " * 200_000)[0] == 1
+    assert run("'Tis so.\n\n" * 200_000 + "'A.'")[0] == 0
+    assert run("'Tis so. " * 200_000 + "Go, she said.\n\n'A.'")[0] == 0
+    assert run("\"A,\" he said. 'Tis so. " * 200_000 + "\n\n'B,' she said.")[0] == 0
     assert run("\\* " * 200_000) == (0, "")
     assert run("**Chapter 2:** " * 200_000) == (0, "")
 

@@ -94,3 +94,17 @@ spec fn Quotations.are_only_pairs(self, found: [Mark]) -> Bool {
     }
   }
 }
+
+// Whether a paragraph could be the last of a speech that has no sure mark, as this one could:
+// 'Till then', he said.
+spec fn may_end_long_speech(found: [Mark]) -> Bool {
+  any first in 0..found.size {
+    found[first].begins_paragraph
+      and found[first].role is :may_open
+      and any last in first + 1..found.size {
+        found[last].family is :single
+          and found[last].paragraph == found[first].paragraph
+          and found[last].role is :may_close | :may_elide
+      }
+  }
+}

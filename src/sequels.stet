@@ -1,0 +1,75 @@
+// Looks ahead for the speeches that would span paragraphs and end soundly, if a given single mark
+// opened them. It works back from their ends, since following each mark in turn would read the same
+// text once for every 'Twas before it.
+part of quotes
+
+// The next paragraph of such a speech. It has a tag if the speech ends there with one.
+data Sequel { tag: tags.Tag? }
+
+fn could_open_single(mark: Mark) -> Bool {
+  mark.family is :single and mark.role is :opens | :either | :may_open
+}
+
+// Returns the single marks whose speech would still be open at found[next], and be reopened by it.
+fn reopened_by(text: [Char], found: [Mark], next: Size) -> List<Int> {
+  claim result.is_empty() or found[next].role is :opens or found[next].begins_paragraph
+
+  nearest = found[..next].find_last_where(could_open_single) else return []
+  paragraph = found[nearest].paragraph
+  is_by_line = paragraph == found[next].paragraph
+  if is_by_line and found[next].role is not :opens { return [] }
+  if not reopens(text, found[nearest], found[next]) { return [] }
+
+  var openers = List<Int>(), is_mismatched = false
+  for index in reverse 0..next {
+    mark = found[index]
+    stretch = text[mark.at..found[index + 1].at]
+    is_earlier_line = is_by_line and index < nearest and stretch.has('\n')
+    if mark.paragraph != paragraph or is_earlier_line or tags.swallows_a_tag(stretch) { break }
+
+    if mark.family is :double {
+      if mark.role is not :may_close { is_mismatched = mark.role is :closes }
+      continue
+    }
+
+    if could_open_single(mark) and not is_mismatched { openers.push(index) }
+
+    // Any other mark would close or interrupt a speech that began before it.
+    if mark.role is not :may_open | :may_elide and not is_dialect(found, index) { break }
+  }
+
+  openers
+}
+
+// Whether the mark is in the middle of another quotation that's `known`. One that may be an
+// apostrophe is free to end a speech in single marks sooner.
+fn is_taken(closer: Mark, text: [Char], known: [Span]) -> Bool {
+  speech = spans.around(known, closer.at) else return false
+  speech.to > closer.at + 1
+    and (closer.role is :closes | :either or marks.family_of(text[speech.from]) == :double)
+}
+
+// `known` is the speech that's found without looking ahead. The keys are indexes of opening marks.
+fn find_sequels(text: [Char], found: [Mark], known: [Span]) -> Map<Int, Sequel> {
+  claim if is_tidy(found) and not may_end_long_speech(found) { result.is_empty() }
+
+  var sequels = Map<Int, Sequel>()
+  for next in reverse 0..found.size {
+    if not could_open_single(found[next]) { continue }
+
+    openers = reopened_by(text, found, next)
+    if openers.is_empty() { continue }
+
+    ends_soundly = match ending(found, next) {
+      :closed(closer) => not found[closer].is_backwards and not is_taken(found[closer], text, known)
+      :interrupted(_) | :left_open(_) => sequels.has(next)
+    }
+
+    tag = closing_tag(text, found, next)
+    if ends_soundly and tag?.is_reply != true {
+      for opener in openers { sequels[opener] = Sequel { tag } }
+    }
+  }
+
+  sequels
+}
