@@ -339,3 +339,45 @@ test "narration that begins with 'Twas is checked if no sound speech follows" wi
     exit_code: 1,
   )
 }
+
+test "a speech in a block quote may span paragraphs" with scenarios {
+  expect_findings(
+    """
+      She opened the letter.
+
+      > "I am sorry. I am cold.
+      >
+      > "I am tired. I am going."
+
+      She sat. She wept.
+
+      >> ‘I am here.
+
+      >> ‘I am well.’
+
+      She smiled.
+      """,
+    "a.md:1:1: scene 1: past tense, not first person",
+    exit_code: 0,
+  )
+}
+
+test "a mark that's forgotten in a block quote is reported at its own column" with scenarios {
+  expect_findings(
+    """
+      She opened the letter.
+
+      > "I am sorry. I am cold.
+      >
+      > "I am tired. I am going.
+
+      She sat. She wept.
+      """,
+    """
+      a.md:1:1: scene 1: past tense, not first person
+      a.md:5:3: quote: this quotation is never closed
+          "I am tired. I am going.
+      """,
+    exit_code: 1,
+  )
+}
