@@ -299,3 +299,73 @@ test "narration reads the same whichever of its words are in bold" (
 
   expect verdict(bold) == verdict(story.text)
 }
+
+// Puts a prefix before each of the lines in `quoted`, and expects the marks to be read as before.
+fn expect_same_in_block_quote(lines: [Str], quoted: Span, prefix: Str) {
+  var changed = List<Text>(), moved_to = List<Int>(), added = 0
+  for index, line in lines {
+    marker = if index < quoted.from or index >= quoted.to {
+      ""
+    } else if line is "\n" | "\r\n" {
+      prefix.trim_end()
+    } else {
+      prefix
+    }
+
+    changed.push("{marker}{line}")
+    added += marker.size
+    for _ in line.chars { moved_to.push(moved_to.size + added) }
+  }
+
+  before = scene(lines, usual_settings())
+  after = scene(changed.map(line => line[..]), usual_settings())
+  expect after.faults.map(fault => (fault.breakage, Int(fault.at)))
+    == before.faults.map(fault => (fault.breakage, moved_to[fault.at]))
+  expect moved_to.map(at => after.voices[at] is :speech)
+    == before.voices.map(voice => voice is :speech)
+}
+
+const block_prefixes: List<Str> = ["> ", ">> ", "> > "]
+
+test "any lines of a jumble have the same speech and broken marks in a block quote" (
+  picks: List<u8>,
+  skipped: u8,
+  kept: u8,
+) {
+  text = jumble(picks).replace("***", ">")
+  lines = text.split_inclusive('\n')
+  from = min(skipped % 4, lines.size)
+  to = max(from, lines.size - kept % 4)
+  expect_same_in_block_quote(lines, Span { from, to }, each(block_prefixes))
+}
+
+test "so does a story of any words, however it's laid out" (plan: Plan) {
+  (gap, ending) =
+    each(("\n\n", "\n"), ("\n", "\n"), ("\n\t", "\n"), ("\n ", "\n"), ("\n\n", "\r\n"))
+  text = stories.written(plan).text.replace("\n\n", gap).replace("\n", ending)
+  lines = text.split_inclusive('\n')
+  expect_same_in_block_quote(lines, Span { from: 0, to: lines.size }, each(block_prefixes))
+}
+
+test "so does a wrapped title of any length" {
+  text = "'{"Long,\n".repeat(each(0..25))}Days' ending came.\n\nHe sat.\n\n".repeat(2)
+  lines = text.split_inclusive('\n')
+  expect_same_in_block_quote(lines, Span { from: 0, to: lines.size }, each(block_prefixes))
+}
+
+test "a line of a block quote is no break, and its narration is checked where it stands" {
+  line = each("* * *", "Chapter 2 The Ferry", "# Two", "<center>---</center>")
+  found = checked(
+    "> She ran. She hid. She sat. She ate.\n>\n> {line}\n>\n>> He waits. He sits.\n> He eats."
+  )
+  expect report.findings("a", found) == """
+    a:1:1: scene 1: past tense, not first person
+    a:5:7: tense: 3 sentences in the present tense, in a scene told in the past
+        waits (5:7), sits (5:17), eats (6:6)
+
+    """
+}
+
+test "a > that doesn't begin its line is ordinary punctuation" {
+  expect strictly_checked("\"One.\n\n{each(" >", "So >", ">  >")} \"Two.\"").faults.size == 1
+}
