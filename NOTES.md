@@ -35,8 +35,6 @@
   in rule 3. Refusing headings with an odd mark would let a mark forgotten in a title join two scenes.
 - **Which other lines are breaks?** `Chapter 3. It was the worst.` is one, so it's never checked. A
   carriage return by itself doesn't end a line.
-- **Should block quotes be understood?** A `>` is ordinary punctuation. So a speech that spans
-  paragraphs inside one is reported as unclosed, a known gap in rule 4.
 - **Should a word that begins just one sentence be a name?** It is, unless it ends in s, is a verb or
   is on a short list. So a long run such as "Lightning flashed. Glass broke." seems to be about other
   people, and can take a scene out of the first person. Asking for two uses would miss a character
@@ -55,6 +53,8 @@
 6. Every finding points to words that are really there, at the line and column that it gives.
 7. If my scene's narration names a character twice or more, always with a capital, I get the same
    findings whether he's James, Mark or Tom.
+8. Putting a passage of prose in a block quote doesn't change which of its quotation marks are
+   reported.
 
 ## Other rules
 - A heading is narration, but is never checked. A scene with no prose isn't listed or numbered.
@@ -64,6 +64,9 @@
   `<center>` may be in either case, and has to be on the break's own line.
 - Each line of a scene is a paragraph, unless at least a fifth of its line breaks are blank lines or
   fall inside a sentence. Then blank lines and indents separate paragraphs.
+- An indented `>` is ordinary punctuation. A line with only a block quote's markers is blank for
+  thoughts and sentences too. A scene that opens with a block quote is placed at its first `>`, and
+  the text that's cited for a quotation keeps any `>` inside it.
 - Quotation marks are part of their speech, and italic markers of their thought. Anything in
   quotation marks is speech, even a title or inside italics. Any other italics are thought, even
   emphasis. Bold is neither. « » and dialogue dashes aren't recognized.

@@ -53,6 +53,9 @@ A list of verbs looks like this. The built-in one is verbs/english.txt.
   matter.
 - **Speech** is in double or single quotation marks, straight or curly. A speech that spans
   paragraphs opens each of them with a mark, and closes only the last.
+- **A block quote** has its quotation marks read as they would be without each `>`, and one space
+  after it, that begins a line. So a line with only those is blank. Columns still count them. Its
+  narration is checked, and none of its lines is a scene break.
 - **Thought** is in italics: `*so*`, `_so_`, `<i>so</i>` or `<em>so</em>`.
 - **Narration** is all the rest, whether it's plain or bold. Any quotation mark or apostrophe may have
   a backslash before it (`didn\'t`).
@@ -75,7 +78,8 @@ The proofs hold for any chapter whose check finishes. Each item ends with where 
 
 - **Voices.** Every line is in exactly one scene, and every character of a scene is in exactly one
   passage of speech, thought or narration. All of a scene's text is in its paragraphs, apart from its
-  heading and white space. *Only tested:* which lines are scene breaks, and where paragraphs begin.
+  heading, white space and any `>` in the margin of a block quote. *Only tested:* which lines are
+  scene breaks, where paragraphs begin, and that a block quote doesn't change how marks are read.
 - **Speech.** Every double mark in a paragraph is found, and an apostrophe between two of the letters
   A to Z never is. A double mark between a space and such a letter opens, unless it curls the wrong
   way, and what follows is speech as far as the next possible mark or the end of the paragraph. Each

@@ -1,6 +1,7 @@
 // Checks a chapter, a scene at a time. Nothing is carried from one scene to the next.
 part proofs/check
 
+import ./block_quotes
 import ./drift { Settings }
 import ./italics
 import ./narration
@@ -65,17 +66,18 @@ pub fn scene(lines: [Str], settings: Settings) -> Scene {
   claim result.text == lines.flat_map(line => line.char_list())
   claim result.voices.size == result.text.size
 
-  // All the prose is checked, apart from a heading.
+  // All the prose is checked, apart from a heading and the markers of block quotes.
+  spec bare = block_quotes.unmarked(result.text)
   spec start = if lines.first() is some(line) and scenes.is_break(line) {
     line.char_count()
   } else {
     0
   }
 
-  claim paragraphs.hold_all_prose(result.paragraphs, result.text, start, result.text.size)
+  claim paragraphs.hold_all_prose(result.paragraphs, bare, start, result.text.size)
 
   // The voices and the faults are those of the scene's own marks and italics.
-  spec quoted = quotes.find(result.text, result.paragraphs)
+  spec quoted = quotes.find(bare, result.paragraphs)
   spec italic = italics.find(result.text, result.paragraphs, quoted.speech)
   claim result.faults == quoted.faults
   claim every at, voice in result.voices {
@@ -99,8 +101,9 @@ pub fn scene(lines: [Str], settings: Settings) -> Scene {
     0
   }
 
-  prose = paragraphs.find(text, heading_size)
-  quotations = quotes.find(text, prose)
+  unmarked = block_quotes.unmarked(text)
+  prose = paragraphs.find(unmarked, heading_size)
+  quotations = quotes.find(unmarked, prose)
   thoughts = italics.find(text, prose, quotations.speech)
   assigned = voices.assign(text.size, quotations.speech, thoughts)
   telling = telling_of(text, assigned, prose, settings)

@@ -332,9 +332,11 @@ test "any lines of a jumble have the same speech and broken marks in a block quo
   skipped: u8,
   kept: u8,
 ) {
+  // A first line that's a break isn't prose, so it stays outside the quote.
   text = jumble(picks).replace("***", ">")
   lines = text.split_inclusive('\n')
-  from = min(skipped % 4, lines.size)
+  heading_lines = lines.first_items(1).count(line => scenes.is_break(line))
+  from = min(heading_lines + skipped % 4, lines.size)
   to = max(from, lines.size - kept % 4)
   expect_same_in_block_quote(lines, Span { from, to }, each(block_prefixes))
 }

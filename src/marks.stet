@@ -107,9 +107,21 @@ fn is_clipped_at_start(word: Str, is_mid_sentence: Bool) -> Bool {
     or (is_mid_sentence and (plain_words.has(word) or word == "ands"))
 }
 
+// Returns the end of the text, as far back as a title could begin. A run of space counts as one
+// character, since a block quote adds to it.
+fn title_sized_end(text: [Char]) -> Text {
+  var from: Size = text.size, size = 0
+  while from > 0 and size < max_title_size {
+    from -= 1
+    if not text[from].is_space() or text.get(from - 1)?.is_space() != true { size += 1 }
+  }
+
+  Span { from, to: text.size }.text_in(text)
+}
+
 // Whether the text ends with a single mark and a title, as in: 'Lord of the Flies
 fn ends_with_title(text: [Char]) -> Bool {
-  recent = Span { from: max(text.size - max_title_size, 0), to: text.size }.text_in(text)
+  recent = title_sized_end(text)
   for word in reverse unicode.split_where(recent, c => c.is_space() or is_dash(c)) {
     chars = word.char_list()
     start = chars.find_where(is_word_char) else chars.size

@@ -1,6 +1,7 @@
 // Puts what was found into words. Each entry begins FILE:LINE:COLUMN, which editors can jump to.
 import printf
 import unicode
+import ./block_quotes
 import ./check { Placed }
 import ./drift { Slip, Telling }
 import ./spans { Span }
@@ -145,7 +146,8 @@ fn scene_report(name: Str, placed: Placed, number: Int) -> Text {
   scene = placed.scene
   opening = scene.paragraphs.first() else return ""
   locator = Locator(placed)
-  var output = "{name}:{locator.place(opening.from)}: scene {number}: {summary(scene.telling)}\n"
+  start = block_quotes.marked_start(scene.text, opening.from)
+  var output = "{name}:{locator.place(start)}: scene {number}: {summary(scene.telling)}\n"
   for finding in scene_findings(scene, locator) {
     output.add("{name}:{locator.place(finding.at)}: {finding.message}\n    {finding.evidence}\n")
   }

@@ -73,6 +73,8 @@ def check_repetitive_text():
         ("she was ", 0),
         ("James' ", 0),
         ("\n", 0),
+        ("\n>", 0),
+        ('\n>\n> "A.', 1),
     ]:
         assert run("So. " + unit * 200_000)[0] == expected_code, unit
 
@@ -84,6 +86,9 @@ def check_repetitive_text():
     assert run("'Tis so.\n\n" * 200_000 + "'A.'")[0] == 0
     assert run("'Tis so. " * 200_000 + "Go, she said.\n\n'A.'")[0] == 0
     assert run("\"A,\" he said. 'Tis so. " * 200_000 + "\n\n'B,' she said.")[0] == 0
+    assert run("> " * 200_000 + "'A.'")[0] == 0
+    assert run("'A" + "\n>" * 200_000 + " dogs' x" * 200_000)[0] == 1
+    assert run("'A" + " " * 200_000 + " dogs' x" * 200_000)[0] == 1
     assert run("\\* " * 200_000) == (0, "")
     assert run("**Chapter 2:** " * 200_000) == (0, "")
 
