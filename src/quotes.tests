@@ -364,6 +364,17 @@ test "a speech doesn't end at a mark that belongs to another quotation" {
     == `'Twas late./['Cause "he said 'so,' Al." Yes.'] ['Course I am./]['Yes.']`
 }
 
+test "a possessive doesn't turn two paragraphs of narration into a speech" {
+  owner = each("Tom's", "James'", "Mr Jones'", "the Smiths'", "<EM>old James'")
+  narration = "'Twas late./'Twas {owner}{each(" hat.", ".", ", I knew.")}"
+  expect marked(narration) == narration
+}
+
+test "a speech in dialect can still end after an s, if something else shows that it's one" {
+  expect marked(`'Course I am./'Tis James', he said.`) == `['Course I am./]['Tis James'], he said.`
+  expect marked(`'Course I am./'Go./'Tis James'.`) == `['Course I am./]['Go./]['Tis James'].`
+}
+
 // Pieces of a scene that's sound however they're put together, and then some that break it.
 table Scrap    | is_sound: Bool | text: Str {
   twas         | true           | "'Twas late. "
