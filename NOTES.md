@@ -87,7 +87,7 @@
 - At the start of a sentence, such a mark also opens a speech if, read as an ordinary opening mark, it
   begins one that spans paragraphs and ends soundly. After a comma or a dash, that takes a capital
   (`He said, 'Course`). A speech doesn't end soundly at a mark that faces the wrong way, or that's in
-  the middle of another quotation. If this would get any more marks reported, it isn't done anywhere
+  the middle of another quotation, or at a possessive in narration. If this would get any more marks reported, it isn't done anywhere
   in that scene.
 - After a word, such a mark before is, as, at, and, air, old, all, it, eat, arm or ear opens a
   quotation if a later single mark in its paragraph would otherwise be reported as never opened. Of

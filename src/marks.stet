@@ -31,6 +31,7 @@ pub data Mark {
   is_before_lower_case: Bool,
   may_begin_sentence: Bool,  // It may be an apostrophe, and it starts a sentence, as in 'Twas
   may_begin_phrase: Bool,    // It may be an apostrophe, but it's before a plain word, as in 'all
+  may_be_possessive: Bool,   // It's after an s, and no speech tag follows.
 }
 
 // Words that begin with an apostrophe, where letters were dropped.
@@ -149,10 +150,13 @@ fn may_be_possessed(text: [Char]) -> Bool {
   gap > 0 and word is not "said" | "says" | "asked" | "asks" | "was" and not remark_words.has(word)
 }
 
+fn begins_with_tag(text: [Char]) -> Bool {
+  tags.tag_at(text, if text.first() == ',' { 1 } else { 0 }) is not none
+}
+
 // `earlier` and `later` are the text on each side of the mark.
 fn is_clipped_at_end(earlier: [Char], later: [Char]) -> Bool {
-  tag_from = if later.first() == ',' { 1 } else { 0 }
-  if tags.tag_at(later, tag_from) is not none { return false }
+  if begins_with_tag(later) { return false }
 
   word = letters.last_word(earlier)
   if word.ends_with("s") {
@@ -283,6 +287,7 @@ fn mark_at(text: [Char], paragraph: Span, paragraph_index: Size, at: Size) -> Ma
     is_before_lower_case: unicode.is_lower(setting.after),
     may_begin_sentence: role is :may_open and begins_sentence(earlier, setting),
     may_begin_phrase: role is :may_open and plain_words.has(letters.first_word(later)),
+    may_be_possessive: setting.before is 's' | 'S' and not begins_with_tag(later),
   }
 }
 

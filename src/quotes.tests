@@ -415,8 +415,9 @@ test "narration with 'Twas gains no broken quotation, whatever sound text is aro
 }
 
 test "nor does it gain one inside a quotation that goes on in the next line" {
-  expect marked("'Twas late./'Twas dark. \"One.\n\"Two.\" It was the dogs'.")
-    == "'Twas late./'Twas dark. [\"One.\n][\"Two.\"] It was the dogs'."
+  rest = each("It was the dogs'.", "He stood 6'.")
+  expect marked("'Twas late./'Twas dark. \"One.\n\"Two.\" {rest}")
+    == "'Twas late./'Twas dark. [\"One.\n][\"Two.\"] {rest}"
 }
 
 // Coarse is no clipped word, so it shows how an ordinary opening mark is read in the same place.
@@ -435,7 +436,8 @@ test "a clipped word begins a speech that spans paragraphs just where another wo
   if ordinary.contains("\n]['Course") { return }
 
   spans_paragraphs = ordinary.cut_text("['Course").1?.cut(']').1?.starts_with("[") == true
-  if spans_paragraphs and not ordinary.contains("<") {
+  may_end_at_possessive = ordinary.cut_text("Course").1?.contains("dogs']") == true
+  if spans_paragraphs and not may_end_at_possessive and not ordinary.contains("<") {
     expect clipped.cut_text("Course").1 == ordinary.cut_text("Course").1
   }
 

@@ -41,12 +41,15 @@ fn reopened_by(text: [Char], found: [Mark], next: Size) -> List<Int> {
   openers
 }
 
-// Whether the mark is in the middle of another quotation that's `known`. One that may be an
-// apostrophe is free to end a speech in single marks sooner.
-fn is_taken(closer: Mark, text: [Char], known: [Span]) -> Bool {
-  speech = spans.around(known, closer.at) else return false
-  speech.to > closer.at + 1
-    and (closer.role is :closes | :either or marks.family_of(text[speech.from]) == :double)
+// Whether the mark can end a speech, given those that are `known`. In narration, James' has to read
+// as Tom's does. In the middle of another quotation, the mark belongs to that one, though one that
+// may be an apostrophe can end a speech in single marks sooner.
+fn is_sound_end(closer: Mark, text: [Char], known: [Span]) -> Bool {
+  if closer.is_backwards { return false }
+
+  speech = spans.around(known, closer.at) else return not closer.may_be_possessive
+  speech.to == closer.at + 1
+    or (closer.role is :may_close and marks.family_of(text[speech.from]) != :double)
 }
 
 // `known` is the speech that's found without looking ahead. The keys are indexes of opening marks.
@@ -61,7 +64,7 @@ fn find_sequels(text: [Char], found: [Mark], known: [Span]) -> Map<Int, Sequel> 
     if openers.is_empty() { continue }
 
     ends_soundly = match ending(found, next) {
-      :closed(closer) => not found[closer].is_backwards and not is_taken(found[closer], text, known)
+      :closed(closer) => is_sound_end(found[closer], text, known)
       :interrupted(_) | :left_open(_) => sequels.has(next)
     }
 
