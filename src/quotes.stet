@@ -389,6 +389,8 @@ fn pair_up(text: [Char], found: [Mark], sequels: Map<Int, Sequel>) -> Quotations
 
 // Whether each fault is at a mark that `other` reports too.
 fn Quotations.reports_no_more_than(self, other: Quotations) -> Bool {
+  claim if result and other.faults.is_empty() { @faults.is_empty() }
+
   reported = Set.of(other.faults.map(fault => fault.at))
   @faults.all(fault => reported.has(fault.at))
 }
