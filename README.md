@@ -21,7 +21,8 @@ marks, and passages that drift out of that tense or person, with the words that 
 
 Name any number of chapters, as plain text or Markdown in UTF-8, or `-` for standard input. Places
 are LINE:COLUMN. The exit code is 0 if nothing was found, 1 if something was, and 2 if a file or an
-option couldn't be read.
+option couldn't be read, or the report couldn't be written. If the report goes to a pipe that closes
+early, as with `| head`, SIGPIPE stops the program quietly, and the shell gives exit code 141.
 
 | Option | What it does |
 |-|-|

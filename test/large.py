@@ -3,6 +3,7 @@
 import os
 import pathlib
 import re
+import signal
 import subprocess
 
 EXAMPLE = (pathlib.Path(__file__).parent.parent / "examples" / "ferry.md").read_text("utf-8")
@@ -100,5 +101,16 @@ def check_repetitive_text():
     assert run(many_names) == (0, "-:1:1: scene 1: past tense, not first person\n")
 
 
+def check_closed_pipe():
+    pipe = subprocess.PIPE
+    child = subprocess.Popen([os.environ["PROGRAM"], "-"], stdin=pipe, stdout=pipe, stderr=pipe)
+    child.stdout.close()
+    child.stdin.write(EXAMPLE.encode())
+    child.stdin.close()
+    assert child.wait(timeout=60) == -signal.SIGPIPE  # which a shell shows as 141
+    assert not child.stderr.read()
+
+
 check_book()
 check_repetitive_text()
+check_closed_pipe()
