@@ -1,6 +1,10 @@
 # Notes
 
 ## Open questions
+- **May a forgotten mark make one of the new headings?** Without its first mark, the speech
+  `"Part Two Is Over."` is the same line as the heading `Part Two "Is Over."` without its own. A
+  title's punctuation doesn't matter, so it's a heading, like other prose that looks like one. That's a
+  known gap in rule 3. Only refusing every such title that has a quotation mark would close it.
 - **Where do the lists of verb forms come from?** The spec doesn't say. An English list is built in,
   and `--verbs FILE` adds to it.
 - **How long is "sustained"?** Three sentences, unless `--sustained N` says otherwise.
@@ -13,34 +17,9 @@
   just the sustained length if one sentence goes inside a head ("she wondered").
 - **Should the second and third persons be told apart?** The spec only asks whether a scene is in the
   first, so they aren't.
-- **Which words are "such as There, Nothing and Silence"?** All that the program's own lists rule out
-  as names, even if they end in s or are verbs: "This", "Fear", "Darkness". Dawn, Day and common
-  adjectives such as Long and Brown are names only if one of their two uses is inside a sentence
-  ("Mr Brown"). A character who only ever begins sentences is then missed, a known gap in rule 7.
-- **Does the mark in James' or 12" close a speech?** It only can if no surer mark follows in its
-  paragraph, as when the speech spans paragraphs. Then James' does if all before it looks like a title
-  (`'Mr Jones' dog`, like `'Jaws' was on`), and 12" always does (like `"Room 101" was`). The rest of
-  that paragraph is taken for narration, which is a known gap in rules 2 and 7.
-- **Does the mark in 'Tis, 'Cause or '69 open a speech?** It looks just like an apostrophe. So it does
-  only if it begins a sentence, and a sure closing mark follows in its paragraph before any sure
-  opening one. Of several, the first opens. It also does if it begins a sound speech that spans
-  paragraphs. So all of `'Till then', he said` is taken for narration, a known gap in rule 2.
-- **May a sound mark be reported where it looks just like a forgotten one?** It is in `the U.S.' fault`
-  (like `Go.' he said`), a known gap in rule 4.
 - **May a speech affect the layout around it?** Paragraphs and scenes are found first. So its line
   breaks count toward its scene's layout, and a line of it that reads `Chapter 3` or `---` is a break.
   These are known gaps in rule 2.
-- **What if a forgotten mark leaves a line that looks like a heading?** `Part Two: home," she read.`
-  is taken for one, so its mark isn't reported and later scenes may be renumbered. That's a known gap
-  in rule 3. Refusing headings with an odd mark would let a mark forgotten in a title join two scenes.
-- **Which other lines are breaks?** `Chapter 3. It was the worst.` is one, so it's never checked. A
-  carriage return by itself doesn't end a line.
-- **Should a word that begins just one sentence be a name?** It is, unless it ends in s, is a verb or
-  is on a short list. So a long run such as "Lightning flashed. Glass broke." seems to be about other
-  people, and can take a scene out of the first person. Asking for two uses would miss a character
-  who's named once.
-- **Are "Henry I" and "their mine" the first person?** They're read so. Only a few titles before I
-  ("War", "King"), and "a" or "the" before "mine", rule it out.
 
 ## Rules that must always hold
 1. Every character of my chapter is speech, thought or narration, and only one of them.
@@ -52,7 +31,8 @@
    it is reported.
 6. Every finding points to words that are really there, at the line and column that it gives.
 7. If my scene's narration names a character twice or more, always with a capital, I get the same
-   findings whether he's James, Mark or Tom.
+   findings whether he's James, Mark or Tom. The exception is a Dawn or Brown who only ever begins
+   sentences.
 8. Putting a passage of prose in a block quote doesn't change which of its quotation marks are
    reported.
 
@@ -84,15 +64,20 @@
   word ('em, 'tis). Before another word of dialect in narration, it has to be typed as ’. Inside a
   speech it needn't be, if it's in lower case and follows another word. So one forgotten mark is
   missed in `'Go. It was 'magic.'`.
-- At the start of a sentence, such a mark also opens a speech if, read as an ordinary opening mark, it
-  begins one that spans paragraphs and ends soundly. After a comma or a dash, that takes a capital
-  (`He said, 'Course`). A speech doesn't end soundly at a mark that faces the wrong way, or that's in
-  the middle of another quotation, or at a possessive in narration. If this would get any more marks reported, it isn't done anywhere
-  in that scene.
+- Such a mark opens a speech if it doesn't follow a word, and a sure closing mark follows in its
+  paragraph before any sure opening one. Of several, the first opens.
+- At the start of a sentence, it also opens one if, read as an ordinary opening mark, it begins a
+  speech that spans paragraphs and ends soundly. After a comma or a dash, that takes a capital
+  (`He said, 'Course`). No speech ends soundly at a mark that faces the wrong way, is in the middle of
+  another quotation, or could be a possessive in narration (`'Twas James' hat`). If reading marks so
+  would get any more of them reported, it isn't done anywhere in that scene.
 - After a word, such a mark before is, as, at, and, air, old, all, it, eat, arm or ear opens a
   quotation if a later single mark in its paragraph would otherwise be reported as never opened. Of
   several since the last quotation, the first opens. If there are none, it may reach back past
-  quotations in double marks (`He said 'it was "so"'`). ’ before a word never opens.
+  quotations in double marks (`He said 'it was "so"'`). ’ before a word never opens, and nor does this
+  mark if the later one can close a speech that an earlier paragraph left open.
+- The mark in James' or 12" closes a speech only if no surer mark follows in its paragraph. Before a
+  word that he could own, James' also needs all before it to look like a title (`'Jaws' opened`).
 - A speech's next paragraph may begin on the next line, if its last one is a single line that ends with
   a stop, a colon, a semicolon or a dash.
 - A prologue, epilogue or interlude may have a number, and a title after a colon or a dash.
@@ -104,6 +89,12 @@
 - A contraction ("James'd") is a use of a name, as a possessive is. A name that its scene has twice
   is singular anywhere in a sentence, except straight after "the" ("the Smiths walk"). Its possessive
   may be just an apostrophe ("James' hat").
+- No word on the program's own lists is a name, even if it ends in s or is a verb ("This", "Fear",
+  "Darkness"). Dawn, Day and common adjectives such as Long and Brown are names only if one of their
+  two uses is inside a sentence ("Mr Brown"). Any other word that begins a sentence is a name even if
+  it's used once, unless it ends in s or is a verb.
+- "I" isn't the narrator straight after a few titles ("World War I"), and nor is "mine" after "a" or
+  "the".
 - "We", "my" and the like count as the first person, but a sentence that ends ", she thought" doesn't.
 - A scene is in the first person unless most of its sentences about people are in stretches that
   lack the narrator. `--sustained` doesn't affect that. If it opens with other people, those before
@@ -111,6 +102,7 @@
   Fewer count as first person, even when they settle a tie.
 - A slip into the first person ends after three sentences about other people.
 - A slip cites its first eight words, and says how many more there are and where they end.
-- Columns count Unicode characters from 1. A byte-order mark is dropped, and a file that isn't UTF-8
-  is refused. The other chapters are still checked.
+- Columns count Unicode characters from 1. A carriage return by itself doesn't end a line. A
+  byte-order mark is dropped, and a file that isn't UTF-8 is refused. The other chapters are still
+  checked.
 - With `--voices`, broken marks and slips don't affect the exit code.

@@ -53,7 +53,8 @@ A list of verbs looks like this. The built-in one is verbs/english.txt.
   apart from a, an, the, and, or, of, in, on, at, to, for, with, from and by. Its punctuation doesn't
   matter.
 - **Speech** is in double or single quotation marks, straight or curly. A speech that spans
-  paragraphs opens each of them with a mark, and closes only the last.
+  paragraphs opens each of them with a mark, and closes only the last. It may begin with a clipped word
+  (`'Course`), and a quoted phrase may begin with a word such as all or old (`'all right,'`).
 - **A block quote** has its quotation marks read as they would be without each `>`, and one space
   after it, that begins a line. So a line with only those is blank. Columns still count them. Its
   narration is checked, and none of its lines is a scene break.
@@ -73,6 +74,24 @@ word, twice or more ("Doors slammed. Doors opened."), is taken for a person. Lik
 It goes by word lists and word order, so take a slip as a prompt to reread. A deliberate flashback is
 reported like any other change of tense. NOTES.md has the finer rules.
 
+## What it misreads
+
+Each of these looks just like something else.
+
+| If you write | Then | The way round |
+|-|-|-|
+| `'Mr Jones' dog` or `12"` in a speech that spans paragraphs | The speech ends at that mark, and the rest of its paragraph is checked as narration. | `Jones's`, or double marks. `12 inches` or `12″`. |
+| `'Till then', he said` | It's all narration. | `'Till then,' he said` |
+| `'I love Paris' ran the slogan` | It's reported as never closed. | `'I love Paris,' ran the slogan` |
+| `the U.S.' fault` | It's reported as never opened. | `the U.S.'s fault` |
+| `'Go. It was 'magic.'` | The forgotten mark is missed, since 'magic could be dialect. | Double marks for the inner quotation. |
+| `He took 'is hat,' she said.` | The forgotten mark is missed, since 'is could open the quotation. | `’is` |
+| Narration that begins with `'Twas`, just before a paragraph that opens with single-marked dialogue | It's taken for speech, and goes unchecked to the end of its paragraph. | `’Twas` |
+| A line of prose that looks like a heading, such as `Chapter 3. It was the worst.`, or one that a forgotten mark leaves so, such as `Part Two: home," she read.` or `Part Two Is Over."` | It ends the scene and isn't checked, so later scenes may be renumbered. | Begin the line with another word. |
+| "Lightning flashed. Glass broke." | Such things are taken for people, so a long run can take a scene out of the first person. | "The lightning flashed." |
+| "Henry I" or "their mine" | It counts as the narrator. | "Henry the First", "the mine" |
+| A Dawn or Brown who only ever begins sentences | The name isn't taken for a person's. | Use it once inside a sentence of that scene's narration. |
+
 ## What's proved, and what's tested
 
 The proofs hold for any chapter whose check finishes. Each item ends with where its proof stops.
@@ -85,10 +104,12 @@ The proofs hold for any chapter whose check finishes. Each item ends with where 
   A to Z never is. A double mark between a space and such a letter opens, unless it curls the wrong
   way, and what follows is speech as far as the next possible mark or the end of the paragraph. Each
   speech has marks at both ends, is reopened by a later mark, or else is reported. Where all the
-  double marks pair up within their paragraphs and every single one could be an apostrophe, the
-  speech is exactly those pairs, and nothing is reported. *Only tested:* the marks that the text
-  around them leaves in doubt, where a speech ends if it's in single marks, spans paragraphs or is
-  broken, and which kind of fault is reported.
+  double marks pair up within their paragraphs and every single one could be an apostrophe, nothing
+  is reported. The speech is then exactly those pairs, unless a paragraph begins like
+  `'Till then', he said`, which could end a longer speech. It's checked on every call that taking
+  'Twas for the start of such a speech gets no more marks reported. *Only tested:* the marks that the
+  text around them leaves in doubt, such as those in 'Course and 'all, where a speech ends if it's in
+  single marks, spans paragraphs or is broken, and which kind of fault is reported.
 - **Thought.** Each thought begins at a `*`, `_` or `<`, and ends at a `*`, `_` or `>` or with a
   paragraph. Outside speech, a lone `*` or `_` between a space and a letter from A to Z always begins
   or continues one. *Only tested:* `<i>`, `<em>` and `***`, that bold isn't thought, which marker
