@@ -1,10 +1,9 @@
 # Notes
 
 ## Open questions
-- **May a forgotten mark make one of the new headings?** Without its first mark, the speech
-  `"Part Two Is Over."` is the same line as the heading `Part Two "Is Over."` without its own. A
-  title's punctuation doesn't matter, so it's a heading, like other prose that looks like one. That's a
-  known gap in rule 3. Only refusing every such title that has a quotation mark would close it.
+- **Does a sentence count toward a slip on the other side of a note?** Not in what the note names,
+  since a passage is judged by itself. So under `--tense past`, two sentences in the present before
+  `<!-- slips: past -->` and two after it aren't a sustained passage, in the sense of rule 9.
 - **Where do the lists of verb forms come from?** The spec doesn't say. An English list is built in,
   and `--verbs FILE` adds to it.
 - **How long is "sustained"?** Three sentences, unless `--sustained N` says otherwise.
@@ -25,16 +24,22 @@
 1. Every character of my chapter is speech, thought or narration, and only one of them.
 2. What my characters say, or think in italics, has no bearing on a scene's tense, person or slips.
 3. A quotation mark that I forget changes nothing that's reported about any other scene, however the
-   breaks between them are spelled.
+   breaks between them are spelled. The exception is a line that it leaves looking like a heading.
 4. An apostrophe, or a speech that runs over several paragraphs, isn't called a broken quotation.
-5. A scene's tense is the one that most of its sentences are in, and only a sustained departure from
-   it is reported.
+5. A scene's tense is the one that most of its sentences are in, leaving out passages whose notes name
+   a tense, unless the rest shows none. Only a sustained departure is reported: from the tense that's
+   agreed, or else from the scene's.
 6. Every finding points to words that are really there, at the line and column that it gives.
 7. If my scene's narration names a character twice or more, always with a capital, I get the same
    findings whether he's James, Mark or Tom. The exception is a Dawn or Brown who only ever begins
    sentences.
 8. Putting a passage of prose in a block quote doesn't change which of its quotation marks are
    reported.
+9. Where a tense is agreed, by option or note, a sustained passage in the other is always reported, and
+   a sentence in the agreed one is never cited for tense.
+10. Adding or removing a note never changes which quotation marks are reported, or the voice of any
+    other line.
+11. A note changes nothing that's reported about another scene, apart from line numbers.
 
 ## Other rules
 - A heading is narration, but is never checked. A scene with no prose isn't listed or numbered.
@@ -101,8 +106,15 @@
   its first "I" and after its last lack the narrator too, provided there are three or more in all.
   Fewer count as first person, even when they settle a tie.
 - A slip into the first person ends after three sentences about other people.
+- A note may follow any mix of space and `>`, even an indented `>`. There may be any space between the
+  words of `any tense`, but a comment with space before its colon (`slips :`) is ordinary prose.
+- A note's line ending is narration too. The text that's cited for a quotation leaves out any note
+  inside it.
+- Speech and thought are prose, so a passage that has only those isn't a mistake. A passage with no
+  prose is still open, so an `end` after it isn't a second mistake.
+- A mistaken note is printed after its scene's line, even if it comes before the scene's first prose.
 - A slip cites its first eight words, and says how many more there are and where they end.
 - Columns count Unicode characters from 1. A carriage return by itself doesn't end a line. A
   byte-order mark is dropped, and a file that isn't UTF-8 is refused. The other chapters are still
   checked.
-- With `--voices`, broken marks and slips don't affect the exit code.
+- With `--voices`, broken marks, slips and mistaken notes don't affect the exit code.
