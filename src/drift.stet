@@ -1,20 +1,30 @@
-// Infers how a scene is told, and finds the passages that drift from that.
+// Infers how a scene is told, and finds the passages that drift from that, or from what was agreed.
 part rules/drift
 
 import ./narration { Word }
-import ./person
+import ./person { Person }
 import ./runs { Stance }
 import ./spans { Span }
 import ./subjects { Subject }
 import ./tense { Tense }
 import ./verbs { Verbs }
 
-pub data Settings { verbs: Verbs, sustained: runs.Length }
+// `tense` and `person` are what's agreed for every chapter, if anything is.
+pub data Settings {
+  verbs: Verbs,
+  sustained: runs.Length,
+  tense: Tense? = none,
+  person: Person? = none,
+}
 
 pub type Departure = into_tense(Tense) | into_first_person | out_of_first_person
 
-// `clues` are the words that gave it away, in order.
-pub data Slip { departure: Departure, sentence_count: Int, clues: List<Span> }
+pub data Slip {
+  departure: Departure,
+  is_agreed: Bool,  // It departs from what was agreed, and not just from what was inferred.
+  sentence_count: Int,
+  clues: List<Span>,  // the words that gave it away, in order
+}
 
 // The tense or the person is none if no sentence shows one.
 pub data Telling { tense: Tense?, is_first_person: Bool?, slips: List<Slip> }
@@ -50,7 +60,7 @@ fn read_sentences(words: [Word], known: Verbs) -> List<Reading> {
     are_words(sentence.tense_clues, words) and are_words(sentence.subject_clues, words)
   }
 
-  claim every sentence in result { sentence.has_clues() }
+  claim have_clues(result)
 
   narration.sentences(words).map(span => read_sentence(words[span.from..span.to], known))
 }
@@ -66,9 +76,16 @@ fn prevailing_tense(sentences: [Reading]) -> Tense? {
   sentences[try sentences.find_where(sentence => sentence.tense is not none)].tense
 }
 
-fn slip_of(departure: Departure, sentences: [Reading], stances: [Stance], run: Span) -> Slip {
+fn slip_of(
+  departure: Departure,
+  is_agreed: Bool,
+  sentences: [Reading],
+  stances: [Stance],
+  run: Span,
+) -> Slip {
   require run.to <= stances.size == sentences.size
-  claim result.departure == departure and is_about(result, run, sentences, stances)
+  claim result.departure == departure and result.is_agreed == is_agreed
+  claim is_about(result, run, sentences, stances)
   claim cites_only_clues(result, sentences)
   claim if departures_have_clues(departure, sentences, stances) {
     result.clues.size >= result.sentence_count
@@ -83,29 +100,50 @@ fn slip_of(departure: Departure, sentences: [Reading], stances: [Stance], run: S
     if stances[at] is :departs { clues.extend(sentences[at].clues(departure)) }
   }
 
-  Slip { departure, sentence_count: runs.departure_count(stances, run), clues }
+  Slip { departure, is_agreed, sentence_count: runs.departure_count(stances, run), clues }
+}
+
+fn tense_stance(shown: Tense?, usual: Tense) -> Stance {
+  if shown is none { :silent } else if shown == usual { :keeps } else { :departs }
+}
+
+fn stances_of(departure: Departure, sentences: [Reading], length: runs.Length) -> List<Stance> {
+  claim result == right_stances(departure, sentences, length)
+  claim result.size == sentences.size
+  claim if have_clues(sentences) { departures_have_clues(departure, sentences, result) }
+
+  seen = sentences.map(sentence => sentence.subject)
+  match departure {
+    :into_tense(other) => sentences.map(sentence => tense_stance(sentence.tense, other.other()))
+    :into_first_person => person.stances_outside_first(seen)
+    :out_of_first_person => person.stances_in_first(seen, length)
+  }
 }
 
 fn slips_of(
   departure: Departure,
+  is_agreed: Bool,
   sentences: [Reading],
-  stances: [Stance],
   length: runs.Length,
 ) -> List<Slip> {
-  require stances.size == sentences.size
   claim every slip in result {
     slip.departure == departure
-      and slip.sentence_count >= length
-      and cites_only_clues(slip, sentences)
+      and slip.is_agreed == is_agreed
+      and is_found_in(slip, sentences, length)
   }
 
-  claim reports_departures(result, departure, sentences, stances, length)
-  claim if departures_have_clues(departure, sentences, stances) {
+  claim misses_none(result, departure, sentences, length)
+  claim every slip in result {
+    slip.sentence_count >= length and cites_only_clues(slip, sentences)
+  }
+
+  claim if have_clues(sentences) {
     every slip in result { slip.clues.size >= slip.sentence_count }
   }
 
+  stances = stances_of(departure, sentences, length)
   found = runs.sustained(stances, length)
-  slips = found.map(run => slip_of(departure, sentences, stances, run))
+  slips = found.map(run => slip_of(departure, is_agreed, sentences, stances, run))
   prove every i, run in found { is_real(slips[i], sentences, stances, length) } by {
     run_is_real(slips[i], run, sentences, stances, length)
   }
@@ -122,49 +160,53 @@ proof fn run_is_real(slip: Slip, run: Span, sentences: [Reading], stances: [Stan
   prove range_list(run.from, run.to) == [run.from] + range_list(run.from + 1, run.to)
 }
 
-fn tense_stance(shown: Tense?, usual: Tense) -> Stance {
-  if shown is none { :silent } else if shown == usual { :keeps } else { :departs }
+fn departure_from(usual: Person) -> Departure {
+  if usual is :first { :out_of_first_person } else { :into_first_person }
 }
 
-fn judge(sentences: [Reading], length: runs.Length) -> Telling {
-  claim has_right_tenses(result, sentences, length)
-  claim has_right_persons(result, sentences, length)
-  claim if every sentence in sentences { sentence.has_clues() } {
-    every slip in result.slips { slip.clues.size >= slip.sentence_count }
-  }
+// Returns the scene's tense, and its slips of tense.
+fn judge_tense(sentences: [Reading], agreed: Tense?, length: runs.Length) -> (Tense?, List<Slip>) {
+  claim has_right_tenses(result.0, result.1, sentences, agreed, length)
+  claim every slip in result.1 { slip.departure is :into_tense(_) }
+  claim are_well_cited(result.1, sentences, length)
 
-  claim every slip in result.slips {
-    slip.sentence_count >= length and cites_only_clues(slip, sentences)
-  }
-
-  var slips = List<Slip>()
   prevailing = prevailing_tense(sentences)
-  if prevailing is some(usual) {
-    stances = sentences.map(sentence => tense_stance(sentence.tense, usual))
-    slips += slips_of(:into_tense(usual.other()), sentences, stances, length)
+  var slips = List<Slip>()
+  if (agreed else prevailing) is some(usual) {
+    slips += slips_of(:into_tense(usual.other()), agreed is not none, sentences, length)
   }
 
-  seen = sentences.map(sentence => sentence.subject)
-  is_first_person = person.is_first(seen)
-  if is_first_person == true {
-    slips += slips_of(
-      :out_of_first_person,
-      sentences,
-      person.stances_in_first(seen, length),
-      length,
-    )
-  } else if is_first_person == false {
-    slips += slips_of(:into_first_person, sentences, person.stances_outside_first(seen), length)
+  (prevailing, slips)
+}
+
+// Returns whether the scene is in the first person, and its slips of person.
+fn judge_person(sentences: [Reading], agreed: Person?, length: runs.Length) -> (Bool?, List<Slip>) {
+  claim has_right_persons(result.0, result.1, sentences, agreed, length)
+  claim every slip in result.1 { slip.departure is not :into_tense(_) }
+  claim are_well_cited(result.1, sentences, length)
+
+  is_first = person.is_first(sentences.map(sentence => sentence.subject))
+  prevailing = is_first.map(it => if it { Person.first } else { Person.third })
+  var slips = List<Slip>()
+  if (agreed else prevailing) is some(usual) {
+    slips += slips_of(departure_from(usual), agreed is not none, sentences, length)
   }
 
-  Telling { tense: prevailing, is_first_person, slips }
+  (is_first, slips)
 }
 
 pub fn find(words: [Word], settings: Settings) -> Telling {
   claim every slip in result.slips { cites_only(slip, words) }
   claim every slip in result.slips { slip.clues.size >= slip.sentence_count >= settings.sustained }
-  claim has_right_tenses(result, read_sentences(words, settings.verbs), settings.sustained)
-  claim has_right_persons(result, read_sentences(words, settings.verbs), settings.sustained)
 
-  judge(read_sentences(words, settings.verbs), settings.sustained)
+  spec all = read_sentences(words, settings.verbs)
+  claim has_right_tenses(result.tense, result.slips, all, settings.tense, settings.sustained)
+  claim has_right_persons(
+    result.is_first_person, result.slips, all, settings.person, settings.sustained,
+  )
+
+  sentences = read_sentences(words, settings.verbs)
+  (prevailing, tense_slips) = judge_tense(sentences, settings.tense, settings.sustained)
+  (is_first_person, person_slips) = judge_person(sentences, settings.person, settings.sustained)
+  Telling { tense: prevailing, is_first_person, slips: tense_slips + person_slips }
 }

@@ -35,7 +35,7 @@ table Sentence | text: Str {
   speech       | "\"He is here. He was there.\" "
 }
 
-test "tense slips match a plain model" (sentences: List<Sentence>) {
+test "tense slips match a plain model" (sentences: List<Sentence>, agreed: Tense?) {
   tensed = sentences.filter(sentence => sentence is :past | :present)
   surplus = tensed.sum(sentence => if sentence is :past { 1 } else { -1 })
   usual: Sentence? = if surplus > 0 {
@@ -46,9 +46,13 @@ test "tense slips match a plain model" (sentences: List<Sentence>) {
     tensed.first()
   }
 
-  expected = tensed.chunks_by(sentence => sentence).filter(run => run[0] != usual and run.size >= 3)
+  kept = agreed?.name else usual?.name
+  expected =
+    tensed.chunks_by(sentence => sentence).filter(run => run[0].name != kept and run.size >= 3)
 
-  telling = told(sentences.map(sentence => sentence.text).join(""))
+  scene = sentences.map(sentence => sentence.text).join("")
+  telling = find(narrated(scene), Settings { ..usual_settings(), tense: agreed })
+  expect telling.slips.all(slip => slip.is_agreed == (agreed is not none))
   expect telling.tense?.name == usual?.name
   expect telling.slips.map(slip => slip.sentence_count) == expected.map(run => run.size)
 }
@@ -141,13 +145,14 @@ fn model_slips(story: [About], is_first: Bool, length: Int) -> List<List<About>>
 
 type Few = Int where 1 <= it <= 4
 
-fn expect_model(story: [About], sustained: Few) {
+fn expect_model(story: [About], sustained: Few, agreed: Person? = none) {
   scene = story.map(about => about.text).join("")
   text = scene.char_list()
-  telling = find(narrated(scene), Settings { ..usual_settings(), sustained })
-  is_first = model_is_first(story)
-  expect telling.is_first_person == is_first
+  telling = find(narrated(scene), Settings { ..usual_settings(), sustained, person: agreed })
+  expect telling.is_first_person == model_is_first(story)
+  expect telling.slips.all(slip => slip.is_agreed == (agreed is not none))
 
+  is_first = if agreed is none { model_is_first(story) } else { agreed == :first }
   departure: Departure = if is_first == true { :out_of_first_person } else { :into_first_person }
   expected = model_slips(story, is_first == true, sustained)
     .map(slip => (departure, slip.size, slip.map(about => about.cited).join(" ")))
@@ -160,7 +165,9 @@ test "a scene's person and its slips match a plain model" (
   passages: List<(About, Few)>,
   sustained: Few,
 ) {
-  expect_model(passages.flat_map(((about, count)) => List.filled(count, about)), sustained)
+  story = passages.flat_map(((about, count)) => List.filled(count, about))
+  expect_model(story, sustained)
+  for agreed in Person.all { expect_model(story, sustained, agreed) }
 }
 
 // Ties and frames need exact counts, which drawn stories seldom have.

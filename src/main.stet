@@ -5,14 +5,18 @@ import printf
 import system
 import ./check
 import ./drift
+import ./person { Person }
 import ./report
 import ./runs
+import ./tense { Tense }
 import ./verbs { Verbs }
 
 // Finds broken quotation marks in chapters of fiction, and passages that slip out of their scene's
 // tense or person.
 data Options {
   chapters: Chapters,
+  tense: Tense?,               // find slips against this tense, whatever a scene's own is
+  person: Person?,             // find slips against this person, whatever a scene's own is
   verbs: List<cli.File>,       // add this list of verb forms to the built-in one
   sustained: runs.Length = 3,  // report a departure of this many sentences
   voices: Bool,                // list the speech, thought and narration instead
@@ -22,6 +26,8 @@ type Chapters = List<cli.FileOrDash> where it.size > 0, "needs a file, or - for 
 
 Options is cli.Cli {
   chapters as "CHAPTER"
+  tense as "--tense"
+  person as "--person"
   verbs as "--verbs FILE"
 }
 
@@ -58,7 +64,12 @@ fn report_trouble(message: Str) -> u8 {
 fn main() -> u8 {
   options = cli.read<Options>("slips") catch e { return cli.report(e) }
   known = read_verbs(options.verbs) catch e { return report_trouble(e.message) }
-  settings = drift.Settings { verbs: known, sustained: options.sustained }
+  settings = drift.Settings {
+    verbs: known,
+    sustained: options.sustained,
+    tense: options.tense,
+    person: options.person,
+  }
 
   var exit_code: u8 = 0
   for file in options.chapters {

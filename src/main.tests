@@ -81,10 +81,10 @@ test "a chapter has to be named" with scenarios {
 }
 
 // Checks all that's printed for a chapter in a.md. Both texts leave out their last line ending.
-fn expect_findings(chapter: Str, findings: Str, exit_code: u8) {
+fn expect_findings(chapter: Str, findings: Str, exit_code: u8, options: Str = "") {
   with_tool(() => {
     write_file("a.md", "{chapter}\n")
-    expect run_command("a.md") == CommandResult { exit_code, stdout: "{findings}\n" }
+    expect run_command("{options} a.md") == CommandResult { exit_code, stdout: "{findings}\n" }
   })
 }
 
@@ -380,4 +380,57 @@ test "a mark that's forgotten in a block quote is reported at its own column" wi
       """,
     exit_code: 1,
   )
+}
+
+test "a chapter that's wholly in another tense and person than were agreed is reported"
+    with scenarios {
+  with_tool(() => {
+    write_file("a.md", "Mara crossed the yard. She opened the gate. She waited.\n")
+    write_file("b.md", "I cross the yard. I open the gate. The wind rises. I wait.\n")
+    expect run_command("--tense past --person third a.md b.md") == CommandResult {
+      exit_code: 1,
+      stdout: """
+        a.md:1:1: scene 1: past tense, not first person
+        b.md:1:1: scene 1: present tense, first person
+        b.md:1:1: person: 3 sentences in the first person, where the third was agreed
+            I (1:1), I (1:19), I (1:52)
+        b.md:1:3: tense: 4 sentences in the present tense, where the past was agreed
+            cross (1:3), open (1:21), rises (1:45), wait (1:54)
+
+        """,
+    }
+  })
+}
+
+test "the person may be agreed alone, and a narrator may still watch" with scenarios {
+  expect_findings(
+    """
+      Mara wondered about the key. She climbed the stairs. She opened the door. She waited.
+
+      She crosses the room. She takes the lamp. She listens.
+
+      ***
+
+      Tom crossed the yard. He opened the gate. He waited.
+      """,
+    """
+      a.md:1:1: scene 1: past tense, not first person
+      a.md:1:1: person: 7 sentences without the narrator, where the first was agreed
+          Mara (1:1), wondered (1:6), She (1:30), She (1:54), She (1:75), She (3:1), She (3:23), She (3:43)
+      a.md:3:5: tense: 3 sentences in the present tense, in a scene told in the past
+          crosses (3:5), takes (3:27), listens (3:47)
+      a.md:7:1: scene 2: past tense, not first person
+      """,
+    exit_code: 1,
+    options: "--person first",
+  )
+}
+
+test "any other tense or person is a bad option" with scenarios {
+  with_tool(() => {
+    option = each("--tense", "--person")
+    result =
+      run_command("{option} {each("future", "second", "any", "pas", "Past", "First")} one.md")
+    expect result.exit_code == 2 and result.stdout.is_empty() and result.stderr.contains(option)
+  })
 }

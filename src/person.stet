@@ -8,6 +8,9 @@ import ./runs { Stance }
 import ./spans { Span }
 import ./subjects { Subject }
 
+// Third means not first.
+pub type Person = first | third
+
 // This many sentences about other people are a passage of their own. It's fixed, so that
 // --sustained changes what's reported and not what's inferred.
 const passage_length = 3

@@ -95,6 +95,12 @@ fn summary(telling: Telling) -> Text {
 fn slip_message(slip: Slip) -> Text {
   sentences = slip.sentence_count.with_noun("sentence", "sentences")
   match slip.departure {
+    :into_tense(tense) if slip.is_agreed =>
+      "tense: {sentences} in the {tense.name} tense, where the {tense.other().name} was agreed"
+    :into_first_person if slip.is_agreed =>
+      "person: {sentences} in the first person, where the third was agreed"
+    :out_of_first_person if slip.is_agreed =>
+      "person: {sentences} without the narrator, where the first was agreed"
     :into_tense(tense) =>
       "tense: {sentences} in the {tense.name} tense, in a scene told in the {tense.other().name}"
     :into_first_person =>

@@ -6,6 +6,10 @@ spec fn Reading.has_clues(self) -> Bool {
     and (@subject is :nobody or not @subject_clues.is_empty())
 }
 
+spec fn have_clues(sentences: [Reading]) -> Bool {
+  every sentence in sentences { sentence.has_clues() }
+}
+
 spec fn are_words(clues: [Span], words: [Word]) -> Bool {
   every clue in clues {
     any word in words { word.span == clue }
@@ -34,6 +38,16 @@ spec fn cites_only_clues(slip: Slip, sentences: [Reading]) -> Bool {
   }
 }
 
+// Whether each slip is long enough, and has a word of these sentences to cite for each that it
+// counts.
+spec fn are_well_cited(slips: [Slip], sentences: [Reading], length: Int) -> Bool {
+  every slip in slips {
+    slip.sentence_count >= length
+      and cites_only_clues(slip, sentences)
+      and if have_clues(sentences) { slip.clues.size >= slip.sentence_count }
+  }
+}
+
 // Whether the slip counts just the passage's departing sentences, and cites just their clues.
 spec fn is_about(slip: Slip, passage: Span, sentences: [Reading], stances: [Stance]) -> Bool {
   passage.to <= stances.size == sentences.size
@@ -52,19 +66,40 @@ spec fn is_real(slip: Slip, sentences: [Reading], stances: [Stance], length: Int
   }
 }
 
-// Whether the slips of one kind report every sustained departure, and nothing else.
-spec fn reports_departures(
+// Returns which of the sentences make the departure, and which end it, if they're read by
+// themselves.
+spec fn right_stances(departure: Departure, sentences: [Reading], length: Int) -> [Stance] {
+  seen = sentences.map(sentence => sentence.subject)
+  match departure {
+    :into_tense(other) => sentences.map(sentence => {
+      if sentence.tense is none {
+        Stance.silent
+      } else if sentence.tense == other {
+        :departs
+      } else {
+        :keeps
+      }
+    })
+    :into_first_person => range_list(0, seen.size).map(at => person.stance_outside_first(seen, at))
+    :out_of_first_person =>
+      range_list(0, seen.size).map(at => person.stance_in_first(seen, at, length))
+  }
+}
+
+// Whether the slip is a sustained departure among these sentences.
+spec fn is_found_in(slip: Slip, sentences: [Reading], length: Int) -> Bool {
+  is_real(slip, sentences, right_stances(slip.departure, sentences, length), length)
+}
+
+// Whether the slips report every sustained departure of one kind among these sentences.
+spec fn misses_none(
   slips: [Slip],
   departure: Departure,
   sentences: [Reading],
-  stances: [Stance],
   length: Int,
 ) -> Bool {
-  is_each_real = every slip in slips {
-    slip.departure != departure or is_real(slip, sentences, stances, length)
-  }
-
-  is_none_missed = every passage: Span {
+  stances = right_stances(departure, sentences, length)
+  every passage: Span {
     if runs.is_sustained(stances, passage, length) {
       any slip in slips {
         slip.departure == departure and any run: Span {
@@ -73,8 +108,6 @@ spec fn reports_departures(
       }
     }
   }
-
-  is_each_real and is_none_missed
 }
 
 spec fn departures_have_clues(
@@ -87,42 +120,50 @@ spec fn departures_have_clues(
   }
 }
 
-// Whether the scene's tense and its slips of tense are the ones that its sentences show.
-spec fn has_right_tenses(telling: Telling, sentences: [Reading], length: Int) -> Bool {
-  stances = sentences.map(sentence => {
-    if sentence.tense is none {
-      Stance.silent
-    } else if sentence.tense == telling.tense {
-      :keeps
-    } else {
-      :departs
+// Whether the scene's tense is the one that its sentences show, and its slips of tense are just the
+// sustained departures from the agreed tense, or else from that one.
+spec fn has_right_tenses(
+  shown: Tense?,
+  slips: [Slip],
+  sentences: [Reading],
+  agreed: Tense?,
+  length: Int,
+) -> Bool {
+  usual = agreed else shown
+  is_each_real = every slip in slips {
+    if slip.departure is :into_tense(other) {
+      usual == other.other()
+        and slip.is_agreed == (agreed is not none)
+        and is_found_in(slip, sentences, length)
     }
-  })
+  }
 
-  is_prevailing(telling.tense, sentences)
-    and (every slip in telling.slips {
-      if slip.departure is :into_tense(other) { telling.tense == other.other() }
-    })
-    and if telling.tense is some(usual) {
-      reports_departures(telling.slips, :into_tense(usual.other()), sentences, stances, length)
+  is_prevailing(shown, sentences)
+    and is_each_real
+    and if usual is some(kept) {
+      misses_none(slips, :into_tense(kept.other()), sentences, length)
     }
 }
 
 // The same, for its person.
-spec fn has_right_persons(telling: Telling, sentences: [Reading], length: Int) -> Bool {
-  seen = sentences.map(sentence => sentence.subject)
-  in_first = range_list(0, seen.size).map(at => person.stance_in_first(seen, at, length))
-  outside_first = range_list(0, seen.size).map(at => person.stance_outside_first(seen, at))
+spec fn has_right_persons(
+  shown: Bool?,
+  slips: [Slip],
+  sentences: [Reading],
+  agreed: Person?,
+  length: Int,
+) -> Bool {
+  is_first = if agreed is none { shown } else { agreed == :first }
+  is_each_real = every slip in slips {
+    if slip.departure is not :into_tense(_) {
+      is_first == (slip.departure is :out_of_first_person)
+        and slip.is_agreed == (agreed is not none)
+        and is_found_in(slip, sentences, length)
+    }
+  }
 
-  person.is_prevailing(telling.is_first_person, seen)
-    and if telling.is_first_person == true {
-      reports_departures(telling.slips, :out_of_first_person, sentences, in_first, length)
-    } else {
-      every slip in telling.slips { slip.departure is not :out_of_first_person }
-    }
-    and if telling.is_first_person == false {
-      reports_departures(telling.slips, :into_first_person, sentences, outside_first, length)
-    } else {
-      every slip in telling.slips { slip.departure is not :into_first_person }
-    }
+  person.is_prevailing(shown, sentences.map(sentence => sentence.subject))
+    and is_each_real
+    and (if is_first == true { misses_none(slips, :out_of_first_person, sentences, length) })
+    and if is_first == false { misses_none(slips, :into_first_person, sentences, length) }
 }
