@@ -5,15 +5,18 @@ import ./block_quotes
 import ./drift { Settings }
 import ./italics
 import ./narration
+import ./notes { Note }
 import ./paragraphs
 import ./quotes
 import ./scenes
 import ./spans { Span }
 import ./voices { Voice }
 
-// All that's found in one scene. Positions count characters from the start of its text.
+// All that's found in one scene. Positions count characters from the start of its text, which
+// leaves out the lines that are notes.
 pub data Scene {
   text: List<Char>,
+  notes: List<Note>,
   paragraphs: List<Span>,
   voices: List<Voice>,
   faults: List<quotes.Fault>,
@@ -24,6 +27,11 @@ pub data Scene {
 pub data Placed { lines: Span, scene: Scene }
 
 pub fn Scene.has_findings(self) -> Bool { not @faults.is_empty() or not @telling.slips.is_empty() }
+
+// Returns the scene's text with its notes, and the voice of each character of that.
+pub fn Scene.as_written(self) -> (List<Char>, List<Voice>) {
+  (notes.put_back(@text, @notes, c => c), notes.put_back(@voices, @notes, _ => Voice.narration))
+}
 
 spec fn cites_only_narration(telling: drift.Telling, assigned: [Voice]) -> Bool {
   every slip in telling.slips {
@@ -63,12 +71,14 @@ pub proof fn speech_and_thought_are_ignored(
 // Each line comes with its line ending.
 pub fn scene(lines: [Str], settings: Settings) -> Scene {
   // No character is lost, and each has one voice.
-  claim result.text == lines.flat_map(line => line.char_list())
+  claim result.text == notes.without(lines).flat_map(line => line.char_list())
+  claim result.notes == notes.find(lines) and notes.are_in_order(result.notes, result.text.size)
+  claim notes.merged(result.text, result.notes) == lines.flat_map(line => line.char_list())
   claim result.voices.size == result.text.size
 
-  // All the prose is checked, apart from a heading and the markers of block quotes.
+  // All the prose is checked, apart from a heading, notes and the markers of block quotes.
   spec bare = block_quotes.unmarked(result.text)
-  spec start = if lines.first() is some(line) and scenes.is_break(line) {
+  spec start = if notes.without(lines).first() is some(line) and scenes.is_break(line) {
     line.char_count()
   } else {
     0
@@ -94,8 +104,10 @@ pub fn scene(lines: [Str], settings: Settings) -> Scene {
   claim result.telling == telling_of(result.text, result.voices, result.paragraphs, settings)
   claim cites_only_narration(result.telling, result.voices)
 
-  text = lines.flat_map(line => line.char_list())
-  heading_size = if lines.first() is some(first) and scenes.is_break(first) {
+  story = notes.without(lines)
+  text = story.flat_map(line => line.char_list())
+  found = notes.find(lines)
+  heading_size = if story.first() is some(first) and scenes.is_break(first) {
     first.char_count()
   } else {
     0
@@ -107,7 +119,26 @@ pub fn scene(lines: [Str], settings: Settings) -> Scene {
   thoughts = italics.find(text, prose, quotations.speech)
   assigned = voices.assign(text.size, quotations.speech, thoughts)
   telling = telling_of(text, assigned, prose, settings)
-  Scene { text, paragraphs: prose, voices: assigned, faults: quotations.faults, telling }
+  Scene {
+    text,
+    notes: found,
+    paragraphs: prose,
+    voices: assigned,
+    faults: quotations.faults,
+    telling,
+  }
+}
+
+// Whatever notes are added to a scene or removed, its other lines keep their voices and faults.
+pub proof fn notes_change_no_voice_or_fault(a: [Str], b: [Str], settings: Settings) {
+  require notes.without(a) == notes.without(b)
+
+  claim if scene(a, settings) returns before and scene(b, settings) returns after {
+    before.text == after.text
+      and before.paragraphs == after.paragraphs
+      and before.voices == after.voices
+      and before.faults == after.faults
+  }
 }
 
 pub fn chapter(lines: [Str], settings: Settings) -> List<Placed> {

@@ -1,4 +1,4 @@
-import ./helpers { jumble, usual_settings }
+import ./helpers { jumble, usual_settings, with_notes }
 import ./report
 import ./stories { Marks, Plan }
 
@@ -249,7 +249,7 @@ test "any break ends a scene when it's centred" (
 
 test "any text is checked" (text: Text) {
   found = checked(text)
-  expect found.flat_map(placed => placed.scene.text) == text.char_list()
+  expect found.flat_map(placed => placed.scene.as_written().0) == text.char_list()
   _ = report.findings("a", found) + report.separation("a", found)
 }
 
@@ -370,4 +370,37 @@ test "a line of a block quote is no break, and its narration is checked where it
 
 test "a > that doesn't begin its line is ordinary punctuation" {
   expect strictly_checked("\"One.\n\n{each(" >", "So >", ">  >")} \"Two.\"").faults.size == 1
+}
+
+// Returns each line of a chapter with its voices.
+fn voiced_lines(chapter: Str) -> List<(Text, List<Voice>)> {
+  assigned = checked(chapter).flat_map(placed => placed.scene.as_written().1)
+  var lines = List<(Text, List<Voice>)>(), from = 0
+  for line in chapter.split_inclusive('\n') {
+    lines.push((line, assigned[from..from + line.char_count()]))
+    from += line.char_count()
+  }
+
+  expect from == assigned.size
+  lines
+}
+
+test "a note is narration, and changes no other line's voices and no broken mark" (
+  plan: Plan,
+  scraps: List<u8>,
+  picks: List<(u8, u8)>,
+) {
+  gap = each("\n\n", "\n", "\n>\n> ")
+  plain = (stories.written(plan).text + jumble(scraps)).replace("\n\n", gap)
+  noted = with_notes(plain, picks)
+  lines = voiced_lines(noted)
+  expect lines.filter(line => not line.0.contains("<!--")) == voiced_lines(plain)
+  expect lines.all(line => not line.0.contains("<!--") or line.1.all(voice => voice is :narration))
+  expect checked(noted).flat_map(placed => placed.scene.faults)
+    == checked(plain).flat_map(placed => placed.scene.faults)
+}
+
+test "a note isn't checked, and its words don't count for or against a name" {
+  found = strictly_checked("Mark ran.\n<!-- slips: I am on the mark. Gulls -->\nMark hid.")
+  expect found.telling == drift.Telling { tense: :past, is_first_person: false, slips: [] }
 }

@@ -24,3 +24,24 @@ const scraps: List<Text> = "\"|“|”|'|‘|’|*|_|<i>|</i>|\n|\n\n|\n***\n| |
 ).map(scrap => "{scrap}")
 
 pub fn jumble(picks: [u8]) -> Text { picks.map(pick => scraps[pick % scraps.size]).join("") }
+
+const note_lines: List<Str> = [
+  "<!-- slips: past -->\n",
+  "<!-- slips: first, present --> \n",
+  "> <!-- slips: any tense, third -->\n",
+  "\t<!--SLIPS:END-->\n",
+  "<!-- slips: \"I am *lost, 'he says --> so,\n",
+  ">> <!-- slips: _Zoë._’ ”\n",
+]
+
+// Each pick chooses a note, and a line to put it before.
+pub fn with_notes(text: Str, picks: [(u8, u8)]) -> Text {
+  var lines = text.split_inclusive('\n')
+  for (note, line) in picks {
+    if not lines.is_empty() {
+      lines.insert(line % lines.size, note_lines[note % note_lines.size])
+    }
+  }
+
+  lines.join("")
+}

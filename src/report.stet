@@ -4,6 +4,7 @@ import unicode
 import ./block_quotes
 import ./check { Placed }
 import ./drift { Slip, Telling }
+import ./notes { Note }
 import ./spans { Span }
 import ./voices
 
@@ -14,7 +15,8 @@ const excerpt_end_words = 5
 const cited_words = 8
 
 // Turns positions in a scene into lines and columns of its chapter, which count from 1.
-type Locator { first_line: Size, line_starts: List<Int> }
+// `note_starts` are where the scene's text has had a line left out.
+type Locator { first_line: Size, line_starts: List<Int>, note_starts: List<Size> }
 
 // Whether the lines start just where the text does, and after each of its line endings.
 spec fn are_line_starts(starts: [Int], text: [Char]) -> Bool {
@@ -33,35 +35,36 @@ spec fn are_line_starts(starts: [Int], text: [Char]) -> Bool {
     }
 }
 
-fn Locator.new(placed: Placed) -> Locator {
-  claim result.first_line == placed.lines.from
-  claim are_line_starts(result.line_starts, placed.scene.text)
+fn Locator.new(first_line: Size, text: [Char], left_out: [Note]) -> Locator {
+  claim result.first_line == first_line and result.note_starts == left_out.map(note => note.at)
+  claim are_line_starts(result.line_starts, text)
 
   var line_starts: List<Int> = [0]
-  for at, c in placed.scene.text {
+  for at, c in text {
     // The starts so far are those of the text so far.
-    invariant are_line_starts(line_starts, placed.scene.text[..at])
+    invariant are_line_starts(line_starts, text[..at])
 
     if c == '\n' { line_starts.push(at + 1) }
   }
 
-  Locator { first_line: placed.lines.from, line_starts }
+  Locator { first_line, line_starts, note_starts: left_out.map(note => note.at) }
 }
 
 fn Locator.place(self, at: Size) -> Text {
   line = @line_starts.partition_point(start => start <= at)
-  "{@first_line + line}:{at - @line_starts[line - 1] + 1}"
+  note_count = @note_starts.partition_point(start => start <= at)
+  "{@first_line + line + note_count}:{at - @line_starts[line - 1] + 1}"
 }
 
-// A place is the line that's reached by counting line endings, and the column counted from the
-// last.
-pub proof fn places_are_right(placed: Placed, at: Size) {
-  require at < placed.scene.text.size
+// A place is the line that's reached by counting line endings and notes, and the column counted
+// from the last line ending.
+pub proof fn places_are_right(first_line: Size, text: [Char], left_out: [Note], at: Size) {
+  require at < text.size and notes.are_in_order(left_out, text.size)
 
-  spec before = placed.scene.text[..at]
-  spec line = placed.lines.from + 1 + before.count(c => c == '\n')
+  spec before = text[..at]
+  spec line = first_line + 1 + before.count(c => c == '\n') + left_out.count(note => note.at <= at)
   spec column = at - (before.find_last_where(c => c == '\n') else -1)
-  claim if Locator(placed) returns locator and locator.place(at) returns place {
+  claim if Locator(first_line, text, left_out) returns locator and locator.place(at) returns place {
     place.bytes == signed_decimal(line) + [':'] + signed_decimal(column)
   }
 }
@@ -151,7 +154,7 @@ fn scene_findings(scene: check.Scene, locator: Locator) -> List<Finding> {
 fn scene_report(name: Str, placed: Placed, number: Int) -> Text {
   scene = placed.scene
   opening = scene.paragraphs.first() else return ""
-  locator = Locator(placed)
+  locator = Locator(placed.lines.from, scene.text, scene.notes)
   start = block_quotes.marked_start(scene.text, opening.from)
   var output = "{name}:{locator.place(start)}: scene {number}: {summary(scene.telling)}\n"
   for finding in scene_findings(scene, locator) {
@@ -202,10 +205,11 @@ fn escaped(text: [Char]) -> Text {
 pub fn separation(name: Str, chapter: [Placed]) -> Text {
   var output = ""
   for placed in chapter {
-    locator = Locator(placed)
-    for passage in voices.passages(placed.scene.voices) {
+    (text, assigned) = placed.scene.as_written()
+    locator = Locator(placed.lines.from, text, left_out: [])
+    for passage in voices.passages(assigned) {
       span = passage.span
-      shown = escaped(placed.scene.text[span.from..span.to])
+      shown = escaped(text[span.from..span.to])
       output.add("{name}:{locator.place(span.from)}: {passage.voice.name}: [{shown}]\n")
     }
   }

@@ -1,4 +1,4 @@
-import ./helpers { jumble, usual_settings }
+import ./helpers { jumble, usual_settings, with_notes }
 import ./stories { Plan }
 
 fn checked(chapter: Str) -> List<Placed> {
@@ -27,6 +27,16 @@ test "a quotation that's unclosed inside a speech is cited to the end of the spe
 test "a heading is narration, whatever marks it has" {
   expect separation("a", checked("# \"One\n\"Go.\"\n")).lines()
     == [`a:1:1: narration: [# "One\n]`, `a:2:1: speech: ["Go."]`, `a:2:6: narration: [\n]`]
+}
+
+test "a note inside a speech is narration, and isn't cited with it" {
+  chapter = "\"Go,\n> <!-- slips: past -->\nnow. She sat."
+  expect separation("a", checked(chapter)).lines() == [
+    `a:1:1: speech: ["Go,\n]`,
+    `a:2:1: narration: [> <!-- slips: past -->\n]`,
+    "a:3:1: speech: [now. She sat.]",
+  ]
+  expect findings("a", checked(chapter)).ends_with("\n    \"Go, now. She sat.\n")
 }
 
 test "control characters don't reach the terminal" {
@@ -152,9 +162,10 @@ fn expect_cited(chapter: Str, slip_place: Str, cited: Str, words: [Text]) {
 // Its slips have more words than are cited, and wide characters before them.
 const long_slips = "“Zoë—😀”\tshe ran.\n".repeat(11) + "Zoë—😀—I wait.\n".repeat(10)
 
-fn drawn_chapter(plans: [Plan], scraps: [u8], line_ending: Str) -> Text {
-  scenes = plans.map(plan => stories.written(plan).text) + [jumble(scraps), copy long_slips]
-  scenes.join("\n# Zoë\n").replace("\n", line_ending)
+fn drawn_chapter(plans: [Plan], scraps: [u8], picks: [(u8, u8)], line_ending: Str) -> Text {
+  scenes = plans.map(plan => stories.written(plan).text) + [jumble(scraps)]
+  noted = with_notes(scenes.join("\n# Zoë\n"), picks)
+  "{noted}\n# Zoë\n{long_slips}".replace("\n", line_ending)
 }
 
 type Plans = List<Plan> where it.size <= 3
@@ -162,8 +173,9 @@ type Plans = List<Plan> where it.size <= 3
 test "every slip is printed, and each word that it cites is at its line and column" (
   plans: Plans,
   scraps: List<u8>,
+  picks: List<(u8, u8)>,
 ) {
-  chapter = drawn_chapter(plans, scraps, each("\n", "\r\n"))
+  chapter = drawn_chapter(plans, scraps, picks, each("\n", "\r\n"))
   found = strictly_checked(chapter)
   slips = found.flat_map(placed => {
     placed.scene.telling.slips
@@ -190,8 +202,9 @@ test "every slip is printed, and each word that it cites is at its line and colu
 test "the passages that are listed make up the chapter, and each is at its line and column" (
   plans: Plans,
   scraps: List<u8>,
+  picks: List<(u8, u8)>,
 ) {
-  chapter = drawn_chapter(plans, scraps, "\n")
+  chapter = drawn_chapter(plans, scraps, picks, "\n")
   var rest = chapter[..]
   for entry in separation("a", checked(chapter)).lines() {
     (place, listed) = split_entry(entry)
