@@ -20,13 +20,16 @@ pub data Scene {
   paragraphs: List<Span>,
   voices: List<Voice>,
   faults: List<quotes.Fault>,
+  mistakes: List<notes.Mistake>,
   telling: drift.Telling,
 }
 
 // A scene, and which of the chapter's lines it covers.
 pub data Placed { lines: Span, scene: Scene }
 
-pub fn Scene.has_findings(self) -> Bool { not @faults.is_empty() or not @telling.slips.is_empty() }
+pub fn Scene.has_findings(self) -> Bool {
+  not @faults.is_empty() or not @mistakes.is_empty() or not @telling.slips.is_empty()
+}
 
 // Returns the scene's text with its notes, and the voice of each character of that.
 pub fn Scene.as_written(self) -> (List<Char>, List<Voice>) {
@@ -125,6 +128,7 @@ pub fn scene(lines: [Str], settings: Settings) -> Scene {
     paragraphs: prose,
     voices: assigned,
     faults: quotations.faults,
+    mistakes: notes.mistakes(found, unmarked),
     telling,
   }
 }

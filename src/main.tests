@@ -434,3 +434,40 @@ test "any other tense or person is a bad option" with scenarios {
     expect result.exit_code == 2 and result.stdout.is_empty() and result.stderr.contains(option)
   })
 }
+
+test "mistaken notes are findings, even in a scene that isn't listed" with scenarios {
+  expect_findings(
+    """
+      <!-- slips: present -->
+      # Chapter 4
+
+      Mara crossed the yard. She opened the gate. She waited. She sat.
+
+      <!-- slips: presnt -->
+
+      She crosses the room. She takes the lamp. She listens.
+
+        <!-- slips: end -->
+      """,
+    """
+      a.md:1:1: note: this note has no passage
+          <!-- slips: present -->
+      a.md:4:1: scene 1: past tense, not first person
+      a.md:6:1: note: this note can't be read
+          <!-- slips: presnt -->
+      a.md:8:5: tense: 3 sentences in the present tense, in a scene told in the past
+          crosses (8:5), takes (8:27), listens (8:47)
+      a.md:10:3: note: this note has no passage
+          <!-- slips: end -->
+      """,
+    exit_code: 1,
+  )
+}
+
+test "a mistaken note alone gives exit code 1, but not with --voices" with scenarios {
+  with_tool(() => {
+    expect run_command("-", input: "<!--slips:").exit_code == 1
+    expect run_command("--voices -", input: "<!--slips:")
+      == CommandResult { stdout: "-:1:1: narration: [<!--slips:]\n" }
+  })
+}

@@ -1,12 +1,30 @@
 // Finds the notes by which a writer marks a deliberate change, such as <!-- slips: present -->.
 // A scene is read without its notes' lines, so each note keeps where it was taken from.
 import unicode
+import ./person { Person }
+import ./tense { Tense }
+
+pub type Choice<T> = only(T) | either
+
+// What a note agrees for its passage. Each is none if the note doesn't name it.
+pub data Terms { tense: Choice<Tense>? = none, person: Choice<Person>? = none }
+
+// `end` names nothing, and every other note names something.
+const no_terms = Terms {}
 
 pub data Note {
   at: Size,          // where the next line begins, in the scene's text without its notes
   line: Size,        // which of the scene's lines it is, from 0
   text: List<Char>,  // that whole line, with its ending
+  terms: Terms?,     // none if it can't be read
 }
+
+pub table Problem | message: Str {
+  unreadable      | "this note can't be read"
+  no_passage      | "this note has no passage"
+}
+
+pub data Mistake { note: Note, problem: Problem }
 
 // Returns what follows "slips:", in lower case, if the line is a note.
 fn body(line: Str) -> Text? {
@@ -20,6 +38,40 @@ fn body(line: Str) -> Text? {
 }
 
 pub fn is_note(line: Str) -> Bool { body(line) is not none }
+
+table tense_named(part: Str) -> Choice<Tense>? {
+  "past"      => :only(:past)
+  "present"   => :only(:present)
+  "any tense" => :either
+  else        => none
+}
+
+table person_named(part: Str) -> Choice<Person>? {
+  "first"      => :only(:first)
+  "third"      => :only(:third)
+  "any person" => :either
+  else         => none
+}
+
+// Returns none unless the line is a note that can be read.
+fn terms_of(line: Str) -> Terms? {
+  rest = try body(line)
+  parts = (try rest.strip_suffix("-->")).split(',').map(part => unicode.words(part).join(" "))
+  if parts is ["end"] { return no_terms }
+
+  var terms = no_terms
+  for part in parts {
+    if terms.tense is none and tense_named(part) is some(named) {
+      terms.tense = named
+    } else if terms.person is none and person_named(part) is some(named) {
+      terms.person = named
+    } else {
+      return none
+    }
+  }
+
+  terms
+}
 
 pub fn without(lines: [Str]) -> List<Str> { lines.filter(line => not is_note(line)) }
 
@@ -46,7 +98,7 @@ pub fn find(lines: [Str]) -> List<Note> {
   var found = List<Note>(), at = 0
   for index, line in lines {
     if is_note(line) {
-      found.push(Note { at, line: index, text: line.char_list() })
+      found.push(Note { at, line: index, text: line.char_list(), terms: terms_of(line) })
     } else {
       at += line.char_count()
     }
@@ -67,4 +119,29 @@ pub fn put_back<T: Copy>(items: [T], found: [Note], item_for: fn(Char) -> T) -> 
 
   whole.extend(items[from..])
   whole
+}
+
+// `prose` is the scene's text without its notes or the markers of its block quotes.
+fn problem_with(found: [Note], index: Size, prose: [Char]) -> Problem? {
+  terms = found[index].terms else return :unreadable
+  has_passage = if terms == no_terms {
+    found[..index].last_where(note => note.terms is not none) is some(last)
+      and last.terms != no_terms
+  } else {
+    to = found[index + 1..].first_where(note => note.terms is not none)?.at else prose.size
+    prose[found[index].at..to].any(c => not c.is_space())
+  }
+
+  if has_passage { none } else { :no_passage }
+}
+
+pub fn mistakes(found: [Note], prose: [Char]) -> List<Mistake> {
+  var mistaken = List<Mistake>()
+  for index, note in found {
+    if problem_with(found, index, prose) is some(problem) {
+      mistaken.push(Mistake { note, problem })
+    }
+  }
+
+  mistaken
 }

@@ -122,11 +122,27 @@ fn citation(text: [Char], clues: [Span], locator: Locator) -> Text {
   cited.join(", ") + ", and {clues.size - cited_words} more up to {last}"
 }
 
-data Finding { at: Size, message: Text, evidence: Text }
+// `at` orders the findings, and is a position in the scene's text. A note's is just after its line.
+data Finding { at: Size, place: Text, message: Text, evidence: Text }
+
+fn note_finding(mistake: notes.Mistake, first_line: Size) -> Finding {
+  note = mistake.note
+  from = note.text.find('<') else panic("a note has a <")
+  Finding {
+    at: note.at,
+    place: "{first_line + note.line + 1}:{from + 1}",
+    message: "note: {mistake.problem.message}",
+    evidence: excerpt(note.text, Span { from, to: note.text.size }),
+  }
+}
 
 fn scene_findings(scene: check.Scene, locator: Locator) -> List<Finding> {
-  // Nothing that was found is left out, and each is placed at its mark or its first word.
-  claim result.size == scene.faults.size + scene.telling.slips.size
+  // Nothing that was found is left out, and each is placed at its note, its mark or its first word.
+  claim result.size == scene.mistakes.size + scene.faults.size + scene.telling.slips.size
+  claim every mistake in scene.mistakes {
+    any finding in result { finding.at == mistake.note.at }
+  }
+
   claim every fault in scene.faults {
     any finding in result { finding.at == fault.at }
   }
@@ -135,30 +151,36 @@ fn scene_findings(scene: check.Scene, locator: Locator) -> List<Finding> {
     any finding in result { finding.at == slip.clues.first()?.from }
   }
 
+  mistakes = scene.mistakes.map(mistake => note_finding(mistake, locator.first_line))
   faults = scene.faults.map(fault => Finding {
     at: fault.at,
+    place: locator.place(fault.at),
     message: "quote: {fault.breakage.message}",
     evidence: excerpt(scene.text, fault.quotation),
   })
 
   slips = scene.telling.slips.map(slip => Finding {
     at: slip.clues[0].from,
+    place: locator.place(slip.clues[0].from),
     message: slip_message(slip),
     evidence: citation(scene.text, slip.clues, locator),
   })
 
-  (faults + slips).sorted_by(finding => finding.at)
+  (mistakes + faults + slips).sorted_by(finding => finding.at)
 }
 
 // Lists a scene, if it has any prose, and then what's wrong in it.
 fn scene_report(name: Str, placed: Placed, number: Int) -> Text {
   scene = placed.scene
-  opening = scene.paragraphs.first() else return ""
   locator = Locator(placed.lines.from, scene.text, scene.notes)
-  start = block_quotes.marked_start(scene.text, opening.from)
-  var output = "{name}:{locator.place(start)}: scene {number}: {summary(scene.telling)}\n"
+  var output = ""
+  if scene.paragraphs.first() is some(opening) {
+    start = block_quotes.marked_start(scene.text, opening.from)
+    output.add("{name}:{locator.place(start)}: scene {number}: {summary(scene.telling)}\n")
+  }
+
   for finding in scene_findings(scene, locator) {
-    output.add("{name}:{locator.place(finding.at)}: {finding.message}\n    {finding.evidence}\n")
+    output.add("{name}:{finding.place}: {finding.message}\n    {finding.evidence}\n")
   }
 
   output

@@ -39,6 +39,19 @@ test "a note inside a speech is narration, and isn't cited with it" {
   expect findings("a", checked(chapter)).ends_with("\n    \"Go, now. She sat.\n")
 }
 
+test "a mistaken note is cited from its <, after its scene's line and before the next line's findings" {
+  chapter = "***\n\u{a0}<!-- slips: a b c d e f g h i j\u{1b} -->\r\n> <!--slips:end-->\n\"Go."
+  expect findings("a", checked(chapter)).lines() == [
+    "a:4:1: scene 1: tense unknown, person unknown",
+    "a:2:2: note: this note can't be read",
+    "    <!-- slips: a b c […] g h i j\u{fffd} -->",
+    "a:3:3: note: this note has no passage",
+    "    <!--slips:end-->",
+    "a:4:1: quote: this quotation is never closed",
+    "    \"Go.",
+  ]
+}
+
 test "control characters don't reach the terminal" {
   expect separation("a", checked("\u{1b}[2J\\\r\n"))
     == `a:1:1: narration: [\u{1b}[2J\\\u{d}\n]` + "\n"
@@ -105,15 +118,16 @@ fn moved(report: Str, scene_count: Int, line_count: Int) -> Text {
 }
 
 test "a scene's report is the same among any others, apart from its lines and its number" (
+  picks: List<(u8, u8)>,
   before: List<u8>,
   plan: Plan,
   own: List<u8>,
   after: List<u8>,
 ) {
   parts = [
-    "{jumble(before)}\n",
-    "***\n{stories.written(plan).text}{jumble(own)}\n",
-    "***\n{jumble(after)}",
+    with_notes("{jumble(before)}\n", picks.first_items(picks.size / 2)),
+    "***\n" + with_notes("{stories.written(plan).text}{jumble(own)}\n", picks.last_items(2)),
+    "***\n" + with_notes(jumble(after), picks.last_items(1)),
   ]
   var expected = "", line_count = 0
   for part in parts {
@@ -170,7 +184,7 @@ fn drawn_chapter(plans: [Plan], scraps: [u8], picks: [(u8, u8)], line_ending: St
 
 type Plans = List<Plan> where it.size <= 3
 
-test "every slip is printed, and each word that it cites is at its line and column" (
+test "every finding is printed, and each word that it cites is at its line and column" (
   plans: Plans,
   scraps: List<u8>,
   picks: List<(u8, u8)>,
@@ -192,10 +206,15 @@ test "every slip is printed, and each word that it cites is at its line and colu
         and rest.cut(':').0 is "tense" | "person" {
       expect_cited(chapter, place, lines[index + 1], slips[printed_count])
       printed_count += 1
+    } else if line.starts_with("a:")
+        and split_entry(line) is (place, rest)
+        and rest.starts_with("note") {
+      expect text_from(chapter, place).starts_with(lines[index + 1].trim())
     }
   }
 
   expect printed_count == slips.size >= 2
+  expect report.count(": note: ") == found.sum(placed => placed.scene.mistakes.size)
   expect report.count(": quote: ") == found.sum(placed => placed.scene.faults.size)
 }
 
