@@ -45,26 +45,37 @@ spec fn cites_only_narration(telling: drift.Telling, assigned: [Voice]) -> Bool 
   }
 }
 
-fn telling_of(text: [Char], assigned: [Voice], prose: [Span], settings: Settings) -> drift.Telling {
+fn telling_of(
+  text: [Char],
+  assigned: [Voice],
+  prose: [Span],
+  found: [Note],
+  settings: Settings,
+) -> drift.Telling {
   claim cites_only_narration(result, assigned)
 
-  drift.find(narration.words(narration.only(text, assigned), prose), settings)
+  drift.find(
+    narration.words(narration.only(text, assigned), prose),
+    notes.sections(found),
+    settings,
+  )
 }
 
-// Two scenes with the same layout and narration are told alike, whatever is said or thought in
-// them.
+// Two scenes with the same layout, notes and narration are told alike, whatever is said or thought
+// in them.
 pub proof fn speech_and_thought_are_ignored(
   a: [Char],
   b: [Char],
   assigned: [Voice],
   prose: [Span],
+  found: [Note],
   settings: Settings,
 ) {
   require a.size == b.size == assigned.size
   require every at in 0..a.size { assigned[at] is not :narration or a[at] == b[at] }
 
-  claim if telling_of(a, assigned, prose, settings) returns first
-      and telling_of(b, assigned, prose, settings) returns second {
+  claim if telling_of(a, assigned, prose, found, settings) returns first
+      and telling_of(b, assigned, prose, found, settings) returns second {
     first == second
   }
 
@@ -104,7 +115,8 @@ pub fn scene(lines: [Str], settings: Settings) -> Scene {
       }
   }
 
-  claim result.telling == telling_of(result.text, result.voices, result.paragraphs, settings)
+  claim result.telling
+    == telling_of(result.text, result.voices, result.paragraphs, result.notes, settings)
   claim cites_only_narration(result.telling, result.voices)
 
   story = notes.without(lines)
@@ -121,7 +133,7 @@ pub fn scene(lines: [Str], settings: Settings) -> Scene {
   quotations = quotes.find(unmarked, prose)
   thoughts = italics.find(text, prose, quotations.speech)
   assigned = voices.assign(text.size, quotations.speech, thoughts)
-  telling = telling_of(text, assigned, prose, settings)
+  telling = telling_of(text, assigned, prose, found, settings)
   Scene {
     text,
     notes: found,

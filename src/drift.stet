@@ -2,6 +2,7 @@
 part rules/drift
 
 import ./narration { Word }
+import ./notes { Section }
 import ./person { Person }
 import ./runs { Stance }
 import ./spans { Span }
@@ -30,19 +31,27 @@ pub data Slip {
 pub data Telling { tense: Tense?, is_first_person: Bool?, slips: List<Slip> }
 
 // What one sentence shows of its tense and its subject, and the words that show each.
-data Reading { tense: Tense?, tense_clues: List<Span>, subject: Subject, subject_clues: List<Span> }
+data Reading {
+  section: Section,
+  tense: Tense?,
+  tense_clues: List<Span>,
+  subject: Subject,
+  subject_clues: List<Span>,
+}
 
 fn Reading.clues(self, departure: Departure) -> [Span] {
   if departure is :into_tense(_) { @tense_clues } else { @subject_clues }
 }
 
-fn read_sentence(sentence: [Word], known: Verbs) -> Reading {
+fn read_sentence(sentence: [Word], sections: [Section], known: Verbs) -> Reading {
+  claim result.section == notes.section_at(sections, sentence[0].span.from)
   claim are_words(result.tense_clues, sentence) and are_words(result.subject_clues, sentence)
   claim result.has_clues()
 
   verb_clues = tense.clues(sentence, known)
   sighting = subjects.sighting(sentence, verb_clues, known)
   Reading {
+    section: notes.section_at(sections, sentence[0].span.from),
     tense: tense.of_sentence(verb_clues),
     tense_clues: verb_clues.map(clue => sentence[clue.index].span),
     subject: sighting.subject,
@@ -50,10 +59,10 @@ fn read_sentence(sentence: [Word], known: Verbs) -> Reading {
   }
 }
 
-fn read_sentences(words: [Word], known: Verbs) -> List<Reading> {
+fn read_sentences(words: [Word], sections: [Section], known: Verbs) -> List<Reading> {
   claim result.size == narration.sentences(words).size
   claim every i, span in narration.sentences(words) {
-    result[i] == read_sentence(words[span.from..span.to], known)
+    result[i] == read_sentence(words[span.from..span.to], sections, known)
   }
 
   claim every sentence in result {
@@ -62,7 +71,7 @@ fn read_sentences(words: [Word], known: Verbs) -> List<Reading> {
 
   claim have_clues(result)
 
-  narration.sentences(words).map(span => read_sentence(words[span.from..span.to], known))
+  narration.sentences(words).map(span => read_sentence(words[span.from..span.to], sections, known))
 }
 
 fn prevailing_tense(sentences: [Reading]) -> Tense? {
@@ -164,48 +173,78 @@ fn departure_from(usual: Person) -> Departure {
   if usual is :first { :out_of_first_person } else { :into_first_person }
 }
 
-// Returns the scene's tense, and its slips of tense.
+// Returns which of the sentences each section has, if it has any.
+fn by_section(sentences: [Reading]) -> List<Span> {
+  claim spans.tiles(result, sentences.size)
+  claim every at in 0..sentences.size { spans.covers(result, at) }
+  claim every span in result { is_whole_section(sentences, span) }
+
+  spans.cut(
+    List.filled_by(
+      sentences.size,
+      at => at > 0 and sentences[at].section != sentences[at - 1].section,
+    )
+  )
+}
+
+// Returns the scene's tense, and its slips of tense. A passage whose note names a tense is judged
+// by itself, and the rest as if that weren't there.
 fn judge_tense(sentences: [Reading], agreed: Tense?, length: runs.Length) -> (Tense?, List<Slip>) {
   claim has_right_tenses(result.0, result.1, sentences, agreed, length)
   claim every slip in result.1 { slip.departure is :into_tense(_) }
   claim are_well_cited(result.1, sentences, length)
 
-  prevailing = prevailing_tense(sentences)
+  rest = sentences.filter(sentence => sentence.section.terms.tense is none)
+  prevailing = prevailing_tense(rest) else prevailing_tense(sentences)
   var slips = List<Slip>()
   if (agreed else prevailing) is some(usual) {
-    slips += slips_of(:into_tense(usual.other()), agreed is not none, sentences, length)
+    slips += slips_of(:into_tense(usual.other()), agreed is not none, rest, length)
+  }
+
+  for span in by_section(sentences) {
+    if sentences[span.from].section.terms.tense is some(:only(noted)) {
+      slips += slips_of(:into_tense(noted.other()), true, sentences[span.from..span.to], length)
+    }
   }
 
   (prevailing, slips)
 }
 
-// Returns whether the scene is in the first person, and its slips of person.
+// The same, for its person. Returns whether that's the first.
 fn judge_person(sentences: [Reading], agreed: Person?, length: runs.Length) -> (Bool?, List<Slip>) {
   claim has_right_persons(result.0, result.1, sentences, agreed, length)
   claim every slip in result.1 { slip.departure is not :into_tense(_) }
   claim are_well_cited(result.1, sentences, length)
 
-  is_first = person.is_first(sentences.map(sentence => sentence.subject))
+  rest = sentences.filter(sentence => sentence.section.terms.person is none)
+  is_first = person.is_first(rest.map(sentence => sentence.subject))
+    else person.is_first(sentences.map(sentence => sentence.subject))
   prevailing = is_first.map(it => if it { Person.first } else { Person.third })
   var slips = List<Slip>()
   if (agreed else prevailing) is some(usual) {
-    slips += slips_of(departure_from(usual), agreed is not none, sentences, length)
+    slips += slips_of(departure_from(usual), agreed is not none, rest, length)
+  }
+
+  for span in by_section(sentences) {
+    if sentences[span.from].section.terms.person is some(:only(noted)) {
+      slips += slips_of(departure_from(noted), true, sentences[span.from..span.to], length)
+    }
   }
 
   (is_first, slips)
 }
 
-pub fn find(words: [Word], settings: Settings) -> Telling {
+pub fn find(words: [Word], sections: [Section], settings: Settings) -> Telling {
   claim every slip in result.slips { cites_only(slip, words) }
   claim every slip in result.slips { slip.clues.size >= slip.sentence_count >= settings.sustained }
 
-  spec all = read_sentences(words, settings.verbs)
+  spec all = read_sentences(words, sections, settings.verbs)
   claim has_right_tenses(result.tense, result.slips, all, settings.tense, settings.sustained)
   claim has_right_persons(
     result.is_first_person, result.slips, all, settings.person, settings.sustained,
   )
 
-  sentences = read_sentences(words, settings.verbs)
+  sentences = read_sentences(words, sections, settings.verbs)
   (prevailing, tense_slips) = judge_tense(sentences, settings.tense, settings.sustained)
   (is_first_person, person_slips) = judge_person(sentences, settings.person, settings.sustained)
   Telling { tense: prevailing, is_first_person, slips: tense_slips + person_slips }

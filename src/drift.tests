@@ -1,6 +1,7 @@
+import ./check
 import ./helpers { narrated, usual_settings }
 
-fn told(scene: Str) -> Telling { find(narrated(scene), usual_settings()) }
+fn told(scene: Str) -> Telling { find(narrated(scene), [], usual_settings()) }
 
 // Returns the words that each slip cites.
 fn cited(scene: Str) -> List<Text> {
@@ -51,7 +52,7 @@ test "tense slips match a plain model" (sentences: List<Sentence>, agreed: Tense
     tensed.chunks_by(sentence => sentence).filter(run => run[0].name != kept and run.size >= 3)
 
   scene = sentences.map(sentence => sentence.text).join("")
-  telling = find(narrated(scene), Settings { ..usual_settings(), tense: agreed })
+  telling = find(narrated(scene), [], Settings { ..usual_settings(), tense: agreed })
   expect telling.slips.all(slip => slip.is_agreed == (agreed is not none))
   expect telling.tense?.name == usual?.name
   expect telling.slips.map(slip => slip.sentence_count) == expected.map(run => run.size)
@@ -148,7 +149,7 @@ type Few = Int where 1 <= it <= 4
 fn expect_model(story: [About], sustained: Few, agreed: Person? = none) {
   scene = story.map(about => about.text).join("")
   text = scene.char_list()
-  telling = find(narrated(scene), Settings { ..usual_settings(), sustained, person: agreed })
+  telling = find(narrated(scene), [], Settings { ..usual_settings(), sustained, person: agreed })
   expect telling.is_first_person == model_is_first(story)
   expect telling.slips.all(slip => slip.is_agreed == (agreed is not none))
 
@@ -227,7 +228,7 @@ fn told_of(name: Str, story: Str) -> (Tense?, Bool?, List<Text>) {
   possessive = if name.lower_ascii().ends_with("s") { "@' " } else { "@'s " }
   scene = story.replace("@' ", possessive).replace("@", name)
   text = scene.char_list()
-  telling = find(narrated(scene), Settings { ..usual_settings(), sustained: 1 })
+  telling = find(narrated(scene), [], Settings { ..usual_settings(), sustained: 1 })
   slips = telling.slips.map(slip => {
     clues = slip.clues.map(clue => clue.text_in(text).replace(name, "@"))
     "{slip.departure} {slip.sentence_count} {clues}"
@@ -275,4 +276,100 @@ test "a phrase such as Arms crossed doesn't put its sentence in the past" {
   expect cited(
     present + "Arms crossed, Mara waits. Eyes closed, Mara sits. Teeth clenched, Tom runs."
   ).is_empty()
+}
+
+fn checked(scene: Str, settings: Settings = usual_settings()) -> check.Scene {
+  check.scene(scene.split_inclusive('\n'), settings)
+}
+
+test "a sentence belongs where its first word is" {
+  settings = Settings { ..usual_settings(), tense: :past, sustained: 1 }
+  expect checked("She slowly\n<!-- slips: present -->\nruns.", settings).telling.slips.size == 1
+  expect checked("\"Go,\"\n<!-- slips: present -->\nshe says.", settings).telling.slips.is_empty()
+  expect checked(
+    "<!-- slips: present -->\nShe slowly\n<!-- slips: end -->\nruns.",
+    settings,
+  ).telling.slips.is_empty()
+}
+
+test "a passage's names count for the whole scene" {
+  expect checked("James ran.\n<!-- slips: first -->\nI saw James. I hid.").telling.is_first_person
+    == false
+}
+
+// Each sentence of these shows both a tense and whom it's about.
+table Told    | text: Str {
+  i_past      | "I ran. "
+  i_present   | "I run. "
+  she_past    | "She wondered why. "
+  she_present | "She sits. "
+  neither     | "Night. "
+}
+
+// A note and the sentences after it. It's `end` if it names nothing.
+data Stretch { terms: notes.Terms, sentences: Tolds }
+type Tolds = List<(Told, Few)> where it.size <= 3
+type Stretches = List<Stretch> where it.size <= 6
+
+fn Stretch.note(self) -> Text {
+  tense = @terms.tense.map(choice => if choice is :only(it) { it.name } else { "any tense" })
+  person = @terms.person.map(choice => if choice is :only(it) { it.name } else { "any person" })
+  parts = [tense, person].filter_map(part => part)
+  "<!-- slips: {if parts.is_empty() { "end" } else { parts.join(", ") }} -->\n"
+}
+
+// Returns the stretches' text without any notes. What isn't kept is blanked, so that positions
+// stay.
+fn unnoted(stretches: [Stretch], is_kept: fn(Int) -> Bool) -> Text {
+  var text = ""
+  for index, stretch in stretches {
+    prose = stretch.prose()
+    text.add(if is_kept(index) { prose } else { " ".repeat(prose.size - 2) + "\n\n" })
+  }
+
+  text
+}
+
+fn Stretch.prose(self) -> Text {
+  @sentences.map(((sentence, count)) => sentence.text.repeat(count)).join("") + "\n\n"
+}
+
+fn Telling.slips_of_tense(self) -> List<Slip> {
+  @slips.filter(slip => slip.departure is :into_tense(_))
+}
+
+fn Telling.slips_of_person(self) -> List<Slip> {
+  @slips.filter(slip => slip.departure is not :into_tense(_))
+}
+
+test "passages and the rest are judged as scenes without notes would be" (
+  first: Tolds,
+  later: Stretches,
+  agreed: (Tense?, Person?),
+  sustained: Few,
+) {
+  settings = Settings { ..usual_settings(), tense: agreed.0, person: agreed.1, sustained }
+  all = [Stretch { terms: notes.Terms {}, sentences: first }] + later
+  noted =
+    checked(all[0].prose() + later.map(it => it.note() + it.prose()).join(""), settings).telling
+
+  whole = checked(unnoted(all, _ => true), settings).telling
+  for_tense = checked(unnoted(all, at => all[at].terms.tense is none), settings).telling
+  for_person = checked(unnoted(all, at => all[at].terms.person is none), settings).telling
+  expect noted.tense == (for_tense.tense else whole.tense)
+  expect noted.is_first_person == (for_person.is_first_person else whole.is_first_person)
+
+  var tense_slips = for_tense.slips_of_tense(), person_slips = for_person.slips_of_person()
+  for index, stretch in all {
+    alone = unnoted(all, at => at == index)
+    if stretch.terms.tense is some(:only(tense)) {
+      tense_slips += checked(alone, Settings { ..settings, tense }).telling.slips_of_tense()
+    }
+
+    if stretch.terms.person is some(:only(person)) {
+      person_slips += checked(alone, Settings { ..settings, person }).telling.slips_of_person()
+    }
+  }
+
+  expect noted.slips == tense_slips + person_slips
 }

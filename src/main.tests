@@ -471,3 +471,95 @@ test "a mistaken note alone gives exit code 1, but not with --voices" with scena
       == CommandResult { stdout: "-:1:1: narration: [<!--slips:]\n" }
   })
 }
+
+test "a long flashback can't outvote its frame" with scenarios {
+  expect_findings(
+    """
+      I wake early. I fill the kettle.
+
+      <!-- slips: past -->
+
+      I crossed the yard. I opened the gate. I waited. I listened. I took the lamp.
+
+      <!-- slips: end -->
+
+      I pour the tea.
+      """,
+    """
+      a.md:1:1: scene 1: present tense, first person
+      """,
+    exit_code: 0,
+  )
+}
+
+test "a letter is judged against its note, and neither adds to a slip around it nor ends one"
+    with scenarios {
+  expect_findings(
+    """
+      Mara opened the letter. She sat. She frowned. She waited.
+
+      The kettle is cold. The door creaks.
+
+      > <!--Slips: First , present-->
+      > I am well. I have a room.
+      >
+      > I crossed the yard. I opened the gate. I waited.
+
+      <!-- slips: end -->
+
+      The wind rises. She folded the letter.
+      """,
+    """
+      a.md:1:1: scene 1: past tense, not first person
+      a.md:3:12: tense: 3 sentences in the present tense, in a scene told in the past
+          is (3:12), creaks (3:30), rises (12:10)
+      a.md:8:5: tense: 3 sentences in the past tense, where the present was agreed
+          crossed (8:5), opened (8:25), waited (8:44)
+      """,
+    exit_code: 1,
+  )
+}
+
+test "a note outranks the options in what it names, until its scene ends" with scenarios {
+  expect_findings(
+    """
+      <!-- slips: any tense -->
+      I cross the yard. I open the gate. I wait.
+
+      ***
+
+      She crosses the room. She takes the lamp. She listens.
+      """,
+    """
+      a.md:2:1: scene 1: present tense, first person
+      a.md:2:1: person: 3 sentences in the first person, where the third was agreed
+          I (2:1), I (2:19), I (2:36)
+      a.md:6:1: scene 2: present tense, not first person
+      a.md:6:5: tense: 3 sentences in the present tense, where the past was agreed
+          crosses (6:5), takes (6:27), listens (6:47)
+      """,
+    exit_code: 1,
+    options: "--tense past --person third",
+  )
+}
+
+test "a note may be inside a speech, and its passage's broken quotations are reported"
+    with scenarios {
+  expect_findings(
+    """
+      Tom sat. He sighed. "It was long ago.
+
+      <!-- slips: any tense, any person -->
+
+      "I was young."
+
+      I cross the yard. I open the gate. I wait. "Who is there?
+      """,
+    """
+      a.md:1:1: scene 1: past tense, not first person
+      a.md:7:44: quote: this quotation is never closed
+          "Who is there?
+      """,
+    exit_code: 1,
+  )
+}

@@ -19,6 +19,10 @@ pub data Note {
   terms: Terms?,     // none if it can't be read
 }
 
+// The text from a readable note to the next, or to the end of its scene. It's a passage if it has
+// any terms. What comes before the first such note is a section too.
+pub data Section { from: Size = 0, terms: Terms = no_terms }
+
 pub table Problem | message: Str {
   unreadable      | "this note can't be read"
   no_passage      | "this note has no passage"
@@ -119,6 +123,15 @@ pub fn put_back<T: Copy>(items: [T], found: [Note], item_for: fn(Char) -> T) -> 
 
   whole.extend(items[from..])
   whole
+}
+
+pub fn sections(found: [Note]) -> List<Section> {
+  found.filter_map(note => Section { from: note.at, terms: try note.terms })
+}
+
+// Returns the section that `at` is in.
+pub fn section_at(all: [Section], at: Size) -> Section {
+  all[..all.partition_point(section => section.from <= at)].last() else Section {}
 }
 
 // `prose` is the scene's text without its notes or the markers of its block quotes.

@@ -120,8 +120,50 @@ spec fn departures_have_clues(
   }
 }
 
+// Whether the span has all the sentences of one section, and no others.
+spec fn is_whole_section(sentences: [Reading], span: Span) -> Bool {
+  span.from < span.to <= sentences.size
+    and (span.from == 0 or sentences[span.from - 1].section != sentences[span.from].section)
+    and (span.to == sentences.size or sentences[span.to].section != sentences[span.from].section)
+    and every at in span.from..span.to { sentences[at].section == sentences[span.from].section }
+}
+
+// Whether a note rules the departure out.
+spec fn forbids(terms: notes.Terms, departure: Departure) -> Bool {
+  match departure {
+    :into_tense(other) => terms.tense is some(:only(noted)) and noted != other
+    :into_first_person => terms.person is some(:only(:third))
+    :out_of_first_person => terms.person is some(:only(:first))
+  }
+}
+
+// Whether the slip is a sustained departure from a note, within that note's passage.
+spec fn breaks_a_note(slip: Slip, sentences: [Reading], length: Int) -> Bool {
+  slip.is_agreed and any span: Span {
+    is_whole_section(sentences, span)
+      and forbids(sentences[span.from].section.terms, slip.departure)
+      and is_found_in(slip, sentences[span.from..span.to], length)
+  }
+}
+
+// Whether the slips report every sustained departure of one kind, in each passage that rules it
+// out.
+spec fn misses_none_in_passages(
+  slips: [Slip],
+  departure: Departure,
+  sentences: [Reading],
+  length: Int,
+) -> Bool {
+  every span: Span {
+    if is_whole_section(sentences, span)
+        and forbids(sentences[span.from].section.terms, departure) {
+      misses_none(slips, departure, sentences[span.from..span.to], length)
+    }
+  }
+}
+
 // Whether the scene's tense is the one that its sentences show, and its slips of tense are just the
-// sustained departures from the agreed tense, or else from that one.
+// sustained departures from a passage's note, or else from the agreed tense, or else from that one.
 spec fn has_right_tenses(
   shown: Tense?,
   slips: [Slip],
@@ -129,20 +171,22 @@ spec fn has_right_tenses(
   agreed: Tense?,
   length: Int,
 ) -> Bool {
+  rest = sentences.filter(sentence => sentence.section.terms.tense is none)
   usual = agreed else shown
   is_each_real = every slip in slips {
     if slip.departure is :into_tense(other) {
-      usual == other.other()
-        and slip.is_agreed == (agreed is not none)
-        and is_found_in(slip, sentences, length)
+      breaks_a_note(slip, sentences, length)
+        or (usual == other.other()
+          and slip.is_agreed == (agreed is not none)
+          and is_found_in(slip, rest, length))
     }
   }
 
-  is_prevailing(shown, sentences)
+  is_prevailing(shown, if rest.all(sentence => sentence.tense is none) { sentences } else { rest })
     and is_each_real
-    and if usual is some(kept) {
-      misses_none(slips, :into_tense(kept.other()), sentences, length)
-    }
+    and misses_none_in_passages(slips, :into_tense(:past), sentences, length)
+    and misses_none_in_passages(slips, :into_tense(:present), sentences, length)
+    and if usual is some(kept) { misses_none(slips, :into_tense(kept.other()), rest, length) }
 }
 
 // The same, for its person.
@@ -153,17 +197,29 @@ spec fn has_right_persons(
   agreed: Person?,
   length: Int,
 ) -> Bool {
+  rest = sentences.filter(sentence => sentence.section.terms.person is none)
+  seen = rest.map(sentence => sentence.subject)
   is_first = if agreed is none { shown } else { agreed == :first }
   is_each_real = every slip in slips {
     if slip.departure is not :into_tense(_) {
-      is_first == (slip.departure is :out_of_first_person)
-        and slip.is_agreed == (agreed is not none)
-        and is_found_in(slip, sentences, length)
+      breaks_a_note(slip, sentences, length)
+        or (is_first == (slip.departure is :out_of_first_person)
+          and slip.is_agreed == (agreed is not none)
+          and is_found_in(slip, rest, length))
     }
   }
 
-  person.is_prevailing(shown, sentences.map(sentence => sentence.subject))
+  person.is_prevailing(
+    shown,
+    if seen.all(subject => subject is :nobody) {
+      sentences.map(sentence => sentence.subject)
+    } else {
+      seen
+    },
+  )
     and is_each_real
-    and (if is_first == true { misses_none(slips, :out_of_first_person, sentences, length) })
-    and if is_first == false { misses_none(slips, :into_first_person, sentences, length) }
+    and misses_none_in_passages(slips, :into_first_person, sentences, length)
+    and misses_none_in_passages(slips, :out_of_first_person, sentences, length)
+    and (if is_first == true { misses_none(slips, :out_of_first_person, rest, length) })
+    and if is_first == false { misses_none(slips, :into_first_person, rest, length) }
 }
