@@ -175,16 +175,69 @@ fn departure_from(usual: Person) -> Departure {
 
 // Returns which of the sentences each section has, if it has any.
 fn by_section(sentences: [Reading]) -> List<Span> {
-  claim spans.tiles(result, sentences.size)
-  claim every at in 0..sentences.size { spans.covers(result, at) }
   claim every span in result { is_whole_section(sentences, span) }
+  claim every span: Span {
+    if is_whole_section(sentences, span) { result.has(span) }
+  }
 
-  spans.cut(
-    List.filled_by(
-      sentences.size,
-      at => at > 0 and sentences[at].section != sentences[at - 1].section,
-    )
+  changes = List.filled_by(
+    sentences.size,
+    at => at > 0 and sentences[at].section != sentences[at - 1].section,
   )
+  found = spans.cut(changes)
+  prove every span in found { is_whole_section(sentences, span) }
+  prove every span: Span {
+    if is_whole_section(sentences, span) { found.has(span) }
+  } by {
+    prove spans.covers(found, span.from)
+    if found.first_where(it => it.from <= span.from < it.to) is some(same) {
+      prove is_whole_section(sentences, same)
+      prove same.from == span.from
+      prove same.to == span.to
+    }
+  }
+
+  found
+}
+
+fn is_ruled_out(departure: Departure, terms: notes.Terms) -> Bool {
+  claim result == forbids(terms, departure)
+
+  (terms.tense is some(:only(noted)) and departure == :into_tense(noted.other()))
+    or (terms.person is some(:only(usual)) and departure == departure_from(usual))
+}
+
+// Returns the slips of one kind in the passages whose notes rule it out.
+fn passage_slips(departure: Departure, sentences: [Reading], length: runs.Length) -> List<Slip> {
+  claim every slip in result {
+    slip.departure == departure and breaks_a_note(slip, sentences, length)
+  }
+
+  claim misses_none_in_passages(result, departure, sentences, length)
+  claim are_well_cited(result, sentences, length)
+
+  var slips = List<Slip>()
+  if not sentences.any(sentence => is_ruled_out(departure, sentence.section.terms)) { return slips }
+
+  found = by_section(sentences)
+  for done, span in found {
+    invariant every slip in slips {
+      slip.departure == departure and breaks_a_note(slip, sentences, length)
+    }
+
+    invariant are_well_cited(slips, sentences, length)
+    invariant every earlier in found[..done] {
+      if forbids(sentences[earlier.from].section.terms, departure) {
+        misses_none(slips, departure, sentences[earlier.from..earlier.to], length)
+      }
+    }
+
+    if is_ruled_out(departure, sentences[span.from].section.terms) {
+      slips += slips_of(departure, true, sentences[span.from..span.to], length)
+    }
+  }
+
+  slips
 }
 
 // Returns the scene's tense, and its slips of tense. A passage whose note names a tense is judged
@@ -194,18 +247,22 @@ fn judge_tense(sentences: [Reading], agreed: Tense?, length: runs.Length) -> (Te
   claim every slip in result.1 { slip.departure is :into_tense(_) }
   claim are_well_cited(result.1, sentences, length)
 
-  rest = sentences.filter(sentence => sentence.section.terms.tense is none)
+  // Most scenes have no notes, and their sentences needn't be copied.
+  is_whole = sentences.all(sentence => sentence.section.terms.tense is none)
+  rest = if is_whole {
+    sentences
+  } else {
+    sentences.filter(sentence => sentence.section.terms.tense is none)[..]
+  }
+
   prevailing = prevailing_tense(rest) else prevailing_tense(sentences)
   var slips = List<Slip>()
   if (agreed else prevailing) is some(usual) {
     slips += slips_of(:into_tense(usual.other()), agreed is not none, rest, length)
   }
 
-  for span in by_section(sentences) {
-    if sentences[span.from].section.terms.tense is some(:only(noted)) {
-      slips += slips_of(:into_tense(noted.other()), true, sentences[span.from..span.to], length)
-    }
-  }
+  slips += passage_slips(:into_tense(:past), sentences, length)
+  slips += passage_slips(:into_tense(:present), sentences, length)
 
   (prevailing, slips)
 }
@@ -216,7 +273,13 @@ fn judge_person(sentences: [Reading], agreed: Person?, length: runs.Length) -> (
   claim every slip in result.1 { slip.departure is not :into_tense(_) }
   claim are_well_cited(result.1, sentences, length)
 
-  rest = sentences.filter(sentence => sentence.section.terms.person is none)
+  is_whole = sentences.all(sentence => sentence.section.terms.person is none)
+  rest = if is_whole {
+    sentences
+  } else {
+    sentences.filter(sentence => sentence.section.terms.person is none)[..]
+  }
+
   is_first = person.is_first(rest.map(sentence => sentence.subject))
     else person.is_first(sentences.map(sentence => sentence.subject))
   prevailing = is_first.map(it => if it { Person.first } else { Person.third })
@@ -225,11 +288,8 @@ fn judge_person(sentences: [Reading], agreed: Person?, length: runs.Length) -> (
     slips += slips_of(departure_from(usual), agreed is not none, rest, length)
   }
 
-  for span in by_section(sentences) {
-    if sentences[span.from].section.terms.person is some(:only(noted)) {
-      slips += slips_of(departure_from(noted), true, sentences[span.from..span.to], length)
-    }
-  }
+  slips += passage_slips(:into_first_person, sentences, length)
+  slips += passage_slips(:out_of_first_person, sentences, length)
 
   (is_first, slips)
 }

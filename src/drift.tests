@@ -371,5 +371,6 @@ test "passages and the rest are judged as scenes without notes would be" (
     }
   }
 
-  expect noted.slips == tense_slips + person_slips
+  expect noted.slips.sorted_by(slip => slip.clues[0].from)
+    == (tense_slips + person_slips).sorted_by(slip => slip.clues[0].from)
 }

@@ -101,6 +101,11 @@ pub fn find(lines: [Str]) -> List<Note> {
 
   var found = List<Note>(), at = 0
   for index, line in lines {
+    invariant at == without(lines[..index]).flat_map(it => it.char_list()).size
+      and are_in_order(found, at)
+    invariant merged(without(lines[..index]).flat_map(it => it.char_list()), found)
+      == lines[..index].flat_map(it => it.char_list())
+
     if is_note(line) {
       found.push(Note { at, line: index, text: line.char_list(), terms: terms_of(line) })
     } else {

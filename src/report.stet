@@ -67,6 +67,10 @@ pub proof fn places_are_right(first_line: Size, text: [Char], left_out: [Note], 
   claim if Locator(first_line, text, left_out) returns locator and locator.place(at) returns place {
     place.bytes == signed_decimal(line) + [':'] + signed_decimal(column)
   }
+
+  spec count = left_out.map(note => note.at).partition_point(start => start <= at)
+  prove left_out == left_out[..count] + left_out[count..]
+  prove left_out.count(note => note.at <= at) == count
 }
 
 // Returns the span's text on one line, without its middle if it's long.
