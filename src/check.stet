@@ -33,6 +33,9 @@ pub fn Scene.has_findings(self) -> Bool {
 
 // Returns the scene's text with its notes, and the voice of each character of that.
 pub fn Scene.as_written(self) -> (List<Char>, List<Voice>) {
+  claim result.0 == notes.merged(@text, @notes, c => c)
+  claim result.1 == notes.merged(@voices, @notes, _ => Voice.narration)
+
   (notes.put_back(@text, @notes, c => c), notes.put_back(@voices, @notes, _ => Voice.narration))
 }
 
@@ -87,7 +90,7 @@ pub fn scene(lines: [Str], settings: Settings) -> Scene {
   // No character is lost, and each has one voice.
   claim result.text == notes.without(lines).flat_map(line => line.char_list())
   claim result.notes == notes.find(lines) and notes.are_in_order(result.notes, result.text.size)
-  claim notes.merged(result.text, result.notes) == lines.flat_map(line => line.char_list())
+  claim notes.merged(result.text, result.notes, c => c) == lines.flat_map(line => line.char_list())
   claim result.voices.size == result.text.size
 
   // All the prose is checked, apart from a heading, notes and the markers of block quotes.
@@ -100,10 +103,10 @@ pub fn scene(lines: [Str], settings: Settings) -> Scene {
 
   claim paragraphs.hold_all_prose(result.paragraphs, bare, start, result.text.size)
 
-  // The voices and the faults are those of the scene's own marks and italics.
+  // The voices, faults and mistakes are those of the scene's own marks, italics and notes.
   spec quoted = quotes.find(bare, result.paragraphs)
   spec italic = italics.find(result.text, result.paragraphs, quoted.speech)
-  claim result.faults == quoted.faults
+  claim result.faults == quoted.faults and result.mistakes == notes.mistakes(result.notes, bare)
   claim every at, voice in result.voices {
     voice
       == if spans.covers(quoted.speech, at) {

@@ -142,6 +142,7 @@ fn slips_of(
   }
 
   claim misses_none(result, departure, sentences, length)
+  claim every slip in result { cites_its_tense(slip, sentences) }
   claim every slip in result {
     slip.sentence_count >= length and cites_only_clues(slip, sentences)
   }
@@ -215,6 +216,7 @@ fn passage_slips(departure: Departure, sentences: [Reading], length: runs.Length
 
   claim misses_none_in_passages(result, departure, sentences, length)
   claim are_well_cited(result, sentences, length)
+  claim every agreed: Tense? { spares_agreed_tense(result, sentences, agreed) }
 
   var slips = List<Slip>()
   if not sentences.any(sentence => is_ruled_out(departure, sentence.section.terms)) { return slips }
@@ -226,6 +228,7 @@ fn passage_slips(departure: Departure, sentences: [Reading], length: runs.Length
     }
 
     invariant are_well_cited(slips, sentences, length)
+    invariant every agreed: Tense? { spares_agreed_tense(slips, sentences, agreed) }
     invariant every earlier in found[..done] {
       if forbids(sentences[earlier.from].section.terms, departure) {
         misses_none(slips, departure, sentences[earlier.from..earlier.to], length)
@@ -244,6 +247,7 @@ fn passage_slips(departure: Departure, sentences: [Reading], length: runs.Length
 // by itself, and the rest as if that weren't there.
 fn judge_tense(sentences: [Reading], agreed: Tense?, length: runs.Length) -> (Tense?, List<Slip>) {
   claim has_right_tenses(result.0, result.1, sentences, agreed, length)
+  claim spares_agreed_tense(result.1, sentences, agreed)
   claim every slip in result.1 { slip.departure is :into_tense(_) }
   claim are_well_cited(result.1, sentences, length)
 
@@ -300,6 +304,7 @@ pub fn find(words: [Word], sections: [Section], settings: Settings) -> Telling {
 
   spec all = read_sentences(words, sections, settings.verbs)
   claim has_right_tenses(result.tense, result.slips, all, settings.tense, settings.sustained)
+  claim spares_agreed_tense(result.slips, all, settings.tense)
   claim has_right_persons(
     result.is_first_person, result.slips, all, settings.person, settings.sustained,
   )

@@ -86,24 +86,32 @@ pub spec fn are_in_order(found: [Note], size: Int) -> Bool {
   }
 }
 
-// Returns the text with each note's line where it was taken from.
-pub spec fn merged(text: [Char], found: [Note]) -> [Char] {
-  last = found.last() else return text
-  if last.at > text.size { return text }
-  merged(text[..last.at], found[..found.size - 1]) + last.text + text[last.at..]
+// Returns the items with one more for each character of each note, where that was taken from.
+pub spec fn merged<T: Exact>(items: [T], found: [Note], item_for: fn(Char) -> T) -> [T] {
+  last = found.last() else return items
+  if last.at > items.size { return items }
+  merged(items[..last.at], found[..found.size - 1], item_for)
+    + last.text.map(item_for)
+    + items[last.at..]
 }
 
 // Each line comes with its line ending.
 pub fn find(lines: [Str]) -> List<Note> {
   spec text = without(lines).flat_map(line => line.char_list())
   claim are_in_order(result, text.size)
-  claim merged(text, result) == lines.flat_map(line => line.char_list())
+  claim merged(text, result, c => c) == lines.flat_map(line => line.char_list())
+  claim every note in result {
+    note.line < lines.size
+      and is_note(lines[note.line])
+      and note.text == lines[note.line].char_list()
+      and note.terms == terms_of(lines[note.line])
+  }
 
   var found = List<Note>(), at = 0
   for index, line in lines {
     invariant at == without(lines[..index]).flat_map(it => it.char_list()).size
       and are_in_order(found, at)
-    invariant merged(without(lines[..index]).flat_map(it => it.char_list()), found)
+    invariant merged(without(lines[..index]).flat_map(it => it.char_list()), found, c => c)
       == lines[..index].flat_map(it => it.char_list())
 
     if is_note(line) {
@@ -119,8 +127,13 @@ pub fn find(lines: [Str]) -> List<Note> {
 // `items` has one for each character of a scene without its notes. Returns one for each character
 // of the scene as it was written.
 pub fn put_back<T: Copy>(items: [T], found: [Note], item_for: fn(Char) -> T) -> List<T> {
+  claim result == merged(items, found, item_for)
+
   var whole = List<T>(), from = 0
-  for note in found {
+  for done, note in found {
+    invariant from <= items.size and whole == merged(items[..from], found[..done], item_for)
+    invariant from == (found[..done].last()?.at else 0)
+
     whole.extend(items[from..note.at])
     whole += note.text.map(item_for)
     from = note.at
@@ -137,6 +150,16 @@ pub fn sections(found: [Note]) -> List<Section> {
 // Returns the section that `at` is in.
 pub fn section_at(all: [Section], at: Size) -> Section {
   all[..all.partition_point(section => section.from <= at)].last() else Section {}
+}
+
+// A position is under the last readable note before it, if there is one.
+pub proof fn sections_are_right(found: [Note], size: Size, at: Size) {
+  require are_in_order(found, size)
+
+  spec last = found.last_where(note => note.at <= at and note.terms is not none)
+  claim if sections(found) returns all {
+    section_at(all, at) == Section { from: last?.at else 0, terms: last?.terms else no_terms }
+  }
 }
 
 // `prose` is the scene's text without its notes or the markers of its block quotes.

@@ -38,6 +38,15 @@ spec fn cites_only_clues(slip: Slip, sentences: [Reading]) -> Bool {
   }
 }
 
+// Whether a slip of tense cites only sentences that are in the tense that it names.
+spec fn cites_its_tense(slip: Slip, sentences: [Reading]) -> Bool {
+  if slip.departure is :into_tense(other) {
+    every clue in slip.clues {
+      any sentence in sentences { sentence.tense_clues.has(clue) and sentence.tense == other }
+    }
+  }
+}
+
 // Whether each slip is long enough, and has a word of these sentences to cite for each that it
 // counts.
 spec fn are_well_cited(slips: [Slip], sentences: [Reading], length: Int) -> Bool {
@@ -222,4 +231,20 @@ spec fn has_right_persons(
     and misses_none_in_passages(slips, :out_of_first_person, sentences, length)
     and (if is_first == true { misses_none(slips, :out_of_first_person, rest, length) })
     and if is_first == false { misses_none(slips, :into_first_person, rest, length) }
+}
+
+// Whether each word that's cited for tense is from a sentence that isn't in its agreed tense, and
+// that doesn't have leave to be in any.
+spec fn spares_agreed_tense(slips: [Slip], sentences: [Reading], agreed: Tense?) -> Bool {
+  every slip in slips {
+    slip.departure is not :into_tense(_) or every clue in slip.clues {
+      any sentence in sentences {
+        sentence.tense_clues.has(clue) and match sentence.section.terms.tense {
+          some(:only(noted)) => sentence.tense != noted
+          some(:either) => false
+          none => sentence.tense != agreed
+        }
+      }
+    }
+  }
 }
