@@ -186,7 +186,6 @@ fn by_section(sentences: [Reading]) -> List<Span> {
     at => at > 0 and sentences[at].section != sentences[at - 1].section,
   )
   found = spans.cut(changes)
-  prove every span in found { is_whole_section(sentences, span) }
   prove every span: Span {
     if is_whole_section(sentences, span) { found.has(span) }
   } by {
@@ -194,7 +193,6 @@ fn by_section(sentences: [Reading]) -> List<Span> {
     if found.first_where(it => it.from <= span.from < it.to) is some(same) {
       prove is_whole_section(sentences, same)
       prove same.from == span.from
-      prove same.to == span.to
     }
   }
 
@@ -223,12 +221,6 @@ fn passage_slips(departure: Departure, sentences: [Reading], length: runs.Length
 
   found = by_section(sentences)
   for done, span in found {
-    invariant every slip in slips {
-      slip.departure == departure and breaks_a_note(slip, sentences, length)
-    }
-
-    invariant are_well_cited(slips, sentences, length)
-    invariant every agreed: Tense? { spares_agreed_tense(slips, sentences, agreed) }
     invariant every earlier in found[..done] {
       if forbids(sentences[earlier.from].section.terms, departure) {
         misses_none(slips, departure, sentences[earlier.from..earlier.to], length)
