@@ -101,6 +101,26 @@ def check_repetitive_text():
     assert run(many_names) == (0, "-:1:1: scene 1: past tense, not first person\n")
 
 
+def check_many_notes():
+    count = 200_000
+    code, findings = run("So.\n" + "<!-- slips: present -->\nShe ran.\n" * count, "--sustained", "1")
+    assert code == 1 and findings.count("where the present was agreed") == count
+    assert findings.endswith(f"    ran ({2 * count + 1}:5)\n")
+
+    for unit, mistakes in [
+        ("<!-- slips: end -->\n", count - 1),
+        ("<!-- slips: past -->\n\n", count),
+        ("<!-- slips: so -->\nShe ran.\n", count),
+        ("<!-- slips: third -->\nShe ran.\n<!-- slips: end -->\n", 0),
+        ('"A.\n> <!-- slips: any tense -->\n', 1),
+    ]:
+        chapter = "<!-- slips: past -->\nSo.\n" + unit * count
+        assert run(chapter)[1].count(": note: ") == mistakes, unit
+        assert run(chapter, "--voices")[1].count("slips:") == chapter.count("slips:"), unit
+
+    assert run("> " * count + "<!-- slips: " + "past, " * count + "-->")[0] == 1
+
+
 def check_closed_pipe():
     pipe = subprocess.PIPE
     child = subprocess.Popen([os.environ["PROGRAM"], "-"], stdin=pipe, stdout=pipe, stderr=pipe)
@@ -113,4 +133,5 @@ def check_closed_pipe():
 
 check_book()
 check_repetitive_text()
+check_many_notes()
 check_closed_pipe()
