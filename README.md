@@ -3,6 +3,7 @@
 `slips` reads chapters of English fiction and separates speech, italic thoughts and narration. It
 infers each scene's tense and whether it's told in the first person. Then it reports broken quotation
 marks, and passages that drift out of that tense or person, with the words that gave them away.
+If your circle has agreed on a tense or a person, it holds every chapter to that instead.
 
 ## Running it
 
@@ -26,6 +27,8 @@ early, as with `| head`, SIGPIPE stops the program quietly, and the shell gives 
 
 | Option | What it does |
 |-|-|
+| `--tense past`, `--tense present` | Finds slips against this tense, whatever a scene's own is. |
+| `--person first`, `--person third` | The same, for its person. Third means not first. |
 | `--sustained N` | Reports a departure of N sentences or more. The default is 3. |
 | `--verbs FILE` | Adds a list of verb forms to the built-in one. It can be repeated. |
 | `--voices` | Lists every passage with its voice, in place of the findings. |
@@ -42,6 +45,48 @@ A list of verbs looks like this. The built-in one is verbs/english.txt.
     teleport, hex
     # Others have four: base, -s form, past and past participle.
     smite smites smote smitten/smote
+
+## Saying how the story is meant to be told
+
+`--tense` and `--person` say what's agreed for every chapter, and either may be given alone. A scene's
+line still gives what's inferred. A deliberate change, such as a flashback or a letter, is marked by a
+note on a line of its own.
+
+    $ cat flashback.md
+    I wake early. I fill the kettle.
+
+    <!-- slips: past -->
+
+    I crossed the yard that winter. I opened the gate. I waited. Nobody came.
+
+    <!-- slips: end -->
+
+    I pour the tea.
+    $ slips --tense present --person first flashback.md
+    flashback.md:1:1: scene 1: present tense, first person
+    $ slips --tense past flashback.md
+    flashback.md:1:1: scene 1: present tense, first person
+    flashback.md:1:3: tense: 3 sentences in the present tense, where the past was agreed
+        wake (1:3), fill (1:17), pour (9:3)
+
+A note is any line that begins with `<!--` and then `slips:`, after any space or block-quote markers.
+It holds `end`, or a tense (`past`, `present`, `any tense`), or a person (`first`, `third`,
+`any person`), or one of each with a comma between. Then `-->` ends the line. Case and space around
+these parts don't matter.
+
+- **Its passage** runs to the next readable note or the end of its scene. `end` begins none. A sentence
+  belongs where its first word is.
+- **In what the note names,** the passage is judged by itself, against the note. That outranks the
+  options, and needs none. `any tense` and `any person` give no slips of that kind. The rest of the
+  scene is inferred and judged as if the passage weren't there. If the rest shows no tense, or no
+  person, the scene's line gives that of all its sentences.
+- **In all else,** the passage is an ordinary part of its scene. Its names count for the whole scene,
+  and its broken quotations are reported.
+- **The note's line** is narration, even inside a speech, but is never checked. Paragraphs, speech and
+  thought are read as if it weren't there.
+- **A mistaken note** is a finding, even in a scene that has no prose. One with any other content
+  "can't be read", and begins and ends nothing. One whose passage has no prose, or an `end` with no
+  passage open, "has no passage".
 
 ## How it reads a chapter
 
@@ -71,8 +116,8 @@ names him only once, and nor is Mark if it also has "a mark". And a thing that's
 word, twice or more ("Doors slammed. Doors opened."), is taken for a person. Like "Mara slam",
 "Doors slam" then shows no tense.
 
-It goes by word lists and word order, so take a slip as a prompt to reread. A deliberate flashback is
-reported like any other change of tense. NOTES.md has the finer rules.
+It goes by word lists and word order, so take a slip as a prompt to reread. A flashback that has no note
+is reported like any other change of tense. NOTES.md has the finer rules.
 
 ## What it misreads
 
@@ -98,8 +143,8 @@ The proofs hold for any chapter whose check finishes. Each item ends with where 
 
 - **Voices.** Every line is in exactly one scene, and every character of a scene is in exactly one
   passage of speech, thought or narration. All of a scene's text is in its paragraphs, apart from its
-  heading, white space and any `>` in the margin of a block quote. *Only tested:* which lines are
-  scene breaks, where paragraphs begin, and that a block quote doesn't change how marks are read.
+  heading, notes, white space and any `>` in the margin of a block quote. *Only tested:* which lines
+  are scene breaks, where paragraphs begin, and that a block quote doesn't change how marks are read.
 - **Speech.** Every double mark in a paragraph is found, and an apostrophe between two of the letters
   A to Z never is. A double mark between a space and such a letter opens, unless it curls the wrong
   way, and what follows is speech as far as the next possible mark or the end of the paragraph. Each
@@ -115,17 +160,25 @@ The proofs hold for any chapter whose check finishes. Each item ends with where 
   or continues one. *Only tested:* `<i>`, `<em>` and `***`, that bold isn't thought, which marker
   ends a thought, and that italics which open in a speech end with it.
 - **Speech and thought are ignored.** Every word that's cited for a slip is narration. Once a scene's
-  voices and paragraphs are found, what's said or thought has no bearing on its tense, its person or
-  its slips. *Only tested:* that it doesn't change the voices or the paragraphs either. NOTES.md has
+  voices, paragraphs and notes are found, what's said or thought has no bearing on its tense, its person
+  or its slips. *Only tested:* that it doesn't change the voices or the paragraphs either. NOTES.md has
   the cases where it can.
-- **Tense.** A scene's tense is that of most of its sentences, or of the first that has one in a tie.
-  Every passage with `--sustained` or more sentences in the other tense, and none in the scene's, is
-  in a slip. Every slip is such a passage, counts just those sentences, and has their verbs to cite.
+- **Tense.** A passage whose note names a tense is judged by itself, and the rest of its scene
+  together. A scene's tense is that of most sentences in the rest, or of the first that has one in a
+  tie. If none has, all its sentences count. Each part is held to its note, or else to `--tense`, or
+  else to the scene's tense. Every run in it with `--sustained` or more sentences in the other tense,
+  and none in that one, is in a slip. Every slip is such a run, counts just those sentences, and has
+  their verbs to cite. No sentence is cited for tense if it's in the agreed one, or under `any tense`.
   *Only tested:* finding the sentences and their verbs, and that no slip is reported twice.
-- **Person.** A scene's person follows the rules in NOTES.md. So one with no sentence about the
-  narrator is never in the first person, and one always is if most of its sentences about people show
-  the narrator. Its slips of person are just the sustained departures, as for tense. *Only tested:*
-  whom each sentence is about. The rules are also compared with a plain model.
+- **Person.** A scene's person follows the rules in NOTES.md, with passages left out as for tense. So
+  it's never the first if no sentence that counts is about the narrator, and always is if most of those
+  about people show the narrator. Its slips of person are just the sustained departures from a note,
+  `--person` or the scene's person, as for tense. *Only tested:* whom each sentence is about. The rules
+  are also compared with a plain model.
+- **Notes.** A note's line is narration. Adding or removing notes changes none of a scene's paragraphs
+  or broken marks, and no other line's voice. A sentence is under the last readable note before its
+  first word. *Only tested:* which lines are notes, that none is a scene break, what each one holds,
+  and which are mistaken.
 - **Names.** The count behind the rule for James and Mark is exact: it picks out just the words that a
   scene's narration has twice or more, always with a capital. *Only tested:* finding the words,
   recognizing a possessive, treating such a word as a name, and that he then gives Tom's findings.
@@ -134,9 +187,10 @@ The proofs hold for any chapter whose check finishes. Each item ends with where 
   takes only the scene's number and first line from the rest of the chapter. *Only tested:* that those
   two change nothing but the numbers that are printed.
 - **Places.** Each broken quotation is placed at a real mark, and each slip has a word to cite for
-  every sentence that it counts. A line and column are counted correctly from the line endings in
-  their scene. *Only tested:* that each finding is printed with its own place and words, which tests
-  look up in the chapter, and the wording of the report.
+  every sentence that it counts. A line and column are counted correctly from the line endings and
+  notes in their scene. *Only tested:* a mistaken note's place, that each finding is printed with its
+  own place and words, which tests look up in the chapter, and the wording of the report.
 
-Also only tested: reading the files, the exit codes, and that no text crashes the program or makes it
-slow. The tests use examples, stories drawn a word at a time, and a book of 700,000 words.
+Also only tested: reading the options and files, the exit codes, and that no text crashes the program
+or makes it slow. The tests use examples, stories drawn a word at a time, and a book of 700,000
+words.

@@ -1,5 +1,5 @@
 #!/bin/sh
-# Runs the built program, $PROGRAM, on the example in README.md.
+# Runs the built program, $PROGRAM, on the examples in README.md.
 set -eu
 
 cp "$(dirname "$0")/../examples/ferry.md" .
@@ -22,6 +22,22 @@ diff expected out
 # Up to its first slip, the chapter is clean.
 head -n 8 ferry.md | "$PROGRAM" - > out
 echo '-:3:1: scene 1: past tense, not first person' | diff - out
+
+# A marked flashback isn't reported, and the frame around it is held to what's agreed.
+cp "$(dirname "$0")/../examples/flashback.md" .
+cat > expected <<'END'
+flashback.md:1:1: scene 1: present tense, first person
+flashback.md:1:3: tense: 3 sentences in the present tense, where the past was agreed
+    wake (1:3), fill (1:17), pour (9:3)
+END
+
+"$PROGRAM" --tense present --person first flashback.md > out
+head -n 1 expected | diff - out
+
+code=0
+"$PROGRAM" --tense past flashback.md > out || code=$?
+diff expected out
+[ "$code" = 1 ]
 
 # A report that can't be written is trouble, whatever it would have said.
 if [ -w /dev/full ]; then
