@@ -1,9 +1,12 @@
 # Notes
 
 ## Open questions
-- **Does a sentence count toward a slip on the other side of a note?** Not in what the note names,
-  since a passage is judged by itself. So under `--tense past`, two sentences in the present before
-  `<!-- slips: past -->` and two after it aren't a sustained passage, in the sense of rule 9.
+- **Does a note still work when it's inside a comment?** Yes, since notes work as before. Its line is no
+  part of the comment, and its `-->` doesn't end it, which rule 10 needs. So a passage that's commented
+  out should have its notes deleted.
+- **May a comment's wording decide where a scene breaks?** Yes, since breaks are found as before, with
+  the comments still in. So `Chapter 2 <!-- Rename -->` is a break, but `Chapter 2 <!-- rename -->`
+  and `*** <!-- Cut? -->` are prose. This is the exception in rule 12.
 - **Where do the lists of verb forms come from?** The spec doesn't say. An English list is built in,
   and `--verbs FILE` adds to it.
 - **How long is "sustained"?** Three sentences, unless `--sustained N` says otherwise.
@@ -29,7 +32,8 @@
 5. A scene's tense is the one that most of its sentences are in, leaving out passages whose notes name
    a tense, unless the rest shows none. Only a sustained departure is reported: from the tense that's
    agreed, or else from the scene's.
-6. Every finding points to words that are really there, at the line and column that it gives.
+6. Every finding points to words that are really there, at the line and column that it gives. They're
+   cited without any comment that's inside them.
 7. If my scene's narration names a character twice or more, always with a capital, I get the same
    findings whether he's James, Mark or Tom. The exception is a Dawn or Brown who only ever begins
    sentences.
@@ -40,6 +44,9 @@
 10. Adding or removing a note never changes which quotation marks are reported, or the voice of any
     other line.
 11. A note changes nothing that's reported about another scene, apart from line numbers.
+12. The wording of a comment has no bearing on a scene's tense, person or findings, apart from their
+    lines and columns. The exception is wording that makes or unmakes a scene break.
+13. A chapter with no comment is reported just as it would be if comments weren't recognized.
 
 ## Other rules
 - A heading is narration, but is never checked. A scene with no prose isn't listed or numbered.
@@ -107,12 +114,21 @@
   Fewer count as first person, even when they settle a tie.
 - A slip into the first person ends after three sentences about other people.
 - A note may follow any mix of space and `>`, even an indented `>`. There may be any space between the
-  words of `any tense`, but a comment with space before its colon (`slips :`) is ordinary prose.
+  words of `any tense`, but a comment with space before its colon (`slips :`) is only a comment. So is
+  one that follows anything else in its line, even another comment. Nothing in a note's line is a
+  comment.
 - A note's line ending is narration too. The text that's cited for a quotation leaves out any note
   inside it.
 - Speech and thought are prose, so a passage that has only those isn't a mistake. A passage with no
   prose is still open, so an `end` after it isn't a second mistake.
 - A mistaken note is printed after its scene's line, even if it comes before the scene's first prose.
+- A passage is judged by itself even if its note only repeats what's agreed. So under `--tense past`,
+  two sentences in the present before `<!-- slips: past -->` and two after it aren't a sustained passage.
+- A comment's `-->` can't share the dashes of its `<!--`, so `<!-->` only begins one.
+- The text on both sides of a comment is joined just as it stands, even across lines. So
+  `go<!-- -->es` is one word, a space after a comment that begins its line is an indent, and what follows
+  a comment that began in a heading is more of that heading, to the end of its line.
+- A line is left out for a comment if the rest is any mix of space and `>`, even an indented `>`.
 - A slip cites its first eight words, and says how many more there are and where they end.
 - Columns count Unicode characters from 1. A carriage return by itself doesn't end a line. A
   byte-order mark is dropped, and a file that isn't UTF-8 is refused. The other chapters are still
