@@ -6,6 +6,7 @@ import ./drift { Settings }
 import ./italics
 import ./narration
 import ./notes { Note }
+import ./omissions
 import ./paragraphs
 import ./quotes
 import ./scenes
@@ -33,10 +34,13 @@ pub fn Scene.has_findings(self) -> Bool {
 
 // Returns the scene's text with its notes, and the voice of each character of that.
 pub fn Scene.as_written(self) -> (List<Char>, List<Voice>) {
-  claim result.0 == notes.merged(@text, @notes, c => c)
-  claim result.1 == notes.merged(@voices, @notes, _ => Voice.narration)
+  claim result.0 == omissions.merged(@text, @notes, c => c)
+  claim result.1 == omissions.merged(@voices, @notes, _ => Voice.narration)
 
-  (notes.put_back(@text, @notes, c => c), notes.put_back(@voices, @notes, _ => Voice.narration))
+  (
+    omissions.put_back(@text, @notes, c => c),
+    omissions.put_back(@voices, @notes, _ => Voice.narration),
+  )
 }
 
 spec fn cites_only_narration(telling: drift.Telling, assigned: [Voice]) -> Bool {
@@ -89,8 +93,9 @@ pub proof fn speech_and_thought_are_ignored(
 pub fn scene(lines: [Str], settings: Settings) -> Scene {
   // No character is lost, and each has one voice.
   claim result.text == notes.without(lines).flat_map(line => line.char_list())
-  claim result.notes == notes.find(lines) and notes.are_in_order(result.notes, result.text.size)
-  claim notes.merged(result.text, result.notes, c => c) == lines.flat_map(line => line.char_list())
+  claim result.notes == notes.find(lines) and omissions.are_in_order(result.notes, result.text.size)
+  claim omissions.merged(result.text, result.notes, c => c)
+    == lines.flat_map(line => line.char_list())
   claim result.voices.size == result.text.size
 
   // All the prose is checked, apart from a heading, notes and the markers of block quotes.

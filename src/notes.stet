@@ -1,6 +1,7 @@
 // Finds the notes by which a writer marks a deliberate change, such as <!-- slips: present -->.
 // A scene is read without its notes' lines, so each note keeps where it was taken from.
 import unicode
+import ./omissions { Omission, are_in_order, merged }
 import ./person { Person }
 import ./tense { Tense }
 
@@ -17,6 +18,11 @@ pub data Note {
   line: Size,        // which of the scene's lines it is, from 0
   text: List<Char>,  // that whole line, with its ending
   terms: Terms?,     // none if it can't be read
+}
+
+pub Note is Omission {
+  fn position(self) -> Size { @at }
+  fn chars(self) -> [Char] { @text }
 }
 
 // The text from a readable note to the next, or to the end of its scene. It's a passage if it has
@@ -79,22 +85,6 @@ fn terms_of(line: Str) -> Terms? {
 
 pub fn without(lines: [Str]) -> List<Str> { lines.filter(line => not is_note(line)) }
 
-// Whether the notes are in order, in a text of this size.
-pub spec fn are_in_order(found: [Note], size: Int) -> Bool {
-  every j in 0..found.size {
-    found[j].at <= size and every i in 0..j { found[i].at <= found[j].at }
-  }
-}
-
-// Returns the items with one more for each character of each note, where that was taken from.
-pub spec fn merged<T: Exact>(items: [T], found: [Note], item_for: fn(Char) -> T) -> [T] {
-  last = found.last() else return items
-  if last.at > items.size { return items }
-  merged(items[..last.at], found[..found.size - 1], item_for)
-    + last.text.map(item_for)
-    + items[last.at..]
-}
-
 // Each line comes with its line ending.
 pub fn find(lines: [Str]) -> List<Note> {
   spec text = without(lines).flat_map(line => line.char_list())
@@ -122,25 +112,6 @@ pub fn find(lines: [Str]) -> List<Note> {
   }
 
   found
-}
-
-// `items` has one for each character of a scene without its notes. Returns one for each character
-// of the scene as it was written.
-pub fn put_back<T: Copy>(items: [T], found: [Note], item_for: fn(Char) -> T) -> List<T> {
-  claim result == merged(items, found, item_for)
-
-  var whole = List<T>(), from = 0
-  for done, note in found {
-    invariant from <= items.size and whole == merged(items[..from], found[..done], item_for)
-    invariant from == (found[..done].last()?.at else 0)
-
-    whole.extend(items[from..note.at])
-    whole += note.text.map(item_for)
-    from = note.at
-  }
-
-  whole.extend(items[from..])
-  whole
 }
 
 pub fn sections(found: [Note]) -> List<Section> {

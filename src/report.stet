@@ -5,6 +5,7 @@ import ./block_quotes
 import ./check { Placed }
 import ./drift { Slip, Telling }
 import ./notes { Note }
+import ./omissions
 import ./spans { Span }
 import ./voices
 
@@ -59,7 +60,7 @@ fn Locator.place(self, at: Size) -> Text {
 // A place is the line that's reached by counting line endings and notes, and the column counted
 // from the last line ending.
 pub proof fn places_are_right(first_line: Size, text: [Char], left_out: [Note], at: Size) {
-  require at < text.size and notes.are_in_order(left_out, text.size)
+  require at < text.size and omissions.are_in_order(left_out, text.size)
 
   spec before = text[..at]
   spec line = first_line + 1 + before.count(c => c == '\n') + left_out.count(note => note.at <= at)
