@@ -2,11 +2,12 @@
 part proofs/check
 
 import ./block_quotes
+import ./comments { Comment }
 import ./drift { Settings }
 import ./italics
 import ./narration
 import ./notes { Note }
-import ./omissions
+import ./omissions { merged }
 import ./paragraphs
 import ./quotes
 import ./scenes
@@ -14,10 +15,11 @@ import ./spans { Span }
 import ./voices { Voice }
 
 // All that's found in one scene. Positions count characters from the start of its text, which
-// leaves out the lines that are notes.
+// leaves out the lines that are notes, and then the comments.
 pub data Scene {
   text: List<Char>,
-  notes: List<Note>,
+  notes: List<Note>,  // placed in the text as it was with its comments
+  comments: List<Comment>,
   paragraphs: List<Span>,
   voices: List<Voice>,
   faults: List<quotes.Fault>,
@@ -32,14 +34,18 @@ pub fn Scene.has_findings(self) -> Bool {
   not @faults.is_empty() or not @mistakes.is_empty() or not @telling.slips.is_empty()
 }
 
-// Returns the scene's text with its notes, and the voice of each character of that.
-pub fn Scene.as_written(self) -> (List<Char>, List<Voice>) {
-  claim result.0 == omissions.merged(@text, @notes, c => c)
-  claim result.1 == omissions.merged(@voices, @notes, _ => Voice.narration)
+pub fn Scene.with_comments(self) -> List<Char> { omissions.put_back(@text, @comments, c => c) }
 
+// Returns the scene's text with its comments and notes, and the voice of each character of that.
+pub fn Scene.as_written(self) -> (List<Char>, List<Voice>) {
+  claim result.0 == merged(merged(@text, @comments, c => c), @notes, c => c)
+  claim result.1
+    == merged(merged(@voices, @comments, _ => Voice.narration), @notes, _ => Voice.narration)
+
+  assigned = omissions.put_back(@voices, @comments, _ => Voice.narration)
   (
-    omissions.put_back(@text, @notes, c => c),
-    omissions.put_back(@voices, @notes, _ => Voice.narration),
+    omissions.put_back(@with_comments(), @notes, c => c),
+    omissions.put_back(assigned, @notes, _ => Voice.narration),
   )
 }
 
@@ -89,29 +95,39 @@ pub proof fn speech_and_thought_are_ignored(
   prove narration.only(a, assigned) == narration.only(b, assigned)
 }
 
+// Returns the notes, placed in the text without its comments.
+fn moved(found: [Note], taken: [Comment]) -> List<Note> {
+  found.map(note => Note { ..note, at: comments.position_without(taken, note.at) })
+}
+
+// Whether a line is a break is judged with its comments still in it.
+fn has_heading(lines: [Str]) -> Bool { lines.first() is some(first) and scenes.is_break(first) }
+
+fn first_line_size(text: [Char]) -> Size {
+  if text.find('\n') is some(ending) { ending + 1 } else { text.size }
+}
+
 // Each line comes with its line ending.
 pub fn scene(lines: [Str], settings: Settings) -> Scene {
   // No character is lost, and each has one voice.
-  claim result.text == notes.without(lines).flat_map(line => line.char_list())
-  claim result.notes == notes.find(lines) and omissions.are_in_order(result.notes, result.text.size)
-  claim omissions.merged(result.text, result.notes, c => c)
+  spec commented = notes.without(lines).flat_map(line => line.char_list())
+  claim (result.text, result.comments) == comments.take_out(commented)
+  claim result.notes == notes.find(lines) and omissions.are_in_order(result.notes, commented.size)
+  claim merged(merged(result.text, result.comments, c => c), result.notes, c => c)
     == lines.flat_map(line => line.char_list())
   claim result.voices.size == result.text.size
 
-  // All the prose is checked, apart from a heading, notes and the markers of block quotes.
+  // All the prose is checked, apart from a heading, notes, comments and the markers of block
+  // quotes.
   spec bare = block_quotes.unmarked(result.text)
-  spec start = if notes.without(lines).first() is some(line) and scenes.is_break(line) {
-    line.char_count()
-  } else {
-    0
-  }
-
+  spec start = if has_heading(notes.without(lines)) { first_line_size(result.text) } else { 0 }
   claim paragraphs.hold_all_prose(result.paragraphs, bare, start, result.text.size)
 
   // The voices, faults and mistakes are those of the scene's own marks, italics and notes.
   spec quoted = quotes.find(bare, result.paragraphs)
   spec italic = italics.find(result.text, result.paragraphs, quoted.speech)
-  claim result.faults == quoted.faults and result.mistakes == notes.mistakes(result.notes, bare)
+  spec among = moved(result.notes, result.comments)
+  claim result.faults == quoted.faults and result.mistakes == notes.mistakes(among, bare)
   claim every at, voice in result.voices {
     voice
       == if spans.covers(quoted.speech, at) {
@@ -123,32 +139,29 @@ pub fn scene(lines: [Str], settings: Settings) -> Scene {
       }
   }
 
-  claim result.telling
-    == telling_of(result.text, result.voices, result.paragraphs, result.notes, settings)
+  claim result.telling == telling_of(result.text, result.voices, result.paragraphs, among, settings)
   claim cites_only_narration(result.telling, result.voices)
 
   story = notes.without(lines)
-  text = story.flat_map(line => line.char_list())
+  (text, taken) = comments.take_out(story.flat_map(line => line.char_list()))
   found = notes.find(lines)
-  heading_size = if story.first() is some(first) and scenes.is_break(first) {
-    first.char_count()
-  } else {
-    0
-  }
+  placed = moved(found, taken)
+  heading_size = if has_heading(story) { first_line_size(text) } else { 0 }
 
   unmarked = block_quotes.unmarked(text)
   prose = paragraphs.find(unmarked, heading_size)
   quotations = quotes.find(unmarked, prose)
   thoughts = italics.find(text, prose, quotations.speech)
   assigned = voices.assign(text.size, quotations.speech, thoughts)
-  telling = telling_of(text, assigned, prose, found, settings)
+  telling = telling_of(text, assigned, prose, placed, settings)
   Scene {
     text,
     notes: found,
+    comments: taken,
     paragraphs: prose,
     voices: assigned,
     faults: quotations.faults,
-    mistakes: notes.mistakes(found, unmarked),
+    mistakes: notes.mistakes(placed, unmarked),
     telling,
   }
 }

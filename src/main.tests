@@ -563,3 +563,137 @@ test "a note may be inside a speech, and its passage's broken quotations are rep
     exit_code: 1,
   )
 }
+
+test "a comment isn't checked" with scenarios {
+  expect_findings(
+    """
+      Mara crossed the yard. She opened the gate.
+
+      <!-- I think this is slow. I hate it. I want "more -->
+
+      She waited.
+      """,
+    """
+      a.md:1:1: scene 1: past tense, not first person
+      """,
+    exit_code: 0,
+  )
+}
+
+test "a comment doesn't end a slip, and columns count it" with scenarios {
+  expect_findings(
+    """
+      Mara waited. <!-- It was late. --> She goes. <!-- She left. --> He runs. It falls.
+      """,
+    """
+      a.md:1:1: scene 1: present tense, not first person
+      a.md:1:40: tense: 3 sentences in the present tense, where the past was agreed
+          goes (1:40), runs (1:68), falls (1:77)
+      """,
+    exit_code: 1,
+    options: "--tense past",
+  )
+}
+
+test "a comment may span paragraphs, or be inside a quotation" with scenarios {
+  expect_findings(
+    """
+      Mara crossed the yard.
+
+      <!--
+      I wake. I get up. *I am late.
+
+      "Go, I say.
+      -->
+
+      She waited. "Is it <!-- too blunt? -->far? she asked.
+      """,
+    """
+      a.md:1:1: scene 1: past tense, not first person
+      a.md:9:13: quote: this quotation is never closed
+          "Is it far? she asked.
+      """,
+    exit_code: 1,
+  )
+}
+
+test "a comment is narration, even inside a speech" with scenarios {
+  expect_findings(
+    """
+      "Go <!-- "now"? -->home," she said.
+      """,
+    """
+      a.md:1:1: speech: ["Go ]
+      a.md:1:5: narration: [<!-- "now"? -->]
+      a.md:1:20: speech: [home,"]
+      a.md:1:26: narration: [ she said.\\n]
+      """,
+    exit_code: 0,
+    options: "--voices",
+  )
+}
+
+test "a scene with only comments isn't listed or numbered" with scenarios {
+  expect_findings(
+    """
+      <!-- This is my draft. I am not done. -->
+
+      # Chapter 1
+
+      <!-- Begin here? -->
+
+      Mara crossed the yard.
+      """,
+    """
+      a.md:7:1: scene 1: past tense, not first person
+      """,
+    exit_code: 0,
+  )
+}
+
+test "a comment can't cross a scene break" with scenarios {
+  expect_findings(
+    """
+      Mara waited.
+
+      <!-- cut
+
+      She turned. "Who is there?
+
+      ***
+
+      She left.
+
+      -->
+      """,
+    """
+      a.md:1:1: scene 1: past tense, not first person
+      a.md:5:13: quote: this quotation is never closed
+          "Who is there?
+      a.md:9:1: scene 2: past tense, not first person
+      """,
+    exit_code: 1,
+  )
+}
+
+test "a passage with only comments has no prose" with scenarios {
+  expect_findings(
+    """
+      Mara waited.
+
+      <!-- slips: present -->
+
+      <!-- The dream goes here. -->
+
+      <!-- slips: end -->
+
+      She left.
+      """,
+    """
+      a.md:1:1: scene 1: past tense, not first person
+      a.md:3:1: note: this note has no passage
+          <!-- slips: present -->
+      """,
+    exit_code: 1,
+  )
+}

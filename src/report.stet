@@ -3,6 +3,7 @@ import printf
 import unicode
 import ./block_quotes
 import ./check { Placed }
+import ./comments { Comment }
 import ./drift { Slip, Telling }
 import ./notes { Note }
 import ./omissions
@@ -16,8 +17,9 @@ const excerpt_end_words = 5
 const cited_words = 8
 
 // Turns positions in a scene into lines and columns of its chapter, which count from 1.
-// `note_starts` are where the scene's text has had a line left out.
-type Locator { first_line: Size, line_starts: List<Int>, note_starts: List<Size> }
+// `note_starts` are where the scene's text has had a line left out. Both they and `line_starts` are
+// positions in the text with its comments.
+type Locator { first_line: Size, line_starts: List<Int>, note_starts: List<Size>, taken: [Comment] }
 
 // Whether the lines start just where the text does, and after each of its line endings.
 spec fn are_line_starts(starts: [Int], text: [Char]) -> Bool {
@@ -36,9 +38,10 @@ spec fn are_line_starts(starts: [Int], text: [Char]) -> Bool {
     }
 }
 
-fn Locator.new(first_line: Size, text: [Char], left_out: [Note]) -> Locator {
+// `text` still has the comments that were `taken`.
+fn Locator.new(first_line: Size, text: [Char], left_out: [Note], taken: [Comment]) -> Locator {
   claim result.first_line == first_line and result.note_starts == left_out.map(note => note.at)
-  claim are_line_starts(result.line_starts, text)
+  claim are_line_starts(result.line_starts, text) and result.taken == taken
 
   var line_starts: List<Int> = [0]
   for at, c in text {
@@ -48,10 +51,11 @@ fn Locator.new(first_line: Size, text: [Char], left_out: [Note]) -> Locator {
     if c == '\n' { line_starts.push(at + 1) }
   }
 
-  Locator { first_line, line_starts, note_starts: left_out.map(note => note.at) }
+  Locator { first_line, line_starts, note_starts: left_out.map(note => note.at), taken }
 }
 
-fn Locator.place(self, at: Size) -> Text {
+fn Locator.place(self, position: Size) -> Text {
+  at = comments.position_with(@taken, position)
   line = @line_starts.partition_point(start => start <= at)
   note_count = @note_starts.partition_point(start => start <= at)
   "{@first_line + line + note_count}:{at - @line_starts[line - 1] + 1}"
@@ -59,13 +63,22 @@ fn Locator.place(self, at: Size) -> Text {
 
 // A place is the line that's reached by counting line endings and notes, and the column counted
 // from the last line ending.
-pub proof fn places_are_right(first_line: Size, text: [Char], left_out: [Note], at: Size) {
+pub proof fn places_are_right(
+  first_line: Size,
+  text: [Char],
+  left_out: [Note],
+  taken: [Comment],
+  position: Size,
+) {
+  spec at = comments.position_with(taken, position)
+
   require at < text.size and omissions.are_in_order(left_out, text.size)
 
   spec before = text[..at]
   spec line = first_line + 1 + before.count(c => c == '\n') + left_out.count(note => note.at <= at)
   spec column = at - (before.find_last_where(c => c == '\n') else -1)
-  claim if Locator(first_line, text, left_out) returns locator and locator.place(at) returns place {
+  claim if Locator(first_line, text, left_out, taken) returns locator
+      and locator.place(position) returns place {
     place.bytes == signed_decimal(line) + [':'] + signed_decimal(column)
   }
 
@@ -177,7 +190,7 @@ fn scene_findings(scene: check.Scene, locator: Locator) -> List<Finding> {
 // Lists a scene, if it has any prose, and then what's wrong in it.
 fn scene_report(name: Str, placed: Placed, number: Int) -> Text {
   scene = placed.scene
-  locator = Locator(placed.lines.from, scene.text, scene.notes)
+  locator = Locator(placed.lines.from, scene.with_comments(), scene.notes, scene.comments)
   var output = ""
   if scene.paragraphs.first() is some(opening) {
     start = block_quotes.marked_start(scene.text, opening.from)
@@ -233,7 +246,7 @@ pub fn separation(name: Str, chapter: [Placed]) -> Text {
   var output = ""
   for placed in chapter {
     (text, assigned) = placed.scene.as_written()
-    locator = Locator(placed.lines.from, text, left_out: [])
+    locator = Locator(placed.lines.from, text, left_out: [], taken: [])
     for passage in voices.passages(assigned) {
       span = passage.span
       shown = escaped(text[span.from..span.to])

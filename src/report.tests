@@ -237,3 +237,45 @@ test "the passages that are listed make up the chapter, and each is at its line 
 
   expect rest.is_empty()
 }
+
+test "lines and columns count comments, and what's cited leaves them out" {
+  chapter = "<!-- Zoë --> It was. It was. <!-- a\n\nb --> It i<!-- -->s. <!---->\"Go<!-- \" -->."
+  expect strict_findings(chapter).lines() == [
+    "a:1:14: scene 1: past tense, person unknown",
+    "a:3:10: tense: 1 sentence in the present tense, in a scene told in the past",
+    "    is (3:10)",
+    "a:3:29: quote: this quotation is never closed",
+    "    \"Go.",
+  ]
+}
+
+test "a note inside a comment still works, and doesn't end the comment" {
+  chapter = "It was. <!-- cut\n<!-- slips: present -->\n<!-- slips: so -->\n\"I am. --> It was."
+  expect strict_findings(chapter).lines() == [
+    "a:1:1: scene 1: past tense, person unknown",
+    "a:3:1: note: this note can't be read",
+    "    <!-- slips: so -->",
+    "a:4:15: tense: 1 sentence in the past tense, where the present was agreed",
+    "    was (4:15)",
+  ]
+}
+
+test "only a line that begins with a note has one, and a note's line has no comment" {
+  expect strict_findings("It was. <!-- slips: so -->\n<!-- a --><!-- slips: so -->").lines().size
+    == 1
+  expect strict_findings("<!-- slips: past --> <!-- a\nIt was. -->").lines() == [
+    "a:2:1: scene 1: past tense, person unknown",
+    "a:1:1: note: this note can't be read",
+    "    <!-- slips: past --> <!-- a",
+  ]
+}
+
+test "a heading may have a comment, even one that runs on" {
+  comment = each("<!-- \"I\" -->\n\n", "<!-- \"I am.\nI go. --> \"Two\n")
+  expect strict_findings("# One {comment}It was.") == "a:3:1: scene 1: past tense, person unknown\n"
+}
+
+test "taking out a comment makes no break" {
+  expect strict_findings("Chapter 2 <!-- rename -->\nIt was.\n--- <!-- Cut? -->\nIt was.")
+    == "a:1:1: scene 1: past tense, person unknown\n"
+}
