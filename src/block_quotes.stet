@@ -11,6 +11,9 @@ spec fn is_in_margin(text: [Char], at: Int) -> Bool {
   }
 }
 
+// Whether the text is any mix of space and >, as may be beside a note or a comment in its own line.
+pub fn is_space_and_markers(text: [Char]) -> Bool { text.all(c => c.is_space() or c == '>') }
+
 // Returns where the markers end, in the line that begins at `start`.
 fn markers_end(text: [Char], start: Size) -> Size {
   claim result == start or (start < result <= text.size and text[start] == '>')

@@ -26,3 +26,15 @@ test "positions move past the comments before them" {
   expect [0, 1, 2].map(at => position_with(taken, at)) == [0, 16, 17]
   expect [0, 1, 5, 9, 16, 17, 18].map(at => position_without(taken, at)) == [0, 1, 1, 1, 1, 2, 3]
 }
+
+test "a line goes with its comments if the rest is only space and markers" {
+  line =
+    each("", " \t", "> > ", "  >") + each("<!-- a -->", "<!--\n\na --> > <!---->") + each("", " ")
+  ending = each("\n", "\r\n")
+  expect parted("{line}{ending}\nb\n{line}{ending}{line}")
+    == ("\nb\n", [line + ending, line + ending, line])
+}
+
+test "a line stays if it has anything else, on any side of its comments" {
+  expect parted("a <!--\n-->\n<!--\n--> b\n<!---->c<!---->\n").0 == "a \n b\nc\n"
+}

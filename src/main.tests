@@ -697,3 +697,25 @@ test "a passage with only comments has no prose" with scenarios {
     exit_code: 1,
   )
 }
+
+test "a comment on a line of its own doesn't part a speech in a block quote" with scenarios {
+  expect_findings(
+    """
+      Mara read the letter.
+
+      > "I am at the mill, and
+      > <!-- Which mill? -->
+      > I am cold.
+
+      <!-- Cut the rest? -->
+
+      > "Come soon."
+
+      She folded it.
+      """,
+    """
+      a.md:1:1: scene 1: past tense, not first person
+      """,
+    exit_code: 0,
+  )
+}

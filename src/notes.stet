@@ -1,6 +1,7 @@
 // Finds the notes by which a writer marks a deliberate change, such as <!-- slips: present -->.
 // A scene is read without its notes' lines, so each note keeps where it was taken from.
 import unicode
+import ./block_quotes
 import ./omissions { Omission, are_in_order, merged }
 import ./person { Person }
 import ./tense { Tense }
@@ -39,7 +40,7 @@ pub data Mistake { note: Note, problem: Problem }
 // Returns what follows "slips:", in lower case, if the line is a note.
 fn body(line: Str) -> Text? {
   (margin, some(comment)) = line.cut('<') else return none
-  if not comment.starts_with("!--") or not margin.char_list().all(c => c.is_space() or c == '>') {
+  if not comment.starts_with("!--") or not block_quotes.is_space_and_markers(margin.char_list()) {
     return none
   }
 

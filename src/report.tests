@@ -279,3 +279,12 @@ test "taking out a comment makes no break" {
   expect strict_findings("Chapter 2 <!-- rename -->\nIt was.\n--- <!-- Cut? -->\nIt was.")
     == "a:1:1: scene 1: past tense, person unknown\n"
 }
+
+test "a line that's left out for a comment is narration, even inside a speech" {
+  expect separation("a", checked("> \"Go,\n> <!-- a\n> b --> \n> now.\"")).lines() == [
+    "a:1:1: narration: [> ]",
+    `a:1:3: speech: ["Go,\n]`,
+    `a:2:1: narration: [> <!-- a\n> b --> \n]`,
+    `a:4:1: speech: [> now."]`,
+  ]
+}
