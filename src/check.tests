@@ -404,3 +404,17 @@ test "a note isn't checked, and its words don't count for or against a name" {
   found = strictly_checked("Mark ran.\n<!-- slips: I am on the mark. Gulls -->\nMark hid.")
   expect found.telling == drift.Telling { tense: :past, is_first_person: false, slips: [] }
 }
+
+test "a note changes no other line's voices, even inside a comment" (
+  scraps: List<(List<u8>, Bool)>,
+  picks: List<(u8, u8)>,
+) {
+  plain = scraps.map(((text, opens)) => jumble(text) + if opens { "<!--" } else { "-->" }).join("")
+  expect voiced_lines(with_notes(plain, picks)).filter(line => not notes.is_note(line.0))
+    == voiced_lines(plain)
+}
+
+test "a comment's words don't count for or against a name" {
+  found = strictly_checked("Mark ran.  Mark hid. Gulls go. <!-- Off the mark. Gulls? -->")
+  expect found.telling == strictly_checked("Mark ran.  Mark hid. Gulls go.").telling
+}

@@ -1,3 +1,5 @@
+import unicode
+
 // Returns the text that's left, and each comment.
 fn parted(text: Str) -> (Text, List<Text>) {
   (left, taken) = take_out(text.char_list())
@@ -37,4 +39,61 @@ test "a line goes with its comments if the rest is only space and markers" {
 
 test "a line stays if it has anything else, on any side of its comments" {
   expect parted("a <!--\n-->\n<!--\n--> b\n<!---->c<!---->\n").0 == "a \n b\nc\n"
+}
+
+const scraps: List<Str> = [
+  "<!--",
+  "-->",
+  "<!-- a -->",
+  "<!",
+  "-",
+  ">",
+  "> ",
+  " ",
+  "\u{a0}",
+  "\n",
+  "\n",
+  "\r\n",
+  "é",
+]
+
+// Reads a character at a time, and returns whether each is left out.
+fn model_left_out(text: Str) -> List<Bool> {
+  var left_out = List<Bool>(), rest = text, line_start = 0, line = ""
+  while not rest.is_empty() {
+    if rest.strip_prefix("<!--") is some(inside)
+        and inside.cut_text("-->") is (wording, some(after)) {
+      left_out += List.filled(wording.char_count() + 7, true)
+      rest = after
+    } else {
+      next = rest.first_chars(1)
+      left_out.push(false)
+      line.add(next)
+      rest = rest[next.size..]
+    }
+
+    if line.ends_with("\n") or rest.is_empty() {
+      if left_out[line_start..].has(true) and unicode.trim(line.replace(">", "")).is_empty() {
+        left_out[line_start..].fill(true)
+      }
+
+      line_start = left_out.size
+      line.clear()
+    }
+  }
+
+  left_out
+}
+
+test "what's taken out matches a plain model, and positions follow it" (picks: List<u8>) {
+  written = picks.map(pick => scraps[pick % scraps.size]).join("")
+  (text, left_out) = (written.char_list(), model_left_out(written))
+  kept = List.filled_by(text.size, at => at).filter(at => not left_out[at])
+  (left, taken) = take_out(text)
+  expect left == kept.map(at => text[at])
+  expect omissions.put_back(left, taken, c => c) == text
+  for at, was_at in kept { expect position_with(taken, at) == was_at }
+  for at in 0..=text.size {
+    expect position_without(taken, at) == kept.count(it => it < at)
+  }
 }

@@ -1,4 +1,5 @@
 import ./helpers { jumble, usual_settings, with_notes }
+import ./scenes
 import ./stories { Plan }
 
 fn checked(chapter: Str) -> List<Placed> {
@@ -222,8 +223,9 @@ test "the passages that are listed make up the chapter, and each is at its line 
   plans: Plans,
   scraps: List<u8>,
   picks: List<(u8, u8)>,
+  remarks: List<Remark>,
 ) {
-  chapter = drawn_chapter(plans, scraps, picks, "\n")
+  (chapter, _) = with_remarks(drawn_chapter(plans, scraps, picks, "\n"), remarks)
   var rest = chapter[..]
   for entry in separation("a", checked(chapter)).lines() {
     (place, listed) = split_entry(entry)
@@ -287,4 +289,63 @@ test "a line that's left out for a comment is narration, even inside a speech" {
     `a:2:1: narration: [> <!-- a\n> b --> \n]`,
     `a:4:1: speech: [> now."]`,
   ]
+}
+
+// A comment, and where it goes: inside a line, or before it with a line of its own.
+data Remark { line: u8, column: u8, has_own_line: Bool, wording: List<u8> }
+
+// No line of it is a scene break.
+fn Remark.written(self) -> Text { "<!--{jumble(@wording).replace("\n", "\nso")}-->" }
+
+// Returns the chapter with the remarks, and the new LINE:COLUMN for each of its old ones.
+fn with_remarks(chapter: Str, remarks: [Remark]) -> (Text, Map<Text, Text>) {
+  lines = chapter.split_inclusive('\n')
+  var text = "", places = Map<Text, Text>(), new_line = 1, new_column = 1
+  for index, line in lines {
+    // A comment would change what any other line is, or take it away.
+    is_prose = not notes.is_note(line)
+      and not scenes.is_break(line)
+      and not block_quotes.is_space_and_markers(line.char_list())
+    here = remarks.filter(remark => remark.line % lines.size == index)
+    chars = line.char_list()
+    for column, c in chars {
+      above = here.filter(it => it.has_own_line and column == 0).map(it => "> {it.written()} \n")
+      inside = here
+        .filter(it => not it.has_own_line and is_prose and it.column % chars.size == column)
+        .map(it => it.written())
+      for added in "{(above + inside).join("")}{c}".chars {
+        places["{index + 1}:{column + 1}"] = "{new_line}:{new_column}"
+        text.push_char(added)
+        new_column += 1
+        if added == '\n' {
+          new_line += 1
+          new_column = 1
+        }
+      }
+    }
+  }
+
+  (text, places)
+}
+
+// Gives every LINE:COLUMN in a report its new place.
+fn relocated(report: Str, places: Map<Text, Text>) -> Text {
+  runs = report.bytes.chunks_by(byte => byte.is_digit() or byte == ':').map(run => run.utf8_lossy())
+  runs
+    .map(run => {
+      place = run.trim_chars(":")
+      if places.get(place) is some(moved_to) { run.replace(place, moved_to) } else { run }
+    })
+    .join("")
+}
+
+test "whatever comments say, and wherever they are, they only move a chapter's findings" (
+  plans: Plans,
+  scraps: List<u8>,
+  picks: List<(u8, u8)>,
+  remarks: List<Remark>,
+) {
+  chapter = drawn_chapter(plans, scraps, picks, each("\n", "\r\n"))
+  (commented, places) = with_remarks(chapter, remarks)
+  expect strict_findings(commented) == relocated(strict_findings(chapter), places)
 }
