@@ -121,6 +121,31 @@ def check_many_notes():
     assert run("> " * count + "<!-- slips: " + "past, " * count + "-->")[0] == 1
 
 
+def check_many_comments():
+    count = 200_000
+    code, findings = run("She ran. <!-- I am\n-->" * count + '"Go.')
+    assert code == 1 and f"-:{count + 1}:4: quote: " in findings
+
+    code, findings = run("It <!-- was -->is. " * count, "--tense", "past")
+    assert code == 1 and findings.endswith(f" more up to 1:{19 * count - 3}\n")
+
+    for unit in [
+        '<!-- "I am -->',
+        '> <!-- "I am -->\n',
+        '<!--\n\n"I am\n\n--> ',
+        "<!-- so\n<!-- slips: any tense -->\n-->So.\n",
+        "<!-- ",
+        "<!-- \n",
+        "<!-",
+        "-->",
+    ]:
+        chapter = "She ran.\n" + unit * count
+        assert run(chapter) == (0, "-:1:1: scene 1: past tense, not first person\n"), unit
+        assert run(chapter, "--voices")[1].count("<!--") == chapter.count("<!--"), unit
+
+    assert run("<!--" + EXAMPLE.replace("#", "").replace("*", "") * 5000 + "-->") == (0, "")
+
+
 def check_closed_pipe():
     pipe = subprocess.PIPE
     child = subprocess.Popen([os.environ["PROGRAM"], "-"], stdin=pipe, stdout=pipe, stderr=pipe)
@@ -134,4 +159,5 @@ def check_closed_pipe():
 check_book()
 check_repetitive_text()
 check_many_notes()
+check_many_comments()
 check_closed_pipe()
