@@ -34,7 +34,17 @@ pub fn Scene.has_findings(self) -> Bool {
   not @faults.is_empty() or not @mistakes.is_empty() or not @telling.slips.is_empty()
 }
 
-pub fn Scene.with_comments(self) -> List<Char> { omissions.put_back(@text, @comments, c => c) }
+pub fn Scene.with_comments(self) -> List<Char> {
+  claim result == merged(@text, @comments, c => c)
+
+  omissions.put_back(@text, @comments, c => c)
+}
+
+fn Scene.voices_with_comments(self) -> List<Voice> {
+  claim result == merged(@voices, @comments, _ => Voice.narration)
+
+  omissions.put_back(@voices, @comments, _ => Voice.narration)
+}
 
 // Returns the scene's text with its comments and notes, and the voice of each character of that.
 pub fn Scene.as_written(self) -> (List<Char>, List<Voice>) {
@@ -42,10 +52,9 @@ pub fn Scene.as_written(self) -> (List<Char>, List<Voice>) {
   claim result.1
     == merged(merged(@voices, @comments, _ => Voice.narration), @notes, _ => Voice.narration)
 
-  assigned = omissions.put_back(@voices, @comments, _ => Voice.narration)
   (
     omissions.put_back(@with_comments(), @notes, c => c),
-    omissions.put_back(assigned, @notes, _ => Voice.narration),
+    omissions.put_back(@voices_with_comments(), @notes, _ => Voice.narration),
   )
 }
 
@@ -100,6 +109,14 @@ fn moved(found: [Note], taken: [Comment]) -> List<Note> {
   found.map(note => Note { ..note, at: comments.position_without(taken, note.at) })
 }
 
+proof fn moved_notes_are_in_order(text: [Char], left: [Char], taken: [Comment], found: [Note]) {
+  require comments.is_parted(text, left, taken) and omissions.are_in_order(found, text.size)
+
+  claim if moved(found, taken) returns placed { omissions.are_in_order(placed, left.size) }
+
+  comments.positions_stay_in_order(text, left, taken)
+}
+
 // Whether a line is a break is judged with its comments still in it.
 fn has_heading(lines: [Str]) -> Bool { lines.first() is some(first) and scenes.is_break(first) }
 
@@ -127,6 +144,7 @@ pub fn scene(lines: [Str], settings: Settings) -> Scene {
   spec quoted = quotes.find(bare, result.paragraphs)
   spec italic = italics.find(result.text, result.paragraphs, quoted.speech)
   spec among = moved(result.notes, result.comments)
+  claim omissions.are_in_order(among, result.text.size)
   claim result.faults == quoted.faults and result.mistakes == notes.mistakes(among, bare)
   claim every at, voice in result.voices {
     voice
@@ -146,6 +164,7 @@ pub fn scene(lines: [Str], settings: Settings) -> Scene {
   (text, taken) = comments.take_out(story.flat_map(line => line.char_list()))
   found = notes.find(lines)
   placed = moved(found, taken)
+  proof moved_notes_are_in_order(commented, text, taken, found)
   heading_size = if has_heading(story) { first_line_size(text) } else { 0 }
 
   unmarked = block_quotes.unmarked(text)
@@ -175,6 +194,36 @@ pub proof fn notes_change_no_voice_or_fault(a: [Str], b: [Str], settings: Settin
       and before.paragraphs == after.paragraphs
       and before.voices == after.voices
       and before.faults == after.faults
+  }
+}
+
+// If no <!-- has a --> after it, the scene is read with just its notes left out.
+pub proof fn no_comment_changes_nothing(lines: [Str], settings: Settings) {
+  spec text = notes.without(lines).flat_map(line => line.char_list())
+
+  require every at in 0..text.size { not comments.could_begin(text, at) }
+
+  claim if scene(lines, settings) returns found {
+    found.text == text
+      and found.comments.is_empty()
+      and moved(found.notes, found.comments) == found.notes
+  }
+}
+
+// Two scenes that differ only in the comments that were taken out have the same findings.
+pub proof fn comments_are_ignored(a: [Str], b: [Str], settings: Settings) {
+  require has_heading(notes.without(a)) == has_heading(notes.without(b))
+
+  claim if scene(a, settings) returns one
+      and scene(b, settings) returns other
+      and one.text == other.text {
+    one.paragraphs == other.paragraphs
+      and one.voices == other.voices
+      and one.faults == other.faults
+      and if notes.sections(moved(one.notes, one.comments))
+          == notes.sections(moved(other.notes, other.comments)) {
+            one.telling == other.telling
+          }
   }
 }
 

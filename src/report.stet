@@ -62,16 +62,17 @@ fn Locator.place(self, position: Size) -> Text {
 }
 
 // A place is the line that's reached by counting line endings and notes, and the column counted
-// from the last line ending.
+// from the last line ending. `at` is where the position is once the comments are put back.
 pub proof fn places_are_right(
   first_line: Size,
   text: [Char],
   left_out: [Note],
   taken: [Comment],
   position: Size,
+  at: Size,
 ) {
-  spec at = comments.position_with(taken, position)
-
+  require comments.position_with(taken, position) returns _
+  require comments.position_with(taken, position) == at
   require at < text.size and omissions.are_in_order(left_out, text.size)
 
   spec before = text[..at]
