@@ -63,10 +63,6 @@ fn is_emptied(text: [Char], line: Span, inside: [Span]) -> Bool {
 
   var from = line.from
   for comment in inside {
-    invariant every at in line.from..from {
-      spans.covers(inside, at) or text[at].is_space() or text[at] == '>'
-    }
-
     if not block_quotes.is_space_and_markers(text[from..comment.from]) { return false }
     from = comment.to
   }
@@ -127,12 +123,10 @@ pub fn take_out(text: [Char]) -> (List<Char>, List<Comment>) {
   }
 
   var left = List<Char>(), taken = List<Comment>(), from = 0
-  for done, span in with_emptied_lines(text, find(text)) {
+  for span in with_emptied_lines(text, find(text)) {
+    // The text so far is parted, and ends with the last comment.
     invariant from <= text.size and is_parted(text[..from], left, taken)
     invariant from == (taken.last()?.end() else 0) and left.size == (taken.last()?.at else 0)
-    invariant taken.size == done and every i in 0..done {
-      taken[i].from == left_out[i].from and taken[i].end() == left_out[i].to
-    }
 
     left.extend(text[from..span.from])
     taken.push(Comment { at: left.size, from: span.from, text: copy text[span.from..span.to] })
@@ -165,7 +159,6 @@ pub proof fn positions_are_right(text: [Char], left: [Char], taken: [Comment], a
   }
 
   spec count = taken.partition_point(comment => comment.at <= at)
-  prove taken == taken[..count] + taken[count..]
   prove taken.filter(comment => comment.at <= at) == taken[..count]
   sizes_add_up(taken[..count])
   is_past_comments(left, taken, count, at)
