@@ -88,6 +88,31 @@ these parts don't matter.
   "can't be read", and begins and ends nothing. One whose passage has no prose, or an `end` with no
   passage open, "has no passage".
 
+## Leaving comments
+
+A comment begins at `<!--` and ends at the next `-->`. It may be anywhere in a line, even inside a speech
+or italics, and may run over several lines and paragraphs. The chapter is read as if it weren't there.
+
+    $ cat comments.md
+    Mara crossed the yard.
+
+    <!-- I think this is slow. I hate it. I want "more -->
+
+    She waited. "Is it <!-- too blunt? -->far? she asked.
+    $ slips comments.md
+    comments.md:1:1: scene 1: past tense, not first person
+    comments.md:5:13: quote: this quotation is never closed
+        "Is it far? she asked.
+
+- **A comment can't cross a scene break.** Breaks are found first, with the comments still in. A `<!--`
+  that isn't closed in its own scene is ordinary text, and isn't reported.
+- **A line** that's left with only space or block-quote markers is left out too. So a scene with only
+  comments isn't listed or numbered, and a passage with only comments has no prose.
+- **Lines and columns** still count comments, but the text that's cited leaves them out.
+- **With `--voices`,** a comment is narration, even inside a speech, and so is a line that's left out
+  for it.
+- **A `slips:` note** isn't a comment. It works even between a comment's ends, and doesn't end it.
+
 ## How it reads a chapter
 
 - **A scene** ends with its file, or at a heading (`# Title`, `Chapter 3`, `Epilogue: Home`) or a row
@@ -133,6 +158,7 @@ Each of these looks just like something else.
 | `He took 'is hat,' she said.` | The forgotten mark is missed, since 'is could open the quotation. | `’is` |
 | Narration that begins with `'Twas`, just before a paragraph that opens with single-marked dialogue | It's taken for speech, and goes unchecked to the end of its paragraph. | `’Twas` |
 | A line of prose that looks like a heading, such as `Chapter 3. It was the worst.`, or one that a forgotten mark leaves so, such as `Part Two: home," she read.` or `Part Two Is Over."` | It ends the scene and isn't checked, so later scenes may be renumbered. | Begin the line with another word. |
+| A comment in a break's line, such as `*** <!-- Cut? -->` or `Chapter 2 <!-- rename -->` | The line is prose, and the scene goes on. | Give the comment a line of its own. |
 | "Lightning flashed. Glass broke." | Such things are taken for people, so a long run can take a scene out of the first person. | "The lightning flashed." |
 | "Henry I" or "their mine" | It counts as the narrator. | "Henry the First", "the mine" |
 | A Dawn or Brown who only ever begins sentences | The name isn't taken for a person's. | Use it once inside a sentence of that scene's narration. |
@@ -143,8 +169,9 @@ The proofs hold for any chapter whose check finishes. Each item ends with where 
 
 - **Voices.** Every line is in exactly one scene, and every character of a scene is in exactly one
   passage of speech, thought or narration. All of a scene's text is in its paragraphs, apart from its
-  heading, notes, white space and any `>` in the margin of a block quote. *Only tested:* which lines
-  are scene breaks, where paragraphs begin, and that a block quote doesn't change how marks are read.
+  heading, notes, comments, white space and any `>` that's in the margin of a block quote or left out
+  with a comment. *Only tested:* which lines are scene breaks, where paragraphs begin, and that a block
+  quote doesn't change how marks are read.
 - **Speech.** Every double mark in a paragraph is found, and an apostrophe between two of the letters
   A to Z never is. A double mark between a space and such a letter opens, unless it curls the wrong
   way, and what follows is speech as far as the next possible mark or the end of the paragraph. Each
@@ -160,9 +187,9 @@ The proofs hold for any chapter whose check finishes. Each item ends with where 
   or continues one. *Only tested:* `<i>`, `<em>` and `***`, that bold isn't thought, which marker
   ends a thought, and that italics which open in a speech end with it.
 - **Speech and thought are ignored.** Every word that's cited for a slip is narration. Once a scene's
-  voices, paragraphs and notes are found, what's said or thought has no bearing on its tense, its person
-  or its slips. *Only tested:* that it doesn't change the voices or the paragraphs either. NOTES.md has
-  the cases where it can.
+  voices, paragraphs, notes and comments are found, what's said or thought has no bearing on its tense,
+  its person or its slips. *Only tested:* that it doesn't change the voices or the paragraphs either.
+  NOTES.md has the cases where it can.
 - **Tense.** A passage whose note names a tense is judged by itself, and the rest of its scene
   together. A scene's tense is that of most sentences in the rest, or of the first that has one in a
   tie. If none has, all its sentences count. Each part is held to its note, or else to `--tense`, or
@@ -179,6 +206,13 @@ The proofs hold for any chapter whose check finishes. Each item ends with where 
   or broken marks, and no other line's voice. A sentence is under the last readable note before its
   first word. *Only tested:* which lines are notes, that none is a scene break, what each one holds,
   and which are mistaken.
+- **Comments.** Outside a scene's notes, each `<!--` that has a `-->` after it is in a comment, and each
+  comment runs from a `<!--` to the next `-->`. All of them are left out and are narration, and nothing
+  goes with them but space and `>`. A scene with no comment has only its notes left out. If two scenes
+  have the same text once that's done, and both or neither has a heading, they have the same voices and
+  broken marks. If their notes are also the same and at the same places in it, so are their tense,
+  person and slips. *Only tested:* which lines go with their comments, that rewording a comment leaves
+  the same text and places, and that a chapter with none gets the same report as it always did.
 - **Names.** The count behind the rule for James and Mark is exact: it picks out just the words that a
   scene's narration has twice or more, always with a capital. *Only tested:* finding the words,
   recognizing a possessive, treating such a word as a name, and that he then gives Tom's findings.
@@ -187,9 +221,9 @@ The proofs hold for any chapter whose check finishes. Each item ends with where 
   takes only the scene's number and first line from the rest of the chapter. *Only tested:* that those
   two change nothing but the numbers that are printed.
 - **Places.** Each broken quotation is placed at a real mark, and each slip has a word to cite for
-  every sentence that it counts. A line and column are counted correctly from the line endings and
-  notes in their scene. *Only tested:* a mistaken note's place, that each finding is printed with its
-  own place and words, which tests look up in the chapter, and the wording of the report.
+  every sentence that it counts. A line and column are counted correctly from the line endings, notes
+  and comments in their scene. *Only tested:* a mistaken note's place, that each finding is printed with
+  its own place and words, which tests look up in the chapter, and the wording of the report.
 
 Also only tested: reading the options and files, the exit codes, and that no text crashes the program
 or makes it slow. The tests use examples, stories drawn a word at a time, and a book of 700,000

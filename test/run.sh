@@ -39,6 +39,19 @@ code=0
 diff expected out
 [ "$code" = 1 ]
 
+# Comments aren't checked or cited.
+cp "$(dirname "$0")/../examples/comments.md" .
+cat > expected <<'END'
+comments.md:1:1: scene 1: past tense, not first person
+comments.md:5:13: quote: this quotation is never closed
+    "Is it far? she asked.
+END
+
+code=0
+"$PROGRAM" comments.md > out || code=$?
+diff expected out
+[ "$code" = 1 ]
+
 # A report that can't be written is trouble, whatever it would have said.
 if [ -w /dev/full ]; then
   code=0
