@@ -121,6 +121,9 @@ proof fn moved_notes_are_in_order(text: [Char], left: [Char], taken: [Comment], 
 fn has_heading(lines: [Str]) -> Bool { lines.first() is some(first) and scenes.is_break(first) }
 
 fn first_line_size(text: [Char]) -> Size {
+  claim result == text.size or text.get(result - 1) == '\n'
+  claim every at in 0..result - 1 { text.get(at) is some(c) and c != '\n' }
+
   if text.find('\n') is some(ending) { ending + 1 } else { text.size }
 }
 
@@ -191,6 +194,7 @@ pub proof fn notes_change_no_voice_or_fault(a: [Str], b: [Str], settings: Settin
 
   claim if scene(a, settings) returns before and scene(b, settings) returns after {
     before.text == after.text
+      and before.comments == after.comments
       and before.paragraphs == after.paragraphs
       and before.voices == after.voices
       and before.faults == after.faults
@@ -210,7 +214,8 @@ pub proof fn no_comment_changes_nothing(lines: [Str], settings: Settings) {
   }
 }
 
-// Two scenes that differ only in the comments that were taken out have the same findings.
+// Once comments are taken out, what they said has no bearing on a scene's voices, faults or
+// telling.
 pub proof fn comments_are_ignored(a: [Str], b: [Str], settings: Settings) {
   require has_heading(notes.without(a)) == has_heading(notes.without(b))
 

@@ -134,7 +134,7 @@ pub proof fn sections_are_right(found: [Note], size: Size, at: Size) {
   }
 }
 
-// `prose` is the scene's text without its notes or the markers of its block quotes.
+// `prose` is the text that the notes are placed in, without the markers of its block quotes.
 fn problem_with(found: [Note], index: Size, prose: [Char]) -> Problem? {
   terms = found[index].terms else return :unreadable
   has_passage = if terms == no_terms {
