@@ -165,66 +165,72 @@ Each of these looks just like something else.
 
 ## What's proved, and what's tested
 
-The proofs hold for any chapter whose check finishes. Each item ends with where its proof stops.
+The proofs hold for any chapter whose check finishes. They take the program's own reading of it as given.
+**That reading is only tested, and can be wrong:** which lines are scene breaks, where paragraphs and
+sentences begin, where most speeches and thoughts end, which words are verbs, and whom a sentence is
+about. So a speech that's misread can still be cited as a slip. The table above and REVIEWS.md have such
+cases. Printing what's found is only tested too, apart from the counting of lines and columns.
 
 - **Voices.** Every line is in exactly one scene, and every character of a scene is in exactly one
-  passage of speech, thought or narration. All of a scene's text is in its paragraphs, apart from its
-  heading, notes, comments, white space and any `>` that's in the margin of a block quote or left out
-  with a comment. *Only tested:* which lines are scene breaks, where paragraphs begin, and that a block
-  quote doesn't change how marks are read.
-- **Speech.** Every double mark in a paragraph is found, and an apostrophe between two of the letters
-  A to Z never is. A double mark between a space and such a letter opens, unless it curls the wrong
-  way, and what follows is speech as far as the next possible mark or the end of the paragraph. Each
-  speech has marks at both ends, is reopened by a later mark, or else is reported. Where all the
-  double marks pair up within their paragraphs and every single one could be an apostrophe, nothing
-  is reported. The speech is then exactly those pairs, unless a paragraph begins like
-  `'Till then', he said`, which could end a longer speech. It's checked on every call that taking
-  'Twas for the start of such a speech gets no more marks reported. *Only tested:* the marks that the
-  text around them leaves in doubt, such as those in 'Course and 'all, where a speech ends if it's in
-  single marks, spans paragraphs or is broken, and which kind of fault is reported.
+  passage of speech, thought or narration. All of a scene's text is read, apart from its heading, notes,
+  comments and white space, and any `>` that marks a block quote or is left out with a comment.
+  *Only tested:* that a block quote doesn't change how marks are read.
+- **Speech.** Here a letter is one from A to Z.
+  - No double mark in a paragraph is overlooked, and an apostrophe between two letters is never taken
+    for a quotation mark.
+  - A double mark between a space and a letter opens a quotation, unless it curls the wrong way. What
+    follows is speech at least as far as the next possible mark, or the end of the paragraph.
+  - Plain dialogue is read exactly, and no mark in it is reported. A scene is plain if each quotation
+    opens in that way, and closes in the same paragraph with `"` or `”` between `.`, `,`, `!` or `?` and
+    a space. It has no other double marks, and every apostrophe comes straight after a letter.
+  - A speech is reported if no later mark of its kind in the scene could close or continue it.
+  - It's checked on every call that taking 'Twas for the start of a long speech gets no more marks
+    reported.
+  - *Only tested:* that a forgotten mark is reported when more speech follows it, and which kind of
+    fault it is. So are all other apostrophes and marks, such as those in 'Course, 'all and 12", and
+    speeches that are in single marks or span paragraphs.
 - **Thought.** Each thought begins at a `*`, `_` or `<`, and ends at a `*`, `_` or `>` or with a
   paragraph. Outside speech, a lone `*` or `_` between a space and a letter from A to Z always begins
   or continues one. *Only tested:* `<i>`, `<em>` and `***`, that bold isn't thought, which marker
   ends a thought, and that italics which open in a speech end with it.
-- **Speech and thought are ignored.** Every word that's cited for a slip is narration. Once a scene's
-  voices, paragraphs, notes and comments are found, what's said or thought has no bearing on its tense,
-  its person or its slips. *Only tested:* that it doesn't change the voices or the paragraphs either.
-  NOTES.md has the cases where it can.
-- **Tense.** A passage whose note names a tense is judged by itself, and the rest of its scene
-  together. A scene's tense is that of most sentences in the rest, or of the first that has one in a
-  tie. If none has, all its sentences count. Each part is held to its note, or else to `--tense`, or
-  else to the scene's tense. Every run in it with `--sustained` or more sentences in the other tense,
-  and none in that one, is in a slip. Every slip is such a run, counts just those sentences, and has
-  their verbs to cite. No sentence is cited for tense if it's in the agreed one, or under `any tense`.
-  *Only tested:* finding the sentences and their verbs, and that no slip is reported twice.
+- **Speech and thought are ignored.** Every word that's cited for a slip was read as narration.
+  Rewording a speech or a thought changes no tense, person or slip, provided that it, the paragraphs
+  and the other voices begin and end where they did. *Only tested:* any other rewording. NOTES.md has
+  cases where that does matter.
+- **Tense.**
+  - A scene's tense is that of most of its sentences, and a tie goes to the first that has one.
+    Passages whose notes name a tense are left out, unless the rest shows none.
+  - Each of those passages is held to its note. The rest is held to `--tense`, or else to the scene's
+    tense.
+  - The slips are just the runs of `--sustained` or more sentences in the wrong tense, with none in the
+    right one between them. Each counts just those sentences, and has their verbs to cite.
+  - No sentence is cited for tense if it's in the agreed one, or under `any tense`.
+  - *Only tested:* that no slip is reported twice.
 - **Person.** A scene's person follows the rules in NOTES.md, with passages left out as for tense. So
   it's never the first if no sentence that counts is about the narrator, and always is if most of those
   about people show the narrator. Its slips of person are just the sustained departures from a note,
-  `--person` or the scene's person, as for tense. *Only tested:* whom each sentence is about. The rules
-  are also compared with a plain model.
+  `--person` or the scene's person, as for tense.
 - **Notes.** A note's line is narration. Adding or removing notes changes none of a scene's paragraphs
   or broken marks, and no other line's voice. A sentence is under the last readable note before its
   first word. *Only tested:* which lines are notes, that none is a scene break, what each one holds,
   and which are mistaken.
-- **Comments.** Outside a scene's notes, each `<!--` that has a `-->` after it is in a comment, and each
-  comment runs from a `<!--` to the next `-->`. All of them are left out and are narration, and nothing
-  goes with them but space and `>`. A scene with no comment has only its notes left out. If two scenes
-  have the same text once that's done, and both or neither has a heading, they have the same voices and
-  broken marks. If their notes are also the same and at the same places in it, so are their tense,
-  person and slips. *Only tested:* which lines go with their comments, that rewording a comment leaves
-  the same text and places, and that a chapter with none gets the same report as it always did.
+- **Comments.** Each comment runs from a `<!--` to the next `-->` in its scene, not counting notes, and
+  none is overlooked. Each is left out and is narration, and nothing goes with it but space and `>`. A
+  scene's voices, broken marks, tense, person and slips then depend only on the text that's left, its
+  notes and whether it has a heading. *Only tested:* which lines go with their comments, that rewording
+  a comment leaves the same text with the notes in the same places, and that a chapter with none gets
+  the same report as it always did.
 - **Names.** The count behind the rule for James and Mark is exact: it picks out just the words that a
   scene's narration has twice or more, always with a capital. *Only tested:* finding the words,
   recognizing a possessive, treating such a word as a name, and that he then gives Tom's findings.
-- **Other scenes.** Changing, adding or removing lines in one place changes nothing that's found in a
-  scene that's parted from them by an untouched break. The report is each scene's own in turn, and
-  takes only the scene's number and first line from the rest of the chapter. *Only tested:* that those
-  two change nothing but the numbers that are printed.
-- **Places.** Each broken quotation is placed at a real mark, and each slip has a word to cite for
-  every sentence that it counts. A line and column are counted correctly from the line endings, notes
-  and comments in their scene. *Only tested:* a mistaken note's place, that each finding is printed with
-  its own place and words, which tests look up in the chapter, and the wording of the report.
+- **Other scenes.** An edit changes nothing that's found in another scene, if an untouched break lies
+  between them. All that a scene's report takes from the rest of the chapter is its number and the line
+  that it starts on. *Only tested:* that those two change nothing but the numbers that are printed.
+- **Places.** Each broken quotation is placed at a quotation mark or an apostrophe, and each slip has a
+  word to cite for every sentence that it counts. A line and column are counted correctly from the line
+  endings, notes and comments in their scene. *Only tested:* a mistaken note's place, and that each
+  finding is printed with its own place and words, which tests look up in the chapter.
 
 Also only tested: reading the options and files, the exit codes, and that no text crashes the program
 or makes it slow. The tests use examples, stories drawn a word at a time, and a book of 700,000
-words.
+words. The rules for person are also compared with a plain model.
