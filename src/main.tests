@@ -719,3 +719,74 @@ test "a comment on a line of its own doesn't part a speech in a block quote" wit
     exit_code: 0,
   )
 }
+
+test "tags that lead into speeches leave a scene in the first person" with scenarios {
+  expect_findings(
+    """
+      I sat down.
+
+      Tom said, "Go."
+
+      Tom said, "Go."
+
+      Tom said, "Go."
+
+      Tom said, "Go."
+
+      Tom said, "Go."
+
+      Tom said, "Go."
+
+      I left. I ran. I hid.
+      """,
+    """
+      a.md:1:1: scene 1: past tense, first person
+      """,
+    exit_code: 0,
+  )
+}
+
+test "a tag may have its verb anywhere, but it needs one" with scenarios {
+  expect_findings(
+    """
+      I sat down.
+
+      "Go," Tom added. He stood.
+
+      I waited.
+
+      "Why?" old Mr Brown said. He coughed.
+
+      I shrugged.
+
+      Ann turned and insisted: "Stay." She smiled.
+
+      I nodded.
+
+      "No." Tom left. Ann followed.
+      """,
+    """
+      a.md:1:1: scene 1: past tense, first person
+      a.md:15:7: person: 2 sentences without the narrator, where the first was agreed
+          Tom (15:7), Ann (15:17)
+      """,
+    exit_code: 1,
+    options: "--person first --sustained 1",
+  )
+}
+
+test "a tag shows that Dawn is a name" with scenarios {
+  expect_findings(
+    """
+      I sat. I ran. I hid. I left. I slept.
+
+      "Go," Dawn said. Dawn wondered why. Dawn sat. Dawn left.
+      """,
+    """
+      a.md:1:1: scene 1: past tense, first person
+      a.md:3:18: person: 3 sentences without the narrator, in a scene told in the first person
+          Dawn (3:18), wondered (3:23), Dawn (3:37), Dawn (3:47)
+      """,
+    exit_code: 1,
+  )
+}
