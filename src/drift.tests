@@ -374,3 +374,122 @@ test "passages and the rest are judged as scenes without notes would be" (
   expect noted.slips.sorted_by(slip => slip.clues[0].from)
     == (tense_slips + person_slips).sorted_by(slip => slip.clues[0].from)
 }
+
+// The verbs of speaking that README.md lists, each in its three forms.
+const speaking_verbs: List<Text> = """
+  say/says/said ask/asks/asked reply/replies/replied answer/answers/answered retort/retorts/retorted
+  whisper/whispers/whispered shout/shouts/shouted mutter/mutters/muttered murmur/murmurs/murmured
+  cry/cries/cried call/calls/called snap/snaps/snapped yell/yells/yelled add/adds/added
+  insist/insists/insisted explain/explains/explained continue/continues/continued agree/agrees/agreed
+  admit/admits/admitted repeat/repeats/repeated suggest/suggests/suggested demand/demands/demanded
+  offer/offers/offered remark/remarks/remarked
+  """.words()
+  .map(forms => "{forms}")
+
+// Returns a subject and a verb of speaking that agrees with it.
+fn speaking(speaker: Str, verb: u8, form: u8) -> Text {
+  word = speaking_verbs[verb % speaking_verbs.size].split('/').list()[form % 3]
+  if form % 3 == 0 { "you {word}" } else { "{speaker} {word}" }
+}
+
+// A speech stands in place of the #, and a speaker and a verb in place of the @.
+table Placing | text: Str {
+  after       | "# @."
+  after_more  | "# @ with a smile."
+  between     | "# @, #"
+  comma       | "@, #"
+  colon       | "@ to Ann: #"
+  bold        | "@ **loudly,** #"
+  aside       | "@, *very* softly, #"
+  inside      | "@, # and he left."
+  wrapped     | "> @,\n> #"
+  set_off     | "@:\n\n> #"
+}
+
+const speeches: List<Str> = [
+  `"Go,"`,
+  `"I go."`,
+  "‘Why?’",
+  "“But—”",
+  `*"Go,"*`,
+  `<i>'Go,'</i>`,
+  `<em>"Go."</em>`,
+  `**"Go,"**`,
+]
+
+const speakers: List<Str> = [
+  "Tom",
+  "She",
+  "Mr Lee",
+  "Mary Jane Smith",
+  "Then at last he",
+  "Ann turned and he softly",
+]
+
+data Tagged { placing: Placing, speech: u8, speaker: u8, verb: u8, form: u8 }
+
+fn Tagged.written(self) -> Text {
+  tag = speaking(speakers[@speaker % speakers.size], @verb, @form)
+  @placing.text.replace("#", speeches[@speech % speeches.size]).replace("@", tag)
+}
+
+// Whether a narrator is reported missing while this paragraph is repeated.
+fn loses_narrator_in(paragraph: Str) -> Bool {
+  scene = "I sat.\n\n{"{paragraph}\n\n".repeat(6)}I left."
+  telling = checked(scene, Settings { ..usual_settings(), person: :first }).telling
+  expect telling.is_first_person == telling.slips_of_person().is_empty()
+  telling.is_first_person == false
+}
+
+test "a narrator may listen to any tag, wherever its verb and its speech are" (tagged: Tagged) {
+  expect not loses_narrator_in(tagged.written())
+}
+
+test "every verb of speaking makes a tag, in each of its forms" {
+  expect not loses_narrator_in("\"Go,\" {speaking("he", u8(each(0..24)), u8(each(0..3)))}.")
+}
+
+test "any other sentence about somebody still counts, however near a speech it is" {
+  expect loses_narrator_in(
+    each(
+      `Tom turned, "Go."`,
+      `"Go." Tom left.`,
+      `Tom added salt. "Go."`,
+      `Tom added "Go."`,
+      `"Go." It rained. Tom added salt.`,
+      `"Go." Tom took the offer.`,
+      `"Go." Tom ignored Ann's remarks.`,
+      `"Go." Call left.`,
+      `"Go," Tom thought, and said so.`,
+      `Tom wondered why and said, "Go."`,
+      "\"Go.\"\n\nTom added salt.",
+      `*Go.* Tom added salt.`,
+      `*Why say "Go."* Tom added salt.`,
+      `Tom said, *Go.*`,
+    )
+  )
+}
+
+test "a plain tag may follow a thought" { expect not loses_narrator_in("*Go,* Tom said.") }
+
+test "a tag that shows the narrator counts as the first person" {
+  tag = each(`"Go," I added. `, `Tom said to me, "Go." `)
+  expect checked(she.repeat(8) + tag.repeat(3)).telling.slips.size == 1
+}
+
+test "a character who's named in a tag is read as Tom is, whatever his name" (
+  sentences: List<(Opening, Ending)>,
+  pick: u8,
+  verb: u8,
+  is_past: Bool,
+) {
+  tag = speaking(each("@", "@ softly", "@ Lee"), verb, if is_past { 2 } else { 1 })
+  story = "\"Go,\" {tag}. @ wondered why. "
+    + sentences.map(((opening, ending)) => "{opening.text} {ending.text}. ").join("")
+  expect told_of(names[pick % names.size], story) == told_of("Tom", story)
+}
+
+test "Dawn isn't a name for following a speech, or for speaking without one" {
+  first = each(`"Go." Dawn came.`, `"Go." Dawn came and birds called.`, "*Go.* Dawn called.")
+  expect checked("{first} Dawn came.").telling.is_first_person is none
+}
