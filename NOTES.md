@@ -36,7 +36,7 @@
    cited without any comment that's inside them.
 7. If my scene's narration names a character twice or more, always with a capital, I get the same
    findings whether he's James, Mark or Tom. The exception is a Dawn or Brown who only ever begins
-   sentences.
+   sentences, and is never between a speech and a verb of speaking.
 8. Putting a passage of prose in a block quote doesn't change which of its quotation marks are
    reported.
 9. Where a tense is agreed, by option or note, a sustained passage in the other is always reported, and
@@ -105,6 +105,13 @@
   "Darkness"). Dawn, Day and common adjectives such as Long and Brown are names only if one of their
   two uses is inside a sentence ("Mr Brown"). Any other word that begins a sentence is a name even if
   it's used once, unless it ends in s or is a verb.
+- A name is between a speech and its verb if only adverbs, "and" and other capitalized words come
+  before the verb (`"Go," Dawn Lee softly said`).
+- A tag follows its speech in the same paragraph, but may lead into one in the next. The speech may be
+  in italics, but a quotation in a longer thought makes no tag. A sentence after a thought is a tag
+  only if its first three words have a verb from README.md's first list, in the past or with an s, or
+  else say or ask.
+- After an article or a possessive, a word such as offer or remarks isn't a verb of speaking.
 - "I" isn't the narrator straight after a few titles ("World War I"), and nor is "mine" after "a" or
   "the".
 - "We", "my" and the like count as the first person, but a sentence that ends ", she thought" doesn't.

@@ -131,6 +131,13 @@ or italics, and may run over several lines and paragraphs. The chapter is read a
 - **Thought** is in italics: `*so*`, `_so_`, `<i>so</i>` or `<em>so</em>`.
 - **Narration** is all the rest, whether it's plain or bold. Any quotation mark or apostrophe may have
   a backslash before it (`didn\'t`).
+- **A speech tag** never takes a scene out of the first person. It's a sentence that has a verb of
+  speaking anywhere, and comes straight after a speech or leads into one with a comma or a colon. One
+  that shows the narrator or goes inside a head counts like any other sentence. Only these verbs count,
+  in either tense:
+  - say, ask, reply, answer, retort, whisper, shout, mutter, murmur, cry, call, snap and yell
+  - add, insist, explain, continue, agree, admit, repeat, suggest, demand, offer and remark, which
+    have no bearing on which marks are reported
 - **A name** begins with a capital, but so does every sentence. So at the start of one, a word that
   ends in s (James) or is also a verb (Mark) is a name if its own scene's narration has it at least
   twice, and always with a capital. A possessive ("Agnes's") is one of those uses. Speech, thought,
@@ -161,7 +168,7 @@ Each of these looks just like something else.
 | A comment in a break's line, such as `*** <!-- Cut? -->` or `Chapter 2 <!-- rename -->` | The line is prose, and the scene goes on. | Give the comment a line of its own. |
 | "Lightning flashed. Glass broke." | Such things are taken for people, so a long run can take a scene out of the first person. | "The lightning flashed." |
 | "Henry I" or "their mine" | It counts as the narrator. | "Henry the First", "the mine" |
-| A Dawn or Brown who only ever begins sentences | The name isn't taken for a person's. | Use it once inside a sentence of that scene's narration. |
+| A Dawn or Brown who only ever begins sentences | The name isn't taken for a person's. | Use it once inside a sentence of that scene's narration, or in a tag such as `"Go," Dawn said.` |
 
 ## What's proved, and what's tested
 

@@ -483,7 +483,7 @@ test "a character who's named in a tag is read as Tom is, whatever his name" (
   verb: u8,
   is_past: Bool,
 ) {
-  tag = speaking(each("@", "@ softly", "@ Lee"), verb, if is_past { 2 } else { 1 })
+  tag = speaking(each("@", "@ softly", "@ Lee", "@ and Ann"), verb, if is_past { 2 } else { 1 })
   story = "\"Go,\" {tag}. @ wondered why. "
     + sentences.map(((opening, ending)) => "{opening.text} {ending.text}. ").join("")
   expect told_of(names[pick % names.size], story) == told_of("Tom", story)

@@ -9,10 +9,8 @@ import ./voices
 pub fn narrated(scene: Str) -> List<narration.Word> {
   text = scene.char_list()
   prose = paragraphs.find(text, 0)
-  narration.words(
-    narration.only(text, voices.assign(text.size, quotes.find(text, prose).speech, [])),
-    prose,
-  )
+  assigned = voices.assign(text.size, quotes.find(text, prose).speech, [])
+  narration.words(narration.only(text, assigned), prose, voices.spoken(assigned))
 }
 
 const built_in_verbs = verbs.built_in()

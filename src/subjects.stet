@@ -26,6 +26,9 @@ const inward_verbs = word_set("""
   recalls recalled wishes wished hopes hoped imagines imagined suspects suspected dreads dreaded
   """)
 
+// A noun follows these, as a verb may follow "both" or "another".
+const articles = word_set("a an the my your his her its our their")
+
 // These often begin a sentence and take a verb, as a name does.
 const not_names = word_set("""
   there here what who nothing something everything anything nobody somebody someone everyone none one
@@ -92,6 +95,27 @@ fn ends_with_thought_tag(sentence: [Word]) -> Bool {
     and verb.key is "thought" | "thinks" | "wondered" | "wonders"
 }
 
+// Some verbs of speaking are also nouns or names, as in "the offer" and "Mr Call".
+fn is_speaking_verb(sentence: [Word], index: Size, known: Verbs) -> Bool {
+  word = sentence[index]
+  if not tags.is_any_verb(word.key) { return false }
+
+  follows_article = word.lead is :space
+    and sentence.get(index - 1) is some(before)
+    and (articles.has(before.key) or before.key.ends_with("'s"))
+  known.forms(word.key).is_past or not (follows_article or word.recurs_capitalized)
+}
+
+fn is_tag(sentence: [Word], known: Verbs) -> Bool {
+  // The plainest tags may follow a thought too.
+  if sentence[0].lead is :other_voice and sentence.first_items(3).any(it => tags.is_verb(it.key)) {
+    return true
+  }
+
+  (sentence[0].follows_speech or sentence.any(word => word.leads_into_speech))
+    and any index in 0..sentence.size { is_speaking_verb(sentence, index, known) }
+}
+
 pub fn sighting(sentence: [Word], verb_clues: [tense.Clue], known: Verbs) -> Sighting {
   var own = List<Int>()
   for index in 0..sentence.size {
@@ -111,7 +135,8 @@ pub fn sighting(sentence: [Word], verb_clues: [tense.Clue], known: Verbs) -> Sig
     return Sighting { subject: :inner_life, clues: [other, at] }
   }
 
-  is_tag =
-    sentence[0].lead is :other_voice and sentence.first_items(3).any(word => tags.is_verb(word.key))
-  Sighting { subject: if is_tag { :speech_tag } else { :somebody }, clues: [other] }
+  Sighting {
+    subject: if is_tag(sentence, known) { :speech_tag } else { :somebody },
+    clues: [other],
+  }
 }

@@ -9,6 +9,14 @@ const speaking_verbs = word_set("""
   cried cries called calls snapped snaps yelled yells
   """)
 
+// These make a tag too, but they have no say in how marks are read.
+const further_verbs = word_set("""
+  reply answer retort whisper shout mutter murmur cry call snap yell add adds added insist insists
+  insisted explain explains explained continue continues continued agree agrees agreed admit admits
+  admitted repeat repeats repeated suggest suggests suggested demand demands demanded offer offers
+  offered remark remarks remarked
+  """)
+
 // "Mr Holmes" and "Holmes" are one person.
 const titles = word_set("Mr Mrs Ms Miss Dr Sir Lady Lord Aunt Uncle Captain")
 
@@ -18,6 +26,8 @@ pub type Speaker = narrator | he | she | named(Text)
 pub data Tag { speaker: Speaker, is_reply: Bool, to: Size }
 
 pub fn is_verb(word: Str) -> Bool { speaking_verbs.has(word) or replying_verbs.has(word) }
+
+pub fn is_any_verb(word: Str) -> Bool { is_verb(word) or further_verbs.has(word) }
 
 fn speaker_of(word: Str) -> Speaker? {
   match word {
