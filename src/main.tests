@@ -790,3 +790,37 @@ test "a tag shows that Dawn is a name" with scenarios {
     exit_code: 1,
   )
 }
+
+test "a quotation may be three deep" with scenarios {
+  expect_findings(
+    """
+      She waited. She sat. She slept. She woke.
+
+      "He said, 'The sign says "Keep out."' I believe him. I do. I mean it.
+
+      "That is all."
+
+      “He said, ‘The sign says “Keep out” in red.’ I believe him.”
+
+      ***
+
+      She sat.
+
+      ‘He said, “The sign says ‘Keep out’ in red.” I believe him.’
+
+      ***
+
+      She ran.
+
+      “He said, ‘It says “Keep out.”’ So I left.
+      """,
+    """
+      a.md:1:1: scene 1: past tense, not first person
+      a.md:11:1: scene 2: past tense, not first person
+      a.md:17:1: scene 3: past tense, not first person
+      a.md:19:1: quote: this quotation is never closed
+          “He said, ‘It says “Keep out.”’ So I left.
+      """,
+    exit_code: 1,
+  )
+}
