@@ -445,3 +445,125 @@ test "a clipped word begins a speech that spans paragraphs just where another wo
     expect not clipped.contains(">Course")
   }
 }
+
+// How an inner quotation is led into, and its first word. Its mark stands in place of the @.
+table Start  | text: Str {
+  introduced | " he said, @Go"
+  in_passing | " the @old"
+  plain      | " a @big"
+  dialect    | ". @Tis"
+  dashed     | "—@Go"
+}
+
+// What comes just before its closing mark.
+table End | text: Str {
+  stop    | " now."
+  comma   | " dogs,"
+  bare    | " red"
+  number  | " 102"
+  cut_off | " but—"
+}
+
+table Filler | text: Str {
+  plain      | " I am"
+  stop       | ". I go"
+  contracted | " I didn't"
+  possessive | " the boys' dog"
+  elided     | " goin' by"
+  clipped    | " get 'em"
+}
+
+// A quotation that's `tight` has its marks straight against those of the one inside it.
+data Inner { start: Start, end: End, is_curly: Bool, is_tight: Bool, content: Content }
+type Piece = words(Filler) | quotation(Inner)
+type Content = List<Piece> where it.size <= 3
+
+fn pair_of(family: marks.Family, is_curly: Bool) -> (Str, Str) {
+  match (family, is_curly) {
+    (:double, true) => ("“", "”")
+    (:double, false) => ("\"", "\"")
+    (:single, true) => ("‘", "’")
+    (:single, false) => ("'", "'")
+  }
+}
+
+fn other(family: marks.Family) -> marks.Family {
+  if family is :double { :single } else { :double }
+}
+
+// Returns what's inside a quotation of this family.
+fn written(content: [Piece], family: marks.Family) -> Text {
+  var text = ""
+  for piece in content {
+    match piece {
+      :words(filler) => text.add(filler.text)
+      :quotation(inner) => {
+        (open, close) = pair_of(other(family), inner.is_curly)
+        inside = written(inner.content, other(family))
+        if inner.is_tight {
+          (tight_open, tight_close) = pair_of(family, inner.is_curly)
+          text.add(" so {open}{tight_open}Go.{tight_close}{inside} {tight_open}Go.{tight_close}")
+        } else {
+          text.add(inner.start.text.replace("@", open) + inside + inner.end.text)
+        }
+
+        text.add("{close} so")
+      }
+    }
+  }
+
+  text
+}
+
+test "quotations that alternate to any depth are one speech, which only its own marks can break" (
+  family: marks.Family,
+  is_curly: Bool,
+  first: Inner,
+  rest: Content,
+) {
+  (open, close) = pair_of(family, is_curly)
+  speech = "{open}So{written([Piece.quotation(first)] + rest, family)}."
+  expect marked("{speech}{close} He sat. {speech}{close}")
+    == "[{speech}{close}] He sat. [{speech}{close}]"
+  expect marked("{speech}/{speech}{close} He sat.") == "[{speech}/][{speech}{close}] He sat."
+
+  unclosed = "[{open}<unclosed>{speech.trim_prefix(open)}"
+  expect marked("{speech}/He sat.") == "{unclosed}]/He sat."
+  expect marked("{speech} {open}Go.{close}") == "{unclosed} ][{open}Go.{close}]"
+}
+
+test "such a speech may begin with a clipped word" (first: Inner, rest: Content) {
+  speech = "'Course{written([Piece.quotation(first)] + rest, :single)}."
+  expect marked("{speech}' He sat.") == "[{speech}'] He sat."
+  expect marked("{speech}/'Yes.' He sat.") == "[{speech}/]['Yes.'] He sat."
+}
+
+test "all of a deep speech's marks may come together" {
+  (opening, closing) =
+    each((`"'"`, `"'"`), (`'"'"'`, `'"'"'`), ("“‘“‘", "’”’”"), ("“ ‘ “", "” ’ ”"))
+  expect marked("{opening}Go.{closing} He sat.") == "[{opening}Go.{closing}] He sat."
+}
+
+test "an inner quotation that doesn't close in its paragraph hides no mark" {
+  expect marked(`"He said, 'It says "Go." So."`)
+    == `["<unclosed>He said, 'It says ]["Go."][ So."<unopened>]`
+  expect marked(`"He said, 'It says "Go./"'Now.'"`)
+    == `["<unclosed>He said, 'It says ]["Go./]["'Now.'"]`
+  expect marked(`"He said, 'It says "Go.' So."`) == `["<unclosed>He said, 'It says ]["Go.' So."]`
+}
+
+test "apostrophes on both sides of a speech don't put it inside one that was left open" {
+  open = each("Get 'em.", "It's 'magic' to me.", "'Tis late.")
+  rest = each("the boys' dog.", "goin' by.", "the dogs'.")
+  expect marked("\"{open} \"Go,\" he said of {rest}")
+    == "[\"<unclosed>{open} ][\"Go,\"] he said of {rest}"
+}
+
+test "a deep quotation doesn't make a speech take in the narration after it" {
+  expect marked(`His 'friends' left. "Say 'go.'" It was James'.`)
+    == `His ['friends'] left. ["Say 'go.'"] It was James'.`
+  expect marked(`'Jaws' opened. "Say 'go.'" He said 'all right.'`)
+    == `['Jaws'] opened. ["Say 'go.'"] He said ['all right.']`
+  expect marked(`"He said, 'Go—"—he turned—"—now.' So."`)
+    == `["He said, '<unclosed>Go—"]—he turned—["—now.' So."]`
+}
