@@ -90,6 +90,10 @@
   mark if the later one can close a speech that an earlier paragraph left open.
 - The mark in James' or 12" closes a speech only if no surer mark follows in its paragraph. Before a
   word that he could own, James' also needs all before it to look like a title (`'Jaws' opened`).
+- A mark that could be an apostrophe may open or close an inner quotation. But if its opener could be
+  dialect, and a quotation follows that after any punctuation, a possessive doesn't close it. So the
+  first speech ends at the second in `"Get 'em. "Go," he said of the boys' dog.` A mark that faces
+  the wrong way breaks a quotation that's three deep.
 - A speech's next paragraph may begin on the next line, if its last one is a single line that ends with
   a stop, a colon, a semicolon or a dash.
 - A prologue, epilogue or interlude may have a number, and a title after a colon or a dash.

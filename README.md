@@ -125,6 +125,8 @@ or italics, and may run over several lines and paragraphs. The chapter is read a
 - **Speech** is in double or single quotation marks, straight or curly. A speech that spans
   paragraphs opens each of them with a mark, and closes only the last. It may begin with a clipped word
   (`'Course`), and a quoted phrase may begin with a word such as all or old (`'all right,'`).
+  Inside a speech, double and single marks may alternate to any depth, provided that every inner
+  quotation closes in its paragraph.
 - **A block quote** has its quotation marks read as they would be without each `>`, and one space
   after it, that begins a line. So a line with only those is blank. Columns still count them. Its
   narration is checked, and none of its lines is a scene break.
@@ -195,7 +197,7 @@ cases. Printing what's found is only tested too, apart from the counting of line
     reported.
   - *Only tested:* that a forgotten mark is reported when more speech follows it, and which kind of
     fault it is. So are all other apostrophes and marks, such as those in 'Course, 'all and 12", and
-    speeches that are in single marks or span paragraphs.
+    speeches that are in single marks, span paragraphs or have quotations inside them.
 - **Thought.** Each thought begins at a `*`, `_` or `<`, and ends at a `*`, `_` or `>` or with a
   paragraph. Outside speech, a lone `*` or `_` between a space and a letter from A to Z always begins
   or continues one. *Only tested:* `<i>`, `<em>` and `***`, that bold isn't thought, which marker

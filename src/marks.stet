@@ -3,6 +3,7 @@
 import unicode
 import ./letters { is_capitalized, is_dash, is_word_char, minor_words, word_set }
 import ./markup
+import ./nesting
 import ./spans { Span }
 import ./tags
 
@@ -32,6 +33,8 @@ pub data Mark {
   may_begin_sentence: Bool,  // It may be an apostrophe, and it starts a sentence, as in 'Twas
   may_begin_phrase: Bool,    // It may be an apostrophe, but it's before a plain word, as in 'all
   may_be_possessive: Bool,   // It's after an s, and no speech tag follows.
+  follows_dash: Bool,
+  nest: nesting.Nest? = none,  // the innermost quotation around it that has others inside it
 }
 
 // Words that begin with an apostrophe, where letters were dropped.
@@ -195,6 +198,17 @@ fn begins_sentence(earlier: [Char], setting: Setting) -> Bool {
   earlier[last..].any(c => c is '.' | '!' | '?' | '…')
 }
 
+// Whether found[index], which seems to open a quotation, would be an apostrophe inside a speech, as
+// in: 'An 'orrible day.' It wouldn't if it has its own closer, as 'magic' does.
+pub fn is_dialect(found: [Mark], index: Size) -> Bool {
+  mark = found[index]
+  if mark.family is :double or mark.role is not :opens { return false }
+  if not mark.is_mid_sentence or not mark.is_before_lower_case { return false }
+
+  next = found[index + 1..].first_where(later => later.family is :single) else return true
+  next.paragraph != mark.paragraph or next.role is not :may_close
+}
+
 pub fn family_of(c: Char) -> Family? {
   match c {
     '"' | '“' | '”' => :double
@@ -288,6 +302,7 @@ fn mark_at(text: [Char], paragraph: Span, paragraph_index: Size, at: Size) -> Ma
     may_begin_sentence: role is :may_open and begins_sentence(earlier, setting),
     may_begin_phrase: role is :may_open and plain_words.has(letters.first_word(later)),
     may_be_possessive: setting.before is 's' | 'S' and not begins_with_tag(later),
+    follows_dash: is_dash(setting.before),
   }
 }
 
@@ -321,5 +336,7 @@ pub fn find(text: [Char], paragraphs: [Span]) -> List<Mark> {
     }
   }
 
+  nests = nesting.find(marks)
+  for index, edit mark in marks { mark.nest = nests[index] }
   marks
 }

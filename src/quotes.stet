@@ -5,7 +5,7 @@
 part sequels, rules/quotes, proofs/quotes
 
 import ./letters { is_dash }
-import ./marks { Mark }
+import ./marks { Mark, is_dialect }
 import ./markup
 import ./spans { Span }
 import ./tags
@@ -30,18 +30,18 @@ type Ending =
   | interrupted(Size)  // by another opening mark
   | left_open(next: Size)
 
-// Whether found[index], which seems to open a quotation, would be an apostrophe inside a speech, as
-// in: 'An 'orrible day.' It wouldn't if it has its own closer, as 'magic' does.
-fn is_dialect(found: [Mark], index: Size) -> Bool {
-  mark = found[index]
-  if mark.family is :double or mark.role is not :opens { return false }
-  if not mark.is_mid_sentence or not mark.is_before_lower_case { return false }
+// If found[at] is in a quotation that's inside the opener's, returns the first mark after that.
+fn after_nest(found: [Mark], opener: Mark, at: Size) -> Int? {
+  nest = try found[at].nest
+  if opener.at < nest.reach or nest.span.from <= opener.at { return none }
 
-  next = found[index + 1..].first_where(later => later.family is :single) else return true
-  next.paragraph != mark.paragraph or next.role is not :may_close
+  // A quotation that's in a nest of its own can't outlast that.
+  if opener.nest is some(own) and own.span.to < nest.span.to { return none }
+  at + 1 + found[at + 1..].partition_point(mark => mark.at < nest.span.to)
 }
 
-// Marks of the other family are inside the quotation, so they're passed over.
+// Marks of the other family are inside the quotation, so they're passed over. So are those of its
+// own family that they enclose.
 fn ending(found: [Mark], first: Size) -> Ending {
   claim match result {
     :closed(closer) => first < closer < found.size
@@ -61,14 +61,27 @@ fn ending(found: [Mark], first: Size) -> Ending {
 
   opener = found[first]
   var likely: Size? = none, unlikely: Size? = none, next: Size = first + 1
+
+  // A closer that came before such marks, which may then belong to a later speech.
+  var before_nest: Size? = none
   while next < found.size and found[next].paragraph == opener.paragraph {
     mark = found[next]
     if mark.family == opener.family {
+      if mark.role is not :closes and after_nest(found, opener, next) is some(after) {
+        likely = likely else unlikely
+        before_nest = likely
+        next = after
+        continue
+      }
+
       match mark.role {
         :closes | :either => return :closed(next)
         :may_close => likely = likely else next
         :may_elide => if opener.is_mid_sentence { unlikely = unlikely else next }
-        :may_open => {}
+        :may_open => if before_nest is some(closer)
+            and (mark.may_begin_sentence or mark.may_begin_phrase) {
+          return :closed(closer)
+        }
         :opens => {
           if (likely else unlikely) is some(closer) { return :closed(closer) }
           if opener.is_mid_sentence or not is_dialect(found, next) { return :interrupted(next) }
@@ -223,7 +236,9 @@ fn Quotations.check_inside(edit self, inner: [Mark], closer: Mark) {
 
   for index, mark in inner {
     is_opener = mark.role is :opens and (mark.family is :double or mark.is_introduced)
-    if not is_opener { continue }
+
+    // One that's in a nest is known to close, and following each would take too long in a deep one.
+    if not is_opener or mark.nest is not none { continue }
 
     to = match ending(inner, index) {
       :closed(_) => continue

@@ -353,15 +353,16 @@ test "narration with 'Twas is left alone if the speech after it is broken or is 
 }
 
 test "a speech doesn't end at a mark that belongs to another quotation" {
-  (narration, speech) = each(
-    ("'Twas late./'Twas dark. ", `"He said 'all right,' to me."`),
-    ("'Twas late./'Twas dark. He said,", `'Go.'`),
-    ("'Twas late. ", "\"He told me:\n'Go.' So I went.\""),
+  // A sound speech in double marks could be inside one that went on in the very next paragraph.
+  (narration, speech, gap) = each(
+    ("'Twas late./'Twas dark. ", `"He said 'all right,' to me."`, "/He sat./"),
+    ("'Twas late./'Twas dark. He said,", `'Go.'`, "/"),
+    ("'Twas late. ", "\"He told me:\n'Go.' So I went.\"", "/He sat./"),
   )
-  expect marked("{narration}{speech}/'Course I am./'Yes.'")
-    == "{narration}[{speech}]/['Course I am./]['Yes.']"
+  expect marked("{narration}{speech}{gap}'Course I am./'Yes.'")
+    == "{narration}[{speech}]{gap}['Course I am./]['Yes.']"
   expect marked(`'Twas late./'Cause "he said 'so,' Al." Yes.' 'Course I am./'Yes.'`)
-    == `'Twas late./['Cause "he said 'so,' Al." Yes.'] ['Course I am./]['Yes.']`
+    == `['Twas late./]['Cause "he said 'so,' Al." Yes.'] ['Course I am./]['Yes.']`
 }
 
 test "a possessive doesn't turn two paragraphs of narration into a speech" {
@@ -553,10 +554,26 @@ test "an inner quotation that doesn't close in its paragraph hides no mark" {
 }
 
 test "apostrophes on both sides of a speech don't put it inside one that was left open" {
-  open = each("Get 'em.", "It's 'magic' to me.", "'Tis late.")
+  open = each("Get 'em.", "It's 'magic' to me.", "'Tis late.", "An 'orrible day.")
   rest = each("the boys' dog.", "goin' by.", "the dogs'.")
   expect marked("\"{open} \"Go,\" he said of {rest}")
     == "[\"<unclosed>{open} ][\"Go,\"] he said of {rest}"
+}
+
+test "nor does a later quotation that opens like a clipped word" {
+  (before, later) = each(("", "'Tis so.'"), ("He said ", "'all right.'"))
+  expect marked("\"Get 'em. \"Go.\" {before}{later}")
+    == "[\"<unclosed>Get 'em. ][\"Go.\"] {before}[{later}]"
+}
+
+test "a mark that's never opened isn't hidden by a sound speech after it" {
+  expect marked(`An 'orrible day." "Say 'go.'" It was James'.`)
+    == `An ['<mismatched>orrible day."] ["Say 'go.'"] It was James'.`
+}
+
+test "an inner quotation may begin and end with what look like apostrophes" {
+  speech = `"He said 'all "Keep out" signs' are red."`
+  expect marked("{speech} He sat.") == "[{speech}] He sat."
 }
 
 test "a deep quotation doesn't make a speech take in the narration after it" {

@@ -20,12 +20,19 @@ fn reopened_by(text: [Char], found: [Mark], next: Size) -> List<Int> {
   if is_by_line and found[next].role is not :opens { return [] }
   if not reopens(text, found[nearest], found[next]) { return [] }
 
-  var openers = List<Int>(), is_mismatched = false
+  var openers = List<Int>(), is_mismatched = false, nest_from = text.size
   for index in reverse 0..next {
     mark = found[index]
     stretch = text[mark.at..found[index + 1].at]
     is_earlier_line = is_by_line and index < nearest and stretch.has('\n')
     if mark.paragraph != paragraph or is_earlier_line or tags.swallows_a_tag(stretch) { break }
+
+    // What's in an inner quotation has no bearing on the speech around that.
+    if mark.nest is some(nest) and marks.family_of(text[nest.span.from]) == :double {
+      nest_from = min(nest_from, nest.span.from)
+    }
+
+    if mark.at > nest_from { continue }
 
     if mark.family is :double {
       if mark.role is not :may_close { is_mismatched = mark.role is :closes }

@@ -60,6 +60,9 @@ def check_repetitive_text():
         ("'Tis so 'bs' x. ", 0),
         ("'Tis \"a.\" ", 0),
         ("'A.\n\nB.\n\n'Tis.'\n\n", 1),
+        ("\"a 'b ", 1),
+        ("\"a 'b \"c\" d' ", 1),
+        ("'em \"1\" x' ", 0),
         ("*a _b ", 0),
         ("*a\n\n", 0),
         ("*", 0),
@@ -81,6 +84,9 @@ def check_repetitive_text():
 
     assert run("*a _b " * 100_000 + "c* d_ " * 100_000)[0] == 0
     assert run('"' + "so, 'A " * 200_000 + '."')[0] == 1
+    assert run("\"A, 'B, " * 100_000 + "so." + "'\"" * 100_000)[0] == 0
+    assert run("\"A, 'B, " * 200_000 + "so." + "\" b' so." * 200_000)[0] == 1
+    assert run("'A " + "\"b, 'C' d\" " * 200_000 + "so.'")[0] == 0
     assert run("'A " + "so 'b " * 200_000 + "so.'")[0] == 0
     assert run("'Tis " + "so 'b " * 200_000 + "so.'")[0] == 0
     assert run("'Tis " + "so 'b " * 200_000)[0] == 1

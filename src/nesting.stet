@@ -1,0 +1,130 @@
+// Finds the quotations that have others inside them, with double and single marks in turn. Each has
+// to close in its paragraph, and so do all that are inside it. It doesn't say which are speeches.
+import ./marks { Mark }
+import ./spans { Span }
+
+// Such a quotation. What opened before `reach` can't enclose it, since a stray closing mark is
+// between them.
+pub data Nest { span: Span, reach: Size }
+
+// A quotation that's open, partway through a paragraph.
+data Level {
+  opener: Mark,
+  has_inner: Bool = false,
+  may_have_closed: Bool = false,  // It has, unless a surer mark or an inner quotation follows.
+  is_doubtful: Bool = false,      // It may have been over before what seems to be inside it.
+}
+
+// Whether the marks after it could all belong to the quotation around it.
+fn Level.may_be_over(self) -> Bool {
+  may_be_apostrophe = @opener.role is :may_open
+    or (@opener.family is :single and @opener.is_mid_sentence and @opener.is_before_lower_case)
+  @may_have_closed or (may_be_apostrophe and not @has_inner)
+}
+
+// Whether a mark that could be an apostrophe may close it, as the one in boys' can't in:
+// "Get 'em. "Go," he said of the boys' dog.
+fn Level.may_end_at(self, mark: Mark) -> Bool {
+  if mark.role is :may_elide { return not @is_doubtful and not @opener.is_introduced }
+  not (@is_doubtful and mark.may_be_possessive)
+}
+
+// Whether found[index], which is of its own family, opens another quotation in its place.
+fn Level.is_interrupted(self, found: [Mark], index: Size) -> Bool {
+  mark = found[index]
+  if mark.role is :may_open {
+    @is_doubtful and (mark.may_begin_sentence or mark.may_begin_phrase)
+  } else {
+    @opener.is_mid_sentence or not marks.is_dialect(found, index)
+  }
+}
+
+type Finder {
+  levels: List<Level> = [],        // innermost last
+  nests: Map<Size, Nest> = Map(),  // by where they begin
+  reach: Size = 0,
+}
+
+fn Finder.open(edit self, opener: Mark) {
+  if edit @levels.last() is some(outer) {
+    if outer.may_be_over() and not opener.is_mid_sentence { outer.is_doubtful = true }
+    outer.may_have_closed = false
+  }
+
+  @levels.push(Level { opener })
+}
+
+// Ends the innermost quotation at this mark, unless a later one does.
+fn Finder.close(edit self, closer: Mark) {
+  edit level = @levels[@levels.size - 1]
+  level.may_have_closed = true
+  if level.has_inner {
+    from = level.opener.at
+    @nests[from] = Nest { span: Span { from, to: closer.at + 1 }, reach: @reach }
+  }
+}
+
+// Leaves the innermost quotation. If that's broken, then so are those around it.
+fn Finder.leave(edit self) {
+  level = @levels.pop() else panic("no quotation is open")
+  if not level.may_be_over() { @levels.clear() }
+  if level.may_have_closed and edit @levels.last() is some(outer) { outer.has_inner = true }
+}
+
+// Whether a mark that isn't of the innermost quotation's family may close the one around that.
+fn Finder.reaches_outer(self, mark: Mark) -> Bool {
+  [.., _, inner] = @levels else return mark.role is :closes
+  match mark.role {
+    :closes => true
+    :either => inner.may_be_over() or mark.follows_dash
+    :may_close => inner.may_be_over()
+    :opens | :may_open | :may_elide => false
+  }
+}
+
+fn Finder.take_mark(edit self, found: [Mark], index: Size) {
+  mark = found[index]
+  if @levels.last() is some(inner) and inner.opener.family != mark.family and @reaches_outer(mark) {
+    @leave()
+  }
+
+  level = @levels.last()
+  if level is some(own) and own.opener.family == mark.family {
+    match mark.role {
+      :closes | :either => {
+        @close(mark)
+        @leave()
+      }
+      :may_close | :may_elide => if own.may_end_at(mark) { @close(mark) }
+      :may_open | :opens => if own.is_interrupted(found, index) {
+        @leave()
+        @open(mark)
+      }
+    }
+  } else if mark.role is :opens | :either
+      or (mark.role is :may_open and level?.may_have_closed != true) {
+    @open(mark)
+  } else if mark.role is :closes {
+    @reach = mark.at
+  }
+}
+
+// Returns, for each mark, the innermost of those quotations that it's inside.
+pub fn find(found: [Mark]) -> List<Nest?> {
+  claim result.size == found.size
+
+  var finder = Finder {}
+  for index, mark in found {
+    if finder.levels.last()?.opener.paragraph != mark.paragraph { finder.levels.clear() }
+    if mark.is_backwards { finder.levels.clear() } else { finder.take_mark(found, index) }
+  }
+
+  var innermost = List<Nest?>(), around = List<Nest>()
+  for mark in found {
+    while around.last() is some(nest) and nest.span.to <= mark.at + 1 { _ = around.pop() }
+    innermost.push(around.last())
+    if finder.nests.get(mark.at) is some(nest) { around.push(nest) }
+  }
+
+  innermost
+}
