@@ -824,3 +824,37 @@ test "a quotation may be three deep" with scenarios {
     exit_code: 1,
   )
 }
+
+test "a starred-out word doesn't end a thought" with scenarios {
+  expect_findings(
+    """
+      She waited. She sat. She slept. She woke.
+
+      *What the f*** is this? I want out. I need air. I hate it.* She left.
+      """,
+    "a.md:1:1: scene 1: past tense, not first person",
+    exit_code: 0,
+  )
+}
+
+test "three stars end a thought if they close bold, or if no star is left to" with scenarios {
+  expect_findings(
+    """
+      *What the f*** is this? I hate it.* She left.
+
+      *I want **out*** She sat. *Oh, f*** She ran. *No.*
+      """,
+    """
+      a.md:1:1: thought: [*What the f*** is this? I hate it.*]
+      a.md:1:36: narration: [ She left.\\n\\n]
+      a.md:3:1: thought: [*I want **out***]
+      a.md:3:17: narration: [ She sat. ]
+      a.md:3:27: thought: [*Oh, f***]
+      a.md:3:36: narration: [ She ran. ]
+      a.md:3:46: thought: [*No.*]
+      a.md:3:51: narration: [\\n]
+      """,
+    exit_code: 0,
+    options: "--voices",
+  )
+}
