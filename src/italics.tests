@@ -82,3 +82,63 @@ test "italics on the first part of any word leave the narration after them alone
 test "italics that closed in a speech aren't taken up again by a later paragraph" {
   expect thoughts("*\"Go*,\" he said.\n\nShe walks.\n\nIt is f*** cold.") == [`*"Go*`]
 }
+
+// What may be inside a thought in single stars, and what may come after one in its paragraph.
+table Inside  | text: Str {
+  plain       | "I am"
+  starred_out | "f***"
+  stopped     | "s***."
+  accented    | "fé***,"
+  censored    | "f**k"
+  continued   | "f***ing"
+  emphasis    | "*so*"
+  nested      | "*oh f*** no*"
+  bold        | "**so**"
+  both        | "***so***"
+  cursed      | "\"f*** off\""
+  stray_bold  | "\"**so\""
+}
+
+table After   | is_thought: Bool | text: Str {
+  plain       | false            | "She walks."
+  thought     | true             | "*No.*"
+  starred_out | true             | "*Oh, f*** it.*"
+  cut_short   | true             | "*Oh, f***"
+  both        | true             | "***No.***"
+  bold        | false            | "**She walks.**"
+  spoken      | false            | "\"A note*\""
+  cursed      | false            | "\"Oh, f*** it.\""
+  sum         | false            | "It is 2 * 3."
+}
+
+test "a thought ends at its last star, whatever words are starred out in it or after it" (
+  inside: List<Inside>,
+  after: List<After>,
+) {
+  ending = each("I go.*", "oh f***", "I want **out***")
+  thought = "*So " + inside.map(word => "{word.text} ").join("") + ending
+  rest = after.map(sentence => " He sits. {sentence.text}").join("")
+  expect thoughts("So. {thought}{rest}\n\nA note* is here.")
+    == [thought] + after.filter(sentence => sentence.is_thought).map(sentence => "{sentence.text}")
+}
+
+test "three stars end a thought for good if they also close bold, or don't follow a letter" {
+  (before, thought) = each(
+    ("", "*I want **out***"),
+    ("", "*I **want to get out***"),
+    ("**She said ", "*go***"),
+    ("", "***I want out***"),
+    ("", "*I want 5***"),
+  )
+  expect thoughts("{before}{thought} She walks. A note* is here.") == [thought]
+}
+
+test "three stars end italics inside a thought if the thought needs the later star" {
+  thought = "*I think *oh f*** and I go.*"
+  expect thoughts("{thought} She walks.") == [thought]
+}
+
+test "a starred-out word doesn't end a thought that began in an earlier paragraph" {
+  thought = "*One **two.\n\nWhat the f*** is this?*"
+  expect thoughts("{thought} She walks.") == [thought]
+}
