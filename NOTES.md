@@ -72,6 +72,8 @@
   A marker in a speech closes italics from outside it only if it couldn't open any (`*"Go*," he said`).
   One inside a word closes those that opened with the word (`*un*happy`). Both give way to a surer
   closing marker later on (`*F*ck it.*`), though the first only within its paragraph.
+- The star that's left to close a thought after `f***` has to be outside speech, and not close other
+  italics. It may be the end of a later starred-out word.
 - A straight or opening mark before a word is an apostrophe if that's a number or a known clipped
   word ('em, 'tis). Before another word of dialect in narration, it has to be typed as ’. Inside a
   speech it needn't be, if it's in lower case and follows another word. So one forgotten mark is

@@ -130,7 +130,9 @@ or italics, and may run over several lines and paragraphs. The chapter is read a
 - **A block quote** has its quotation marks read as they would be without each `>`, and one space
   after it, that begins a line. So a line with only those is blank. Columns still count them. Its
   narration is checked, and none of its lines is a scene break.
-- **Thought** is in italics: `*so*`, `_so_`, `<i>so</i>` or `<em>so</em>`.
+- **Thought** is in italics: `*so*`, `_so_`, `<i>so</i>` or `<em>so</em>`. Three stars after a letter
+  (`f***`) don't end a thought that opened with one, if a later star in the paragraph is left to close
+  it. They do if they also close bold (`*I want **out***`).
 - **Narration** is all the rest, whether it's plain or bold. Any quotation mark or apostrophe may have
   a backslash before it (`didn\'t`).
 - **A speech tag** never takes a scene out of the first person. It's a sentence that has a verb of

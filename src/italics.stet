@@ -13,6 +13,14 @@ data Marker {
   can_open: Bool,
   can_close: Bool,
   word_opener: Int? = none,  // If it's inside a word, where its opener would be, as in *un*happy.
+  can_open_bold: Bool = false,
+  can_close_bold: Bool = false,
+  may_star_out: Bool = false,  // It's three stars after a letter, as in f***.
+}
+
+// Whether stars have made the text after the marker bold, given whether they had before it.
+fn Marker.leaves_bold(self, was_bold: Bool) -> Bool {
+  if was_bold { not @can_close_bold } else { @can_open_bold }
 }
 
 // Whether a star or an underscore begins a word, so that it plainly opens italics.
@@ -76,11 +84,17 @@ fn marker_at(text: [Char], paragraph: Span, at: Size) -> Marker? {
     or before is '"' | '“' | '\'' | '‘' | '(' | '[' | '*' | '_' | '>' | '…'
     or (not is_word_char(before) and is_word_char(after))
 
+  is_bold = style is :star and size is 2 | 3 and before != '\\'
+  may_open = may_begin_here and not after.is_space()
+  may_close = not before.is_space() and not is_word_char(after)
   Marker {
     style,
     span: Span { from: at, to: at + size },
-    can_open: is_italic and may_begin_here and not after.is_space(),
-    can_close: is_italic and not before.is_space() and not is_word_char(after),
+    can_open: is_italic and may_open,
+    can_close: is_italic and may_close,
+    can_open_bold: is_bold and may_open,
+    can_close_bold: is_bold and may_close,
+    may_star_out: is_bold and size == 3 and is_word_char(before) and not before.is_digit(),
     word_opener: if is_italic and is_word_char(before) and is_word_char(after) {
       at - letters.last_word(text[paragraph.from..at]).char_count() - size
     } else {
@@ -91,6 +105,7 @@ fn marker_at(text: [Char], paragraph: Span, at: Size) -> Marker? {
 
 data Opener {
   from: Size,
+  is_single: Bool,                // They opened with one star or underscore.
   deadline: Size?,                // No marker after this can close them.
   may_have_closed: Bool = false,  // They end at a doubtful marker, unless a sure one follows.
 }
@@ -103,6 +118,25 @@ fn Opener.runs_on(self) -> Bool { @deadline is none and not @may_have_closed }
 fn is_doubtful_closer(marker: Marker, opener: Opener, speech: Span?) -> Bool {
   marker.word_opener == opener.from
     or (marker.can_close and not marker.can_open and opener.from < (speech?.from else 0))
+}
+
+// Whether the marker would close these italics, but may only be the rest of a word.
+fn may_be_starred_out(marker: Marker, opener: Opener, is_bold: Bool) -> Bool {
+  marker.may_star_out and marker.can_close and opener.is_single and not is_bold
+}
+
+// Returns which of the open italics no longer need a closer, after three stars that may be one. In
+// *I think *oh f*** and go.* it's the outer, so that the thought runs on to the next star either
+// way.
+fn spared(openers: [Opener], paragraph: Span) -> Size {
+  if openers is [.., outer, inner]
+      and outer.from >= paragraph.from
+      and outer.runs_on()
+      and inner.runs_on() {
+    openers.size - 2
+  } else {
+    openers.size - 1
+  }
 }
 
 type Finder {
@@ -138,8 +172,8 @@ fn Finder.add(edit self, thought: Span) {
   @thoughts.push(Span { from, to: thought.to })
 }
 
-// `speech` is the one that the marker is in.
-fn Finder.take_marker(edit self, marker: Marker, paragraph: Span, speech: Span?) {
+// `speech` is the one that the marker is in, and `is_bold` is whether it comes in bold text.
+fn Finder.take_marker(edit self, marker: Marker, paragraph: Span, speech: Span?, is_bold: Bool) {
   proved require marker.span.from < marker.span.to
     and paragraph.from <= marker.span.from
     and @is_before(marker.span.from)
@@ -175,6 +209,12 @@ fn Finder.take_marker(edit self, marker: Marker, paragraph: Span, speech: Span?)
     openers[openers.size - 1].may_have_closed = true
     if marker.word_opener is none { openers[openers.size - 1].deadline = paragraph.to }
     @add(Span { from, to: marker.span.to })
+  } else if openers.last() is some(opener) and may_be_starred_out(marker, opener, is_bold) {
+    index = spared(openers, paragraph)
+    from = openers[index].from
+    openers[index].may_have_closed = true
+    openers[index].deadline = openers[index].deadline else paragraph.to
+    @add(Span { from, to: marker.span.to })
   } else if marker.can_close
       and openers.last()?.from is some(from)
       and (from >= edge or not marker.can_open) {
@@ -188,7 +228,8 @@ fn Finder.take_marker(edit self, marker: Marker, paragraph: Span, speech: Span?)
   } else if marker.can_open {
     // A paragraph that opens its own italics isn't inside an earlier paragraph's.
     if marker.span.from == paragraph.from { openers.clear() }
-    openers.push(Opener { from: marker.span.from, deadline: speech?.to })
+    is_single = marker.span.to == marker.span.from + 1
+    openers.push(Opener { from: marker.span.from, is_single, deadline: speech?.to })
     prove every style: Style {
       if style != marker.style { @open(style) == (old self).open(style) }
     }
@@ -255,7 +296,7 @@ pub fn find(text: [Char], paragraphs: [Span], speech: [Span]) -> List<Span> {
 
   var finder = Finder {}
   for index, paragraph in paragraphs {
-    var at = paragraph.from
+    var at = paragraph.from, is_bold = false
     while at < paragraph.to {
       invariant paragraph.from <= at <= paragraph.to and finder.is_before(at)
       invariant finder.is_marked(text, paragraphs)
@@ -267,7 +308,9 @@ pub fn find(text: [Char], paragraphs: [Span], speech: [Span]) -> List<Span> {
       }
 
       if marker_at(text, paragraph, at) is some(marker) {
-        finder.take_marker(marker, paragraph, spans.around(speech, at))
+        around = spans.around(speech, at)
+        finder.take_marker(marker, paragraph, around, is_bold)
+        if around is none { is_bold = marker.leaves_bold(is_bold) }
         at = marker.span.to
       } else {
         at += 1

@@ -67,6 +67,7 @@ def check_repetitive_text():
         ("*a\n\n", 0),
         ("*", 0),
         ("*un*happy ", 0),
+        ("*a f*** ", 0),
         ("a*", 0),
         ("<b>", 0),
         ("a\\'", 0),
