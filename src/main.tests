@@ -858,3 +858,27 @@ test "three stars end a thought if they close bold, or if no star is left to" wi
     options: "--voices",
   )
 }
+
+test "a comment on a break's line leaves it a break" with scenarios {
+  expect_findings(
+    """
+      Tom sat. He waited. He left. He ran.
+
+      * * * <!-- POV switch -->
+
+      I go. I run. I fall.
+
+      <!-- mine? --> Chapter 2 <!-- rename -->
+
+      Ann woke. She rose. She left. <!-- *** -->
+
+      She hid.
+      """,
+    """
+      a.md:1:1: scene 1: past tense, not first person
+      a.md:5:1: scene 2: present tense, first person
+      a.md:9:1: scene 3: past tense, not first person
+      """,
+    exit_code: 0,
+  )
+}
