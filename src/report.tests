@@ -277,9 +277,14 @@ test "a heading may have a comment, even one that runs on" {
   expect strict_findings("# One {comment}It was.") == "a:3:1: scene 1: past tense, person unknown\n"
 }
 
-test "taking out a comment makes no break" {
-  expect strict_findings("Chapter 2 <!-- rename -->\nIt was.\n--- <!-- Cut? -->\nIt was.")
+test "taking out a comment that runs over several lines makes no break" {
+  expect strict_findings("Chapter 2 <!-- re\nname -->\nIt was.\n<!-- Cut\nit? --> ---\nIt was.")
     == "a:1:1: scene 1: past tense, person unknown\n"
+}
+
+test "a break with a comment still stops an earlier one that was left open" {
+  expect strict_findings("It was. <!-- cut\n*** <!-- Cut? -->\nIt is.")
+    == strict_findings("It was. <!-- cut\n***\nIt is.")
 }
 
 test "a line that's left out for a comment is narration, even inside a speech" {
@@ -303,16 +308,15 @@ fn with_remarks(chapter: Str, remarks: [Remark]) -> (Text, Map<Text, Text>) {
   var text = "", places = Map<Text, Text>(), new_line = 1, new_column = 1
   for index, line in lines {
     // A comment would change what any other line is, or take it away.
-    is_prose = not notes.is_note(line)
-      and not scenes.is_break(line)
-      and not block_quotes.is_space_and_markers(line.char_list())
+    has_text = not notes.is_note(line) and not block_quotes.is_space_and_markers(line.char_list())
+    is_break = scenes.is_break(line)
     here = remarks.filter(remark => remark.line % lines.size == index)
     chars = line.char_list()
     for column, c in chars {
       above = here.filter(it => it.has_own_line and column == 0).map(it => "> {it.written()} \n")
       inside = here
-        .filter(it => not it.has_own_line and is_prose and it.column % chars.size == column)
-        .map(it => it.written())
+        .filter(it => not it.has_own_line and has_text and it.column % chars.size == column)
+        .map(it => if is_break { it.written().replace("\n", " ") } else { it.written() })
       for added in "{(above + inside).join("")}{c}".chars {
         places["{index + 1}:{column + 1}"] = "{new_line}:{new_column}"
         text.push_char(added)

@@ -94,3 +94,52 @@ test "a row of any rule, shape, star or flower is a break" {
   ornament = Char.of(u32(code)) else panic("it's a character")
   expect is_break("{ornament} {ornament} {ornament}")
 }
+
+// Breaks of every kind, and lines that come close.
+const near_breaks: List<Str> = [
+  "* * *",
+  `\*\*\*`,
+  "#",
+  "## The Ferry",
+  "Chapter 2",
+  "Chapter 2 The Ferry",
+  "Part Two: home",
+  "epilogue",
+  "**Chapter 2**",
+  "<center>---</center>",
+  "<hr>",
+  "",
+  "> ***",
+  "Chapter",
+  "#blessed",
+  "Chapter 2 was the worst.",
+  "Part of her left.",
+  "She left.",
+]
+
+const wordings: List<Str> = [
+  " ", "rename", "Rename", "2", "I", ": ", ". ", "***", "#", "**", "\"", "<!--", "</center>",
+]
+
+test "comments that begin and end in a line never make or unmake a break" (
+  added: List<(u8, List<u8>)>,
+) {
+  line = each(near_breaks)
+  var commented = ""
+  for at in 0..=line.size {
+    for (place, picks) in added {
+      if place % (line.size + 1) == at {
+        commented.add("<!--{picks.map(pick => wordings[pick % wordings.size]).join("")} -->")
+      }
+    }
+
+    commented.add(line[at..].first_bytes(1))
+  }
+
+  expect is_break(commented + each("", "\n", "\r\n")) == is_break(line)
+}
+
+test "a note's line has no comment, so it's never a break" {
+  expect not is_break(each("<!-- slips: past --> ***", "<!-- slips: past --> Chapter 2"))
+  expect is_break("*** <!-- slips: past -->")
+}
