@@ -1,12 +1,9 @@
 # Notes
 
 ## Open questions
-- **Does a note still work when it's inside a comment?** Yes, since notes work as before. Its line is no
-  part of the comment, and its `-->` doesn't end it, which rule 10 needs. So a passage that's commented
-  out should have its notes deleted.
-- **May a comment's wording decide where a scene breaks?** Yes, since breaks are found as before, with
-  the comments still in. So `Chapter 2 <!-- Rename -->` is a break, but `Chapter 2 <!-- rename -->`
-  and `*** <!-- Cut? -->` are prose. This is the exception in rule 12.
+- **May a comment that's put before a note make a break?** Yes. `<!-- slips: past --> ***` is a note's
+  line and no break. After another comment the note is only a comment too, so the line is one. This is
+  the exception in rule 14.
 - **Where do the lists of verb forms come from?** The spec doesn't say. An English list is built in,
   and `--verbs FILE` adds to it.
 - **How long is "sustained"?** Three sentences, unless `--sustained N` says otherwise.
@@ -45,8 +42,10 @@
     other line.
 11. A note changes nothing that's reported about another scene, apart from line numbers.
 12. The wording of a comment has no bearing on a scene's tense, person or findings, apart from their
-    lines and columns. The exception is wording that makes or unmakes a scene break.
+    lines and columns. The exception is one that runs over several lines, if one of them is a scene break.
 13. A chapter with no comment is reported just as it would be if comments weren't recognized.
+14. Adding a comment that begins and ends in one line never makes or unmakes a scene break. The
+    exception is one that stops a note from being one.
 
 ## Other rules
 - A heading is narration, but is never checked. A scene with no prose isn't listed or numbered.
@@ -138,6 +137,8 @@
 - A passage is judged by itself even if its note only repeats what's agreed. So under `--tense past`,
   two sentences in the present before `<!-- slips: past -->` and two after it aren't a sustained passage.
 - A comment's `-->` can't share the dashes of its `<!--`, so `<!-->` only begins one.
+- Each line is judged for a break by itself. So `*** <!-- Cut? -->` is one even after a `<!--` that was
+  left open, and its `-->` doesn't end that.
 - The text on both sides of a comment is joined just as it stands, even across lines. So
   `go<!-- -->es` is one word, a space after a comment that begins its line is an indent, and what follows
   a comment that began in a heading is more of that heading, to the end of its line.

@@ -104,8 +104,10 @@ or italics, and may run over several lines and paragraphs. The chapter is read a
     comments.md:5:13: quote: this quotation is never closed
         "Is it far? she asked.
 
-- **A comment can't cross a scene break.** Breaks are found first, with the comments still in. A `<!--`
-  that isn't closed in its own scene is ordinary text, and isn't reported.
+- **A line is a scene break** just if it would be one without the comments that begin and end in it, as
+  `* * * <!-- POV switch -->` is.
+- **A comment can't cross a scene break.** Breaks are found first, with any longer comments still in. A
+  `<!--` that isn't closed in its own scene is ordinary text, and isn't reported.
 - **A line** that's left with only space or block-quote markers is left out too. So a scene with only
   comments isn't listed or numbered, and a passage with only comments has no prose.
 - **Lines and columns** still count comments, but the text that's cited leaves them out.
@@ -169,7 +171,6 @@ Each of these looks just like something else.
 | `He took 'is hat,' she said.` | The forgotten mark is missed, since 'is could open the quotation. | `’is` |
 | Narration that begins with `'Twas`, just before a paragraph that opens with single-marked dialogue | It's taken for speech, and goes unchecked to the end of its paragraph. | `’Twas` |
 | A line of prose that looks like a heading, such as `Chapter 3. It was the worst.`, or one that a forgotten mark leaves so, such as `Part Two: home," she read.` or `Part Two Is Over."` | It ends the scene and isn't checked, so later scenes may be renumbered. | Begin the line with another word. |
-| A comment in a break's line, such as `*** <!-- Cut? -->` or `Chapter 2 <!-- rename -->` | The line is prose, and the scene goes on. | Give the comment a line of its own. |
 | "Lightning flashed. Glass broke." | Such things are taken for people, so a long run can take a scene out of the first person. | "The lightning flashed." |
 | "Henry I" or "their mine" | It counts as the narrator. | "Henry the First", "the mine" |
 | A Dawn or Brown who only ever begins sentences | The name isn't taken for a person's. | Use it once inside a sentence of that scene's narration, or in a tag such as `"Go," Dawn said.` |
@@ -228,9 +229,9 @@ cases. Printing what's found is only tested too, apart from the counting of line
 - **Comments.** Each comment runs from a `<!--` to the next `-->` in its scene, not counting notes, and
   none is overlooked. Each is left out and is narration, and nothing goes with it but space and `>`. A
   scene's voices, broken marks, tense, person and slips then depend only on the text that's left, its
-  notes and whether it has a heading. *Only tested:* which lines go with their comments, that rewording
-  a comment leaves the same text with the notes in the same places, and that a chapter with none gets
-  the same report as it always did.
+  notes and whether it has a heading. *Only tested:* which lines go with their comments, that one
+  within a line makes or unmakes no break, that rewording a comment leaves the same text with the notes
+  in the same places, and that a chapter with none gets the same report as it always did.
 - **Names.** The count behind the rule for James and Mark is exact: it picks out just the words that a
   scene's narration has twice or more, always with a capital. *Only tested:* finding the words,
   recognizing a possessive, treating such a word as a name, and that he then gives Tom's findings.

@@ -117,7 +117,7 @@ proof fn moved_notes_are_in_order(text: [Char], left: [Char], taken: [Comment], 
   comments.positions_stay_in_order(text, left, taken)
 }
 
-// Whether a line is a break is judged with its comments still in it.
+// A line is judged as it was written, since a comment that runs on from it stays in.
 fn has_heading(lines: [Str]) -> Bool { lines.first() is some(first) and scenes.is_break(first) }
 
 fn first_line_size(text: [Char]) -> Size {

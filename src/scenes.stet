@@ -1,8 +1,10 @@
 // Divides a chapter into scenes. Whether a line is a scene break depends on that line alone, so no
 // quotation mark elsewhere can move a break.
 import unicode
+import ./comments
 import ./letters { is_capitalized, is_word_char, minor_words }
 import ./markup
+import ./notes
 import ./spans { Span }
 
 const ornaments: List<Char> = "*-_~#=+•·⁂§❦❧❖★☆♦∗※—–―".char_list()
@@ -126,12 +128,20 @@ fn uncentered(line: Str) -> Str {
 }
 
 // Whether the line is a heading or a row of ornaments, such as "* * *".
-pub fn is_break(line: Str) -> Bool {
+fn is_bare_break(line: Str) -> Bool {
   spaced = unicode.words(line).join(" ")
   trimmed = uncentered(spaced)
   is_ornament_row(trimmed)
     or is_heading(trimmed)
     or ["**", "__"].any(marker => bold_text(trimmed, marker) is some(text) and is_heading(text))
+}
+
+// A line is judged without the comments that begin and end in it. A note's line has none.
+pub fn is_break(line: Str) -> Bool {
+  if not line.contains("<!--") or notes.is_note(line) { return is_bare_break(line) }
+
+  (left, _) = comments.take_out(line.char_list())
+  is_bare_break(Span { from: 0, to: left.size }.text_in(left))
 }
 
 // Whether these lines are one whole scene of the chapter. A break is its scene's first line.

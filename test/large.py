@@ -150,6 +150,8 @@ def check_many_comments():
         assert run(chapter) == (0, "-:1:1: scene 1: past tense, not first person\n"), unit
         assert run(chapter, "--voices")[1].count("<!--") == chapter.count("<!--"), unit
 
+    assert run("*<!-- so -->" * count) == (0, "")
+    assert run("*** <!-- so -->\nIt was.\n" * count)[1].count("scene") == count
     assert run("<!--" + EXAMPLE.replace("#", "").replace("*", "") * 5000 + "-->") == (0, "")
 
 
