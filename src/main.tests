@@ -882,3 +882,33 @@ test "a comment on a break's line leaves it a break" with scenarios {
     exit_code: 0,
   )
 }
+
+test "a decimal point or a rank ends no sentence" with scenarios {
+  expect_findings(
+    """
+      She waited. She sat. She slept. She woke.
+
+      She leaves at 10.30 and she arrives at 11.15, so she waits.
+
+      ***
+
+      She waited. She sat. She slept. She woke.
+
+      Det. Hale walks in, Insp. Cole follows and Maj. Reed waits.
+
+      ***
+
+      She waited. She sat. She slept. She woke.
+
+      She pays $4.50. She leaves at 10. He runs.
+      """,
+    """
+      a.md:1:1: scene 1: past tense, not first person
+      a.md:7:1: scene 2: past tense, not first person
+      a.md:13:1: scene 3: past tense, not first person
+      a.md:15:5: tense: 3 sentences in the present tense, in a scene told in the past
+          pays (15:5), leaves (15:21), runs (15:38)
+      """,
+    exit_code: 1,
+  )
+}
