@@ -63,3 +63,32 @@ test "every word begins and ends with a letter" (picks: List<u8>) {
   scene = picks.map(pick => pieces[pick % pieces.size]).join("")
   for word in narrated(scene) { expect word.key.starts_with("a") and word.key.ends_with("a") }
 }
+
+const titles: List<Str> = [
+  "Mr", "Mrs", "Ms", "Dr", "Prof", "Rev", "Capt", "Col", "Gen", "Lt", "Sgt", "Det", "Insp", "Supt",
+  "Maj", "Cpl", "Pvt",
+]
+
+// Something with a full stop inside it.
+type Dotted = price(u16, u8) | time(u8, u8) | version(u8, u8, u8) | titled(u8)
+
+fn Dotted.written(self) -> Text {
+  match self {
+    :price(whole, part) => "${whole}.{part}"
+    :time(hour, minute) => "{hour}.{minute}pm"
+    :version(major, minor, patch) => "v{major}.{minor}.{patch}"
+    :titled(pick) => "{titles[pick % titles.size]}. Hale"
+  }
+}
+
+test "sentences are counted as they were written, whatever numbers and titles are in them" (
+  written: List<List<Dotted>>,
+) {
+  scene = written.map(parts => "She saw {parts.map(it => "{it.written()} and ").join("")}me.")
+  expect sentences(narrated(scene.join(" "))).size == written.size
+}
+
+test "a full stop beside just one digit still ends a sentence" {
+  expect split(each("It was 10. 30 came.", "It was 10.Tom came.", "It was ten.30 came.")).count("|")
+    == 1
+}

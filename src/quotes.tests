@@ -173,6 +173,12 @@ test "a title doesn't make a second speaker" {
   expect not marked(`"Hi," said Mr Lee. "Well./"So," Lee said.`).contains("<")
 }
 
+test "marks are read alike whether a tag has Mr. or a rank" {
+  title = each("Det", "Insp", "Supt", "Maj", "Cpl", "Pvt")
+  scene = each(`"Hi," said Mr. Lee. "Well./"So," Lee said.`, `"Well, said Mr. Lee to me./"So."`)
+  expect marked(scene.replace("Mr", title)) == marked(scene).replace("Mr", title)
+}
+
 test "a mark with no space on either side is judged by its neighbours" {
   expect marked(`"Go. He turned—"Now."`) == `["<unclosed>Go. He turned—]["Now."]`
   expect marked(`Go"—he turned.`) == `[Go"<unopened>]—he turned.`
