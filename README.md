@@ -137,6 +137,10 @@ or italics, and may run over several lines and paragraphs. The chapter is read a
   it. They do if they also close bold (`*I want **out***`).
 - **Narration** is all the rest, whether it's plain or bold. Any quotation mark or apostrophe may have
   a backslash before it (`didn\'t`).
+- **A sentence** doesn't end at a full stop between two digits (`10.30`), or at one before a name, after
+  an initial or one of these: Mr., Mrs., Ms., Dr., St., Prof., Rev., Capt., Col., Gen., Lt., Sgt., Det.,
+  Insp., Supt., Maj., Cpl., Pvt., Mt., Jr., Sr. and vs. An unlisted abbreviation, or italics, can still
+  end a sentence before a capital (`Cmdr. Hale`, `She knows *that* Tom is late`).
 - **A speech tag** never takes a scene out of the first person. It's a sentence that has a verb of
   speaking anywhere, and comes straight after a speech or leads into one with a comma or a colon. One
   that shows the narrator or goes inside a head counts like any other sentence. Only these verbs count,

@@ -12,7 +12,8 @@ import ./voices { Voice }
 pub const blank: Char = '\u{fffc}'
 
 // A full stop after one of these doesn't end a sentence, if a name may follow.
-const abbreviations = word_set("mr mrs ms dr st prof capt col gen lt sgt rev mt jr sr vs")
+const abbreviations =
+  word_set("mr mrs ms dr st prof capt col gen lt sgt det insp supt maj cpl pvt rev mt jr sr vs")
 
 // These begin many sentences, and no names.
 const openings = word_set("i he she it we they you the there then but and his her its our their my")
@@ -92,7 +93,8 @@ fn is_abbreviation(word: Word) -> Bool {
 
 // `gap` is what comes between the previous word and the next, which begins with `first`.
 fn ends_sentence(previous: Word, gap: [Char], first: Char, key: Str) -> Bool {
-  has_stop = gap.any(c => c is '.' | '!' | '?' | '…')
+  is_in_number = gap is ['.'] and first.is_digit() and previous.key.bytes.last()?.is_digit() == true
+  has_stop = not is_in_number and gap.any(c => c is '.' | '!' | '?' | '…')
   if gap.has(blank) { return has_stop or unicode.is_upper(first) }
 
   is_cut_short = is_abbreviation(previous) and not gap.any(c => c is '!' | '?' | '…')

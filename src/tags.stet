@@ -18,7 +18,8 @@ const further_verbs = word_set("""
   """)
 
 // "Mr Holmes" and "Holmes" are one person.
-const titles = word_set("Mr Mrs Ms Miss Dr Sir Lady Lord Aunt Uncle Captain")
+const titles =
+  word_set("Mr Mrs Ms Miss Dr Sir Lady Lord Aunt Uncle Captain Det Insp Supt Maj Cpl Pvt")
 
 pub type Speaker = narrator | he | she | named(Text)
 
