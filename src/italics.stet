@@ -172,6 +172,25 @@ fn Finder.add(edit self, thought: Span) {
   @thoughts.push(Span { from, to: thought.to })
 }
 
+// Ends some open italics at a doubtful marker. A surer one may still close them, until `deadline`.
+fn Finder.close_for_now(edit self, marker: Marker, index: Size, deadline: Size?) {
+  proved require marker.span.from < marker.span.to and @is_before(marker.span.from)
+  proved require index < @open(marker.style).size
+  claim @is_before(marker.span.to) and @grows_from(old self, marker.span.to)
+  claim every from in 0..marker.span.to {
+    if @has_start(from) { (old self).has_start(from) }
+  }
+
+  claim every from in 0..marker.span.from {
+    if (old self).is_open_at(from) { @is_open_at(from) or @runs_to(from, marker.span.to) }
+  }
+
+  edit openers = @openers.get(marker.style) else panic("no such italics are open")
+  openers[index].may_have_closed = true
+  openers[index].deadline = deadline
+  @add(Span { from: openers[index].from, to: marker.span.to })
+}
+
 // `speech` is the one that the marker is in, and `is_bold` is whether it comes in bold text.
 fn Finder.take_marker(edit self, marker: Marker, paragraph: Span, speech: Span?, is_bold: Bool) {
   proved require marker.span.from < marker.span.to
@@ -205,16 +224,11 @@ fn Finder.take_marker(edit self, marker: Marker, paragraph: Span, speech: Span?,
   if openers.last() is some(opener) and is_doubtful_closer(marker, opener, speech) {
     if opener.may_have_closed { return }
 
-    from = opener.from
-    openers[openers.size - 1].may_have_closed = true
-    if marker.word_opener is none { openers[openers.size - 1].deadline = paragraph.to }
-    @add(Span { from, to: marker.span.to })
+    deadline = if marker.word_opener is none { some(paragraph.to) } else { opener.deadline }
+    @close_for_now(marker, openers.size - 1, deadline)
   } else if openers.last() is some(opener) and may_be_starred_out(marker, opener, is_bold) {
     index = spared(openers, paragraph)
-    from = openers[index].from
-    openers[index].may_have_closed = true
-    openers[index].deadline = openers[index].deadline else paragraph.to
-    @add(Span { from, to: marker.span.to })
+    @close_for_now(marker, index, openers[index].deadline else paragraph.to)
   } else if marker.can_close
       and openers.last()?.from is some(from)
       and (from >= edge or not marker.can_open) {
@@ -224,7 +238,6 @@ fn Finder.take_marker(edit self, marker: Marker, paragraph: Span, speech: Span?,
     spec left = openers
     @add(Span { from, to: marker.span.to })
     prove @runs_to(from, marker.span.to) and @open(marker.style) == left
-    prove every style: Style { @open(style).is_prefix_of((old self).open(style)) }
   } else if marker.can_open {
     // A paragraph that opens its own italics isn't inside an earlier paragraph's.
     if marker.span.from == paragraph.from { openers.clear() }

@@ -32,12 +32,21 @@ type Ending =
 
 // If found[at] is in a quotation that's inside the opener's, returns the first mark after that.
 fn after_nest(found: [Mark], opener: Mark, at: Size) -> Int? {
+  claim if result is some(after) {
+    at < after <= found.size and found[after - 1].paragraph == found[at].paragraph
+  }
+
+  paragraph = found[at].paragraph
   nest = try found[at].nest
   if opener.at < nest.reach or nest.span.from <= opener.at { return none }
 
   // A quotation that's in a nest of its own can't outlast that.
   if opener.nest is some(own) and own.span.to < nest.span.to { return none }
-  at + 1 + found[at + 1..].partition_point(mark => mark.at < nest.span.to)
+  at
+    + 1
+    + found[at + 1..].partition_point(
+      mark => mark.paragraph == paragraph and mark.at < nest.span.to
+    )
 }
 
 // Marks of the other family are inside the quotation, so they're passed over. So are those of its
