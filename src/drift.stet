@@ -190,10 +190,6 @@ fn by_section(sentences: [Reading]) -> List<Span> {
     if is_whole_section(sentences, span) { found.has(span) }
   } by {
     prove spans.covers(found, span.from)
-    if found.first_where(it => it.from <= span.from < it.to) is some(same) {
-      prove is_whole_section(sentences, same)
-      prove same.from == span.from
-    }
   }
 
   found

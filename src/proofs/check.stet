@@ -17,6 +17,7 @@ proof fn same_lines_same_scene(a: [Str], b: [Str], placed: Placed, shift: Int, s
 
   claim is_kept(placed, after, shift)
 
+  // The same lines are checked, so the same is found in them.
   prove a[from..to] == b[from + shift..to + shift]
   prove spans.covers(after.map(it => it.lines), from + shift)
   if after.first_where(it => it.lines.from <= from + shift < it.lines.to) is some(moved) {
