@@ -399,6 +399,7 @@ table Placing | text: Str {
   between     | "# @, #"
   comma       | "@, #"
   colon       | "@ to Ann: #"
+  pondered    | "@ after some thought, #"
   bold        | "@ **loudly,** #"
   aside       | "@, *very* softly, #"
   inside      | "@, # and he left."
@@ -462,6 +463,8 @@ test "any other sentence about somebody still counts, however near a speech it i
       `"Go." Call left.`,
       `"Go," Tom thought, and said so.`,
       `Tom wondered why and said, "Go."`,
+      `Tom said, "Go," and wondered why.`,
+      `"Go," Tom added, though he hoped not.`,
       "\"Go.\"\n\nTom added salt.",
       `*Go.* Tom added salt.`,
       `*Why say "Go."* Tom added salt.`,

@@ -106,6 +106,15 @@ fn is_speaking_verb(sentence: [Word], index: Size, known: Verbs) -> Bool {
   known.forms(word.key).is_past or not (follows_article or word.recurs_capitalized)
 }
 
+// Whether the word goes inside a head in any clause, as in: Tom spoke, and wondered why.
+fn is_inward_verb(sentence: [Word], index: Size, known: Verbs) -> Bool {
+  inward_verbs.has(sentence[index].key)
+    and grammar.word_before(sentence, index) is some(at)
+    and (sentence[at].key is "and" | "but"
+      or is_other_pronoun(sentence, at)
+      or is_name(sentence, at, known))
+}
+
 fn is_tag(sentence: [Word], known: Verbs) -> Bool {
   // The plainest tags may follow a thought too.
   if sentence[0].lead is :other_voice and sentence.first_items(3).any(it => tags.is_verb(it.key)) {
@@ -114,6 +123,7 @@ fn is_tag(sentence: [Word], known: Verbs) -> Bool {
 
   (sentence[0].follows_speech or sentence.any(word => word.leads_into_speech))
     and any index in 0..sentence.size { is_speaking_verb(sentence, index, known) }
+    and not any index in 0..sentence.size { is_inward_verb(sentence, index, known) }
 }
 
 pub fn sighting(sentence: [Word], verb_clues: [tense.Clue], known: Verbs) -> Sighting {
