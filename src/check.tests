@@ -64,8 +64,7 @@ fn verdict(text: Str) -> (Text, List<Text>) {
 }
 
 test "a story is told the same way, whatever is said or thought in it" (plan: Plan) {
-  expect verdict(stories.written(plan).text)
-    == verdict(stories.written(plan.map(part => part.muted())).text)
+  expect verdict(stories.written(plan).text) == verdict(stories.written(plan, is_muted: true).text)
 }
 
 test "a dropped mark is the only finding, in its own scene" (

@@ -19,7 +19,7 @@ pub table Italics | open: Str | close: Str {
 // The kinds of word. [ and ] stand for the marks of a quotation inside a speech.
 pub table Kind | is_only_spoken: Bool | words: Str {
   person       | false                | "I|She|Mara|we|my|he|I'm|James's|O'Brien|Zoë"
-  verb         | false                | "ran|waits|is|was|wondered|didn't|didn’t"
+  verb         | false                | "ran|waits|is|was|wondered|added|didn't|didn’t"
   other        | false                | "the boys' dog|goin' by|(so)|snake_case|f*ck|half-open|rock'n'roll"
   elided       | false                | "old James' dog|all the Smiths' dogs|dear Mr Jones' hat|rock 'n' roll|wi' him"
   clipped      | false                | "'em|12|’tis|'Twas|'69"
@@ -117,7 +117,7 @@ fn Part.written(self) -> (Text, Voice) {
 }
 
 // Returns the part with one fixed word in place of whatever is said or thought.
-pub fn Part.muted(self) -> Part {
+fn Part.muted(self) -> Part {
   word = Phrase { first: Word { kind: :person, pick: 0 }, rest: [], stop: :full }
   match self {
     :narration(_) | :new_paragraph => self
@@ -140,7 +140,8 @@ fn Story.add(edit self, text: Str, voice: Voice) {
   @voices += List.filled(text.char_count(), voice)
 }
 
-pub fn written(plan: [Part]) -> Story {
+// A muted story has the same narration, and one fixed word for whatever is said or thought.
+pub fn written(plan: [Part], is_muted: Bool = false) -> Story {
   var story = Story { text: "", voices: [] }
   story.add("Dusk.\n\n", :narration)
   var has_loose_mark = false
@@ -160,7 +161,7 @@ pub fn written(plan: [Part]) -> Story {
       has_loose_mark = true
     }
 
-    story.add(text, voice)
+    story.add(if is_muted { part.muted().written().0 } else { text }, voice)
     story.add(" ", :narration)
   }
 
