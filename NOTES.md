@@ -19,6 +19,9 @@
 - **May a speech affect the layout around it?** Paragraphs and scenes are found first. So its line
   breaks count toward its scene's layout, and a line of it that reads `Chapter 3` or `---` is a break.
   These are known gaps in rule 2.
+- **When is a quotation in italics a speech that can have a tag?** When the italics hold nothing else
+  (`*"Go,"* Tom added`). That's judged by their size, so that no thought is read. So `*Oh "no" ok.*`,
+  which has just as much on each side as `<em>` and `</em>`, passes for one. That's a gap in rule 2 too.
 
 ## Rules that must always hold
 1. Every character of my chapter is speech, thought or narration, and only one of them.
@@ -112,10 +115,9 @@
   it's used once, unless it ends in s or is a verb.
 - A name is between a speech and its verb if only adverbs, "and" and other capitalized words come
   before the verb (`"Go," Dawn Lee softly said`).
-- A tag follows its speech in the same paragraph, but may lead into one in the next. The speech may be
-  in italics, but a quotation in a longer thought makes no tag. A sentence after a thought is a tag
-  only if its first three words have a verb from README.md's first list, in the past or with an s, or
-  else say or ask.
+- A tag follows its speech in the same paragraph, but may lead into one in the next. A sentence after a
+  thought is a tag only if its first three words have say, ask, or a verb from README.md's first list in
+  the past or with an s.
 - After an article or a possessive, a word such as offer or remarks isn't a verb of speaking.
 - "I" isn't the narrator straight after a few titles ("World War I"), and nor is "mine" after "a" or
   "the".

@@ -141,8 +141,8 @@ or italics, and may run over several lines and paragraphs. The chapter is read a
   an initial or one of these: Mr., Mrs., Ms., Dr., St., Prof., Rev., Capt., Col., Gen., Lt., Sgt., Det.,
   Insp., Supt., Maj., Cpl., Pvt., Mt., Jr., Sr. and vs. An unlisted abbreviation, or italics, can still
   end a sentence before a capital (`Cmdr. Hale`, `She knows *that* Tom is late`).
-- **A speech tag** never takes a scene out of the first person. It's a sentence that has a verb of
-  speaking anywhere, and comes straight after a speech or leads into one with a comma or a colon. One
+- **A speech tag** isn't a sign that a first-person narrator has left. It's a sentence that has a verb
+  of speaking anywhere, and comes straight after a speech or leads into one with a comma or a colon. One
   that shows the narrator or goes inside a head counts like any other sentence. Only these verbs count,
   in either tense:
   - say, ask, reply, answer, retort, whisper, shout, mutter, murmur, cry, call, snap and yell
@@ -184,7 +184,7 @@ Each of these looks just like something else.
 The proofs hold for any chapter whose check finishes. They take the program's own reading of it as given.
 **That reading is only tested, and can be wrong:** which lines are scene breaks, where paragraphs and
 sentences begin, where most speeches and thoughts end, which words are verbs, and whom a sentence is
-about. So a speech that's misread can still be cited as a slip. The table above and REVIEWS.md have such
+about or whether it's a tag. So a speech that's misread can still be cited as a slip. The table above and REVIEWS.md have such
 cases. Printing what's found is only tested too, apart from the counting of lines and columns.
 
 - **Voices.** Every line is in exactly one scene, and every character of a scene is in exactly one

@@ -125,10 +125,9 @@ fn may_be_starred_out(marker: Marker, opener: Opener, is_bold: Bool) -> Bool {
   marker.may_star_out and marker.can_close and opener.is_single and not is_bold
 }
 
-// Returns which of the open italics no longer need a closer, after three stars that may be one. In
-// *I think *oh f*** and go.* it's the outer, so that the thought runs on to the next star either
-// way.
-fn spared(openers: [Opener], paragraph: Span) -> Size {
+// Returns which of the open italics a starred-out word may have closed. In *I think *oh f*** now.*
+// it's counted against the outer, so that the whole thought lasts to the next star.
+fn closed_by_starred_out(openers: [Opener], paragraph: Span) -> Size {
   if openers is [.., outer, inner]
       and outer.from >= paragraph.from
       and outer.runs_on()
@@ -227,7 +226,7 @@ fn Finder.take_marker(edit self, marker: Marker, paragraph: Span, speech: Span?,
     deadline = if marker.word_opener is none { some(paragraph.to) } else { opener.deadline }
     @close_for_now(marker, openers.size - 1, deadline)
   } else if openers.last() is some(opener) and may_be_starred_out(marker, opener, is_bold) {
-    index = spared(openers, paragraph)
+    index = closed_by_starred_out(openers, paragraph)
     @close_for_now(marker, index, openers[index].deadline else paragraph.to)
   } else if marker.can_close
       and openers.last()?.from is some(from)

@@ -3,8 +3,8 @@
 import ./marks { Mark }
 import ./spans { Span }
 
-// Such a quotation. What opened before `reach` can't enclose it, since a stray closing mark is
-// between them.
+// Such a quotation. `reach` is where the last stray closing mark before it is, and nothing that
+// opened before that can enclose it.
 pub data Nest { span: Span, reach: Size }
 
 // A quotation that's open, partway through a paragraph.

@@ -42,11 +42,9 @@ fn after_nest(found: [Mark], opener: Mark, at: Size) -> Int? {
 
   // A quotation that's in a nest of its own can't outlast that.
   if opener.nest is some(own) and own.span.to < nest.span.to { return none }
-  at
-    + 1
-    + found[at + 1..].partition_point(
-      mark => mark.paragraph == paragraph and mark.at < nest.span.to
-    )
+
+  rest = found[at + 1..]
+  at + 1 + rest.partition_point(mark => mark.paragraph == paragraph and mark.at < nest.span.to)
 }
 
 // Marks of the other family are inside the quotation, so they're passed over. So are those of its
