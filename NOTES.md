@@ -1,37 +1,25 @@
 # Notes
 
-## Open questions
-- **May a comment that's put before a note make a break?** Yes. `<!-- slips: past --> ***` is a note's
-  line and no break. After another comment the note is only a comment too, so the line is one. This is
-  the exception in rule 14.
-- **Where do the lists of verb forms come from?** The spec doesn't say. An English list is built in,
-  and `--verbs FILE` adds to it.
-- **How long is "sustained"?** Three sentences, unless `--sustained N` says otherwise.
-- **Is a paragraph that's left open a mistake, if the next begins with a quotation mark?** That's
-  just how a speech spans paragraphs, so it's accepted unless the tags say otherwise: the open text
-  has a sentence ending like ", she said.", the two tags name different speakers, or the second says
-  "replied". A mark that's forgotten between untagged lines of dialogue is therefore missed.
-- **When has a first-person scene left the first person?** Its narrator may simply be watching. So it
-  takes twice the sustained length about other people, with no "I" and not counting speech tags, or
-  just the sustained length if one sentence goes inside a head ("she wondered").
-- **Should the second and third persons be told apart?** The spec only asks whether a scene is in the
-  first, so they aren't.
-- **May a speech affect the layout around it?** Paragraphs and scenes are found first. So its line
-  breaks count toward its scene's layout, and a line of it that reads `Chapter 3` or `---` is a break.
-  These are known gaps in rule 2.
-- **When is a quotation in italics a speech that can have a tag?** When the italics hold nothing else
-  (`*"Go,"* Tom added`). That's judged by their size, so that no thought is read. So `*Oh "no" ok.*`,
-  which has just as much on each side as `<em>` and `</em>`, passes for one. That's a gap in rule 2 too.
-
 ## Rules that must always hold
 1. Every character of my chapter is speech, thought or narration, and only one of them.
 2. What my characters say, or think in italics, has no bearing on a scene's tense, person or slips.
-3. A quotation mark that I forget changes nothing that's reported about any other scene, however the
-   breaks between them are spelled. The exception is a line that it leaves looking like a heading.
-4. An apostrophe, or a speech that runs over several paragraphs, isn't called a broken quotation.
+   There are two exceptions.
+   - Paragraphs and scenes are found first. So a speech's line breaks count toward its scene's layout,
+     and a line of it that reads `Chapter 3` or `---` is a break.
+   - A quotation in italics is a speech that can have a tag if the italics hold nothing else
+     (`*"Go,"* Tom added`), and that's judged by their size. So `*Oh "no" ok.*`, which has just as much
+     on each side as `<em>` and `</em>`, passes for one.
+3. Neither a quotation mark that I forget nor a note changes what's reported about any other scene,
+   however the breaks between them are spelled, though a note moves later line numbers. The exception
+   is a line that the forgotten mark leaves looking like a heading.
+4. An apostrophe, or a speech that runs over several paragraphs, isn't called a broken quotation. The
+   exception is a paragraph whose tags say that its speech has ended: the open text has a sentence
+   ending like ", she said.", its tag and the next paragraph's name different speakers, or the second
+   says "replied".
 5. A scene's tense is the one that most of its sentences are in, leaving out passages whose notes name
    a tense, unless the rest shows none. Only a sustained departure is reported: from the tense that's
-   agreed, or else from the scene's.
+   agreed by option or note, or else from the scene's. Where one is agreed, a sustained passage in the
+   other is always reported, and a sentence in the agreed one is never cited for tense.
 6. Every finding points to words that are really there, at the line and column that it gives. They're
    cited without any comment that's inside them.
 7. If my scene's narration names a character twice or more, always with a capital, I get the same
@@ -39,16 +27,14 @@
    sentences, and is never between a speech and a verb of speaking.
 8. Putting a passage of prose in a block quote doesn't change which of its quotation marks are
    reported.
-9. Where a tense is agreed, by option or note, a sustained passage in the other is always reported, and
-   a sentence in the agreed one is never cited for tense.
-10. Adding or removing a note never changes which quotation marks are reported, or the voice of any
-    other line.
-11. A note changes nothing that's reported about another scene, apart from line numbers.
-12. The wording of a comment has no bearing on a scene's tense, person or findings, apart from their
-    lines and columns. The exception is one that runs over several lines, if one of them is a scene break.
-13. A chapter with no comment is reported just as it would be if comments weren't recognized.
-14. Adding a comment that begins and ends in one line never makes or unmakes a scene break. The
-    exception is one that stops a note from being one.
+9. Adding or removing a note never changes which quotation marks are reported, or the voice of any
+   other line.
+10. The wording of a comment has no bearing on a scene's tense, person or findings, apart from their
+    lines and columns, and adding one that begins and ends in a line never makes or unmakes a scene
+    break. There are two exceptions.
+    - A comment that runs over several lines is no comment if one of them is a scene break.
+    - A comment before a note unmakes the note, which is then only a comment too. So
+      `<!-- slips: past --> ***` is a note's line and no break, but after a comment it's a break.
 
 ## Other rules
 - A heading is narration, but is never checked. A scene with no prose isn't listed or numbered.
@@ -122,6 +108,9 @@
 - "I" isn't the narrator straight after a few titles ("World War I"), and nor is "mine" after "a" or
   "the".
 - "We", "my" and the like count as the first person, but a sentence that ends ", she thought" doesn't.
+- The narrator may simply be watching. So a stretch lacks the narrator only if it has no "I" and twice
+  the sustained length about other people, not counting speech tags, or just the sustained length if
+  one sentence goes inside a head ("she wondered").
 - A scene is in the first person unless most of its sentences about people are in stretches that
   lack the narrator. `--sustained` doesn't affect that. If it opens with other people, those before
   its first "I" and after its last lack the narrator too, provided there are three or more in all.
