@@ -912,3 +912,159 @@ test "a decimal point or a rank ends no sentence" with scenarios {
     exit_code: 1,
   )
 }
+
+test "a mismatched mark, a backwards one and a speech that isn't reopened each have their own message"
+    with scenarios {
+  expect_findings(
+    """
+      She sat. "Go,' she said.
+
+      “But—“ he said.
+
+      "One.
+
+      Two." She left.
+      """,
+    """
+      a.md:1:1: scene 1: past tense, not first person
+      a.md:1:10: quote: this quotation opens with one kind of mark and closes with another
+          "Go,'
+      a.md:3:6: quote: this mark faces the wrong way, or has its space on the wrong side
+          “But—“
+      a.md:5:1: quote: this speech runs into a paragraph that doesn't open with a quotation mark
+          "One. Two."
+      """,
+    exit_code: 1,
+  )
+}
+
+test "a verb from --verbs can be cited for a slip" with scenarios {
+  with_tool(() => {
+    write_file("old.txt", "# Old words\nsmite smites smote smitten\n")
+    write_file(
+      "a.md",
+      "He stands. He waits. He turns. He smites it.\n\nHe smote it. He smote it. He smote it.\n",
+    )
+    expect run_command("--verbs old.txt a.md") == CommandResult {
+      exit_code: 1,
+      stdout: """
+        a.md:1:1: scene 1: present tense, not first person
+        a.md:3:4: tense: 3 sentences in the past tense, in a scene told in the present
+            smote (3:4), smote (3:17), smote (3:30)
+
+        """,
+    }
+  })
+}
+
+test "standard input with a byte-order mark and CRLF is checked after a lost chapter"
+    with scenarios {
+  with_tool(() => {
+    chapter = "\u{feff}" + "It is.\r\n".repeat(10)
+    expect run_command("--tense past lost.md -", input: chapter) == CommandResult {
+      exit_code: 2,
+      stdout: """
+        -:1:1: scene 1: present tense, person unknown
+        -:1:4: tense: 10 sentences in the present tense, where the past was agreed
+            is (1:4), is (2:4), is (3:4), is (4:4), is (5:4), is (6:4), is (7:4), is (8:4), and 2 more up to 10:4
+
+        """,
+      stderr: "slips: \"lost.md\": no such file or folder\n",
+    }
+  })
+}
+
+test "neither a thought nor an unclosed speech counts toward a scene's tense or person"
+    with scenarios {
+  expect_findings(
+    """
+      She runs. _I was lost. I was cold._ She hid. <em>I was late.</em>
+
+      "I walked to the mill and back again before the sun was up over the hill.
+      """,
+    """
+      a.md:1:1: scene 1: present tense, not first person
+      a.md:3:1: quote: this quotation is never closed
+          "I walked to the mill […] was up over the hill.
+      """,
+    exit_code: 1,
+  )
+}
+
+test "a speech in italics may have a tag, but a verb such as added makes none after a thought"
+    with scenarios {
+  expect_findings(
+    """
+      I sat.
+
+      *"Go,"* Tom added. <em>"No,"</em> Ann insisted.
+
+      I left.
+
+      *Go.* Tom added salt. Ann sat.
+
+      I slept.
+      """,
+    """
+      a.md:1:1: scene 1: past tense, first person
+      a.md:7:7: person: 2 sentences without the narrator, where the first was agreed
+          Tom (7:7), Ann (7:23)
+      """,
+    exit_code: 1,
+    options: "--person first --sustained 1",
+  )
+}
+
+test "a comment before a note unmakes the note, and so can make a break" with scenarios {
+  expect_findings(
+    """
+      She sat.
+
+      <!-- slips: past --> ***
+
+      She ran.
+
+      <!-- cut? --><!-- slips: past --> ***
+
+      I go.
+      """,
+    """
+      a.md:1:1: scene 1: past tense, not first person
+      a.md:3:1: note: this note can't be read
+          <!-- slips: past --> ***
+      a.md:9:1: scene 2: present tense, first person
+      """,
+    exit_code: 1,
+  )
+}
+
+test "a speech that's left open is reported if its speaker changes, and so is an inner quotation"
+    with scenarios {
+  expect_findings(
+    """
+      "Hi," said Al. "Well?
+
+      "No," Bo said.
+
+      ***
+
+      "Hi," said Mr Lee. "Well.
+
+      "So," Lee said.
+
+      ***
+
+      "He said, 'Go." She sat.
+      """,
+    """
+      a.md:1:1: scene 1: past tense, not first person
+      a.md:1:16: quote: this quotation is never closed
+          "Well?
+      a.md:7:1: scene 2: past tense, not first person
+      a.md:13:1: scene 3: past tense, not first person
+      a.md:13:11: quote: this quotation is never closed
+          'Go."
+      """,
+    exit_code: 1,
+  )
+}
