@@ -198,15 +198,43 @@ fn begins_sentence(earlier: [Char], setting: Setting) -> Bool {
   earlier[last..].any(c => c is '.' | '!' | '?' | '…')
 }
 
-// Whether found[index], which seems to open a quotation, would be an apostrophe inside a speech, as
-// in: 'An 'orrible day.' It wouldn't if it has its own closer, as 'magic' does.
+// Whether it seems to open a quotation, but is placed like the apostrophe in: an 'orrible day
+pub fn Mark.looks_like_dialect(self) -> Bool {
+  @family is :single and @role is :opens and @is_mid_sentence and @is_before_lower_case
+}
+
+// Whether found[index] would be an apostrophe inside a speech, as in: 'An 'orrible day.' It
+// wouldn't if it has its own closer, as 'magic' does.
 pub fn is_dialect(found: [Mark], index: Size) -> Bool {
   mark = found[index]
-  if mark.family is :double or mark.role is not :opens { return false }
-  if not mark.is_mid_sentence or not mark.is_before_lower_case { return false }
+  if not mark.looks_like_dialect() { return false }
 
   next = found[index + 1..].first_where(later => later.family is :single) else return true
   next.paragraph != mark.paragraph or next.role is not :may_close
+}
+
+// What a mark does to an open quotation of its own family. Those that may be apostrophes leave the
+// choice to whoever is pairing the marks.
+pub type Effect =
+  | closes
+  | may_close
+  | may_elide
+  | interrupts     // It opens another quotation in this one's place.
+  | may_interrupt  // as in 'Tis or 'all, which could do that if this one is already over
+  | dialect        // as in 'orrible, which is an apostrophe for as long as the speech is open
+  | nothing        // as in: get 'em
+
+pub fn effect_on(opener: Mark, found: [Mark], index: Size) -> Effect {
+  mark = found[index]
+  match mark.role {
+    :closes | :either => :closes
+    :may_close => :may_close
+    :may_elide => :may_elide
+    :opens if not opener.is_mid_sentence and is_dialect(found, index) => :dialect
+    :opens => :interrupts
+    :may_open if mark.may_begin_sentence or mark.may_begin_phrase => :may_interrupt
+    :may_open => :nothing
+  }
 }
 
 pub fn family_of(c: Char) -> Family? {

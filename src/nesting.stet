@@ -17,8 +17,7 @@ data Level {
 
 // Whether the marks after it could all belong to the quotation around it.
 fn Level.may_be_over(self) -> Bool {
-  may_be_apostrophe = @opener.role is :may_open
-    or (@opener.family is :single and @opener.is_mid_sentence and @opener.is_before_lower_case)
+  may_be_apostrophe = @opener.role is :may_open or @opener.looks_like_dialect()
   @may_have_closed or (may_be_apostrophe and not @has_inner)
 }
 
@@ -27,16 +26,6 @@ fn Level.may_be_over(self) -> Bool {
 fn Level.may_end_at(self, mark: Mark) -> Bool {
   if mark.role is :may_elide { return not @is_doubtful and not @opener.is_introduced }
   not (@is_doubtful and mark.may_be_possessive)
-}
-
-// Whether found[index], which is of its own family, opens another quotation in its place.
-fn Level.is_interrupted(self, found: [Mark], index: Size) -> Bool {
-  mark = found[index]
-  if mark.role is :may_open {
-    @is_doubtful and (mark.may_begin_sentence or mark.may_begin_phrase)
-  } else {
-    @opener.is_mid_sentence or not marks.is_dialect(found, index)
-  }
 }
 
 type Finder {
@@ -71,6 +60,12 @@ fn Finder.leave(edit self) {
   if level.may_have_closed and edit @levels.last() is some(outer) { outer.has_inner = true }
 }
 
+// Opens a quotation in place of the innermost.
+fn Finder.replace(edit self, opener: Mark) {
+  @leave()
+  @open(opener)
+}
+
 // Whether a mark that isn't of the innermost quotation's family may close the one around that.
 fn Finder.reaches_outer(self, mark: Mark) -> Bool {
   [.., _, inner] = @levels else return mark.role is :closes
@@ -82,6 +77,22 @@ fn Finder.reaches_outer(self, mark: Mark) -> Bool {
   }
 }
 
+// found[index] is of the innermost quotation's own family.
+fn Finder.take_own_mark(edit self, found: [Mark], index: Size) {
+  mark = found[index]
+  level = @levels[@levels.size - 1]
+  match marks.effect_on(level.opener, found, index) {
+    :closes => {
+      @close(mark)
+      @leave()
+    }
+    :may_close | :may_elide => if level.may_end_at(mark) { @close(mark) }
+    :interrupts => @replace(mark)
+    :may_interrupt => if level.is_doubtful { @replace(mark) }
+    :dialect | :nothing => {}
+  }
+}
+
 fn Finder.take_mark(edit self, found: [Mark], index: Size) {
   mark = found[index]
   if @levels.last() is some(inner) and inner.opener.family != mark.family and @reaches_outer(mark) {
@@ -89,18 +100,8 @@ fn Finder.take_mark(edit self, found: [Mark], index: Size) {
   }
 
   level = @levels.last()
-  if level is some(own) and own.opener.family == mark.family {
-    match mark.role {
-      :closes | :either => {
-        @close(mark)
-        @leave()
-      }
-      :may_close | :may_elide => if own.may_end_at(mark) { @close(mark) }
-      :may_open | :opens => if own.is_interrupted(found, index) {
-        @leave()
-        @open(mark)
-      }
-    }
+  if level?.opener.family == mark.family {
+    @take_own_mark(found, index)
   } else if mark.role is :opens | :either
       or (mark.role is :may_open and level?.may_have_closed != true) {
     @open(mark)

@@ -81,18 +81,14 @@ fn ending(found: [Mark], first: Size) -> Ending {
         continue
       }
 
-      match mark.role {
-        :closes | :either => return :closed(next)
+      match marks.effect_on(opener, found, next) {
+        :closes => return :closed(next)
         :may_close => likely = likely else next
         :may_elide => if opener.is_mid_sentence { unlikely = unlikely else next }
-        :may_open => if before_nest is some(closer)
-            and (mark.may_begin_sentence or mark.may_begin_phrase) {
-          return :closed(closer)
-        }
-        :opens => {
-          if (likely else unlikely) is some(closer) { return :closed(closer) }
-          if opener.is_mid_sentence or not is_dialect(found, next) { return :interrupted(next) }
-        }
+        :interrupts | :dialect if (likely else unlikely) is some(closer) => return :closed(closer)
+        :interrupts => return :interrupted(next)
+        :may_interrupt => if before_nest is some(closer) { return :closed(closer) }
+        :dialect | :nothing => {}
       }
     }
 
