@@ -3,7 +3,6 @@
 import unicode
 import ./letters { is_capitalized, is_dash, is_word_char, minor_words, word_set }
 import ./markup
-import ./nesting
 import ./spans { Span }
 import ./tags
 
@@ -34,7 +33,6 @@ pub data Mark {
   may_begin_phrase: Bool,    // It may be an apostrophe, but it's before a plain word, as in 'all
   may_be_possessive: Bool,   // It's after an s, and no speech tag follows.
   follows_dash: Bool,
-  nest: nesting.Nest? = none,  // the innermost quotation around it that has others inside it
 }
 
 // Words that begin with an apostrophe, where letters were dropped.
@@ -364,7 +362,5 @@ pub fn find(text: [Char], paragraphs: [Span]) -> List<Mark> {
     }
   }
 
-  nests = nesting.find(marks)
-  for index, edit mark in marks { mark.nest = nests[index] }
   marks
 }

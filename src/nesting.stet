@@ -1,5 +1,9 @@
 // Finds the quotations that have others inside them, with double and single marks in turn. Each has
-// to close in its paragraph, and so do all that are inside it. It doesn't say which are speeches.
+// to close in its paragraph, and so do all that are inside it.
+//
+// This decides no speech and reports nothing. It only tells quotes.ending which marks to pass over.
+// That follows one quotation at a time, so it can't see for itself what encloses a mark, and trying
+// each inner quotation in turn would take too long in a deep one.
 import ./marks { Mark }
 import ./spans { Span }
 
@@ -128,4 +132,22 @@ pub fn find(found: [Mark]) -> List<Nest?> {
   }
 
   innermost
+}
+
+// If found[at] is in a nest inside the quotation that found[first] opens, returns the first mark
+// after that nest. `nests` is what `find` returned.
+pub fn skip_inner(found: [Mark], nests: [Nest?], first: Size, at: Size) -> Int? {
+  claim if result is some(after) {
+    at < after <= found.size and found[after - 1].paragraph == found[at].paragraph
+  }
+
+  paragraph = found[at].paragraph
+  nest = try nests[at]
+  if found[first].at < nest.reach or nest.span.from <= found[first].at { return none }
+
+  // A quotation that's in a nest of its own can't outlast that.
+  if nests[first] is some(own) and own.span.to < nest.span.to { return none }
+
+  rest = found[at + 1..]
+  at + 1 + rest.partition_point(mark => mark.paragraph == paragraph and mark.at < nest.span.to)
 }

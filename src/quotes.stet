@@ -2,11 +2,14 @@
 //
 // Where a mark is missing, the doubtful text is taken for speech, so that a broken quotation
 // doesn't also give rise to slips of tense or person.
+//
+// Throughout, `found` is a run of marks, and `nests` has the innermost nest around each of them.
 part sequels, rules/quotes, proofs/quotes
 
 import ./letters { is_dash }
 import ./marks { Mark, is_dialect }
 import ./markup
+import ./nesting { Nest }
 import ./spans { Span }
 import ./tags
 
@@ -30,26 +33,9 @@ type Ending =
   | interrupted(Size)  // by another opening mark
   | left_open(next: Size)
 
-// If found[at] is in a quotation that's inside the opener's, returns the first mark after that.
-fn after_nest(found: [Mark], opener: Mark, at: Size) -> Int? {
-  claim if result is some(after) {
-    at < after <= found.size and found[after - 1].paragraph == found[at].paragraph
-  }
-
-  paragraph = found[at].paragraph
-  nest = try found[at].nest
-  if opener.at < nest.reach or nest.span.from <= opener.at { return none }
-
-  // A quotation that's in a nest of its own can't outlast that.
-  if opener.nest is some(own) and own.span.to < nest.span.to { return none }
-
-  rest = found[at + 1..]
-  at + 1 + rest.partition_point(mark => mark.paragraph == paragraph and mark.at < nest.span.to)
-}
-
 // Marks of the other family are inside the quotation, so they're passed over. So are those of its
 // own family that they enclose.
-fn ending(found: [Mark], first: Size) -> Ending {
+fn ending(found: [Mark], nests: [Nest?], first: Size) -> Ending {
   claim match result {
     :closed(closer) => first < closer < found.size
       and found[closer].family == found[first].family
@@ -74,7 +60,7 @@ fn ending(found: [Mark], first: Size) -> Ending {
   while next < found.size and found[next].paragraph == opener.paragraph {
     mark = found[next]
     if mark.family == opener.family {
-      if mark.role is not :closes and after_nest(found, opener, next) is some(after) {
+      if mark.role is not :closes and nesting.skip_inner(found, nests, first, next) is some(after) {
         likely = likely else unlikely
         before_nest = likely
         next = after
@@ -167,8 +153,8 @@ fn Quotations.last_tag(self, text: [Char], paragraph: Span) -> tags.Tag? {
 }
 
 // Returns the tag after the speech that found[first] opens, if that closes in its paragraph.
-fn closing_tag(text: [Char], found: [Mark], first: Size) -> tags.Tag? {
-  :closed(closer) = ending(found, first) else return none
+fn closing_tag(text: [Char], found: [Mark], nests: [Nest?], first: Size) -> tags.Tag? {
+  :closed(closer) = ending(found, nests, first) else return none
   tags.tag_at(text[..found[closer].paragraph.to], found[closer].at + 1)
 }
 
@@ -179,11 +165,18 @@ fn Quotations.keeps_speaker(self, text: [Char], opener: Mark, next_tag: tags.Tag
 }
 
 // Whether the speech that `opener` leaves open goes on at found[next].
-fn Quotations.goes_on(self, text: [Char], opener: Mark, found: [Mark], next: Size) -> Bool {
+fn Quotations.goes_on(
+  self,
+  text: [Char],
+  opener: Mark,
+  found: [Mark],
+  nests: [Nest?],
+  next: Size,
+) -> Bool {
   if next == found.size or not reopens(text, opener, found[next]) { return false }
   if tags.swallows_a_tag(text[opener.at..found[next].at]) { return false }
 
-  @keeps_speaker(text, opener, closing_tag(text, found, next))
+  @keeps_speaker(text, opener, closing_tag(text, found, nests, next))
 }
 
 fn may_begin_speech(mark: Mark) -> Bool { mark.role is :may_open and not mark.is_mid_sentence }
@@ -227,7 +220,7 @@ fn mismatched_closer(found: [Mark], first: Size) -> Int? {
 
 // Looks for an unclosed quotation inside a speech. Dialect is full of apostrophes, so a single mark
 // is only trusted here if it's introduced as a quotation.
-fn Quotations.check_inside(edit self, inner: [Mark], closer: Mark) {
+fn Quotations.check_inside(edit self, inner: [Mark], nests: [Nest?], closer: Mark) {
   proved require every mark in inner { mark.at < closer.at }
   proved require marks.are_in_order(inner)
   claim @speech == old @speech and (old @faults).is_prefix_of(@faults)
@@ -241,9 +234,9 @@ fn Quotations.check_inside(edit self, inner: [Mark], closer: Mark) {
     is_opener = mark.role is :opens and (mark.family is :double or mark.is_introduced)
 
     // One that's in a nest is known to close, and following each would take too long in a deep one.
-    if not is_opener or mark.nest is not none { continue }
+    if not is_opener or nests[index] is not none { continue }
 
-    to = match ending(inner, index) {
+    to = match ending(inner, nests, index) {
       :closed(_) => continue
       :interrupted(next) => inner[next].at
       :left_open(_) => closer.at + 1
@@ -254,7 +247,7 @@ fn Quotations.check_inside(edit self, inner: [Mark], closer: Mark) {
 }
 
 // Adds the speech that found[first] opens, and returns the index of the first mark after it.
-fn Quotations.follow(edit self, text: [Char], found: [Mark], first: Size) -> Size {
+fn Quotations.follow(edit self, text: [Char], found: [Mark], nests: [Nest?], first: Size) -> Size {
   proved require are_real(found, text)
     and first < found.size
     and found[first].role is :opens | :either | :may_open
@@ -278,10 +271,10 @@ fn Quotations.follow(edit self, text: [Char], found: [Mark], first: Size) -> Siz
     }
 
     opener = found[current]
-    match ending(found, current) {
+    match ending(found, nests, current) {
       :closed(closer) => {
         @add_sound([opener, found[closer]], through(opener, found[closer]))
-        @check_inside(found[current + 1..closer], found[closer])
+        @check_inside(found[current + 1..closer], nests[current + 1..closer], found[closer])
         return closer + 1
       }
       :interrupted(next) | :left_open(next)
@@ -289,7 +282,7 @@ fn Quotations.follow(edit self, text: [Char], found: [Mark], first: Size) -> Siz
         @add_broken(:mismatched, opener, through(opener, found[closer]))
         return closer + 1
       }
-      :interrupted(next) | :left_open(next) if @goes_on(text, opener, found, next) => {
+      :interrupted(next) | :left_open(next) if @goes_on(text, opener, found, nests, next) => {
         @add_sound([opener], Span { from: opener.at, to: found[next].at })
         current = next
       }
@@ -316,7 +309,7 @@ fn Quotations.has_any_after(self, mark: Mark) -> Bool {
 }
 
 // A mark such as the one in 'Course is read as an opening one if it's among the `sequels`.
-fn pair_up(text: [Char], found: [Mark], sequels: Map<Int, Sequel>) -> Quotations {
+fn pair_up(text: [Char], found: [Mark], nests: [Nest?], sequels: Map<Int, Sequel>) -> Quotations {
   proved require are_real(found, text)
   claim result.accounts_for(text, found, found.size)
   claim if is_tidy(found) and sequels.is_empty() {
@@ -378,7 +371,7 @@ fn pair_up(text: [Char], found: [Mark], sequels: Map<Int, Sequel>) -> Quotations
 
         if doubtful?.family == mark.family { doubtful = none }
         if last_resort?.family == mark.family { last_resort = none }
-        next = quotations.follow(text, found, next)
+        next = quotations.follow(text, found, nests, next)
         continue
       }
       :closes => {
@@ -428,14 +421,15 @@ pub fn find(text: [Char], paragraphs: [Span]) -> Quotations {
 
   // Taking 'Twas for the start of a long speech never gets a mark reported.
   claim every fault in result.faults {
-    any earlier in pair_up(text, all, Map()).faults { earlier.at == fault.at }
+    any earlier in pair_up(text, all, nesting.find(all), Map()).faults { earlier.at == fault.at }
   }
 
   found = marks.find(text, paragraphs)
-  plain = pair_up(text, found, Map())
+  nests = nesting.find(found)
+  plain = pair_up(text, found, nests, Map())
   if not found.any(mark => mark.may_begin_sentence) { return plain }
 
   // Marks are judged differently inside a speech, so a sound one there could come to be reported.
-  with_sequels = pair_up(text, found, find_sequels(text, found, plain.speech))
+  with_sequels = pair_up(text, found, nests, find_sequels(text, found, nests, plain.speech))
   if with_sequels.reports_no_more_than(plain) { with_sequels } else { plain }
 }

@@ -11,7 +11,7 @@ fn could_open_single(mark: Mark) -> Bool {
 }
 
 // Returns the single marks whose speech would still be open at found[next], and be reopened by it.
-fn reopened_by(text: [Char], found: [Mark], next: Size) -> List<Int> {
+fn reopened_by(text: [Char], found: [Mark], nests: [Nest?], next: Size) -> List<Int> {
   claim result.is_empty() or found[next].role is :opens or found[next].begins_paragraph
 
   nearest = found[..next].find_last_where(could_open_single) else return []
@@ -28,7 +28,7 @@ fn reopened_by(text: [Char], found: [Mark], next: Size) -> List<Int> {
     if mark.paragraph != paragraph or is_earlier_line or tags.swallows_a_tag(stretch) { break }
 
     // What's in an inner quotation has no bearing on the speech around that.
-    if mark.nest is some(nest) and marks.family_of(text[nest.span.from]) == :double {
+    if nests[index] is some(nest) and marks.family_of(text[nest.span.from]) == :double {
       nest_from = min(nest_from, nest.span.from)
     }
 
@@ -60,22 +60,22 @@ fn is_sound_end(closer: Mark, text: [Char], known: [Span]) -> Bool {
 }
 
 // `known` is the speech that's found without looking ahead. The keys are indexes of opening marks.
-fn find_sequels(text: [Char], found: [Mark], known: [Span]) -> Map<Int, Sequel> {
+fn find_sequels(text: [Char], found: [Mark], nests: [Nest?], known: [Span]) -> Map<Int, Sequel> {
   claim if is_tidy(found) and not may_end_long_speech(found) { result.is_empty() }
 
   var sequels = Map<Int, Sequel>()
   for next in reverse 0..found.size {
     if not could_open_single(found[next]) { continue }
 
-    openers = reopened_by(text, found, next)
+    openers = reopened_by(text, found, nests, next)
     if openers.is_empty() { continue }
 
-    ends_soundly = match ending(found, next) {
+    ends_soundly = match ending(found, nests, next) {
       :closed(closer) => is_sound_end(found[closer], text, known)
       :interrupted(_) | :left_open(_) => sequels.has(next)
     }
 
-    tag = closing_tag(text, found, next)
+    tag = closing_tag(text, found, nests, next)
     if ends_soundly and tag?.is_reply != true {
       for opener in openers { sequels[opener] = Sequel { tag } }
     }
