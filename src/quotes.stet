@@ -4,7 +4,7 @@
 // doesn't also give rise to slips of tense or person.
 //
 // Throughout, `found` is a run of marks, and `nests` has the innermost nest around each of them.
-part sequels, rules/quotes, proofs/quotes
+part endings, sequels, rules/quotes, proofs/quotes
 
 import ./letters { is_dash }
 import ./marks { Mark, is_dialect }
@@ -26,63 +26,6 @@ pub data Fault { breakage: Breakage, at: Size, quotation: Span }
 
 // Speech includes its marks, and is in the order of the text.
 pub data Quotations { speech: List<Span> = [], faults: List<Fault> = [] }
-
-// How a quotation ends, within its paragraph. The numbers are indexes of marks.
-type Ending =
-  | closed(Size)
-  | interrupted(Size)  // by another opening mark
-  | left_open(next: Size)
-
-// Marks of the other family are inside the quotation, so they're passed over. So are those of its
-// own family that they enclose.
-fn ending(found: [Mark], nests: [Nest?], first: Size) -> Ending {
-  claim match result {
-    :closed(closer) => first < closer < found.size
-      and found[closer].family == found[first].family
-      and found[closer].paragraph == found[first].paragraph
-      and found[closer].role is not :opens | :may_open
-    :interrupted(next) =>
-      first < next < found.size and found[next].paragraph == found[first].paragraph
-    :left_open(next) => first < next <= found.size
-      and found[next - 1].paragraph == found[first].paragraph
-      and (next == found.size or found[next].paragraph != found[first].paragraph)
-  }
-
-  claim every last in 0..found.size {
-    if is_pair(found, first, last) { result is :closed(closer) and closer == last }
-  }
-
-  opener = found[first]
-  var likely: Size? = none, unlikely: Size? = none, next: Size = first + 1
-
-  // A closer that came before such marks, which may then belong to a later speech.
-  var before_nest: Size? = none
-  while next < found.size and found[next].paragraph == opener.paragraph {
-    mark = found[next]
-    if mark.family == opener.family {
-      if mark.role is not :closes and nesting.skip_inner(found, nests, first, next) is some(after) {
-        likely = likely else unlikely
-        before_nest = likely
-        next = after
-        continue
-      }
-
-      match marks.effect_on(opener, found, next) {
-        :closes => return :closed(next)
-        :may_close => likely = likely else next
-        :may_elide => if opener.is_mid_sentence { unlikely = unlikely else next }
-        :interrupts | :dialect if (likely else unlikely) is some(closer) => return :closed(closer)
-        :interrupts => return :interrupted(next)
-        :may_interrupt => if before_nest is some(closer) { return :closed(closer) }
-        :dialect | :nothing => {}
-      }
-    }
-
-    next += 1
-  }
-
-  if (likely else unlikely) is some(closer) { :closed(closer) } else { :left_open(next) }
-}
 
 fn through(opener: Mark, closer: Mark) -> Span { Span { from: opener.at, to: closer.at + 1 } }
 
