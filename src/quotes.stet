@@ -4,7 +4,7 @@
 // doesn't also give rise to slips of tense or person.
 //
 // Throughout, `found` is a run of marks, and `nests` has the innermost nest around each of them.
-part endings, sequels, rules/quotes, proofs/quotes
+part candidates, endings, sequels, rules/quotes, proofs/quotes
 
 import ./letters { is_dash }
 import ./marks { Mark, is_dialect }
@@ -122,21 +122,6 @@ fn Quotations.goes_on(
   @keeps_speaker(text, opener, closing_tag(text, found, nests, next))
 }
 
-fn may_begin_speech(mark: Mark) -> Bool { mark.role is :may_open and not mark.is_mid_sentence }
-
-// Returns the first single mark after found[index] that's surely one, or else `found.size`.
-fn next_sure_single(found: [Mark], index: Size) -> Size {
-  claim result >= found.size or (index < result and found[result].family is :single)
-
-  for later in index + 1..found.size {
-    mark = found[later]
-    is_sure = mark.role is :opens | :closes | :either and not is_dialect(found, later)
-    if mark.family is :single and is_sure { return later }
-  }
-
-  found.size
-}
-
 // Returns the mark that closes a speech whose later paragraphs weren't reopened.
 fn distant_closer(found: [Mark], family: marks.Family, from: Size) -> Int? {
   index = from + try found[from..].find_where(
@@ -246,12 +231,22 @@ fn Quotations.follow(edit self, text: [Char], found: [Mark], nests: [Nest?], fir
   }
 }
 
-// Whether a quotation has begun since the mark.
-fn Quotations.has_any_after(self, mark: Mark) -> Bool {
-  @speech.last() is some(last) and last.from > mark.at
+// A mark such as the one in 'Course is read as an opening one if it's among the `sequels`.
+fn Quotations.role_at(
+  self,
+  text: [Char],
+  found: [Mark],
+  index: Size,
+  sequels: Map<Int, Sequel>,
+) -> marks.Role {
+  mark = found[index]
+  opens_long_speech = mark.role is :may_open
+    and mark.may_begin_sentence
+    and sequels.get(index) is some(sequel)
+    and @keeps_speaker(text, mark, sequel.tag)
+  if opens_long_speech { :opens } else { mark.role }
 }
 
-// A mark such as the one in 'Course is read as an opening one if it's among the `sequels`.
 fn pair_up(text: [Char], found: [Mark], nests: [Nest?], sequels: Map<Int, Sequel>) -> Quotations {
   proved require are_real(found, text)
   claim result.accounts_for(text, found, found.size)
@@ -259,83 +254,44 @@ fn pair_up(text: [Char], found: [Mark], nests: [Nest?], sequels: Map<Int, Sequel
     result.are_only_pairs(found) and result.has_pairs(found, found.size)
   }
 
-  var quotations = Quotations {}, next: Size = 0
-
-  // The first mark since the last quotation of its family that may yet prove to have opened one.
-  var doubtful: Mark? = none
-
-  // A mark such as the one in 'all, which opens a quotation only if nothing else has.
-  var last_resort: Mark? = none
-
-  // The last answer of next_sure_single, which is kept so that no marks are searched twice.
-  var sure: Size = 0
+  var quotations = Quotations {}, candidates = Candidates {}, lookahead = Lookahead {}
+  var next: Size = 0
   while next < found.size {
     invariant next <= found.size and quotations.accounts_for(text, found, next)
-    invariant sure <= next or sure >= found.size or found[sure].family is :single
+    invariant lookahead.is_right(found, next) and candidates.are_waiting(found[..next], quotations)
     invariant if is_tidy(found) and sequels.is_empty() {
       quotations.are_only_pairs(found) and quotations.has_pairs(found, next)
     }
 
-    invariant if doubtful is some(opener) {
-      found[..next].has(opener)
-        and opener.role is :may_open
-        and every span in quotations.speech { span.to <= opener.at or opener.at < span.from }
-    }
-
-    invariant if last_resort is some(opener) {
-      found[..next].has(opener)
-        and opener.role is :may_open
-        and every span in quotations.speech { span.to <= opener.at or opener.at < span.from }
-    }
-
     mark = found[next]
-    if doubtful is some(earlier) and earlier.paragraph != mark.paragraph { doubtful = none }
-    if last_resort is some(earlier) and earlier.paragraph != mark.paragraph { last_resort = none }
+    if candidates.best()?.paragraph != mark.paragraph { candidates = Candidates {} }
 
-    opens_long_speech = mark.may_begin_sentence
-      and sequels.get(next) is some(sequel)
-      and quotations.keeps_speaker(text, mark, sequel.tag)
-    role: marks.Role = if mark.role is :may_open and opens_long_speech { :opens } else { mark.role }
+    role = quotations.role_at(text, found, next, sequels)
     match role {
-      :opens | :either => {
-        // As in: 'Tis an 'orrible day.'
-        if doubtful is some(opener) and opener.family is :single and is_dialect(found, next) {
-          if sure <= next { sure = next_sure_single(found, next) }
-          if found.get(sure) is some(closer)
-              and closer.role is :closes
-              and closer.paragraph == mark.paragraph {
-            quotations.add_enclosing(opener, closer)
-            doubtful = none
-            last_resort = none
-            next = sure + 1
-            continue
-          }
-        }
-
-        if doubtful?.family == mark.family { doubtful = none }
-        if last_resort?.family == mark.family { last_resort = none }
-        next = quotations.follow(text, found, nests, next)
-        continue
+      :opens
+          if candidates.doubtful is some(opener)
+            and opener.family == mark.family
+            and lookahead.closer_past_dialect(found, next) is some(closer) => {
+        quotations.add_enclosing(opener, found[closer])
+        next = closer + 1
+      }
+      :opens | :either => next = quotations.follow(text, found, nests, next)
+      :closes if candidates.best() is some(opener) and opener.family == mark.family => {
+        quotations.add_enclosing(opener, mark)
+        next += 1
       }
       :closes => {
-        if (doubtful else last_resort) is some(opener) and opener.family == mark.family {
-          quotations.add_enclosing(opener, mark)
-        } else {
-          quotations.add_unopened(mark)
-        }
-
-        doubtful = none
-        last_resort = none
+        quotations.add_unopened(mark)
+        next += 1
       }
-      :may_open if mark.may_begin_phrase => {
-        is_first = last_resort.map(earlier => quotations.has_any_after(earlier)) else true
-        if is_first { last_resort = mark }
+      :may_open => {
+        candidates.consider(mark, quotations)
+        next += 1
       }
-      :may_open => if doubtful is none and may_begin_speech(mark) { doubtful = mark }
-      :may_close | :may_elide => {}
+      :may_close | :may_elide => next += 1
     }
 
-    next += 1
+    if settles_candidates(role, mark.family) { candidates = Candidates {} }
   }
 
   quotations
