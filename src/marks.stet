@@ -1,10 +1,11 @@
 // Finds quotation marks, and judges from their neighbours whether they open or close. Shape alone
 // won't do, since straight marks have none and word processors often curl them the wrong way.
 import unicode
+import ./attributions
 import ./letters { is_capitalized, is_dash, is_word_char, minor_words, word_set }
 import ./markup
 import ./spans { Span }
-import ./tags
+import ./speech_verbs
 
 // A quotation that opens with one family of marks has to close with the same one.
 pub type Family = double | single
@@ -31,7 +32,7 @@ pub data Mark {
   is_before_lower_case: Bool,
   may_begin_sentence: Bool,  // It may be an apostrophe, and it starts a sentence, as in 'Twas
   may_begin_phrase: Bool,    // It may be an apostrophe, but it's before a plain word, as in 'all
-  may_be_possessive: Bool,   // It's after an s, and no speech tag follows.
+  may_be_possessive: Bool,   // It's after an s, and no attribution follows.
   follows_dash: Bool,
 }
 
@@ -148,16 +149,16 @@ fn may_lack_g(word: Str) -> Bool {
 fn may_be_possessed(text: [Char]) -> Bool {
   gap = text.find_where(c => not c.is_space()) else return false
   word = letters.first_word(text[gap..])
-  gap > 0 and word is not "said" | "says" | "asked" | "asks" | "was" and not remark_words.has(word)
+  gap > 0 and word != "was" and not speech_verbs.is_never_owned(word) and not remark_words.has(word)
 }
 
-fn begins_with_tag(text: [Char]) -> Bool {
-  tags.tag_at(text, if text.first() == ',' { 1 } else { 0 }) is not none
+fn begins_with_attribution(text: [Char]) -> Bool {
+  attributions.after(text, if text.first() == ',' { 1 } else { 0 }) is not none
 }
 
 // `earlier` and `later` are the text on each side of the mark.
 fn is_clipped_at_end(earlier: [Char], later: [Char]) -> Bool {
-  if begins_with_tag(later) { return false }
+  if begins_with_attribution(later) { return false }
 
   word = letters.last_word(earlier)
   if word.ends_with("s") {
@@ -327,7 +328,7 @@ fn mark_at(text: [Char], paragraph: Span, paragraph_index: Size, at: Size) -> Ma
     is_before_lower_case: unicode.is_lower(setting.after),
     may_begin_sentence: role is :may_open and begins_sentence(earlier, setting),
     may_begin_phrase: role is :may_open and plain_words.has(letters.first_word(later)),
-    may_be_possessive: setting.before is 's' | 'S' and not begins_with_tag(later),
+    may_be_possessive: setting.before is 's' | 'S' and not begins_with_attribution(later),
     follows_dash: is_dash(setting.before),
   }
 }

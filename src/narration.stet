@@ -5,7 +5,7 @@ import ./grammar
 import ./letters { is_word_char, word_set }
 import ./markup
 import ./spans { Span }
-import ./tags
+import ./speech_verbs
 import ./voices { Voice }
 
 // Stands in for each character of speech or thought.
@@ -193,7 +193,7 @@ fn begins_with_speaker(later: [Word]) -> Bool {
 
   for word in later[1..] {
     if word.lead is not :space { break }
-    if tags.is_any_verb(word.key) { return true }
+    if speech_verbs.makes_tag(word.key) { return true }
     if not word.is_capitalized and not grammar.is_adverb(word) and word.key != "and" { break }
   }
 

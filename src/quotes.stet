@@ -6,12 +6,12 @@
 // Throughout, `found` is a run of marks, and `nests` has the innermost nest around each of them.
 part candidates, endings, sequels, rules/quotes, proofs/quotes
 
+import ./attributions { Attribution }
 import ./letters { is_dash }
 import ./marks { Mark, is_dialect }
 import ./markup
 import ./nesting { Nest }
 import ./spans { Span }
-import ./tags
 
 pub table Breakage | message: Str {
   unclosed         | "this quotation is never closed"
@@ -89,22 +89,27 @@ fn reopens(text: [Char], opener: Mark, next: Mark) -> Bool {
   next.paragraph_index == opener.paragraph_index + 1 and next.begins_paragraph
 }
 
-// Returns the tag that follows the last speech so far, if that's in this paragraph.
-fn Quotations.last_tag(self, text: [Char], paragraph: Span) -> tags.Tag? {
+// Returns the attribution that follows the last speech so far, if that's in this paragraph.
+fn Quotations.last_attribution(self, text: [Char], paragraph: Span) -> Attribution? {
   speech = try @speech.last()
-  if speech.from < paragraph.from { none } else { tags.tag_at(text[..paragraph.to], speech.to) }
+  if speech.from < paragraph.from {
+    none
+  } else {
+    attributions.after(text[..paragraph.to], speech.to)
+  }
 }
 
-// Returns the tag after the speech that found[first] opens, if that closes in its paragraph.
-fn closing_tag(text: [Char], found: [Mark], nests: [Nest?], first: Size) -> tags.Tag? {
+// Returns the attribution after the speech that found[first] opens, if that closes in its
+// paragraph.
+fn closing_attribution(text: [Char], found: [Mark], nests: [Nest?], first: Size) -> Attribution? {
   :closed(closer) = ending(found, nests, first) else return none
-  tags.tag_at(text[..found[closer].paragraph.to], found[closer].at + 1)
+  attributions.after(text[..found[closer].paragraph.to], found[closer].at + 1)
 }
 
-// Whether `next_tag`, from the paragraph after the opener's, could have the opener's speaker.
-fn Quotations.keeps_speaker(self, text: [Char], opener: Mark, next_tag: tags.Tag?) -> Bool {
-  tag = next_tag else return true
-  not tags.changes_speaker(@last_tag(text, opener.paragraph), tag)
+// Whether `next`, from the paragraph after the opener's, could have the opener's speaker.
+fn Quotations.keeps_speaker(self, text: [Char], opener: Mark, next: Attribution?) -> Bool {
+  attribution = next else return true
+  not attributions.changes_speaker(@last_attribution(text, opener.paragraph), attribution)
 }
 
 // Whether the speech that `opener` leaves open goes on at found[next].
@@ -117,9 +122,9 @@ fn Quotations.goes_on(
   next: Size,
 ) -> Bool {
   if next == found.size or not reopens(text, opener, found[next]) { return false }
-  if tags.swallows_a_tag(text[opener.at..found[next].at]) { return false }
+  if attributions.is_swallowed_by(text[opener.at..found[next].at]) { return false }
 
-  @keeps_speaker(text, opener, closing_tag(text, found, nests, next))
+  @keeps_speaker(text, opener, closing_attribution(text, found, nests, next))
 }
 
 // Returns the mark that closes a speech whose later paragraphs weren't reopened.
@@ -243,7 +248,7 @@ fn Quotations.role_at(
   opens_long_speech = mark.role is :may_open
     and mark.may_begin_sentence
     and sequels.get(index) is some(sequel)
-    and @keeps_speaker(text, mark, sequel.tag)
+    and @keeps_speaker(text, mark, sequel.attribution)
   if opens_long_speech { :opens } else { mark.role }
 }
 

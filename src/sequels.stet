@@ -3,8 +3,8 @@
 // text once for every 'Twas before it.
 part of quotes
 
-// The next paragraph of such a speech. It has a tag if the speech ends there with one.
-data Sequel { tag: tags.Tag? }
+// The next paragraph of such a speech. It has an attribution if the speech ends there with one.
+data Sequel { attribution: Attribution? }
 
 fn could_open_single(mark: Mark) -> Bool {
   mark.family is :single and mark.role is :opens | :either | :may_open
@@ -25,7 +25,9 @@ fn reopened_by(text: [Char], found: [Mark], nests: [Nest?], next: Size) -> List<
     mark = found[index]
     stretch = text[mark.at..found[index + 1].at]
     is_earlier_line = is_by_line and index < nearest and stretch.has('\n')
-    if mark.paragraph != paragraph or is_earlier_line or tags.swallows_a_tag(stretch) { break }
+    if mark.paragraph != paragraph or is_earlier_line or attributions.is_swallowed_by(stretch) {
+      break
+    }
 
     // What's in an inner quotation has no bearing on the speech around that.
     if nests[index] is some(nest) and marks.family_of(text[nest.span.from]) == :double {
@@ -75,9 +77,9 @@ fn find_sequels(text: [Char], found: [Mark], nests: [Nest?], known: [Span]) -> M
       :interrupted(_) | :left_open(_) => sequels.has(next)
     }
 
-    tag = closing_tag(text, found, nests, next)
-    if ends_soundly and tag?.is_reply != true {
-      for opener in openers { sequels[opener] = Sequel { tag } }
+    attribution = closing_attribution(text, found, nests, next)
+    if ends_soundly and attribution?.is_reply != true {
+      for opener in openers { sequels[opener] = Sequel { attribution } }
     }
   }
 

@@ -2,7 +2,7 @@
 import ./grammar
 import ./letters { word_set }
 import ./narration { Word }
-import ./tags
+import ./speech_verbs
 import ./tense
 import ./verbs { Verbs }
 
@@ -98,7 +98,7 @@ fn ends_with_thought_tag(sentence: [Word]) -> Bool {
 // Some verbs of speaking are also nouns or names, as in "the offer" and "Mr Call".
 fn is_speaking_verb(sentence: [Word], index: Size, known: Verbs) -> Bool {
   word = sentence[index]
-  if not tags.is_any_verb(word.key) { return false }
+  if not speech_verbs.makes_tag(word.key) { return false }
 
   follows_article = word.lead is :space
     and sentence.get(index - 1) is some(before)
@@ -117,7 +117,8 @@ fn is_inward_verb(sentence: [Word], index: Size, known: Verbs) -> Bool {
 
 fn is_tag(sentence: [Word], known: Verbs) -> Bool {
   // The plainest tags may follow a thought too.
-  if sentence[0].lead is :other_voice and sentence.first_items(3).any(it => tags.is_verb(it.key)) {
+  if sentence[0].lead is :other_voice
+      and sentence.first_items(3).any(it => speech_verbs.makes_attribution(it.key)) {
     return true
   }
 
