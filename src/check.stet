@@ -77,7 +77,7 @@ fn telling_of(
   claim cites_only_narration(result, assigned)
 
   drift.find(
-    narration.words(narration.only(text, assigned), prose, voices.spoken(assigned)),
+    narration.words(narration.only(text, assigned), prose, assigned),
     notes.sections(found),
     settings,
   )

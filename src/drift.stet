@@ -1,7 +1,7 @@
 // Infers how a scene is told, and finds the passages that drift from that, or from what was agreed.
 part rules/drift
 
-import ./narration { Word }
+import ./narration
 import ./notes { Section }
 import ./person { Person }
 import ./runs { Stance }
@@ -9,6 +9,7 @@ import ./spans { Span }
 import ./subjects { Subject }
 import ./tense { Tense }
 import ./verbs { Verbs }
+import ./words { Word }
 
 // `tense` and `person` are what's agreed for every chapter, if anything is.
 pub data Settings {

@@ -1,6 +1,6 @@
 // The closed classes of English words, which show where a subject ends and its verb begins.
 import ./letters { word_set }
-import ./narration { Word }
+import ./words { Word }
 
 pub const determiners = word_set("""
   a an the my your his her its our their this these those some any no each every another both either

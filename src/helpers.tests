@@ -4,13 +4,14 @@ import ./paragraphs
 import ./quotes
 import ./verbs
 import ./voices
+import ./words { Word }
 
 // Returns the words of a scene's narration.
-pub fn narrated(scene: Str) -> List<narration.Word> {
+pub fn narrated(scene: Str) -> List<Word> {
   text = scene.char_list()
   prose = paragraphs.find(text, 0)
   assigned = voices.assign(text.size, quotes.find(text, prose).speech, [])
-  narration.words(narration.only(text, assigned), prose, voices.spoken(assigned))
+  narration.words(narration.only(text, assigned), prose, assigned)
 }
 
 const built_in_verbs = verbs.built_in()

@@ -1,15 +1,12 @@
 // Reads a scene's narration as words and sentences. Speech and thought are blanked out first, so
 // the rules for tense and person never see them.
 import unicode
-import ./grammar
 import ./letters { is_word_char, word_set }
 import ./markup
 import ./spans { Span }
-import ./speech_verbs
+import ./tags
 import ./voices { Voice }
-
-// Stands in for each character of speech or thought.
-pub const blank: Char = '\u{fffc}'
+import ./words { Lead, Word, blank }
 
 // A full stop after one of these doesn't end a sentence, if a name may follow.
 const abbreviations =
@@ -17,21 +14,6 @@ const abbreviations =
 
 // These begin many sentences, and no names.
 const openings = word_set("i he she it we they you the there then but and his her its our their my")
-
-// What separates a word from the one before it.
-pub type Lead = space | pause | other_voice
-
-pub data Word {
-  span: Span,
-  key: Text,  // in lower case, with a straight apostrophe
-  is_capitalized: Bool,
-  recurs_capitalized: Bool = false,  // The narration has it twice or more, always with a capital.
-  is_proper: Bool = false,  // It recurs with a capital, and at least once inside a sentence.
-  lead: Lead,
-  begins_sentence: Bool,
-  follows_speech: Bool = false,     // It comes straight after one, in the same paragraph.
-  leads_into_speech: Bool = false,  // A comma or a colon comes next, and then a speech.
-}
 
 pub fn only(text: [Char], voices: [Voice]) -> List<Char> {
   require text.size == voices.size
@@ -164,42 +146,6 @@ fn capitalized_stems(all: [Word]) -> Set<Text> {
   Set.of(uses.keys())
 }
 
-// Whether the text ends with a comma or a colon, apart from space, markup and a block quote's >.
-fn ends_with_lead_in(text: [Char]) -> Bool {
-  markup.strip(text).last_where(c => not c.is_space() and c != '>') is some(',' | ':')
-}
-
-// Marks the word on each side of each speech.
-fn mark_speeches(edit all: [Word], text: [Char], speeches: [Span]) {
-  claim all.size == old all.size and every at, word in old all { all[at].span == word.span }
-
-  for index, speech in speeches {
-    next = all.partition_point(word => word.span.from < speech.from)
-    if next > 0 and all[next - 1].span.to >= (speeches.get(index - 1)?.to else 0) {
-      edit before = all[next - 1]
-      before.leads_into_speech = ends_with_lead_in(text[before.span.to..speech.from])
-    }
-
-    if next < all.size and all[next].lead is :other_voice {
-      edit after = all[next]
-      after.follows_speech = not text[speech.to..after.span.from].has(blank)
-    }
-  }
-}
-
-// Whether the words begin with a name that's between a speech and its verb, as in: "Go," Dawn said.
-fn begins_with_speaker(later: [Word]) -> Bool {
-  if not later[0].follows_speech { return false }
-
-  for word in later[1..] {
-    if word.lead is not :space { break }
-    if speech_verbs.makes_tag(word.key) { return true }
-    if not word.is_capitalized and not grammar.is_adverb(word) and word.key != "and" { break }
-  }
-
-  false
-}
-
 // Marks the words that may be names, and spells out a possessive such as James' in its key.
 fn mark_names(edit all: [Word], text: [Char]) {
   claim all.size == old all.size
@@ -210,7 +156,7 @@ fn mark_names(edit all: [Word], text: [Char]) {
   recurring = capitalized_stems(all)
   var inner = Set<Text>()
   for at, word in all {
-    if word.is_capitalized and (not word.begins_sentence or begins_with_speaker(all[at..])) {
+    if word.is_capitalized and (not word.begins_sentence or tags.begins_with_speaker(all[at..])) {
       inner.add(stem(word.key))
     }
   }
@@ -225,7 +171,7 @@ fn mark_names(edit all: [Word], text: [Char]) {
 }
 
 // `text` has been through `only`.
-pub fn words(text: [Char], paragraphs: [Span], speeches: [Span]) -> List<Word> {
+pub fn words(text: [Char], paragraphs: [Span], voices: [Voice]) -> List<Word> {
   claim every word in result { is_unblanked(text, word.span) }
 
   var found = List<Word>()
@@ -244,7 +190,7 @@ pub fn words(text: [Char], paragraphs: [Span], speeches: [Span]) -> List<Word> {
     }
   }
 
-  mark_speeches(edit found, text, speeches)
+  tags.mark_speeches(edit found, text, voices)
   mark_names(edit found, text)
   found
 }

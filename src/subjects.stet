@@ -1,10 +1,10 @@
 // Finds the words that show whom a sentence is about: the narrator, or somebody else.
 import ./grammar
 import ./letters { word_set }
-import ./narration { Word }
-import ./speech_verbs
+import ./tags
 import ./tense
 import ./verbs { Verbs }
+import ./words { Word }
 
 pub type Subject =
   | narrator    // The sentence has I, we, my or the like.
@@ -25,9 +25,6 @@ const inward_verbs = word_set("""
   thinks thought wonders wondered feels felt realizes realized realises realised remembers remembered
   recalls recalled wishes wished hopes hoped imagines imagined suspects suspected dreads dreaded
   """)
-
-// A noun follows these, as a verb may follow "both" or "another".
-const articles = word_set("a an the my your his her its our their")
 
 // These often begin a sentence and take a verb, as a name does.
 const not_names = word_set("""
@@ -95,17 +92,6 @@ fn ends_with_thought_tag(sentence: [Word]) -> Bool {
     and verb.key is "thought" | "thinks" | "wondered" | "wonders"
 }
 
-// Some verbs of speaking are also nouns or names, as in "the offer" and "Mr Call".
-fn is_speaking_verb(sentence: [Word], index: Size, known: Verbs) -> Bool {
-  word = sentence[index]
-  if not speech_verbs.makes_tag(word.key) { return false }
-
-  follows_article = word.lead is :space
-    and sentence.get(index - 1) is some(before)
-    and (articles.has(before.key) or before.key.ends_with("'s"))
-  known.forms(word.key).is_past or not (follows_article or word.recurs_capitalized)
-}
-
 // Whether the word goes inside a head in any clause, as in: Tom spoke, and wondered why.
 fn is_inward_verb(sentence: [Word], index: Size, known: Verbs) -> Bool {
   inward_verbs.has(sentence[index].key)
@@ -113,18 +99,6 @@ fn is_inward_verb(sentence: [Word], index: Size, known: Verbs) -> Bool {
     and (sentence[at].key is "and" | "but"
       or is_other_pronoun(sentence, at)
       or is_name(sentence, at, known))
-}
-
-fn is_tag(sentence: [Word], known: Verbs) -> Bool {
-  // The plainest tags may follow a thought too.
-  if sentence[0].lead is :other_voice
-      and sentence.first_items(3).any(it => speech_verbs.makes_attribution(it.key)) {
-    return true
-  }
-
-  (sentence[0].follows_speech or sentence.any(word => word.leads_into_speech))
-    and any index in 0..sentence.size { is_speaking_verb(sentence, index, known) }
-    and not any index in 0..sentence.size { is_inward_verb(sentence, index, known) }
 }
 
 pub fn sighting(sentence: [Word], verb_clues: [tense.Clue], known: Verbs) -> Sighting {
@@ -146,8 +120,6 @@ pub fn sighting(sentence: [Word], verb_clues: [tense.Clue], known: Verbs) -> Sig
     return Sighting { subject: :inner_life, clues: [other, at] }
   }
 
-  Sighting {
-    subject: if is_tag(sentence, known) { :speech_tag } else { :somebody },
-    clues: [other],
-  }
+  is_tag = tags.is_tag(sentence, known, index => is_inward_verb(sentence, index, known))
+  Sighting { subject: if is_tag { :speech_tag } else { :somebody }, clues: [other] }
 }

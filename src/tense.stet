@@ -2,8 +2,8 @@
 // a noun and "painted" an adjective, so a form only counts where it follows its subject.
 import ./grammar
 import ./letters { word_set }
-import ./narration { Word }
 import ./verbs { Forms, Verbs }
+import ./words { Word }
 
 pub type Tense = past | present
 

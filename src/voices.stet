@@ -40,37 +40,6 @@ pub fn passages(voices: [Voice]) -> List<Passage> {
   spans.cut(changes).map(span => Passage { span, voice: voices[span.from] })
 }
 
-// Whether thoughts of these sizes, on each side of a speech, are just a pair of italic markers.
-table are_markers(before: Int, after: Int) -> Bool {
-  0 or 1 | 0 or 1 => true  // * or _, of which one may be inside the speech
-  3      | 3 or 4 => true  // *** or <i>
-  4      | 5      => true  // <em>
-  _      | _      => false
-}
-
-fn thought_size(passage: Passage?) -> Int {
-  if passage is some(it) and it.voice is :thought { it.span.to - it.span.from } else { 0 }
-}
-
-// Returns the speeches that aren't part of a thought, each with any italic markers that are around
-// it, as in *"Go,"*. It goes by sizes, so that what's thought is never read.
-pub fn spoken(voices: [Voice]) -> List<Span> {
-  all = passages(voices)
-  var speeches = List<Span>()
-  for index, passage in all {
-    if passage.voice is not :speech { continue }
-
-    (before, after) = (thought_size(all.get(index - 1)), thought_size(all.get(index + 1)))
-    if are_markers(before, after) {
-      speeches.push(Span { from: passage.span.from - before, to: passage.span.to + after })
-    } else if before == 0 or after == 0 {
-      speeches.push(passage.span)
-    }
-  }
-
-  speeches
-}
-
 expect assign(4, speech: [Span { from: 0, to: 2 }], thoughts: [Span { from: 1, to: 3 }])
   == [:speech, :speech, :thought, :narration]
 
