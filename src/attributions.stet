@@ -4,12 +4,9 @@
 //
 // They're read from the raw text, before any speech is known, and bear only on how marks are read.
 // The wider idea of a tag, which bears on a scene's person, is in tags.stet.
-import ./letters { is_capitalized, word_set }
+import ./letters { is_capitalized }
 import ./speech_verbs
-
-// "Mr Holmes" and "Holmes" are one person.
-const titles =
-  word_set("Mr Mrs Ms Miss Dr Sir Lady Lord Aunt Uncle Captain Det Insp Supt Maj Cpl Pvt")
+import ./titles
 
 pub type Speaker = narrator | he | she | named(Text)
 
@@ -21,7 +18,7 @@ fn speaker_of(word: Str) -> Speaker? {
     "I" => :narrator
     "he" | "He" => :he
     "she" | "She" => :she
-    _ if is_capitalized(word) and not titles.has(word) => :named(word)
+    _ if is_capitalized(word) and not titles.is_title(word) => :named(word)
     else => none
   }
 }

@@ -5,12 +5,9 @@ import ./letters { is_word_char, word_set }
 import ./markup
 import ./spans { Span }
 import ./tags
+import ./titles
 import ./voices { Voice }
 import ./words { Lead, Word, blank }
-
-// A full stop after one of these doesn't end a sentence, if a name may follow.
-const abbreviations =
-  word_set("mr mrs ms dr st prof capt col gen lt sgt det insp supt maj cpl pvt rev mt jr sr vs")
 
 // These begin many sentences, and no names.
 const openings = word_set("i he she it we they you the there then but and his her its our their my")
@@ -68,9 +65,10 @@ fn lead_of(gap: [Char]) -> Lead {
   }
 }
 
+// A full stop after such a word doesn't end a sentence, if a name may follow.
 fn is_abbreviation(word: Word) -> Bool {
   is_initials = word.key.has('.') or (word.key.size == 1 and word.key != "i")
-  abbreviations.has(word.key) or (word.is_capitalized and is_initials)
+  titles.is_abbreviation(word.key) or (word.is_capitalized and is_initials)
 }
 
 // `gap` is what comes between the previous word and the next, which begins with `first`.

@@ -64,7 +64,7 @@ test "every word begins and ends with a letter" (picks: List<u8>) {
   for word in narrated(scene) { expect word.key.starts_with("a") and word.key.ends_with("a") }
 }
 
-const titles: List<Str> = [
+const written_titles: List<Str> = [
   "Mr", "Mrs", "Ms", "Dr", "Prof", "Rev", "Capt", "Col", "Gen", "Lt", "Sgt", "Det", "Insp", "Supt",
   "Maj", "Cpl", "Pvt",
 ]
@@ -77,7 +77,7 @@ fn Dotted.written(self) -> Text {
     :price(whole, part) => "${whole}.{part}"
     :time(hour, minute) => "{hour}.{minute}pm"
     :version(major, minor, patch) => "v{major}.{minor}.{patch}"
-    :titled(pick) => "{titles[pick % titles.size]}. Hale"
+    :titled(pick) => "{written_titles[pick % written_titles.size]}. Hale"
   }
 }
 
