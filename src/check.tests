@@ -104,7 +104,7 @@ test "a mark that's dropped in a story of any words is its only fault, and leaks
 
 test "speech, thought, headings and other scenes don't count against a name" {
   found = checked("A mark.\n# The mark\nMark ran. \"On your mark!\" *Wide of the mark.* Mark hid.")
-  expect found[1].scene.telling.is_first_person == false
+  expect found[1].scene.telling.person == :third
 }
 
 test "any jumble is checked, and what's cited is where it's said to be" (picks: List<u8>) {
@@ -401,7 +401,7 @@ test "a note is narration, and changes no other line's voices and no broken mark
 
 test "a note isn't checked, and its words don't count for or against a name" {
   found = strictly_checked("Mark ran.\n<!-- slips: I am on the mark. Gulls -->\nMark hid.")
-  expect found.telling == drift.Telling { tense: :past, is_first_person: false, slips: [] }
+  expect found.telling == drift.Telling { tense: :past, person: :third, slips: [] }
 }
 
 test "a note changes no other line's voices, even inside a comment" (

@@ -19,7 +19,7 @@ pub data Settings {
   person: Person? = none,
 }
 
-pub type Departure = into_tense(Tense) | into_first_person | out_of_first_person
+pub type Departure = into_tense(Tense) | into_person(Person)
 
 pub data Slip {
   departure: Departure,
@@ -29,7 +29,7 @@ pub data Slip {
 }
 
 // The tense or the person is none if no sentence shows one.
-pub data Telling { tense: Tense?, is_first_person: Bool?, slips: List<Slip> }
+pub data Telling { tense: Tense?, person: Person?, slips: List<Slip> }
 
 // What one sentence shows of its tense and its subject, and the words that show each.
 data Reading {
@@ -125,8 +125,8 @@ fn stances_of(departure: Departure, sentences: [Reading], length: runs.Length) -
   seen = sentences.map(sentence => sentence.subject)
   match departure {
     :into_tense(other) => sentences.map(sentence => tense_stance(sentence.tense, other.other()))
-    :into_first_person => person.stances_outside_first(seen)
-    :out_of_first_person => person.stances_in_first(seen, length)
+    :into_person(:first) => person.stances_outside_first(seen)
+    :into_person(:third) => person.stances_in_first(seen, length)
   }
 }
 
@@ -171,10 +171,6 @@ proof fn run_is_real(slip: Slip, run: Span, sentences: [Reading], stances: [Stan
   prove range_list(run.from, run.to) == [run.from] + range_list(run.from + 1, run.to)
 }
 
-fn departure_from(usual: Person) -> Departure {
-  if usual is :first { :out_of_first_person } else { :into_first_person }
-}
-
 // Returns which of the sentences each section has, if it has any.
 fn by_section(sentences: [Reading]) -> List<Span> {
   claim every span in result { is_whole_section(sentences, span) }
@@ -200,7 +196,7 @@ fn is_ruled_out(departure: Departure, terms: notes.Terms) -> Bool {
   claim result == forbids(terms, departure)
 
   (terms.tense is some(:only(noted)) and departure == :into_tense(noted.other()))
-    or (terms.person is some(:only(usual)) and departure == departure_from(usual))
+    or (terms.person is some(:only(noted)) and departure == :into_person(noted.other()))
 }
 
 // Returns the slips of one kind in the passages whose notes rule it out.
@@ -260,10 +256,14 @@ fn judge_tense(sentences: [Reading], agreed: Tense?, length: runs.Length) -> (Te
   (prevailing, slips)
 }
 
-// The same, for its person. Returns whether that's the first.
-fn judge_person(sentences: [Reading], agreed: Person?, length: runs.Length) -> (Bool?, List<Slip>) {
+// The same, for its person.
+fn judge_person(
+  sentences: [Reading],
+  agreed: Person?,
+  length: runs.Length,
+) -> (Person?, List<Slip>) {
   claim has_right_persons(result.0, result.1, sentences, agreed, length)
-  claim every slip in result.1 { slip.departure is not :into_tense(_) }
+  claim every slip in result.1 { slip.departure is :into_person(_) }
   claim are_well_cited(result.1, sentences, length)
 
   is_whole = sentences.all(sentence => sentence.section.terms.person is none)
@@ -273,18 +273,17 @@ fn judge_person(sentences: [Reading], agreed: Person?, length: runs.Length) -> (
     sentences.filter(sentence => sentence.section.terms.person is none)[..]
   }
 
-  is_first = person.is_first(rest.map(sentence => sentence.subject))
-    else person.is_first(sentences.map(sentence => sentence.subject))
-  prevailing = is_first.map(it => if it { Person.first } else { Person.third })
+  prevailing = person.prevailing(rest.map(sentence => sentence.subject))
+    else person.prevailing(sentences.map(sentence => sentence.subject))
   var slips = List<Slip>()
   if (agreed else prevailing) is some(usual) {
-    slips += slips_of(departure_from(usual), agreed is not none, rest, length)
+    slips += slips_of(:into_person(usual.other()), agreed is not none, rest, length)
   }
 
-  slips += passage_slips(:into_first_person, sentences, length)
-  slips += passage_slips(:out_of_first_person, sentences, length)
+  slips += passage_slips(:into_person(:first), sentences, length)
+  slips += passage_slips(:into_person(:third), sentences, length)
 
-  (is_first, slips)
+  (prevailing, slips)
 }
 
 pub fn find(words: [Word], sections: [Section], settings: Settings) -> Telling {
@@ -294,12 +293,10 @@ pub fn find(words: [Word], sections: [Section], settings: Settings) -> Telling {
   spec all = read_sentences(words, sections, settings.verbs)
   claim has_right_tenses(result.tense, result.slips, all, settings.tense, settings.sustained)
   claim spares_agreed_tense(result.slips, all, settings.tense)
-  claim has_right_persons(
-    result.is_first_person, result.slips, all, settings.person, settings.sustained,
-  )
+  claim has_right_persons(result.person, result.slips, all, settings.person, settings.sustained)
 
   sentences = read_sentences(words, sections, settings.verbs)
-  (prevailing, tense_slips) = judge_tense(sentences, settings.tense, settings.sustained)
-  (is_first_person, person_slips) = judge_person(sentences, settings.person, settings.sustained)
-  Telling { tense: prevailing, is_first_person, slips: tense_slips + person_slips }
+  (told_tense, tense_slips) = judge_tense(sentences, settings.tense, settings.sustained)
+  (told_person, person_slips) = judge_person(sentences, settings.person, settings.sustained)
+  Telling { tense: told_tense, person: told_person, slips: tense_slips + person_slips }
 }

@@ -62,13 +62,13 @@ const i = "I ran. "
 const she = "She sat. "
 
 test "a scene is in the first person if its narrator is about for most of it" {
-  expect told(i + she.repeat(5)).is_first_person == true
-  expect told(she + she + i).is_first_person == true
-  expect told("{i}{she}{she}{she}".repeat(3)).is_first_person == true
-  expect told(she).is_first_person == false
-  expect told(she.repeat(8) + i).is_first_person == false
-  expect told(i + she.repeat(8)).is_first_person == false
-  expect told(`"I ran." Rain fell.`).is_first_person is none
+  expect told(i + she.repeat(5)).person == :first
+  expect told(she + she + i).person == :first
+  expect told("{i}{she}{she}{she}".repeat(3)).person == :first
+  expect told(she).person == :third
+  expect told(she.repeat(8) + i).person == :third
+  expect told(i + she.repeat(8)).person == :third
+  expect told(`"I ran." Rain fell.`).person is none
 }
 
 test "three sentences in the first person are a slip, and scattered ones aren't" {
@@ -108,7 +108,7 @@ fn is_narrator_away(story: [About], at: Size, length: Int) -> Bool {
   count >= if story[from..to].has(:inner_life) { length } else { 2 * length }
 }
 
-fn model_is_first(story: [About]) -> Bool? {
+fn model_person(story: [About]) -> Person? {
   people = story.filter(about => about is not :thing)
   if people.is_empty() { return none }
 
@@ -122,15 +122,16 @@ fn model_is_first(story: [About]) -> Bool? {
   })
 
   surplus = is_away.sum(it => if it { -1 } else { 1 })
-  if surplus == 0 { not is_away[0] } else { surplus > 0 }
+  is_first = if surplus == 0 { not is_away[0] } else { surplus > 0 }
+  if is_first { :first } else { :third }
 }
 
 // Returns the sentences of each slip.
-fn model_slips(story: [About], is_first: Bool, length: Int) -> List<List<About>> {
+fn model_slips(story: [About], usual: Person, length: Int) -> List<List<About>> {
   var slips: List<List<About>> = [[]]
   for at, about in story {
     recent = story[..at + 1].filter(it => it is not :thing).last_items(3)
-    if is_first {
+    if usual is :first {
       if about is :narrator { slips.push([]) }
       if about is :somebody | :inner_life and is_narrator_away(story, at, length) {
         slips[slips.size - 1].push(about)
@@ -150,12 +151,12 @@ fn expect_model(story: [About], sustained: Few, agreed: Person? = none) {
   scene = story.map(about => about.text).join("")
   text = scene.char_list()
   telling = find(narrated(scene), [], Settings { ..usual_settings(), sustained, person: agreed })
-  expect telling.is_first_person == model_is_first(story)
+  expect telling.person == model_person(story)
   expect telling.slips.all(slip => slip.is_agreed == (agreed is not none))
 
-  is_first = if agreed is none { model_is_first(story) } else { agreed == :first }
-  departure: Departure = if is_first == true { :out_of_first_person } else { :into_first_person }
-  expected = model_slips(story, is_first == true, sustained)
+  usual = agreed else model_person(story) else :third
+  departure = Departure.into_person(if usual is :first { :third } else { :first })
+  expected = model_slips(story, usual, sustained)
     .map(slip => (departure, slip.size, slip.map(about => about.cited).join(" ")))
   expect expected == telling.slips.map(slip => {
     (slip.departure, slip.sentence_count, slip.clues.map(clue => clue.text_in(text)).join(" "))
@@ -224,7 +225,7 @@ table Ending | text: Str {
 }
 
 // Returns all that's found in a scene, with @ for the name wherever that's cited.
-fn told_of(name: Str, story: Str) -> (Tense?, Bool?, List<Text>) {
+fn told_of(name: Str, story: Str) -> (Tense?, Person?, List<Text>) {
   possessive = if name.lower_ascii().ends_with("s") { "@' " } else { "@'s " }
   scene = story.replace("@' ", possessive).replace("@", name)
   text = scene.char_list()
@@ -234,7 +235,7 @@ fn told_of(name: Str, story: Str) -> (Tense?, Bool?, List<Text>) {
     "{slip.departure} {slip.sentence_count} {clues}"
   })
 
-  (telling.tense, telling.is_first_person, slips)
+  (telling.tense, telling.person, slips)
 }
 
 test "a character who's named twice is read as Tom is, whatever his name" (
@@ -257,18 +258,17 @@ test "a family or a people is still plural" {
 }
 
 test "words that are never names stay so, however often they begin a sentence" {
-  expect told("{each("Fear", "Darkness", "There", "This")} came. ".repeat(2)).is_first_person
-    is none
+  expect told("{each("Fear", "Darkness", "There", "This")} came. ".repeat(2)).person is none
 }
 
 test "Mr Brown and Dawn are people" {
   expect told("Mr Brown ran. Brown sat.").tense == :past
-  expect told("Dawn ran. Then Dawn sat.").is_first_person == false
+  expect told("Dawn ran. Then Dawn sat.").person == :third
 }
 
 test "Dawn and Long aren't names if they only begin sentences, and Silence never is" {
-  expect told("{each("Dawn", "Long")} came. ".repeat(2)).is_first_person is none
-  expect told("For the Silence. Silence fell.").is_first_person is none
+  expect told("{each("Dawn", "Long")} came. ".repeat(2)).person is none
+  expect told("For the Silence. Silence fell.").person is none
 }
 
 test "a phrase such as Arms crossed doesn't put its sentence in the past" {
@@ -293,8 +293,7 @@ test "a sentence belongs where its first word is" {
 }
 
 test "a passage's names count for the whole scene" {
-  expect checked("James ran.\n<!-- slips: first -->\nI saw James. I hid.").telling.is_first_person
-    == false
+  expect checked("James ran.\n<!-- slips: first -->\nI saw James. I hid.").telling.person == :third
 }
 
 // Each sentence of these shows both a tense and whom it's about.
@@ -339,7 +338,7 @@ fn Telling.slips_of_tense(self) -> List<Slip> {
 }
 
 fn Telling.slips_of_person(self) -> List<Slip> {
-  @slips.filter(slip => slip.departure is not :into_tense(_))
+  @slips.filter(slip => slip.departure is :into_person(_))
 }
 
 test "passages and the rest are judged as scenes without notes would be" (
@@ -357,7 +356,7 @@ test "passages and the rest are judged as scenes without notes would be" (
   for_tense = checked(unnoted(all, at => all[at].terms.tense is none), settings).telling
   for_person = checked(unnoted(all, at => all[at].terms.person is none), settings).telling
   expect noted.tense == (for_tense.tense else whole.tense)
-  expect noted.is_first_person == (for_person.is_first_person else whole.is_first_person)
+  expect noted.person == (for_person.person else whole.person)
 
   var tense_slips = for_tense.slips_of_tense(), person_slips = for_person.slips_of_person()
   for index, stretch in all {
@@ -438,8 +437,8 @@ fn Tagged.written(self) -> Text {
 fn loses_narrator_in(paragraph: Str) -> Bool {
   scene = "I sat.\n\n{"{paragraph}\n\n".repeat(6)}I left."
   telling = checked(scene, Settings { ..usual_settings(), person: :first }).telling
-  expect telling.is_first_person == telling.slips_of_person().is_empty()
-  telling.is_first_person == false
+  expect telling.person == if telling.slips_of_person().is_empty() { :first } else { :third }
+  telling.person == :third
 }
 
 test "a narrator may listen to any tag, wherever its verb and its speech are" (tagged: Tagged) {
@@ -494,5 +493,5 @@ test "a character who's named in a tag is read as Tom is, whatever his name" (
 
 test "Dawn isn't a name for following a speech, or for speaking without one" {
   first = each(`"Go." Dawn came.`, `"Go." Dawn came and birds called.`, "*Go.* Dawn called.")
-  expect checked("{first} Dawn came.").telling.is_first_person is none
+  expect checked("{first} Dawn came.").telling.person is none
 }

@@ -11,6 +11,12 @@ import ./subjects { Subject }
 // Third means not first.
 pub type Person = first | third
 
+pub fn Person.other(self) -> Person {
+  claim result != self
+
+  if self is :first { :third } else { :first }
+}
+
 // This many sentences about other people are a passage of their own. It's fixed, so that
 // --sustained changes what's reported and not what's inferred.
 const passage_length = 3
@@ -39,18 +45,18 @@ fn loses_narrator(stretch: [Subject], length: runs.Length) -> Bool {
 
 // Weighs the sentences that are told without the narrator against the rest. A tie goes to the way
 // that the scene opens. Returns none if no sentence is about anybody.
-pub fn is_first(sentences: [Subject]) -> Bool? {
+pub fn prevailing(sentences: [Subject]) -> Person? {
   claim is_prevailing(result, sentences)
 
   // A scene with no "I" isn't in the first person, and one that's mostly "I" is.
-  claim if result == true { sentences.has(:narrator) }
+  claim if result == :first { sentences.has(:narrator) }
   claim if sentences.count(subject => subject is :narrator) > sentences.count(is_about_others) {
-    result == true
+    result == :first
   }
 
   people = sentences.filter(subject => subject is not :nobody)
   if people.is_empty() { return none }
-  first = people.find(:narrator) else return false
+  first = people.find(:narrator) else return :third
   last = people.find_last(:narrator) else panic("the narrator was just found")
 
   // Other people frame the scene if it opens with them, before any "I" has been heard.
@@ -81,7 +87,9 @@ pub fn is_first(sentences: [Subject]) -> Bool? {
   prove unframed.count(subject => subject is :narrator)
     == people.count(subject => subject is :narrator)
   with_narrator = people.size - without_narrator
-  with_narrator > without_narrator or (with_narrator == without_narrator and not is_framed)
+  is_first =
+    with_narrator > without_narrator or (with_narrator == without_narrator and not is_framed)
+  if is_first { :first } else { :third }
 }
 
 // In a first-person scene, sentences about other people depart only where the narrator is lost.

@@ -105,9 +105,9 @@ fn excerpt(text: [Char], span: Span) -> Text {
 
 fn summary(telling: Telling) -> Text {
   tense = if telling.tense is some(usual) { "{usual.name} tense" } else { "tense unknown" }
-  person = match telling.is_first_person {
-    some(true) => "first person"
-    some(false) => "not first person"
+  person = match telling.person {
+    some(:first) => "first person"
+    some(:third) => "not first person"
     none => "person unknown"
   }
 
@@ -119,15 +119,15 @@ fn slip_message(slip: Slip) -> Text {
   match slip.departure {
     :into_tense(tense) if slip.is_agreed =>
       "tense: {sentences} in the {tense.name} tense, where the {tense.other().name} was agreed"
-    :into_first_person if slip.is_agreed =>
+    :into_person(:first) if slip.is_agreed =>
       "person: {sentences} in the first person, where the third was agreed"
-    :out_of_first_person if slip.is_agreed =>
+    :into_person(:third) if slip.is_agreed =>
       "person: {sentences} without the narrator, where the first was agreed"
     :into_tense(tense) =>
       "tense: {sentences} in the {tense.name} tense, in a scene told in the {tense.other().name}"
-    :into_first_person =>
+    :into_person(:first) =>
       "person: {sentences} in the first person, in a scene that isn't told in it"
-    :out_of_first_person =>
+    :into_person(:third) =>
       "person: {sentences} without the narrator, in a scene told in the first person"
   }
 }

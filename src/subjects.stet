@@ -16,7 +16,7 @@ pub type Subject =
 // `clues` are indexes of the sentence's words.
 pub data Sighting { subject: Subject, clues: List<Int> }
 
-const first_person = word_set("i me my mine myself we us our ours ourselves")
+const narrator_words = word_set("i me my mine myself we us our ours ourselves")
 
 // An I after one of these is a numeral.
 const numbered = word_set("war act book part chapter volume class phase king queen pope")
@@ -35,9 +35,9 @@ const not_names = word_set("""
 // So do these, but people have them as names too.
 const seldom_names = word_set("dawn day")
 
-fn is_first_person(sentence: [Word], index: Size) -> Bool {
+fn shows_narrator(sentence: [Word], index: Size) -> Bool {
   word = sentence[index]
-  if not first_person.has(grammar.without_contraction(word.key)) { return false }
+  if not narrator_words.has(grammar.without_contraction(word.key)) { return false }
 
   is_numeral = word.key == "i"
     and index > 1
@@ -88,7 +88,7 @@ fn other_subject(sentence: [Word], verb_clues: [tense.Clue], known: Verbs) -> In
 fn ends_with_thought_tag(sentence: [Word]) -> Bool {
   sentence.last_items(2) is [thinker, verb]
     and thinker.lead is :pause
-    and not first_person.has(thinker.key)
+    and not narrator_words.has(thinker.key)
     and verb.key is "thought" | "thinks" | "wondered" | "wonders"
 }
 
@@ -104,7 +104,7 @@ fn is_inward_verb(sentence: [Word], index: Size, known: Verbs) -> Bool {
 pub fn sighting(sentence: [Word], verb_clues: [tense.Clue], known: Verbs) -> Sighting {
   var own = List<Int>()
   for index in 0..sentence.size {
-    if is_first_person(sentence, index) { own.push(index) }
+    if shows_narrator(sentence, index) { own.push(index) }
   }
 
   if not own.is_empty() and not ends_with_thought_tag(sentence) {

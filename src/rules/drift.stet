@@ -89,8 +89,9 @@ spec fn right_stances(departure: Departure, sentences: [Reading], length: Int) -
         :keeps
       }
     })
-    :into_first_person => range_list(0, seen.size).map(at => person.stance_outside_first(seen, at))
-    :out_of_first_person =>
+    :into_person(:first) =>
+      range_list(0, seen.size).map(at => person.stance_outside_first(seen, at))
+    :into_person(:third) =>
       range_list(0, seen.size).map(at => person.stance_in_first(seen, at, length))
   }
 }
@@ -141,8 +142,7 @@ spec fn is_whole_section(sentences: [Reading], span: Span) -> Bool {
 spec fn forbids(terms: notes.Terms, departure: Departure) -> Bool {
   match departure {
     :into_tense(other) => terms.tense is some(:only(noted)) and noted != other
-    :into_first_person => terms.person is some(:only(:third))
-    :out_of_first_person => terms.person is some(:only(:first))
+    :into_person(other) => terms.person is some(:only(noted)) and noted != other
   }
 }
 
@@ -200,7 +200,7 @@ spec fn has_right_tenses(
 
 // The same, for its person.
 spec fn has_right_persons(
-  shown: Bool?,
+  shown: Person?,
   slips: [Slip],
   sentences: [Reading],
   agreed: Person?,
@@ -208,11 +208,11 @@ spec fn has_right_persons(
 ) -> Bool {
   rest = sentences.filter(sentence => sentence.section.terms.person is none)
   seen = rest.map(sentence => sentence.subject)
-  is_first = if agreed is none { shown } else { agreed == :first }
+  usual = agreed else shown
   is_each_real = every slip in slips {
-    if slip.departure is not :into_tense(_) {
+    if slip.departure is :into_person(other) {
       breaks_a_note(slip, sentences, length)
-        or (is_first == (slip.departure is :out_of_first_person)
+        or (usual == other.other()
           and slip.is_agreed == (agreed is not none)
           and is_found_in(slip, rest, length))
     }
@@ -227,10 +227,9 @@ spec fn has_right_persons(
     },
   )
     and is_each_real
-    and misses_none_in_passages(slips, :into_first_person, sentences, length)
-    and misses_none_in_passages(slips, :out_of_first_person, sentences, length)
-    and (if is_first == true { misses_none(slips, :out_of_first_person, rest, length) })
-    and if is_first == false { misses_none(slips, :into_first_person, rest, length) }
+    and misses_none_in_passages(slips, :into_person(:first), sentences, length)
+    and misses_none_in_passages(slips, :into_person(:third), sentences, length)
+    and if usual is some(kept) { misses_none(slips, :into_person(kept.other()), rest, length) }
 }
 
 // Whether each word that's cited for tense is from a sentence that isn't in its agreed tense, and

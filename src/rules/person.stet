@@ -44,12 +44,12 @@ spec fn keeps_narrator(people: [Subject]) -> Bool {
   }
 }
 
-pub spec fn is_prevailing(is_first_person: Bool?, sentences: [Subject]) -> Bool {
+pub spec fn is_prevailing(usual: Person?, sentences: [Subject]) -> Bool {
   people = sentences.filter(subject => subject is not :nobody)
-  if people.is_empty() {
-    is_first_person is none
-  } else {
-    is_first_person == keeps_narrator(people)
+  match usual {
+    none => people.is_empty()
+    some(:first) => not people.is_empty() and keeps_narrator(people)
+    some(:third) => not people.is_empty() and not keeps_narrator(people)
   }
 }
 
