@@ -1,5 +1,5 @@
 // Infers how a scene is told, and finds the passages that drift from that, or from what was agreed.
-part rules/drift
+part aspects, rules/drift
 
 import ./narration
 import ./notes { Section }
@@ -228,60 +228,29 @@ fn passage_slips(departure: Departure, sentences: [Reading], length: runs.Length
   slips
 }
 
-// Returns the scene's tense, and its slips of tense. A passage whose note names a tense is judged
-// by itself, and the rest as if that weren't there.
-fn judge_tense(sentences: [Reading], agreed: Tense?, length: runs.Length) -> (Tense?, List<Slip>) {
-  claim has_right_tenses(result.0, result.1, sentences, agreed, length)
-  claim spares_agreed_tense(result.1, sentences, agreed)
-  claim every slip in result.1 { slip.departure is :into_tense(_) }
+// Returns the scene's tense or person, and its slips of that kind. A passage whose note names one
+// is judged by itself, and the rest as if that weren't there.
+fn judge<A: Aspect>(sentences: [Reading], agreed: A?, length: runs.Length) -> (A?, List<Slip>) {
+  claim A.is_judged_right(result.0, result.1, sentences, agreed, length)
   claim are_well_cited(result.1, sentences, length)
 
   // Most scenes have no notes, and their sentences needn't be copied.
-  is_whole = sentences.all(sentence => sentence.section.terms.tense is none)
+  is_whole = sentences.all(sentence => not A.is_named_in(sentence.section.terms))
   rest = if is_whole {
     sentences
   } else {
-    sentences.filter(sentence => sentence.section.terms.tense is none)[..]
+    sentences.filter(sentence => not A.is_named_in(sentence.section.terms))[..]
   }
 
-  prevailing = prevailing_tense(rest) else prevailing_tense(sentences)
+  prevailing = A.prevailing(rest) else A.prevailing(sentences)
   var slips = List<Slip>()
   if (agreed else prevailing) is some(usual) {
-    slips += slips_of(:into_tense(usual.other()), agreed is not none, rest, length)
+    slips += slips_of(usual.departure_from(), agreed is not none, rest, length)
   }
 
-  slips += passage_slips(:into_tense(:past), sentences, length)
-  slips += passage_slips(:into_tense(:present), sentences, length)
-
-  (prevailing, slips)
-}
-
-// The same, for its person.
-fn judge_person(
-  sentences: [Reading],
-  agreed: Person?,
-  length: runs.Length,
-) -> (Person?, List<Slip>) {
-  claim has_right_persons(result.0, result.1, sentences, agreed, length)
-  claim every slip in result.1 { slip.departure is :into_person(_) }
-  claim are_well_cited(result.1, sentences, length)
-
-  is_whole = sentences.all(sentence => sentence.section.terms.person is none)
-  rest = if is_whole {
-    sentences
-  } else {
-    sentences.filter(sentence => sentence.section.terms.person is none)[..]
-  }
-
-  prevailing = person.prevailing(rest.map(sentence => sentence.subject))
-    else person.prevailing(sentences.map(sentence => sentence.subject))
-  var slips = List<Slip>()
-  if (agreed else prevailing) is some(usual) {
-    slips += slips_of(:into_person(usual.other()), agreed is not none, rest, length)
-  }
-
-  slips += passage_slips(:into_person(:first), sentences, length)
-  slips += passage_slips(:into_person(:third), sentences, length)
+  [one, other] = A.departures()
+  slips += passage_slips(one, sentences, length)
+  slips += passage_slips(other, sentences, length)
 
   (prevailing, slips)
 }
@@ -296,7 +265,7 @@ pub fn find(words: [Word], sections: [Section], settings: Settings) -> Telling {
   claim has_right_persons(result.person, result.slips, all, settings.person, settings.sustained)
 
   sentences = read_sentences(words, sections, settings.verbs)
-  (told_tense, tense_slips) = judge_tense(sentences, settings.tense, settings.sustained)
-  (told_person, person_slips) = judge_person(sentences, settings.person, settings.sustained)
+  (told_tense, tense_slips) = judge(sentences, settings.tense, settings.sustained)
+  (told_person, person_slips) = judge(sentences, settings.person, settings.sustained)
   Telling { tense: told_tense, person: told_person, slips: tense_slips + person_slips }
 }
