@@ -1,107 +1,9 @@
 // Finds the italics that mark a thought: *so*, _so_, <i>so</i> or <em>so</em>.
-part proofs/italics
+part markers, rules/italics, proofs/italics
 
 import ./letters { is_dash, is_word_char }
 import ./markup
 import ./spans { Span }
-
-type Style = star | underscore | tag
-
-data Marker {
-  style: Style,
-  span: Span,
-  can_open: Bool,
-  can_close: Bool,
-  word_opener: Int? = none,  // If it's inside a word, where its opener would be, as in *un*happy.
-  can_open_bold: Bool = false,
-  can_close_bold: Bool = false,
-  may_star_out: Bool = false,  // It's three stars after a letter, as in f***.
-}
-
-// Whether stars have made the text after the marker bold, given whether they had before it.
-fn Marker.leaves_bold(self, was_bold: Bool) -> Bool {
-  if was_bold { not @can_close_bold } else { @can_open_bold }
-}
-
-// Whether a star or an underscore begins a word, so that it plainly opens italics.
-spec fn is_plain_opener(text: [Char], paragraph: Span, at: Int) -> Bool {
-  paragraph.from <= at < paragraph.to - 1
-    and text.get(at) is some('*' | '_')
-    and (at == paragraph.from or text.get(at - 1) is some(' ' | '\n'))
-    and text.get(at + 1) is some('A'..='Z' | 'a'..='z')
-}
-
-// Whether a thought includes `from`, and goes on through a marker or to the end of the paragraph.
-spec fn is_thought_from(thoughts: [Span], text: [Char], paragraph: Span, from: Int) -> Bool {
-  any thought in thoughts {
-    thought.from <= from
-      and (paragraph.to <= thought.to
-        or (from + 1 < thought.to and ends_with_marker(thought, text)))
-  }
-}
-
-spec fn begins_with_marker(thought: Span, text: [Char]) -> Bool {
-  text.get(thought.from) is some('*' | '_' | '<')
-}
-
-spec fn ends_with_marker(thought: Span, text: [Char]) -> Bool {
-  text.get(thought.to - 1) is some('*' | '_' | '>')
-}
-
-// Returns the stars, underscores or tag at `at`. They may neither open nor close italics, as in
-// **bold**, snake_case or 2 * 3.
-fn marker_at(text: [Char], paragraph: Span, at: Size) -> Marker? {
-  require at < paragraph.to
-  claim if result is some(marker) {
-    at == marker.span.from < marker.span.to <= paragraph.to <= text.size
-      and begins_with_marker(marker.span, text)
-      and ends_with_marker(marker.span, text)
-      and every later in at + 1..marker.span.to { not is_plain_opener(text, paragraph, later) }
-  }
-
-  claim if is_plain_opener(text, paragraph, at) {
-    result is some(marker) and marker.only_opens() and marker.span.to == at + 1
-  }
-
-  rest = text[at..paragraph.to]
-  if markup.tag_starting(rest) is some(tag) and tag.is_italic {
-    span = Span { from: at, to: at + tag.text.size }
-    return Marker { style: :tag, span, can_open: not tag.is_end, can_close: tag.is_end }
-  }
-
-  style: Style = match text[at] {
-    '*' => :star
-    '_' => :underscore
-    else => return none
-  }
-
-  size = rest.find_where(c => c != text[at]) else rest.size
-  before = text[paragraph.from..at].last() else ' '
-  after = rest.get(size) else ' '
-  is_italic = size is 1 | 3 and before != '\\'
-  may_begin_here = before.is_space()
-    or is_dash(before)
-    or before is '"' | '“' | '\'' | '‘' | '(' | '[' | '*' | '_' | '>' | '…'
-    or (not is_word_char(before) and is_word_char(after))
-
-  is_bold = style is :star and size is 2 | 3 and before != '\\'
-  may_open = may_begin_here and not after.is_space()
-  may_close = not before.is_space() and not is_word_char(after)
-  Marker {
-    style,
-    span: Span { from: at, to: at + size },
-    can_open: is_italic and may_open,
-    can_close: is_italic and may_close,
-    can_open_bold: is_bold and may_open,
-    can_close_bold: is_bold and may_close,
-    may_star_out: is_bold and size == 3 and is_word_char(before) and not before.is_digit(),
-    word_opener: if is_italic and is_word_char(before) and is_word_char(after) {
-      at - letters.last_word(text[paragraph.from..at]).char_count() - size
-    } else {
-      none
-    },
-  }
-}
 
 data Opener {
   from: Size,
@@ -116,13 +18,16 @@ fn Opener.runs_on(self) -> Bool { @deadline is none and not @may_have_closed }
 // Whether the marker may close these italics, as in *un*happy or *"Go*," he said. It may also be a
 // stray, as in *F*ck it.* or *He said "f*** off" to me.*
 fn is_doubtful_closer(marker: Marker, opener: Opener, speech: Span?) -> Bool {
-  marker.word_opener == opener.from
-    or (marker.can_close and not marker.can_open and opener.from < (speech?.from else 0))
+  match marker.role {
+    :inside_word(from) => from == opener.from
+    :closes | :starred_out => opener.from < (speech?.from else 0)
+    :opens | :either | :stray => false
+  }
 }
 
 // Whether the marker would close these italics, but may only be the rest of a word.
 fn may_be_starred_out(marker: Marker, opener: Opener, is_bold: Bool) -> Bool {
-  marker.may_star_out and marker.can_close and opener.is_single and not is_bold
+  marker.role is :starred_out and opener.is_single and not is_bold
 }
 
 // Returns which of the open italics a starred-out word may have closed. In *I think *oh f*** now.*
@@ -207,6 +112,8 @@ fn Finder.take_marker(edit self, marker: Marker, paragraph: Span, speech: Span?,
 
   claim if marker.only_opens() and speech is none { @is_open_at(marker.span.from) }
 
+  if not marker.emphasis.is_italic { return }
+
   edit openers = @openers.get_or_insert(marker.style, [])
 
   // Italics that open in a speech end with it, though their marker may be just outside: "*Go,"*
@@ -223,21 +130,21 @@ fn Finder.take_marker(edit self, marker: Marker, paragraph: Span, speech: Span?,
   if openers.last() is some(opener) and is_doubtful_closer(marker, opener, speech) {
     if opener.may_have_closed { return }
 
-    deadline = if marker.word_opener is none { some(paragraph.to) } else { opener.deadline }
+    deadline = if marker.role is not :inside_word(_) { some(paragraph.to) } else { opener.deadline }
     @close_for_now(marker, openers.size - 1, deadline)
   } else if openers.last() is some(opener) and may_be_starred_out(marker, opener, is_bold) {
     index = closed_by_starred_out(openers, paragraph)
     @close_for_now(marker, index, openers[index].deadline else paragraph.to)
-  } else if marker.can_close
+  } else if marker.can_close()
       and openers.last()?.from is some(from)
-      and (from >= edge or not marker.can_open) {
+      and (from >= edge or not marker.can_open()) {
     prove earlier == (old self).open(marker.style) and earlier[openers.size - 1].from == from
     prove (old self).has_start(from)
     _ = openers.pop()
     spec left = openers
     @add(Span { from, to: marker.span.to })
     prove @runs_to(from, marker.span.to) and @open(marker.style) == left
-  } else if marker.can_open {
+  } else if marker.can_open() {
     // A paragraph that opens its own italics isn't inside an earlier paragraph's.
     if marker.span.from == paragraph.from { openers.clear() }
     is_single = marker.span.to == marker.span.from + 1

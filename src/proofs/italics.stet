@@ -1,7 +1,7 @@
 // What holds of a Finder partway through a scene.
 part of italics
 
-spec fn Marker.only_opens(self) -> Bool { @can_open and not @can_close and @word_opener is none }
+spec fn Marker.only_opens(self) -> Bool { @emphasis.is_italic and @role is :opens }
 
 spec fn Finder.open(self, style: Style) -> [Opener] { @openers.get(style) else [] }
 
