@@ -5,15 +5,29 @@ import ./letters { is_dash, is_word_char }
 import ./markup
 import ./spans { Span }
 
+type State =
+  | open                  // They last to the end of their paragraph if nothing closes them.
+  | in_speech(end: Size)  // They end with it, though their marker may be just outside: "*Go,"*
+  // They end at a doubtful marker, unless a sure one follows in time.
+  | closed_for_now(until: Size?)
+
+// Italics that a later marker may close.
 data Opener {
   from: Size,
-  is_single: Bool,                // They opened with one star or underscore.
-  deadline: Size?,                // No marker after this can close them.
-  may_have_closed: Bool = false,  // They end at a doubtful marker, unless a sure one follows.
+  is_single: Bool,  // They opened with one star or underscore.
+  state: State,
 }
 
-// Whether the italics last to the end of their paragraph, if no marker closes them.
-fn Opener.runs_on(self) -> Bool { @deadline is none and not @may_have_closed }
+fn Opener.runs_on(self) -> Bool { @state is :open }
+
+// Returns the last place where a marker could close them, if there's a limit.
+fn Opener.last_chance(self) -> Size? {
+  match @state {
+    :open => none
+    :in_speech(end) => end
+    :closed_for_now(until) => until
+  }
+}
 
 // Whether the marker may close these italics, as in *un*happy or *"Go*," he said. It may also be a
 // stray, as in *F*ck it.* or *He said "f*** off" to me.*
@@ -43,9 +57,53 @@ fn closed_by_starred_out(openers: [Opener], paragraph: Span) -> Size {
   }
 }
 
+// What a marker does to the italics of its own style.
+type Action =
+  | open
+  | close  // the innermost
+  | close_for_now(index: Size, until: Size?)
+  | ignore
+
+// `speech` is the one that the marker is in, and `is_bold` is whether it comes in bold text.
+fn action_for(
+  marker: Marker,
+  openers: [Opener],
+  paragraph: Span,
+  speech: Span?,
+  is_bold: Bool,
+) -> Action {
+  claim if result is :close { not openers.is_empty() }
+  claim if result is :close_for_now(index, _) { index < openers.size }
+  claim if marker.only_opens() { result is :open }
+
+  if openers.last() is some(opener) {
+    if is_doubtful_closer(marker, opener, speech) {
+      if opener.state is :closed_for_now(_) { return :ignore }
+
+      until = if marker.role is :inside_word(_) { opener.last_chance() } else { some(paragraph.to) }
+      return :close_for_now(openers.size - 1, until)
+    }
+
+    if may_be_starred_out(marker, opener, is_bold) {
+      index = closed_by_starred_out(openers, paragraph)
+      return :close_for_now(index, openers[index].last_chance() else paragraph.to)
+    }
+
+    // A marker that could do either doesn't close italics from outside its paragraph or its speech.
+    is_near = opener.from >= max(paragraph.from, speech?.from else 0)
+    if marker.can_close() and (is_near or not marker.can_open()) { return :close }
+  }
+
+  if marker.can_open() { :open } else { :ignore }
+}
+
 type Finder {
   thoughts: List<Span> = [],
   openers: Map<Style, List<Opener>> = Map(),  // where each style is open, innermost last
+}
+
+fn Finder.openers_of(self, style: Style) -> [Opener] {
+  if @openers.get(style) is some(openers) { openers } else { [] }
 }
 
 // Adds a thought that ends after all the others, and merges it with any that it overlaps.
@@ -76,26 +134,89 @@ fn Finder.add(edit self, thought: Span) {
   @thoughts.push(Span { from, to: thought.to })
 }
 
-// Ends some open italics at a doubtful marker. A surer one may still close them, until `deadline`.
-fn Finder.close_for_now(edit self, marker: Marker, index: Size, deadline: Size?) {
-  proved require marker.span.from < marker.span.to and @is_before(marker.span.from)
-  proved require index < @open(marker.style).size
-  claim @is_before(marker.span.to) and @grows_from(old self, marker.span.to)
-  claim every from in 0..marker.span.to {
-    if @has_start(from) { (old self).has_start(from) }
+// Forgets the innermost italics of the marker's style, for as long as it's too late to close them.
+fn Finder.expire(edit self, marker: Marker) {
+  proved require @is_before(marker.span.from)
+  claim @is_before(marker.span.from) and @thoughts == old @thoughts
+  claim @adds_no_start(old self, marker.span.to)
+  claim every from in 0..marker.span.from {
+    if (old self).is_open_at(from) { @is_open_at(from) }
   }
 
-  claim every from in 0..marker.span.from {
-    if (old self).is_open_at(from) { @is_open_at(from) or @runs_to(from, marker.span.to) }
+  edit openers = @openers.get(marker.style) else return
+  spec earlier = openers
+  while openers.last()?.last_chance() is some(end) and end < marker.span.from {
+    invariant openers.is_prefix_of(earlier)
+    invariant every i in openers.size..earlier.size { not earlier[i].runs_on() }
+
+    _ = openers.pop()
   }
+
+  prove earlier == (old self).openers_of(marker.style)
+  prove every i, opener in earlier {
+    if opener.runs_on() { @openers_of(marker.style).get(i) == opener }
+  }
+}
+
+fn Finder.open(edit self, marker: Marker, paragraph: Span, speech: Span?) {
+  proved require marker.span.from < marker.span.to and @is_before(marker.span.from)
+  claim @is_before(marker.span.to) and @thoughts == old @thoughts
+  claim every from in 0..marker.span.to {
+    if @has_start(from) { from == marker.span.from or (old self).has_start(from) }
+  }
+
+  claim every from in paragraph.from..marker.span.from {
+    if (old self).is_open_at(from) { @is_open_at(from) }
+  }
+
+  claim if speech is none { @is_open_at(marker.span.from) }
+
+  edit openers = @openers.get_or_insert(marker.style, [])
+
+  // A paragraph that opens its own italics isn't inside an earlier paragraph's.
+  if marker.span.from == paragraph.from { openers.clear() }
+  openers.push(Opener {
+    from: marker.span.from,
+    is_single: marker.span.to == marker.span.from + 1,
+    state: if speech is some(around) { :in_speech(around.to) } else { :open },
+  })
+
+  prove every style: Style {
+    if style != marker.style { @openers_of(style) == (old self).openers_of(style) }
+  }
+
+  prove if marker.span.from != paragraph.from {
+    every i, opener in (old self).openers_of(marker.style) {
+      @openers_of(marker.style).get(i) == opener
+    }
+  }
+}
+
+// Ends the innermost italics of the marker's style.
+fn Finder.close(edit self, marker: Marker) {
+  proved require marker.span.from < marker.span.to and @is_before(marker.span.from)
+  proved require not @openers_of(marker.style).is_empty()
+  claim @only_closes(old self, marker)
 
   edit openers = @openers.get(marker.style) else panic("no such italics are open")
-  openers[index].may_have_closed = true
-  openers[index].deadline = deadline
+  from = openers.pop()?.from else panic("no such italics are open")
+  prove (old self).has_start(from)
+  spec left = openers
+  @add(Span { from, to: marker.span.to })
+  prove @runs_to(from, marker.span.to) and @openers_of(marker.style) == left
+}
+
+// Ends some open italics at a doubtful marker. A surer one may still close them, up to `until`.
+fn Finder.close_for_now(edit self, marker: Marker, index: Size, until: Size?) {
+  proved require marker.span.from < marker.span.to and @is_before(marker.span.from)
+  proved require index < @openers_of(marker.style).size
+  claim @only_closes(old self, marker)
+
+  edit openers = @openers.get(marker.style) else panic("no such italics are open")
+  openers[index].state = :closed_for_now(until)
   @add(Span { from: openers[index].from, to: marker.span.to })
 }
 
-// `speech` is the one that the marker is in, and `is_bold` is whether it comes in bold text.
 fn Finder.take_marker(edit self, marker: Marker, paragraph: Span, speech: Span?, is_bold: Bool) {
   proved require marker.span.from < marker.span.to
     and paragraph.from <= marker.span.from
@@ -114,51 +235,12 @@ fn Finder.take_marker(edit self, marker: Marker, paragraph: Span, speech: Span?,
 
   if not marker.emphasis.is_italic { return }
 
-  edit openers = @openers.get_or_insert(marker.style, [])
-
-  // Italics that open in a speech end with it, though their marker may be just outside: "*Go,"*
-  spec earlier = openers
-  while openers.last()?.deadline is some(end) and end < marker.span.from {
-    invariant openers.is_prefix_of(earlier)
-    invariant every i in openers.size..earlier.size { earlier[i].deadline is not none }
-
-    _ = openers.pop()
-  }
-
-  // A marker that could do either doesn't close italics from outside its paragraph or its speech.
-  edge = max(paragraph.from, speech?.from else 0)
-  if openers.last() is some(opener) and is_doubtful_closer(marker, opener, speech) {
-    if opener.may_have_closed { return }
-
-    deadline = if marker.role is not :inside_word(_) { some(paragraph.to) } else { opener.deadline }
-    @close_for_now(marker, openers.size - 1, deadline)
-  } else if openers.last() is some(opener) and may_be_starred_out(marker, opener, is_bold) {
-    index = closed_by_starred_out(openers, paragraph)
-    @close_for_now(marker, index, openers[index].deadline else paragraph.to)
-  } else if marker.can_close()
-      and openers.last()?.from is some(from)
-      and (from >= edge or not marker.can_open()) {
-    prove earlier == (old self).open(marker.style) and earlier[openers.size - 1].from == from
-    prove (old self).has_start(from)
-    _ = openers.pop()
-    spec left = openers
-    @add(Span { from, to: marker.span.to })
-    prove @runs_to(from, marker.span.to) and @open(marker.style) == left
-  } else if marker.can_open() {
-    // A paragraph that opens its own italics isn't inside an earlier paragraph's.
-    if marker.span.from == paragraph.from { openers.clear() }
-    is_single = marker.span.to == marker.span.from + 1
-    openers.push(Opener { from: marker.span.from, is_single, deadline: speech?.to })
-    prove every style: Style {
-      if style != marker.style { @open(style) == (old self).open(style) }
-    }
-
-    prove earlier == (old self).open(marker.style)
-    prove if marker.span.from != paragraph.from {
-      every i, opener in earlier {
-        if opener.deadline is none { @open(marker.style).get(i) == opener }
-      }
-    }
+  @expire(marker)
+  match action_for(marker, @openers_of(marker.style), paragraph, speech, is_bold) {
+    :open => @open(marker, paragraph, speech)
+    :close => @close(marker)
+    :close_for_now(index, until) => @close_for_now(marker, index, until)
+    :ignore => {}
   }
 }
 
@@ -167,10 +249,7 @@ fn Finder.take_marker(edit self, marker: Marker, paragraph: Span, speech: Span?,
 fn Finder.end_paragraph(edit self, paragraph: Span) {
   proved require @is_before(paragraph.to)
   claim @is_before(paragraph.to) and @grows_from(old self, paragraph.to)
-  claim every from in 0..paragraph.to {
-    if @has_start(from) { (old self).has_start(from) }
-  }
-
+  claim @adds_no_start(old self, paragraph.to)
   claim every from in paragraph.from..paragraph.to {
     if (old self).is_open_at(from) { @runs_to(from, paragraph.to) }
   }
@@ -178,14 +257,14 @@ fn Finder.end_paragraph(edit self, paragraph: Span) {
   for done, style in Style.all {
     invariant identical(@openers, old @openers)
     invariant every earlier in Style.all[..done] {
-      every opener in @open(earlier) {
+      every opener in @openers_of(earlier) {
         if opener.from >= paragraph.from and opener.runs_on() {
           @runs_to(opener.from, paragraph.to)
         }
       }
     }
 
-    openers = @openers.get(style) else continue
+    openers = @openers_of(style)
     own = openers[openers.partition_point(opener => opener.from < paragraph.from)..]
     from = own.first_where(opener => opener.runs_on())?.from else continue
     @add(Span { from, to: paragraph.to })

@@ -3,15 +3,13 @@ part of italics
 
 spec fn Marker.only_opens(self) -> Bool { @emphasis.is_italic and @role is :opens }
 
-spec fn Finder.open(self, style: Style) -> [Opener] { @openers.get(style) else [] }
-
 // Whether all that it holds is in order, and comes before `end`.
 spec fn Finder.is_before(self, end: Int) -> Bool {
   spans.are_in_order(@thoughts)
     and (every thought in @thoughts { thought.from < thought.to <= end })
     and every style: Style {
-      every j, opener in @open(style) {
-        opener.from < end and every i in 0..j { @open(style)[i].from < opener.from }
+      every j, opener in @openers_of(style) {
+        opener.from < end and every i in 0..j { @openers_of(style)[i].from < opener.from }
       }
     }
 }
@@ -19,14 +17,14 @@ spec fn Finder.is_before(self, end: Int) -> Bool {
 // Whether a thought begins at `from`, or may yet.
 spec fn Finder.has_start(self, from: Int) -> Bool {
   (any thought in @thoughts { thought.from == from }) or any style: Style {
-    any opener in @open(style) { opener.from == from }
+    any opener in @openers_of(style) { opener.from == from }
   }
 }
 
 // Whether italics opened at `from`, outside speech, and haven't closed.
 spec fn Finder.is_open_at(self, from: Int) -> Bool {
   any style: Style {
-    any opener in @open(style) { opener.from == from and opener.runs_on() }
+    any opener in @openers_of(style) { opener.from == from and opener.runs_on() }
   }
 }
 
@@ -38,6 +36,22 @@ spec fn Finder.runs_to(self, from: Int, to: Int) -> Bool {
 spec fn Finder.grows_from(self, before: Finder, to: Int) -> Bool {
   (every thought in @thoughts { before.thoughts.has(thought) or thought.to == to })
     and every thought in before.thoughts { @thoughts.has(thought) or @runs_to(thought.from, to) }
+}
+
+spec fn Finder.adds_no_start(self, before: Finder, to: Int) -> Bool {
+  every from in 0..to {
+    if @has_start(from) { before.has_start(from) }
+  }
+}
+
+// Whether the marker has opened nothing, and all that was open still is, or is thought through it.
+spec fn Finder.only_closes(self, before: Finder, marker: Marker) -> Bool {
+  @is_before(marker.span.to)
+    and @grows_from(before, marker.span.to)
+    and @adds_no_start(before, marker.span.to)
+    and every from in 0..marker.span.from {
+      if before.is_open_at(from) { @is_open_at(from) or @runs_to(from, marker.span.to) }
+    }
 }
 
 spec fn Finder.is_marked(self, text: [Char], paragraphs: [Span]) -> Bool {
