@@ -6,7 +6,7 @@ import ./comments { Comment }
 import ./drift { Settings }
 import ./italics
 import ./narration
-import ./notes { Note }
+import ./notes { Cue, Note }
 import ./omissions { merged }
 import ./paragraphs
 import ./quotes
@@ -14,11 +14,16 @@ import ./scenes
 import ./spans { Span }
 import ./voices { Voice }
 
-// All that's found in one scene. Positions count characters from the start of its text, which
-// leaves out the lines that are notes, and then the comments.
+// All that's found in one scene. It goes through three texts:
+// - the scene as written,
+// - the text with comments, which leaves out the lines that are notes, and
+// - `text`, the one that's read, which leaves out the comments too.
+//
+// Positions count characters of `text`. The two exceptions are a note's `at_with_comments` and a
+// comment's `from`, which count those of the text with comments.
 pub data Scene {
   text: List<Char>,
-  notes: List<Note>,  // placed in the text as it was with its comments
+  notes: List<Note>,
   comments: List<Comment>,
   paragraphs: List<Span>,
   voices: List<Voice>,
@@ -58,27 +63,27 @@ pub fn Scene.as_written(self) -> (List<Char>, List<Voice>) {
   )
 }
 
-spec fn cites_only_narration(telling: drift.Telling, assigned: [Voice]) -> Bool {
+spec fn cites_only_narration(telling: drift.Telling, scene_voices: [Voice]) -> Bool {
   every slip in telling.slips {
     every clue in slip.clues {
-      clue.from < clue.to <= assigned.size
-        and every at in clue.from..clue.to { assigned[at] is :narration }
+      clue.from < clue.to <= scene_voices.size
+        and every at in clue.from..clue.to { scene_voices[at] is :narration }
     }
   }
 }
 
 fn telling_of(
   text: [Char],
-  assigned: [Voice],
-  prose: [Span],
-  found: [Note],
+  scene_voices: [Voice],
+  scene_paragraphs: [Span],
+  cues: [Cue],
   settings: Settings,
 ) -> drift.Telling {
-  claim cites_only_narration(result, assigned)
+  claim cites_only_narration(result, scene_voices)
 
   drift.find(
-    narration.words(narration.only(text, assigned), prose, assigned),
-    notes.sections(found),
+    narration.words(narration.only(text, scene_voices), scene_paragraphs, scene_voices),
+    notes.sections(cues),
     settings,
   )
 }
@@ -88,33 +93,43 @@ fn telling_of(
 pub proof fn speech_and_thought_are_ignored(
   a: [Char],
   b: [Char],
-  assigned: [Voice],
-  prose: [Span],
-  found: [Note],
+  scene_voices: [Voice],
+  scene_paragraphs: [Span],
+  cues: [Cue],
   settings: Settings,
 ) {
-  require a.size == b.size == assigned.size
-  require every at in 0..a.size { assigned[at] is not :narration or a[at] == b[at] }
+  require a.size == b.size == scene_voices.size
+  require every at in 0..a.size { scene_voices[at] is not :narration or a[at] == b[at] }
 
-  claim if telling_of(a, assigned, prose, found, settings) returns first
-      and telling_of(b, assigned, prose, found, settings) returns second {
+  claim if telling_of(a, scene_voices, scene_paragraphs, cues, settings) returns first
+      and telling_of(b, scene_voices, scene_paragraphs, cues, settings) returns second {
     first == second
   }
 
-  prove narration.only(a, assigned) == narration.only(b, assigned)
+  prove narration.only(a, scene_voices) == narration.only(b, scene_voices)
 }
 
-// Returns the notes, placed in the text without its comments.
-fn moved(found: [Note], taken: [Comment]) -> List<Note> {
-  found.map(note => Note { ..note, at: comments.position_without(taken, note.at) })
+fn cues_of(scene_notes: [Note], scene_comments: [Comment]) -> List<Cue> {
+  scene_notes.map(note => Cue {
+    at: comments.position_without(scene_comments, note.at_with_comments),
+    note,
+  })
 }
 
-proof fn moved_notes_are_in_order(text: [Char], left: [Char], taken: [Comment], found: [Note]) {
-  require comments.is_parted(text, left, taken) and omissions.are_in_order(found, text.size)
+proof fn cues_keep_their_order(
+  with_comments: [Char],
+  text: [Char],
+  scene_notes: [Note],
+  scene_comments: [Comment],
+) {
+  require comments.is_parted(with_comments, text, scene_comments)
+  require omissions.are_in_order(scene_notes, with_comments.size)
 
-  claim if moved(found, taken) returns placed { omissions.are_in_order(placed, left.size) }
+  claim if cues_of(scene_notes, scene_comments) returns cues {
+    notes.cues_are_in_order(cues, text.size)
+  }
 
-  comments.positions_stay_in_order(text, left, taken)
+  comments.positions_stay_in_order(with_comments, text, scene_comments)
 }
 
 // A line is judged as it was written, since a comment that runs on from it stays in.
@@ -130,60 +145,64 @@ fn first_line_size(text: [Char]) -> Size {
 // Each line comes with its line ending.
 pub fn scene(lines: [Str], settings: Settings) -> Scene {
   // No character is lost, and each has one voice.
-  spec commented = notes.without(lines).flat_map(line => line.char_list())
-  claim (result.text, result.comments) == comments.take_out(commented)
-  claim result.notes == notes.find(lines) and omissions.are_in_order(result.notes, commented.size)
+  spec with_comments = notes.without(lines).flat_map(line => line.char_list())
+  claim (result.text, result.comments) == comments.take_out(with_comments)
+  claim result.notes == notes.find(lines)
+    and omissions.are_in_order(result.notes, with_comments.size)
   claim merged(merged(result.text, result.comments, c => c), result.notes, c => c)
     == lines.flat_map(line => line.char_list())
   claim result.voices.size == result.text.size
 
   // All the prose is checked, apart from a heading, notes, comments and the markers of block
   // quotes.
-  spec bare = block_quotes.unmarked(result.text)
-  spec start = if has_heading(notes.without(lines)) { first_line_size(result.text) } else { 0 }
-  claim paragraphs.hold_all_prose(result.paragraphs, bare, start, result.text.size)
+  spec result_unmarked = block_quotes.unmarked(result.text)
+  spec prose_from = if has_heading(notes.without(lines)) { first_line_size(result.text) } else { 0 }
+  claim paragraphs.hold_all_prose(result.paragraphs, result_unmarked, prose_from, result.text.size)
 
   // The voices, faults and mistakes are those of the scene's own marks, italics and notes.
-  spec quoted = quotes.find(bare, result.paragraphs)
-  spec italic = italics.find(result.text, result.paragraphs, quoted.speech)
-  spec among = moved(result.notes, result.comments)
-  claim omissions.are_in_order(among, result.text.size)
-  claim result.faults == quoted.faults and result.mistakes == notes.mistakes(among, bare)
+  spec result_quotations = quotes.find(result_unmarked, result.paragraphs)
+  spec result_thoughts = italics.find(result.text, result.paragraphs, result_quotations.speech)
+  spec result_cues = cues_of(result.notes, result.comments)
+  claim notes.cues_are_in_order(result_cues, result.text.size)
+  claim result.faults == result_quotations.faults
+    and result.mistakes == notes.mistakes(result_cues, result_unmarked)
   claim every at, voice in result.voices {
     voice
-      == if spans.covers(quoted.speech, at) {
+      == if spans.covers(result_quotations.speech, at) {
         Voice.speech
-      } else if spans.covers(italic, at) {
+      } else if spans.covers(result_thoughts, at) {
         :thought
       } else {
         :narration
       }
   }
 
-  claim result.telling == telling_of(result.text, result.voices, result.paragraphs, among, settings)
+  claim result.telling
+    == telling_of(result.text, result.voices, result.paragraphs, result_cues, settings)
   claim cites_only_narration(result.telling, result.voices)
 
-  story = notes.without(lines)
-  (text, taken) = comments.take_out(story.flat_map(line => line.char_list()))
-  found = notes.find(lines)
-  placed = moved(found, taken)
-  proof moved_notes_are_in_order(commented, text, taken, found)
-  heading_size = if has_heading(story) { first_line_size(text) } else { 0 }
+  scene_notes = notes.find(lines)
+  lines_without_notes = notes.without(lines)
+  (text, scene_comments) = comments.take_out(lines_without_notes.flat_map(line => line.char_list()))
+  cues = cues_of(scene_notes, scene_comments)
+  proof cues_keep_their_order(with_comments, text, scene_notes, scene_comments)
 
-  unmarked = block_quotes.unmarked(text)
-  prose = paragraphs.find(unmarked, heading_size)
-  quotations = quotes.find(unmarked, prose)
-  thoughts = italics.find(text, prose, quotations.speech)
-  assigned = voices.assign(text.size, quotations.speech, thoughts)
-  telling = telling_of(text, assigned, prose, placed, settings)
+  // From here on, all positions are in `text`. Blanking the block quotes' markers moves none.
+  heading_size = if has_heading(lines_without_notes) { first_line_size(text) } else { 0 }
+  unmarked_text = block_quotes.unmarked(text)
+  scene_paragraphs = paragraphs.find(unmarked_text, heading_size)
+  quotations = quotes.find(unmarked_text, scene_paragraphs)
+  thoughts = italics.find(text, scene_paragraphs, quotations.speech)
+  scene_voices = voices.assign(text.size, quotations.speech, thoughts)
+  telling = telling_of(text, scene_voices, scene_paragraphs, cues, settings)
   Scene {
     text,
-    notes: found,
-    comments: taken,
-    paragraphs: prose,
-    voices: assigned,
+    notes: scene_notes,
+    comments: scene_comments,
+    paragraphs: scene_paragraphs,
+    voices: scene_voices,
     faults: quotations.faults,
-    mistakes: notes.mistakes(placed, unmarked),
+    mistakes: notes.mistakes(cues, unmarked_text),
     telling,
   }
 }
@@ -210,7 +229,8 @@ pub proof fn no_comment_changes_nothing(lines: [Str], settings: Settings) {
   claim if scene(lines, settings) returns found {
     found.text == text
       and found.comments.is_empty()
-      and moved(found.notes, found.comments) == found.notes
+      and cues_of(found.notes, found.comments)
+        == found.notes.map(note => Cue { at: note.at_with_comments, note })
   }
 }
 
@@ -225,8 +245,8 @@ pub proof fn comments_are_ignored(a: [Str], b: [Str], settings: Settings) {
     one.paragraphs == other.paragraphs
       and one.voices == other.voices
       and one.faults == other.faults
-      and if notes.sections(moved(one.notes, one.comments))
-          == notes.sections(moved(other.notes, other.comments)) {
+      and if notes.sections(cues_of(one.notes, one.comments))
+          == notes.sections(cues_of(other.notes, other.comments)) {
             one.telling == other.telling
           }
   }

@@ -15,15 +15,26 @@ pub data Terms { tense: Choice<Tense>? = none, person: Choice<Person>? = none }
 const no_terms = Terms {}
 
 pub data Note {
-  at: Size,          // where the next line begins, in the scene's text without its notes
+  // Where the next line begins, in the scene's text without its notes but with its comments.
+  at_with_comments: Size,
   line: Size,        // which of the scene's lines it is, from 0
   text: List<Char>,  // that whole line, with its ending
   terms: Terms?,     // none if it can't be read
 }
 
 pub Note is Omission {
-  fn position(self) -> Size { @at }
+  fn position(self) -> Size { @at_with_comments }
   fn chars(self) -> [Char] { @text }
+}
+
+// A note, and where it takes effect. Like a Section's and a Mistake's, that position is in the text
+// that's read, which has neither notes nor comments.
+pub data Cue { at: Size, note: Note }
+
+pub spec fn cues_are_in_order(cues: [Cue], size: Int) -> Bool {
+  every j in 0..cues.size {
+    cues[j].at <= size and every i in 0..j { cues[i].at <= cues[j].at }
+  }
 }
 
 // The text from a readable note to the next, or to the end of its scene. It's a passage if it has
@@ -35,7 +46,7 @@ pub table Problem | message: Str {
   no_passage      | "this note has no passage"
 }
 
-pub data Mistake { note: Note, problem: Problem }
+pub data Mistake { at: Size, note: Note, problem: Problem }
 
 // Returns what follows "slips:", in lower case, if the line is a note.
 fn body(line: Str) -> Text? {
@@ -106,7 +117,12 @@ pub fn find(lines: [Str]) -> List<Note> {
       == lines[..index].flat_map(it => it.char_list())
 
     if is_note(line) {
-      found.push(Note { at, line: index, text: line.char_list(), terms: terms_of(line) })
+      found.push(Note {
+        at_with_comments: at,
+        line: index,
+        text: line.char_list(),
+        terms: terms_of(line),
+      })
     } else {
       at += line.char_count()
     }
@@ -115,8 +131,8 @@ pub fn find(lines: [Str]) -> List<Note> {
   found
 }
 
-pub fn sections(found: [Note]) -> List<Section> {
-  found.filter_map(note => Section { from: note.at, terms: try note.terms })
+pub fn sections(cues: [Cue]) -> List<Section> {
+  cues.filter_map(cue => Section { from: cue.at, terms: try cue.note.terms })
 }
 
 // Returns the section that `at` is in.
@@ -125,34 +141,34 @@ pub fn section_at(all: [Section], at: Size) -> Section {
 }
 
 // A position is under the last readable note before it, if there is one.
-pub proof fn sections_are_right(found: [Note], size: Size, at: Size) {
-  require are_in_order(found, size)
+pub proof fn sections_are_right(cues: [Cue], size: Size, at: Size) {
+  require cues_are_in_order(cues, size)
 
-  spec last = found.last_where(note => note.at <= at and note.terms is not none)
-  claim if sections(found) returns all {
-    section_at(all, at) == Section { from: last?.at else 0, terms: last?.terms else no_terms }
+  spec last = cues.last_where(cue => cue.at <= at and cue.note.terms is not none)
+  claim if sections(cues) returns all {
+    section_at(all, at) == Section { from: last?.at else 0, terms: last?.note.terms else no_terms }
   }
 }
 
-// `prose` is the text that the notes are placed in, without the markers of its block quotes.
-fn problem_with(found: [Note], index: Size, prose: [Char]) -> Problem? {
-  terms = found[index].terms else return :unreadable
+// `prose` is the text that's read, without the markers of its block quotes.
+fn problem_with(cues: [Cue], index: Size, prose: [Char]) -> Problem? {
+  terms = cues[index].note.terms else return :unreadable
   has_passage = if terms == no_terms {
-    found[..index].last_where(note => note.terms is not none) is some(last)
-      and last.terms != no_terms
+    cues[..index].last_where(cue => cue.note.terms is not none) is some(last)
+      and last.note.terms != no_terms
   } else {
-    to = found[index + 1..].first_where(note => note.terms is not none)?.at else prose.size
-    prose[found[index].at..to].any(c => not c.is_space())
+    to = cues[index + 1..].first_where(cue => cue.note.terms is not none)?.at else prose.size
+    prose[cues[index].at..to].any(c => not c.is_space())
   }
 
   if has_passage { none } else { :no_passage }
 }
 
-pub fn mistakes(found: [Note], prose: [Char]) -> List<Mistake> {
+pub fn mistakes(cues: [Cue], prose: [Char]) -> List<Mistake> {
   var mistaken = List<Mistake>()
-  for index, note in found {
-    if problem_with(found, index, prose) is some(problem) {
-      mistaken.push(Mistake { note, problem })
+  for index, cue in cues {
+    if problem_with(cues, index, prose) is some(problem) {
+      mistaken.push(Mistake { at: cue.at, note: cue.note, problem })
     }
   }
 

@@ -17,7 +17,7 @@ test "no other line is a note" {
 
 test "a note keeps where it was taken from" {
   expect find(["Zoë\n", "<!--slips:\n", "<!--slips:\n", "\n", "<!--slips:"])
-      .map(note => (note.at, note.line))
+      .map(note => (note.at_with_comments, note.line))
     == [(4, 1), (4, 2), (5, 4)]
 }
 

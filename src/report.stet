@@ -17,9 +17,12 @@ const excerpt_end_words = 5
 const cited_words = 8
 
 // Turns positions in a scene into lines and columns of its chapter, which count from 1.
-// `note_starts` are where the scene's text has had a line left out. Both they and `line_starts` are
-// positions in the text with its comments.
-type Locator { first_line: Size, line_starts: List<Int>, note_starts: List<Size>, taken: [Comment] }
+type Locator {
+  first_line: Size,
+  line_starts: List<Int>,   // in the text with comments
+  note_starts: List<Size>,  // where that text has had a note's line left out
+  scene_comments: [Comment],
+}
 
 // Whether the lines start just where the text does, and after each of its line endings.
 spec fn are_line_starts(starts: [Int], text: [Char]) -> Bool {
@@ -38,10 +41,16 @@ spec fn are_line_starts(starts: [Int], text: [Char]) -> Bool {
     }
 }
 
-// `text` still has the comments that were `taken`.
-fn Locator.new(first_line: Size, text: [Char], left_out: [Note], taken: [Comment]) -> Locator {
-  claim result.first_line == first_line and result.note_starts == left_out.map(note => note.at)
-  claim are_line_starts(result.line_starts, text) and result.taken == taken
+// `text` is the text with comments.
+fn Locator.new(
+  first_line: Size,
+  text: [Char],
+  scene_notes: [Note],
+  scene_comments: [Comment],
+) -> Locator {
+  claim result.first_line == first_line
+    and result.note_starts == scene_notes.map(note => note.at_with_comments)
+  claim are_line_starts(result.line_starts, text) and result.scene_comments == scene_comments
 
   var line_starts: List<Int> = [0]
   for at, c in text {
@@ -51,11 +60,16 @@ fn Locator.new(first_line: Size, text: [Char], left_out: [Note], taken: [Comment
     if c == '\n' { line_starts.push(at + 1) }
   }
 
-  Locator { first_line, line_starts, note_starts: left_out.map(note => note.at), taken }
+  Locator {
+    first_line,
+    line_starts,
+    note_starts: scene_notes.map(note => note.at_with_comments),
+    scene_comments,
+  }
 }
 
 fn Locator.place(self, position: Size) -> Text {
-  at = comments.position_with(@taken, position)
+  at = comments.position_with(@scene_comments, position)
   line = @line_starts.partition_point(start => start <= at)
   note_count = @note_starts.partition_point(start => start <= at)
   "{@first_line + line + note_count}:{at - @line_starts[line - 1] + 1}"
@@ -66,26 +80,29 @@ fn Locator.place(self, position: Size) -> Text {
 pub proof fn places_are_right(
   first_line: Size,
   text: [Char],
-  left_out: [Note],
-  taken: [Comment],
+  scene_notes: [Note],
+  scene_comments: [Comment],
   position: Size,
   at: Size,
 ) {
-  require comments.position_with(taken, position) returns _
-  require comments.position_with(taken, position) == at
-  require at < text.size and omissions.are_in_order(left_out, text.size)
+  require comments.position_with(scene_comments, position) returns _
+  require comments.position_with(scene_comments, position) == at
+  require at < text.size and omissions.are_in_order(scene_notes, text.size)
 
   spec before = text[..at]
-  spec line = first_line + 1 + before.count(c => c == '\n') + left_out.count(note => note.at <= at)
+  spec line = first_line
+    + 1
+    + before.count(c => c == '\n')
+    + scene_notes.count(note => note.at_with_comments <= at)
   spec column = at - (before.find_last_where(c => c == '\n') else -1)
-  claim if Locator(first_line, text, left_out, taken) returns locator
+  claim if Locator(first_line, text, scene_notes, scene_comments) returns locator
       and locator.place(position) returns place {
     place.bytes == signed_decimal(line) + [':'] + signed_decimal(column)
   }
 
-  spec count = left_out.map(note => note.at).partition_point(start => start <= at)
-  prove left_out == left_out[..count] + left_out[count..]
-  prove left_out.count(note => note.at <= at) == count
+  spec count = scene_notes.map(note => note.at_with_comments).partition_point(start => start <= at)
+  prove scene_notes == scene_notes[..count] + scene_notes[count..]
+  prove scene_notes.count(note => note.at_with_comments <= at) == count
 }
 
 // Returns the span's text on one line, without its middle if it's long.
@@ -148,7 +165,7 @@ fn note_finding(mistake: notes.Mistake, first_line: Size) -> Finding {
   note = mistake.note
   from = note.text.find('<') else panic("a note has a <")
   Finding {
-    at: note.at,
+    at: mistake.at,
     place: "{first_line + note.line + 1}:{from + 1}",
     message: "note: {mistake.problem.message}",
     evidence: excerpt(note.text, Span { from, to: note.text.size }),
@@ -159,7 +176,7 @@ fn scene_findings(scene: check.Scene, locator: Locator) -> List<Finding> {
   // Nothing that was found is left out, and each is placed at its note, its mark or its first word.
   claim result.size == scene.mistakes.size + scene.faults.size + scene.telling.slips.size
   claim every mistake in scene.mistakes {
-    any finding in result { finding.at == mistake.note.at }
+    any finding in result { finding.at == mistake.at }
   }
 
   claim every fault in scene.faults {
@@ -247,7 +264,7 @@ pub fn separation(name: Str, chapter: [Placed]) -> Text {
   var output = ""
   for placed in chapter {
     (text, assigned) = placed.scene.as_written()
-    locator = Locator(placed.lines.from, text, left_out: [], taken: [])
+    locator = Locator(placed.lines.from, text, scene_notes: [], scene_comments: [])
     for passage in voices.passages(assigned) {
       span = passage.span
       shown = escaped(text[span.from..span.to])
