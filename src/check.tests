@@ -1,12 +1,8 @@
-import ./helpers { jumble, usual_settings, with_notes }
+import ./helpers {
+  checked_chapter, checked_scene, jumble, strict_settings, usual_settings, verdict, with_notes,
+}
 import ./report
 import ./stories { Marks, Plan }
-
-fn checked(text: Str) -> List<Placed> { chapter(text.split_inclusive('\n'), usual_settings()) }
-
-fn strictly_checked(text: Str) -> Scene {
-  scene(text.split_inclusive('\n'), Settings { ..usual_settings(), sustained: 1 })
-}
 
 // Sound pieces of a story that's told in the past, and not in the first person. The speech and the
 // thought are in the present and the first person, so any that leaked would be a slip.
@@ -41,26 +37,16 @@ test "a sound story is separated as it was written, and has no findings" (
     expected += List.filled(written.char_count(), piece.voice) + [Voice.narration]
   }
 
-  found = strictly_checked(text)
+  found = checked_scene(text, strict_settings())
   expect found.voices == expected
   expect not found.has_findings()
 }
 
 test "a story of any words is separated as it was written, and has no broken marks" (plan: Plan) {
   story = stories.written(plan)
-  found = strictly_checked(story.text)
+  found = checked_scene(story.text, strict_settings())
   expect found.voices == story.voices
   expect found.faults.is_empty()
-}
-
-// Returns how a scene is told, with the words that its slips cite in place of their positions.
-fn verdict(text: Str) -> (Text, List<Text>) {
-  found = strictly_checked(text)
-  slips = found.telling.slips.map(slip => {
-    "{slip.departure} {slip.sentence_count} {slip.clues.map(clue => clue.text_in(found.text))}"
-  })
-
-  ("{drift.Telling { ..found.telling, slips: [] }}", slips)
 }
 
 test "a story is told the same way, whatever is said or thought in it" (plan: Plan) {
@@ -75,11 +61,12 @@ test "a dropped mark is the only finding, in its own scene" (
   opening = before.map(piece => piece.written(marks) + " ").join("")
   ending = after.map(piece => " " + piece.written(marks)).join("")
   broken = each("{marks.open}I am here. She left.", "I am here.{marks.close}")
-  found = checked("{opening}She left. {broken} She left.\n\nHe sat.{ending}\n***\n{opening}")
+  found =
+    checked_chapter("{opening}She left. {broken} She left.\n\nHe sat.{ending}\n***\n{opening}")
 
   expect found[0].scene.faults.size == 1
   expect found[0].scene.telling.slips.is_empty()
-  expect found[1].scene == checked("***\n{opening}")[0].scene
+  expect found[1].scene == checked_chapter("***\n{opening}")[0].scene
 }
 
 test "a mark that's dropped in a story of any words is its only fault, and leaks no speech" (
@@ -96,20 +83,22 @@ test "a mark that's dropped in a story of any words is its only fault, and leaks
   // An unclosed quotation can take the closing mark of a phrase such as 'all right.'
   ending = stories.written(after.filter(part => part is not :in_passing(_, _)))
   from = opening.char_count()
-  found = strictly_checked("{opening}{broken}\n\n{ending.text}")
+  found = checked_scene("{opening}{broken}\n\n{ending.text}", strict_settings())
   expect found.faults.map(fault => (fault.breakage, fault.at)) == [(breakage, from + offset)]
   expect found.voices[from..]
     == List.filled(11, Voice.speech) + [Voice.narration, :narration] + ending.voices
 }
 
 test "speech, thought, headings and other scenes don't count against a name" {
-  found = checked("A mark.\n# The mark\nMark ran. \"On your mark!\" *Wide of the mark.* Mark hid.")
+  found = checked_chapter(
+    "A mark.\n# The mark\nMark ran. \"On your mark!\" *Wide of the mark.* Mark hid."
+  )
   expect found[1].scene.telling.person == :third
 }
 
 test "any jumble is checked, and what's cited is where it's said to be" (picks: List<u8>) {
   text = jumble(picks)
-  found = chapter(text.split_inclusive('\n'), Settings { ..usual_settings(), sustained: 1 })
+  found = checked_chapter(text, strict_settings())
   lines = text.split('\n').map(line => line.char_list())
 
   for entry in report.findings("a", found).lines() {
@@ -129,10 +118,11 @@ test "any jumble is checked, and what's cited is where it's said to be" (picks: 
 fn expect_break(line: Str, before: [u8], after: [u8]) {
   opening = "He left. \"Go. {jumble(before)}\n"
   ending = "\n{jumble(after)} She walks. Stop,\" he says."
-  found = checked(opening + line + ending)
-  expect report.findings("a", found) == report.findings("a", checked(opening + "* * *" + ending))
+  found = checked_chapter(opening + line + ending)
+  expect report.findings("a", found)
+    == report.findings("a", checked_chapter(opening + "* * *" + ending))
 
-  alone = checked(line + ending).map(placed => placed.scene)
+  alone = checked_chapter(line + ending).map(placed => placed.scene)
   expect found.last_items(alone.size).map(placed => placed.scene) == alone
 }
 
@@ -213,7 +203,7 @@ test "a title after just a space makes a heading if it has a title's capitals" (
   if title.all(word => word.kind.may_follow) {
     expect_break(line, before, after)
   } else {
-    expect checked("He left.\n{line}\nShe walks.").size == 1
+    expect checked_chapter("He left.\n{line}\nShe walks.").size == 1
   }
 }
 
@@ -221,7 +211,7 @@ test "a title's first word needs a capital or a digit, whatever its punctuation"
   // Before a separator, "and" is read as part of the number, and the line is a heading anyway.
   word = first.written()
   is_heading = first.kind.may_begin or word is "and." | "and:" | "and —"
-  scene_count = checked("He left.\nChapter 2 {word} of the Ferry\nShe walks.").size
+  scene_count = checked_chapter("He left.\nChapter 2 {word} of the Ferry\nShe walks.").size
   expect scene_count == if is_heading { 2 } else { 1 }
 }
 
@@ -229,8 +219,8 @@ test "a mark that's forgotten in a title changes nothing in the scenes around it
   words = title.map(word => word.written()).join(" ")
   (open, close) = each(("\"", "\""), ("‘", "’"))
   (before, after) = ("He left.\n\nChapter 2 The ", "\n\nShe walks.\n***\nI ran.")
-  sound = checked("{before}{open}{words}{close}{after}")
-  broken = checked(before + each("{open}{words}", "{words}{close}") + after)
+  sound = checked_chapter("{before}{open}{words}{close}{after}")
+  broken = checked_chapter(before + each("{open}{words}", "{words}{close}") + after)
   expect broken.map(placed => placed.lines) == sound.map(placed => placed.lines)
 }
 
@@ -247,13 +237,13 @@ test "any break ends a scene when it's centred" (
 }
 
 test "any text is checked" (text: Text) {
-  found = checked(text)
+  found = checked_chapter(text)
   expect found.flat_map(placed => placed.scene.as_written().0) == text.char_list()
   _ = report.findings("a", found) + report.separation("a", found)
 }
 
 test "an apostrophe that's escaped for Markdown is still one" {
-  found = strictly_checked(`She didn\'t go. I am here. He didn\'t stay.`)
+  found = checked_scene(`She didn\'t go. I am here. He didn\'t stay.`, strict_settings())
   expect not found.voices.has(:speech)
   expect found.telling.tense == :past
 }
@@ -264,13 +254,13 @@ test "bold doesn't hide a slip" {
     "<b>She walks.</b> <b>She sits.</b> <b>She waits.</b>",
     "She __walks__. She __sits__. She __waits__.",
   )
-  expect checked(past + slip)[0].scene.telling.slips.size == 1
+  expect checked_chapter(past + slip)[0].scene.telling.slips.size == 1
 }
 
 test "a story reads the same with a backslash before each straight mark" (plan: Plan) {
   plain = stories.written(plan).text
   escaped = plain.replace("'", `\'`).replace("\"", `\"`)
-  found = strictly_checked(escaped)
+  found = checked_scene(escaped, strict_settings())
   expect found.faults.is_empty()
   expect List
       .filled_by(found.text.size, at => at)
@@ -278,8 +268,7 @@ test "a story reads the same with a backslash before each straight mark" (plan: 
       .map(at => found.voices[at])
     == stories.written(plan).voices
 
-  (telling, slips) = verdict(escaped)
-  expect (telling, slips.map(slip => slip.replace(`\`, ""))) == verdict(plain)
+  expect verdict(escaped).replace(`\`, "") == verdict(plain)
 }
 
 test "narration reads the same whichever of its words are in bold" (
@@ -356,7 +345,7 @@ test "so does a wrapped title of any length" {
 
 test "a line of a block quote is no break, and its narration is checked where it stands" {
   line = each("* * *", "Chapter 2 The Ferry", "# Two", "<center>---</center>")
-  found = checked(
+  found = checked_chapter(
     "> She ran. She hid. She sat. She ate.\n>\n> {line}\n>\n>> He waits. He sits.\n> He eats."
   )
   expect report.findings("a", found) == """
@@ -368,12 +357,15 @@ test "a line of a block quote is no break, and its narration is checked where it
 }
 
 test "a > that doesn't begin its line is ordinary punctuation" {
-  expect strictly_checked("\"One.\n\n{each(" >", "So >", ">  >")} \"Two.\"").faults.size == 1
+  expect checked_scene(
+    "\"One.\n\n{each(" >", "So >", ">  >")} \"Two.\"",
+    strict_settings(),
+  ).faults.size == 1
 }
 
 // Returns each line of a chapter with its voices.
 fn voiced_lines(chapter: Str) -> List<(Text, List<Voice>)> {
-  assigned = checked(chapter).flat_map(placed => placed.scene.as_written().1)
+  assigned = checked_chapter(chapter).flat_map(placed => placed.scene.as_written().1)
   var lines = List<(Text, List<Voice>)>(), from = 0
   for line in chapter.split_inclusive('\n') {
     lines.push((line, assigned[from..from + line.char_count()]))
@@ -395,12 +387,15 @@ test "a note is narration, and changes no other line's voices and no broken mark
   lines = voiced_lines(noted)
   expect lines.filter(line => not line.0.contains("<!--")) == voiced_lines(plain)
   expect lines.all(line => not line.0.contains("<!--") or line.1.all(voice => voice is :narration))
-  expect checked(noted).flat_map(placed => placed.scene.faults)
-    == checked(plain).flat_map(placed => placed.scene.faults)
+  expect checked_chapter(noted).flat_map(placed => placed.scene.faults)
+    == checked_chapter(plain).flat_map(placed => placed.scene.faults)
 }
 
 test "a note isn't checked, and its words don't count for or against a name" {
-  found = strictly_checked("Mark ran.\n<!-- slips: I am on the mark. Gulls -->\nMark hid.")
+  found = checked_scene(
+    "Mark ran.\n<!-- slips: I am on the mark. Gulls -->\nMark hid.",
+    strict_settings(),
+  )
   expect found.telling == drift.Telling { tense: :past, person: :third, slips: [] }
 }
 
@@ -414,6 +409,7 @@ test "a note changes no other line's voices, even inside a comment" (
 }
 
 test "a comment's words don't count for or against a name" {
-  found = strictly_checked("Mark ran.  Mark hid. Gulls go. <!-- Off the mark. Gulls? -->")
-  expect found.telling == strictly_checked("Mark ran.  Mark hid. Gulls go.").telling
+  found =
+    checked_scene("Mark ran.  Mark hid. Gulls go. <!-- Off the mark. Gulls? -->", strict_settings())
+  expect found.telling == checked_scene("Mark ran.  Mark hid. Gulls go.", strict_settings()).telling
 }

@@ -1,7 +1,4 @@
-import ./check
-import ./helpers { narrated, usual_settings }
-
-fn told(scene: Str) -> Telling { find(narrated(scene), [], usual_settings()) }
+import ./helpers { Verdict, strict_settings, told, usual_settings, verdict }
 
 // Returns the words that each slip cites.
 fn cited(scene: Str) -> List<Text> {
@@ -52,7 +49,7 @@ test "tense slips match a plain model" (sentences: List<Sentence>, agreed: Tense
     tensed.chunks_by(sentence => sentence).filter(run => run[0].name != kept and run.size >= 3)
 
   scene = sentences.map(sentence => sentence.text).join("")
-  telling = find(narrated(scene), [], Settings { ..usual_settings(), tense: agreed })
+  telling = told(scene, Settings { ..usual_settings(), tense: agreed })
   expect telling.slips.all(slip => slip.is_agreed == (agreed is not none))
   expect telling.tense?.name == usual?.name
   expect telling.slips.map(slip => slip.sentence_count) == expected.map(run => run.size)
@@ -150,7 +147,7 @@ type Few = Int where 1 <= it <= 4
 fn expect_model(story: [About], sustained: Few, agreed: Person? = none) {
   scene = story.map(about => about.text).join("")
   text = scene.char_list()
-  telling = find(narrated(scene), [], Settings { ..usual_settings(), sustained, person: agreed })
+  telling = told(scene, Settings { ..usual_settings(), sustained, person: agreed })
   expect telling.person == model_person(story)
   expect telling.slips.all(slip => slip.is_agreed == (agreed is not none))
 
@@ -224,18 +221,10 @@ table Ending | text: Str {
   speaking   | "says"
 }
 
-// Returns all that's found in a scene, with @ for the name wherever that's cited.
-fn told_of(name: Str, story: Str) -> (Tense?, Person?, List<Text>) {
+// Returns the verdict on a story about this character, with @ for his name wherever that's cited.
+fn verdict_with_name(name: Str, story: Str) -> Verdict {
   possessive = if name.lower_ascii().ends_with("s") { "@' " } else { "@'s " }
-  scene = story.replace("@' ", possessive).replace("@", name)
-  text = scene.char_list()
-  telling = find(narrated(scene), [], Settings { ..usual_settings(), sustained: 1 })
-  slips = telling.slips.map(slip => {
-    clues = slip.clues.map(clue => clue.text_in(text).replace(name, "@"))
-    "{slip.departure} {slip.sentence_count} {clues}"
-  })
-
-  (telling.tense, telling.person, slips)
+  verdict(story.replace("@' ", possessive).replace("@", name)).replace(name, "@")
 }
 
 test "a character who's named twice is read as Tom is, whatever his name" (
@@ -244,13 +233,15 @@ test "a character who's named twice is read as Tom is, whatever his name" (
 ) {
   story = "For @. For @. "
     + sentences.map(((opening, ending)) => "{opening.text} {ending.text}. ").join("")
-  expect told_of(names[pick % names.size], story) == told_of("Tom", story)
+  expect verdict_with_name(names[pick % names.size], story) == verdict_with_name("Tom", story)
 }
 
 // In a long story, one sentence's part can be hidden by the others.
 test "each sentence about such a character is read as Tom's is" {
   story = "For @. For @. {each(Opening.all).text} {each(Ending.all).text}."
-  for name in names { expect told_of(name, story) == told_of("Tom", story) }
+  for name in names {
+    expect verdict_with_name(name, story) == verdict_with_name("Tom", story)
+  }
 }
 
 test "a family or a people is still plural" {
@@ -278,22 +269,16 @@ test "a phrase such as Arms crossed doesn't put its sentence in the past" {
   ).is_empty()
 }
 
-fn checked(scene: Str, settings: Settings = usual_settings()) -> check.Scene {
-  check.scene(scene.split_inclusive('\n'), settings)
-}
-
 test "a sentence belongs where its first word is" {
-  settings = Settings { ..usual_settings(), tense: :past, sustained: 1 }
-  expect checked("She slowly\n<!-- slips: present -->\nruns.", settings).telling.slips.size == 1
-  expect checked("\"Go,\"\n<!-- slips: present -->\nshe says.", settings).telling.slips.is_empty()
-  expect checked(
-    "<!-- slips: present -->\nShe slowly\n<!-- slips: end -->\nruns.",
-    settings,
-  ).telling.slips.is_empty()
+  settings = Settings { ..strict_settings(), tense: :past }
+  expect told("She slowly\n<!-- slips: present -->\nruns.", settings).slips.size == 1
+  expect told("\"Go,\"\n<!-- slips: present -->\nshe says.", settings).slips.is_empty()
+  expect told("<!-- slips: present -->\nShe slowly\n<!-- slips: end -->\nruns.", settings).slips
+    .is_empty()
 }
 
 test "a passage's names count for the whole scene" {
-  expect checked("James ran.\n<!-- slips: first -->\nI saw James. I hid.").telling.person == :third
+  expect told("James ran.\n<!-- slips: first -->\nI saw James. I hid.").person == :third
 }
 
 // Each sentence of these shows both a tense and whom it's about.
@@ -349,12 +334,11 @@ test "passages and the rest are judged as scenes without notes would be" (
 ) {
   settings = Settings { ..usual_settings(), tense: agreed.0, person: agreed.1, sustained }
   all = [Stretch { terms: notes.Terms {}, sentences: first }] + later
-  noted =
-    checked(all[0].prose() + later.map(it => it.note() + it.prose()).join(""), settings).telling
+  noted = told(all[0].prose() + later.map(it => it.note() + it.prose()).join(""), settings)
 
-  whole = checked(unnoted(all, _ => true), settings).telling
-  for_tense = checked(unnoted(all, at => all[at].terms.tense is none), settings).telling
-  for_person = checked(unnoted(all, at => all[at].terms.person is none), settings).telling
+  whole = told(unnoted(all, _ => true), settings)
+  for_tense = told(unnoted(all, at => all[at].terms.tense is none), settings)
+  for_person = told(unnoted(all, at => all[at].terms.person is none), settings)
   expect noted.tense == (for_tense.tense else whole.tense)
   expect noted.person == (for_person.person else whole.person)
 
@@ -362,11 +346,11 @@ test "passages and the rest are judged as scenes without notes would be" (
   for index, stretch in all {
     alone = unnoted(all, at => at == index)
     if stretch.terms.tense is some(:only(tense)) {
-      tense_slips += checked(alone, Settings { ..settings, tense }).telling.slips_of_tense()
+      tense_slips += told(alone, Settings { ..settings, tense }).slips_of_tense()
     }
 
     if stretch.terms.person is some(:only(person)) {
-      person_slips += checked(alone, Settings { ..settings, person }).telling.slips_of_person()
+      person_slips += told(alone, Settings { ..settings, person }).slips_of_person()
     }
   }
 
@@ -436,7 +420,7 @@ fn Tagged.written(self) -> Text {
 // Whether a narrator is reported missing while this paragraph is repeated.
 fn loses_narrator_in(paragraph: Str) -> Bool {
   scene = "I sat.\n\n{"{paragraph}\n\n".repeat(6)}I left."
-  telling = checked(scene, Settings { ..usual_settings(), person: :first }).telling
+  telling = told(scene, Settings { ..usual_settings(), person: :first })
   expect telling.person == if telling.slips_of_person().is_empty() { :first } else { :third }
   telling.person == :third
 }
@@ -476,7 +460,7 @@ test "a plain tag may follow a thought" { expect not loses_narrator_in("*Go,* To
 
 test "a tag that shows the narrator counts as the first person" {
   tag = each(`"Go," I added. `, `Tom said to me, "Go." `)
-  expect checked(she.repeat(8) + tag.repeat(3)).telling.slips.size == 1
+  expect told(she.repeat(8) + tag.repeat(3)).slips.size == 1
 }
 
 test "a character who's named in a tag is read as Tom is, whatever his name" (
@@ -488,10 +472,10 @@ test "a character who's named in a tag is read as Tom is, whatever his name" (
   tag = speaking(each("@", "@ softly", "@ Lee", "@ and Ann"), verb, if is_past { 2 } else { 1 })
   story = "\"Go,\" {tag}. @ wondered why. "
     + sentences.map(((opening, ending)) => "{opening.text} {ending.text}. ").join("")
-  expect told_of(names[pick % names.size], story) == told_of("Tom", story)
+  expect verdict_with_name(names[pick % names.size], story) == verdict_with_name("Tom", story)
 }
 
 test "Dawn isn't a name for following a speech, or for speaking without one" {
   first = each(`"Go." Dawn came.`, `"Go." Dawn came and birds called.`, "*Go.* Dawn called.")
-  expect checked("{first} Dawn came.").telling.person is none
+  expect told("{first} Dawn came.").person is none
 }

@@ -1,22 +1,54 @@
-import ./drift
+// What the tests of several modules share: ways to check a text, and to draw an awkward one.
+import ./check
+import ./drift { Settings }
 import ./narration
-import ./paragraphs
-import ./quotes
+import ./person { Person }
+import ./tense { Tense }
 import ./verbs
-import ./voices
 import ./words { Word }
-
-// Returns the words of a scene's narration.
-pub fn narrated(scene: Str) -> List<Word> {
-  text = scene.char_list()
-  prose = paragraphs.find(text, 0)
-  assigned = voices.assign(text.size, quotes.find(text, prose).speech, [])
-  narration.words(narration.only(text, assigned), prose, assigned)
-}
 
 const built_in_verbs = verbs.built_in()
 
-pub fn usual_settings() -> drift.Settings { drift.Settings { verbs: built_in_verbs, sustained: 3 } }
+pub fn usual_settings() -> Settings { Settings { verbs: built_in_verbs, sustained: 3 } }
+
+// Under these, one sentence is enough for a slip.
+pub fn strict_settings() -> Settings { Settings { ..usual_settings(), sustained: 1 } }
+
+pub fn checked_chapter(text: Str, settings: Settings = usual_settings()) -> List<check.Placed> {
+  check.chapter(text.split_inclusive('\n'), settings)
+}
+
+// Reads the whole text as one scene, whatever breaks it has.
+pub fn checked_scene(text: Str, settings: Settings = usual_settings()) -> check.Scene {
+  check.scene(text.split_inclusive('\n'), settings)
+}
+
+pub fn told(scene: Str, settings: Settings = usual_settings()) -> drift.Telling {
+  checked_scene(scene, settings).telling
+}
+
+// Returns the words of a scene's narration, which leaves out its speech and its thoughts.
+pub fn narrated(scene: Str) -> List<Word> {
+  found = checked_scene(scene)
+  narration.words(narration.only(found.text, found.voices), found.paragraphs, found.voices)
+}
+
+// How a scene is told, with the words that its slips cite in place of their positions.
+pub data Verdict { tense: Tense?, person: Person?, slips: List<Text> }
+
+// It's judged under the strict settings.
+pub fn verdict(scene: Str) -> Verdict {
+  found = checked_scene(scene, strict_settings())
+  slips = found.telling.slips.map(slip => {
+    "{slip.departure} {slip.sentence_count} {slip.clues.map(clue => clue.text_in(found.text))}"
+  })
+
+  Verdict { tense: found.telling.tense, person: found.telling.person, slips }
+}
+
+pub fn Verdict.replace(self, cited: Str, replacement: Str) -> Verdict {
+  Verdict { ..self, slips: @slips.map(slip => slip.replace(cited, replacement)) }
+}
 
 const scraps: List<Text> = "\"|“|”|'|‘|’|*|_|<i>|</i>|\n|\n\n|\n***\n| | |.|,|—|é|6|em|s|I am |she said|Al |went |\\|<b>|-".split(
   '|'

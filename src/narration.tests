@@ -21,6 +21,10 @@ test "speech is left out, and can end a sentence" {
   expect split(`She said, "Go," and left.`) == "she said and left"
 }
 
+test "a thought is left out, as speech is" {
+  expect split("*I am lost,* she thought. _I go._ He left.") == "she thought|he left"
+}
+
 expect narrated(`"Go," she said, and left`).map(word => word.lead)
   == [:other_voice, :space, :pause, :space]
 

@@ -1,4 +1,5 @@
 import ./paragraphs
+import ./stories { Marks }
 
 // Puts the speech in square brackets, and each fault's name after the mark at fault. A / in the
 // scene stands for a break between paragraphs, unless it's in a tag.
@@ -485,31 +486,19 @@ data Inner { start: Start, end: End, is_curly: Bool, is_tight: Bool, content: Co
 type Piece = words(Filler) | quotation(Inner)
 type Content = List<Piece> where it.size <= 3
 
-fn pair_of(family: marks.Family, is_curly: Bool) -> (Str, Str) {
-  match (family, is_curly) {
-    (:double, true) => ("“", "”")
-    (:double, false) => ("\"", "\"")
-    (:single, true) => ("‘", "’")
-    (:single, false) => ("'", "'")
-  }
-}
-
-fn other(family: marks.Family) -> marks.Family {
-  if family is :double { :single } else { :double }
-}
-
-// Returns what's inside a quotation of this family.
-fn written(content: [Piece], family: marks.Family) -> Text {
+// Returns what's inside a quotation that has these marks.
+fn written(content: [Piece], outer: Marks) -> Text {
   var text = ""
   for piece in content {
     match piece {
       :words(filler) => text.add(filler.text)
       :quotation(inner) => {
-        (open, close) = pair_of(other(family), inner.is_curly)
-        inside = written(inner.content, other(family))
+        own = outer.inner(inner.is_curly)
+        (open, close) = (own.open, own.close)
+        inside = written(inner.content, own)
         if inner.is_tight {
-          (tight_open, tight_close) = pair_of(family, inner.is_curly)
-          text.add(" so {open}{tight_open}Go.{tight_close}{inside} {tight_open}Go.{tight_close}")
+          tight = own.inner(inner.is_curly)
+          text.add(" so {open}{tight.open}Go.{tight.close}{inside} {tight.open}Go.{tight.close}")
         } else {
           text.add(inner.start.text.replace("@", open) + inside + inner.end.text)
         }
@@ -523,13 +512,12 @@ fn written(content: [Piece], family: marks.Family) -> Text {
 }
 
 test "quotations that alternate to any depth are one speech, which only its own marks can break" (
-  family: marks.Family,
-  is_curly: Bool,
+  outer: Marks,
   first: Inner,
   rest: Content,
 ) {
-  (open, close) = pair_of(family, is_curly)
-  speech = "{open}So{written([Piece.quotation(first)] + rest, family)}."
+  (open, close) = (outer.open, outer.close)
+  speech = "{open}So{written([Piece.quotation(first)] + rest, outer)}."
   expect marked("{speech}{close} He sat. {speech}{close}")
     == "[{speech}{close}] He sat. [{speech}{close}]"
   expect marked("{speech}/{speech}{close} He sat.") == "[{speech}/][{speech}{close}] He sat."
@@ -540,7 +528,7 @@ test "quotations that alternate to any depth are one speech, which only its own 
 }
 
 test "such a speech may begin with a clipped word" (first: Inner, rest: Content) {
-  speech = "'Course{written([Piece.quotation(first)] + rest, :single)}."
+  speech = "'Course{written([Piece.quotation(first)] + rest, :straight_single)}."
   expect marked("{speech}' He sat.") == "[{speech}'] He sat."
   expect marked("{speech}/'Yes.' He sat.") == "[{speech}/]['Yes.'] He sat."
 }

@@ -1,48 +1,45 @@
-import ./helpers { jumble, usual_settings, with_notes }
+import ./helpers { checked_chapter, jumble, strict_settings, with_notes }
 import ./scenes
 import ./stories { Plan }
 
-fn checked(chapter: Str) -> List<Placed> {
-  check.chapter(chapter.split_inclusive('\n'), usual_settings())
-}
-
 test "a fault is placed by its line, and by characters within the line" {
-  expect findings("a", checked("# One\n\nYes.\n***\n***\nZoë said, “Go\nhome.\n")).lines() == [
-    "a:3:1: scene 1: tense unknown, person unknown",
-    "a:6:1: scene 2: past tense, not first person",
-    "a:6:11: quote: this quotation is never closed",
-    "    “Go home.",
-  ]
+  expect findings("a", checked_chapter("# One\n\nYes.\n***\n***\nZoë said, “Go\nhome.\n")).lines()
+    == [
+      "a:3:1: scene 1: tense unknown, person unknown",
+      "a:6:1: scene 2: past tense, not first person",
+      "a:6:11: quote: this quotation is never closed",
+      "    “Go home.",
+    ]
 }
 
 test "a long quotation is cited by its ends" {
-  expect findings("a", checked(`"a b c d e f g h i j k l m`))
+  expect findings("a", checked_chapter(`"a b c d e f g h i j k l m`))
     .ends_with("    \"a b c d e […] i j k l m\n")
-  expect findings("a", checked(`"a b c d e f g h i j k l`)).ends_with("e f g h i j k l\n")
+  expect findings("a", checked_chapter(`"a b c d e f g h i j k l`)).ends_with("e f g h i j k l\n")
 }
 
 test "a quotation that's unclosed inside a speech is cited to the end of the speech" {
-  expect findings("a", checked(`"He said, 'Go." She sat.`)).ends_with("\n    'Go.\"\n")
+  expect findings("a", checked_chapter(`"He said, 'Go." She sat.`)).ends_with("\n    'Go.\"\n")
 }
 
 test "a heading is narration, whatever marks it has" {
-  expect separation("a", checked("# \"One\n\"Go.\"\n")).lines()
+  expect separation("a", checked_chapter("# \"One\n\"Go.\"\n")).lines()
     == [`a:1:1: narration: [# "One\n]`, `a:2:1: speech: ["Go."]`, `a:2:6: narration: [\n]`]
 }
 
 test "a note inside a speech is narration, and isn't cited with it" {
   chapter = "\"Go,\n> <!-- slips: past -->\nnow. She sat."
-  expect separation("a", checked(chapter)).lines() == [
+  expect separation("a", checked_chapter(chapter)).lines() == [
     `a:1:1: speech: ["Go,\n]`,
     `a:2:1: narration: [> <!-- slips: past -->\n]`,
     "a:3:1: speech: [now. She sat.]",
   ]
-  expect findings("a", checked(chapter)).ends_with("\n    \"Go, now. She sat.\n")
+  expect findings("a", checked_chapter(chapter)).ends_with("\n    \"Go, now. She sat.\n")
 }
 
 test "a mistaken note is cited from its <, after its scene's line and before the next line's findings" {
   chapter = "***\n\u{a0}<!-- slips: a b c d e f g h i j\u{1b} -->\r\n> <!--slips:end-->\n\"Go."
-  expect findings("a", checked(chapter)).lines() == [
+  expect findings("a", checked_chapter(chapter)).lines() == [
     "a:4:1: scene 1: tense unknown, person unknown",
     "a:2:2: note: this note can't be read",
     "    <!-- slips: a b c […] g h i j\u{fffd} -->",
@@ -54,19 +51,19 @@ test "a mistaken note is cited from its <, after its scene's line and before the
 }
 
 test "control characters don't reach the terminal" {
-  expect separation("a", checked("\u{1b}[2J\\\r\n"))
+  expect separation("a", checked_chapter("\u{1b}[2J\\\r\n"))
     == `a:1:1: narration: [\u{1b}[2J\\\u{d}\n]` + "\n"
-  expect findings("a", checked("\"\u{1b}[2J")).ends_with("\"\u{fffd}[2J\n")
+  expect findings("a", checked_chapter("\"\u{1b}[2J")).ends_with("\"\u{fffd}[2J\n")
 }
 
 test "italics are thought, except inside speech" {
-  expect separation("a", checked(`*No.* "*Go*."`)).lines()
+  expect separation("a", checked_chapter(`*No.* "*Go*."`)).lines()
     == ["a:1:1: thought: [*No.*]", "a:1:6: narration: [ ]", `a:1:7: speech: ["*Go*."]`]
 }
 
 test "findings come in the order of the text, and a slip cites its words" {
   chapter = "It was. It was. It was.\nIt is. It IS.\nShe waits. \"Go.\n"
-  expect findings("a", checked(chapter)).lines() == [
+  expect findings("a", checked_chapter(chapter)).lines() == [
     "a:1:1: scene 1: past tense, not first person",
     "a:2:4: tense: 3 sentences in the present tense, in a scene told in the past",
     "    is (2:4), IS (2:11), waits (3:5)",
@@ -76,30 +73,32 @@ test "findings come in the order of the text, and a slip cites its words" {
 }
 
 test "a long slip cites its first words, and says where it ends" {
-  expect findings("a", checked("It was.\n".repeat(10) + "It is.\n".repeat(10)))
+  expect findings("a", checked_chapter("It was.\n".repeat(10) + "It is.\n".repeat(10)))
     .ends_with("is (17:4), is (18:4), and 2 more up to 20:4\n")
-  expect findings("a", checked("It was.\n".repeat(10) + "It is.\n".repeat(8)))
+  expect findings("a", checked_chapter("It was.\n".repeat(10) + "It is.\n".repeat(8)))
     .ends_with("is (17:4), is (18:4)\n")
 }
 
 test "slips of person are worded for each direction" {
-  expect findings("a", checked("He ran. ".repeat(4) + "\nI hid. We ate. My leg hurt.")).lines() == [
-    "a:1:1: scene 1: past tense, not first person",
-    "a:2:1: person: 3 sentences in the first person, in a scene that isn't told in it",
-    "    I (2:1), We (2:8), My (2:16)",
-  ]
-  expect findings("a", checked("I ran. ".repeat(4) + "\nHe hid. He felt ill. Al ate.")).lines() == [
-    "a:1:1: scene 1: past tense, first person",
-    "a:2:1: person: 3 sentences without the narrator, in a scene told in the first person",
-    "    He (2:1), He (2:9), felt (2:12), Al (2:22)",
-  ]
+  expect findings("a", checked_chapter("He ran. ".repeat(4) + "\nI hid. We ate. My leg hurt."))
+      .lines()
+    == [
+      "a:1:1: scene 1: past tense, not first person",
+      "a:2:1: person: 3 sentences in the first person, in a scene that isn't told in it",
+      "    I (2:1), We (2:8), My (2:16)",
+    ]
+  expect findings("a", checked_chapter("I ran. ".repeat(4) + "\nHe hid. He felt ill. Al ate."))
+      .lines()
+    == [
+      "a:1:1: scene 1: past tense, first person",
+      "a:2:1: person: 3 sentences without the narrator, in a scene told in the first person",
+      "    He (2:1), He (2:9), felt (2:12), Al (2:22)",
+    ]
 }
 
-fn strictly_checked(chapter: Str) -> List<Placed> {
-  check.chapter(chapter.split_inclusive('\n'), drift.Settings { ..usual_settings(), sustained: 1 })
+fn strict_findings(chapter: Str) -> Text {
+  findings("a", checked_chapter(chapter, strict_settings()))
 }
-
-fn strict_findings(chapter: Str) -> Text { findings("a", strictly_checked(chapter)) }
 
 // Adds to the number of every scene in a report, and to the line of every place.
 fn moved(report: Str, scene_count: Int, line_count: Int) -> Text {
@@ -191,7 +190,7 @@ test "every finding is printed, and each word that it cites is at its line and c
   picks: List<(u8, u8)>,
 ) {
   chapter = drawn_chapter(plans, scraps, picks, each("\n", "\r\n"))
-  found = strictly_checked(chapter)
+  found = checked_chapter(chapter, strict_settings())
   slips = found.flat_map(placed => {
     placed.scene.telling.slips
       .sorted_by(slip => slip.clues[0].from)
@@ -227,7 +226,7 @@ test "the passages that are listed make up the chapter, and each is at its line 
 ) {
   (chapter, _) = with_remarks(drawn_chapter(plans, scraps, picks, "\n"), remarks)
   var rest = chapter[..]
-  for entry in separation("a", checked(chapter)).lines() {
+  for entry in separation("a", checked_chapter(chapter)).lines() {
     (place, listed) = split_entry(entry)
     expect text_from(chapter, place) == rest
     (_, some(shown)) = listed.trim_suffix("]").cut('[') else panic("{entry} has no passage")
@@ -288,7 +287,7 @@ test "a break with a comment still stops an earlier one that was left open" {
 }
 
 test "a line that's left out for a comment is narration, even inside a speech" {
-  expect separation("a", checked("> \"Go,\n> <!-- a\n> b --> \n> now.\"")).lines() == [
+  expect separation("a", checked_chapter("> \"Go,\n> <!-- a\n> b --> \n> now.\"")).lines() == [
     "a:1:1: narration: [> ]",
     `a:1:3: speech: ["Go,\n]`,
     `a:2:1: narration: [> <!-- a\n> b --> \n]`,

@@ -1,11 +1,17 @@
 // Draws sound stories a word at a time, and keeps track of the voice that each character is in.
 import ./voices { Voice }
 
-pub table Marks   | open: Str | close: Str | inner_open: Str | inner_close: Str {
-  straight_double | "\""      | "\""       | "'"             | "'"
-  curly_double    | "“"       | "”"        | "‘"             | "’"
-  straight_single | "'"       | "'"        | "\""            | "\""
-  curly_single    | "‘"       | "’"        | "“"             | "”"
+pub table Marks   | open: Str | close: Str | is_double: Bool | is_curly: Bool {
+  straight_double | "\""      | "\""       | true            | false
+  curly_double    | "“"       | "”"        | true            | true
+  straight_single | "'"       | "'"        | false           | false
+  curly_single    | "‘"       | "’"        | false           | true
+}
+
+// Returns the marks for a quotation inside one in these.
+pub fn Marks.inner(self, is_curly: Bool) -> Marks {
+  Marks.all.first_where(it => it.is_double != @is_double and it.is_curly == is_curly)
+    else panic("every kind is listed")
 }
 
 pub table Italics | open: Str | close: Str {
@@ -65,7 +71,8 @@ fn Phrase.unspoken(self) -> Text {
 }
 
 fn Marks.around_inner(self, text: Str) -> Text {
-  text.replace("[", @inner_open).replace("]", @inner_close)
+  inner = @inner(@is_curly)
+  text.replace("[", inner.open).replace("]", inner.close)
 }
 
 // The mark in 'all only opens if no other could, so this has no word that begins with one.
@@ -80,7 +87,7 @@ fn Phrase.in_passing(self, marks: Marks) -> Text {
 // A single mark before a number or a clipped word may be an apostrophe, as NOTES.md says. So a
 // speech in single marks only opens with one as the dialect parts do, in a new paragraph.
 fn Phrase.spoken(self, marks: Marks) -> Text {
-  is_doubtful = marks is :straight_single | :curly_single and @first.kind is :clipped
+  is_doubtful = not marks.is_double and @first.kind is :clipped
   text = marks.around_inner(@written(word => word.written()))
   if is_doubtful { "So {text}" } else { text }
 }
