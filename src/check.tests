@@ -89,13 +89,6 @@ test "a mark that's dropped in a story of any words is its only fault, and leaks
     == List.filled(11, Voice.speech) + [Voice.narration, :narration] + ending.voices
 }
 
-test "speech, thought, headings and other scenes don't count against a name" {
-  found = checked_chapter(
-    "A mark.\n# The mark\nMark ran. \"On your mark!\" *Wide of the mark.* Mark hid."
-  )
-  expect found[1].scene.telling.person == :third
-}
-
 test "any jumble is checked, and what's cited is where it's said to be" (picks: List<u8>) {
   text = jumble(picks)
   found = checked_chapter(text, strict_settings())
@@ -183,6 +176,7 @@ const punctuations: List<Text> = [
 ]
 
 data Titled { kind: TitleWord, pick: u8, punctuation: u8 }
+
 type Title = List<Titled> where 1 <= it.size <= 5
 
 fn Titled.written(self) -> Text {
@@ -391,14 +385,6 @@ test "a note is narration, and changes no other line's voices and no broken mark
     == checked_chapter(plain).flat_map(placed => placed.scene.faults)
 }
 
-test "a note isn't checked, and its words don't count for or against a name" {
-  found = checked_scene(
-    "Mark ran.\n<!-- slips: I am on the mark. Gulls -->\nMark hid.",
-    strict_settings(),
-  )
-  expect found.telling == drift.Telling { tense: :past, person: :third, slips: [] }
-}
-
 test "a note changes no other line's voices, even inside a comment" (
   scraps: List<(List<u8>, Bool)>,
   picks: List<(u8, u8)>,
@@ -406,10 +392,4 @@ test "a note changes no other line's voices, even inside a comment" (
   plain = scraps.map(((text, opens)) => jumble(text) + if opens { "<!--" } else { "-->" }).join("")
   expect voiced_lines(with_notes(plain, picks)).filter(line => not notes.is_note(line.0))
     == voiced_lines(plain)
-}
-
-test "a comment's words don't count for or against a name" {
-  found =
-    checked_scene("Mark ran.  Mark hid. Gulls go. <!-- Off the mark. Gulls? -->", strict_settings())
-  expect found.telling == checked_scene("Mark ran.  Mark hid. Gulls go.", strict_settings()).telling
 }

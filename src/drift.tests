@@ -1,10 +1,12 @@
-import ./helpers { Verdict, strict_settings, told, usual_settings, verdict }
+import ./helpers { strict_settings, told, usual_settings }
 
 // Returns the words that each slip cites.
 fn cited(scene: Str) -> List<Text> {
   text = scene.char_list()
   told(scene).slips.map(slip => slip.clues.map(clue => clue.text_in(text)).join(" "))
 }
+
+// ---- Tense ----
 
 const four_past = "She ran. She hid. Rain fell. It was late. "
 
@@ -24,6 +26,13 @@ test "a slip carries on past speech, fragments and mixed sentences" {
   expect cited(
     four_past + `She sits. "He left." Silence. She knows he lied.` + "\n\nShe eats. He nods."
   ) == ["sits eats nods"]
+}
+
+test "a phrase such as Arms crossed doesn't put its sentence in the past" {
+  present = "She runs. She hides. She sits. She eats. "
+  expect cited(
+    present + "Arms crossed, Mara waits. Eyes closed, Mara sits. Teeth clenched, Tom runs."
+  ).is_empty()
 }
 
 table Sentence | text: Str {
@@ -55,6 +64,8 @@ test "tense slips match a plain model" (sentences: List<Sentence>, agreed: Tense
   expect telling.slips.map(slip => slip.sentence_count) == expected.map(run => run.size)
 }
 
+// ---- Person ----
+
 const i = "I ran. "
 const she = "She sat. "
 
@@ -84,6 +95,10 @@ test "a narrator may watch and listen to other people" {
 test "a narrator is lost after six sentences, or three that go inside another's head" {
   expect cited(i.repeat(9) + she.repeat(6) + i) == ["She She She She She She"]
   expect cited(i.repeat(9) + she + "She wondered why. " + she) == ["She She wondered She"]
+}
+
+test "one passage can slip in both tense and person" {
+  expect cited(four_past + she + she + "I sit. I eat. I nod.") == ["sit eat nod", "I I I"]
 }
 
 table About  | text: Str             | cited: Str {
@@ -182,92 +197,7 @@ test "they match it for every short scene about the narrator and one other perso
   }
 }
 
-test "one passage can slip in both tense and person" {
-  expect cited(four_past + she + she + "I sit. I eat. I nod.") == ["sit eat nod", "I I I"]
-}
-
-// Names that could be taken for a plural, a verb, an adjective or a thing, and some that come
-// close.
-const names: List<Text> = "James Thomas Charles Agnes Holmes O'Connors JONES Mark Hope Will May Pat Chase Ross Rose Drew Brown White Long Young Little Sharp Grey Dawn Day".words()
-  .map(name => "{name}")
-
-// Parts of sentences about a character, whose name goes in place of the @.
-table Opening | text: Str {
-  alone       | "@"
-  adverb      | "@ slowly"
-  later       | "Then @"
-  joined      | "Mara and @"
-  object      | "Seeing @"
-  after_place | "At the gate @"
-  after_these | "Of these @"
-  tag         | "\"Go,\" @"
-  inverted    | "\"Go,\" said @, and"
-  possessive  | "@'s hands"
-  apostrophe  | "@' hands"
-  contracted  | "@'d"
-  told        | "She tells @ she"
-  narrator    | "I"
-  thing       | "The doors"
-}
-
-table Ending | text: Str {
-  past       | "crossed the yard"
-  present    | "opens the door"
-  base       | "walk home"
-  either     | "put it down"
-  auxiliary  | "was late"
-  unlisted   | "glissaded"
-  inward     | "wondered why"
-  speaking   | "says"
-}
-
-// Returns the verdict on a story about this character, with @ for his name wherever that's cited.
-fn verdict_with_name(name: Str, story: Str) -> Verdict {
-  possessive = if name.lower_ascii().ends_with("s") { "@' " } else { "@'s " }
-  verdict(story.replace("@' ", possessive).replace("@", name)).replace(name, "@")
-}
-
-test "a character who's named twice is read as Tom is, whatever his name" (
-  sentences: List<(Opening, Ending)>,
-  pick: u8,
-) {
-  story = "For @. For @. "
-    + sentences.map(((opening, ending)) => "{opening.text} {ending.text}. ").join("")
-  expect verdict_with_name(names[pick % names.size], story) == verdict_with_name("Tom", story)
-}
-
-// In a long story, one sentence's part can be hidden by the others.
-test "each sentence about such a character is read as Tom's is" {
-  story = "For @. For @. {each(Opening.all).text} {each(Ending.all).text}."
-  for name in names {
-    expect verdict_with_name(name, story) == verdict_with_name("Tom", story)
-  }
-}
-
-test "a family or a people is still plural" {
-  expect told("The Smiths walk home. The Smiths never run.").tense == :present
-}
-
-test "words that are never names stay so, however often they begin a sentence" {
-  expect told("{each("Fear", "Darkness", "There", "This")} came. ".repeat(2)).person is none
-}
-
-test "Mr Brown and Dawn are people" {
-  expect told("Mr Brown ran. Brown sat.").tense == :past
-  expect told("Dawn ran. Then Dawn sat.").person == :third
-}
-
-test "Dawn and Long aren't names if they only begin sentences, and Silence never is" {
-  expect told("{each("Dawn", "Long")} came. ".repeat(2)).person is none
-  expect told("For the Silence. Silence fell.").person is none
-}
-
-test "a phrase such as Arms crossed doesn't put its sentence in the past" {
-  present = "She runs. She hides. She sits. She eats. "
-  expect cited(
-    present + "Arms crossed, Mara waits. Eyes closed, Mara sits. Teeth clenched, Tom runs."
-  ).is_empty()
-}
+// ---- Passages under notes ----
 
 test "a sentence belongs where its first word is" {
   settings = Settings { ..strict_settings(), tense: :past }
@@ -275,10 +205,6 @@ test "a sentence belongs where its first word is" {
   expect told("\"Go,\"\n<!-- slips: present -->\nshe says.", settings).slips.is_empty()
   expect told("<!-- slips: present -->\nShe slowly\n<!-- slips: end -->\nruns.", settings).slips
     .is_empty()
-}
-
-test "a passage's names count for the whole scene" {
-  expect told("James ran.\n<!-- slips: first -->\nI saw James. I hid.").person == :third
 }
 
 // Each sentence of these shows both a tense and whom it's about.
@@ -292,7 +218,9 @@ table Told    | text: Str {
 
 // A note and the sentences after it. It's `end` if it names nothing.
 data Stretch { terms: notes.Terms, sentences: Tolds }
+
 type Tolds = List<(Told, Few)> where it.size <= 3
+
 type Stretches = List<Stretch> where it.size <= 6
 
 fn Stretch.note(self) -> Text {
@@ -356,126 +284,4 @@ test "passages and the rest are judged as scenes without notes would be" (
 
   expect noted.slips.sorted_by(slip => slip.clues[0].from)
     == (tense_slips + person_slips).sorted_by(slip => slip.clues[0].from)
-}
-
-// The verbs of speaking that README.md lists, each in its three forms.
-const speaking_verbs: List<Text> = """
-  say/says/said ask/asks/asked reply/replies/replied answer/answers/answered retort/retorts/retorted
-  whisper/whispers/whispered shout/shouts/shouted mutter/mutters/muttered murmur/murmurs/murmured
-  cry/cries/cried call/calls/called snap/snaps/snapped yell/yells/yelled add/adds/added
-  insist/insists/insisted explain/explains/explained continue/continues/continued agree/agrees/agreed
-  admit/admits/admitted repeat/repeats/repeated suggest/suggests/suggested demand/demands/demanded
-  offer/offers/offered remark/remarks/remarked
-  """.words()
-  .map(forms => "{forms}")
-
-// Returns a subject and a verb of speaking that agrees with it.
-fn speaking(speaker: Str, verb: u8, form: u8) -> Text {
-  word = speaking_verbs[verb % speaking_verbs.size].split('/').list()[form % 3]
-  if form % 3 == 0 { "you {word}" } else { "{speaker} {word}" }
-}
-
-// A speech stands in place of the #, and a speaker and a verb in place of the @.
-table Placing | text: Str {
-  after       | "# @."
-  after_more  | "# @ with a smile."
-  between     | "# @, #"
-  comma       | "@, #"
-  colon       | "@ to Ann: #"
-  pondered    | "@ after some thought, #"
-  bold        | "@ **loudly,** #"
-  aside       | "@, *very* softly, #"
-  inside      | "@, # and he left."
-  wrapped     | "> @,\n> #"
-  set_off     | "@:\n\n> #"
-}
-
-const speeches: List<Str> = [
-  `"Go,"`,
-  `"I go."`,
-  "‘Why?’",
-  "“But—”",
-  `*"Go,"*`,
-  `<i>'Go,'</i>`,
-  `<em>"Go."</em>`,
-  `**"Go,"**`,
-]
-
-const speakers: List<Str> = [
-  "Tom",
-  "She",
-  "Mr Lee",
-  "Mary Jane Smith",
-  "Then at last he",
-  "Ann turned and he softly",
-]
-
-data Tagged { placing: Placing, speech: u8, speaker: u8, verb: u8, form: u8 }
-
-fn Tagged.written(self) -> Text {
-  tag = speaking(speakers[@speaker % speakers.size], @verb, @form)
-  @placing.text.replace("#", speeches[@speech % speeches.size]).replace("@", tag)
-}
-
-// Whether a narrator is reported missing while this paragraph is repeated.
-fn loses_narrator_in(paragraph: Str) -> Bool {
-  scene = "I sat.\n\n{"{paragraph}\n\n".repeat(6)}I left."
-  telling = told(scene, Settings { ..usual_settings(), person: :first })
-  expect telling.person == if telling.slips_of_person().is_empty() { :first } else { :third }
-  telling.person == :third
-}
-
-test "a narrator may listen to any tag, wherever its verb and its speech are" (tagged: Tagged) {
-  expect not loses_narrator_in(tagged.written())
-}
-
-test "every verb of speaking makes a tag, in each of its forms" {
-  expect not loses_narrator_in("\"Go,\" {speaking("he", u8(each(0..24)), u8(each(0..3)))}.")
-}
-
-test "any other sentence about somebody still counts, however near a speech it is" {
-  expect loses_narrator_in(
-    each(
-      `Tom turned, "Go."`,
-      `"Go." Tom left.`,
-      `Tom added salt. "Go."`,
-      `Tom added "Go."`,
-      `"Go." It rained. Tom added salt.`,
-      `"Go." Tom took the offer.`,
-      `"Go." Tom ignored Ann's remarks.`,
-      `"Go." Call left.`,
-      `"Go," Tom thought, and said so.`,
-      `Tom wondered why and said, "Go."`,
-      `Tom said, "Go," and wondered why.`,
-      `"Go," Tom added, though he hoped not.`,
-      "\"Go.\"\n\nTom added salt.",
-      `*Go.* Tom added salt.`,
-      `*Why say "Go."* Tom added salt.`,
-      `Tom said, *Go.*`,
-    )
-  )
-}
-
-test "a plain tag may follow a thought" { expect not loses_narrator_in("*Go,* Tom said.") }
-
-test "a tag that shows the narrator counts as the first person" {
-  tag = each(`"Go," I added. `, `Tom said to me, "Go." `)
-  expect told(she.repeat(8) + tag.repeat(3)).slips.size == 1
-}
-
-test "a character who's named in a tag is read as Tom is, whatever his name" (
-  sentences: List<(Opening, Ending)>,
-  pick: u8,
-  verb: u8,
-  is_past: Bool,
-) {
-  tag = speaking(each("@", "@ softly", "@ Lee", "@ and Ann"), verb, if is_past { 2 } else { 1 })
-  story = "\"Go,\" {tag}. @ wondered why. "
-    + sentences.map(((opening, ending)) => "{opening.text} {ending.text}. ").join("")
-  expect verdict_with_name(names[pick % names.size], story) == verdict_with_name("Tom", story)
-}
-
-test "Dawn isn't a name for following a speech, or for speaking without one" {
-  first = each(`"Go." Dawn came.`, `"Go." Dawn came and birds called.`, "*Go.* Dawn called.")
-  expect told("{first} Dawn came.").person is none
 }

@@ -76,3 +76,21 @@ pub fn with_notes(text: Str, picks: [(u8, u8)]) -> Text {
 
   lines.join("")
 }
+
+// The verbs of speaking that README.md lists, each in its three forms. This list is the tests' own,
+// so that a slip in the program's can't hide.
+const speaking_verbs: List<Text> = """
+  say/says/said ask/asks/asked reply/replies/replied answer/answers/answered retort/retorts/retorted
+  whisper/whispers/whispered shout/shouts/shouted mutter/mutters/muttered murmur/murmurs/murmured
+  cry/cries/cried call/calls/called snap/snaps/snapped yell/yells/yelled add/adds/added
+  insist/insists/insisted explain/explains/explained continue/continues/continued agree/agrees/agreed
+  admit/admits/admitted repeat/repeats/repeated suggest/suggests/suggested demand/demands/demanded
+  offer/offers/offered remark/remarks/remarked
+  """.words()
+  .map(forms => "{forms}")
+
+// Returns a subject and a verb of speaking that agrees with it.
+pub fn speaking(speaker: Str, verb: u8, form: u8) -> Text {
+  word = speaking_verbs[verb % speaking_verbs.size].split('/').list()[form % 3]
+  if form % 3 == 0 { "you {word}" } else { "{speaker} {word}" }
+}
