@@ -230,7 +230,7 @@ test "any break ends a scene when it's centred" (
   expect_break(centred.replace("@", line), before, after)
 }
 
-test "any text is checked" (text: Text) {
+test "any text is checked without a crash, and none of it is lost" (text: Text) {
   found = checked_chapter(text)
   expect found.flat_map(placed => placed.scene.as_written().0) == text.char_list()
   _ = report.findings("a", found) + report.separation("a", found)
@@ -323,7 +323,7 @@ test "any lines of a jumble have the same speech and broken marks in a block quo
   expect_same_in_block_quote(lines, Span { from, to }, each(block_prefixes))
 }
 
-test "so does a story of any words, however it's laid out" (plan: Plan) {
+test "a story in any layout has the same speech and broken marks in a block quote" (plan: Plan) {
   (gap, ending) =
     each(("\n\n", "\n"), ("\n", "\n"), ("\n\t", "\n"), ("\n ", "\n"), ("\n\n", "\r\n"))
   text = stories.written(plan).text.replace("\n\n", gap).replace("\n", ending)
@@ -331,7 +331,7 @@ test "so does a story of any words, however it's laid out" (plan: Plan) {
   expect_same_in_block_quote(lines, Span { from: 0, to: lines.size }, each(block_prefixes))
 }
 
-test "so does a wrapped title of any length" {
+test "a wrapped title of any length has the same speech and broken marks in a block quote" {
   text = "'{"Long,\n".repeat(each(0..25))}Days' ending came.\n\nHe sat.\n\n".repeat(2)
   lines = text.split_inclusive('\n')
   expect_same_in_block_quote(lines, Span { from: 0, to: lines.size }, each(block_prefixes))

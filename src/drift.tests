@@ -185,7 +185,7 @@ test "a scene's person and its slips match a plain model" (
 }
 
 // Ties and frames need exact counts, which drawn stories seldom have.
-test "they match it for every short scene about the narrator and one other person" {
+test "person and its slips match the plain model in every short scene about two people" {
   for size in 0..=9 {
     for choices in 0..2.pow(size) {
       story = List.filled_by(size, at => {

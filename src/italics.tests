@@ -7,12 +7,12 @@ fn thoughts(scene: Str) -> List<Text> {
   find(text, prose, quotes.find(text, prose).speech).map(thought => thought.text_in(text))
 }
 
-test "each way to write italics" {
+test "italics in stars, underscores or tags are thought" {
   thought = each("*I go.*", "_I go._", "***I go.***", "<i>I go.</i>", "<EM>I go.</EM>", "*...go*")
   expect thoughts("She sat. {thought} She rose.") == [thought]
 }
 
-test "other stars and underscores aren't italics" {
+test "bold, stray and escaped stars and underscores aren't italics" {
   expect thoughts(`**Bold** snake_case, 2 * 3, f*ck, #*@!, a note,* ____ and \*this\*.`).is_empty()
 }
 

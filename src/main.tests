@@ -63,7 +63,7 @@ test "a chapter that can't be read doesn't stop the others" with scenarios {
   })
 }
 
-test "other encodings are refused" with scenarios {
+test "a chapter that isn't in UTF-8 is refused" with scenarios {
   with_tool(() => {
     write_file("windows.txt", [0x93, 'H', 'i', 0x94])
     write_file("wide.txt", ['H', 0, 'i', 0])
@@ -242,7 +242,7 @@ test "a heading with only space before its title is a scene break, and so is a c
   )
 }
 
-test "a forgotten mark stops at those breaks, and a sentence about a chapter isn't one"
+test "a forgotten mark stops at a centred row, and a sentence about a chapter isn't a break"
     with scenarios {
   expect_findings(
     """
@@ -287,7 +287,7 @@ test "a quoted phrase may begin with a word such as all or old" with scenarios {
   })
 }
 
-test "such a phrase isn't reported, and a mark that's forgotten before 'em still is"
+test "a quoted phrase such as 'at once' isn't reported, but a mark forgotten before 'em is"
     with scenarios {
   expect_findings(
     """
@@ -426,7 +426,7 @@ test "the person may be agreed alone, and a narrator may still watch" with scena
   )
 }
 
-test "any other tense or person is a bad option" with scenarios {
+test "--tense and --person refuse any word that they don't list" with scenarios {
   with_tool(() => {
     option = each("--tense", "--person")
     result =

@@ -58,7 +58,7 @@ test "a character who's named twice is read as Tom is, whatever his name" (
 }
 
 // In a long story, one sentence's part can be hidden by the others.
-test "each sentence about such a character is read as Tom's is" {
+test "each single sentence about a character who's named twice is read as Tom's is" {
   story = "For @. For @. {each(Opening.all).text} {each(Ending.all).text}."
   for name in names {
     expect verdict_with_name(name, story) == verdict_with_name("Tom", story)

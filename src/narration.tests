@@ -21,7 +21,7 @@ test "speech is left out, and can end a sentence" {
   expect split(`She said, "Go," and left.`) == "she said and left"
 }
 
-test "a thought is left out, as speech is" {
+test "a thought is left out of the narration's sentences" {
   expect split("*I am lost,* she thought. _I go._ He left.") == "she thought|he left"
 }
 

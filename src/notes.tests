@@ -8,7 +8,7 @@ test "a note begins with its opening and slips:, after any space or markers" {
   )
 }
 
-test "no other line is a note" {
+test "a line isn't a note unless it begins with a comment's opening and slips:" {
   expect not is_note(each("", "<!--", "<!-- to do -->", "<!-- slips -->", "<!-- slips : end -->"))
   expect not is_note(
     each("So <!--", "\"<!--", "# <!--", "<<!--", "<!---", "< !--") + " slips: end -->"
@@ -47,7 +47,7 @@ test "a note holds end, a tense, a person, or one of each in either order" {
   }
 }
 
-test "any other content can't be read" {
+test "a note can't be read unless it holds just end, a tense, a person or one of each" {
   for content in [
     "", "presnt", "any", "anytense", "past first", "past tense", "past,", ",past", "past,,first",
     "past, past", "past, any tense", "first, third", "past, first, past", "end, past", "first, end",

@@ -27,7 +27,7 @@ test "speech is found between straight or curly marks" {
   expect marked(`A sign ("Keep Out") hung there.`) == `A sign (["Keep Out"]) hung there.`
 }
 
-test "dashes and dots beside a mark" {
+test "a mark beside a dash or dots still opens or closes its speech" {
   expect marked(`"Wait"—he turned—"go."`) == `["Wait"]—he turned—["go."]`
   expect marked(`"But—" "—no." "...Yes?"`) == `["But—"] ["—no."] ["...Yes?"]`
 }
@@ -101,7 +101,7 @@ test "a phrase that's quoted in passing needs no punctuation" {
   expect marked(`'Ten Green Bottles' ended.`) == `['Ten Green Bottles'] ended.`
 }
 
-test "single marks can be broken too" {
+test "an unclosed or unopened quotation in single marks is reported" {
   expect marked(`'It's the boys' dog, he said.`) == `['<unclosed>It's the boys' dog, he said.]`
   expect marked(`'Go, she said. 'Now.'`) == `['<unclosed>Go, she said. ]['Now.']`
   expect marked(`Go,' she said.`) == `[Go,'<unopened>] she said.`
@@ -133,7 +133,7 @@ test "a quotation inside a speech can be unclosed" {
   expect marked(`"'Spect so, 'Arry. I 'member."`) == `["'Spect so, 'Arry. I 'member."]`
 }
 
-test "a speech doesn't go on if its tags show that it ended" {
+test "a speech doesn't go on if its attributions show that it ended" {
   expect marked(`"Go, she said./"No."`) == `["<unclosed>Go, she said.]/["No."]`
   expect marked(`"Why?/"Because," Bo replied.`) == `["<unclosed>Why?]/["Because,"] Bo replied.`
   expect marked(`"Hi," said Al. "Well?/"No," Bo said.`)
@@ -142,7 +142,7 @@ test "a speech doesn't go on if its tags show that it ended" {
     == `["Hi,"] I said. ["<unclosed>Well?]/["No,"] he said.`
 }
 
-test "a speech goes on if its tags could be one speaker's" {
+test "a speech goes on if its attributions could be one speaker's" {
   speaker = each("Al", "he")
   expect not marked(`"Hi," said Al. "Well./"So," ` + speaker + " said.").contains("<")
   expect not marked(`"Hi," he said. "Well./"So," said Al.`).contains("<")
@@ -170,11 +170,11 @@ test "a speech only goes on with a mark of its own kind" {
   expect marked(`"One./'Two.'`) == `["<unclosed>One.]/['Two.']`
 }
 
-test "a title doesn't make a second speaker" {
+test "a title such as Mr doesn't make a second speaker" {
   expect not marked(`"Hi," said Mr Lee. "Well./"So," Lee said.`).contains("<")
 }
 
-test "marks are read alike whether a tag has Mr. or a rank" {
+test "marks are read alike whether an attribution has Mr. or a rank" {
   title = each("Det", "Insp", "Supt", "Maj", "Cpl", "Pvt")
   scene = each(`"Hi," said Mr. Lee. "Well./"So," Lee said.`, `"Well, said Mr. Lee to me./"So."`)
   expect marked(scene.replace("Mr", title)) == marked(scene).replace("Mr", title)
@@ -216,7 +216,7 @@ test "a speech is the same whichever side of its closing mark the punctuation is
   expect marked("{speech}{stop}{rest}") == "[{speech}]{stop}{rest}"
 }
 
-test "a tag after a comma shows that a speech has ended, whatever its last word" {
+test "an attribution after a comma shows that a speech has ended, whatever its last word" {
   speech = "'I say {each("begin", "cousin", "goin", "o", "an")}'"
   expect marked("{speech}, he said.") == "[{speech}], he said."
 }
@@ -299,7 +299,7 @@ test "a mark before a plain word opens only if a closing mark has no other opene
   expect marked(`He took 'is hat and the boys' dog.`) == `He took 'is hat and the boys' dog.`
 }
 
-test "any other mark that's never opened is still reported" {
+test "a closing mark is reported as never opened if no mark before a plain word can open it" {
   (before, broken) = each(
     ("", "Get 'em out,'"),
     ("", "Wash your 'ands,'"),
@@ -321,7 +321,7 @@ test "a speech that spans paragraphs may begin with any clipped word or a number
     == "{before}[{first}{gap}][{open}{middle}/][{open}Three,{close}] he said."
 }
 
-test "such a speech may be introduced, and may end as any other does" {
+test "a long speech that begins with a clipped word may be introduced, and may end in any way" {
   expect marked(`He said, 'Course I am./'Yes.'`) == `He said, ['Course I am./]['Yes.']`
   expect marked(`'Course I am./'Till then', he said.`) == `['Course I am./]['Till then'], he said.`
   expect marked(`'Course I am./'Tis so.'`) == `['Course I am./]['Tis so.']`
@@ -422,7 +422,7 @@ test "narration with 'Twas gains no broken quotation, whatever sound text is aro
   expect not marked("{"Dusk./".repeat(4)}'Twas late. {scene}").contains("<")
 }
 
-test "nor does it gain one inside a quotation that goes on in the next line" {
+test "narration with 'Twas gains no broken quotation from a speech that goes on in the next line" {
   rest = each("It was the dogs'.", "He stood 6'.")
   expect marked("'Twas late./'Twas dark. \"One.\n\"Two.\" {rest}")
     == "'Twas late./'Twas dark. [\"One.\n][\"Two.\"] {rest}"
@@ -527,7 +527,10 @@ test "quotations that alternate to any depth are one speech, which only its own 
   expect marked("{speech} {open}Go.{close}") == "{unclosed} ][{open}Go.{close}]"
 }
 
-test "such a speech may begin with a clipped word" (first: Inner, rest: Content) {
+test "a speech with quotations to any depth may begin with a clipped word" (
+  first: Inner,
+  rest: Content,
+) {
   speech = "'Course{written([Piece.quotation(first)] + rest, :straight_single)}."
   expect marked("{speech}' He sat.") == "[{speech}'] He sat."
   expect marked("{speech}/'Yes.' He sat.") == "[{speech}/]['Yes.'] He sat."
@@ -554,7 +557,7 @@ test "apostrophes on both sides of a speech don't put it inside one that was lef
     == "[\"<unclosed>{open} ][\"Go,\"] he said of {rest}"
 }
 
-test "nor does a later quotation that opens like a clipped word" {
+test "a later quotation that opens like a clipped word doesn't put a speech inside an open one" {
   (before, later) = each(("", "'Tis so.'"), ("He said ", "'all right.'"))
   expect marked("\"Get 'em. \"Go.\" {before}{later}")
     == "[\"<unclosed>Get 'em. ][\"Go.\"] {before}[{later}]"

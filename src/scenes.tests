@@ -81,7 +81,7 @@ test "a scene runs from one break to the next" {
   expect find([]).is_empty()
 }
 
-test "more ways to spell a break" {
+test "a titled epilogue, a large number, odd spaces and a row of stars all make breaks" {
   expect is_break(
     each("Epilogue: Home", "Chapter One Hundred", "Chapter\u{a0}2", "#\tTitle", "✦ ✦ ✦")
   )

@@ -14,12 +14,12 @@ test "any first-person word shows the narrator" {
   expect seen("The fault was mine.") == "narrator mine"
 }
 
-test "words that only look like the first person" {
+test "words that only look like the first person don't show the narrator" {
   expect seen(each("The old mine closed in World War I.", "The US lost.", "Dot the i.")) == "nobody"
   expect seen("I should go, she thought.") == "inner_life she thought"
 }
 
-test "other people" {
+test "he, she, you or a name shows that a sentence is about somebody else" {
   expect seen("Then she left.") == "somebody she"
   expect seen("Mara slowly left.") == "somebody mara"
   expect seen("He'd go.") == "somebody he'd"

@@ -60,7 +60,7 @@ test "every verb of speaking makes a tag, in each of its forms" {
   expect not loses_narrator_in("\"Go,\" {speaking("he", u8(each(0..24)), u8(each(0..3)))}.")
 }
 
-test "any other sentence about somebody still counts, however near a speech it is" {
+test "a sentence that's no tag counts against the narrator, however near a speech it is" {
   expect loses_narrator_in(
     each(
       `Tom turned, "Go."`,
