@@ -20,64 +20,13 @@ fn marked(scene: Str) -> Text {
   shown.replace("\n\n", "/")
 }
 
+// ---- Which way a mark faces ----
+
 test "speech is found between straight or curly marks" {
   expect marked(`"Go," she said. "Now."`) == `["Go,"] she said. ["Now."]`
   expect marked(`“Go,” she said. “Now."`) == `[“Go,”] she said. [“Now."]`
   expect marked(`She said,"Go."He went.`) == `She said,["Go."]He went.`
   expect marked(`A sign ("Keep Out") hung there.`) == `A sign (["Keep Out"]) hung there.`
-}
-
-test "a mark beside a dash or dots still opens or closes its speech" {
-  expect marked(`"Wait"—he turned—"go."`) == `["Wait"]—he turned—["go."]`
-  expect marked(`"But—" "—no." "...Yes?"`) == `["But—"] ["—no."] ["...Yes?"]`
-}
-
-test "inches aren't quotation marks" {
-  expect marked(`A 12" record.`) == `A 12" record.`
-  expect marked(`"A 12" record," he said.`) == `["A 12" record,"] he said.`
-  expect marked(`"Room 101" and "102"`) == `["Room 101"] and ["102"]`
-}
-
-test "an unclosed quotation ends at the next one, or with its paragraph" {
-  expect marked(`"Go, she said. "Now."`) == `["<unclosed>Go, she said. ]["Now."]`
-  expect marked(`"Go./He went. "Bye."`) == `["<unclosed>Go.]/He went. ["Bye."]`
-  expect marked(`"`) == `["<unclosed>]`
-}
-
-test "an unopened quotation reaches back to the last one, or to the start of its paragraph" {
-  expect marked(`He sat./Go," she said.`) == `He sat./[Go,"<unopened>] she said.`
-  expect marked(`"Go," she said. Now."`) == `["Go,"][ she said. Now."<unopened>]`
-}
-
-test "a mark that curls the wrong way still does its job" {
-  expect marked(`“But—“ she said.`) == `[“But—“<backwards>] she said.`
-  expect marked(`”Go,” she said.`) == `[”<backwards>Go,”] she said.`
-}
-
-test "a speech goes on in a paragraph that opens with a mark" {
-  expect marked(`"One./"Two./"Three," he said.`) == `["One./]["Two./]["Three,"] he said.`
-  expect marked("“One.\n“Two.”") == "[“One.\n][“Two.”]"
-  expect marked(`"One./"Two.`) == `["One./]["<unclosed>Two.]`
-  expect marked(`"One./He sat./"Two."`) == `["<unclosed>One.]/He sat./["Two."]`
-}
-
-test "a speech that isn't reopened is one fault, and is still speech" {
-  expect marked(`"One./Two./Three." He sat.`) == `["<not_reopened>One./Two./Three."] He sat.`
-}
-
-test "an unclosed quotation doesn't take the closing mark of a later speech in dialect" {
-  expect marked(`'Go./He sat./'Tis so.'`) == `['<unclosed>Go.]/He sat./['Tis so.']`
-  expect marked(`'Go./Get 'em.'`) == `['<not_reopened>Go./Get 'em.']`
-}
-
-test "apostrophes in narration are left alone" {
-  narration = each(
-    `She didn't see O'Brien's dog, or the boys' bikes.`,
-    `'Twas the summer of '69, all rock 'n' roll and goin' nowhere.`,
-    `’Tis the girls’ turn, and they’d seen ’em go to Hawai‘i.`,
-    `He was 6'2" in Sam Jr.'s boots, and took off 'is 'at.`,
-  )
-  expect marked(narration) == narration
 }
 
 test "speech is found between single marks" {
@@ -87,97 +36,9 @@ test "speech is found between single marks" {
   expect marked(`'Cause I said so,' she said.`) == `['Cause I said so,'] she said.`
 }
 
-test "apostrophes don't end a speech in single marks" {
-  expect marked(`'The boys' dog is goin' home,' he said.`)
-    == `['The boys' dog is goin' home,'] he said.`
-  expect marked(`'Get 'em off 'is 'orse,' he said.`) == `['Get 'em off 'is 'orse,'] he said.`
-  expect marked(`'It's the boys' dog./'Mine too.'`) == `['It's the boys' dog./]['Mine too.']`
-}
-
-test "a phrase that's quoted in passing needs no punctuation" {
-  expect marked(`The 'magic' was the boys' idea.`) == `The ['magic'] was the boys' idea.`
-  expect marked(`His 'friends' and 'allies' left.`) == `His ['friends'] and ['allies'] left.`
-  expect marked(`His 'friends' took the boys' dog.`) == `His ['friends'] took the boys' dog.`
-  expect marked(`'Ten Green Bottles' ended.`) == `['Ten Green Bottles'] ended.`
-}
-
-test "an unclosed or unopened quotation in single marks is reported" {
-  expect marked(`'It's the boys' dog, he said.`) == `['<unclosed>It's the boys' dog, he said.]`
-  expect marked(`'Go, she said. 'Now.'`) == `['<unclosed>Go, she said. ]['Now.']`
-  expect marked(`Go,' she said.`) == `[Go,'<unopened>] she said.`
-}
-
-test "a quotation inside a speech is part of it" {
-  expect marked(`"He said, 'Go.'" She sat.`) == `["He said, 'Go.'"] She sat.`
-  expect marked(`"'Go,' he said." She sat.`) == `["'Go,' he said."] She sat.`
-  expect marked(`‘He said, “Go.” ’ She sat.`) == `[‘He said, “Go.” ’] She sat.`
-  expect marked(`'He said "go"' She sat.`) == `['He said "go"'] She sat.`
-  expect marked(`"'One./"'Two.'"`) == `["'One./]["'Two.'"]`
-}
-
-test "a speech that opens like a clipped word may have a quotation inside it" {
-  expect marked(`'Cause he said "go" to me,' she said.`)
-    == `['Cause he said "go" to me,'] she said.`
-  expect marked(`'Twas night. "Go," he said.`) == `'Twas night. ["Go,"] he said.`
-}
-
-test "a quotation that closes with the wrong kind of mark ends there" {
-  expect marked(`"Go,' she said. "Now."`) == `["<mismatched>Go,'] she said. ["Now."]`
-  expect marked(`'Go," she said./'No.'`) == `['<mismatched>Go,"] she said./['No.']`
-  expect marked(`"He said, 'Go.' So I went.`) == `["<unclosed>He said, 'Go.' So I went.]`
-}
-
-test "a quotation inside a speech can be unclosed" {
-  expect marked(`"He said, 'Go." She sat.`) == `["He said, '<unclosed>Go."] She sat.`
-  expect marked(`'He said "go.' She sat.`) == `['He said "<unclosed>go.'] She sat.`
-  expect marked(`"'Spect so, 'Arry. I 'member."`) == `["'Spect so, 'Arry. I 'member."]`
-}
-
-test "a speech doesn't go on if its attributions show that it ended" {
-  expect marked(`"Go, she said./"No."`) == `["<unclosed>Go, she said.]/["No."]`
-  expect marked(`"Why?/"Because," Bo replied.`) == `["<unclosed>Why?]/["Because,"] Bo replied.`
-  expect marked(`"Hi," said Al. "Well?/"No," Bo said.`)
-    == `["Hi,"] said Al. ["<unclosed>Well?]/["No,"] Bo said.`
-  expect marked(`"Hi," I said. "Well?/"No," he said.`)
-    == `["Hi,"] I said. ["<unclosed>Well?]/["No,"] he said.`
-}
-
-test "a speech goes on if its attributions could be one speaker's" {
-  speaker = each("Al", "he")
-  expect not marked(`"Hi," said Al. "Well./"So," ` + speaker + " said.").contains("<")
-  expect not marked(`"Hi," he said. "Well./"So," said Al.`).contains("<")
-  expect not marked(`"Hi," said Bo./"One./"So," ` + speaker + " said.").contains("<")
-  expect not marked(`"Well, she said it was./"So I went."`).contains("<")
-}
-
-test "markup beside a mark is looked past" {
-  expect marked(`<i>'Go,'</i> he said of _Argo_'s crew.`)
-    == `<i>['Go,']</i> he said of _Argo_'s crew.`
-  expect marked(`"*One.*/*"Two."*`) == `["*One.*/*]["Two."]*`
-}
-
-test "a speech can go on in the next line, where other paragraphs have blank lines" {
-  expect marked("Dusk./“One.\n“Two.”") == "Dusk./[“One.\n][“Two.”]"
-  expect marked("Dusk./“One.\nHe sat.\n“Two.”") == "Dusk./[“<unclosed>One.\nHe sat.\n][“Two.”]"
-}
-
-test "a mark after an s closes a speech if it can't be a possessive" {
-  expect marked(`He said, 'no dogs'. She sat.`) == `He said, ['no dogs']. She sat.`
-  expect marked(`'No dogs' he said.`) == `['No dogs'] he said.`
-}
-
-test "a speech only goes on with a mark of its own kind" {
-  expect marked(`"One./'Two.'`) == `["<unclosed>One.]/['Two.']`
-}
-
-test "a title such as Mr doesn't make a second speaker" {
-  expect not marked(`"Hi," said Mr Lee. "Well./"So," Lee said.`).contains("<")
-}
-
-test "marks are read alike whether an attribution has Mr. or a rank" {
-  title = each("Det", "Insp", "Supt", "Maj", "Cpl", "Pvt")
-  scene = each(`"Hi," said Mr. Lee. "Well./"So," Lee said.`, `"Well, said Mr. Lee to me./"So."`)
-  expect marked(scene.replace("Mr", title)) == marked(scene).replace("Mr", title)
+test "a mark beside a dash or dots still opens or closes its speech" {
+  expect marked(`"Wait"—he turned—"go."`) == `["Wait"]—he turned—["go."]`
+  expect marked(`"But—" "—no." "...Yes?"`) == `["But—"] ["—no."] ["...Yes?"]`
 }
 
 test "a mark with no space on either side is judged by its neighbours" {
@@ -191,6 +52,86 @@ test "a curly mark is judged by its curl where its neighbours mislead" {
   expect marked("He said, ‘ Go.’") == "He said, [‘ Go.’]"
 }
 
+test "markup beside a mark is looked past" {
+  expect marked(`<i>'Go,'</i> he said of _Argo_'s crew.`)
+    == `<i>['Go,']</i> he said of _Argo_'s crew.`
+  expect marked(`"*One.*/*"Two."*`) == `["*One.*/*]["Two."]*`
+}
+
+test "inches aren't quotation marks" {
+  expect marked(`A 12" record.`) == `A 12" record.`
+  expect marked(`"A 12" record," he said.`) == `["A 12" record,"] he said.`
+  expect marked(`"Room 101" and "102"`) == `["Room 101"] and ["102"]`
+}
+
+// ---- Broken quotations ----
+
+test "an unclosed quotation ends at the next one, or with its paragraph" {
+  expect marked(`"Go, she said. "Now."`) == `["<unclosed>Go, she said. ]["Now."]`
+  expect marked(`"Go./He went. "Bye."`) == `["<unclosed>Go.]/He went. ["Bye."]`
+  expect marked(`"`) == `["<unclosed>]`
+}
+
+test "an unopened quotation reaches back to the last one, or to the start of its paragraph" {
+  expect marked(`He sat./Go," she said.`) == `He sat./[Go,"<unopened>] she said.`
+  expect marked(`"Go," she said. Now."`) == `["Go,"][ she said. Now."<unopened>]`
+}
+
+test "an unclosed or unopened quotation in single marks is reported" {
+  expect marked(`'It's the boys' dog, he said.`) == `['<unclosed>It's the boys' dog, he said.]`
+  expect marked(`'Go, she said. 'Now.'`) == `['<unclosed>Go, she said. ]['Now.']`
+  expect marked(`Go,' she said.`) == `[Go,'<unopened>] she said.`
+}
+
+test "a quotation that closes with the wrong kind of mark ends there" {
+  expect marked(`"Go,' she said. "Now."`) == `["<mismatched>Go,'] she said. ["Now."]`
+  expect marked(`'Go," she said./'No.'`) == `['<mismatched>Go,"] she said./['No.']`
+  expect marked(`"He said, 'Go.' So I went.`) == `["<unclosed>He said, 'Go.' So I went.]`
+}
+
+test "a mark that curls the wrong way still does its job" {
+  expect marked(`“But—“ she said.`) == `[“But—“<backwards>] she said.`
+  expect marked(`”Go,” she said.`) == `[”<backwards>Go,”] she said.`
+}
+
+test "a speech that isn't reopened is one fault, and is still speech" {
+  expect marked(`"One./Two./Three." He sat.`) == `["<not_reopened>One./Two./Three."] He sat.`
+}
+
+test "an unclosed quotation doesn't take the closing mark of a later speech in dialect" {
+  expect marked(`'Go./He sat./'Tis so.'`) == `['<unclosed>Go.]/He sat./['Tis so.']`
+  expect marked(`'Go./Get 'em.'`) == `['<not_reopened>Go./Get 'em.']`
+}
+
+test "a forgotten mark is still found where wrapped text breaks inside a sentence" {
+  words = each("He said,", "He said", "He sang 'so'")
+  expect marked("Dusk./“Go. {words}\n“Now.”") == "Dusk./[“<unclosed>Go. {words}\n][“Now.”]"
+}
+
+// ---- Apostrophes and dialect ----
+
+test "apostrophes in narration are left alone" {
+  narration = each(
+    `She didn't see O'Brien's dog, or the boys' bikes.`,
+    `'Twas the summer of '69, all rock 'n' roll and goin' nowhere.`,
+    `’Tis the girls’ turn, and they’d seen ’em go to Hawai‘i.`,
+    `He was 6'2" in Sam Jr.'s boots, and took off 'is 'at.`,
+  )
+  expect marked(narration) == narration
+}
+
+test "apostrophes don't end a speech in single marks" {
+  expect marked(`'The boys' dog is goin' home,' he said.`)
+    == `['The boys' dog is goin' home,'] he said.`
+  expect marked(`'Get 'em off 'is 'orse,' he said.`) == `['Get 'em off 'is 'orse,'] he said.`
+  expect marked(`'It's the boys' dog./'Mine too.'`) == `['It's the boys' dog./]['Mine too.']`
+}
+
+test "a word of dialect that isn't listed doesn't break a speech in single marks" {
+  expect marked(`'It's an 'orrible thing, I 'member,' he said.`)
+    == `['It's an 'orrible thing, I 'member,'] he said.`
+}
+
 test "James' doesn't end a speech in single marks, any more than Tom's does" {
   expect marked(`'It is James' dog. I am cold./'I go.'`)
     == `['It is James' dog. I am cold./]['I go.']`
@@ -198,9 +139,25 @@ test "James' doesn't end a speech in single marks, any more than Tom's does" {
   expect marked(`'I like rock 'n' roll./'I go.'`) == `['I like rock 'n' roll./]['I go.']`
 }
 
+test "a mark after an s closes a speech if it can't be a possessive" {
+  expect marked(`He said, 'no dogs'. She sat.`) == `He said, ['no dogs']. She sat.`
+  expect marked(`'No dogs' he said.`) == `['No dogs'] he said.`
+}
+
+test "a mark after an s closes a speech if a verb or a new sentence follows" {
+  speech = "'I saw {each("James", "the Smiths", "dogs")}'"
+  rest = each("said the boy.", "was all he said.", "She left.")
+  expect marked("{speech} {rest}") == "[{speech}] {rest}"
+}
+
 test "a title that ends in s isn't a possessive" {
   title = each("Jaws", "Lord of the Flies", "Gulliver's Travels", "The 39 Steps", "*Sons & Lovers*")
   expect marked("'{title}' was on./'Go.'") == "['{title}'] was on./['Go.']"
+}
+
+test "a dash doesn't make a remark look like a title" {
+  speech = "'So{each("—", "--")}old James' dog."
+  expect marked("{speech}/'Yes.'") == "[{speech}/]['Yes.']"
 }
 
 test "a speech may end in a word like in or again, with its punctuation outside" {
@@ -221,9 +178,13 @@ test "an attribution after a comma shows that a speech has ended, whatever its l
   expect marked("{speech}, he said.") == "[{speech}], he said."
 }
 
-test "a word of dialect that isn't listed doesn't break a speech in single marks" {
-  expect marked(`'It's an 'orrible thing, I 'member,' he said.`)
-    == `['It's an 'orrible thing, I 'member,'] he said.`
+// ---- Phrases that are quoted in passing ----
+
+test "a phrase that's quoted in passing needs no punctuation" {
+  expect marked(`The 'magic' was the boys' idea.`) == `The ['magic'] was the boys' idea.`
+  expect marked(`His 'friends' and 'allies' left.`) == `His ['friends'] and ['allies'] left.`
+  expect marked(`His 'friends' took the boys' dog.`) == `His ['friends'] took the boys' dog.`
+  expect marked(`'Ten Green Bottles' ended.`) == `['Ten Green Bottles'] ended.`
 }
 
 test "a word that's quoted in passing isn't dialect, and doesn't hide a forgotten mark" {
@@ -232,42 +193,6 @@ test "a word that's quoted in passing isn't dialect, and doesn't hide a forgotte
     == `The ['<unclosed>magic and his ]['friends'] left.`
   expect marked(`'Twas his 'magic' hat.`) == `'Twas his ['magic'] hat.`
   expect marked(`'Twas his 'friends' again. 'Go.'`) == `'Twas his ['friends'] again. ['Go.']`
-}
-
-test "a speech can go on in the next line after a quotation, or after a colon" {
-  expect marked("Dusk./“He said, ‘Go.’\n“I went.”") == "Dusk./[“He said, ‘Go.’\n][“I went.”]"
-  expect marked("Dusk./“Listen:\n“I went.”") == "Dusk./[“Listen:\n][“I went.”]"
-}
-
-test "a speech goes on however its paragraph ends, with a blank line after it or without" {
-  (open, close, inner) = each(("\"", "\"", "'"), ("“", "”", "’"), ("'", "'", "\""))
-  stop = each(".", "?", "!", "…", ":", ";", "—", "--")
-  first = each(
-    "So{stop}",
-    "*So{stop}*",
-    "<i>So</i>{stop}",
-    "(So{stop})",
-    "So {inner.replace("’", "‘")}go{stop}{inner}",
-  )
-  gap = each("/", "\n", "\r\n", "  \n")
-  expect marked("Dusk./{open}{first}{gap}{open}Two.{close}")
-    == "Dusk./[{open}{first}{gap}][{open}Two.{close}]"
-}
-
-test "a forgotten mark is still found where wrapped text breaks inside a sentence" {
-  words = each("He said,", "He said", "He sang 'so'")
-  expect marked("Dusk./“Go. {words}\n“Now.”") == "Dusk./[“<unclosed>Go. {words}\n][“Now.”]"
-}
-
-test "a mark after an s closes a speech if a verb or a new sentence follows" {
-  speech = "'I saw {each("James", "the Smiths", "dogs")}'"
-  rest = each("said the boy.", "was all he said.", "She left.")
-  expect marked("{speech} {rest}") == "[{speech}] {rest}"
-}
-
-test "a dash doesn't make a remark look like a title" {
-  speech = "'So{each("—", "--")}old James' dog."
-  expect marked("{speech}/'Yes.'") == "[{speech}/]['Yes.']"
 }
 
 const plain_words: List<Str> = [
@@ -311,6 +236,73 @@ test "a closing mark is reported as never opened if no mark before a plain word 
   expect marked(`He took 'is hat. 'Go.' Now.'`) == `He took 'is hat. ['Go.'][ Now.'<unopened>]`
   expect marked(`It was 'old news.' Now.'`) == `It was ['old news.'][ Now.'<unopened>]`
 }
+
+// ---- Speeches that span paragraphs ----
+
+test "a speech goes on in a paragraph that opens with a mark" {
+  expect marked(`"One./"Two./"Three," he said.`) == `["One./]["Two./]["Three,"] he said.`
+  expect marked("“One.\n“Two.”") == "[“One.\n][“Two.”]"
+  expect marked(`"One./"Two.`) == `["One./]["<unclosed>Two.]`
+  expect marked(`"One./He sat./"Two."`) == `["<unclosed>One.]/He sat./["Two."]`
+}
+
+test "a speech only goes on with a mark of its own kind" {
+  expect marked(`"One./'Two.'`) == `["<unclosed>One.]/['Two.']`
+}
+
+test "a speech can go on in the next line, where other paragraphs have blank lines" {
+  expect marked("Dusk./“One.\n“Two.”") == "Dusk./[“One.\n][“Two.”]"
+  expect marked("Dusk./“One.\nHe sat.\n“Two.”") == "Dusk./[“<unclosed>One.\nHe sat.\n][“Two.”]"
+}
+
+test "a speech can go on in the next line after a quotation, or after a colon" {
+  expect marked("Dusk./“He said, ‘Go.’\n“I went.”") == "Dusk./[“He said, ‘Go.’\n][“I went.”]"
+  expect marked("Dusk./“Listen:\n“I went.”") == "Dusk./[“Listen:\n][“I went.”]"
+}
+
+test "a speech goes on however its paragraph ends, with a blank line after it or without" {
+  (open, close, inner) = each(("\"", "\"", "'"), ("“", "”", "’"), ("'", "'", "\""))
+  stop = each(".", "?", "!", "…", ":", ";", "—", "--")
+  first = each(
+    "So{stop}",
+    "*So{stop}*",
+    "<i>So</i>{stop}",
+    "(So{stop})",
+    "So {inner.replace("’", "‘")}go{stop}{inner}",
+  )
+  gap = each("/", "\n", "\r\n", "  \n")
+  expect marked("Dusk./{open}{first}{gap}{open}Two.{close}")
+    == "Dusk./[{open}{first}{gap}][{open}Two.{close}]"
+}
+
+test "a speech doesn't go on if its attributions show that it ended" {
+  expect marked(`"Go, she said./"No."`) == `["<unclosed>Go, she said.]/["No."]`
+  expect marked(`"Why?/"Because," Bo replied.`) == `["<unclosed>Why?]/["Because,"] Bo replied.`
+  expect marked(`"Hi," said Al. "Well?/"No," Bo said.`)
+    == `["Hi,"] said Al. ["<unclosed>Well?]/["No,"] Bo said.`
+  expect marked(`"Hi," I said. "Well?/"No," he said.`)
+    == `["Hi,"] I said. ["<unclosed>Well?]/["No,"] he said.`
+}
+
+test "a speech goes on if its attributions could be one speaker's" {
+  speaker = each("Al", "he")
+  expect not marked(`"Hi," said Al. "Well./"So," ` + speaker + " said.").contains("<")
+  expect not marked(`"Hi," he said. "Well./"So," said Al.`).contains("<")
+  expect not marked(`"Hi," said Bo./"One./"So," ` + speaker + " said.").contains("<")
+  expect not marked(`"Well, she said it was./"So I went."`).contains("<")
+}
+
+test "a title such as Mr doesn't make a second speaker" {
+  expect not marked(`"Hi," said Mr Lee. "Well./"So," Lee said.`).contains("<")
+}
+
+test "marks are read alike whether an attribution has Mr. or a rank" {
+  title = each("Det", "Insp", "Supt", "Maj", "Cpl", "Pvt")
+  scene = each(`"Hi," said Mr. Lee. "Well./"So," Lee said.`, `"Well, said Mr. Lee to me./"So."`)
+  expect marked(scene.replace("Mr", title)) == marked(scene).replace("Mr", title)
+}
+
+// ---- Speeches that span paragraphs and begin with a clipped word ----
 
 test "a speech that spans paragraphs may begin with any clipped word or a number" {
   (open, close) = each(("'", "'"), ("‘", "’"))
@@ -454,6 +446,33 @@ test "a clipped word begins a speech that spans paragraphs just where another wo
   }
 }
 
+// ---- Quotations inside a speech ----
+
+test "a quotation inside a speech is part of it" {
+  expect marked(`"He said, 'Go.'" She sat.`) == `["He said, 'Go.'"] She sat.`
+  expect marked(`"'Go,' he said." She sat.`) == `["'Go,' he said."] She sat.`
+  expect marked(`‘He said, “Go.” ’ She sat.`) == `[‘He said, “Go.” ’] She sat.`
+  expect marked(`'He said "go"' She sat.`) == `['He said "go"'] She sat.`
+  expect marked(`"'One./"'Two.'"`) == `["'One./]["'Two.'"]`
+}
+
+test "a speech that opens like a clipped word may have a quotation inside it" {
+  expect marked(`'Cause he said "go" to me,' she said.`)
+    == `['Cause he said "go" to me,'] she said.`
+  expect marked(`'Twas night. "Go," he said.`) == `'Twas night. ["Go,"] he said.`
+}
+
+test "a quotation inside a speech can be unclosed" {
+  expect marked(`"He said, 'Go." She sat.`) == `["He said, '<unclosed>Go."] She sat.`
+  expect marked(`'He said "go.' She sat.`) == `['He said "<unclosed>go.'] She sat.`
+  expect marked(`"'Spect so, 'Arry. I 'member."`) == `["'Spect so, 'Arry. I 'member."]`
+}
+
+test "an inner quotation may begin and end with what look like apostrophes" {
+  speech = `"He said 'all "Keep out" signs' are red."`
+  expect marked("{speech} He sat.") == "[{speech}] He sat."
+}
+
 // How an inner quotation is led into, and its first word. Its mark stands in place of the @.
 table Start  | text: Str {
   introduced | " he said, @Go"
@@ -483,7 +502,9 @@ table Filler | text: Str {
 
 // A quotation that's `tight` has its marks straight against those of the one inside it.
 data Inner { start: Start, end: End, is_curly: Bool, is_tight: Bool, content: Content }
+
 type Piece = words(Filler) | quotation(Inner)
+
 type Content = List<Piece> where it.size <= 3
 
 // Returns what's inside a quotation that has these marks.
@@ -566,11 +587,6 @@ test "a later quotation that opens like a clipped word doesn't put a speech insi
 test "a mark that's never opened isn't hidden by a sound speech after it" {
   expect marked(`An 'orrible day." "Say 'go.'" It was James'.`)
     == `An ['<mismatched>orrible day."] ["Say 'go.'"] It was James'.`
-}
-
-test "an inner quotation may begin and end with what look like apostrophes" {
-  speech = `"He said 'all "Keep out" signs' are red."`
-  expect marked("{speech} He sat.") == "[{speech}] He sat."
 }
 
 test "a deep quotation doesn't make a speech take in the narration after it" {
