@@ -4,6 +4,34 @@ import ./helpers {
 import ./report
 import ./stories { Marks, Plan }
 
+// ---- Any text ----
+
+test "any text is checked without a crash, and none of it is lost" (text: Text) {
+  found = checked_chapter(text)
+  expect found.flat_map(placed => placed.scene.as_written().0) == text.char_list()
+  _ = report.findings("a", found) + report.separation("a", found)
+}
+
+test "any jumble is checked, and what's cited is where it's said to be" (picks: List<u8>) {
+  text = jumble(picks)
+  found = checked_chapter(text, strict_settings())
+  lines = text.split('\n').map(line => line.char_list())
+
+  for entry in report.findings("a", found).lines() {
+    if entry.contains(": quote: ") {
+      [_, line, column, ..] =
+        entry.split(':').map(part => part.to_int() else 0) else panic("no place")
+      expect "\"“”'‘’".char_list().has(lines[line - 1][column - 1])
+    }
+  }
+
+  for placed in found {
+    for fault in placed.scene.faults { expect placed.scene.voices[fault.at] is :speech }
+  }
+}
+
+// ---- Sound stories, and those with a dropped mark ----
+
 // Sound pieces of a story that's told in the past, and not in the first person. The speech and the
 // thought are in the present and the first person, so any that leaked would be a slip.
 table Piece       | voice: Voice | text: Str {
@@ -89,23 +117,55 @@ test "a mark that's dropped in a story of any words is its only fault, and leaks
     == List.filled(11, Voice.speech) + [Voice.narration, :narration] + ending.voices
 }
 
-test "any jumble is checked, and what's cited is where it's said to be" (picks: List<u8>) {
-  text = jumble(picks)
-  found = checked_chapter(text, strict_settings())
-  lines = text.split('\n').map(line => line.char_list())
+// ---- Markup ----
 
-  for entry in report.findings("a", found).lines() {
-    if entry.contains(": quote: ") {
-      [_, line, column, ..] =
-        entry.split(':').map(part => part.to_int() else 0) else panic("no place")
-      expect "\"“”'‘’".char_list().has(lines[line - 1][column - 1])
-    }
-  }
-
-  for placed in found {
-    for fault in placed.scene.faults { expect placed.scene.voices[fault.at] is :speech }
-  }
+test "an apostrophe that's escaped for Markdown is still one" {
+  found = checked_scene(`She didn\'t go. I am here. He didn\'t stay.`, strict_settings())
+  expect not found.voices.has(:speech)
+  expect found.telling.tense == :past
 }
+
+test "a story reads the same with a backslash before each straight mark" (plan: Plan) {
+  plain = stories.written(plan).text
+  escaped = plain.replace("'", `\'`).replace("\"", `\"`)
+  found = checked_scene(escaped, strict_settings())
+  expect found.faults.is_empty()
+  expect List
+      .filled_by(found.text.size, at => at)
+      .filter(at => found.text[at] != '\\')
+      .map(at => found.voices[at])
+    == stories.written(plan).voices
+
+  expect verdict(escaped).replace(`\`, "") == verdict(plain)
+}
+
+test "bold doesn't hide a slip" {
+  past = "She ran. She hid. She sat. She ate. "
+  slip = each(
+    "<b>She walks.</b> <b>She sits.</b> <b>She waits.</b>",
+    "She __walks__. She __sits__. She __waits__.",
+  )
+  expect checked_chapter(past + slip)[0].scene.telling.slips.size == 1
+}
+
+test "narration reads the same whichever of its words are in bold" (
+  plan: Plan,
+  is_bold: List<Bool>,
+) {
+  (open, close) = each(("**", "**"), ("__", "__"), ("<b>", "</b>"), ("<STRONG>", "</STRONG>"))
+  story = stories.written(plan)
+  var bold = "", at = 0
+  for index, word in story.text.split(' ').list() {
+    is_plain_word = not word.is_empty() and word.bytes.all(b => b.is_letter())
+    is_chosen = is_plain_word and story.voices[at] is :narration and is_bold.get(index) != false
+    bold.add(if is_chosen { "{open}{word}{close} " } else { "{word} " })
+    at += word.char_count() + 1
+  }
+
+  expect verdict(bold) == verdict(story.text)
+}
+
+// ---- Scene breaks ----
 
 // Whatever is left open before the line, it must do all that "* * *" does.
 fn expect_break(line: Str, before: [u8], after: [u8]) {
@@ -230,57 +290,7 @@ test "any break ends a scene when it's centred" (
   expect_break(centred.replace("@", line), before, after)
 }
 
-test "any text is checked without a crash, and none of it is lost" (text: Text) {
-  found = checked_chapter(text)
-  expect found.flat_map(placed => placed.scene.as_written().0) == text.char_list()
-  _ = report.findings("a", found) + report.separation("a", found)
-}
-
-test "an apostrophe that's escaped for Markdown is still one" {
-  found = checked_scene(`She didn\'t go. I am here. He didn\'t stay.`, strict_settings())
-  expect not found.voices.has(:speech)
-  expect found.telling.tense == :past
-}
-
-test "bold doesn't hide a slip" {
-  past = "She ran. She hid. She sat. She ate. "
-  slip = each(
-    "<b>She walks.</b> <b>She sits.</b> <b>She waits.</b>",
-    "She __walks__. She __sits__. She __waits__.",
-  )
-  expect checked_chapter(past + slip)[0].scene.telling.slips.size == 1
-}
-
-test "a story reads the same with a backslash before each straight mark" (plan: Plan) {
-  plain = stories.written(plan).text
-  escaped = plain.replace("'", `\'`).replace("\"", `\"`)
-  found = checked_scene(escaped, strict_settings())
-  expect found.faults.is_empty()
-  expect List
-      .filled_by(found.text.size, at => at)
-      .filter(at => found.text[at] != '\\')
-      .map(at => found.voices[at])
-    == stories.written(plan).voices
-
-  expect verdict(escaped).replace(`\`, "") == verdict(plain)
-}
-
-test "narration reads the same whichever of its words are in bold" (
-  plan: Plan,
-  is_bold: List<Bool>,
-) {
-  (open, close) = each(("**", "**"), ("__", "__"), ("<b>", "</b>"), ("<STRONG>", "</STRONG>"))
-  story = stories.written(plan)
-  var bold = "", at = 0
-  for index, word in story.text.split(' ').list() {
-    is_plain_word = not word.is_empty() and word.bytes.all(b => b.is_letter())
-    is_chosen = is_plain_word and story.voices[at] is :narration and is_bold.get(index) != false
-    bold.add(if is_chosen { "{open}{word}{close} " } else { "{word} " })
-    at += word.char_count() + 1
-  }
-
-  expect verdict(bold) == verdict(story.text)
-}
+// ---- Block quotes ----
 
 // Puts a prefix before each of the lines in `quoted`, and expects the marks to be read as before.
 fn expect_same_in_block_quote(lines: [Str], quoted: Span, prefix: Str) {
@@ -356,6 +366,8 @@ test "a > that doesn't begin its line is ordinary punctuation" {
     strict_settings(),
   ).faults.size == 1
 }
+
+// ---- Notes ----
 
 // Returns each line of a chapter with its voices.
 fn voiced_lines(chapter: Str) -> List<(Text, List<Voice>)> {

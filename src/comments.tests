@@ -23,12 +23,6 @@ test "an opening that isn't closed is ordinary text, and so is one that a commen
   expect parted("<!<!-- a -->-- b -->") == ("<!-- b -->", ["<!-- a -->"])
 }
 
-test "positions move past the comments before them" {
-  (_, taken) = take_out("a<!--é--><!---->bc".char_list())
-  expect [0, 1, 2].map(at => position_with(taken, at)) == [0, 16, 17]
-  expect [0, 1, 5, 9, 16, 17, 18].map(at => position_without(taken, at)) == [0, 1, 1, 1, 1, 2, 3]
-}
-
 test "a line goes with its comments if the rest is only space and markers" {
   line =
     each("", " \t", "> > ", "  >") + each("<!-- a -->", "<!--\n\na --> > <!---->") + each("", " ")
@@ -39,6 +33,12 @@ test "a line goes with its comments if the rest is only space and markers" {
 
 test "a line stays if it has anything else, on any side of its comments" {
   expect parted("a <!--\n-->\n<!--\n--> b\n<!---->c<!---->\n").0 == "a \n b\nc\n"
+}
+
+test "positions move past the comments before them" {
+  (_, taken) = take_out("a<!--é--><!---->bc".char_list())
+  expect [0, 1, 2].map(at => position_with(taken, at)) == [0, 16, 17]
+  expect [0, 1, 5, 9, 16, 17, 18].map(at => position_without(taken, at)) == [0, 1, 1, 1, 1, 2, 3]
 }
 
 const scraps: List<Str> = [

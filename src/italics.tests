@@ -7,6 +7,8 @@ fn thoughts(scene: Str) -> List<Text> {
   find(text, prose, quotes.find(text, prose).speech).map(thought => thought.text_in(text))
 }
 
+// ---- Where italics begin and end ----
+
 test "italics in stars, underscores or tags are thought" {
   thought = each("*I go.*", "_I go._", "***I go.***", "<i>I go.</i>", "<EM>I go.</EM>", "*...go*")
   expect thoughts("She sat. {thought} She rose.") == [thought]
@@ -29,6 +31,21 @@ test "italics that are never closed end with their paragraph" {
   expect thoughts("*One.\n\nShe sat.\n\n*Two.* A note.*") == ["*One.", "*Two.*"]
 }
 
+test "italics can end inside a word" {
+  expect thoughts("She was *un*happy. She walks.") == ["*un*"]
+  expect thoughts("Two _Argo_s sailed. She walks.") == ["_Argo_"]
+}
+
+test "italics on the first part of any word leave the narration after them alone" {
+  marker = each("*", "_", "***")
+  part = "{marker}{each("un", "Argo", "Zoë", "4")}{marker}"
+  before = "So. {part}{each("s", "happy")}.{each(" ", "\n\n")}"
+  expect thoughts("{before}She walks.") == [part]
+  expect thoughts("{before}*I go.* She walks.") == [part, "*I go.*"]
+}
+
+// ---- Italics and speech ----
+
 test "italics that open in a speech end with it" {
   expect thoughts(`"Oh, *@#! it," he says. He sits.`).is_empty()
   expect thoughts(`"Open _config," he says. "A note_" He sits.`).is_empty()
@@ -45,15 +62,16 @@ test "italics may follow a speech directly, or end with a dash" {
   expect thoughts("*Wait—*, he thinks.") == ["*Wait—*"]
 }
 
-test "italics can end inside a word" {
-  expect thoughts("She was *un*happy. She walks.") == ["*un*"]
-  expect thoughts("Two _Argo_s sailed. She walks.") == ["_Argo_"]
-}
-
 test "a star in a speech doesn't end the thought around it" {
   thought = "*He said \"{each("a note*", "f*** off")}\" and I am cold.*"
   expect thoughts(thought + " He left.") == [thought]
 }
+
+test "italics that closed in a speech aren't taken up again by a later paragraph" {
+  expect thoughts("*\"Go*,\" he said.\n\nShe walks.\n\nIt is f*** cold.") == [`*"Go*`]
+}
+
+// ---- Stray stars and starred-out words ----
 
 // Words with stars or underscores that aren't meant as italics, or that are only part of one.
 table Starred | text: Str {
@@ -69,18 +87,6 @@ test "a thought ends at its own closing marker, whatever stars are in it" (words
   marker = each("*", "_", "***")
   thought = marker + words.map(word => "{word.text} ").join("") + "I am.{marker}"
   expect thoughts("So. {thought} She walks.") == [thought]
-}
-
-test "italics on the first part of any word leave the narration after them alone" {
-  marker = each("*", "_", "***")
-  part = "{marker}{each("un", "Argo", "Zoë", "4")}{marker}"
-  before = "So. {part}{each("s", "happy")}.{each(" ", "\n\n")}"
-  expect thoughts("{before}She walks.") == [part]
-  expect thoughts("{before}*I go.* She walks.") == [part, "*I go.*"]
-}
-
-test "italics that closed in a speech aren't taken up again by a later paragraph" {
-  expect thoughts("*\"Go*,\" he said.\n\nShe walks.\n\nIt is f*** cold.") == [`*"Go*`]
 }
 
 // What may be inside a thought in single stars, and what may come after one in its paragraph.

@@ -5,24 +5,19 @@ fn split(scene: Str) -> Text {
   sentences(all).map(span => all[span.from..span.to].map(word => word.key).join(" ")).join("|")
 }
 
+// ---- Words ----
+
 test "words keep their apostrophes and hyphens" {
   expect split("Zoë didn’t half-open the boys' door--no.")
     == "zoë didn't half-open the boys door no"
 }
 
-test "sentences end at stops and with paragraphs" {
-  expect split("She left. Why? No!\n\nGone\n\nagain") == "she left|why|no|gone|again"
-  expect split("Mr. J. Lee ran... and fell. So did I. Ow.") == "mr j lee ran and fell|so did i|ow"
-}
+test "a backslash is never a word" { expect split(`Tom\\’s hat`) == "tom s hat" }
 
-test "speech is left out, and can end a sentence" {
-  expect split(`"I am," she said. "I go," he said.`) == "she said|he said"
-  expect split(`She said, "Go." He left.`) == "she said|he left"
-  expect split(`She said, "Go," and left.`) == "she said and left"
-}
-
-test "a thought is left out of the narration's sentences" {
-  expect split("*I am lost,* she thought. _I go._ He left.") == "she thought|he left"
+test "every word begins and ends with a letter" (picks: List<u8>) {
+  pieces = ["a", `\`, "'", "-", ".", " "]
+  scene = picks.map(pick => pieces[pick % pieces.size]).join("")
+  for word in narrated(scene) { expect word.key.starts_with("a") and word.key.ends_with("a") }
 }
 
 expect narrated(`"Go," she said, and left`).map(word => word.lead)
@@ -44,6 +39,23 @@ test recurring {
   `Mark ran. "On your mark!" Mark stopped.` => "mark mark"
 }
 
+// ---- Sentences ----
+
+test "sentences end at stops and with paragraphs" {
+  expect split("She left. Why? No!\n\nGone\n\nagain") == "she left|why|no|gone|again"
+  expect split("Mr. J. Lee ran... and fell. So did I. Ow.") == "mr j lee ran and fell|so did i|ow"
+}
+
+test "speech is left out, and can end a sentence" {
+  expect split(`"I am," she said. "I go," he said.`) == "she said|he said"
+  expect split(`She said, "Go." He left.`) == "she said|he left"
+  expect split(`She said, "Go," and left.`) == "she said and left"
+}
+
+test "a thought is left out of the narration's sentences" {
+  expect split("*I am lost,* she thought. _I go._ He left.") == "she thought|he left"
+}
+
 test "a sentence may end with an abbreviation or a letter" {
   expect split("She crossed Main St. She walks. It was plan B. The dog runs. An A! Tom sits.")
     == "she crossed main st|she walks|it was plan b|the dog runs|an a|tom sits"
@@ -60,12 +72,9 @@ test "a title or initials don't end the sentence before a name" {
   expect not split("She met {title} {each("Lee", "May", "Who")} there.").contains("|")
 }
 
-test "a backslash is never a word" { expect split(`Tom\\’s hat`) == "tom s hat" }
-
-test "every word begins and ends with a letter" (picks: List<u8>) {
-  pieces = ["a", `\`, "'", "-", ".", " "]
-  scene = picks.map(pick => pieces[pick % pieces.size]).join("")
-  for word in narrated(scene) { expect word.key.starts_with("a") and word.key.ends_with("a") }
+test "a full stop beside just one digit still ends a sentence" {
+  expect split(each("It was 10. 30 came.", "It was 10.Tom came.", "It was ten.30 came.")).count("|")
+    == 1
 }
 
 const written_titles: List<Str> = [
@@ -90,9 +99,4 @@ test "sentences are counted as they were written, whatever numbers and titles ar
 ) {
   scene = written.map(parts => "She saw {parts.map(it => "{it.written()} and ").join("")}me.")
   expect sentences(narrated(scene.join(" "))).size == written.size
-}
-
-test "a full stop beside just one digit still ends a sentence" {
-  expect split(each("It was 10. 30 came.", "It was 10.Tom came.", "It was ten.30 came.")).count("|")
-    == 1
 }

@@ -2,6 +2,12 @@ import ./helpers { checked_chapter, jumble, strict_settings, with_notes }
 import ./scenes
 import ./stories { Plan }
 
+fn strict_findings(chapter: Str) -> Text {
+  findings("a", checked_chapter(chapter, strict_settings()))
+}
+
+// ---- Wording and order ----
+
 test "a fault is placed by its line, and by characters within the line" {
   expect findings("a", checked_chapter("# One\n\nYes.\n***\n***\nZoë said, “Go\nhome.\n")).lines()
     == [
@@ -20,45 +26,6 @@ test "a long quotation is cited by its ends" {
 
 test "a quotation that's unclosed inside a speech is cited to the end of the speech" {
   expect findings("a", checked_chapter(`"He said, 'Go." She sat.`)).ends_with("\n    'Go.\"\n")
-}
-
-test "a heading is narration, whatever marks it has" {
-  expect separation("a", checked_chapter("# \"One\n\"Go.\"\n")).lines()
-    == [`a:1:1: narration: [# "One\n]`, `a:2:1: speech: ["Go."]`, `a:2:6: narration: [\n]`]
-}
-
-test "a note inside a speech is narration, and isn't cited with it" {
-  chapter = "\"Go,\n> <!-- slips: past -->\nnow. She sat."
-  expect separation("a", checked_chapter(chapter)).lines() == [
-    `a:1:1: speech: ["Go,\n]`,
-    `a:2:1: narration: [> <!-- slips: past -->\n]`,
-    "a:3:1: speech: [now. She sat.]",
-  ]
-  expect findings("a", checked_chapter(chapter)).ends_with("\n    \"Go, now. She sat.\n")
-}
-
-test "a mistaken note is cited from its <, after its scene's line and before the next line's findings" {
-  chapter = "***\n\u{a0}<!-- slips: a b c d e f g h i j\u{1b} -->\r\n> <!--slips:end-->\n\"Go."
-  expect findings("a", checked_chapter(chapter)).lines() == [
-    "a:4:1: scene 1: tense unknown, person unknown",
-    "a:2:2: note: this note can't be read",
-    "    <!-- slips: a b c […] g h i j\u{fffd} -->",
-    "a:3:3: note: this note has no passage",
-    "    <!--slips:end-->",
-    "a:4:1: quote: this quotation is never closed",
-    "    \"Go.",
-  ]
-}
-
-test "control characters don't reach the terminal" {
-  expect separation("a", checked_chapter("\u{1b}[2J\\\r\n"))
-    == `a:1:1: narration: [\u{1b}[2J\\\u{d}\n]` + "\n"
-  expect findings("a", checked_chapter("\"\u{1b}[2J")).ends_with("\"\u{fffd}[2J\n")
-}
-
-test "italics are thought, except inside speech" {
-  expect separation("a", checked_chapter(`*No.* "*Go*."`)).lines()
-    == ["a:1:1: thought: [*No.*]", "a:1:6: narration: [ ]", `a:1:7: speech: ["*Go*."]`]
 }
 
 test "findings come in the order of the text, and a slip cites its words" {
@@ -96,8 +63,154 @@ test "slips of person are worded for each direction" {
     ]
 }
 
-fn strict_findings(chapter: Str) -> Text {
-  findings("a", checked_chapter(chapter, strict_settings()))
+test "control characters don't reach the terminal" {
+  expect separation("a", checked_chapter("\u{1b}[2J\\\r\n"))
+    == `a:1:1: narration: [\u{1b}[2J\\\u{d}\n]` + "\n"
+  expect findings("a", checked_chapter("\"\u{1b}[2J")).ends_with("\"\u{fffd}[2J\n")
+}
+
+// ---- Voices ----
+
+test "a heading is narration, whatever marks it has" {
+  expect separation("a", checked_chapter("# \"One\n\"Go.\"\n")).lines()
+    == [`a:1:1: narration: [# "One\n]`, `a:2:1: speech: ["Go."]`, `a:2:6: narration: [\n]`]
+}
+
+test "italics are thought, except inside speech" {
+  expect separation("a", checked_chapter(`*No.* "*Go*."`)).lines()
+    == ["a:1:1: thought: [*No.*]", "a:1:6: narration: [ ]", `a:1:7: speech: ["*Go*."]`]
+}
+
+// ---- Notes ----
+
+test "a note inside a speech is narration, and isn't cited with it" {
+  chapter = "\"Go,\n> <!-- slips: past -->\nnow. She sat."
+  expect separation("a", checked_chapter(chapter)).lines() == [
+    `a:1:1: speech: ["Go,\n]`,
+    `a:2:1: narration: [> <!-- slips: past -->\n]`,
+    "a:3:1: speech: [now. She sat.]",
+  ]
+  expect findings("a", checked_chapter(chapter)).ends_with("\n    \"Go, now. She sat.\n")
+}
+
+test "a mistaken note is cited from its <, after its scene's line and before the next line's findings" {
+  chapter = "***\n\u{a0}<!-- slips: a b c d e f g h i j\u{1b} -->\r\n> <!--slips:end-->\n\"Go."
+  expect findings("a", checked_chapter(chapter)).lines() == [
+    "a:4:1: scene 1: tense unknown, person unknown",
+    "a:2:2: note: this note can't be read",
+    "    <!-- slips: a b c […] g h i j\u{fffd} -->",
+    "a:3:3: note: this note has no passage",
+    "    <!--slips:end-->",
+    "a:4:1: quote: this quotation is never closed",
+    "    \"Go.",
+  ]
+}
+
+test "only a line that begins with a note has one, and a note's line has no comment" {
+  expect strict_findings("It was. <!-- slips: so -->\n<!-- a --><!-- slips: so -->").lines().size
+    == 1
+  expect strict_findings("<!-- slips: past --> <!-- a\nIt was. -->").lines() == [
+    "a:2:1: scene 1: past tense, person unknown",
+    "a:1:1: note: this note can't be read",
+    "    <!-- slips: past --> <!-- a",
+  ]
+}
+
+test "a note inside a comment still works, and doesn't end the comment" {
+  chapter = "It was. <!-- cut\n<!-- slips: present -->\n<!-- slips: so -->\n\"I am. --> It was."
+  expect strict_findings(chapter).lines() == [
+    "a:1:1: scene 1: past tense, person unknown",
+    "a:3:1: note: this note can't be read",
+    "    <!-- slips: so -->",
+    "a:4:15: tense: 1 sentence in the past tense, where the present was agreed",
+    "    was (4:15)",
+  ]
+}
+
+// ---- Comments ----
+
+test "lines and columns count comments, and what's cited leaves them out" {
+  chapter = "<!-- Zoë --> It was. It was. <!-- a\n\nb --> It i<!-- -->s. <!---->\"Go<!-- \" -->."
+  expect strict_findings(chapter).lines() == [
+    "a:1:14: scene 1: past tense, person unknown",
+    "a:3:10: tense: 1 sentence in the present tense, in a scene told in the past",
+    "    is (3:10)",
+    "a:3:29: quote: this quotation is never closed",
+    "    \"Go.",
+  ]
+}
+
+test "a heading may have a comment, even one that runs on" {
+  comment = each("<!-- \"I\" -->\n\n", "<!-- \"I am.\nI go. --> \"Two\n")
+  expect strict_findings("# One {comment}It was.") == "a:3:1: scene 1: past tense, person unknown\n"
+}
+
+test "taking out a comment that runs over several lines makes no break" {
+  expect strict_findings("Chapter 2 <!-- re\nname -->\nIt was.\n<!-- Cut\nit? --> ---\nIt was.")
+    == "a:1:1: scene 1: past tense, person unknown\n"
+}
+
+test "a break with a comment still stops an earlier one that was left open" {
+  expect strict_findings("It was. <!-- cut\n*** <!-- Cut? -->\nIt is.")
+    == strict_findings("It was. <!-- cut\n***\nIt is.")
+}
+
+test "a line that's left out for a comment is narration, even inside a speech" {
+  expect separation("a", checked_chapter("> \"Go,\n> <!-- a\n> b --> \n> now.\"")).lines() == [
+    "a:1:1: narration: [> ]",
+    `a:1:3: speech: ["Go,\n]`,
+    `a:2:1: narration: [> <!-- a\n> b --> \n]`,
+    `a:4:1: speech: [> now."]`,
+  ]
+}
+
+// ---- Drawn chapters ----
+
+type Plans = List<Plan> where it.size <= 3
+
+// Its slips have more words than are cited, and wide characters before them.
+const long_slips = "“Zoë—😀”\tshe ran.\n".repeat(11) + "Zoë—😀—I wait.\n".repeat(10)
+
+fn drawn_chapter(plans: [Plan], scraps: [u8], picks: [(u8, u8)], line_ending: Str) -> Text {
+  scenes = plans.map(plan => stories.written(plan).text) + [jumble(scraps)]
+  noted = with_notes(scenes.join("\n# Zoë\n"), picks)
+  "{noted}\n# Zoë\n{long_slips}".replace("\n", line_ending)
+}
+
+// A comment, and where it goes: inside a line, or before it with a line of its own.
+data Remark { line: u8, column: u8, has_own_line: Bool, wording: List<u8> }
+
+// No line of it is a scene break.
+fn Remark.written(self) -> Text { "<!--{jumble(@wording).replace("\n", "\nso")}-->" }
+
+// Returns the chapter with the remarks, and the new LINE:COLUMN for each of its old ones.
+fn with_remarks(chapter: Str, remarks: [Remark]) -> (Text, Map<Text, Text>) {
+  lines = chapter.split_inclusive('\n')
+  var text = "", places = Map<Text, Text>(), new_line = 1, new_column = 1
+  for index, line in lines {
+    // A comment would change what any other line is, or take it away.
+    has_text = not notes.is_note(line) and not block_quotes.is_space_and_markers(line.char_list())
+    is_break = scenes.is_break(line)
+    here = remarks.filter(remark => remark.line % lines.size == index)
+    chars = line.char_list()
+    for column, c in chars {
+      above = here.filter(it => it.has_own_line and column == 0).map(it => "> {it.written()} \n")
+      inside = here
+        .filter(it => not it.has_own_line and has_text and it.column % chars.size == column)
+        .map(it => if is_break { it.written().replace("\n", " ") } else { it.written() })
+      for added in "{(above + inside).join("")}{c}".chars {
+        places["{index + 1}:{column + 1}"] = "{new_line}:{new_column}"
+        text.push_char(added)
+        new_column += 1
+        if added == '\n' {
+          new_line += 1
+          new_column = 1
+        }
+      }
+    }
+  }
+
+  (text, places)
 }
 
 // Adds to the number of every scene in a report, and to the line of every place.
@@ -173,17 +286,6 @@ fn expect_cited(chapter: Str, slip_place: Str, cited: Str, words: [Text]) {
   }
 }
 
-// Its slips have more words than are cited, and wide characters before them.
-const long_slips = "“Zoë—😀”\tshe ran.\n".repeat(11) + "Zoë—😀—I wait.\n".repeat(10)
-
-fn drawn_chapter(plans: [Plan], scraps: [u8], picks: [(u8, u8)], line_ending: Str) -> Text {
-  scenes = plans.map(plan => stories.written(plan).text) + [jumble(scraps)]
-  noted = with_notes(scenes.join("\n# Zoë\n"), picks)
-  "{noted}\n# Zoë\n{long_slips}".replace("\n", line_ending)
-}
-
-type Plans = List<Plan> where it.size <= 3
-
 test "every finding is printed, and each word that it cites is at its line and column" (
   plans: Plans,
   scraps: List<u8>,
@@ -237,98 +339,6 @@ test "the passages that are listed make up the chapter, and each is at its line 
   }
 
   expect rest.is_empty()
-}
-
-test "lines and columns count comments, and what's cited leaves them out" {
-  chapter = "<!-- Zoë --> It was. It was. <!-- a\n\nb --> It i<!-- -->s. <!---->\"Go<!-- \" -->."
-  expect strict_findings(chapter).lines() == [
-    "a:1:14: scene 1: past tense, person unknown",
-    "a:3:10: tense: 1 sentence in the present tense, in a scene told in the past",
-    "    is (3:10)",
-    "a:3:29: quote: this quotation is never closed",
-    "    \"Go.",
-  ]
-}
-
-test "a note inside a comment still works, and doesn't end the comment" {
-  chapter = "It was. <!-- cut\n<!-- slips: present -->\n<!-- slips: so -->\n\"I am. --> It was."
-  expect strict_findings(chapter).lines() == [
-    "a:1:1: scene 1: past tense, person unknown",
-    "a:3:1: note: this note can't be read",
-    "    <!-- slips: so -->",
-    "a:4:15: tense: 1 sentence in the past tense, where the present was agreed",
-    "    was (4:15)",
-  ]
-}
-
-test "only a line that begins with a note has one, and a note's line has no comment" {
-  expect strict_findings("It was. <!-- slips: so -->\n<!-- a --><!-- slips: so -->").lines().size
-    == 1
-  expect strict_findings("<!-- slips: past --> <!-- a\nIt was. -->").lines() == [
-    "a:2:1: scene 1: past tense, person unknown",
-    "a:1:1: note: this note can't be read",
-    "    <!-- slips: past --> <!-- a",
-  ]
-}
-
-test "a heading may have a comment, even one that runs on" {
-  comment = each("<!-- \"I\" -->\n\n", "<!-- \"I am.\nI go. --> \"Two\n")
-  expect strict_findings("# One {comment}It was.") == "a:3:1: scene 1: past tense, person unknown\n"
-}
-
-test "taking out a comment that runs over several lines makes no break" {
-  expect strict_findings("Chapter 2 <!-- re\nname -->\nIt was.\n<!-- Cut\nit? --> ---\nIt was.")
-    == "a:1:1: scene 1: past tense, person unknown\n"
-}
-
-test "a break with a comment still stops an earlier one that was left open" {
-  expect strict_findings("It was. <!-- cut\n*** <!-- Cut? -->\nIt is.")
-    == strict_findings("It was. <!-- cut\n***\nIt is.")
-}
-
-test "a line that's left out for a comment is narration, even inside a speech" {
-  expect separation("a", checked_chapter("> \"Go,\n> <!-- a\n> b --> \n> now.\"")).lines() == [
-    "a:1:1: narration: [> ]",
-    `a:1:3: speech: ["Go,\n]`,
-    `a:2:1: narration: [> <!-- a\n> b --> \n]`,
-    `a:4:1: speech: [> now."]`,
-  ]
-}
-
-// A comment, and where it goes: inside a line, or before it with a line of its own.
-data Remark { line: u8, column: u8, has_own_line: Bool, wording: List<u8> }
-
-// No line of it is a scene break.
-fn Remark.written(self) -> Text { "<!--{jumble(@wording).replace("\n", "\nso")}-->" }
-
-// Returns the chapter with the remarks, and the new LINE:COLUMN for each of its old ones.
-fn with_remarks(chapter: Str, remarks: [Remark]) -> (Text, Map<Text, Text>) {
-  lines = chapter.split_inclusive('\n')
-  var text = "", places = Map<Text, Text>(), new_line = 1, new_column = 1
-  for index, line in lines {
-    // A comment would change what any other line is, or take it away.
-    has_text = not notes.is_note(line) and not block_quotes.is_space_and_markers(line.char_list())
-    is_break = scenes.is_break(line)
-    here = remarks.filter(remark => remark.line % lines.size == index)
-    chars = line.char_list()
-    for column, c in chars {
-      above = here.filter(it => it.has_own_line and column == 0).map(it => "> {it.written()} \n")
-      inside = here
-        .filter(it => not it.has_own_line and has_text and it.column % chars.size == column)
-        .map(it => if is_break { it.written().replace("\n", " ") } else { it.written() })
-      for added in "{(above + inside).join("")}{c}".chars {
-        places["{index + 1}:{column + 1}"] = "{new_line}:{new_column}"
-        text.push_char(added)
-        new_column += 1
-        if added == '\n' {
-          new_line += 1
-          new_column = 1
-        }
-      }
-    }
-  }
-
-  (text, places)
 }
 
 // Gives every LINE:COLUMN in a report its new place.

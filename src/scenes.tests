@@ -1,3 +1,12 @@
+test "a scene runs from one break to the next" {
+  expect find(["One.", "***", "Two.", "Three."])
+    == [Span { from: 0, to: 1 }, Span { from: 1, to: 4 }]
+  expect find(["# Title", "One."]) == [Span { from: 0, to: 2 }]
+  expect find([]).is_empty()
+}
+
+// ---- Which lines are breaks ----
+
 test "ornaments and headings are breaks" {
   expect is_break(
     each(
@@ -18,6 +27,20 @@ test "ornaments and headings are breaks" {
       "Epilogue",
     )
   )
+}
+
+test "a titled epilogue, a large number, odd spaces and a row of stars all make breaks" {
+  expect is_break(
+    each("Epilogue: Home", "Chapter One Hundred", "Chapter\u{a0}2", "#\tTitle", "✦ ✦ ✦")
+  )
+}
+
+test "a row of any rule, shape, star or flower is a break" {
+  code = each(0x2500..=0x274b)
+  if 0x2600 <= code < 0x2722 { return }
+
+  ornament = Char.of(u32(code)) else panic("it's a character")
+  expect is_break("{ornament} {ornament} {ornament}")
 }
 
 test "prose isn't a break" {
@@ -74,26 +97,7 @@ test "a bold line is a break only if all of it is bold, and it would be a headin
   )
 }
 
-test "a scene runs from one break to the next" {
-  expect find(["One.", "***", "Two.", "Three."])
-    == [Span { from: 0, to: 1 }, Span { from: 1, to: 4 }]
-  expect find(["# Title", "One."]) == [Span { from: 0, to: 2 }]
-  expect find([]).is_empty()
-}
-
-test "a titled epilogue, a large number, odd spaces and a row of stars all make breaks" {
-  expect is_break(
-    each("Epilogue: Home", "Chapter One Hundred", "Chapter\u{a0}2", "#\tTitle", "✦ ✦ ✦")
-  )
-}
-
-test "a row of any rule, shape, star or flower is a break" {
-  code = each(0x2500..=0x274b)
-  if 0x2600 <= code < 0x2722 { return }
-
-  ornament = Char.of(u32(code)) else panic("it's a character")
-  expect is_break("{ornament} {ornament} {ornament}")
-}
+// ---- Comments in a break's line ----
 
 // Breaks of every kind, and lines that come close.
 const near_breaks: List<Str> = [

@@ -19,6 +19,18 @@ test "words that only look like the first person don't show the narrator" {
   expect seen("I should go, she thought.") == "inner_life she thought"
 }
 
+test "the I of A.I. isn't the narrator" { expect seen("The A.I. woke.") != "narrator i" }
+
+test "no initials show the narrator, whichever of them is an I" (
+  before: List<u8>,
+  after: List<u8>,
+) {
+  if before.is_empty() and after.is_empty() { return }
+
+  initials = (before + [8] + after).map(pick => "{Char('A' + pick % 26)}.").join("")
+  expect seen("The {initials} woke.") == "nobody"
+}
+
 test "he, she, you or a name shows that a sentence is about somebody else" {
   expect seen("Then she left.") == "somebody she"
   expect seen("Mara slowly left.") == "somebody mara"
@@ -31,16 +43,4 @@ test "he, she, you or a name shows that a sentence is about somebody else" {
 
 test "things aren't people" {
   expect seen(each("Rain fell.", "There was a door.", "Doors slammed.", "It was late.")) == "nobody"
-}
-
-test "the I of A.I. isn't the narrator" { expect seen("The A.I. woke.") != "narrator i" }
-
-test "no initials show the narrator, whichever of them is an I" (
-  before: List<u8>,
-  after: List<u8>,
-) {
-  if before.is_empty() and after.is_empty() { return }
-
-  initials = (before + [8] + after).map(pick => "{Char('A' + pick % 26)}.").join("")
-  expect seen("The {initials} woke.") == "nobody"
 }

@@ -16,6 +16,8 @@ fn expect_clues(examples: Str) {
   }
 }
 
+// ---- Verbs after pronouns, and auxiliaries ----
+
 test "a verb after a pronoun shows its tense" {
   expect_clues("""
     She walked< home, and he went< out.
@@ -57,12 +59,7 @@ test "a speech tag can put its verb first" {
     """)
 }
 
-test "a sentence in both tenses is in neither" {
-  known = verbs.built_in()
-  expect of_sentence(clues(narrated("I remember how he smiled."), known)) is none
-  expect of_sentence(clues(narrated("I knew that he smiled."), known)) == :past
-  expect of_sentence([]) is none
-}
+// ---- Verbs after names and nouns ----
 
 test "a verb after a name or a noun shows its tense" {
   expect_clues("""
@@ -111,6 +108,15 @@ test "a name's possessive can be just an apostrophe" {
     James' hands shake+ in James' lap.
     Agnes' steps on Agnes' stairs woke< her.
     """)
+}
+
+// ---- A whole sentence's tense ----
+
+test "a sentence in both tenses is in neither" {
+  known = verbs.built_in()
+  expect of_sentence(clues(narrated("I remember how he smiled."), known)) is none
+  expect of_sentence(clues(narrated("I knew that he smiled."), known)) == :past
+  expect of_sentence([]) is none
 }
 
 test "a phrase with a participle leaves a name's sentence as it leaves a pronoun's" {
