@@ -139,8 +139,7 @@ or italics, and may run over several lines and paragraphs. The chapter is read a
   a backslash before it (`didn\'t`).
 - **A sentence** doesn't end at a full stop between two digits (`10.30`), or at one before a name, after
   an initial or one of these: Mr., Mrs., Ms., Dr., St., Prof., Rev., Capt., Col., Gen., Lt., Sgt., Det.,
-  Insp., Supt., Maj., Cpl., Pvt., Mt., Jr., Sr. and vs. An unlisted abbreviation, or italics, can still
-  end a sentence before a capital (`Cmdr. Hale`, `She knows *that* Tom is late`).
+  Insp., Supt., Maj., Cpl., Pvt., Mt., Jr., Sr. and vs.
 - **A speech tag** isn't a sign that a first-person narrator has left. It's a sentence that has a verb
   of speaking anywhere, and comes straight after a speech or leads into one with a comma or a colon. One
   that shows the narrator or goes inside a head counts like any other sentence. Only these verbs count,
@@ -153,39 +152,96 @@ or italics, and may run over several lines and paragraphs. The chapter is read a
   twice, and always with a capital. A possessive ("Agnes's") is one of those uses. Speech, thought,
   headings and other scenes count neither way. Words such as There, Nothing and Silence aren't names.
 
-That rule has a limit on each side. James isn't recognized at the start of a sentence if his scene
-names him only once, and nor is Mark if it also has "a mark". And a thing that's only ever the first
-word, twice or more ("Doors slammed. Doors opened."), is taken for a person. Like "Mara slam",
-"Doors slam" then shows no tense.
-
-It goes by word lists and word order, so take a slip as a prompt to reread. A flashback that has no note
-is reported like any other change of tense. NOTES.md has the finer rules.
+NOTES.md has the finer rules.
 
 ## What it misreads
 
-Each of these looks just like something else.
+These are the known cases, grouped by what you see. Where there's a way round, it's given.
 
-| If you write | Then | The way round |
-|-|-|-|
-| `'Mr Jones' dog` or `12"` in a speech that spans paragraphs | The speech ends at that mark, and the rest of its paragraph is checked as narration. | `Jones's`, or double marks. `12 inches` or `12″`. |
-| `'Till then', he said` | It's all narration. | `'Till then,' he said` |
-| `'I love Paris' ran the slogan` | It's reported as never closed. | `'I love Paris,' ran the slogan` |
-| `the U.S.' fault` | It's reported as never opened. | `the U.S.'s fault` |
-| `'Go. It was 'magic.'` | The forgotten mark is missed, since 'magic could be dialect. | Double marks for the inner quotation. |
-| `He took 'is hat,' she said.` | The forgotten mark is missed, since 'is could open the quotation. | `’is` |
-| Narration that begins with `'Twas`, just before a paragraph that opens with single-marked dialogue | It's taken for speech, and goes unchecked to the end of its paragraph. | `’Twas` |
-| A line of prose that looks like a heading, such as `Chapter 3. It was the worst.`, or one that a forgotten mark leaves so, such as `Part Two: home," she read.` or `Part Two Is Over."` | It ends the scene and isn't checked, so later scenes may be renumbered. | Begin the line with another word. |
-| "Lightning flashed. Glass broke." | Such things are taken for people, so a long run can take a scene out of the first person. | "The lightning flashed." |
-| "Henry I" or "their mine" | It counts as the narrator. | "Henry the First", "the mine" |
-| A Dawn or Brown who only ever begins sentences | The name isn't taken for a person's. | Use it once inside a sentence of that scene's narration, or in a tag such as `"Go," Dawn said.` |
+### A sound quotation is reported as broken
+
+| If you write | The way round |
+|-|-|
+| `'I love Paris' ran the slogan`, `He said, 'Let us begin'.` or `'hello', 'thanks' and 'goodbye'`, where the closing mark could be an apostrophe | Put a comma or a stop inside the mark, or use double marks. |
+| `the U.S.' fault`, `A.J.'ll` or `O.K.'ed` | Write `U.S.'s`, or use a curly `’` inside the word. |
+| `a 3½" disk` | Write `3½″`. |
+| A quoted number or clipped word straight after a word, as in `It read '24 hours.'` or `She shouted 'Ow!'` | Put a comma before it. |
+| `She said nothing.` or `Nobody answered.` after a speech that spans paragraphs, which is taken for a new speaker | Begin a new paragraph. |
+| `said Sherlock Holmes`, `said Inspector Holmes` or `said Prof. Holmes` in one paragraph of a speech, and `said Holmes` in the next | Name him the same way in both. |
+| A speech that spans paragraphs and reports another, as in `"I asked. No, he said. So I left.` | Give the inner speech its own marks. |
+| A speech in verse or with a line for each sentence, in a scene with few blank lines, or a quoted letter that's indented | Put blank lines between paragraphs, and indent nothing. |
+| A comment and a space at the start of a line, inside a wrapped speech | Leave out the space. |
+
+### A forgotten mark isn't reported
+
+| If you write | It's missed because |
+|-|-|
+| `"Go home.` and then `"No."` as the next paragraph, with no tags | That's just how one speech spans paragraphs. |
+| `'Go. It was 'magic.'` | 'magic could be dialect. Use double marks for the inner quotation. |
+| `He took 'is hat,' she said.` | 'is could open the quotation. Write `’is`. |
+
+### Speech, thought or a comment is checked as narration
+
+| If you write | Then |
+|-|-|
+| `'Nothin' happens`, `'Mr Jones' dog` or `12"` in a speech that spans paragraphs | The speech ends at that mark. Use double marks, `Jones's` or `12″`. |
+| `'Till then', he said` | It's all narration. Put the comma inside the mark. |
+| Italics that begin against a letter inside a thought, as in `*It is im*possible*. I hate it.*` | The thought ends early. |
+| `&quot;`, `&ldquo;` or `<i class="…">` | They aren't recognized as marks or italics. |
+| A thought with no italics that ends `, she told herself`, `, thought Mara` or `, she thought bitterly` | Its "I" counts as the narrator. |
+| A comment around text that already has one | It ends at the inner `-->`. A note inside it also goes on working. |
+| A line such as `--` or `# TODO` inside a comment | That's a scene break, so the whole comment is prose. |
+
+### Narration goes unchecked
+
+| If you write | Then |
+|-|-|
+| A comment whose `-->` is forgotten | It hides everything up to the end of the scene's next comment. |
+| Italics whose closing `*` is forgotten | They hide every paragraph up to a later stray star, such as that in `terms*` or `"F*** off."` |
+| `*Oh s****`, `*Mary Rose*s`, `*Wait—*she turns` or a blank such as `___` | The italics aren't closed, so the rest of the paragraph is thought. |
+| Narration that begins with `'Twas`, just before a paragraph that opens with single-marked dialogue | It's speech to the end of its paragraph. Write `’Twas`. |
+| A line that looks like a heading, such as `Chapter 3. It was the worst.` or `Part one-upmanship, part spite`, or that a forgotten mark leaves so, such as `Part Two: home," she read.` or `Part Two Is Over."` | It also ends the scene, so later scenes are renumbered. Begin it with another word. |
+
+### Scenes are joined, or there's one too many
+
+- **Some breaks go unseen,** so a change of tense across one is reported, and a forgotten mark can reach
+  past it. They include a bare `2` or `II`, `Book Two`, `chapter 2`, `Chapter 2, Home`,
+  `Chapter 2 (continued)`, `oOo`, `xxx`, `. . .`, `♥♥♥`, `<h2>` and a form feed. Use `* * *` or `# Title`.
+- **So does any break** in a file whose lines end with just a carriage return, and a heading that follows
+  a byte-order mark in files that were joined by `cat`. Name each file by itself.
+- **YAML front matter,** or a title that's underlined with `===`, is listed as a scene.
+
+### A sentence shows the wrong tense, or none
+
+| If you write | Then |
+|-|-|
+| `A single shot rings out.` or `The street lights outside flickered.` | A noun is taken for the verb, which gives the wrong tense. |
+| A block quote that wraps inside a sentence, as in `> He` and then `> walks` | The `>` is taken for punctuation there, so the tense can be lost or wrong. |
+| `She *really* walks.`, `The men walk in.` or `Tom and Ann wait.` | It shows no tense. |
+| `Mr Brown walks in.`, in a scene that names him only once | It shows no tense. |
+| `Cmdr. Hale`, or `She knows *that* Tom is late` | An unlisted abbreviation, or italics, ends the sentence before a capital. So one counts as several. |
+| A draft that's all in lower case | Each paragraph is one sentence, so a slip inside it is missed. |
+| `smite, smites, smote, smitten` or `teleport hex smite zap` in a list of verbs | It's accepted, as four regular verbs or as one verb's four forms. |
+
+### A scene is given the wrong person
+
+| If you write | Then |
+|-|-|
+| "The boy" or "they" | They aren't taken for people. A scene about them has `person unknown`, or is in the first person if it has any "I". |
+| James only once in a scene, or Mark in one that also has "a mark" | The name isn't recognized at the start of a sentence. |
+| A Dawn or Brown who only ever begins sentences | The name isn't recognized. Use it once inside a sentence, or in a tag such as `"Go," Dawn said.` |
+| "Lightning flashed. Glass broke.", or "Doors slammed. Doors opened." | Such things are taken for people, so a long run can take a scene out of the first person. "Doors slam" then shows no tense either. Write "The lightning". |
+| `Tom felt in his pocket` or `Tom wished everyone goodnight` | It counts as going inside his head, so a first-person scene loses its narrator sooner. |
+| A short scene that opens with three tags before its first "I" | It can be called not first person. |
+| `Mr. I. Jones`, "Henry I" or "their mine" | It counts as the narrator. |
 
 ## What's proved, and what's tested
 
 The proofs hold for any chapter whose check finishes. They take the program's own reading of it as given.
 **That reading is only tested, and can be wrong:** which lines are scene breaks, where paragraphs and
 sentences begin, where most speeches and thoughts end, which words are verbs, and whom a sentence is
-about or whether it's a tag. So a speech that's misread can still be cited as a slip. The table above and REVIEWS.md have such
-cases. Printing what's found is only tested too, apart from the counting of lines and columns.
+about or whether it's a tag. So a speech that's misread can still be cited as a slip. "What it misreads"
+has such cases. Printing what's found is only tested too, apart from the counting of lines and columns.
 
 - **Voices.** Every line is in exactly one scene, and every character of a scene is in exactly one
   passage of speech, thought or narration. All of a scene's text is read, apart from its heading, notes,
