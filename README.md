@@ -1,15 +1,25 @@
 # Slips in the Telling
 
-`slips` reads chapters of English fiction and separates speech, italic thoughts and narration. It
-infers each scene's tense and whether it's told in the first person. Then it reports broken quotation
-marks, and passages that drift out of that tense or person, with the words that gave them away.
-If your circle has agreed on a tense or a person, it holds every chapter to that instead.
+When the members of a writing circle take turns on a story, each tends to slide into their own habits of
+narration. `slips` is a command that reads their chapters and points out where that has happened. It
+reports passages that drift out of their scene's tense or person, and quotation marks that are broken,
+with the words that gave each away.
 
-## Running it
+It judges only the narration, so your characters may speak, and think in italics, in any tense they
+like. It reads English, and goes by word lists and word order, so take a finding as a prompt to reread.
 
-`stet build` writes the program to tmp/main. Copy that onto your PATH as `slips`.
+## Checking your circle's chapters
 
-    $ cd examples
+Build the program from the top of this project. These commands also put it on your PATH as `slips`, until
+you close the terminal, and take you to the sample chapters.
+
+    stet build
+    cp tmp/main tmp/slips
+    export PATH="$PWD/tmp:$PATH"
+    cd examples
+
+Then give it a chapter, as plain text or Markdown in UTF-8.
+
     $ slips ferry.md
     ferry.md:3:1: scene 1: past tense, not first person
     ferry.md:10:5: tense: 3 sentences in the present tense, in a scene told in the past
@@ -20,18 +30,57 @@ If your circle has agreed on a tense or a person, it holds every chapter to that
     ferry.md:22:1: person: 3 sentences without the narrator, in a scene told in the first person
         Mara (22:1), wonders (22:6), She (22:35), She (22:57), feels (22:61)
 
-Name any number of chapters, as plain text or Markdown in UTF-8, or `-` for standard input. Places
-are LINE:COLUMN. The exit code is 0 if nothing was found, 1 if something was, and 2 if a file or an
-option couldn't be read, or the report couldn't be written. If the report goes to a pipe that closes
-early, as with `| head`, SIGPIPE stops the program quietly, and the shell gives exit code 141.
+Each scene gets a line that says how it's told, and its findings follow. A finding begins with its file,
+line and column, and has its evidence below it. Here the first scene is in the past, but steps, tilts and
+scatter put three of its sentences in the present.
+
+You can name any number of chapters. If your circle has agreed on a tense or a person, say so, and every
+chapter is held to that.
+
+    $ slips --tense past --person third comments.md flashback.md
+    comments.md:1:1: scene 1: past tense, not first person
+    comments.md:5:13: quote: this quotation is never closed
+        "Is it far? she asked.
+    flashback.md:1:1: scene 1: present tense, first person
+    flashback.md:1:1: person: 6 sentences in the first person, where the third was agreed
+        I (1:1), I (1:15), I (5:1), I (5:33), I (5:52), I (9:1)
+    flashback.md:1:3: tense: 3 sentences in the present tense, where the past was agreed
+        wake (1:3), fill (1:17), pour (9:3)
+
+A deliberate change, such as a flashback, is reported like any other unless you
+[mark it with a note](#saying-how-the-story-is-meant-to-be-told).
+
+## What is proved, and what is only tested
+
+Some of what the program does is proved, which means that it holds for every chapter whose check finishes.
+
+- Every character of a chapter is speech, thought or narration, and only one of them.
+- A word that was read as speech or thought is never cited for a slip.
+- An edit, such as a forgotten quotation mark, changes nothing that's found in another scene, as long as an
+  untouched scene break lies between them.
+- Given what each sentence shows, a scene's tense and person follow the rules. Every sustained departure
+  is found, and nothing else is called a slip.
+
+The proofs take the program's own reading of a chapter as given. **That reading is only tested, and can be
+wrong.** It decides which lines are scene breaks, where paragraphs and sentences begin, where most speeches
+and thoughts end, which words are verbs, whom a sentence is about and whether it's a tag. So a speech
+that's misread can still be cited as a slip. Printing the findings is only tested too, apart from the
+counting of lines and columns.
+
+The rest of this page has the finer points, including [the known misreadings](#what-it-misreads) and
+[the proofs in detail](#the-proofs-in-detail).
+
+## Options and exit codes
 
 | Option | What it does |
 |-|-|
 | `--tense past`, `--tense present` | Finds slips against this tense, whatever a scene's own is. |
-| `--person first`, `--person third` | The same, for its person. Third means not first. |
+| `--person first`, `--person third` | Does the same for its person. Third means not first, so it includes the second. |
 | `--sustained N` | Reports a departure of N sentences or more. The default is 3. |
 | `--verbs FILE` | Adds a list of verb forms to the built-in one. It can be repeated. |
 | `--voices` | Lists every passage with its voice, in place of the findings. |
+
+Use `--voices` to see how a puzzling passage was read. A chapter that's named `-` is standard input.
 
     $ echo '*Too late.* "Wait," she said.' | slips --voices -
     -:1:1: thought: [*Too late.*]
@@ -45,6 +94,10 @@ A list of verbs looks like this. The built-in one is verbs/english.txt.
     teleport, hex
     # Others have four: base, -s form, past and past participle.
     smite smites smote smitten/smote
+
+The exit code is 0 if nothing was found, 1 if something was, and 2 if a file or an option couldn't be read,
+or the report couldn't be written. If the report goes to a pipe that closes early, as with `| head`,
+SIGPIPE stops the program quietly, and the shell gives exit code 141.
 
 ## Saying how the story is meant to be told
 
@@ -235,13 +288,10 @@ These are the known cases, grouped by what you see. Where there's a way round, i
 | A short scene that opens with three tags before its first "I" | It can be called not first person. |
 | `Mr. I. Jones`, "Henry I" or "their mine" | It counts as the narrator. |
 
-## What's proved, and what's tested
+## The proofs in detail
 
-The proofs hold for any chapter whose check finishes. They take the program's own reading of it as given.
-**That reading is only tested, and can be wrong:** which lines are scene breaks, where paragraphs and
-sentences begin, where most speeches and thoughts end, which words are verbs, and whom a sentence is
-about or whether it's a tag. So a speech that's misread can still be cited as a slip. "What it misreads"
-has such cases. Printing what's found is only tested too, apart from the counting of lines and columns.
+Like the summary above, these hold for any chapter whose check finishes, and take the program's reading
+of it as given.
 
 - **Voices.** Every line is in exactly one scene, and every character of a scene is in exactly one
   passage of speech, thought or narration. All of a scene's text is read, apart from its heading, notes,
@@ -303,6 +353,22 @@ has such cases. Printing what's found is only tested too, apart from the countin
   endings, notes and comments in their scene. *Only tested:* a mistaken note's place, and that each
   finding is printed with its own place and words, which tests look up in the chapter.
 
-Also only tested: reading the options and files, the exit codes, and that no text crashes the program
-or makes it slow. The tests use examples, stories drawn a word at a time, and a book of 700,000
+Reading the options and files is only tested too, as are the exit codes, and that no text crashes the
+program or makes it slow. The tests use examples, stories drawn a word at a time, and a book of 700,000
 words. The rules for person are also compared with a plain model.
+
+## Finding your way in the code
+
+Start at `check.scene` in src/check.stet, which takes one scene through these steps.
+
+| The step | Its modules in src/ |
+|-|-|
+| Leave out notes and comments, and find the paragraphs. | notes, comments, block_quotes, paragraphs |
+| Find the quotation marks, and pair them into speech. | marks, nesting, attributions, quotes |
+| Find the thoughts, and give each character a voice. | italics, voices |
+| Read the narration's words, and see what each sentence shows. | narration, tags, tense, subjects |
+| Infer the tense and person, and find the slips. | drift, person, runs |
+
+Before that, scenes.stet divides the chapter, and afterwards report.stet words the findings. The terms
+that the claims use are in src/rules/, and the longer proofs are in src/proofs/. To check a change, run
+`stet prove --thorough` and then `stet test --thorough --scripts`.

@@ -52,6 +52,23 @@ code=0
 diff expected out
 [ "$code" = 1 ]
 
+# Several chapters are held to what the circle has agreed.
+cat > expected <<'END'
+comments.md:1:1: scene 1: past tense, not first person
+comments.md:5:13: quote: this quotation is never closed
+    "Is it far? she asked.
+flashback.md:1:1: scene 1: present tense, first person
+flashback.md:1:1: person: 6 sentences in the first person, where the third was agreed
+    I (1:1), I (1:15), I (5:1), I (5:33), I (5:52), I (9:1)
+flashback.md:1:3: tense: 3 sentences in the present tense, where the past was agreed
+    wake (1:3), fill (1:17), pour (9:3)
+END
+
+code=0
+"$PROGRAM" --tense past --person third comments.md flashback.md > out || code=$?
+diff expected out
+[ "$code" = 1 ]
+
 # A report that can't be written is trouble, whatever it would have said.
 if [ -w /dev/full ]; then
   code=0
