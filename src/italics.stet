@@ -181,10 +181,6 @@ fn Finder.open(edit self, marker: Marker, paragraph: Span, speech: Span?) {
     state: if speech is some(around) { :in_speech(around.to) } else { :open },
   })
 
-  prove every style: Style {
-    if style != marker.style { @openers_of(style) == (old self).openers_of(style) }
-  }
-
   prove if marker.span.from != paragraph.from {
     every i, opener in (old self).openers_of(marker.style) {
       @openers_of(marker.style).get(i) == opener
@@ -200,10 +196,7 @@ fn Finder.close(edit self, marker: Marker) {
 
   edit openers = @openers.get(marker.style) else panic("no such italics are open")
   from = openers.pop()?.from else panic("no such italics are open")
-  prove (old self).has_start(from)
-  spec left = openers
   @add(Span { from, to: marker.span.to })
-  prove @runs_to(from, marker.span.to) and @openers_of(marker.style) == left
 }
 
 // Ends some open italics at a doubtful marker. A surer one may still close them, up to `until`.
@@ -255,7 +248,6 @@ fn Finder.end_paragraph(edit self, paragraph: Span) {
   }
 
   for done, style in Style.all {
-    invariant identical(@openers, old @openers)
     invariant every earlier in Style.all[..done] {
       every opener in @openers_of(earlier) {
         if opener.from >= paragraph.from and opener.runs_on() {

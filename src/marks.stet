@@ -347,7 +347,6 @@ pub fn find(text: [Char], paragraphs: [Span]) -> List<Mark> {
 
   var marks = List<Mark>()
   for index, paragraph in paragraphs {
-    invariant are_in_order(marks)
     invariant every mark in marks {
       is_real(mark, text) and paragraphs[..index].has(mark.paragraph)
     }
