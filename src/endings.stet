@@ -55,19 +55,18 @@ fn ending(found: [Mark], nests: [Nest?], first: Size) -> Ending {
 
     match marks.effect_on(opener, found, next) {
       :closes => return :closed(next)
-      :may_close if fallback is none or fallback?.standing == :weak => fallback = Fallback {
-        closer: next,
-        standing: :firm,
+      :may_close => if fallback is none or fallback?.standing == :weak {
+        fallback = Fallback { closer: next, standing: :firm }
       }
-      :may_elide if fallback is none and opener.is_mid_sentence => fallback = Fallback {
-        closer: next,
-        standing: :weak,
+      :may_elide => if fallback is none and opener.is_mid_sentence {
+        fallback = Fallback { closer: next, standing: :weak }
       }
       :interrupts => return fall_back(fallback, :interrupted(next))
-      :dialect if fallback is some(it) => return :closed(it.closer)
-      :may_interrupt if fallback is some(it) and it.standing is :before_nest =>
+      :dialect => if fallback is some(it) { return :closed(it.closer) }
+      :may_interrupt => if fallback is some(it) and it.standing is :before_nest {
         return :closed(it.closer)
-      :may_close | :may_elide | :dialect | :may_interrupt | :nothing => {}
+      }
+      :nothing => {}
     }
 
     next += 1

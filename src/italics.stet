@@ -6,10 +6,9 @@ import ./markup
 import ./spans { Span }
 
 type State =
-  | open                  // They last to the end of their paragraph if nothing closes them.
-  | in_speech(end: Size)  // They end with it, though their marker may be just outside: "*Go,"*
-  // They end at a doubtful marker, unless a sure one follows in time.
-  | closed_for_now(until: Size?)
+  | open                          // If nothing closes them, they end with their paragraph.
+  | in_speech(end: Size)          // They end with it, or at a marker just outside: "*Go,"*
+  | closed_for_now(until: Size?)  // They end at a doubtful marker, unless a sure one follows.
 
 // Italics that a later marker may close.
 data Opener {
