@@ -124,6 +124,9 @@ pub fn find(found: [Mark]) -> List<Nest?> {
     if mark.is_backwards { finder.levels.clear() } else { finder.take_mark(found, index) }
   }
 
+  // Most scenes have no nests.
+  if finder.nests.is_empty() { return List.filled(found.size, none) }
+
   var innermost = List<Nest?>(), around = List<Nest>()
   for mark in found {
     while around.last() is some(nest) and nest.span.to <= mark.at + 1 { _ = around.pop() }
