@@ -29,7 +29,7 @@ pub Note is Omission {
 
 // A note, and where it takes effect. Like a Section's and a Mistake's, that position is in the text
 // that's read, which has neither notes nor comments.
-pub data Cue { at: Size, note: Note }
+pub data Cue { at: Size, note: read Note }
 
 pub spec fn cues_are_in_order(cues: [Cue], size: Int) -> Bool {
   every j in 0..cues.size {
